@@ -1,0 +1,99 @@
+// The machine's state, and what each instruction does to it, one instruction at a time.
+import ./code { Instruction, Program, register_count }
+
+pub data Machine {
+  pc: Size = 0,
+  registers: [Int; register_count] = [0; register_count],
+  memory: List<Int>,
+  executed: Int = 0,  // How many instructions have run so far.
+  is_halted: Bool = false,
+}
+
+pub type FaultKind = bad_address(Int) | bad_jump(Int) | division_by_zero
+
+// The program did something that the machine can't, in the instruction at `pc`.
+pub data Fault { pc: Size, kind: FaultKind }
+
+pub FaultKind is Shown {
+  fn text(self) -> Text {
+    match self {
+      :bad_address(address) => "address {address} is outside the memory"
+      :bad_jump(target) => "a jump to {target} is outside the code"
+      :division_by_zero => "division by zero"
+    }
+  }
+}
+
+// What a timing model needs to know about an instruction that has run.
+pub data Step {
+  pc: Size,
+  instruction: Instruction,
+  address: Size?,  // The word that was loaded or stored.
+  next_pc: Size,
+}
+
+pub fn Machine.new(program: Program) -> Machine {
+  Machine { memory: List.filled(program.memory_words, 0) }
+}
+
+// Runs one instruction. Arithmetic wraps, and a shift uses the low six bits of its count.
+pub inline fn Machine.step(edit self, program: Program) -> Step fails Fault {
+  require not @is_halted
+
+  pc = @pc
+  instruction = program.code[pc]
+  data = instruction.data
+  a = @registers[instruction.first]
+  x = @registers[instruction.second] +% instruction.constant
+  var next_pc: Size = pc + 1, address: Size? = none
+  match instruction.op {
+    :add => @registers[data] = a +% x
+    :sub => @registers[data] = a -% x
+    :mul => @registers[data] = a *% x
+    :div | :rem if x == 0 => fail Fault { pc, kind: :division_by_zero }
+    :div => @registers[data] = Int.wrap(i128(a) / i128(x))
+    :rem => @registers[data] = Int(i128(a) % i128(x))
+    :band => @registers[data] = a & x
+    :bor => @registers[data] = a | x
+    :bxor => @registers[data] = a ^ x
+    :shl => @registers[data] = a <<% (x & 63)
+    :shr => @registers[data] = Int.wrap(u64.wrap(a) >> (x & 63))
+    :load | :store => {
+      at = a +% x
+      if not (0 <= at < @memory.size) { fail Fault { pc, kind: :bad_address(at) } }
+      if instruction.op == :load {
+        @registers[data] = @memory[at]
+      } else {
+        @memory[at] = @registers[data]
+      }
+
+      address = at
+    }
+    :beq => if a == x { next_pc = instruction.target }
+    :bne => if a != x { next_pc = instruction.target }
+    :blt => if a < x { next_pc = instruction.target }
+    :bge => if a >= x { next_pc = instruction.target }
+    :jump => next_pc = instruction.target
+    :call => {
+      @registers[data] = pc + 1
+      next_pc = instruction.target
+    }
+    :jr => {
+      if not (0 <= a < program.code.size) { fail Fault { pc, kind: :bad_jump(a) } }
+      next_pc = a
+    }
+    :halt => {
+      @is_halted = true
+      next_pc = pc
+    }
+  }
+
+  @pc = next_pc
+  @executed += 1
+  Step { pc, instruction, address, next_pc }
+}
+
+// The value that a program which has halted gave to `halt`.
+pub fn Machine.answer(self, program: Program) -> Int? {
+  if @is_halted { @registers[program.code[@pc].first] } else { none }
+}
