@@ -21,27 +21,27 @@ pub type Form =
   | direct    // target
   | register  // first
 
-pub table Op | form: Form | writes_data: Bool {
-  add        | :compute   | true
-  sub        | :compute   | true
-  mul        | :compute   | true
-  div        | :compute   | true
-  rem        | :compute   | true
-  band       | :compute   | true
-  bor        | :compute   | true
-  bxor       | :compute   | true
-  shl        | :compute   | true
-  shr        | :compute   | true
-  load       | :compute   | true
-  store      | :compute   | false
-  beq        | :branch    | false
-  bne        | :branch    | false
-  blt        | :branch    | false
-  bge        | :branch    | false
-  jump       | :direct    | false
-  call       | :direct    | true
-  jr         | :register  | false
-  halt       | :register  | false
+pub table Op | word: Str | form: Form | writes_data: Bool {
+  add        | "add"     | :compute   | true
+  sub        | "sub"     | :compute   | true
+  mul        | "mul"     | :compute   | true
+  div        | "div"     | :compute   | true
+  rem        | "rem"     | :compute   | true
+  bit_and    | "and"     | :compute   | true
+  bit_or     | "or"      | :compute   | true
+  bit_xor    | "xor"     | :compute   | true
+  shl        | "shl"     | :compute   | true
+  shr        | "shr"     | :compute   | true
+  load       | "load"    | :compute   | true
+  store      | "store"   | :compute   | false
+  beq        | "beq"     | :branch    | false
+  bne        | "bne"     | :branch    | false
+  blt        | "blt"     | :branch    | false
+  bge        | "bge"     | :branch    | false
+  jump       | "jump"    | :direct    | false
+  call       | "call"    | :direct    | true
+  jr         | "jr"      | :register  | false
+  halt       | "halt"    | :register  | false
 }
 
 // A block begins wherever control arrives, and ends with the next instruction of this kind.
@@ -61,8 +61,27 @@ pub data Instruction {
   constant: Int = 0,
 } where not (op.writes_data and data == 0), second == 0 or constant == 0
 
-// Control can only leave the code by a `jr`, which is checked as it runs.
-pub data Program { code: List<Instruction>, memory_words: MemorySize }
-  where 1 <= code.size <= u32.max_value(),
-    not code[code.size - 1].op.needs_next(),
-    code.all(instruction => instruction.target < code.size)
+pub data Program { code: List<Instruction>, memory_words: MemorySize } where is_closed(code)
+
+// Whether control can only leave the code by a `jr`, which is checked as it runs.
+fn is_closed(code: [Instruction]) -> Bool {
+  last = code.last() else return false
+  not last.op.needs_next() and code.all(instruction => instruction.target < code.size)
+}
+
+pub fn Program.of(take code: List<Instruction>, memory_words: MemorySize) -> Program? {
+  if is_closed(code) { Program { code, memory_words } } else { none }
+}
+
+// Writes the instruction as the assembler reads it, with a number in place of each name.
+pub Instruction is Shown {
+  fn text(self) -> Text {
+    x = if @second == 0 { "{@constant}" } else { "r{@second}" }
+    match @op.form {
+      :compute => "{@op.word} r{@data}, r{@first}, {x}"
+      :branch => "{@op.word} r{@first}, {x}, {@target}"
+      :direct => "{@op.word} {@target}"
+      :register => "{@op.word} r{@first}"
+    }
+  }
+}

@@ -53,9 +53,9 @@ pub inline fn Machine.step(edit self, program: Program) -> Step fails Fault {
     :div | :rem if x == 0 => fail Fault { pc, kind: :division_by_zero }
     :div => @registers[data] = Int.wrap(i128(a) / i128(x))
     :rem => @registers[data] = Int(i128(a) % i128(x))
-    :band => @registers[data] = a & x
-    :bor => @registers[data] = a | x
-    :bxor => @registers[data] = a ^ x
+    :bit_and => @registers[data] = a & x
+    :bit_or => @registers[data] = a | x
+    :bit_xor => @registers[data] = a ^ x
     :shl => @registers[data] = a <<% (x & 63)
     :shr => @registers[data] = Int.wrap(u64.wrap(a) >> (x & 63))
     :load | :store => {

@@ -33,7 +33,9 @@ test "arithmetic wraps, and division rounds toward zero" {
 }
 
 test "bit operations" {
-  expect compute(:band, 12, 10) == 8 and compute(:bor, 12, 10) == 14 and compute(:bxor, 12, 10) == 6
+  expect compute(:bit_and, 12, 10) == 8
+    and compute(:bit_or, 12, 10) == 14
+    and compute(:bit_xor, 12, 10) == 6
   expect compute(:shl, 3, 63) == lowest and compute(:shl, 3, 65) == 6
   expect compute(:shr, -1, 60) == 15 and compute(:shr, -1, 64) == -1
 }
