@@ -1,0 +1,141 @@
+// The detailed timing model: an in-order core that issues one instruction a cycle, with two levels
+// of data cache and a branch predictor.
+import ./code { Op, Program, register_count }
+import ./machine { Machine, Step }
+
+const line_words = 8
+const ways = 8
+const l1_cycles = 3
+const l2_cycles = 14
+const misprediction_cycles = 12
+const predictor_size = 4096
+
+pub type CacheKib = Int where 1 <= it <= 1 << 19, it.is_power_of_two(), "must be a power of two"
+pub type Latency = Int where l2_cycles <= it <= 100_000
+
+// The parts of the core that a user can choose.
+pub data Design { l1_kib: CacheKib = 32, l2_kib: CacheKib = 512, memory_cycles: Latency = 120 }
+
+pub data Timing { instructions: Int, cycles: Int }
+
+// The number of a cache line of 64 bytes.
+pub type Line = u32
+
+pub fn line_of(address: Size) -> Line { u32(address / line_words) }
+
+// A transfer of control that the core has to guess.
+pub type Branch = conditional(pc: u32, is_taken: Bool) | indirect(pc: u32, target: u32)
+
+pub fn branch_of(step: Step) -> Branch? {
+  op = step.instruction.op
+  if op.form == :branch {
+    return :conditional(u32(step.pc), step.next_pc != step.pc + 1)
+  }
+
+  if op == :jr { :indirect(u32(step.pc), u32(step.next_pc)) } else { none }
+}
+
+// Each set lists its lines from the most recently used to the least.
+type Cache { sets: List<[Line; ways]> }
+
+const no_line = u32.max_value()
+
+fn Cache.new(kib: CacheKib) -> Cache {
+  Cache { sets: List.filled(kib * 1024 / (8 * line_words * ways), [no_line; ways]) }
+}
+
+// Returns whether the line was there. Afterward it is.
+fn Cache.touch(edit self, line: Line) -> Bool {
+  edit set = @sets[line & (@sets.size - 1)]
+  var moving = line
+  for way in 0..ways {
+    moving = replace(edit set[way], moving)
+    if moving == line { return true }
+  }
+
+  false
+}
+
+// Two-bit counters that are chosen by the branch and the recent outcomes (gshare), and the last
+// target of each indirect jump.
+type Predictor {
+  counters: [u8; predictor_size] = [1; predictor_size],
+  targets: [u32; predictor_size] = [0; predictor_size],
+  history: u32 = 0,
+}
+
+// Returns whether the guess was right.
+fn Predictor.learn(edit self, branch: Branch) -> Bool {
+  match branch {
+    :conditional(pc, is_taken) => {
+      slot = (pc ^ @history) % predictor_size
+      counter = @counters[slot]
+      if is_taken and counter < 3 { @counters[slot] = counter + 1 }
+      if not is_taken and counter > 0 { @counters[slot] = counter - 1 }
+      @history = (@history <<% 1) | u32(Int(is_taken))
+      (counter >= 2) == is_taken
+    }
+    :indirect(pc, target) => replace(edit @targets[pc % predictor_size], target) == target
+  }
+}
+
+pub type Core {
+  l1: Cache,
+  l2: Cache,
+  memory_cycles: Latency,
+  predictor: Predictor = Predictor {},
+  ready_at: [Int; register_count] = [0; register_count],  // The cycle when each value arrives.
+  cycle: Int = 0,
+}
+
+pub fn Core.new(design: Design) -> Core {
+  Core {
+    l1: Cache.new(design.l1_kib),
+    l2: Cache.new(design.l2_kib),
+    memory_cycles: design.memory_cycles,
+  }
+}
+
+// Returns how many cycles the line takes to arrive.
+fn Core.fetch(edit self, line: Line) -> Int {
+  if @l1.touch(line) { l1_cycles } else if @l2.touch(line) { l2_cycles } else { @memory_cycles }
+}
+
+table compute_cycles(op: Op) -> Int {
+  :mul         => 3
+  :div or :rem => 20
+  else         => 1
+}
+
+// An instruction waits for its operands, so a slow load only costs time once its value is needed.
+pub inline fn Core.issue(edit self, step: Step) {
+  instruction = step.instruction
+  @cycle = max(@cycle + 1, max(@ready_at[instruction.first], @ready_at[instruction.second]))
+  if instruction.op == :store { @cycle = max(@cycle, @ready_at[instruction.data]) }
+
+  latency = if step.address is some(address) {
+    @fetch(line_of(address))
+  } else {
+    compute_cycles(instruction.op)
+  }
+
+  if instruction.op.writes_data { @ready_at[instruction.data] = @cycle + latency }
+  if branch_of(step) is some(branch) and not @predictor.learn(branch) {
+    @cycle += misprediction_cycles
+  }
+}
+
+// Times a whole run in detail, which is what the slices stand in for. With a limit, the run ends
+// with the block that reaches it.
+pub fn measure(program: Program, design: Design, limit: Int?) -> Timing fails machine.Fault {
+  var running = Machine.new(program), core = Core.new(design)
+  while not running.is_halted {
+    step = running.step(program)
+    core.issue(step)
+    if limit is some(most) and running.executed >= most and step.instruction.op.ends_block() {
+      break
+    }
+  }
+
+  Timing { instructions: running.executed, cycles: core.cycle }
+}
