@@ -6,6 +6,8 @@ import ./machine { Fault, Machine }
 // How often the block that begins at `pc` ran, and how many instructions it has.
 pub data BlockCount { pc: u32, size: u32, runs: Size }
 
+pub fn BlockCount.instructions(self) -> Int { Int(@size) * @runs }
+
 // What ran between two points of a run.
 pub data Stretch {
   blocks: List<BlockCount>,  // In order of `pc`, so that the same counts give the same list.

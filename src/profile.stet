@@ -1,0 +1,46 @@
+// The first pass, which runs the whole program quickly and cuts the run into intervals.
+import ./code { Program }
+import ./machine { Fault, Machine }
+import ./runner { Runner, Stretch }
+import ./signature { Signature }
+
+pub data Interval {
+  start: Int,  // How many instructions ran before it.
+  instructions: Int,
+  path: u64,
+  busiest_block: u32,
+  signature: Signature,
+}
+
+pub data Profile {
+  intervals: List<Interval>,
+  instructions: Int,
+  answer: Int?,  // What the program halted with, or none if it reached the limit first.
+}
+
+// An interval ends with the first block that brings it to `interval_size`, and the run with the
+// first that brings it to `limit`.
+pub fn record(program: Program, interval_size: Size, limit: Size?) -> Profile fails Fault {
+  require interval_size > 0, limit != 0
+
+  var running = Machine.new(program), fast = Runner.new(program), intervals = List<Interval>()
+  end = limit else Int.max_value()
+  while not running.is_halted and running.executed < end {
+    start = running.executed
+    stretch = fast.run_until(edit running, min(start + interval_size, end))
+    intervals.push(summarize(stretch, start, running.executed - start))
+  }
+
+  Profile { intervals, instructions: running.executed, answer: running.answer(program) }
+}
+
+fn summarize(stretch: Stretch, start: Int, instructions: Int) -> Interval {
+  busiest = stretch.blocks.max_by(block => block.instructions()) else panic("no block ran")
+  Interval {
+    start,
+    instructions,
+    path: stretch.path,
+    busiest_block: busiest.pc,
+    signature: signature.of(stretch.blocks),
+  }
+}
