@@ -85,7 +85,7 @@ pub type Core {
   memory_cycles: Latency,
   predictor: Predictor = Predictor {},
   ready_at: [Int; register_count] = [0; register_count],  // The cycle when each value arrives.
-  cycle: Int = 0,
+  pub readonly cycle: Int = 0,
 }
 
 pub fn Core.new(design: Design) -> Core {
@@ -99,6 +99,12 @@ pub fn Core.new(design: Design) -> Core {
 // Returns how many cycles the line takes to arrive.
 fn Core.fetch(edit self, line: Line) -> Int {
   if @l1.touch(line) { l1_cycles } else if @l2.touch(line) { l2_cycles } else { @memory_cycles }
+}
+
+// Uses the lines and learns the branches, in order, and takes no cycles to do so.
+pub fn Core.warm(edit self, lines: [Line], branches: [Branch]) {
+  for line in lines { _ = @fetch(line) }
+  for branch in branches { _ = @predictor.learn(branch) }
 }
 
 table compute_cycles(op: Op) -> Int {
