@@ -2,6 +2,7 @@
 //
 // The machine has 16 registers of 64 bits, of which r0 is always 0, and a memory of 64-bit words.
 // Its code is apart from its memory, and can't be changed.
+import bytes { Bytes }
 
 pub const register_count = 16
 
@@ -60,6 +61,8 @@ pub data Instruction {
   target: u32 = 0,
   constant: Int = 0,
 } where not (op.writes_data and data == 0), second == 0 or constant == 0
+
+pub Instruction is Bytes
 
 pub data Program { code: List<Instruction>, memory_words: MemorySize } where is_closed(code)
 

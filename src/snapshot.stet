@@ -1,0 +1,68 @@
+// A snapshot has all that's needed to replay and time one slice, without the rest of the run.
+//
+// Its file is a magic line, a CRC-64 of the rest, and then a Snapshot in Stet's binary format.
+import bytes { Bytes }
+import crc
+import ./code { Program }
+import ./image { Image }
+import ./machine { Step }
+import ./runner
+import ./warmth { Warmth }
+
+const magic = "slicepick snapshot\n"
+
+pub type Positive = Size where it > 0
+
+// What the snapshots of one run have in common.
+pub data Run {
+  id: u64,  // A hash of the program and of how the run was sliced.
+  instructions: Positive,
+  phase_count: Positive,
+}
+
+// Which part of its run a snapshot replays, and what it stands for.
+pub data Label { run: Run, phase: Size, interval: Size, instructions: Positive, weight: Positive }
+
+pub data Snapshot {
+  label: Label,
+  path: u64,  // The path that the interval took in the first pass.
+  program: Program,
+  start: Image,
+  warmth: Warmth,
+} where start.pc < program.code.size, start.memory_words == program.memory_words
+
+pub Snapshot is Bytes { is_saved = true }
+
+pub table Flaw   | message: Str {
+  not_a_snapshot | "it isn't a snapshot"
+  damaged        | "the snapshot is damaged"
+  unreadable     | "the snapshot isn't in a form that this version can read"
+  diverged       | "the snapshot doesn't replay the instructions that were recorded"
+}
+
+pub fn Snapshot.encode(self) -> List<u8> {
+  body = bytes.encode(self)
+  concat([magic, crc.crc64(0, body).le_bytes(), body])
+}
+
+pub fn decode(file: [u8]) -> Snapshot fails Flaw {
+  rest = file.strip_prefix(magic) else fail :not_a_snapshot
+  checksum = rest.le64(0) else fail :damaged
+  if crc.crc64(0, rest[8..]) != checksum { fail :damaged }
+  bytes.try_decode<Snapshot>(rest[8..]) else fail :unreadable
+}
+
+// Passes on each of the slice's instructions as it runs, and then fails if they weren't the ones
+// that the first pass saw.
+pub inline fn Snapshot.replay<E>(self, visit: fn(Step) fails E) fails Flaw | E {
+  var running = @start.machine(), path = runner.empty_path, is_between_blocks = true
+  for _ in 0..@label.instructions {
+    if running.is_halted { fail Flaw.diverged }
+    if is_between_blocks { path = runner.extend_path(path, running.pc) }
+    step = running.step(@program) catch _ { fail Flaw.diverged }
+    is_between_blocks = step.instruction.op.ends_block()
+    visit(step)
+  }
+
+  if path != @path or not is_between_blocks { fail Flaw.diverged }
+}
