@@ -1,0 +1,35 @@
+// Times slices in detail, and scales them up to the whole run by their weights.
+import ./snapshot { Flaw, Label, Snapshot }
+import ./timing { Design, Timing }
+
+pub data TimedSlice { label: Label, start: Size, cycles: Int }
+
+pub fn time_slice(saved: Snapshot, design: Design) -> TimedSlice fails Flaw {
+  var core = saved.warmth.core(design)
+  saved.replay(step => core.issue(step))
+  TimedSlice { label: saved.label, start: saved.start.executed, cycles: core.cycle }
+}
+
+pub table Unusable | message: Str {
+  not_one_run      | "the snapshots aren't the complete set from one run"
+  too_many_cycles  | "the estimate doesn't fit in 64 bits"
+}
+
+// The slices have to be in the order of their phases.
+pub fn whole_run(slices: [TimedSlice]) -> Timing fails Unusable {
+  run = (slices.first() else fail :not_one_run).label.run
+  if slices.size != run.phase_count { fail :not_one_run }
+
+  var instructions = 0, cycles = 0
+  for phase, slice in slices {
+    label = slice.label
+    if label.run != run or label.phase != phase { fail :not_one_run }
+    instructions = instructions.checked_add(label.weight) else fail :not_one_run
+    scaled =
+      slice.cycles.mul_div(label.weight, label.instructions, :half_even) else fail :too_many_cycles
+    cycles = cycles.checked_add(scaled) else fail :too_many_cycles
+  }
+
+  if instructions != run.instructions { fail :not_one_run }
+  Timing { instructions, cycles }
+}

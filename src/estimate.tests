@@ -1,0 +1,36 @@
+import ./snapshot { Run }
+
+fn two_slices() -> List<TimedSlice> {
+  run = Run { id: 1, instructions: 1100, phase_count: 2 }
+  first = Label { run, phase: 0, interval: 4, instructions: 10, weight: 1000 }
+  second = Label { run, phase: 1, interval: 2, instructions: 12, weight: 100 }
+  [
+    TimedSlice { label: first, start: 44, cycles: 25 },
+    TimedSlice { label: second, start: 20, cycles: 20 },
+  ]
+}
+
+test "each slice's pace is applied to its weight" {
+  expect whole_run(two_slices()) == Timing { instructions: 1100, cycles: 2500 + 167 }
+}
+
+test "an incomplete or mixed set gives no estimate" {
+  slices = two_slices()
+  expect whole_run([]) fails :not_one_run
+  expect whole_run(slices[..1]) fails :not_one_run
+  expect whole_run([slices[0], slices[0]]) fails :not_one_run
+
+  var changed = two_slices()
+  changed[1].label.run.id = 2
+  expect whole_run(changed) fails :not_one_run
+
+  changed = two_slices()
+  changed[1].label.weight = 101
+  expect whole_run(changed) fails :not_one_run
+}
+
+test "an estimate that overflows is refused" {
+  var slices = two_slices()
+  slices[0].cycles = Int.max_value() / 2
+  expect whole_run(slices) fails :too_many_cycles
+}
