@@ -1,5 +1,4 @@
 // The second pass, which goes back to the start of each slice and takes its snapshot.
-import bytes
 import xxh
 import ./code { Program }
 import ./image { Image }
@@ -44,7 +43,8 @@ pub fn each_snapshot<E>(
       weight: slice.weight,
     }
 
-    visit(Snapshot { label, path: interval.path, program, start: Image.of(running), warmth: warm })
+    start = Image.of(running)
+    visit(Snapshot { label, path: interval.path, program: copy program, start, warmth: warm })
   }
 }
 
@@ -53,7 +53,7 @@ fn ran_before(fault: Fault) -> never {
 }
 
 fn run_id(program: Program, recorded: Profile, found: Phases, warmup: Size) -> u64 {
-  var facts = bytes.encode(program.code)
+  var facts = "{program.code}".into_bytes()
   facts.put_le_i64(program.memory_words)
   facts.put_le_i64(warmup)
   for slice in found.slices {

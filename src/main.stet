@@ -1,15 +1,24 @@
 // The slicepick command. Only this module reads or writes anything.
 import cli
+import error
+import file_trees
 import io
 import system
 import ./assembler { Assembly }
+import ./capture
+import ./estimate { TimedSlice }
 import ./machine
-import ./options { Command, Measure }
+import ./options { Command, Measure, Pick }
+import ./phases { Phases }
+import ./profile { Profile }
 import ./report
-import ./timing
+import ./timeline
+import ./timing { Design }
 
 // Something is wrong with what the user gave us.
 type Refusal { message: Text }
+
+type Unsaved { message: Text }
 
 fn read_program(file: cli.File) -> Assembly {
   assembler.assemble(io.read_text(file.path())) catch assembler.Mistake(mistake) {
@@ -19,6 +28,47 @@ fn read_program(file: cli.File) -> Assembly {
 
 fn faulted(file: cli.File, assembly: Assembly, fault: machine.Fault) -> Refusal {
   Refusal { message: "{file.text()}: {assembly.place(fault.pc)}: {fault.kind}" }
+}
+
+fn snapshot_name(phase: Int) -> Text { "phase-{phase + 1}.snapshot" }
+
+fn pick(file: cli.File, given: Pick) {
+  assembly = read_program(file)
+
+  // The folder appears whole or not at all. It's begun before the run, which may take hours, so
+  // that a name that can't be used is refused at once.
+  var text = ""
+  saving = system.TreeOptions { max_total_bytes: Size.largest(), mode: 0o666 }
+  file_trees.save_tree_with(given.out.path(), saving, (edit folder) => {
+    recorded = profile.record(
+      assembly.program,
+      given.interval.value,
+      given.limit?.value,
+    ) catch fault {
+      fail faulted(file, assembly, fault)
+    }
+
+    found = phases.find(recorded.intervals, given.max_phases, F64(given.tolerance) / 100.0)
+    folder.add_file("timeline.csv", fill: add => timeline.write_csv(recorded, found, add))
+
+    var slices = List<TimedSlice>()
+    capture.each_snapshot(assembly.program, recorded, found, given.warmup.value, taken => {
+      slices.push(estimate.time_slice(taken, Design {}) catch flaw { panic("{flaw.message}") })
+      folder.add_file(snapshot_name(taken.label.phase), fill: add => add(taken.encode()))
+    })
+
+    slices.sort_by(slice => slice.label.phase)
+    text = "{report.run(assembly, recorded, found)}\n{estimate_text(slices)}"
+  }) catch error.Error(e) {
+    fail Unsaved { message: "can't save {given.out.text()}: {e}" }
+  }
+
+  io.write_stdout(text)
+}
+
+fn estimate_text(slices: [TimedSlice]) -> Text {
+  whole = estimate.whole_run(slices) catch e { fail Refusal { message: e.message } }
+  report.estimated(slices, whole)
 }
 
 fn measure(file: cli.File, given: Measure) {
@@ -32,6 +82,7 @@ fn measure(file: cli.File, given: Measure) {
 
 fn run(command: Command) {
   match command {
+    :pick(file, given) => pick(file, given)
     :measure(file, given) => measure(file, given)
   }
 }
@@ -41,7 +92,8 @@ fn main() -> u8 {
   run(command) catch e {
     return match e {
       Refusal(refusal) => io.report(1, "slicepick: {system.unquoted_line(refusal.message)}")
-      io.Error(error) => io.report(2, "slicepick: {error}")
+      Unsaved(unsaved) => io.report(2, "slicepick: {system.unquoted_line(unsaved.message)}")
+      io.Error(reason) => io.report(2, "slicepick: {reason}")
     }
   }
 

@@ -1,5 +1,5 @@
 // These tests run the real main on a simulated machine.
-import server/scenarios { CommandResult, run_command, write_file }
+import server/scenarios { CommandResult, read_file, read_file_bytes, run_command, write_file }
 
 // Multiplies for 1,201 instructions, divides for 601, and halts.
 const two_jobs = """
@@ -23,6 +23,81 @@ fn refused(message: Str) -> CommandResult {
   CommandResult { exit_code: 1, stderr: "slicepick: {message}\n" }
 }
 
+const pick_two = "pick two.asm --interval 300 --out slices"
+
+// The lone `halt` is too small to be a phase, and joins the first.
+const two_jobs_estimate = """
+  Phase  Interval  Start  Instructions  Cycles    CPI  Weight   Share
+      1         3    601           300     300  1.000   1,202  66.67%
+      2         5  1,201           301   1,984  6.591     601  33.33%
+
+  The slices are 33.33% of the run.
+  Estimated: 5,163 cycles for 1,803 instructions (2.864 per instruction)
+  """
+
+test "pick prints the timeline and the estimate, and saves the intervals" with scenarios {
+  with_tool(() => {
+    expect run_command(pick_two) == CommandResult {
+      stdout: """
+        Ran 1,803 instructions in 7 intervals, and halted with 0.
+
+        Phase  Timeline                                                      Busiest block
+            1  ████████████████████████████████████████···················░  multiply, line 3
+            2  ·······································░████████████████████  divide, line 7
+
+        {two_jobs_estimate}
+
+        """,
+    }
+
+    expect read_file("slices/timeline.csv") == """
+      interval,start,instructions,phase
+      1,0,301,1
+      2,301,300,1
+      3,601,300,1
+      4,901,300,1
+      5,1201,301,2
+      6,1502,300,2
+      7,1802,1,1
+
+      """
+  })
+}
+
+test "the same options give the same files" with scenarios {
+  with_tool(() => {
+    expect run_command(pick_two) == run_command("{pick_two}2")
+    for name in ["phase-1.snapshot", "phase-2.snapshot"] {
+      expect read_file_bytes("slices/{name}") is some(saved)
+        and read_file_bytes("slices2/{name}") == saved
+    }
+  })
+}
+
+test "a program that never halts is cut off at the limit" with scenarios {
+  with_tool(() => {
+    write_file("spin.asm", "jump 0")
+    expect run_command("pick spin.asm --limit 2k -o slices").stdout
+      .starts_with("Ran 2,000 instructions in 1 interval, and reached the limit.\n")
+  })
+}
+
+test "a name that's taken is refused before the run" with scenarios {
+  with_tool(() => {
+    write_file("spin.asm", "jump 0")
+    expect run_command(pick_two).exit_code == 0
+    before = read_file("slices/timeline.csv")
+    for name in ["slices", "spin.asm"] {
+      expect run_command("pick spin.asm -o {name}") == CommandResult {
+        exit_code: 2,
+        stderr: "slicepick: can't save {name}: it already exists\n",
+      }
+    }
+
+    expect read_file("slices/timeline.csv") == before and read_file("spin.asm") == "jump 0"
+  })
+}
+
 test "measure times the whole run" with scenarios {
   with_tool(() => {
     write_file("load.asm", ".memory 1\nload r1, r0, 0\nhalt r1")
@@ -42,6 +117,8 @@ test "a mistake or a fault is reported with its line" with scenarios {
     write_file("fault.asm", "start:\nload r1, r0, 5\nhalt r0")
     expect run_command("measure fault.asm")
       == refused("fault.asm: start, line 2: address 5 is outside the memory")
+    expect run_command("pick fault.asm -o slices") == run_command("measure fault.asm")
+    expect read_file("slices/timeline.csv") is none
   })
 }
 
@@ -51,5 +128,8 @@ test "a missing file or a wrong option exits with 2" with scenarios {
       == CommandResult { exit_code: 2, stderr: "slicepick: \"x\": no such file or folder\n" }
     expect run_command("measure two.asm --l1 3").exit_code == 2
     expect run_command("measure two.asm --limit many").exit_code == 2
+    for option in ["--interval 0", "--limit 0", "-k 0", "--tolerance 101"] {
+      expect run_command("pick two.asm -o slices {option}").exit_code == 2
+    }
   })
 }

@@ -4,16 +4,37 @@ import ./timing { CacheKib, Design, Latency }
 
 // Finds the phases of a long simulated run, and picks a few slices that can stand in for it.
 pub type Command =
+  | pick(program: cli.File, Pick)        // find the phases, save their slices and estimate the run
   | measure(program: cli.File, Measure)  // time the whole run in detail, to judge an estimate
 
 pub Command is cli.Cli
+
+pub data Pick {
+  out: cli.File,  // the new folder to save the snapshots and the timeline in
+  interval: Count = Count { value: 1_000_000 },  // instructions in an interval
+  max_phases: PhaseCount = 10,  // the most phases to find
+  tolerance: Percent = 10,  // how much a phase's intervals may differ
+  warmup: Count = Count { value: 5_000_000 },  // instructions before a slice that warm the core
+  limit: Count?,  // end the run after about N instructions
+} where interval.value > 0, "--interval can't be 0", limit?.value != 0, "--limit can't be 0"
+
+pub Pick is cli.Cli {
+  out as "-o --out FOLDER"
+  interval as "--interval N"
+  max_phases as "-k --max-phases N"
+  warmup as "--warmup N"
+  limit as "--limit N"
+}
+
+type PhaseCount = Int where it > 0
+type Percent = Int where 0 <= it <= 100
 
 pub data Measure {
   limit: Count?,                 // end the run after about N instructions
   l1: CacheKib = 32,             // the size of the first-level cache
   l2: CacheKib = 512,            // the size of the second-level cache
   memory_cycles: Latency = 120,  // how long a load from memory takes
-}
+} where limit?.value != 0, "--limit can't be 0"
 
 pub Measure is cli.Cli { l1 as "--l1 KIB", l2 as "--l2 KIB", limit as "--limit N" }
 
