@@ -8,10 +8,11 @@ import ./assembler { Assembly }
 import ./capture
 import ./estimate { TimedSlice }
 import ./machine
-import ./options { Command, Measure, Pick }
+import ./options { Command, Estimate, Measure, Pick }
 import ./phases { Phases }
 import ./profile { Profile }
 import ./report
+import ./snapshot { Flaw }
 import ./timeline
 import ./timing { Design }
 
@@ -71,6 +72,40 @@ fn estimate_text(slices: [TimedSlice]) -> Text {
   report.estimated(slices, whole)
 }
 
+fn flawed(name: Str, flaw: Flaw) -> Refusal { Refusal { message: "{name}: {flaw.message}" } }
+
+// The first snapshot says how many there are.
+fn estimate_saved(folder: cli.File, given: Estimate) {
+  var slices = List<TimedSlice>()
+  while slices.is_empty() or slices.size < slices[0].label.run.phase_count {
+    name = snapshot_name(slices.size)
+    file = io.read("{folder.path()}/{name}")
+    slices.push(estimate.time_slice(snapshot.decode(file), given.design()) catch flaw {
+      fail flawed("{folder.text()}/{name}", flaw)
+    })
+  }
+
+  io.write_stdout(estimate_text(slices))
+}
+
+fn replay(file: cli.File) {
+  (print_replay(snapshot.decode(io.read(file.path())))) catch Flaw(flaw) {
+    fail flawed(file.text(), flaw)
+  }
+}
+
+fn print_replay(saved: snapshot.Snapshot) {
+  // A dry run comes first, so that no wrong instruction is ever printed.
+  saved.replay(_ => {})
+  lines = List.filled_by(saved.program.code.size, pc => "{pc}: {saved.program.code[pc]}")
+  io.with_stdout(add => {
+    saved.replay(step => {
+      add(lines[step.pc])
+      add(if step.address is some(address) { " @{address}\n" } else { "\n" })
+    })
+  })
+}
+
 fn measure(file: cli.File, given: Measure) {
   assembly = read_program(file)
   measured = timing.measure(assembly.program, given.design(), given.limit?.value) catch fault {
@@ -83,6 +118,8 @@ fn measure(file: cli.File, given: Measure) {
 fn run(command: Command) {
   match command {
     :pick(file, given) => pick(file, given)
+    :estimate(folder, given) => estimate_saved(folder, given)
+    :replay(file) => replay(file)
     :measure(file, given) => measure(file, given)
   }
 }

@@ -1,5 +1,7 @@
 // These tests run the real main on a simulated machine.
-import server/scenarios { CommandResult, read_file, read_file_bytes, run_command, write_file }
+import server/scenarios {
+  CommandResult, read_file, read_file_bytes, remove_file, run_command, write_file,
+}
 
 // Multiplies for 1,201 instructions, divides for 601, and halts.
 const two_jobs = """
@@ -95,6 +97,54 @@ test "a name that's taken is refused before the run" with scenarios {
     }
 
     expect read_file("slices/timeline.csv") == before and read_file("spin.asm") == "jump 0"
+  })
+}
+
+test "estimate needs only the snapshots, and can try another core" with scenarios {
+  with_tool(() => {
+    write_file("load.asm", ".memory 1\nload r1, r0, 0\nhalt r1")
+    expect run_command(pick_two).exit_code == 0
+      and run_command("pick load.asm -o load").exit_code == 0
+    for name in ["two.asm", "load.asm", "slices/timeline.csv"] { remove_file(name) }
+    expect run_command("estimate slices") == CommandResult { stdout: "{two_jobs_estimate}\n" }
+    expect run_command("estimate load --memory-cycles 99").stdout.contains("Estimated: 100 cycles")
+  })
+}
+
+test "estimate refuses a mixed, damaged or incomplete set" with scenarios {
+  with_tool(() => {
+    expect run_command(pick_two).exit_code == 0
+    second = "slices/phase-2.snapshot"
+    saved = read_file_bytes(second) else panic("it wasn't saved")
+
+    // This run has the same length and the same weights.
+    write_file("other.asm", two_jobs.replace("div r2, r2, 3", "div r2, r2, 5"))
+    expect run_command("pick other.asm --interval 300 -o other").exit_code == 0
+    write_file(second, read_file_bytes("other/phase-2.snapshot") else panic("it wasn't saved"))
+    expect run_command("estimate slices")
+      == refused("the snapshots aren't the complete set from one run")
+
+    write_file(second, saved[..saved.size - 1])
+    expect run_command("estimate slices") == refused("{second}: the snapshot is damaged")
+
+    remove_file(second)
+    expect run_command("estimate slices")
+      == CommandResult { exit_code: 2, stderr: "slicepick: \"{second}\": no such file or folder\n" }
+  })
+}
+
+test "replay lists the slice's instructions" with scenarios {
+  with_tool(() => {
+    expect run_command(pick_two).exit_code == 0
+    expect run_command("replay slices/phase-2.snapshot").stdout
+      == "4: add r1, r0, 200\n"
+        + "5: div r2, r2, 3\n6: sub r1, r1, 1\n7: bne r1, 0, 5\n".repeat(100)
+
+    write_file("load.asm", ".memory 9\nload r1, r0, 8\nhalt r1")
+    expect run_command("pick load.asm -o load").exit_code == 0
+    expect run_command("replay load/phase-1.snapshot").stdout
+      == "0: load r1, r0, 8 @8\n1: halt r1\n"
+    expect run_command("replay two.asm") == refused("two.asm: it isn't a snapshot")
   })
 }
 
