@@ -1,6 +1,7 @@
 // These tests run the real main on a simulated machine.
 import server/scenarios {
-  CommandResult, read_file, read_file_bytes, remove_file, run_command, write_file,
+  CommandResult, check_all_or_nothing, check_concurrent, read_file, read_file_bytes, remove_file,
+  run_command, write_file,
 }
 
 // Multiplies for 1,201 instructions, divides for 601, and halts.
@@ -98,6 +99,15 @@ test "a name that's taken is refused before the run" with scenarios {
 
     expect read_file("slices/timeline.csv") == before and read_file("spin.asm") == "jump 0"
   })
+}
+
+test "a kill, a power cut or a failing disk leaves all of the slices or none" with scenarios {
+  with_tool(() => check_all_or_nothing(pick_two, reads: ["estimate slices"]))
+}
+
+test "two runs that save to one folder don't mix their slices" with scenarios {
+  other = each("pick two.asm --interval 200 --out slices", "estimate slices")
+  with_tool(() => check_concurrent(pick_two, other, reads: ["estimate slices"], busy: ["busy"]))
 }
 
 test "estimate needs only the snapshots, and can try another core" with scenarios {
