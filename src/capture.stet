@@ -31,7 +31,9 @@ pub fn each_snapshot<E>(
   for phase in numbers.sorted_by(phase => found.slices[phase].interval) {
     slice = found.slices[phase]
     interval = recorded.intervals[slice.interval]
-    _ = fast.run_until(edit scout, interval.start - warmup) catch fault { ran_before(fault) }
+    warm_from = interval.start - warmup
+    recorded.checkpoints.skip_toward(edit scout, warm_from)
+    _ = fast.run_until(edit scout, warm_from) catch fault { ran_before(fault) }
 
     var running = copy scout
     warm = warmth.record(program, edit running, interval.start) catch fault { ran_before(fault) }

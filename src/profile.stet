@@ -1,4 +1,5 @@
 // The first pass, which runs the whole program quickly and cuts the run into intervals.
+import ./checkpoints { Checkpoints }
 import ./code { Program }
 import ./machine { Fault, Machine }
 import ./runner { Runner, Stretch }
@@ -16,6 +17,7 @@ pub data Profile {
   intervals: List<Interval>,
   instructions: Int,
   answer: Int?,  // What the program halted with, or none if it reached the limit first.
+  checkpoints: Checkpoints,
 }
 
 // An interval ends with the first block that brings it to `interval_size`, and the run with the
@@ -24,14 +26,21 @@ pub fn record(program: Program, interval_size: Size, limit: Size?) -> Profile fa
   require interval_size > 0, limit != 0
 
   var running = Machine.new(program), fast = Runner.new(program), intervals = List<Interval>()
+  var kept = Checkpoints.new(program.memory_words)
   end = limit else Int.max_value()
   while not running.is_halted and running.executed < end {
+    kept.offer(running)
     start = running.executed
     stretch = fast.run_until(edit running, min(start + interval_size, end))
     intervals.push(summarize(stretch, start, running.executed - start))
   }
 
-  Profile { intervals, instructions: running.executed, answer: running.answer(program) }
+  Profile {
+    intervals,
+    instructions: running.executed,
+    answer: running.answer(program),
+    checkpoints: kept,
+  }
 }
 
 fn summarize(stretch: Stretch, start: Int, instructions: Int) -> Interval {

@@ -1,3 +1,4 @@
+import ./checkpoints { Checkpoints }
 import ./phases { Slice }
 import ./profile { Interval }
 import ./signature
@@ -19,7 +20,7 @@ fn run_of(parts: [(Int, Size)]) -> (Profile, Phases) {
 
   slices = List.filled(2, Slice { interval: 0, weight: 1 })
   (
-    Profile { intervals, instructions: start, answer: none },
+    Profile { intervals, instructions: start, answer: none, checkpoints: Checkpoints.new(0) },
     Phases { of_interval: parts.map(part => part.1), slices },
   )
 }
