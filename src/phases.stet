@@ -12,6 +12,27 @@ pub data Phases { of_interval: List<Size>, slices: List<Slice> }
 pub fn find(intervals: [Interval], max_phases: Int, tolerance: F64) -> Phases {
   require intervals.size > 0, max_phases > 0
 
+  // Every interval is in a phase that has a slice, and that slice is from the phase itself.
+  claim result.of_interval.size == intervals.size
+  claim every phase in result.of_interval { phase < result.slices.size }
+  claim every phase, slice in result.slices { result.of_interval.get(slice.interval) == phase }
+
+  // Each slice weighs what its phase ran, and together they weigh what the run did.
+  claim every phase, slice in result.slices {
+    slice.weight == ran_in(phase, intervals, result.of_interval, intervals.size)
+  }
+
+  claim result.slices.sum(slice => slice.weight) == intervals.sum(each => each.instructions)
+
+  // Intervals that look the same are never split between phases.
+  claim every i in 0..intervals.size {
+    every j in 0..intervals.size {
+      if identical(intervals[i].signature, intervals[j].signature) {
+        result.of_interval[i] == result.of_interval[j]
+      }
+    }
+  }
+
   centers = cluster.find_centers(intervals.size, i => {
     Point { at: intervals[i].signature, weight: F64(intervals[i].instructions) }
   }, max_phases, tolerance)
@@ -28,6 +49,18 @@ pub fn find(intervals: [Interval], max_phases: Int, tolerance: F64) -> Phases {
   Phases { of_interval, slices }
 }
 
+// How many instructions the phase ran in the first `count` intervals.
+spec fn ran_in(phase: Int, intervals: [Interval], of_interval: [Size], count: Int) -> Int {
+  if count <= 0 { return 0 }
+  own = if of_interval.get(count - 1) == phase {
+    intervals.get(count - 1)?.instructions else 0
+  } else {
+    0
+  }
+
+  ran_in(phase, intervals, of_interval, count - 1) + own
+}
+
 fn in_order_of_appearance(numbers: [Size]) -> List<Size> {
   var seen = List<Size>()
   for number in numbers { seen.push_unique(number) }
@@ -36,8 +69,20 @@ fn in_order_of_appearance(numbers: [Size]) -> List<Size> {
 
 // Returns how many instructions each phase ran.
 fn weigh(intervals: [Interval], of_interval: [Size], phase_count: Size) -> List<Int> {
+  claim result.size == phase_count
+  claim result.sum() == intervals.sum(each => each.instructions)
+  claim every phase, weight in result {
+    weight == ran_in(phase, intervals, of_interval, intervals.size)
+  }
+
   var weights = List.filled(phase_count, 0)
-  for i, interval in intervals { weights[of_interval[i]] += interval.instructions }
+  for i, interval in intervals {
+    invariant weights.sum() == intervals[..i].sum(each => each.instructions)
+    invariant every phase, weight in weights { weight == ran_in(phase, intervals, of_interval, i) }
+
+    weights[of_interval[i]] += interval.instructions
+  }
+
   weights
 }
 
@@ -48,6 +93,8 @@ fn most_typical(
   phase: Size,
   center: Signature,
 ) -> Size {
+  claim of_interval.get(result) == phase
+
   var members = List<Size>()
   for i, its_phase in of_interval {
     if its_phase == phase { members.push(i) }

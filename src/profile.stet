@@ -25,10 +25,19 @@ pub data Profile {
 pub fn record(program: Program, interval_size: Size, limit: Size?) -> Profile fails Fault {
   require interval_size > 0, limit != 0
 
+  // The intervals cover the run, with no gap and no overlap.
+  claim if succeeds {
+    result.intervals.sum(interval => interval.instructions) == result.instructions
+      and follow_on(result.intervals, result.instructions)
+  }
+
   var running = Machine.new(program), fast = Runner.new(program), intervals = List<Interval>()
   var kept = Checkpoints.new(program.memory_words)
   end = limit else Int.max_value()
   while not running.is_halted and running.executed < end {
+    invariant intervals.sum(interval => interval.instructions) == running.executed
+    invariant follow_on(intervals, running.executed)
+
     kept.offer(running)
     start = running.executed
     stretch = fast.run_until(edit running, min(start + interval_size, end))
@@ -43,7 +52,17 @@ pub fn record(program: Program, interval_size: Size, limit: Size?) -> Profile fa
   }
 }
 
+// Whether each interval ends where the next one starts, and the last at `end`.
+spec fn follow_on(intervals: [Interval], end: Int) -> Bool {
+  every i, interval in intervals {
+    interval.start + interval.instructions == (intervals.get(i + 1)?.start else end)
+  }
+}
+
 fn summarize(stretch: Stretch, start: Int, instructions: Int) -> Interval {
+  // The signature depends on the block counts, and on nothing else.
+  claim identical(result.signature, signature.of(stretch.blocks))
+
   busiest = stretch.blocks.max_by(block => block.instructions()) else panic("no block ran")
   Interval {
     start,
