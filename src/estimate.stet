@@ -10,6 +10,11 @@ pub fn time_slice(saved: Snapshot, design: Design) -> TimedSlice fails Flaw {
   TimedSlice { label: saved.label, start: saved.start.executed, cycles: core.cycle }
 }
 
+// What the whole phase would take at the slice's pace.
+fn TimedSlice.scaled_cycles(self) -> Int? {
+  @cycles.mul_div(@label.weight, @label.instructions, :half_even)
+}
+
 pub table Unusable | message: Str {
   not_one_run      | "the snapshots aren't the complete set from one run"
   too_many_cycles  | "the estimate doesn't fit in 64 bits"
@@ -17,11 +22,24 @@ pub table Unusable | message: Str {
 
 // The slices have to be in the order of their phases.
 pub fn whole_run(slices: [TimedSlice]) -> Timing fails Unusable {
+  // There's an estimate only for a complete set, and such a set is never called incomplete.
+  claim if succeeds {
+    is_complete(slices) and result.instructions == slices[0].label.run.instructions
+  }
+
+  claim if fails :not_one_run { not is_complete(slices) }
+  claim if succeeds {
+    result.cycles == slices.sum(slice => slice.scaled_cycles() else 0)
+  }
+
   run = (slices.first() else fail :not_one_run).label.run
   if slices.size != run.phase_count { fail :not_one_run }
 
   var instructions = 0, cycles = 0
   for phase, slice in slices {
+    invariant instructions == slices[..phase].sum(each => each.label.weight)
+    invariant cycles == slices[..phase].sum(each => each.scaled_cycles() else 0)
+
     label = slice.label
     if label.run != run or label.phase != phase { fail :not_one_run }
     instructions = instructions.checked_add(label.weight) else fail :not_one_run
@@ -32,4 +50,13 @@ pub fn whole_run(slices: [TimedSlice]) -> Timing fails Unusable {
 
   if instructions != run.instructions { fail :not_one_run }
   Timing { instructions, cycles }
+}
+
+// Whether there's one slice for each phase of one run, and their weights add up to that run.
+spec fn is_complete(slices: [TimedSlice]) -> Bool {
+  first = slices.first() else return false
+  run = first.label.run
+  slices.size == run.phase_count
+    and slices.sum(slice => slice.label.weight) == run.instructions
+    and every phase, slice in slices { slice.label.run == run and slice.label.phase == phase }
 }

@@ -15,6 +15,7 @@ pub data Image {
 
 pub fn Image.of(running: Machine) -> Image {
   require not running.is_halted
+  claim result.machine() == running
 
   Image {
     pc: running.pc,
@@ -29,6 +30,8 @@ pub fn Image.of(running: Machine) -> Image {
 }
 
 fn trimmed(page: [Int]) -> List<Int> {
+  claim every at, word in page { (result.get(at) else 0) == word }
+
   last = page.find_last_where(word => word != 0) else return []
   copy page[..last + 1]
 }

@@ -52,6 +52,8 @@ pub fn decode(file: [u8]) -> Snapshot fails Flaw {
   bytes.try_decode<Snapshot>(rest[8..]) else fail :unreadable
 }
 
+pub proof fn reads_back(saved: Snapshot) { claim decode(saved.encode()) == saved }
+
 // Passes on each of the slice's instructions as it runs, and then fails if they weren't the ones
 // that the first pass saw.
 pub inline fn Snapshot.replay<E>(self, visit: fn(Step) fails E) fails Flaw | E {
