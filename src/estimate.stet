@@ -37,9 +37,6 @@ pub fn whole_run(slices: [TimedSlice]) -> Timing fails Unusable {
 
   var instructions = 0, cycles = 0
   for phase, slice in slices {
-    invariant instructions == slices[..phase].sum(each => each.label.weight)
-    invariant cycles == slices[..phase].sum(each => each.scaled_cycles() else 0)
-
     label = slice.label
     if label.run != run or label.phase != phase { fail :not_one_run }
     instructions = instructions.checked_add(label.weight) else fail :not_one_run

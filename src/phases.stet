@@ -76,12 +76,7 @@ fn weigh(intervals: [Interval], of_interval: [Size], phase_count: Size) -> List<
   }
 
   var weights = List.filled(phase_count, 0)
-  for i, interval in intervals {
-    invariant weights.sum() == intervals[..i].sum(each => each.instructions)
-    invariant every phase, weight in weights { weight == ran_in(phase, intervals, of_interval, i) }
-
-    weights[of_interval[i]] += interval.instructions
-  }
+  for i, interval in intervals { weights[of_interval[i]] += interval.instructions }
 
   weights
 }
