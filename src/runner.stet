@@ -1,5 +1,4 @@
 // Runs a program quickly, a block at a time, and counts its blocks.
-import hint
 import ./code { Instruction, Program }
 import ./machine { Fault, Machine }
 
@@ -62,18 +61,13 @@ fn run_blocks(
   edit running: Machine,
   goal: Int,
 ) -> u64 fails Fault {
-  hint.no_inline()
   if running.is_halted { return empty_path }
 
   edit memory = running.memory[..]
   var registers = running.registers, pc: Size = running.pc, path = empty_path
   var left = goal - running.executed, unused = 0
   while left > 0 {
-    if blocks[pc].runs == 0 {
-      hint.cold_path()
-      seen.push(u32(pc))
-    }
-
+    if blocks[pc].runs == 0 { seen.push(u32(pc)) }
     blocks[pc].runs += 1
     left -= blocks[pc].size
     path = extend_path(path, pc)
