@@ -12,3 +12,12 @@
 5. The estimate comes from the slices alone, and never from a damaged, incomplete or mixed set of them.
 6. The same program and options always give the same results.
 7. Saving never overwrites my files, and never leaves half a set of slices.
+
+## Other rules
+- Phases are numbered in the order that they first appear. Phases and intervals count from 1, and instructions from 0.
+- A slice is the interval nearest its phase's center, or the middle one of a tie. The run's last interval, which may be short, is a slice only if it's alone in its phase.
+- A stretch too brief to matter at the given tolerance joins the nearest phase, even if it runs other code.
+- In a run of more than 32,768 intervals, the centers are fitted to a fixed random sample of that size. Every interval is still given a phase and counted.
+- In the timeline, a column's shade is the quarters of it that the phase ran, rounded up, so no phase is hidden.
+- A run that faults saves nothing, and gives no estimate.
+- A `pick` that's killed leaves a hidden .partial-tree-of-NAME beside its folder, which the next `pick` to that name removes.
