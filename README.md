@@ -70,7 +70,7 @@ The detailed model is a core that issues one instruction a cycle, in order, and 
 - The slices' weights add up to the instruction count of the first pass, whose intervals have no gaps or overlaps. Each slice is an interval of its own phase, and weighs exactly what that phase ran.
 - An interval's 16 numbers depend only on its block counts, and intervals with the same numbers are in the same phase.
 - The machine's state is restored exactly from a snapshot's copy of it, and a snapshot's file reads back as it was written.
-- An estimate is only given for one slice of each phase, all labeled with the same run, and with weights that add up to that run. It's the sum of the slices' cycles, each scaled to its weight.
+- An estimate is only given for one slice of each phase, all labeled with the same run, and with weights that add up to that run. It's the sum of the slices' scaled cycles. Scaling each one to its weight is only tested.
 
 ## What's checked on every run
 A snapshot has its interval's length, and a 64-bit hash of the order in which the first pass ran its blocks. A second, plain interpreter replays it before it's saved and whenever it's used, and refuses it if either differs. Its file has a checksum.
