@@ -45,7 +45,7 @@ pub fn each_snapshot<E>(
       weight: slice.weight,
     }
 
-    start = Image.of(running)
+    start = Image.of(program, edit running, interval.instructions) catch fault { ran_before(fault) }
     visit(Snapshot { label, path: interval.path, program: copy program, start, warmth: warm })
   }
 }

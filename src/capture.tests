@@ -20,7 +20,13 @@ test "each snapshot replays its interval of a plain run" (lines: List<Line>, siz
     saved = snapshot.decode(taken.encode())
     var pcs = List<Int>()
     saved.replay(step => pcs.push(step.pc))
-    expect (saved.start.machine(), pcs) == expected[saved.label.interval]
+    (start, expected_pcs) = expected[saved.label.interval]
+    (restored, places) = (saved.start.machine(), saved.start.places())
+    expect pcs == expected_pcs and Machine { ..restored, memory: start.memory } == start
+    for address, word in start.memory {
+      if places.find(address) is some(place) { expect restored.memory[place] == word }
+    }
+
     expect saved.label.interval == found.slices[saved.label.phase].interval
     weights[saved.label.phase] += saved.label.weight
   })

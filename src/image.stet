@@ -1,11 +1,38 @@
-// A copy of the machine's state that leaves out its unused memory.
-import ./code { register_count }
-import ./machine { Machine }
+// A copy of the machine's state that has only the words of memory which one slice uses.
+import bytes { Bytes }
+import ./code { Program, register_count }
+import ./machine { Fault, Machine }
+
+pub data Image {
+  pc: Size,
+  registers: [Int; register_count],
+  executed: Size,
+  memory_words: Size,
+  is_kept: List<u64>,  // A bit for each address.
+  words: List<Int>,    // Those that are kept, in order.
+}
+
+pub Image is Bytes {
+  version = 2
+
+  fn upgrade(take old: ImageV1) -> Image {
+    Image {
+      pc: old.pc,
+      registers: old.registers,
+      executed: old.executed,
+      memory_words: old.memory_words,
+      is_kept: List.filled(old.memory_words.ceil_div(64), u64.max_value()),
+      words: List.filled_by(old.memory_words, at => {
+        old.pages[at / page_words].get(at % page_words) else 0
+      }),
+    }
+  }
+}
 
 const page_words = 512
 
-// Each page leaves out the zeros at its end.
-pub data Image {
+// The first version had the whole memory. Each page leaves out the zeros at its end.
+data ImageV1 {
   pc: Size,
   registers: [Int; register_count],
   executed: Size,
@@ -13,42 +40,65 @@ pub data Image {
   pages: List<List<Int>>,
 } where pages.size == memory_words.ceil_div(page_words)
 
-pub fn Image.of(running: Machine) -> Image {
+pub ImageV1 is Bytes
+
+// Copies what the next `instructions` need. It finds that out by running them, and then puts the
+// machine back as it was.
+pub fn Image.of(program: Program, edit running: Machine, instructions: Int) -> Image fails Fault {
   require not running.is_halted
-  claim result.machine() == running
 
-  Image {
-    pc: running.pc,
-    registers: running.registers,
-    executed: running.executed,
-    memory_words: running.memory.size,
-    pages: List.filled_by(running.memory.size.ceil_div(page_words), number => {
-      start = number * page_words
-      trimmed(running.memory[start..min(start + page_words, running.memory.size)])
-    }),
+  (pc, registers, executed) = (running.pc, running.registers, running.executed)
+  var is_kept = List.filled(running.memory.size.ceil_div(64), u64(0))
+  var first_uses = List<(Size, Int)>()
+  for _ in 0..instructions {
+    step = running.step(program)
+    address = step.address else continue
+    if is_kept[address / 64] & bit_of(address) == 0 {
+      is_kept[address / 64] |= bit_of(address)
+      first_uses.push((address, step.old_word))
+    }
   }
+
+  (running.pc, running.registers, running.executed) = (pc, registers, executed)
+  running.is_halted = false
+
+  places = Places.of(is_kept)
+  var words = List.filled(first_uses.size, 0)
+  for (address, word) in first_uses {
+    running.memory[address] = word
+    words[places.find(address) else panic("a word that was used isn't kept")] = word
+  }
+
+  Image { pc, registers, executed, memory_words: running.memory.size, is_kept, words }
 }
 
-fn trimmed(page: [Int]) -> List<Int> {
-  claim every at, word in page { (result.get(at) else 0) == word }
+fn bit_of(address: Size) -> u64 { u64(1) << (address % 64) }
 
-  last = page.find_last_where(word => word != 0) else return []
-  copy page[..last + 1]
-}
-
+// The machine's memory is just the words that were kept, so it has to run with `places`.
 pub fn Image.machine(self) -> Machine {
-  memory = List.filled_by(@memory_words, at => @pages[at / page_words].get(at % page_words) else 0)
-  Machine { pc: @pc, registers: @registers, memory, executed: @executed }
+  Machine { pc: @pc, registers: @registers, memory: @words, executed: @executed }
 }
 
-test "an image gives its machine back" (size: u16, stores: List<(u16, Int)>) {
-  var running = Machine { pc: 3, memory: List.filled(size % 2000, 0), executed: 77 }
-  running.registers[2] = -1
-  for (at, word) in stores {
-    if running.memory.size > 0 { running.memory[Int(at) % running.memory.size] = word }
-  }
+pub fn Image.places(self) -> Places { Places.of(@is_kept) }
 
-  expect Image.of(running).machine() == running
+// Says where each word is among those that were kept.
+pub type Places { groups: List<Group> }
+
+// 64 addresses in a row, and how many words are kept below them.
+type Group { is_kept: u64, kept_before: Size }
+
+fn Places.of(is_kept: [u64]) -> Places {
+  var kept: Size = 0
+  groups = is_kept.map(bits => {
+    Group { is_kept: bits, kept_before: replace(edit kept, kept + bits.count_ones()) }
+  })
+
+  Places { groups }
 }
 
-expect Image.of(Machine { memory: [0, 7] + List.filled(600, 0) }).pages == [[0, 7], []]
+pub inline fn Places.find(self, address: Int) -> Size? {
+  group = try @groups.get(address >> 6)
+  bit = u64(1) << (address & 63)
+  if group.is_kept & bit == 0 { return none }
+  group.kept_before + (group.is_kept & (bit - 1)).count_ones()
+}

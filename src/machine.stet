@@ -29,6 +29,7 @@ pub data Step {
   pc: Size,
   instruction: Instruction,
   address: Size?,  // The word that was loaded or stored.
+  old_word: Int,   // What that word held before.
   next_pc: Size,
 }
 
@@ -38,6 +39,12 @@ pub fn Machine.new(program: Program) -> Machine {
 
 // Runs one instruction. Arithmetic wraps, and a shift uses the low six bits of its count.
 pub inline fn Machine.step(edit self, program: Program) -> Step fails Fault {
+  @step_with(program, address => Size.of(address))
+}
+
+// The same, for a machine that has only some of its memory. `place_of` says where a word is in it.
+pub inline fn Machine.step_with(edit self, program: Program, place_of: fn(Int) -> Size?) -> Step
+    fails Fault {
   require not @is_halted
 
   pc = @pc
@@ -45,7 +52,7 @@ pub inline fn Machine.step(edit self, program: Program) -> Step fails Fault {
   data = instruction.data
   a = @registers[instruction.first]
   x = @registers[instruction.second] +% instruction.constant
-  var next_pc: Size = pc + 1, address: Size? = none
+  var next_pc: Size = pc + 1, address: Size? = none, old_word = 0
   match instruction.op {
     :add => @registers[data] = a +% x
     :sub => @registers[data] = a -% x
@@ -60,11 +67,12 @@ pub inline fn Machine.step(edit self, program: Program) -> Step fails Fault {
     :shr => @registers[data] = Int.wrap(u64.wrap(a) >> (x & 63))
     :load | :store => {
       at = a +% x
-      if not (0 <= at < @memory.size) { fail Fault { pc, kind: :bad_address(at) } }
+      place = place_of(at) else fail Fault { pc, kind: :bad_address(at) }
+      old_word = @memory.get(place) else fail Fault { pc, kind: :bad_address(at) }
       if instruction.op == :load {
-        @registers[data] = @memory[at]
+        @registers[data] = old_word
       } else {
-        @memory[at] = @registers[data]
+        @memory[place] = @registers[data]
       }
 
       address = at
@@ -90,7 +98,7 @@ pub inline fn Machine.step(edit self, program: Program) -> Step fails Fault {
 
   @pc = next_pc
   @executed += 1
-  Step { pc, instruction, address, next_pc }
+  Step { pc, instruction, address, old_word, next_pc }
 }
 
 // The value that a program which has halted gave to `halt`.

@@ -58,10 +58,14 @@ pub proof fn reads_back(saved: Snapshot) { claim decode(saved.encode()) == saved
 // that the first pass saw.
 pub inline fn Snapshot.replay<E>(self, visit: fn(Step) fails E) fails Flaw | E {
   var running = @start.machine(), path = runner.empty_path, is_between_blocks = true
+  places = @start.places()
   for _ in 0..@label.instructions {
     if running.is_halted { fail Flaw.diverged }
     if is_between_blocks { path = runner.extend_path(path, running.pc) }
-    step = running.step(@program) catch _ { fail Flaw.diverged }
+    step = running.step_with(@program, address => places.find(address)) catch _ {
+      fail Flaw.diverged
+    }
+
     is_between_blocks = step.instruction.op.ends_block()
     visit(step)
   }

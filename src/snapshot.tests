@@ -1,3 +1,4 @@
+import codec
 import ./assembler
 import ./machine { Machine }
 import ./runner { Runner }
@@ -16,7 +17,7 @@ fn countdown() -> Snapshot {
     """).program
   var running = Machine.new(program), fast = Runner.new(program)
   _ = fast.run_until(edit running, 1)
-  start = Image.of(running)
+  start = Image.of(program, edit running, 8)
   path = fast.run_until(edit running, 11).path
   run = Run { id: 9, instructions: 27, phase_count: 1 }
   label = Label { run, phase: 0, interval: 1, instructions: 8, weight: 27 }
@@ -40,7 +41,11 @@ test "a replay that takes another path, or stops at another place, is refused" {
   expect replayed(snapshot) fails Flaw.diverged
 
   snapshot = countdown()
-  snapshot.start.pages[0] = [0, 1]
+  snapshot.start.words = [1]
+  expect replayed(snapshot) fails Flaw.diverged
+
+  snapshot = countdown()
+  snapshot.start.is_kept = [1]
   expect replayed(snapshot) fails Flaw.diverged
 
   snapshot = countdown()
@@ -74,4 +79,24 @@ test "a forged file with a good checksum can't crash a replay" (at: u16, byte: u
   }
 
   _ = replayed(snapshot) catch flaw { expect flaw == :diverged }
+}
+
+// The first version wrote this, for the third and fourth passes of a loop that stores r1 at
+// r1 + 600.
+const first_version = """
+  c2xpY2VwaWNrIHNuYXBzaG90Cj6WRDiajEoOhU9b9GEojbHJauGCjE7FlRkGBKcG1zqecyV/wJAourTsAcBNKQAAAAUBwMl7
+  AAEAGVgCAsDuvwABABlZAgPATSkCAwAAAcBb5QABAAEAwJTPAAEBAADARAwAAwAAhSobLz6MTi+Yo9IBY0BYXgAAAAAAAAAA
+  AAAAAAAAAAAAAAAAAAAAAAAAAAAAAAAAAAAAAAAAAAAAAAAAAAAAAAAAAAAAAAAAAAAAAAAAAAAAAAAAAAAAAAAAAAAAAAAA
+  AAAAAAAAAAAAAAAABAVAGQYEC1AAAwUFAAAAAAAAAAAAAAAAggYH2MdiwqY2BQHCpjYFAUFLH6bqb9L5XUoThaVLB2QayRnO
+  eOgBg21E2F0ayQEf80tRllhefvMYGwoYGwA=
+  """
+
+test "a snapshot with the whole memory, from the first version, still replays" {
+  saved = decode(codec.from_base64(first_version.replace("\n", "")) else panic("it's mistyped"))
+  var used = List<(Size, Int)>()
+  saved.replay(step => {
+    if step.address is some(address) { used.push((address, step.old_word)) }
+  })
+
+  expect used == [(603, 0), (604, 4), (602, 0), (603, 3)]
 }

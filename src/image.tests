@@ -1,0 +1,37 @@
+import ./assembler
+import ./helpers { Line, plain_interval, program_of }
+
+test "an image runs just as its machine does" (lines: List<Line>, before: u8, size: u8) {
+  program = program_of(lines)
+  var running = Machine.new(program)
+  _ = plain_interval(program, edit running, before) catch _ { return }
+  var after = copy running
+  count = plain_interval(program, edit after, size).pcs.size catch _ { return }
+  if running.is_halted { return }
+
+  start = copy running
+  image = Image.of(program, edit running, count)
+  expect running == start
+
+  var restored = image.machine()
+  places = image.places()
+  for _ in 0..count {
+    expect restored.step_with(program, address => places.find(address)) == running.step(program)
+    expect Machine { ..restored, memory: [] } == Machine { ..running, memory: [] }
+  }
+}
+
+test "only the words that are used are kept, as they were at the start" {
+  program = assembler.assemble("""
+    .memory 200
+    store r0, r0, 130
+    load r1, r0, 130
+    load r1, r0, 3
+    load r1, r0, 4
+    halt r1
+    """).program
+  var running = Machine { memory: List.filled_by(200, at => 1000 + at) }
+  image = Image.of(program, edit running, 3)
+  expect image.words == [1003, 1130]
+  expect [-1, 3, 4, 130, 256].map(at => image.places().find(at)) == [none, 0, none, 1, none]
+}
