@@ -1,18 +1,20 @@
 // The slicepick command. Only this module reads or writes anything.
 import cli
+import cores
 import error
 import file_trees
 import io
 import system
 import ./assembler { Assembly }
 import ./capture
+import ./code
 import ./estimate { TimedSlice }
 import ./machine
 import ./options { Command, Estimate, Measure, Pick }
 import ./phases { Phases }
 import ./profile { Profile }
 import ./report
-import ./snapshot { Flaw }
+import ./snapshot { Flaw, Snapshot }
 import ./timeline
 import ./timing { Design }
 
@@ -74,15 +76,48 @@ fn estimate_text(slices: [TimedSlice]) -> Text {
 
 fn flawed(name: Str, flaw: Flaw) -> Refusal { Refusal { message: "{name}: {flaw.message}" } }
 
-// The first snapshot says how many there are.
+// Snapshots are timed side by side. A failure is kept as a value, so that the one that's reported
+// is always the first.
+type Outcome = timed(TimedSlice) | flawed(Flaw) | unread(io.Error)
+
+fn read_snapshot(folder: Path, phase: Int) -> Snapshot {
+  snapshot.decode(io.read("{folder}/{snapshot_name(phase)}"))
+}
+
+fn time_saved(folder: Path, phase: Int, design: Design) -> Outcome {
+  :timed(estimate.time_slice(read_snapshot(folder, phase), design) catch e {
+    return match e {
+      Flaw(flaw) => :flawed(flaw)
+      io.Error(reason) => :unread(reason)
+    }
+  })
+}
+
+// Returns how many snapshots the first says there are, and how many of its size to time at once.
+fn plan_estimate(folder: Path) -> (Size, Size) {
+  first = read_snapshot(folder, 0)
+  (
+    first.label.run.phase_count,
+    (code.max_memory_words / (first.start.words.size + 1)).clamp(1, 256),
+  )
+}
+
 fn estimate_saved(folder: cli.File, given: Estimate) {
+  (path, design) = (folder.path(), given.design())
+  (count, batch_size) = plan_estimate(path) catch Flaw(flaw) {
+    fail flawed("{folder.text()}/{snapshot_name(0)}", flaw)
+  }
+
   var slices = List<TimedSlice>()
-  while slices.is_empty() or slices.size < slices[0].label.run.phase_count {
-    name = snapshot_name(slices.size)
-    file = io.read("{folder.path()}/{name}")
-    slices.push(estimate.time_slice(snapshot.decode(file), given.design()) catch flaw {
-      fail flawed("{folder.text()}/{name}", flaw)
-    })
+  while slices.size < count {
+    batch = List.filled_by(min(batch_size, count - slices.size), i => slices.size + i)
+    for outcome in cores.map(batch, phase => time_saved(path, phase, design)) {
+      match outcome {
+        :timed(slice) => slices.push(slice)
+        :flawed(flaw) => fail flawed("{folder.text()}/{snapshot_name(slices.size)}", flaw)
+        :unread(reason) => fail reason
+      }
+    }
   }
 
   io.write_stdout(estimate_text(slices))
@@ -94,7 +129,7 @@ fn replay(file: cli.File) {
   }
 }
 
-fn print_replay(saved: snapshot.Snapshot) {
+fn print_replay(saved: Snapshot) {
   // A dry run comes first, so that no wrong instruction is ever printed.
   saved.replay(_ => {})
   lines = List.filled_by(saved.program.code.size, pc => "{pc}: {saved.program.code[pc]}")

@@ -143,6 +143,18 @@ test "estimate refuses a mixed, damaged or incomplete set" with scenarios {
   })
 }
 
+test "of several bad snapshots, estimate reports the first" with scenarios {
+  with_tool(() => {
+    expect run_command("{pick_two} --tolerance 0").exit_code == 0
+    remove_file("slices/phase-4.snapshot")
+    for phase in reverse 1..=3 {
+      name = "slices/phase-{phase}.snapshot"
+      write_file(name, "")
+      expect run_command("estimate slices") == refused("{name}: it isn't a snapshot")
+    }
+  })
+}
+
 test "replay lists the slice's instructions" with scenarios {
   with_tool(() => {
     expect run_command(pick_two).exit_code == 0
