@@ -1,7 +1,7 @@
 // The second pass, which goes back to the start of each slice and takes its snapshot.
 import xxh
 import ./code { Program }
-import ./image { Image }
+import ./image
 import ./machine { Fault, Machine }
 import ./phases { Phases }
 import ./profile { Profile }
@@ -45,8 +45,18 @@ pub fn each_snapshot<E>(
       weight: slice.weight,
     }
 
-    start = Image.of(program, edit running, interval.instructions) catch fault { ran_before(fault) }
-    visit(Snapshot { label, path: interval.path, program: copy program, start, warmth: warm })
+    plain = image.visit(program, edit running, interval.instructions) catch fault {
+      ran_before(fault)
+    }
+
+    if plain.fingerprint != interval.fingerprint { panic("the two passes ran differently") }
+    visit(Snapshot {
+      label,
+      path: plain.path,
+      program: copy program,
+      start: plain.start,
+      warmth: warm,
+    })
   }
 }
 

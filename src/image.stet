@@ -2,6 +2,7 @@
 import bytes { Bytes }
 import ./code { Program, register_count }
 import ./machine { Fault, Machine }
+import ./trail { Trail }
 
 pub data Image {
   pc: Size,
@@ -42,16 +43,20 @@ data ImageV1 {
 
 pub ImageV1 is Bytes
 
+// What a plain run of a slice found.
+pub data Visit { start: Image, path: u64, fingerprint: u64 }
+
 // Copies what the next `instructions` need. It finds that out by running them, and then puts the
 // machine back as it was.
-pub fn Image.of(program: Program, edit running: Machine, instructions: Int) -> Image fails Fault {
+pub fn visit(program: Program, edit running: Machine, instructions: Int) -> Visit fails Fault {
   require not running.is_halted
 
   (pc, registers, executed) = (running.pc, running.registers, running.executed)
   var is_kept = List.filled(running.memory.size.ceil_div(64), u64(0))
-  var first_uses = List<(Size, Int)>()
+  var first_uses = List<(Size, Int)>(), followed = Trail.new()
   for _ in 0..instructions {
     step = running.step(program)
+    followed.follow(step)
     address = step.address else continue
     if is_kept[address / 64] & bit_of(address) == 0 {
       is_kept[address / 64] |= bit_of(address)
@@ -59,6 +64,7 @@ pub fn Image.of(program: Program, edit running: Machine, instructions: Int) -> I
     }
   }
 
+  fingerprint = followed.fingerprint(running)
   (running.pc, running.registers, running.executed) = (pc, registers, executed)
   running.is_halted = false
 
@@ -69,7 +75,8 @@ pub fn Image.of(program: Program, edit running: Machine, instructions: Int) -> I
     words[places.find(address) else panic("a word that was used isn't kept")] = word
   }
 
-  Image { pc, registers, executed, memory_words: running.memory.size, is_kept, words }
+  start = Image { pc, registers, executed, memory_words: running.memory.size, is_kept, words }
+  Visit { start, path: followed.path, fingerprint }
 }
 
 fn bit_of(address: Size) -> u64 { u64(1) << (address % 64) }

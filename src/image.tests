@@ -10,7 +10,7 @@ test "an image runs just as its machine does" (lines: List<Line>, before: u8, si
   if running.is_halted { return }
 
   start = copy running
-  image = Image.of(program, edit running, count)
+  image = visit(program, edit running, count).start
   expect running == start
 
   var restored = image.machine()
@@ -31,7 +31,7 @@ test "only the words that are used are kept, as they were at the start" {
     halt r1
     """).program
   var running = Machine { memory: List.filled_by(200, at => 1000 + at) }
-  image = Image.of(program, edit running, 3)
+  image = visit(program, edit running, 3).start
   expect image.words == [1003, 1130]
   expect [-1, 3, 4, 130, 256].map(at => image.places().find(at)) == [none, 0, none, 1, none]
 }

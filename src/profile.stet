@@ -2,13 +2,14 @@
 import ./checkpoints { Checkpoints }
 import ./code { Program }
 import ./machine { Fault, Machine }
-import ./runner { Runner, Stretch }
+import ./runner { BlockCount, Runner }
 import ./signature { Signature }
+import ./trail
 
 pub data Interval {
   start: Int,  // How many instructions ran before it.
   instructions: Int,
-  path: u64,
+  fingerprint: u64,
   busiest_block: u32,
   signature: Signature,
 }
@@ -40,8 +41,8 @@ pub fn record(program: Program, interval_size: Size, limit: Size?) -> Profile fa
 
     kept.offer(running)
     start = running.executed
-    stretch = fast.run_until(edit running, min(start + interval_size, end))
-    intervals.push(summarize(stretch, start, running.executed - start))
+    blocks = fast.run_until(edit running, min(start + interval_size, end))
+    intervals.push(summarize(blocks, start, running))
   }
 
   Profile {
@@ -59,16 +60,16 @@ spec fn follow_on(intervals: [Interval], end: Int) -> Bool {
   }
 }
 
-fn summarize(stretch: Stretch, start: Int, instructions: Int) -> Interval {
+fn summarize(blocks: [BlockCount], start: Int, end: Machine) -> Interval {
   // The signature depends on the block counts, and on nothing else.
-  claim identical(result.signature, signature.of(stretch.blocks))
+  claim identical(result.signature, signature.of(blocks))
 
-  busiest = stretch.blocks.max_by(block => block.instructions()) else panic("no block ran")
+  busiest = blocks.max_by(block => block.instructions()) else panic("no block ran")
   Interval {
     start,
-    instructions,
-    path: stretch.path,
+    instructions: end.executed - start,
+    fingerprint: trail.fingerprint(blocks, end),
     busiest_block: busiest.pc,
-    signature: signature.of(stretch.blocks),
+    signature: signature.of(blocks),
   }
 }

@@ -7,19 +7,6 @@ pub data BlockCount { pc: u32, size: u32, runs: Size }
 
 pub fn BlockCount.instructions(self) -> Int { Int(@size) * @runs }
 
-// What ran between two points of a run.
-pub data Stretch {
-  blocks: List<BlockCount>,  // In order of `pc`, so that the same counts give the same list.
-  path: u64,
-}
-
-// A path is a hash of the blocks in the order that they ran, which fixes every instruction.
-pub const empty_path: u64 = 1
-
-pub inline fn extend_path(path: u64, block: Size) -> u64 {
-  (path.rotate_left(23) ^ u64(block)) *% 0x9e37_79b9_7f4a_7c15
-}
-
 // The block that begins at some pc.
 type Block { size: u32, runs: Size }
 
@@ -41,15 +28,17 @@ pub fn Runner.new(program: Program) -> Runner {
 }
 
 // Runs whole blocks until the machine has executed at least `goal` instructions in all, or halts.
-pub fn Runner.run_until(edit self, edit running: Machine, goal: Int) -> Stretch fails Fault {
-  path = run_blocks(@code, edit @blocks, edit @seen, edit running, goal)
+// Returns the blocks in order of `pc`, so that the same counts give the same list.
+pub fn Runner.run_until(edit self, edit running: Machine, goal: Int) -> List<BlockCount>
+    fails Fault {
+  run_blocks(@code, edit @blocks, edit @seen, edit running, goal)
   @seen.sort()
   blocks = @seen.map(pc => {
     BlockCount { pc, size: @blocks[pc].size, runs: replace(edit @blocks[pc].runs, 0) }
   })
 
   @seen.clear()
-  Stretch { blocks, path }
+  blocks
 }
 
 // This is the hot loop. It has to agree with Machine.step, and shares no code with it so that each
@@ -60,17 +49,16 @@ fn run_blocks(
   edit seen: List<u32>,
   edit running: Machine,
   goal: Int,
-) -> u64 fails Fault {
-  if running.is_halted { return empty_path }
+) fails Fault {
+  if running.is_halted { return }
 
   edit memory = running.memory[..]
-  var registers = running.registers, pc: Size = running.pc, path = empty_path
+  var registers = running.registers, pc: Size = running.pc
   var left = goal - running.executed, unused = 0
   while left > 0 {
     if blocks[pc].runs == 0 { seen.push(u32(pc)) }
     blocks[pc].runs += 1
     left -= blocks[pc].size
-    path = extend_path(path, pc)
     loop {
       instruction = code[pc]
       a = registers[instruction.first]
@@ -146,5 +134,4 @@ fn run_blocks(
   running.executed = goal - left - unused
   running.registers = registers
   running.pc = pc
-  path
 }

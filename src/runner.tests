@@ -16,7 +16,7 @@ fn expect_agreement(program: Program, size: Int) {
       panic("the runner missed a fault")
     }
 
-    blocks = runner.run_until(edit fast, goal).blocks
+    blocks = runner.run_until(edit fast, goal)
     expect fast == plain
     expect Map.of(blocks, block => (Int(block.pc), Int(block.runs))) == expected.block_runs
     expect blocks.map(block => block.pc).is_sorted() and blocks.size == expected.block_runs.size
@@ -44,22 +44,4 @@ test "every op agrees at the edges of its operands" {
       expect_agreement(assembler.assemble(source).program, 1)
     }
   }
-}
-
-test "the path tells apart two orders of the same blocks" {
-  paths = [0, 1].map(first => {
-    program = assembler.assemble("""
-            set r1, {first}
-            jump top
-      top:  beq r1, 0, zero
-            set r1, 0
-            jump top
-      zero: set r1, 1
-            jump top
-      """).program
-    var running = Machine.new(program), runner = Runner.new(program)
-    runner.run_until(edit running, 8)
-  })
-
-  expect paths[0].blocks == paths[1].blocks and paths[0].path != paths[1].path
 }

@@ -6,7 +6,7 @@ import crc
 import ./code { Program }
 import ./image { Image }
 import ./machine { Step }
-import ./runner
+import ./trail { Trail }
 import ./warmth { Warmth }
 
 const magic = "slicepick snapshot\n"
@@ -25,7 +25,7 @@ pub data Label { run: Run, phase: Size, interval: Size, instructions: Positive, 
 
 pub data Snapshot {
   label: Label,
-  path: u64,  // The path that the interval took in the first pass.
+  path: u64,  // The path that the interval took.
   program: Program,
   start: Image,
   warmth: Warmth,
@@ -55,20 +55,19 @@ pub fn decode(file: [u8]) -> Snapshot fails Flaw {
 pub proof fn reads_back(saved: Snapshot) { claim decode(saved.encode()) == saved }
 
 // Passes on each of the slice's instructions as it runs, and then fails if they weren't the ones
-// that the first pass saw.
+// that were recorded.
 pub inline fn Snapshot.replay<E>(self, visit: fn(Step) fails E) fails Flaw | E {
-  var running = @start.machine(), path = runner.empty_path, is_between_blocks = true
+  var running = @start.machine(), trail = Trail.new()
   places = @start.places()
   for _ in 0..@label.instructions {
     if running.is_halted { fail Flaw.diverged }
-    if is_between_blocks { path = runner.extend_path(path, running.pc) }
     step = running.step_with(@program, address => places.find(address)) catch _ {
       fail Flaw.diverged
     }
 
-    is_between_blocks = step.instruction.op.ends_block()
+    trail.follow(step)
     visit(step)
   }
 
-  if path != @path or not is_between_blocks { fail Flaw.diverged }
+  if trail.path != @path or not trail.is_between_blocks { fail Flaw.diverged }
 }

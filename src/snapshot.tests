@@ -1,5 +1,6 @@
 import codec
 import ./assembler
+import ./image
 import ./machine { Machine }
 import ./runner { Runner }
 
@@ -17,8 +18,7 @@ fn countdown() -> Snapshot {
     """).program
   var running = Machine.new(program), fast = Runner.new(program)
   _ = fast.run_until(edit running, 1)
-  start = Image.of(program, edit running, 8)
-  path = fast.run_until(edit running, 11).path
+  image.Visit { start, path, .. } = image.visit(program, edit running, 8)
   run = Run { id: 9, instructions: 27, phase_count: 1 }
   label = Label { run, phase: 0, interval: 1, instructions: 8, weight: 27 }
   Snapshot { label, path, program, start, warmth: Warmth { lines: [0] } }

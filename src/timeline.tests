@@ -10,7 +10,7 @@ fn run_of(parts: [(Int, Size)]) -> (Profile, Phases) {
     intervals.push(Interval {
       start,
       instructions,
-      path: 0,
+      fingerprint: 0,
       busiest_block: 0,
       signature: signature.origin,
     })

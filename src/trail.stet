@@ -1,0 +1,45 @@
+// Hashes of what ran, by which one run of an interval is checked against another.
+import splitmix
+import ./machine { Machine, Step }
+import ./runner { BlockCount }
+
+// Sums up an interval of the first pass, by its block counts and the registers that it ends with.
+pub fn fingerprint(blocks: [BlockCount], end: Machine) -> u64 {
+  var sum: u64 = 0
+  for block in blocks { sum = sum +% block_hash(block.pc) *% u64(block.runs) }
+  with_state(sum, end)
+}
+
+// Follows a plain run, an instruction at a time.
+pub type Trail {
+  // A hash of the blocks in the order that they ran, which fixes every instruction.
+  pub readonly path: u64 = 1,
+  pub readonly is_between_blocks: Bool = true,
+  sum: u64 = 0,
+}
+
+pub fn Trail.new() -> Trail { Trail {} }
+
+pub inline fn Trail.follow(edit self, step: Step) {
+  if @is_between_blocks {
+    @path = extended(@path, u64(step.pc))
+    @sum = @sum +% block_hash(step.pc)
+  }
+
+  @is_between_blocks = step.instruction.op.ends_block()
+}
+
+// What the first pass should have found for the same instructions.
+pub fn Trail.fingerprint(self, end: Machine) -> u64 { with_state(@sum, end) }
+
+fn block_hash(pc: Size) -> u64 { splitmix.mix(u64(pc) + 1) }
+
+fn extended(hash: u64, number: u64) -> u64 {
+  (hash.rotate_left(23) ^ number) *% 0x9e37_79b9_7f4a_7c15
+}
+
+fn with_state(sum: u64, end: Machine) -> u64 {
+  var hash = extended(sum, u64(end.pc))
+  for value in end.registers { hash = extended(hash, u64.wrap(value)) }
+  hash
+}
