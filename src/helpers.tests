@@ -1,4 +1,5 @@
 // Generated programs, and a plain account of their runs, for several modules' tests.
+import random { Rng }
 import ./assembler
 import ./code { Op, Program }
 import ./machine { Machine }
@@ -32,6 +33,69 @@ pub fn program_of(lines: [Line]) -> Program {
 
   text.add("at{lines.size}: add r6, r6, 1\nadd r1, r1, 301\nblt r6, 40, at0\nhalt r1")
   assembler.assemble(text).program
+}
+
+// Makes a program more like a real one, with routines, counted loops and short forward branches.
+// It never halts, and seldom faults. r1 to r4 hold data, r7 is random, and r8 counts a loop.
+pub fn application_of(seed: u64, memory_words: Int = 1100) -> Program {
+  var rng = random.new(seed), text = ".memory {memory_words}\nset r7, {Int.wrap(seed)}\ntop:\n"
+  routines = 1 + rng.below(3)
+  for _ in 0..4 { text.add("call routine{rng.below(routines)}\n") }
+  text.add("jump top\n")
+  for number in 0..routines {
+    name = "routine{number}"
+    is_loop = rng.below(3) > 0
+    (first, stride) = one_of([(10, 1), (3, 2), (700, -1), (900, -3), (0, 1)], edit rng)
+    text.add("{name}: set r8, {first}\n{name}_again:\n")
+
+    count = 1 + rng.below(one_of([2, 5, 12], edit rng))
+    for at in 0..count {
+      target = "{name}_{min(at + 1 + rng.below(4), count)}"
+      text.add("{name}_{at}: {any_statement(target, edit rng)}\n")
+    }
+
+    text.add("{name}_{count}: add r8, r8, {stride}\n")
+    if is_loop {
+      end = first + stride * one_of([1, 3, 40, 290], edit rng)
+      branch = one_of(["bne", if stride > 0 { "blt" } else { "bge" }], edit rng)
+      text.add("{branch} r8, {end}, {name}_again\n")
+    }
+
+    text.add("ret\n")
+  }
+
+  assembler.assemble(text).program
+}
+
+fn one_of<T: Copy>(choices: [T], edit rng: Rng) -> T { choices[rng.below(choices.size)] }
+
+// `target` is a label further on.
+fn any_statement(target: Str, edit rng: Rng) -> Text {
+  data = "r{1 + rng.below(4)}"
+  a = one_of([data[..], data, data, "r0", "r1", "r2", "r3", "r4", "r7", "r8"], edit rng)
+  x = one_of(
+    ["0", "1", "-1", "3", "7", "65", "0x8000000000000000", "r1", "r2", "r7", "r8"],
+    edit rng,
+  )
+  arithmetic = one_of(["add", "sub", "mul", "and", "or", "xor", "shl", "shr"], edit rng)
+  access = one_of(["load", "store"], edit rng)
+  division = one_of(["div", "rem"], edit rng)
+  branch = one_of(["beq", "bne", "blt", "bge"], edit rng)
+  match rng.below(100) {
+    0..=34 => "{arithmetic} {data}, {a}, {x}"
+    35..=39 => "set {data}, {x}"
+    40..=49 => "mul r7, r7, 6364136223846793005\nadd r7, r7, 1442695040888963407"
+    50..=57 => "shr r5, {a}, {rng.below(60)}\nand r5, r5, 1023\n{access} {data}, r5, 70"
+    58..=69 => "{access} {data}, r8, {rng.below(4)}"
+    70..=72 => "and {data}, {data}, 511\nload {data}, {data}, 1"
+    73..=77 => "or r5, {a}, 1\n{division} {data}, {data}, r5"
+    78..=85 => "shr r5, r7, {rng.below(60)}\nand r5, r5, 1\n{branch} r5, {rng.below(2)}, {target}"
+    86..=93 => "{branch} {a}, {x}, {target}"
+    94..=96 => "jump {target}"
+    97 => "{division} {data}, {a}, {x}"
+    98 => "{access} {data}, {a}, {x}"
+    else => "beq r8, {rng.below(100)}, top"
+  }
 }
 
 // An interval as README.md describes it, worked out one instruction at a time.

@@ -1,137 +1,208 @@
-// Runs a program quickly, a block at a time, and counts its blocks.
-import ./code { Instruction, Program }
+// Runs a program quickly, and counts its blocks.
+//
+// It begins a block at a time, and compiles a trace from each block that has run often. It has to
+// agree with Machine.step, and shares no code with it so that each checks the other.
+import ./code { Instruction, Program, register_count }
+import ./compiler { Compiled }
+import ./engine { Entry }
 import ./machine { Fault, Machine }
+import ./trace
 
 // How often the block that begins at `pc` ran, and how many instructions it has.
 pub data BlockCount { pc: u32, size: u32, runs: Size }
 
 pub fn BlockCount.instructions(self) -> Int { Int(@size) * @runs }
 
-// The block that begins at some pc.
-type Block { size: u32, runs: Size }
+// Compiling a block takes about as long as running it this many times.
+const default_patience = 48
 
-// Between calls, no block has any runs and `seen` is empty. A fault ends the run, so neither the
-// runner nor the machine may be used after one.
+// A stretch can end inside a trace, and the next then runs the rest of it block by block. Such a
+// run counts for this much less, or in time every block would have a trace of its own.
+const resumed_discount = 64
+
+// What's known about the block that begins at some pc.
+type Block { runs: Int = 0, heat: u32 = 0, is_in_trace: Bool = false }
+
+// Between calls, nothing has any runs. A fault ends the run, so neither the runner nor the machine
+// may be used after one.
 pub type Runner {
-  code: List<Instruction>,
+  program: read Program,
+  patience: Size,
+  sizes: List<u32>,
   blocks: List<Block>,
   seen: List<u32> = [],  // The blocks that have run, so that a large program's aren't all searched.
+  compiled: Compiled = Compiled {},
+  entries: List<Entry>,
+  routes: Map<u32, List<u32>> = Map(),  // The blocks of each trace.
+  entered: List<u32> = [],  // The traces whose runs haven't been added to their blocks'.
 }
 
-pub fn Runner.new(program: Program) -> Runner {
-  var blocks = List.filled(program.code.size, Block { size: 1, runs: 0 })
+pub fn Runner.new(program: Program, patience: Size = default_patience) -> Runner {
+  count = program.code.size
+  var sizes = List.filled(count, u32(1))
   for pc, instruction in reverse program.code {
-    if not instruction.op.ends_block() { blocks[pc].size = blocks[pc + 1].size + 1 }
+    if not instruction.op.ends_block() { sizes[pc] = sizes[pc + 1] + 1 }
   }
 
-  Runner { code: program.code, blocks }
+  Runner {
+    program,
+    patience,
+    sizes,
+    blocks: List.filled(count, Block {}),
+    entries: List.filled(count, Entry {}),
+  }
 }
 
 // Runs whole blocks until the machine has executed at least `goal` instructions in all, or halts.
 // Returns the blocks in order of `pc`, so that the same counts give the same list.
 pub fn Runner.run_until(edit self, edit running: Machine, goal: Int) -> List<BlockCount>
     fails Fault {
-  run_blocks(@code, edit @blocks, edit @seen, edit running, goal)
-  @seen.sort()
-  blocks = @seen.map(pc => {
-    BlockCount { pc, size: @blocks[pc].size, runs: replace(edit @blocks[pc].runs, 0) }
-  })
+  @compiled.slots[..register_count].copy_from(running.registers)
+  while running.executed < goal and not running.is_halted {
+    @spend(edit running, min(goal - running.executed, engine.max_budget))
+    @settle(edit running)
+  }
 
+  running.registers.copy_from(@compiled.slots[..register_count])
+  @seen.sort()
+  blocks =
+    @seen.map(pc => BlockCount { pc, size: @sizes[pc], runs: replace(edit @blocks[pc].runs, 0) })
   @seen.clear()
   blocks
 }
 
-// This is the hot loop. It has to agree with Machine.step, and shares no code with it so that each
-// checks the other. Fusing pairs of instructions, or separate ops for constants, gained under 10%.
-fn run_blocks(
-  code: [Instruction],
-  edit blocks: [Block],
-  edit seen: List<u32>,
-  edit running: Machine,
-  goal: Int,
-) fails Fault {
-  if running.is_halted { return }
-
-  edit memory = running.memory[..]
-  var registers = running.registers, pc: Size = running.pc
-  var left = goal - running.executed, unused = 0
+// Runs until the budget is spent, the machine halts or a block has been compiled.
+fn Runner.spend(edit self, edit running: Machine, budget: Int) fails Fault {
+  var left = budget, has_left_trace = false
   while left > 0 {
-    if blocks[pc].runs == 0 { seen.push(u32(pc)) }
-    blocks[pc].runs += 1
-    left -= blocks[pc].size
-    loop {
-      instruction = code[pc]
-      a = registers[instruction.first]
-      x = registers[instruction.second] +% instruction.constant
-      pc += 1
-      match instruction.op {
-        :add => registers[instruction.data] = a +% x
-        :sub => registers[instruction.data] = a -% x
-        :mul => registers[instruction.data] = a *% x
-        :div => {
-          if x == 0 { fail Fault { pc: pc - 1, kind: :division_by_zero } }
-          registers[instruction.data] = if x == -1 { 0 -% a } else { a / x }
-        }
-        :rem => {
-          if x == 0 { fail Fault { pc: pc - 1, kind: :division_by_zero } }
-          registers[instruction.data] = if x == -1 { 0 } else { a % x }
-        }
-        :bit_and => registers[instruction.data] = a & x
-        :bit_or => registers[instruction.data] = a | x
-        :bit_xor => registers[instruction.data] = a ^ x
-        :shl => registers[instruction.data] = a <<% (x & 63)
-        :shr => registers[instruction.data] = Int.wrap(u64.wrap(a) >> (x & 63))
-        :load => {
-          at = a +% x
-          if not (0 <= at < memory.size) { fail Fault { pc: pc - 1, kind: :bad_address(at) } }
-          registers[instruction.data] = memory[at]
-        }
-        :store => {
-          at = a +% x
-          if not (0 <= at < memory.size) { fail Fault { pc: pc - 1, kind: :bad_address(at) } }
-          memory[at] = registers[instruction.data]
-        }
-        :beq => {
-          if a == x { pc = instruction.target }
-          break
-        }
-        :bne => {
-          if a != x { pc = instruction.target }
-          break
-        }
-        :blt => {
-          if a < x { pc = instruction.target }
-          break
-        }
-        :bge => {
-          if a >= x { pc = instruction.target }
-          break
-        }
-        :jump => {
-          pc = instruction.target
-          break
-        }
-        :call => {
-          registers[instruction.data] = pc
-          pc = instruction.target
-          break
-        }
-        :jr => {
-          if not (0 <= a < code.size) { fail Fault { pc: pc - 1, kind: :bad_jump(a) } }
-          pc = a
-          break
-        }
-        :halt => {
-          pc -= 1
-          running.is_halted = true
-          (unused, left) = (left, 0)
-          break
-        }
-      }
+    pc = running.pc
+    if @entries[pc].size <= left {
+      (running.pc, left) = engine.run(
+        @compiled.steps,
+        edit @entries,
+        edit @entered,
+        edit @compiled.slots,
+        edit running.memory,
+        pc,
+        left,
+      )
+      has_left_trace = true
+      continue
+    }
+
+    if @entries[pc].size == engine.no_trace and @warms_up(pc, has_left_trace) {
+      @settle(edit running)
+      @compile(pc)
+      return
+    }
+
+    has_left_trace = false
+    @count(pc, 1, edit running)
+    left -= @sizes[pc]
+    running.pc = run_block(
+      @program.code,
+      pc,
+      edit @compiled.slots[..register_count],
+      edit running.memory,
+    ) else {
+      (running.pc, running.is_halted) = (pc + @sizes[pc] - 1, true)
+      return
     }
   }
+}
 
-  running.executed = goal - left - unused
-  running.registers = registers
-  running.pc = pc
+// Notes that a block has no trace, and returns whether it's time to compile one.
+fn Runner.warms_up(edit self, pc: Size, has_left_trace: Bool) -> Bool {
+  edit block = @blocks[pc]
+  block.heat += if block.is_in_trace and not has_left_trace { 1 } else { resumed_discount }
+  if block.heat <= @patience * resumed_discount { return false }
+  block.heat = 0
+  trace.can_enter(@program, @sizes, pc)
+}
+
+fn Runner.compile(edit self, pc: Size) {
+  if not @compiled.has_room() {
+    for head, _ in @routes { @entries[head] = Entry {} }
+    @routes.clear()
+    @compiled.clear()
+    for edit block in @blocks { block.is_in_trace = false }
+  }
+
+  built = trace.build(@program, @sizes, pc)
+  for block in built.blocks { @blocks[block].is_in_trace = true }
+  @entries[pc] = Entry { first_step: u32(@compiled.steps.size), size: u32(built.size) }
+  @routes[u32(pc)] = built.blocks
+  @compiled.add(@program, built)
+}
+
+// Adds the traces' runs to their blocks', and to the machine's count.
+fn Runner.settle(edit self, edit running: Machine) {
+  while @entered.pop() is some(head) {
+    runs = replace(edit @entries[head].runs, 0)
+    for block in copy @routes[head] { @count(block, runs, edit running) }
+  }
+}
+
+inline fn Runner.count(edit self, pc: Size, runs: Int, edit running: Machine) {
+  if @blocks[pc].runs == 0 { @seen.push(u32(pc)) }
+  @blocks[pc].runs += runs
+  running.executed += runs * @sizes[pc]
+}
+
+// Runs one block, and returns where the next begins, or none if it halts.
+inline fn run_block(
+  code: [Instruction],
+  start: Size,
+  edit registers: [Int],
+  edit memory: [Int],
+) -> Size? fails Fault {
+  var pc = start
+  loop {
+    instruction = code[pc]
+    a = registers[instruction.first]
+    x = registers[instruction.second] +% instruction.constant
+    pc += 1
+    match instruction.op {
+      :add => registers[instruction.data] = a +% x
+      :sub => registers[instruction.data] = a -% x
+      :mul => registers[instruction.data] = a *% x
+      :div => {
+        if x == 0 { fail Fault { pc: pc - 1, kind: :division_by_zero } }
+        registers[instruction.data] = if x == -1 { 0 -% a } else { a / x }
+      }
+      :rem => {
+        if x == 0 { fail Fault { pc: pc - 1, kind: :division_by_zero } }
+        registers[instruction.data] = if x == -1 { 0 } else { a % x }
+      }
+      :bit_and => registers[instruction.data] = a & x
+      :bit_or => registers[instruction.data] = a | x
+      :bit_xor => registers[instruction.data] = a ^ x
+      :shl => registers[instruction.data] = a <<% (x & 63)
+      :shr => registers[instruction.data] = Int.wrap(u64.wrap(a) >> (x & 63))
+      :load => {
+        at = a +% x
+        if not (0 <= at < memory.size) { fail Fault { pc: pc - 1, kind: :bad_address(at) } }
+        registers[instruction.data] = memory[at]
+      }
+      :store => {
+        at = a +% x
+        if not (0 <= at < memory.size) { fail Fault { pc: pc - 1, kind: :bad_address(at) } }
+        memory[at] = registers[instruction.data]
+      }
+      :beq => return if a == x { instruction.target } else { pc }
+      :bne => return if a != x { instruction.target } else { pc }
+      :blt => return if a < x { instruction.target } else { pc }
+      :bge => return if a >= x { instruction.target } else { pc }
+      :jump => return instruction.target
+      :call => {
+        registers[instruction.data] = pc
+        return instruction.target
+      }
+      :jr => {
+        if not (0 <= a < code.size) { fail Fault { pc: pc - 1, kind: :bad_jump(a) } }
+        return a
+      }
+      :halt => return none
+    }
+  }
 }

@@ -1,10 +1,12 @@
 import ./assembler
 import ./code { Op }
-import ./helpers { Line, plain_interval, program_of }
+import ./helpers { Line, application_of, plain_interval, program_of }
 
 // Runs both ways in several stretches, and compares everything after each.
-fn expect_agreement(program: Program, size: Int) {
-  var plain = Machine.new(program), fast = Machine.new(program), runner = Runner.new(program)
+fn expect_agreement(program: Program, size: Int, patience: Size = 0) {
+  var plain = Machine.new(program)
+  var fast = Machine.new(program)
+  var runner = Runner.new(program, patience)
   for _ in 0..8 {
     goal = fast.executed + size
     expected = plain_interval(program, edit plain, size) catch fault {
@@ -24,8 +26,23 @@ fn expect_agreement(program: Program, size: Int) {
   }
 }
 
-test "the runner agrees with the plain machine" (lines: List<Line>, size: u8) {
-  expect_agreement(program_of(lines), size)
+test "the runner agrees with the plain machine" (lines: List<Line>, size: u8, patience: u8) {
+  expect_agreement(program_of(lines), size, patience % 4)
+}
+
+test "it agrees on programs with loops and routines" (seed: u64, size: u16, patience: u8) {
+  expect_agreement(application_of(seed), size % 2000, patience % 4)
+}
+
+test "it goes on when its traces have used up the slots" {
+  var source = "top:\n"
+  for i in 0..60_000 {
+    source.add(
+      "xor r1, r1, {i}\nadd r1, r1, r2\n{if i % 99 == 0 { "bne r2, 0, top\n" } else { "" }}"
+    )
+  }
+
+  expect_agreement(assembler.assemble("{source}jump top").program, 40_000)
 }
 
 test "every op agrees at the edges of its operands" {

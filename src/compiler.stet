@@ -1,0 +1,156 @@
+// Turns traces into the engine's steps.
+import ./code { Instruction, Program, register_count }
+import ./engine { Kind, Slot, Step, slot_count }
+import ./graph { Graph, Node, Operation, Value }
+import ./trace { Trace }
+
+// The slots begin with the registers and then the passing values, which all traces share. No trace
+// needs more than this many of those, or of constants.
+const slots_per_trace = 16 * trace.full_size
+const first_constant = register_count + slots_per_trace
+
+pub data Compiled {
+  steps: List<Step> = [],
+  slots: List<Int> = List.filled(slot_count, 0),
+  constants: Map<Int, Slot> = Map(),
+  free_slot: Size = first_constant,
+}
+
+pub fn Compiled.has_room(self) -> Bool { @free_slot + slots_per_trace <= slot_count }
+
+// Forgets every trace, and keeps the registers.
+pub fn Compiled.clear(edit self) {
+  @steps.clear()
+  @constants.clear()
+  @free_slot = first_constant
+}
+
+fn Compiled.constant(edit self, number: Int) -> Slot {
+  if number == 0 { return 0 }
+  if @constants.get(number) is some(slot) { return slot }
+  slot = Slot(@free_slot)
+  @free_slot += 1
+  @slots[slot] = number
+  @constants[number] = slot
+  slot
+}
+
+// A step whose operands are still values.
+data Task { kind: Kind, result: Value, operands: [Value; 3], pc: u32 = 0 }
+
+pub fn Compiled.add(edit self, program: Program, take built: Trace) {
+  // An input that ends up in another register is copied, as its own may be overwritten first.
+  for register, edit value in built.registers {
+    if 0 < value < register_count and value != register {
+      value = built.graph.push(Node { operation: :add, a: value })
+    }
+  }
+
+  tasks = tasks_of(built, program.memory_words)
+  homes = @place(built, tasks)
+  for task in tasks {
+    [a, b, c] = task.operands
+    @steps.push(Step {
+      kind: task.kind,
+      to: homes[task.result],
+      a: homes[a],
+      b: homes[b],
+      c: homes[c],
+      d: @constant(task.pc),
+    })
+  }
+
+  for register, value in built.registers {
+    if homes[value] != register {
+      @steps.push(Step { kind: :add, to: Slot(register), a: homes[value] })
+    }
+  }
+
+  @steps.push(@exit_step(program, built.exit))
+}
+
+// Lists the work that's needed, in order.
+fn tasks_of(built: Trace, memory_words: Size) -> List<Task> {
+  nodes = built.graph.nodes
+  var roots = built.registers.list()
+  for value, node in nodes {
+    if built.graph.has_effect(node, memory_words) { roots.push(Value(value)) }
+  }
+
+  var use_counts = built.graph.count_uses(roots), tasks = List<Task>()
+  for value, node in reverse nodes {
+    if use_counts[value] == 0 or node.operation is :input | :constant { continue }
+    inner = nodes[node.a]
+    if use_counts[node.a] == 1 and fused(inner.operation, node.operation) is some(kind) {
+      use_counts[node.a] = 0
+      tasks.push(Task { kind, result: Value(value), operands: [inner.a, inner.b, node.b] })
+    } else {
+      kind = kind_of(node.operation)
+      tasks.push(Task {
+        kind,
+        result: Value(value),
+        operands: node.operands(),
+        pc: u32(node.number),
+      })
+    }
+  }
+
+  tasks.reverse()
+  tasks
+}
+
+table fused(inner: Operation, outer: Operation) -> Kind? {
+  :mul | :add     => :mul_add
+  :shr | :bit_and => :field
+  _    | _        => none
+}
+
+fn kind_of(operation: Operation) -> Kind {
+  Kind.from_name(operation.name) else panic("{operation} takes no step")
+}
+
+// Returns each value's slot. A register's last value goes straight into it, unless its input is
+// needed later.
+fn Compiled.place(edit self, built: Trace, tasks: [Task]) -> List<Slot> {
+  nodes = built.graph.nodes
+  var homes = List.filled(nodes.size, Slot(0)), last_read = [0; register_count]
+  for register in 0..register_count { homes[register] = Slot(register) }
+  for value in built.registers { @place_if_constant(built.graph, value, edit homes) }
+  for at, task in tasks {
+    for value in task.operands {
+      if value < register_count { last_read[value] = at }
+      @place_if_constant(built.graph, value, edit homes)
+    }
+  }
+
+  for at, task in tasks {
+    homes[task.result] = if built.registers.find(task.result) is some(register)
+        and last_read[register] <= at {
+      Slot(register)
+    } else {
+      Slot(register_count + at)
+    }
+  }
+
+  homes
+}
+
+fn Compiled.place_if_constant(edit self, nodes: Graph, value: Value, edit homes: [Slot]) {
+  if nodes.number_in(value) is some(number) { homes[value] = @constant(number) }
+}
+
+fn Compiled.exit_step(edit self, program: Program, exit: trace.Exit) -> Step {
+  match exit {
+    :goto(pc) => Step { kind: :jump, targets: [u32(pc), 0] }
+    :decide(pc) => {
+      Instruction { op, first, second, constant, target, .. } = program.code[pc]
+      Step {
+        kind: Kind.from_name(op.name) else panic("{op.word} decides nothing"),
+        a: first,
+        b: if second == 0 { @constant(constant) } else { second },
+        d: @constant(pc),
+        targets: [u32(pc + 1), target],
+      }
+    }
+  }
+}
