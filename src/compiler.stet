@@ -1,12 +1,13 @@
 // Turns traces into the engine's steps.
+import arrays
 import ./code { Instruction, Program, register_count }
 import ./engine { Kind, Slot, Step, slot_count }
-import ./graph { Graph, Node, Operation, Value }
+import ./graph { Graph, Node, Operation, Value, always }
 import ./trace { Trace }
 
 // The slots begin with the registers and then the passing values, which all traces share. No trace
-// needs more than this many of those, or of constants.
-const slots_per_trace = 16 * trace.full_size
+// needs more than this many of those, or of constants and tallies.
+const slots_per_trace = 24 * trace.full_size
 const first_constant = register_count + slots_per_trace
 
 pub data Compiled {
@@ -36,9 +37,14 @@ fn Compiled.constant(edit self, number: Int) -> Slot {
 }
 
 // A step whose operands are still values.
-data Task { kind: Kind, result: Value, operands: [Value; 3], pc: u32 = 0 }
+data Task { kind: Kind, result: Value, operands: [Value; 4], number: Int = 0 }
 
-pub fn Compiled.add(edit self, program: Program, take built: Trace) {
+// Returns the slot where the trace's tallies begin.
+pub fn Compiled.add(edit self, program: Program, take built: Trace) -> Size {
+  first_tally = @free_slot
+  @free_slot += built.tally_count
+  @slots[first_tally..@free_slot].fill(0)
+
   // An input that ends up in another register is copied, as its own may be overwritten first.
   for register, edit value in built.registers {
     if 0 < value < register_count and value != register {
@@ -49,15 +55,15 @@ pub fn Compiled.add(edit self, program: Program, take built: Trace) {
   tasks = tasks_of(built, program.memory_words)
   homes = @place(built, tasks)
   for task in tasks {
-    [a, b, c] = task.operands
-    @steps.push(Step {
-      kind: task.kind,
-      to: homes[task.result],
-      a: homes[a],
-      b: homes[b],
-      c: homes[c],
-      d: @constant(task.pc),
-    })
+    [a, b, c, stored] = arrays.map(task.operands, value => homes[value])
+    to = if task.kind is :store | :store_if { stored } else { homes[task.result] }
+    d = if task.kind is :equal | :less {
+      Slot(first_tally + task.number)
+    } else {
+      @constant(task.number)
+    }
+
+    @steps.push(Step { kind: task.kind, to, a, b, c, d })
   }
 
   for register, value in built.registers {
@@ -67,6 +73,7 @@ pub fn Compiled.add(edit self, program: Program, take built: Trace) {
   }
 
   @steps.push(@exit_step(program, built.exit))
+  first_tally
 }
 
 // Lists the work that's needed, in order.
@@ -83,14 +90,13 @@ fn tasks_of(built: Trace, memory_words: Size) -> List<Task> {
     inner = nodes[node.a]
     if use_counts[node.a] == 1 and fused(inner.operation, node.operation) is some(kind) {
       use_counts[node.a] = 0
-      tasks.push(Task { kind, result: Value(value), operands: [inner.a, inner.b, node.b] })
+      tasks.push(Task { kind, result: Value(value), operands: [inner.a, inner.b, node.b, 0] })
     } else {
-      kind = kind_of(node.operation)
       tasks.push(Task {
-        kind,
+        kind: kind_of(node),
         result: Value(value),
         operands: node.operands(),
-        pc: u32(node.number),
+        number: node.number,
       })
     }
   }
@@ -105,8 +111,9 @@ table fused(inner: Operation, outer: Operation) -> Kind? {
   _    | _        => none
 }
 
-fn kind_of(operation: Operation) -> Kind {
-  Kind.from_name(operation.name) else panic("{operation} takes no step")
+fn kind_of(node: Node) -> Kind {
+  if node.operation == :store and node.c != always { return :store_if }
+  Kind.from_name(node.operation.name) else panic("{node.operation} takes no step")
 }
 
 // Returns each value's slot. A register's last value goes straight into it, unless its input is

@@ -1,7 +1,7 @@
 // Runs compiled traces, one after another.
 //
 // Every operand is a slot, whether it's a register, a constant or a passing value.
-import ./graph { apply }
+import ./graph { apply, blend }
 import ./machine { Fault }
 
 pub const slot_count = 1 << 16
@@ -20,8 +20,12 @@ pub type Kind =
   | rem
   | mul_add  // a * b + c
   | field    // (a >> b) & c
-  | load     // The word at a + b.
-  | store    // Writes c at a + b.
+  | equal    // The mask of a & c == b. It's counted in d, as that of `less` is.
+  | less
+  | select
+  | load      // The word at (a + b) & c.
+  | store     // Writes `to` at a + b.
+  | store_if  // The same, if the mask c holds.
   // These end a trace. A branch goes to its second target if it's taken, and `jr` goes to a.
   | beq
   | bne
@@ -85,8 +89,15 @@ pub simd fn run(
         :rem => slots[step.to] = apply(:rem, slots[step.a], divisor(step, slots))
         :mul_add => slots[step.to] = slots[step.a] *% slots[step.b] +% slots[step.c]
         :field => slots[step.to] = apply(:shr, slots[step.a], slots[step.b]) & slots[step.c]
-        :load => slots[step.to] = memory[address(step, slots, memory.size)]
-        :store => memory[address(step, slots, memory.size)] = slots[step.c]
+        :equal => tally(step, edit slots, (slots[step.a] & slots[step.c]) == slots[step.b])
+        :less => tally(step, edit slots, slots[step.a] < slots[step.b])
+        :select => slots[step.to] = blend(slots[step.a], slots[step.b], slots[step.c])
+        :load => slots[step.to] = memory[address(step, slots, slots[step.c], memory.size)]
+        :store => memory[address(step, slots, -1, memory.size)] = slots[step.to]
+        :store_if => {
+          edit word = memory[address(step, slots, slots[step.c], memory.size)]
+          word = blend(slots[step.c], slots[step.to], word)
+        }
         :beq => {
           pc = after_branch(step, slots[step.a] == slots[step.b])
           break
@@ -125,13 +136,18 @@ inline fn after_branch(step: Step, is_taken: Bool) -> Size {
   if is_taken { step.targets[1] } else { step.targets[0] }
 }
 
+inline fn tally(step: Step, edit slots: [Int], holds: Bool) {
+  slots[step.to] = -Int(holds)
+  slots[step.d] += Int(holds)
+}
+
 inline fn divisor(step: Step, slots: [Int]) -> Int fails Fault {
   if slots[step.b] == 0 { fail Fault { pc: slots[step.d], kind: :division_by_zero } }
   slots[step.b]
 }
 
-inline fn address(step: Step, slots: [Int], memory_words: Size) -> Size fails Fault {
-  at = slots[step.a] +% slots[step.b]
+inline fn address(step: Step, slots: [Int], mask: Int, memory_words: Size) -> Size fails Fault {
+  at = (slots[step.a] +% slots[step.b]) & mask
   if not (0 <= at < memory_words) { fail Fault { pc: slots[step.d], kind: :bad_address(at) } }
   at
 }

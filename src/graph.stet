@@ -19,17 +19,29 @@ pub table Operation | commutes: Bool {
   shr               | false
   div               | false
   rem               | false
-  load              | false  // The word at a + b.
-  store             | false  // Writes c at a + b.
+  equal             | false  // The mask of a & c == b.
+  less              | false  // The mask of a < b.
+  select            | false  // b if the mask a holds, and otherwise c.
+  load              | false  // The word at a + b, if the mask c holds.
+  store             | false  // Writes d at a + b, if the mask c holds.
 }
 
-// A node that can fault has its instruction's pc as its `number`.
-pub data Node { operation: Operation, a: Value = 0, b: Value = 0, c: Value = 0, number: Int = 0 }
+// A mask is -1 if it holds, and otherwise 0. The `number` of a node that can fault is its
+// instruction's pc, and that of a test is the tally that counts it, if any.
+pub data Node {
+  operation: Operation,
+  a: Value = 0,
+  b: Value = 0,
+  c: Value = 0,
+  d: Value = 0,
+  number: Int = 0,
+}
 
-pub fn Node.operands(self) -> [Value; 3] { [@a, @b, @c] }
+pub fn Node.operands(self) -> [Value; 4] { [@a, @b, @c, @d] }
 
 // The first nodes are the registers' inputs, and r0's is a constant.
 pub const zero: Value = 0
+pub const always: Value = register_count
 
 pub type Graph {
   pub readonly nodes: List<Node> = [],
@@ -41,6 +53,7 @@ pub fn Graph.new() -> Graph {
   var graph = Graph {}
   _ = graph.constant(0)
   for number in 1..register_count { _ = graph.push(Node { operation: :input, number }) }
+  _ = graph.constant(-1)
   graph
 }
 
@@ -90,6 +103,53 @@ pub fn Graph.compute(edit self, operation: Operation, a: Value, b: Value) -> Val
   @find_or_push(Node { operation, a, b })
 }
 
+// Returns a test of whether a == b, which takes over any shift and mask that pick bits out of a.
+pub fn Graph.equality(edit self, a: Value, b: Value) -> Node {
+  masked = @nodes[a]
+  if masked.operation != :bit_and { return Node { operation: :equal, a, b, c: always } }
+
+  shifted = @nodes[masked.a]
+  if shifted.operation == :shr
+      and @number_in(shifted.b) is some(count)
+      and @number_in(masked.b) is some(bits)
+      and @number_in(b) is some(wanted)
+      and apply(:shr, apply(:shl, wanted, count), count) == wanted {
+    moved = @constant(apply(:shl, wanted, count))
+    return Node {
+      operation: :equal,
+      a: shifted.a,
+      b: moved,
+      c: @constant(apply(:shl, bits, count)),
+    }
+  }
+
+  Node { operation: :equal, a: masked.a, b, c: masked.b }
+}
+
+// Returns the mask that this one is the opposite of, if it's written that way.
+fn Graph.negated(self, mask: Value) -> Value? {
+  node = @nodes[mask]
+  if node.operation == :bit_xor and node.b == always { node.a } else { none }
+}
+
+pub fn Graph.select(edit self, mask: Value, yes: Value, no: Value) -> Value {
+  if mask == always { return yes }
+  if @negated(mask) is some(opposite) { return @select(opposite, no, yes) }
+  (b, c) = (@side(mask, yes, holds: true), @side(mask, no, holds: false))
+  if b == c { b } else { @find_or_push(Node { operation: :select, a: mask, b, c }) }
+}
+
+// What a value is whenever the mask holds.
+pub fn Graph.given(self, mask: Value, value: Value) -> Value {
+  opposite = @negated(mask) else return @side(mask, value, holds: true)
+  @side(opposite, value, holds: false)
+}
+
+fn Graph.side(self, mask: Value, value: Value, holds: Bool) -> Value {
+  node = @nodes[value]
+  if node.operation != :select or node.a != mask { value } else if holds { node.b } else { node.c }
+}
+
 // The right operand that leaves the left one as it is.
 pub table identity(operation: Operation) -> Int {
   :mul     => 1
@@ -110,9 +170,12 @@ pub inline fn apply(operation: Operation, a: Int, b: Int) -> Int {
     :shr => Int.wrap(u64.wrap(a) >> (b & 63))
     :div => if b == -1 { 0 -% a } else { a / b }
     :rem => if b == -1 { 0 } else { a % b }
+    :less => -Int(a < b)
     else => panic("{operation} isn't arithmetic")
   }
 }
+
+pub inline fn blend(mask: Int, yes: Int, no: Int) -> Int { no ^ ((yes ^ no) & mask) }
 
 fn Graph.highest_of(self, node: Node) -> u64 {
   match node.operation {
@@ -120,16 +183,18 @@ fn Graph.highest_of(self, node: Node) -> u64 {
     :add => @highest[node.a].saturating_add(@highest[node.b])
     :bit_and => min(@highest[node.a], @highest[node.b])
     :shr => @highest[node.a] >> ((@number_in(node.b) else 0) & 63)
+    :select => max(@highest[node.b], @highest[node.c])
     else => u64.max_value()
   }
 }
 
-// Whether a node has to run even if nothing needs its value, since it may fault or write memory.
+// Whether a node has to run even if nothing needs its value, since it may fault, write or count.
 pub fn Graph.has_effect(self, node: Node, memory_words: Size) -> Bool {
   match node.operation {
     :div | :rem => (@number_in(node.b) else 0) == 0
     :load => @highest[node.a].saturating_add(@highest[node.b]) >= u64(memory_words)
     :store => true
+    :equal | :less => node.number != 0
     else => false
   }
 }

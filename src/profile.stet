@@ -1,8 +1,9 @@
 // The first pass, which runs the whole program quickly and cuts the run into intervals.
 import ./checkpoints { Checkpoints }
 import ./code { Program }
+import ./counts { BlockCount }
 import ./machine { Fault, Machine }
-import ./runner { BlockCount, Runner }
+import ./runner { Runner }
 import ./signature { Signature }
 import ./trail
 

@@ -4,14 +4,10 @@
 // agree with Machine.step, and shares no code with it so that each checks the other.
 import ./code { Instruction, Program, register_count }
 import ./compiler { Compiled }
+import ./counts { BlockCount, Counts }
 import ./engine { Entry }
 import ./machine { Fault, Machine }
-import ./trace
-
-// How often the block that begins at `pc` ran, and how many instructions it has.
-pub data BlockCount { pc: u32, size: u32, runs: Size }
-
-pub fn BlockCount.instructions(self) -> Int { Int(@size) * @runs }
+import ./trace { Share, Survey }
 
 // Compiling a block takes about as long as running it this many times.
 const default_patience = 48
@@ -21,33 +17,30 @@ const default_patience = 48
 const resumed_discount = 64
 
 // What's known about the block that begins at some pc.
-type Block { runs: Int = 0, heat: u32 = 0, is_in_trace: Bool = false }
+type Block { heat: u32 = 0, is_in_trace: Bool = false }
+
+// How a trace's tallies, which are in slots, give the runs of its blocks.
+type Ledger { shares: List<Share>, first_tally: Size, tally_count: Size }
 
 // Between calls, nothing has any runs. A fault ends the run, so neither the runner nor the machine
 // may be used after one.
 pub type Runner {
-  program: read Program,
+  survey: Survey,
   patience: Size,
-  sizes: List<u32>,
+  counts: Counts,
   blocks: List<Block>,
-  seen: List<u32> = [],  // The blocks that have run, so that a large program's aren't all searched.
   compiled: Compiled = Compiled {},
   entries: List<Entry>,
-  routes: Map<u32, List<u32>> = Map(),  // The blocks of each trace.
+  ledgers: Map<u32, Ledger> = Map(),
   entered: List<u32> = [],  // The traces whose runs haven't been added to their blocks'.
 }
 
 pub fn Runner.new(program: Program, patience: Size = default_patience) -> Runner {
   count = program.code.size
-  var sizes = List.filled(count, u32(1))
-  for pc, instruction in reverse program.code {
-    if not instruction.op.ends_block() { sizes[pc] = sizes[pc + 1] + 1 }
-  }
-
   Runner {
-    program,
+    survey: Survey.of(program),
     patience,
-    sizes,
+    counts: Counts.new(count),
     blocks: List.filled(count, Block {}),
     entries: List.filled(count, Entry {}),
   }
@@ -64,14 +57,11 @@ pub fn Runner.run_until(edit self, edit running: Machine, goal: Int) -> List<Blo
   }
 
   running.registers.copy_from(@compiled.slots[..register_count])
-  @seen.sort()
-  blocks =
-    @seen.map(pc => BlockCount { pc, size: @sizes[pc], runs: replace(edit @blocks[pc].runs, 0) })
-  @seen.clear()
-  blocks
+  @counts.take_all(@survey.sizes)
 }
 
-// Runs until the budget is spent, the machine halts or a block has been compiled.
+// Runs some blocks, within a budget. A trace is charged as if it skipped nothing, so there may turn
+// out to be more left once the traces have been settled.
 fn Runner.spend(edit self, edit running: Machine, budget: Int) fails Fault {
   var left = budget, has_left_trace = false
   while left > 0 {
@@ -86,6 +76,7 @@ fn Runner.spend(edit self, edit running: Machine, budget: Int) fails Fault {
         pc,
         left,
       )
+      if @entries[running.pc].size != engine.no_trace { return }
       has_left_trace = true
       continue
     }
@@ -97,15 +88,17 @@ fn Runner.spend(edit self, edit running: Machine, budget: Int) fails Fault {
     }
 
     has_left_trace = false
-    @count(pc, 1, edit running)
-    left -= @sizes[pc]
+    @counts.add(pc, 1)
+    @survey.total_runs[pc] += 1
+    running.executed += @survey.sizes[pc]
+    left -= @survey.sizes[pc]
     running.pc = run_block(
-      @program.code,
+      @survey.program.code,
       pc,
       edit @compiled.slots[..register_count],
       edit running.memory,
     ) else {
-      (running.pc, running.is_halted) = (pc + @sizes[pc] - 1, true)
+      (running.pc, running.is_halted) = (pc + @survey.sizes[pc] - 1, true)
       return
     }
   }
@@ -117,36 +110,40 @@ fn Runner.warms_up(edit self, pc: Size, has_left_trace: Bool) -> Bool {
   block.heat += if block.is_in_trace and not has_left_trace { 1 } else { resumed_discount }
   if block.heat <= @patience * resumed_discount { return false }
   block.heat = 0
-  trace.can_enter(@program, @sizes, pc)
+  @survey.can_enter(pc)
 }
 
 fn Runner.compile(edit self, pc: Size) {
   if not @compiled.has_room() {
-    for head, _ in @routes { @entries[head] = Entry {} }
-    @routes.clear()
+    for head, _ in @ledgers { @entries[head] = Entry {} }
+    @ledgers.clear()
     @compiled.clear()
     for edit block in @blocks { block.is_in_trace = false }
   }
 
-  built = trace.build(@program, @sizes, pc)
-  for block in built.blocks { @blocks[block].is_in_trace = true }
+  built = trace.build(@survey, pc)
+  for share in built.shares { @blocks[share.block].is_in_trace = true }
   @entries[pc] = Entry { first_step: u32(@compiled.steps.size), size: u32(built.size) }
-  @routes[u32(pc)] = built.blocks
-  @compiled.add(@program, built)
+  (shares, tally_count) = (copy built.shares, built.tally_count)
+  first_tally = @compiled.add(@survey.program, built)
+  @ledgers[u32(pc)] = Ledger { shares, first_tally, tally_count }
 }
 
 // Adds the traces' runs to their blocks', and to the machine's count.
 fn Runner.settle(edit self, edit running: Machine) {
   while @entered.pop() is some(head) {
-    runs = replace(edit @entries[head].runs, 0)
-    for block in copy @routes[head] { @count(block, runs, edit running) }
-  }
-}
+    ledger = @ledgers[head]
+    edit tallies = @compiled.slots[ledger.first_tally..ledger.first_tally + ledger.tally_count]
+    tallies[0] = replace(edit @entries[head].runs, 0)
+    for Share { block, term } in ledger.shares {
+      runs = term.sign * tallies[term.tally]
+      running.executed += runs * @survey.sizes[block]
+      @counts.add(block, runs)
+      @survey.total_runs[block] += runs
+    }
 
-inline fn Runner.count(edit self, pc: Size, runs: Int, edit running: Machine) {
-  if @blocks[pc].runs == 0 { @seen.push(u32(pc)) }
-  @blocks[pc].runs += runs
-  running.executed += runs * @sizes[pc]
+    tallies.fill(0)
+  }
 }
 
 // Runs one block, and returns where the next begins, or none if it halts.

@@ -5,7 +5,7 @@
 // mix of blocks are 0 apart, and those with none in common are about 1.4 apart, however many blocks
 // they have. Without the root, any two stretches of sprawling code would look alike.
 import splitmix
-import ./runner { BlockCount }
+import ./counts { BlockCount }
 
 pub const dimensions = 16
 

@@ -1,79 +1,220 @@
-// A trace is a series of blocks that's known before it runs, since it only follows jumps, calls and
-// the returns from those calls. It has one entry and one exit.
+// A trace is a stretch of code with one entry and one exit, that runs without a branch.
+//
+// It follows jumps, calls and the returns from those calls. At a short forward branch, which may be
+// hard to guess, it runs both sides, and keeps each instruction's result only if that would have
+// run.
 import ./code { Instruction, Op, Program, register_count }
-import ./graph { Graph, Node, Operation, Value }
+import ./graph { Graph, Node, Operation, Value, always }
 
 // A trace takes no more blocks once it has this many instructions, and no block that has more.
 pub const full_size = 512
 
+// The most instructions that one branch can skip, and that branches which overlap can span.
+const max_skip = 24
+const max_span = 64
+
 pub data Trace {
   graph: Graph,
   registers: [Value; register_count],  // What they hold at the end.
-  blocks: List<u32> = [],
-  size: Size = 0,  // How many instructions it has.
+  shares: List<Share> = [],
+  tally_count: Size = 1,
+  size: Size = 0,  // The most instructions that it can run.
   exit: Exit = :goto(0),
 }
 
 // A trace goes on to a known block, or ends with the branch or `jr` at some pc.
 pub type Exit = goto(Size) | decide(Size)
 
-// `sizes` has the size of the block that begins at each pc.
-pub fn can_enter(program: Program, sizes: [u32], pc: Size) -> Bool {
-  sizes[pc] <= full_size and program.code[pc + sizes[pc] - 1].op != :halt
+// Tally 0 counts a trace's runs, and each other one counts how often a test held. How often a block
+// ran is a sum of tallies, each added or taken away.
+pub data Term { tally: u16, sign: i8 }
+pub data Share { block: u32, term: Term }
+
+// The code, and what's known of the block that begins at each pc.
+pub data Survey { program: read Program, sizes: List<u32>, total_runs: List<Int> }
+
+pub fn Survey.of(program: Program) -> Survey {
+  var sizes = List.filled(program.code.size, u32(1))
+  for pc, instruction in reverse program.code {
+    if not instruction.op.ends_block() { sizes[pc] = sizes[pc + 1] + 1 }
+  }
+
+  Survey { program, sizes, total_runs: List.filled(program.code.size, 0) }
 }
 
-pub fn build(program: Program, sizes: [u32], head: Size) -> Trace {
+pub fn Survey.can_enter(self, pc: Size) -> Bool {
+  @sizes[pc] <= full_size and @program.code[pc + @sizes[pc] - 1].op != :halt
+}
+
+// Returns where the sides of the branch at `pc` meet again, if it's worth running them all. That
+// isn't so if the branch is nearly always taken.
+fn Survey.meeting_place(self, pc: Size, head: Size) -> Size? {
+  if @total_runs[pc + 1] < @total_runs[head] / 8 { return none }
+
+  var at = pc, end = pc + 1
+  while at < end {
+    instruction = @program.code[at]
+    if instruction.op.form == :branch or instruction.op == :jump {
+      if not (at < instruction.target <= min(at + 1 + max_skip, pc + max_span)) { return none }
+      end = max(end, instruction.target)
+    } else if instruction.op.ends_block() {
+      return none
+    } else if instruction.op is :load | :store and @program.memory_words == 0 {
+      return none  // One that wouldn't have run uses address 0.
+    }
+
+    at += 1
+  }
+
+  if @can_enter(end) { end } else { none }
+}
+
+// Some of a trace's runs: those in which `mask` holds, which are as many as the sum of `terms`.
+data Flow { mask: Value, terms: List<Term> }
+
+fn every_run() -> Flow { Flow { mask: always, terms: [Term { tally: 0, sign: 1 }] } }
+
+pub fn build(survey: Survey, head: Size) -> Trace {
   var trace = Trace { graph: Graph.new(), registers: [0; register_count] }, pc = head
   for register in 0..register_count { trace.registers[register] = Value(register) }
+  trace.begin_block(pc, every_run())
   loop {
-    trace.blocks.push(u32(pc))
-    trace.size += sizes[pc]
-    last = pc + sizes[pc] - 1
-    for at in pc..last { trace.compute(program.code[at], at) }
-    pc = trace.follow(program, last) else return Trace { ..trace, exit: :decide(last) }
-    if pc == head or trace.size >= full_size or not can_enter(program, sizes, pc) {
+    last = pc + survey.sizes[pc] - 1
+    for at in pc..last { trace.compute(survey.program.code[at], at, always) }
+    trace.size += survey.sizes[pc]
+
+    if survey.program.code[last].op.form == :branch
+        and trace.size < full_size
+        and survey.meeting_place(last, head) is some(end) {
+      trace.run_all_sides(survey.program.code, last, end)
+      pc = end
+      continue
+    }
+
+    pc = trace.follow(survey.program, last) else return Trace { ..trace, exit: :decide(last) }
+    if pc == head or trace.size >= full_size or not survey.can_enter(pc) {
       return Trace { ..trace, exit: :goto(pc) }
     }
+
+    trace.begin_block(pc, every_run())
   }
 }
 
-fn Trace.operands(edit self, instruction: Instruction) -> (Value, Value) {
+fn Trace.begin_block(edit self, pc: Size, flow: Flow) {
+  for term in flow.terms { @shares.push(Share { block: u32(pc), term }) }
+}
+
+// Adds the branch at `start`, and all that comes between it and `end`.
+fn Trace.run_all_sides(edit self, code: [Instruction], start: Size, end: Size) {
+  // The runs that reach each instruction, from the one above it or from a branch.
+  var arrivals = List.filled(end - start + 1, List<Flow>())
+  arrivals[0].push(every_run())
+  for pc in start..end {
+    flow = @join(arrivals[pc - start]) else continue
+    instruction = code[pc]
+    if instruction.op.form == :compute {
+      @compute(instruction, pc, flow.mask)
+      arrivals[pc + 1 - start].push(flow)
+      continue
+    }
+
+    var taken = copy flow
+    if instruction.op != :jump {
+      (if_taken, not_taken) = @fork(instruction, flow)
+      @begin_block(pc + 1, not_taken)
+      arrivals[pc + 1 - start].push(not_taken)
+      taken = if_taken
+    }
+
+    @begin_block(instruction.target, taken)
+    arrivals[instruction.target - start].push(taken)
+  }
+
+  @size += end - start - 1
+}
+
+fn Trace.join(edit self, flows: [Flow]) -> Flow? {
+  var joined = copy try flows.first()
+  for flow in flows[1..] {
+    joined.mask = @graph.compute(:bit_or, joined.mask, flow.mask)
+    joined.terms.extend(flow.terms)
+  }
+
+  joined
+}
+
+// Splits a flow into the runs that take a branch, and those that don't.
+fn Trace.fork(edit self, branch: Instruction, flow: Flow) -> (Flow, Flow) {
+  (a, b) = @operands(branch, flow.mask)
+  var check = if branch.op is :beq | :bne {
+    @graph.equality(a, b)
+  } else {
+    Node { operation: :less, a, b }
+  }
+
+  if flow.mask != always {
+    check = Node { operation: :equal, a: flow.mask, b: always, c: @graph.push(check) }
+  }
+
+  tally = u16(@tally_count)
+  @tally_count += 1
+  holds = Flow {
+    mask: @graph.push(Node { ..check, number: tally }),
+    terms: [Term { tally, sign: 1 }],
+  }
+
+  rest = Flow {
+    mask: @graph.compute(:bit_xor, holds.mask, flow.mask),
+    terms: flow.terms + [Term { tally, sign: -1 }],
+  }
+
+  if branch.op is :beq | :blt { (holds, rest) } else { (rest, holds) }
+}
+
+fn Trace.operands(edit self, instruction: Instruction, mask: Value) -> (Value, Value) {
   x = if instruction.second == 0 {
     @graph.constant(instruction.constant)
   } else {
-    @registers[instruction.second]
+    @graph.given(mask, @registers[instruction.second])
   }
 
-  (@registers[instruction.first], x)
+  (@graph.given(mask, @registers[instruction.first]), x)
 }
 
-fn Trace.compute(edit self, instruction: Instruction, pc: Size) {
-  (a, b) = @operands(instruction)
-  operation = operation_of(instruction.op)
-  edit data = @registers[instruction.data]
-  match operation {
-    :store => _ = @graph.push(Node { operation, a, b, c: data, number: pc })
-    :load | :div | :rem => data = @graph.push(Node { operation, a, b, number: pc })
-    else => data = @graph.compute(operation, a, b)
+// Adds an instruction that runs only if `mask` holds.
+fn Trace.compute(edit self, instruction: Instruction, pc: Size, mask: Value) {
+  (a, b) = @operands(instruction, mask)
+  (operation, data) = (operation_of(instruction.op), @registers[instruction.data])
+  value = match operation {
+    :store => {
+      _ = @graph.push(Node { operation, a, b, c: mask, d: @graph.given(mask, data), number: pc })
+      return
+    }
+    :load => @graph.push(Node { operation, a, b, c: mask, number: pc })
+    :div | :rem => {
+      divisor = if (@graph.number_in(b) else 0) != 0 { b } else { @graph.select(mask, b, always) }
+      @graph.push(Node { operation, a, b: divisor, number: pc })
+    }
+    else => @graph.compute(operation, a, b)
   }
+
+  @registers[instruction.data] = @graph.select(mask, value, data)
 }
 
-fn operation_of(op: Op) -> Operation {
-  match op {
-    :add => :add
-    :sub => :sub
-    :mul => :mul
-    :div => :div
-    :rem => :rem
-    :bit_and => :bit_and
-    :bit_or => :bit_or
-    :bit_xor => :bit_xor
-    :shl => :shl
-    :shr => :shr
-    :load => :load
-    :store => :store
-    else => panic("{op.word} ends a block")
-  }
+table operation_of(op: Op) -> Operation {
+  :add     => :add
+  :sub     => :sub
+  :mul     => :mul
+  :div     => :div
+  :rem     => :rem
+  :bit_and => :bit_and
+  :bit_or  => :bit_or
+  :bit_xor => :bit_xor
+  :shl     => :shl
+  :shr     => :shr
+  :load    => :load
+  :store   => :store
+  else     => panic("it ends a block")
 }
 
 // Returns where the instruction that ends a block goes, if that's known.

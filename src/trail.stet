@@ -1,7 +1,7 @@
 // Hashes of what ran, by which one run of an interval is checked against another.
 import splitmix
+import ./counts { BlockCount }
 import ./machine { Machine, Step }
-import ./runner { BlockCount }
 
 // Sums up an interval of the first pass, by its block counts and the registers that it ends with.
 pub fn fingerprint(blocks: [BlockCount], end: Machine) -> u64 {
