@@ -1,7 +1,7 @@
 // Turns traces into the engine's steps.
 import arrays
 import ./code { Instruction, Program, register_count }
-import ./engine { Kind, Slot, Step, slot_count }
+import ./engine { Kind, Pair, Slot, Step, slot_count }
 import ./graph { Graph, Node, Operation, Value, always }
 import ./trace { Trace }
 
@@ -11,8 +11,8 @@ const slots_per_trace = 24 * trace.full_size
 const first_constant = register_count + slots_per_trace
 
 pub data Compiled {
-  steps: List<Step> = [],
-  slots: List<Int> = List.filled(slot_count, 0),
+  pairs: List<Pair> = [],
+  slots: Box<engine.Slots> = Box.of([0; slot_count]),
   constants: Map<Int, Slot> = Map(),
   free_slot: Size = first_constant,
 }
@@ -21,7 +21,7 @@ pub fn Compiled.has_room(self) -> Bool { @free_slot + slots_per_trace <= slot_co
 
 // Forgets every trace, and keeps the registers.
 pub fn Compiled.clear(edit self) {
-  @steps.clear()
+  @pairs.clear()
   @constants.clear()
   @free_slot = first_constant
 }
@@ -54,6 +54,7 @@ pub fn Compiled.add(edit self, program: Program, take built: Trace) -> Size {
 
   tasks = tasks_of(built, program.memory_words)
   homes = @place(built, tasks)
+  var steps = List<(Kind, Step)>()
   for task in tasks {
     [a, b, c, stored] = arrays.map(task.operands, value => homes[value])
     to = if task.kind is :store | :store_if { stored } else { homes[task.result] }
@@ -63,16 +64,23 @@ pub fn Compiled.add(edit self, program: Program, take built: Trace) -> Size {
       @constant(task.number)
     }
 
-    @steps.push(Step { kind: task.kind, to, a, b, c, d })
+    steps.push((task.kind, Step { to, a, b, c, d }))
   }
 
   for register, value in built.registers {
     if homes[value] != register {
-      @steps.push(Step { kind: :add, to: Slot(register), a: homes[value] })
+      steps.push((:add, Step { to: Slot(register), a: homes[value] }))
     }
   }
 
-  @steps.push(@exit_step(program, built.exit))
+  if steps.size % 2 == 0 { steps.push((:nothing, Step {})) }
+  (kind, last, [next, taken]) = @ending(program, built.exit)
+  steps.push((kind, last))
+  for two in steps.chunks(2) {
+    kinds = engine.kinds(two[0].0, two[1].0)
+    @pairs.push(Pair { kinds, first: two[0].1, second: two[1].1, next, taken: i32(taken) })
+  }
+
   first_tally
 }
 
@@ -146,18 +154,21 @@ fn Compiled.place_if_constant(edit self, nodes: Graph, value: Value, edit homes:
   if nodes.number_in(value) is some(number) { homes[value] = @constant(number) }
 }
 
-fn Compiled.exit_step(edit self, program: Program, exit: trace.Exit) -> Step {
-  match exit {
-    :goto(pc) => Step { kind: :jump, targets: [u32(pc), 0] }
-    :decide(pc) => {
-      Instruction { op, first, second, constant, target, .. } = program.code[pc]
-      Step {
-        kind: Kind.from_name(op.name) else panic("{op.word} decides nothing"),
-        a: first,
-        b: if second == 0 { @constant(constant) } else { second },
-        d: @constant(pc),
-        targets: [u32(pc + 1), target],
-      }
-    }
+// Returns the step that ends a trace, and its targets.
+fn Compiled.ending(edit self, program: Program, exit: trace.Exit) -> (Kind, Step, [u32; 2]) {
+  pc = match exit {
+    :goto(target) => return (:jump, Step {}, [u32(target), 0])
+    :decide(at) => at
+  }
+
+  Instruction { op, first, second, constant, target, .. } = program.code[pc]
+  b: Slot = if second == 0 { @constant(constant) } else { second }
+  (step, next) = (Step { a: first, b }, u32(pc + 1))
+  match op {
+    :beq => (:beq, step, [next, target])
+    :bne => (:beq, step, [target, next])
+    :blt => (:blt, step, [next, target])
+    :bge => (:blt, step, [target, next])
+    else => (:jr, Step { a: first, d: @constant(pc) }, [0, 0])
   }
 }

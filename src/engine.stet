@@ -1,13 +1,17 @@
 // Runs compiled traces, one after another.
 //
-// Every operand is a slot, whether it's a register, a constant or a passing value.
-import ./graph { apply, blend }
+// Every operand is a slot, whether it's a register, a constant or a passing value. Choosing the
+// code for a step costs more than most steps do, so they come in pairs, and each pair of kinds has
+// its own.
+import ./graph { blend, div, rem, shl, shr }
 import ./machine { Fault }
 
 pub const slot_count = 1 << 16
 pub type Slot = u16
+pub type Slots = [Int; slot_count]
 
 pub type Kind =
+  | nothing
   | add
   | sub
   | mul
@@ -26,27 +30,25 @@ pub type Kind =
   | load      // The word at (a + b) & c.
   | store     // Writes `to` at a + b.
   | store_if  // The same, if the mask c holds.
-  // These end a trace. A branch goes to its second target if it's taken, and `jr` goes to a.
-  | beq
-  | bne
+  // These end a trace, and are second in their pair.
+  | beq       // Goes to the pair's `taken` or `next`, as `blt` does.
   | blt
-  | bge
   | jump
   | jr
 
 // A step that can fault has its instruction's pc in d.
-pub data Step {
-  kind: Kind,
-  to: Slot = 0,
-  a: Slot = 0,
-  b: Slot = 0,
-  c: Slot = 0,
-  d: Slot = 0,
-  targets: [u32; 2] = [0, 0],
+pub data Step { to: Slot = 0, a: Slot = 0, b: Slot = 0, c: Slot = 0, d: Slot = 0 }
+
+// `taken` has a sign so that using it needs a guard. Without that a branch becomes a conditional
+// move, and the next trace has to wait for the comparison, which can take twice as long.
+pub data Pair { kinds: u32, first: Step, second: Step, next: u32, taken: i32 }
+
+pub inline fn kinds(first: Kind, second: Kind) -> u32 {
+  u32(Int(first) * (Int(Kind.jr) + 1) + Int(second))
 }
 
 // The trace that begins at some pc. If there's none, its size is more than any budget.
-pub data Entry { first_step: u32 = 0, size: u32 = no_trace, runs: Int = 0 }
+pub data Entry { first_pair: u32 = 0, size: u32 = no_trace, runs: Int = 0 }
 
 pub const no_trace = u32.max_value()
 pub const max_budget = 1 << 31
@@ -54,15 +56,15 @@ pub const max_budget = 1 << 31
 // Runs traces from `start` for as long as the next fits in the budget, and lists in `entered` those
 // that had no runs yet. Returns where it stopped, and what's left of the budget.
 pub simd fn run(
-  steps: [Step],
+  pairs: [Pair],
   edit entries: [Entry],
   edit entered: List<u32>,
-  edit slots: [Int],
+  edit slots: Slots,
   edit memory: [Int],
   start: Size,
   budget: Int,
 ) -> (Size, Int) fails Fault {
-  require slots.size == slot_count, budget <= max_budget
+  require budget <= max_budget
 
   var pc = start, left = budget
   loop {
@@ -72,82 +74,86 @@ pub simd fn run(
     if entry.runs == 0 { entered.push(u32(pc)) }
     entry.runs += 1
 
-    var at: Size = entry.first_step
-    loop {
-      step = steps[at]
+    var at: Size = entry.first_pair, is_done = false
+    while not is_done {
+      pair = pairs[at]
       at += 1
-      match step.kind {
-        :add => slots[step.to] = apply(:add, slots[step.a], slots[step.b])
-        :sub => slots[step.to] = apply(:sub, slots[step.a], slots[step.b])
-        :mul => slots[step.to] = apply(:mul, slots[step.a], slots[step.b])
-        :bit_and => slots[step.to] = apply(:bit_and, slots[step.a], slots[step.b])
-        :bit_or => slots[step.to] = apply(:bit_or, slots[step.a], slots[step.b])
-        :bit_xor => slots[step.to] = apply(:bit_xor, slots[step.a], slots[step.b])
-        :shl => slots[step.to] = apply(:shl, slots[step.a], slots[step.b])
-        :shr => slots[step.to] = apply(:shr, slots[step.a], slots[step.b])
-        :div => slots[step.to] = apply(:div, slots[step.a], divisor(step, slots))
-        :rem => slots[step.to] = apply(:rem, slots[step.a], divisor(step, slots))
-        :mul_add => slots[step.to] = slots[step.a] *% slots[step.b] +% slots[step.c]
-        :field => slots[step.to] = apply(:shr, slots[step.a], slots[step.b]) & slots[step.c]
-        :equal => tally(step, edit slots, (slots[step.a] & slots[step.c]) == slots[step.b])
-        :less => tally(step, edit slots, slots[step.a] < slots[step.b])
-        :select => slots[step.to] = blend(slots[step.a], slots[step.b], slots[step.c])
-        :load => slots[step.to] = memory[address(step, slots, slots[step.c], memory.size)]
-        :store => memory[address(step, slots, -1, memory.size)] = slots[step.to]
-        :store_if => {
-          edit word = memory[address(step, slots, slots[step.c], memory.size)]
-          word = blend(slots[step.c], slots[step.to], word)
-        }
-        :beq => {
-          pc = after_branch(step, slots[step.a] == slots[step.b])
-          break
-        }
-        :bne => {
-          pc = after_branch(step, slots[step.a] != slots[step.b])
-          break
-        }
-        :blt => {
-          pc = after_branch(step, slots[step.a] < slots[step.b])
-          break
-        }
-        :bge => {
-          pc = after_branch(step, slots[step.a] >= slots[step.b])
-          break
-        }
-        :jump => {
-          pc = step.targets[0]
-          break
-        }
-        :jr => {
-          target = slots[step.a]
-          if not (0 <= target < entries.size) {
-            fail Fault { pc: slots[step.d], kind: :bad_jump(target) }
-          }
 
-          pc = target
-          break
-        }
-      }
+      // Once it's all inlined, this is one table of jumps.
+      is_known = any_work((first, run_first) => {
+        any_work((second, run_second) => {
+          if pair.kinds != kinds(first, second) { return false }
+          run_first(pair.first, edit slots, edit memory)
+          run_second(pair.second, edit slots, edit memory)
+          true
+        })
+          or any_ending((second, next_pc) => {
+            if pair.kinds != kinds(first, second) { return false }
+            run_first(pair.first, edit slots, edit memory)
+            (pc, is_done) = (next_pc(pair, slots, entries.size), true)
+            true
+          })
+      })
+
+      if not is_known { panic("a pair has no code") }
     }
   }
 }
 
-inline fn after_branch(step: Step, is_taken: Bool) -> Size {
-  if is_taken { step.targets[1] } else { step.targets[0] }
+// Offers each kind of step, with its code, until one is accepted.
+inline fn any_work(
+  f: fn(Kind, fn(Step, edit Slots, edit [Int]) fails Fault) -> Bool fails Fault,
+) -> Bool fails Fault {
+  f(:nothing, (_, edit _s, edit _m) => {})
+    or f(:add, (i, edit s, edit _m) => { s[i.to] = s[i.a] +% s[i.b] })
+    or f(:sub, (i, edit s, edit _m) => { s[i.to] = s[i.a] -% s[i.b] })
+    or f(:mul, (i, edit s, edit _m) => { s[i.to] = s[i.a] *% s[i.b] })
+    or f(:bit_and, (i, edit s, edit _m) => { s[i.to] = s[i.a] & s[i.b] })
+    or f(:bit_or, (i, edit s, edit _m) => { s[i.to] = s[i.a] | s[i.b] })
+    or f(:bit_xor, (i, edit s, edit _m) => { s[i.to] = s[i.a] ^ s[i.b] })
+    or f(:shl, (i, edit s, edit _m) => { s[i.to] = shl(s[i.a], s[i.b]) })
+    or f(:shr, (i, edit s, edit _m) => { s[i.to] = shr(s[i.a], s[i.b]) })
+    or f(:div, (i, edit s, edit _m) => { s[i.to] = div(s[i.a], divisor(i, s)) })
+    or f(:rem, (i, edit s, edit _m) => { s[i.to] = rem(s[i.a], divisor(i, s)) })
+    or f(:mul_add, (i, edit s, edit _m) => { s[i.to] = s[i.a] *% s[i.b] +% s[i.c] })
+    or f(:field, (i, edit s, edit _m) => { s[i.to] = shr(s[i.a], s[i.b]) & s[i.c] })
+    or f(:equal, (i, edit s, edit _m) => tally(i, edit s, (s[i.a] & s[i.c]) == s[i.b]))
+    or f(:less, (i, edit s, edit _m) => tally(i, edit s, s[i.a] < s[i.b]))
+    or f(:select, (i, edit s, edit _m) => { s[i.to] = blend(s[i.a], s[i.b], s[i.c]) })
+    or f(:load, (i, edit s, edit m) => {
+      s[i.to] = m[checked((s[i.a] +% s[i.b]) & s[i.c], m.size, i, s)]
+    })
+    or f(:store, (i, edit s, edit m) => { m[checked(s[i.a] +% s[i.b], m.size, i, s)] = s[i.to] })
+    or f(:store_if, (i, edit s, edit m) => {
+      edit word = m[checked((s[i.a] +% s[i.b]) & s[i.c], m.size, i, s)]
+      word = blend(s[i.c], s[i.to], word)
+    })
 }
 
-inline fn tally(step: Step, edit slots: [Int], holds: Bool) {
-  slots[step.to] = -Int(holds)
-  slots[step.d] += Int(holds)
+inline fn any_ending(
+  f: fn(Kind, fn(Pair, Slots, Size) -> Size fails Fault) -> Bool fails Fault,
+) -> Bool fails Fault {
+  f(:beq, (p, s, _) => if s[p.second.a] == s[p.second.b] { p.taken } else { p.next })
+    or f(:blt, (p, s, _) => if s[p.second.a] < s[p.second.b] { p.taken } else { p.next })
+    or f(:jump, (p, _, _) => p.next)
+    or f(:jr, (p, s, code_size) => {
+      target = s[p.second.a]
+      if 0 <= target < code_size { return target }
+      fail Fault { pc: s[p.second.d], kind: :bad_jump(target) }
+    })
 }
 
-inline fn divisor(step: Step, slots: [Int]) -> Int fails Fault {
+inline fn divisor(step: Step, slots: Slots) -> Int fails Fault {
   if slots[step.b] == 0 { fail Fault { pc: slots[step.d], kind: :division_by_zero } }
   slots[step.b]
 }
 
-inline fn address(step: Step, slots: [Int], mask: Int, memory_words: Size) -> Size fails Fault {
-  at = (slots[step.a] +% slots[step.b]) & mask
-  if not (0 <= at < memory_words) { fail Fault { pc: slots[step.d], kind: :bad_address(at) } }
-  at
+inline fn tally(step: Step, edit slots: Slots, holds: Bool) {
+  slots[step.to] = -Int(holds)
+  slots[step.d] += Int(holds)
+}
+
+inline fn checked(address: Int, memory_words: Size, step: Step, slots: Slots) -> Size fails Fault {
+  if u64.wrap(address) < u64(memory_words) { return address }
+  fail Fault { pc: slots[step.d], kind: :bad_address(address) }
 }

@@ -166,13 +166,25 @@ pub inline fn apply(operation: Operation, a: Int, b: Int) -> Int {
     :bit_and => a & b
     :bit_or => a | b
     :bit_xor => a ^ b
-    :shl => a <<% (b & 63)
-    :shr => Int.wrap(u64.wrap(a) >> (b & 63))
-    :div => if b == -1 { 0 -% a } else { a / b }
-    :rem => if b == -1 { 0 } else { a % b }
+    :shl => shl(a, b)
+    :shr => shr(a, b)
+    :div => div(a, b)
+    :rem => rem(a, b)
     :less => -Int(a < b)
     else => panic("{operation} isn't arithmetic")
   }
+}
+
+pub inline fn shl(a: Int, b: Int) -> Int { a <<% (b & 63) }
+
+pub inline fn shr(a: Int, b: Int) -> Int { Int.wrap(u64.wrap(a) >> (b & 63)) }
+
+pub inline fn div(a: Int, b: Int) -> Int {
+  if b == -1 { 0 -% a } else { a / b }
+}
+
+pub inline fn rem(a: Int, b: Int) -> Int {
+  if b == -1 { 0 } else { a % b }
 }
 
 pub inline fn blend(mask: Int, yes: Int, no: Int) -> Int { no ^ ((yes ^ no) & mask) }

@@ -68,7 +68,7 @@ fn Runner.spend(edit self, edit running: Machine, budget: Int) fails Fault {
     pc = running.pc
     if @entries[pc].size <= left {
       (running.pc, left) = engine.run(
-        @compiled.steps,
+        @compiled.pairs,
         edit @entries,
         edit @entered,
         edit @compiled.slots,
@@ -123,7 +123,7 @@ fn Runner.compile(edit self, pc: Size) {
 
   built = trace.build(@survey, pc)
   for share in built.shares { @blocks[share.block].is_in_trace = true }
-  @entries[pc] = Entry { first_step: u32(@compiled.steps.size), size: u32(built.size) }
+  @entries[pc] = Entry { first_pair: u32(@compiled.pairs.size), size: u32(built.size) }
   (shares, tally_count) = (copy built.shares, built.tally_count)
   first_tally = @compiled.add(@survey.program, built)
   @ledgers[u32(pc)] = Ledger { shares, first_tally, tally_count }
