@@ -2,7 +2,8 @@
 import arrays
 import ./code { Instruction, Program, register_count }
 import ./engine { Kind, Pair, Slot, Step, slot_count }
-import ./graph { Graph, Node, Operation, Value, always }
+import ./graph { Graph, Node, Value }
+import ./schedule { Task }
 import ./trace { Trace }
 
 // The slots begin with the registers and then the passing values, which all traces share. No trace
@@ -36,9 +37,6 @@ fn Compiled.constant(edit self, number: Int) -> Slot {
   slot
 }
 
-// A step whose operands are still values.
-data Task { kind: Kind, result: Value, operands: [Value; 4], number: Int = 0 }
-
 // Returns the slot where the trace's tallies begin.
 pub fn Compiled.add(edit self, program: Program, take built: Trace) -> Size {
   first_tally = @free_slot
@@ -52,7 +50,7 @@ pub fn Compiled.add(edit self, program: Program, take built: Trace) -> Size {
     }
   }
 
-  tasks = tasks_of(built, program.memory_words)
+  tasks = schedule.of(built, program.memory_words)
   homes = @place(built, tasks)
   var steps = List<(Kind, Step)>()
   for task in tasks {
@@ -84,46 +82,6 @@ pub fn Compiled.add(edit self, program: Program, take built: Trace) -> Size {
   first_tally
 }
 
-// Lists the work that's needed, in order.
-fn tasks_of(built: Trace, memory_words: Size) -> List<Task> {
-  nodes = built.graph.nodes
-  var roots = built.registers.list()
-  for value, node in nodes {
-    if built.graph.has_effect(node, memory_words) { roots.push(Value(value)) }
-  }
-
-  var use_counts = built.graph.count_uses(roots), tasks = List<Task>()
-  for value, node in reverse nodes {
-    if use_counts[value] == 0 or node.operation is :input | :constant { continue }
-    inner = nodes[node.a]
-    if use_counts[node.a] == 1 and fused(inner.operation, node.operation) is some(kind) {
-      use_counts[node.a] = 0
-      tasks.push(Task { kind, result: Value(value), operands: [inner.a, inner.b, node.b, 0] })
-    } else {
-      tasks.push(Task {
-        kind: kind_of(node),
-        result: Value(value),
-        operands: node.operands(),
-        number: node.number,
-      })
-    }
-  }
-
-  tasks.reverse()
-  tasks
-}
-
-table fused(inner: Operation, outer: Operation) -> Kind? {
-  :mul | :add     => :mul_add
-  :shr | :bit_and => :field
-  _    | _        => none
-}
-
-fn kind_of(node: Node) -> Kind {
-  if node.operation == :store and node.c != always { return :store_if }
-  Kind.from_name(node.operation.name) else panic("{node.operation} takes no step")
-}
-
 // Returns each value's slot. A register's last value goes straight into it, unless its input is
 // needed later.
 fn Compiled.place(edit self, built: Trace, tasks: [Task]) -> List<Slot> {
@@ -139,6 +97,7 @@ fn Compiled.place(edit self, built: Trace, tasks: [Task]) -> List<Slot> {
   }
 
   for at, task in tasks {
+    if task.kind == :prefetch { continue }
     homes[task.result] = if built.registers.find(task.result) is some(register)
         and last_read[register] <= at {
       Slot(register)

@@ -30,6 +30,7 @@ pub type Kind =
   | load      // The word at (a + b) & c.
   | store     // Writes `to` at a + b.
   | store_if  // The same, if the mask c holds.
+  | prefetch  // Starts to fetch the word at a + b.
   // These end a trace, and are second in their pair.
   | beq       // Goes to the pair's `taken` or `next`, as `blt` does.
   | blt
@@ -123,6 +124,7 @@ inline fn any_work(
     or f(:load, (i, edit s, edit m) => {
       s[i.to] = m[checked((s[i.a] +% s[i.b]) & s[i.c], m.size, i, s)]
     })
+    or f(:prefetch, (i, edit s, edit m) => m.prefetch(s[i.a] +% s[i.b]))
     or f(:store, (i, edit s, edit m) => { m[checked(s[i.a] +% s[i.b], m.size, i, s)] = s[i.to] })
     or f(:store_if, (i, edit s, edit m) => {
       edit word = m[checked((s[i.a] +% s[i.b]) & s[i.c], m.size, i, s)]

@@ -200,6 +200,12 @@ fn Graph.highest_of(self, node: Node) -> u64 {
   }
 }
 
+// About how many different values a + b can have.
+pub fn Graph.spread(self, a: Value, b: Value) -> u64 {
+  spreads = [a, b].map(value => if @number_in(value) is none { @highest[value] } else { 0 })
+  spreads[0].saturating_add(spreads[1])
+}
+
 // Whether a node has to run even if nothing needs its value, since it may fault, write or count.
 pub fn Graph.has_effect(self, node: Node, memory_words: Size) -> Bool {
   match node.operation {

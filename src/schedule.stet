@@ -1,0 +1,108 @@
+// Chooses the steps that a trace needs, and their order.
+import arrays
+import ./engine { Kind }
+import ./graph { Graph, Node, Operation, Value, always }
+import ./trace { Trace }
+
+// Words are fetched this many accesses before they're needed, if their addresses are known by then.
+const fetch_distance = 16
+
+// It isn't worth fetching a word fewer steps ahead than this, or from a range that fits in a cache.
+const least_lead = 8
+const cached_words = 1 << 16
+
+// A step whose operands are still values.
+pub data Task { kind: Kind, result: Value, operands: [Value; 4], number: Int = 0 }
+
+pub fn of(built: Trace, memory_words: Size) -> List<Task> {
+  tasks = tasks_of(built, memory_words)
+  if memory_words <= cached_words { tasks } else { with_prefetches(built.graph, tasks) }
+}
+
+// Lists the work that's needed, in order.
+fn tasks_of(built: Trace, memory_words: Size) -> List<Task> {
+  nodes = built.graph.nodes
+  var roots = built.registers.list()
+  for value, node in nodes {
+    if built.graph.has_effect(node, memory_words) { roots.push(Value(value)) }
+  }
+
+  var use_counts = built.graph.count_uses(roots), tasks = List<Task>()
+  for value, node in reverse nodes {
+    if use_counts[value] == 0 or node.operation is :input | :constant { continue }
+    inner = nodes[node.a]
+    if use_counts[node.a] == 1 and fused(inner.operation, node.operation) is some(kind) {
+      use_counts[node.a] = 0
+      tasks.push(Task { kind, result: Value(value), operands: [inner.a, inner.b, node.b, 0] })
+    } else {
+      tasks.push(Task {
+        kind: kind_of(node),
+        result: Value(value),
+        operands: node.operands(),
+        number: node.number,
+      })
+    }
+  }
+
+  tasks.reverse()
+  tasks
+}
+
+table fused(inner: Operation, outer: Operation) -> Kind? {
+  :mul | :add     => :mul_add
+  :shr | :bit_and => :field
+  _    | _        => none
+}
+
+fn kind_of(node: Node) -> Kind {
+  if node.operation == :store and node.c != always { return :store_if }
+  Kind.from_name(node.operation.name) else panic("{node.operation} takes no step")
+}
+
+// A processor looks only a few dozen steps ahead, so it would wait for scattered words nearly one
+// at a time. This moves the work for each address earlier, and fetches its word from there.
+fn with_prefetches(nodes: Graph, tasks: [Task]) -> List<Task> {
+  // A value can be computed once this many tasks have run, since only arithmetic can be moved.
+  var ready = List.filled(nodes.nodes.size, 0)
+  var accesses = List<Int>()
+  var fetches = List<(Int, Task)>()
+  for at, task in tasks {
+    ready[task.result] = if task.kind is :load | :div | :rem {
+      at + 1
+    } else {
+      arrays.map(task.operands, value => ready[value]).max() else 0
+    }
+
+    if task.kind is not :load | :store | :store_if { continue }
+    [a, b, _, _] = task.operands
+    when = max(max(ready[a], ready[b]), accesses.get(accesses.size - fetch_distance) else 0)
+    accesses.push(at)
+    if at - when >= least_lead and nodes.spread(a, b) > cached_words {
+      fetches.push((when, Task { kind: :prefetch, result: graph.zero, operands: [a, b, 0, 0] }))
+    }
+  }
+
+  var waiting = List<Task?>.filled(nodes.nodes.size, none), ordered = List<Task>(), next = 0
+  for task in tasks { waiting[task.result] = task }
+  fetches.sort_by_int(fetch => fetch.0)
+  for at, task in tasks {
+    while fetches.get(next) is some((when, fetch)) and when == at {
+      push_after_operands(fetch, edit waiting, edit ordered)
+      next += 1
+    }
+
+    if waiting[task.result].take() is not none { ordered.push(task) }
+  }
+
+  ordered
+}
+
+fn push_after_operands(task: Task, edit waiting: [Task?], edit ordered: List<Task>) {
+  for value in task.operands {
+    if waiting[value].take() is some(earlier) {
+      push_after_operands(earlier, edit waiting, edit ordered)
+    }
+  }
+
+  ordered.push(task)
+}
