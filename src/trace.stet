@@ -7,7 +7,7 @@ import ./code { Instruction, Op, Program, register_count }
 import ./graph { Graph, Node, Operation, Value, always }
 
 // A trace takes no more blocks once it has this many instructions, and no block that has more.
-pub const full_size = 512
+pub const full_size = 1024
 
 // The most instructions that one branch can skip, and that branches which overlap can span.
 const max_skip = 24
@@ -83,7 +83,9 @@ pub fn build(survey: Survey, head: Size) -> Trace {
     for at in pc..last { trace.compute(survey.program.code[at], at, always) }
     trace.size += survey.sizes[pc]
 
-    if survey.program.code[last].op.form == :branch
+    known = trace.follow(survey.program, last)
+    if known is none
+        and survey.program.code[last].op.form == :branch
         and trace.size < full_size
         and survey.meeting_place(last, head) is some(end) {
       trace.run_all_sides(survey.program.code, last, end)
@@ -91,8 +93,10 @@ pub fn build(survey: Survey, head: Size) -> Trace {
       continue
     }
 
-    pc = trace.follow(survey.program, last) else return Trace { ..trace, exit: :decide(last) }
-    if pc == head or trace.size >= full_size or not survey.can_enter(pc) {
+    pc = known else return Trace { ..trace, exit: :decide(last) }
+    is_full = trace.size
+      >= if survey.program.code[last].op == :jr { full_size / 2 } else { full_size }
+    if pc == head or is_full or not survey.can_enter(pc) {
       return Trace { ..trace, exit: :goto(pc) }
     }
 
@@ -230,6 +234,17 @@ fn Trace.follow(edit self, program: Program, pc: Size) -> Size? {
       target = try @graph.number_in(@registers[instruction.first])
       if 0 <= target < program.code.size { target } else { none }
     }
-    else => none
+    else => {
+      (first, second) = @operands(instruction, always)
+      (a, x) = (try @graph.number_in(first), try @graph.number_in(second))
+      is_taken = match instruction.op {
+        :beq => a == x
+        :bne => a != x
+        :blt => a < x
+        else => a >= x
+      }
+
+      if is_taken { instruction.target } else { pc + 1 }
+    }
   }
 }
