@@ -22,6 +22,7 @@ pub table Operation | commutes: Bool {
   equal             | false  // The mask of a & c == b.
   less              | false  // The mask of a < b.
   select            | false  // b if the mask a holds, and otherwise c.
+  guard             | false  // A loop's pass is only right if the mask a holds.
   load              | false  // The word at a + b, if the mask c holds.
   store             | false  // Writes d at a + b, if the mask c holds.
 }
@@ -127,7 +128,7 @@ pub fn Graph.equality(edit self, a: Value, b: Value) -> Node {
 }
 
 // Returns the mask that this one is the opposite of, if it's written that way.
-fn Graph.negated(self, mask: Value) -> Value? {
+pub fn Graph.negated(self, mask: Value) -> Value? {
   node = @nodes[mask]
   if node.operation == :bit_xor and node.b == always { node.a } else { none }
 }

@@ -13,6 +13,8 @@ pub const full_size = 1024
 const max_skip = 24
 const max_span = 64
 
+const max_loop_size = 64
+
 pub data Trace {
   graph: Graph,
   registers: [Value; register_count],  // What they hold at the end.
@@ -75,33 +77,75 @@ data Flow { mask: Value, terms: List<Term> }
 fn every_run() -> Flow { Flow { mask: always, terms: [Term { tally: 0, sign: 1 }] } }
 
 pub fn build(survey: Survey, head: Size) -> Trace {
-  var trace = Trace { graph: Graph.new(), registers: [0; register_count] }, pc = head
-  for register in 0..register_count { trace.registers[register] = Value(register) }
-  trace.begin_block(pc, every_run())
+  var trace = Trace.new(), pc = head
   loop {
-    last = pc + survey.sizes[pc] - 1
-    for at in pc..last { trace.compute(survey.program.code[at], at, always) }
-    trace.size += survey.sizes[pc]
-
-    known = trace.follow(survey.program, last)
-    if known is none
-        and survey.program.code[last].op.form == :branch
-        and trace.size < full_size
-        and survey.meeting_place(last, head) is some(end) {
-      trace.run_all_sides(survey.program.code, last, end)
-      pc = end
-      continue
-    }
-
+    (last, known) = trace.add_blocks(survey, pc, head)
     pc = known else return Trace { ..trace, exit: :decide(last) }
-    is_full = trace.size
-      >= if survey.program.code[last].op == :jr { full_size / 2 } else { full_size }
+
+    // It's best to end between routines, since a loop's count is only known from its start.
+    is_return = survey.program.code[last].op == :jr
+    is_full = trace.size >= full_size or (is_return and trace.size >= full_size / 2)
     if pc == head or is_full or not survey.can_enter(pc) {
       return Trace { ..trace, exit: :goto(pc) }
     }
-
-    trace.begin_block(pc, every_run())
   }
+}
+
+// Returns the usual pass of a short loop through `head`, if there is one. It has a guard for each
+// branch that has to go the usual way.
+pub fn build_loop(survey: Survey, head: Size) -> Trace? {
+  var trace = Trace.new(), pc = head
+  loop {
+    (last, known) = trace.add_blocks(survey, pc, head)
+    pc = known else try trace.guard(survey, last, head)
+    if trace.size > max_loop_size or not survey.can_enter(pc) { return none }
+    if pc == head { return Trace { ..trace, exit: :goto(pc) } }
+  }
+}
+
+fn Trace.new() -> Trace {
+  var registers = [graph.zero; register_count]
+  for register in 0..register_count { registers[register] = Value(register) }
+  Trace { graph: Graph.new(), registers }
+}
+
+// Adds the block at `start`, and any that follow it by short branches. Returns the pc of the last
+// instruction, and where that goes if it's known.
+fn Trace.add_blocks(edit self, survey: Survey, start: Size, head: Size) -> (Size, Size?) {
+  code = survey.program.code
+  @begin_block(start, every_run())
+  var pc = start
+  loop {
+    last = pc + survey.sizes[pc] - 1
+    for at in pc..last { @compute(code[at], at, always) }
+    @size += survey.sizes[pc]
+
+    known = @follow(survey.program, last)
+    if known is not none or code[last].op.form != :branch or @size >= full_size {
+      return (last, known)
+    }
+
+    pc = survey.meeting_place(last, head) else return (last, none)
+    @run_all_sides(code, last, pc)
+  }
+}
+
+// Adds a guard that the branch at `pc` goes its usual way, and returns where that is.
+fn Trace.guard(edit self, survey: Survey, pc: Size, head: Size) -> Size? {
+  branch = survey.program.code[pc]
+  if branch.op.form != :branch { return none }
+
+  is_usual = survey.total_runs[branch.target] > survey.total_runs[pc + 1]
+  is_taken = branch.target == head or (pc + 1 != head and is_usual)
+  holds = @graph.push(@check(branch, always))
+  mask = if is_taken == (branch.op is :beq | :blt) {
+    holds
+  } else {
+    @graph.compute(:bit_xor, holds, always)
+  }
+
+  _ = @graph.push(Node { operation: :guard, a: mask })
+  if is_taken { branch.target } else { pc + 1 }
 }
 
 fn Trace.begin_block(edit self, pc: Size, flow: Flow) {
@@ -147,15 +191,15 @@ fn Trace.join(edit self, flows: [Flow]) -> Flow? {
   joined
 }
 
+// Returns the test that holds if a `beq` or a `blt` is taken, or if the other branches aren't.
+fn Trace.check(edit self, branch: Instruction, mask: Value) -> Node {
+  (a, b) = @operands(branch, mask)
+  if branch.op is :beq | :bne { @graph.equality(a, b) } else { Node { operation: :less, a, b } }
+}
+
 // Splits a flow into the runs that take a branch, and those that don't.
 fn Trace.fork(edit self, branch: Instruction, flow: Flow) -> (Flow, Flow) {
-  (a, b) = @operands(branch, flow.mask)
-  var check = if branch.op is :beq | :bne {
-    @graph.equality(a, b)
-  } else {
-    Node { operation: :less, a, b }
-  }
-
+  var check = @check(branch, flow.mask)
   if flow.mask != always {
     check = Node { operation: :equal, a: flow.mask, b: always, c: @graph.push(check) }
   }
