@@ -2,11 +2,13 @@
 //
 // It begins a block at a time, and compiles a trace from each block that has run often. It has to
 // agree with Machine.step, and shares no code with it so that each checks the other.
+import ./batch { Batch }
 import ./code { Instruction, Program, register_count }
 import ./compiler { Compiled }
 import ./counts { BlockCount, Counts }
 import ./engine { Entry }
 import ./machine { Fault, Machine }
+import ./plan
 import ./trace { Share, Survey }
 
 // Compiling a block takes about as long as running it this many times.
@@ -16,11 +18,36 @@ const default_patience = 48
 // run counts for this much less, or in time every block would have a trace of its own.
 const resumed_discount = 64
 
+// Traces are settled at least this often, which is when busy loops are noticed.
+const settling_period = 1 << 20
+
+// Starting a batch takes about as long as a trace takes for this many instructions. A loop goes
+// back to its trace once it has lost its credit, which it earns by the instructions that it runs.
+const batch_cost = 300
+const full_credit = 100 * batch_cost
+
+// An entry with this size has no trace that the engine can run, since it's a loop in batches.
+const in_batches = engine.no_trace - 1
+
 // What's known about the block that begins at some pc.
 type Block { heat: u32 = 0, is_in_trace: Bool = false }
 
 // How a trace's tallies, which are in slots, give the runs of its blocks.
-type Ledger { shares: List<Share>, first_tally: Size, tally_count: Size }
+type Ledger {
+  shares: List<Share>,
+  first_tally: Size,
+  tally_count: Size,
+  next_trial: Int = 0,  // How often it has to have run before it's tried as a loop.
+}
+
+type Loop {
+  batch: Batch,
+  shares: List<Share>,
+  tallies: List<Int>,
+  size: Size,
+  credit: Int = full_credit,
+  trace_size: u32,  // What its entry had before.
+}
 
 // Between calls, nothing has any runs. A fault ends the run, so neither the runner nor the machine
 // may be used after one.
@@ -31,7 +58,8 @@ pub type Runner {
   blocks: List<Block>,
   compiled: Compiled = Compiled {},
   entries: List<Entry>,
-  ledgers: Map<u32, Ledger> = Map(),
+  ledgers: Map<Size, Ledger> = Map(),
+  loops: Map<Size, Loop> = Map(),
   entered: List<u32> = [],  // The traces whose runs haven't been added to their blocks'.
 }
 
@@ -52,8 +80,9 @@ pub fn Runner.run_until(edit self, edit running: Machine, goal: Int) -> List<Blo
     fails Fault {
   @compiled.slots[..register_count].copy_from(running.registers)
   while running.executed < goal and not running.is_halted {
-    @spend(edit running, min(goal - running.executed, engine.max_budget))
-    @settle(edit running)
+    budget = min(goal - running.executed, settling_period)
+    @spend(edit running, budget)
+    @settle(edit running, budget)
   }
 
   running.registers.copy_from(@compiled.slots[..register_count])
@@ -76,13 +105,15 @@ fn Runner.spend(edit self, edit running: Machine, budget: Int) fails Fault {
         pc,
         left,
       )
-      if @entries[running.pc].size != engine.no_trace { return }
+      if @entries[running.pc].size < in_batches { return }
       has_left_trace = true
       continue
     }
 
-    if @entries[pc].size == engine.no_trace and @warms_up(pc, has_left_trace) {
-      @settle(edit running)
+    if @entries[pc].size == in_batches {
+      left -= @run_loop(edit running, left)
+    } else if @entries[pc].size == engine.no_trace and @warms_up(pc, has_left_trace) {
+      @settle(edit running, budget)
       @compile(pc)
       return
     }
@@ -117,6 +148,7 @@ fn Runner.compile(edit self, pc: Size) {
   if not @compiled.has_room() {
     for head, _ in @ledgers { @entries[head] = Entry {} }
     @ledgers.clear()
+    @loops.clear()
     @compiled.clear()
     for edit block in @blocks { block.is_in_trace = false }
   }
@@ -126,24 +158,72 @@ fn Runner.compile(edit self, pc: Size) {
   @entries[pc] = Entry { first_pair: u32(@compiled.pairs.size), size: u32(built.size) }
   (shares, tally_count) = (copy built.shares, built.tally_count)
   first_tally = @compiled.add(@survey.program, built)
-  @ledgers[u32(pc)] = Ledger { shares, first_tally, tally_count }
+  @ledgers[pc] = Ledger { shares, first_tally, tally_count }
 }
 
 // Adds the traces' runs to their blocks', and to the machine's count.
-fn Runner.settle(edit self, edit running: Machine) {
+fn Runner.settle(edit self, edit running: Machine, budget: Int) {
   while @entered.pop() is some(head) {
+    runs = replace(edit @entries[head].runs, 0)
     ledger = @ledgers[head]
-    edit tallies = @compiled.slots[ledger.first_tally..ledger.first_tally + ledger.tally_count]
-    tallies[0] = replace(edit @entries[head].runs, 0)
-    for Share { block, term } in ledger.shares {
-      runs = term.sign * tallies[term.tally]
-      running.executed += runs * @survey.sizes[block]
-      @counts.add(block, runs)
-      @survey.total_runs[block] += runs
-    }
+    edit tallies = @compiled.slots[ledger.first_tally..][..ledger.tally_count]
+    tallies[0] = runs
+    running.executed += share_out(ledger.shares, edit tallies, edit @counts, edit @survey)
 
-    tallies.fill(0)
+    is_busy = runs > 4 * @patience and 16 * runs * @entries[head].size >= budget
+    if is_busy and @survey.total_runs[head] >= ledger.next_trial { @try_batches(head) }
   }
+}
+
+// Counts the blocks that some tallies stand for, and clears those. Returns how many instructions
+// ran.
+fn share_out(
+  shares: [Share],
+  edit tallies: [Int],
+  edit counted: Counts,
+  edit survey: Survey,
+) -> Int {
+  var instructions = 0
+  for Share { block, term } in shares {
+    runs = term.sign * tallies[term.tally]
+    instructions += runs * survey.sizes[block]
+    counted.add(block, runs)
+    survey.total_runs[block] += runs
+  }
+
+  tallies.fill(0)
+  instructions
+}
+
+fn Runner.try_batches(edit self, head: Size) {
+  @ledgers[head].next_trial = 4 * @survey.total_runs[head]
+  pass = trace.build_loop(@survey, head) else return
+  planned = plan.of(pass, @survey.program.memory_words) else return
+  @loops[head] = Loop {
+    batch: Batch.new(planned),
+    shares: pass.shares,
+    tallies: List.filled(pass.tally_count, 0),
+    size: pass.size,
+    trace_size: replace(edit @entries[head].size, in_batches),
+  }
+}
+
+// Runs passes of the loop that the machine is at, and returns how many instructions they had. Some
+// of the budget is always left.
+fn Runner.run_loop(edit self, edit running: Machine, budget: Int) -> Int {
+  edit looped = @loops[running.pc]
+  most = (budget - 1) / looped.size
+  passes = looped.batch.run(edit @compiled.slots, edit running.memory, edit looped.tallies, most)
+  instructions = share_out(looped.shares, edit looped.tallies, edit @counts, edit @survey)
+  running.executed += instructions
+
+  looped.credit = min(looped.credit + passes * looped.size - batch_cost, full_credit)
+  if looped.credit < 0 {
+    @entries[running.pc].size = looped.trace_size
+    @loops.swap_remove(running.pc)
+  }
+
+  instructions
 }
 
 // Runs one block, and returns where the next begins, or none if it halts.

@@ -1,0 +1,337 @@
+// Runs a loop's passes side by side, by its plan.
+//
+// A batch changes nothing until all its columns are filled. So anything unusual just ends it before
+// the pass where that happens: a branch that leaves the loop, a fault, or a word that one pass
+// stores and a later one needs. The runner then does that pass in the ordinary way.
+import ./graph { Operation, apply, blend }
+import ./plan { Access, Column, Link, Plan, Stage, max_passes }
+
+pub type Batch { plan: Plan, cells: List<Int> }
+
+pub fn Batch.new(take planned: Plan) -> Batch {
+  var cells = List.filled(planned.cell_count, 0)
+  for (to, number) in planned.constants { cells[to..][..max_passes].fill(number) }
+  Batch { plan: planned, cells }
+}
+
+// Runs up to `most` passes, and returns how many. Tally 0 counts them too.
+pub simd fn Batch.run(
+  edit self,
+  edit registers: [Int],
+  edit memory: [Int],
+  edit tallies: [Int],
+  most: Int,
+) -> Int {
+  edit cells = @cells[..]
+  for (to, register) in @plan.fixed { cells[to..][..max_passes].fill(registers[register]) }
+
+  var done = 0
+  while done < most {
+    wanted = min(max_passes, most - done)
+    var count = wanted
+    for stage in @plan.stages {
+      count = fill(stage, cells[..stage.to], edit cells[stage.to..], count, registers, memory)
+      if count == 0 { return done }
+    }
+
+    count = independent_passes(@plan.accesses, cells, count)
+    if count == 0 { return done }
+
+    for access in @plan.accesses {
+      if access.is_store { store(access, cells, count, edit memory) }
+    }
+
+    for (column, register) in @plan.results { registers[register] = cells[column + count - 1] }
+    for (column, tally) in @plan.tallies { tallies[tally] += count_held(cells[column..][..count]) }
+    tallies[0] += count
+    done += count
+    if count < wanted { break }
+  }
+
+  done
+}
+
+// Fills a column for `count` passes, and returns how many of them can still run.
+inline fn fill(
+  stage: Stage,
+  cells: [Int],
+  edit column: [Int],
+  count: Size,
+  registers: [Int],
+  memory: [Int],
+) -> Size {
+  match stage.work {
+    :linear(register, factor, step) =>
+      linear(registers[register], cells[factor], cells[step], edit column[..count + 1])
+    :carry(register, first, second) => {
+      column[0] = registers[register]
+      return carry(column[0], first, second, cells, edit column[1..count + 1], memory)
+    }
+    :delay(register, from) => {
+      column[0] = registers[register]
+      column[1..count].copy_from(cells[from..][..count - 1])
+    }
+    :compute(operation, a, b, c) => {
+      (xs, ys, zs) = (cells[a..][..count], cells[b..][..count], cells[c..][..count])
+      return compute(operation, xs, ys, zs, edit column[..count])
+    }
+    :access(access) => return load_or_check(access, cells, edit column[..count], memory)
+    :guard(mask, wanted) => return leading(cells[mask..][..count], wanted)
+  }
+
+  count
+}
+
+// Each item is the last one times `factor`, plus `step`.
+inline fn linear(first: Int, factor: Int, step: Int, edit to: [Int]) {
+  if factor == 1 {
+    var value = first
+    for edit item in to { (item, value) = (value, value +% step) }
+    return
+  }
+
+  // Two moves make one of the same form, so the part that's filled can double each time.
+  var filled: Size = 1, times = factor, plus = step
+  to[0] = first
+  while filled < to.size {
+    more = min(filled, to.size - filled)
+    scale(to[..filled][..more], times, plus, edit to[filled..][..more])
+    (filled, times, plus) = (filled + more, times *% times, times *% plus +% plus)
+  }
+}
+
+inline fn scale(from: [Int], times: Int, plus: Int, edit to: [Int]) {
+  require from.size == to.size
+
+  for k in 0..to.size { to[k] = from[k] *% times +% plus }
+}
+
+// Calls `f` with the operation as a literal, so that each gets a loop of its own.
+inline fn with_arithmetic(operation: Operation, f: fn(fn(Int, Int) -> Int)) {
+  match operation {
+    :add => f((a, b) => a +% b)
+    :sub => f((a, b) => a -% b)
+    :mul => f((a, b) => a *% b)
+    :bit_and => f((a, b) => a & b)
+    :bit_or => f((a, b) => a | b)
+    :bit_xor => f((a, b) => a ^ b)
+    :shl => f((a, b) => graph.shl(a, b))
+    :shr => f((a, b) => graph.shr(a, b))
+    else => panic("{operation} isn't plain arithmetic")
+  }
+}
+
+// Fills `to` with a register's value after each pass, and returns how many passes could run.
+fn carry(
+  start: Int,
+  first: Link,
+  second: Link?,
+  cells: [Int],
+  edit to: [Int],
+  memory: [Int],
+) -> Size {
+  xs = cells[first.operand..][..to.size]
+  var value = start
+  last = second else {
+    if first.operation == :load { return follow(start, xs, edit to, memory) }
+    with_arithmetic(first.operation, f => {
+      for k in 0..to.size {
+        value = f(value, xs[k])
+        to[k] = value
+      }
+    })
+
+    return to.size
+  }
+
+  ys = cells[last.operand..][..to.size]
+  if first.operation == :load or last.operation == :load {
+    for k in 0..to.size {
+      value = link(first.operation, value, xs[k], memory) else return k
+      value = link(last.operation, value, ys[k], memory) else return k
+      to[k] = value
+    }
+
+    return to.size
+  }
+
+  with_arithmetic(first.operation, f => with_arithmetic(last.operation, g => {
+    for k in 0..to.size {
+      value = g(f(value, xs[k]), ys[k])
+      to[k] = value
+    }
+  }))
+
+  to.size
+}
+
+inline fn link(operation: Operation, a: Int, b: Int, memory: [Int]) -> Int? {
+  if operation == :load { try memory.get(a +% b) } else { apply(operation, a, b) }
+}
+
+// Each word that's loaded gives the next address.
+inline fn follow(start: Int, offsets: [Int], edit to: [Int], memory: [Int]) -> Size {
+  var value = start
+  for k, edit item in to {
+    value = memory.get(value +% offsets[k]) else return k
+    item = value
+  }
+
+  to.size
+}
+
+inline fn compute(operation: Operation, a: [Int], b: [Int], c: [Int], edit to: [Int]) -> Size {
+  require a.size == to.size, b.size == to.size, c.size == to.size
+
+  match operation {
+    :div | :rem => return divide(operation, a, b, edit to)
+    :equal => for k in 0..to.size { to[k] = -Int((a[k] & c[k]) == b[k]) }
+    :less => for k in 0..to.size { to[k] = -Int(a[k] < b[k]) }
+    :select => for k in 0..to.size { to[k] = blend(a[k], b[k], c[k]) }
+    else => with_arithmetic(operation, f => {
+      for k in 0..to.size { to[k] = f(a[k], b[k]) }
+    })
+  }
+
+  to.size
+}
+
+inline fn divide(operation: Operation, a: [Int], b: [Int], edit to: [Int]) -> Size {
+  require a.size == to.size, b.size == to.size
+
+  var bits = 0
+  for k in 0..to.size { bits |= a[k] | b[k] | (b[k] -% 1) }
+  if bits >> 31 != 0 {
+    for k in 0..to.size {
+      if b[k] == 0 { return k }
+      to[k] = apply(operation, a[k], b[k])
+    }
+
+    return to.size
+  }
+
+  // Only floats have a vector division. It's exact once truncated, since a quotient of numbers this
+  // small is never rounded up to a whole number.
+  for k in 0..to.size {
+    quotient = (small_float(a[k]) / small_float(b[k])).floor()
+    to[k] = small_int(quotient)
+  }
+
+  if operation == :rem {
+    for k in 0..to.size { to[k] = a[k] -% Int(u32.wrap(to[k])) *% Int(u32.wrap(b[k])) }
+  }
+
+  to.size
+}
+
+// The floats from 2^52 up are whole numbers, and their low bits count from there.
+const two_to_52 = 4_503_599_627_370_496.0
+
+inline fn small_float(n: Int) -> F64 { F64.from_bits(two_to_52.bits() | u64.wrap(n)) - two_to_52 }
+
+inline fn small_int(x: F64) -> Int { Int.wrap((x + two_to_52).bits() ^ two_to_52.bits()) }
+
+// How many masks at the start are as wanted. They nearly always all are.
+inline fn leading(masks: [Int], wanted: Int) -> Size {
+  var differences = 0
+  for mask in masks { differences |= mask ^ wanted }
+  if differences == 0 { masks.size } else { masks.find(~wanted) else masks.size }
+}
+
+inline fn count_held(masks: [Int]) -> Int {
+  var count = 0
+  for mask in masks { count = count -% mask }
+  count
+}
+
+inline fn address(access: Access, cells: [Int], pass: Size) -> Int {
+  sum = cells[access.a + pass] +% cells[access.b + pass]
+  if access.mask is some(mask) { sum & cells[mask + pass] } else { sum }
+}
+
+// Returns how many passes use words that are in the memory, and loads those unless it's a store.
+inline fn load_or_check(access: Access, cells: [Int], edit to: [Int], memory: [Int]) -> Size {
+  first = address(access, cells, 0)
+  if not (0 <= first < memory.size) { return 0 }
+
+  if access.stride == 1 {
+    count = min(to.size, memory.size - first)
+    if not access.is_store { to[..count].copy_from(memory[first..first + count]) }
+    return count
+  }
+
+  if access.stride == -1 {
+    count = min(to.size, first + 1)
+    if not access.is_store {
+      copy_reversed(memory[first + 1 - count..first + 1], edit to[..count])
+    }
+
+    return count
+  }
+
+  // A store's words are loaded too, which brings them into the cache side by side.
+  for k, edit item in to { item = memory.get(address(access, cells, k)) else return k }
+  to.size
+}
+
+inline fn store(access: Access, cells: [Int], count: Size, edit memory: [Int]) {
+  (words, first) = (cells[access.word..][..count], address(access, cells, 0))
+  if access.stride == 1 {
+    memory[first..first + count].copy_from(words)
+  } else if access.stride == -1 {
+    copy_reversed(words, edit memory[first + 1 - count..first + 1])
+  } else {
+    for k, word in words {
+      edit saved = memory[address(access, cells, k)]
+      saved = if access.mask is some(mask) { blend(cells[mask + k], word, saved) } else { word }
+    }
+  }
+}
+
+inline fn copy_reversed(from: [Int], edit to: [Int]) {
+  require from.size == to.size
+
+  for k in 0..to.size { to[k] = from[to.size - 1 - k] }
+}
+
+// A batch does all its loads, and then each store for all its passes. Returns for how many passes
+// that has the same effect as doing them in order.
+fn independent_passes(accesses: [Access], cells: [Int], most: Size) -> Size {
+  var count = most
+  for late in accesses {
+    if not late.is_store { continue }
+    for early in accesses {
+      if count == 0 or (early.is_store and early.order >= late.order) { continue }
+      count = passes_before_clash(early, late, cells, count)
+    }
+  }
+
+  count
+}
+
+// The batch does `early` before the store `late`, which is wrong if the program stores first.
+fn passes_before_clash(early: Access, late: Access, cells: [Int], count: Size) -> Size {
+  if early.stride is some(stride) and stride != 0 and late.stride == stride {
+    // `early` reaches each word this many passes after `late` does.
+    gap = address(late, cells, 0) - address(early, cells, 0)
+    lag = gap / stride
+    if gap % stride != 0 or lag < 0 or (lag == 0 and early.order < late.order) { return count }
+    return min(count, lag)
+  }
+
+  (one, other) = (bounds(early, cells, count), bounds(late, cells, count))
+  if one.1 < other.0 or other.1 < one.0 { count } else { 0 }
+}
+
+// The lowest address that it uses, and the highest.
+fn bounds(access: Access, cells: [Int], count: Size) -> (Int, Int) {
+  (first, last) = (address(access, cells, 0), address(access, cells, count - 1))
+  var low = min(first, last), high = max(first, last)
+  if access.stride is none {
+    for k in 0..count {
+      (low, high) = (min(low, address(access, cells, k)), max(high, address(access, cells, k)))
+    }
+  }
+
+  (low, high)
+}
