@@ -1,11 +1,10 @@
 import ./assembler
-import ./checkpoints { Checkpoints }
 import ./helpers { Line, plain_interval, program_of }
 
 test "each snapshot replays its interval of a plain run" (lines: List<Line>, size: u8, warmup: u8) {
   program = program_of(lines)
   interval_size = Int(size % 32) + 1
-  recorded = profile.record(program, interval_size, 500) catch _ { return }
+  var recorded = profile.record(program, interval_size, 500) catch _ { return }
   found = phases.find(recorded.intervals, 4, 0.0)
 
   var plain = Machine.new(program), expected = List<(Machine, List<Int>)>()
@@ -16,20 +15,27 @@ test "each snapshot replays its interval of a plain run" (lines: List<Line>, siz
   }
 
   var weights = List.filled(found.slices.size, 0)
-  each_snapshot(program, recorded, found, warmup, taken => {
-    saved = snapshot.decode(taken.encode())
-    var pcs = List<Int>()
-    saved.replay(step => pcs.push(step.pc))
-    (start, expected_pcs) = expected[saved.label.interval]
-    (restored, places) = (saved.start.machine(), saved.start.places())
-    expect pcs == expected_pcs and Machine { ..restored, memory: start.memory } == start
-    for address, word in start.memory {
-      if places.find(address) is some(place) { expect restored.memory[place] == word }
-    }
+  each_snapshot(
+    program,
+    edit recorded,
+    found,
+    warmup,
+    taken => taken.encode(),
+    file => {
+      saved = snapshot.decode(file)
+      var pcs = List<Int>()
+      saved.replay(step => pcs.push(step.pc))
+      (start, expected_pcs) = expected[saved.label.interval]
+      (restored, places) = (saved.start.machine(), saved.start.places())
+      expect pcs == expected_pcs and Machine { ..restored, memory: start.memory } == start
+      for address, word in start.memory {
+        if places.find(address) is some(place) { expect restored.memory[place] == word }
+      }
 
-    expect saved.label.interval == found.slices[saved.label.phase].interval
-    weights[saved.label.phase] += saved.label.weight
-  })
+      expect saved.label.interval == found.slices[saved.label.phase].interval
+      weights[saved.label.phase] += saved.label.weight
+    },
+  )
 
   expect weights == found.slices.map(slice => slice.weight) and weights.sum() == plain.executed
 }
@@ -45,15 +51,22 @@ test "checkpoints change no snapshot" {
           bne r1, 0, down
           halt r2
     """).program
-  recorded = profile.record(program, 50, none)
-  without = Profile { ..recorded, checkpoints: Checkpoints.new(2) }
-  var skipped = Machine.new(program)
-  recorded.checkpoints.skip_toward(edit skipped, 1000)
-  expect skipped.executed > 0
+  var recorded = profile.record(program, 50, none), kept = copy recorded.checkpoints
+  expect kept.take_all().size > 2
 
+  // The first time uses up the checkpoints.
   (found, warmup) = (phases.find(recorded.intervals, 4, 0.1), each(0, 100, 4000))
-  var quick = List<Snapshot>(), slow = List<Snapshot>()
-  each_snapshot(program, recorded, found, warmup, taken => quick.push(taken))
-  each_snapshot(program, without, found, warmup, taken => slow.push(taken))
-  expect quick.size >= 2 and quick == slow
+  quick = snapshots_of(program, edit recorded, found, warmup)
+  expect quick.size >= 2 and quick == snapshots_of(program, edit recorded, found, warmup)
+}
+
+fn snapshots_of(
+  program: Program,
+  edit recorded: Profile,
+  found: Phases,
+  warmup: Size,
+) -> List<Snapshot> {
+  var all = List<Snapshot>()
+  each_snapshot(program, edit recorded, found, warmup, taken => taken, taken => all.push(taken))
+  all.sorted_by(taken => taken.label.phase)
 }

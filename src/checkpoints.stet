@@ -1,44 +1,120 @@
 // Copies of the machine from all through the first pass, so that the second pass can skip most of
-// the run. They only save time, and change no result.
+// the run, and do the rest side by side. They only save time, and change no result.
+import ./code { register_count }
 import ./machine { Machine }
 
-const max_count = 64
-const max_total_words = 1 << 25
+const max_count = 32
+
+const page_words = 512
 
 // A copy is only worth making after this many instructions for each word of memory.
-const instructions_per_word = 64
+const instructions_per_word = 32
+
+// A whole copy of the memory, which several checkpoints may share. An empty one stands for zeros.
+type Base { id: Int = 0, words: Frozen<List<Int>> = Frozen.of([]) }
+
+pub type Checkpoint {
+  pub readonly executed: Int = 0,
+  pc: Size = 0,
+  registers: [Int; register_count] = [0; register_count],
+  base: Base = Base {},
+  changes: List<(Size, List<Int>)> = [],  // The pages that differ from the base's, by address.
+}
+
+pub fn Checkpoint.machine(take self, memory_words: Size) -> Machine {
+  Checkpoint { executed, pc, registers, base, changes } = take self
+  var memory = if base.words.is_empty() {
+    List.filled(memory_words, 0)
+  } else {
+    (take base.words).into_owned()
+  }
+
+  for (address, page) in changes { memory[address..][..page.size].copy_from(page) }
+  Machine { pc, registers, memory, executed }
+}
 
 pub type Checkpoints {
-  kept: List<Machine> = [],  // In the order that they ran.
-  capacity: Size,
-  gap: Int,  // The fewest instructions between two of them.
+  kept: List<Checkpoint> = [Checkpoint {}],  // In the order that they ran, from the run's start.
+  gap: Int,                                  // The fewest instructions between two of them.
+  last_try: Int = 0,
+  max_total_words: Size,
 }
 
-pub fn Checkpoints.new(memory_words: Size) -> Checkpoints {
-  words = max(memory_words, 1)
-  Checkpoints {
-    capacity: min(max_count, max_total_words / words),
-    gap: instructions_per_word * words,
-  }
+pub fn Checkpoints.new(memory_words: Size, max_total_words: Size = 1 << 25) -> Checkpoints {
+  Checkpoints { max_total_words, gap: instructions_per_word * max(memory_words, 1) }
 }
 
-// Nobody knows how long the run will be, so when the list is full, every other one is dropped.
+// Nobody knows how long the run will be, so when there's no room, every other one is dropped.
 pub fn Checkpoints.offer(edit self, running: Machine) {
-  if @capacity < 2 or running.executed - (@kept.last()?.executed else 0) < @gap { return }
-  if @kept.size < @capacity {
-    @kept.push(running)
+  if running.executed - @last_try < @gap { return }
+  @last_try = running.executed
+
+  var base = copy @kept[@kept.size - 1].base
+  changed = changed_pages(running.memory, base.words)
+  new_words = if changed is some(pages) { pages.size * page_words } else { running.memory.size }
+  if @kept.size > max_count or @total_words() + new_words > @max_total_words {
+    for at in reverse 1..@kept.size {
+      if at % 2 == 1 { @kept.remove(at) }
+    }
+
+    @gap = max(2 * @gap, running.executed / @kept.size)
+    @last_try = @kept[@kept.size - 1].executed
     return
   }
 
-  for at in reverse 0..@kept.size {
-    if at % 2 == 0 { @kept.remove(at) }
+  if changed is none {
+    base = Base { id: running.executed, words: Frozen.of(copied(running.memory)) }
   }
 
-  @gap = 2 * max(@gap, running.executed / (@capacity + 1))
+  changes = (changed else []).map(
+    address => (address, copy running.memory[address..].first_items(page_words))
+  )
+  @kept.push(Checkpoint {
+    executed: running.executed,
+    pc: running.pc,
+    registers: running.registers,
+    base,
+    changes,
+  })
 }
 
-// Moves the machine forward to the last checkpoint that isn't past `goal`, if there is one.
-pub fn Checkpoints.skip_toward(self, edit running: Machine, goal: Int) {
-  latest = @kept.last_where(kept => kept.executed <= goal) else return
-  if latest.executed > running.executed { running = latest }
+fn Checkpoints.total_words(self) -> Int {
+  bases = Map.of(@kept, kept => (kept.base.id, kept.base.words.size))
+  bases.values().sum() + @kept.sum(kept => kept.changes.size) * page_words
 }
+
+// Returns the addresses of the pages that differ, or none if a new base would serve better.
+fn changed_pages(memory: [Int], base: [Int]) -> List<Size>? {
+  var changed = List<Size>()
+  for address in 0..memory.size by page_words {
+    page = memory[address..].first_items(page_words)
+    if is_same(page, if base.is_empty() { zeros } else { base[address..] }) { continue }
+    changed.push(address)
+    if changed.size * page_words > memory.size / 8 { return none }
+  }
+
+  changed
+}
+
+const zeros = [0; page_words]
+
+simd fn is_same(page: [Int], other: [Int]) -> Bool {
+  require page.size <= other.size
+
+  var differences = 0
+  for at, word in page { differences |= word ^ other[at] }
+  differences == 0
+}
+
+// The first pass has to wait for this, while the other cores are idle.
+fn copied(memory: [Int]) -> List<Int> {
+  var words = List.filled(memory.size, 0)
+  words.parallel_chunks(
+    1 << 18,
+    (start, edit chunk) => chunk.copy_from(memory[start..][..chunk.size]),
+  )
+  words
+}
+
+// Hands them over in order, beginning with the run's start.
+pub fn Checkpoints.take_all(edit self) -> List<Checkpoint> { replace(edit @kept, [Checkpoint {}]) }

@@ -5,26 +5,43 @@ test "they stay few and evenly spread, however long the run" {
   var checkpoints = Checkpoints.new(1)
   for i in 1..=count {
     checkpoints.offer(machine_at(i * step))
-    expect checkpoints.kept.size <= max_count
+    expect checkpoints.kept.size <= 1 + max_count
   }
 
   for i in 0..=count by 7 {
-    var running = machine_at(0)
-    checkpoints.skip_toward(edit running, i * step)
-    expect running == machine_at(running.executed)
-    expect 0 <= i * step - running.executed <= count * step / 16
+    latest =
+      checkpoints.kept.last_where(kept => kept.executed <= i * step) else panic("there's none")
+    expect latest.machine(1) == machine_at(latest.executed)
+    expect i * step - latest.executed <= count * step / 16
   }
 }
 
-test "a machine that's already further on stays where it is" {
-  var checkpoints = Checkpoints.new(1), running = machine_at(150)
-  checkpoints.offer(machine_at(100))
-  checkpoints.skip_toward(edit running, 200)
-  expect running == machine_at(150)
+test "each gives its machine back" (rounds: List<List<(u16, Int)>>) {
+  var running = Machine { pc: 3, memory: List.filled(20_000, 0) }, offered = [copy running].list()
+  var checkpoints = Checkpoints.new(20_000)
+  offered[0].pc = 0
+  for stores in rounds.first_items(10) {
+    for (at, word) in stores { running.memory[at % 20_000] = word }
+    (running.executed, running.registers[2]) = (running.executed + checkpoints.gap, stores.size)
+    checkpoints.offer(running)
+    offered.push(running)
+  }
+
+  expect checkpoints.take_all().map(kept => kept.machine(20_000)) == offered
 }
 
-test "none are kept of a very large memory" {
-  var checkpoints = Checkpoints.new(1 << 26)
-  checkpoints.offer(machine_at(1 << 40))
-  expect checkpoints.kept.is_empty()
+test "a memory that hardly changes is only copied once" {
+  var running = Machine { memory: List.filled(20_000, 1) }, checkpoints = Checkpoints.new(20_000)
+  for round in 0..5 {
+    (running.executed, running.memory[19_999]) = (running.executed + checkpoints.gap, round)
+    checkpoints.offer(running)
+  }
+
+  expect checkpoints.kept.size == 6 and checkpoints.total_words() == 20_000 + 4 * page_words
+}
+
+test "none are kept of a memory that's too large to copy" {
+  var checkpoints = Checkpoints.new(1, max_total_words: 999)
+  checkpoints.offer(Machine { memory: List.filled(1000, 1), executed: 1 << 40 })
+  expect checkpoints.total_words() == 0 and checkpoints.kept.size == 1
 }

@@ -35,6 +35,10 @@ fn faulted(file: cli.File, assembly: Assembly, fault: machine.Fault) -> Refusal 
 
 fn snapshot_name(phase: Int) -> Text { "phase-{phase + 1}.snapshot" }
 
+fn time_and_encode(taken: Snapshot) -> (TimedSlice, List<u8>) {
+  (estimate.time_slice(taken, Design {}) catch flaw { panic("{flaw.message}") }, taken.encode())
+}
+
 fn pick(file: cli.File, given: Pick) {
   assembly = read_program(file)
 
@@ -43,7 +47,7 @@ fn pick(file: cli.File, given: Pick) {
   var text = ""
   saving = system.TreeOptions { max_total_bytes: Size.largest(), mode: 0o666 }
   file_trees.save_tree_with(given.out.path(), saving, (edit folder) => {
-    recorded = profile.record(
+    var recorded = profile.record(
       assembly.program,
       given.interval.value,
       given.limit?.value,
@@ -55,10 +59,17 @@ fn pick(file: cli.File, given: Pick) {
     folder.add_file("timeline.csv", fill: add => timeline.write_csv(recorded, found, add))
 
     var slices = List<TimedSlice>()
-    capture.each_snapshot(assembly.program, recorded, found, given.warmup.value, taken => {
-      slices.push(estimate.time_slice(taken, Design {}) catch flaw { panic("{flaw.message}") })
-      folder.add_file(snapshot_name(taken.label.phase), fill: add => add(taken.encode()))
-    })
+    capture.each_snapshot(
+      assembly.program,
+      edit recorded,
+      found,
+      given.warmup.value,
+      time_and_encode,
+      ((slice, encoded)) => {
+        slices.push(slice)
+        folder.add_file(snapshot_name(slice.label.phase), fill: add => add(encoded))
+      },
+    )
 
     slices.sort_by(slice => slice.label.phase)
     text = "{report.run(assembly, recorded, found)}\n{estimate_text(slices)}"

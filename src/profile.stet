@@ -20,6 +20,7 @@ pub data Profile {
   instructions: Int,
   answer: Int?,  // What the program halted with, or none if it reached the limit first.
   checkpoints: Checkpoints,
+  runner: Runner,
 }
 
 // An interval ends with the first block that brings it to `interval_size`, and the run with the
@@ -51,6 +52,7 @@ pub fn record(program: Program, interval_size: Size, limit: Size?) -> Profile fa
     instructions: running.executed,
     answer: running.answer(program),
     checkpoints: kept,
+    runner: fast,
   }
 }
 

@@ -1,3 +1,5 @@
+import ./assembler
+import ./runner { Runner }
 import ./checkpoints { Checkpoints }
 import ./phases { Slice }
 import ./profile { Interval }
@@ -5,6 +7,7 @@ import ./signature
 
 // Makes a run from each interval's length and phase, of which there are two.
 fn run_of(parts: [(Int, Size)]) -> (Profile, Phases) {
+  unused = Runner.new(assembler.assemble("halt r0").program)
   var intervals = List<Interval>(), start = 0
   for (instructions, _) in parts {
     intervals.push(Interval {
@@ -20,7 +23,13 @@ fn run_of(parts: [(Int, Size)]) -> (Profile, Phases) {
 
   slices = List.filled(2, Slice { interval: 0, weight: 1 })
   (
-    Profile { intervals, instructions: start, answer: none, checkpoints: Checkpoints.new(0) },
+    Profile {
+      intervals,
+      instructions: start,
+      answer: none,
+      checkpoints: Checkpoints.new(0),
+      runner: unused,
+    },
     Phases { of_interval: parts.map(part => part.1), slices },
   )
 }

@@ -33,7 +33,7 @@ pub data Term { tally: u16, sign: i8 }
 pub data Share { block: u32, term: Term }
 
 // The code, and what's known of the block that begins at each pc.
-pub data Survey { program: read Program, sizes: List<u32>, total_runs: List<Int> }
+pub data Survey { program: Frozen<Program>, sizes: List<u32>, total_runs: List<Int> }
 
 pub fn Survey.of(program: Program) -> Survey {
   var sizes = List.filled(program.code.size, u32(1))
@@ -41,7 +41,7 @@ pub fn Survey.of(program: Program) -> Survey {
     if not instruction.op.ends_block() { sizes[pc] = sizes[pc + 1] + 1 }
   }
 
-  Survey { program, sizes, total_runs: List.filled(program.code.size, 0) }
+  Survey { program: Frozen.of(program), sizes, total_runs: List.filled(program.code.size, 0) }
 }
 
 pub fn Survey.can_enter(self, pc: Size) -> Bool {
