@@ -4,31 +4,24 @@ import parallel
 import xxh
 import ./checkpoints { Checkpoint }
 import ./code { Program }
-import ./image
-import ./machine { Fault, Machine }
 import ./phases { Phases }
-import ./profile { Interval, Profile }
+import ./profile { Profile }
 import ./runner { Runner }
+import ./scout { Scout, Wanted }
 import ./snapshot { Label, Run, Snapshot }
-import ./warmth
 
 // Work pauses for snapshots to be passed on once they have about this many bytes.
 const max_held_bytes = 1 << 25
 
-// A slice to take, and where its warm-up begins.
-data Wanted { label: Label, interval: Interval, warm_from: Int }
+// The slices that come after one checkpoint. A scout only takes up memory once it has begun.
+type Trip = waiting(List<Wanted>, Checkpoint) | begun(Scout, Runner)
 
-// Takes the slices that come after one checkpoint, in order.
-type Scout { wanted: Deque<Wanted>, progress: Progress }
+type Job = scout(Trip) | prepare(Snapshot)
 
-type Progress = waiting(Checkpoint) | begun(Machine, Runner)
-
-type Job = scout(Scout) | prepare(Snapshot)
-
-type Done<R> = taken(Snapshot, Scout?) | prepared(R, bytes: Size)
+type Done<R> = taken(Snapshot, Trip?) | prepared(R, bytes: Size)
 
 type Agenda<R> {
-  scouts: List<Scout>,  // The next is last.
+  trips: List<Trip>,  // The next is last.
   taken: List<Snapshot> = [],
   prepared: List<R> = [],
   held_bytes: Size = 0,
@@ -45,15 +38,15 @@ pub fn each_snapshot<R: Owned, E>(
   visit: fn(R) fails E,
 ) fails E {
   wanted = wanted_slices(program, recorded, found, warmup)
-  var agenda = Agenda<R> { scouts: scouts_for(wanted, recorded.checkpoints.take_all()) }
+  var agenda = Agenda<R> { trips: trips_for(wanted, recorded.checkpoints.take_all()) }
   at_once = cores.count()
-  while not (agenda.scouts.is_empty() and agenda.taken.is_empty()) {
+  while not (agenda.trips.is_empty() and agenda.taken.is_empty()) {
     agenda = parallel.work_through(
       agenda,
       at_once,
       next: (edit left) => left.next_job(at_once),
       run: (take job) => match take job {
-        :scout(scout) => take_next<R>(scout, program, recorded.runner)
+        :scout(trip) => take_next<R>(trip, program, recorded)
         :prepare(taken) => Done.prepared(
           prepare(taken),
           8 * taken.start.words.size + 4 * taken.warmth.lines.size + 16 * program.code.size,
@@ -70,7 +63,7 @@ pub fn each_snapshot<R: Owned, E>(
 // Scouts come first, since their work can't be shared out, unless snapshots are piling up.
 fn Agenda.next_job(edit self, at_once: Int) -> Job? {
   if @held_bytes >= max_held_bytes { return none }
-  if @taken.size < at_once and @scouts.pop() is some(scout) { return :scout(scout) }
+  if @taken.size < at_once and @trips.pop() is some(trip) { return :scout(trip) }
   :prepare(try @taken.pop())
 }
 
@@ -78,7 +71,7 @@ fn Agenda.add(edit self, take done: Done<R>) {
   match take done {
     :taken(taken, rest) => {
       @taken.push(taken)
-      if take rest is some(scout) { @scouts.push(scout) }
+      if take rest is some(trip) { @trips.push(trip) }
     }
     :prepared(prepared, bytes) => {
       @prepared.push(prepared)
@@ -112,66 +105,37 @@ fn wanted_slices(program: Program, recorded: Profile, found: Phases, warmup: Siz
   wanted.sorted_by(each => each.interval.start)
 }
 
-// Gives each slice to the last checkpoint before its warm-up. The longest job is last in the list.
-fn scouts_for(wanted: [Wanted], take kept: List<Checkpoint>) -> List<Scout> {
-  var scouts = List<(Int, Scout)>(), end = wanted.size
+// Gives each slice to the last checkpoint before its warm-up. The longest trip is last in the list.
+fn trips_for(wanted: [Wanted], take kept: List<Checkpoint>) -> List<Trip> {
+  var trips = List<Trip>(), end = wanted.size
   while kept.pop() is some(checkpoint) {
     first = wanted.partition_point(each => each.warm_from < checkpoint.executed)
-    if first == end { continue }
-    length = wanted[end - 1].interval.start - checkpoint.executed
-    var own = Deque<Wanted>()
-    for each in wanted[first..end] { own.push_back(each) }
-    scouts.push((length, Scout { wanted: own, progress: :waiting(checkpoint) }))
+    if first < end { trips.push(:waiting(copy wanted[first..end], checkpoint)) }
     end = first
   }
 
-  scouts.sort_by(((length, _)) => length)
-  var sorted = List<Scout>()
-  for (_, scout) in take scouts { sorted.push(scout) }
-  sorted
+  trips.sorted_by(trip => match trip {
+    :waiting(own, checkpoint) => own[own.size - 1].interval.start - checkpoint.executed
+    :begun(_, _) => 0
+  })
 }
 
-// `warmed` is the first pass's runner, whose traces needn't be compiled again.
-fn take_next<R>(take scout: Scout, program: Program, warmed: Runner) -> Done<R> {
-  Scout { wanted, progress } = take scout
-  var rest = wanted
-  var (at_start, fast) = match take progress {
-    :waiting(checkpoint) => (checkpoint.machine(program.memory_words), copy warmed)
-    :begun(running, runner) => (running, runner)
+fn take_next<R>(take trip: Trip, program: Program, recorded: Profile) -> Done<R> {
+  var (going, fast) = match take trip {
+    :begun(begun, runner) => (begun, runner)
+    :waiting(wanted, checkpoint) => {
+      // A checkpoint is at the start of an interval.
+      at = recorded.intervals.partition_point(interval => interval.start < checkpoint.executed)
+      branches = recorded.intervals[at].branches_before
+      (Scout.new(program, wanted, checkpoint, branches), copy recorded.runner)
+    }
   }
 
-  slice = rest.pop_front() else panic("a scout has no slice")
-
-  // One slice's warm-up may begin before the slice ahead of it, so the scout stops where each
-  // warm-up begins, and a copy goes on from there.
-  _ = fast.run_until(edit at_start, slice.warm_from) catch fault { ran_before(fault) }
-  var running = copy at_start
-  warm = warmth.record(program, edit running, slice.interval.start) catch fault {
-    ran_before(fault)
+  taken = going.take_next(program, edit fast) catch fault {
+    panic("a fault that the first pass didn't have: {fault.kind}")
   }
 
-  plain = image.visit(program, edit running, slice.interval.instructions) catch fault {
-    ran_before(fault)
-  }
-
-  if plain.fingerprint != slice.interval.fingerprint { panic("the two passes ran differently") }
-
-  taken = Snapshot {
-    label: slice.label,
-    path: plain.path,
-    program: copy program,
-    start: plain.start,
-    warmth: warm,
-  }
-
-  :taken(
-    taken,
-    if rest.is_empty() { none } else { Scout { wanted: rest, progress: :begun(at_start, fast) } },
-  )
-}
-
-fn ran_before(fault: Fault) -> never {
-  panic("a fault that the first pass didn't have: {fault.kind}")
+  :taken(taken, if going.is_done() { none } else { :begun(going, fast) })
 }
 
 fn run_id(program: Program, recorded: Profile, found: Phases, warmup: Size) -> u64 {

@@ -1,5 +1,6 @@
 import ./assembler
-import ./helpers { Line, plain_interval, program_of }
+import ./machine { Machine }
+import ./helpers { Line, application_of, plain_interval, plain_warmth, program_of }
 
 test "each snapshot replays its interval of a plain run" (lines: List<Line>, size: u8, warmup: u8) {
   program = program_of(lines)
@@ -58,6 +59,24 @@ test "checkpoints change no snapshot" {
   (found, warmup) = (phases.find(recorded.intervals, 4, 0.1), each(0, 100, 4000))
   quick = snapshots_of(program, edit recorded, found, warmup)
   expect quick.size >= 2 and quick == snapshots_of(program, edit recorded, found, warmup)
+}
+
+fn expect_plain_warmth(program: Program, interval_size: Size, limit: Size, warmup: Size) {
+  var recorded = profile.record(program, interval_size, limit) catch _ { return }
+  found = phases.find(recorded.intervals, 5, 0.0)
+  for taken in snapshots_of(program, edit recorded, found, warmup) {
+    var plain = Machine.new(program)
+    _ = plain_interval(program, edit plain, taken.start.executed - warmup)
+    expect taken.warmth == plain_warmth(program, edit plain, taken.start.executed)
+  }
+}
+
+test "each has the warmth of a plain run, even if they overlap" (seed: u64, size: u8, warmup: u16) {
+  expect_plain_warmth(application_of(seed), Int(size) + 1, 2000, warmup % 1500)
+}
+
+test "and if there are more branches than are kept" {
+  expect_plain_warmth(application_of(each(1, 2, 3)), 9000, 300_000, 200_000)
 }
 
 fn snapshots_of(

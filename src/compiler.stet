@@ -6,14 +6,16 @@ import ./graph { Graph, Node, Value }
 import ./schedule { Task }
 import ./trace { Trace }
 
-// The slots begin with the registers and then the passing values, which all traces share. No trace
-// needs more than this many of those, or of constants and tallies.
+// The slots begin with the registers, the log's size and the passing values, which all traces
+// share. No trace needs more than this many of those, or of constants and tallies.
 const slots_per_trace = 24 * trace.full_size
-const first_constant = register_count + slots_per_trace
+const log_size = register_count
+const first_passing = log_size + 1
+const first_constant = first_passing + slots_per_trace
 
 pub data Compiled {
   pairs: List<Pair> = [],
-  slots: Box<engine.Slots> = Box.of([0; slot_count]),
+  slots: Box<engine.Slots> = Box.of([0; 2 * slot_count]),
   constants: Map<Int, Slot> = Map(),
   free_slot: Size = first_constant,
 }
@@ -27,6 +29,13 @@ pub fn Compiled.clear(edit self) {
   @free_slot = first_constant
 }
 
+// Moves the addresses that the steps have logged onto `log`.
+pub fn Compiled.drain_log(edit self, edit log: List<u32>) {
+  for address in @slots[slot_count..][..replace(edit @slots[log_size], 0)] {
+    log.push(u32(address))
+  }
+}
+
 fn Compiled.constant(edit self, number: Int) -> Slot {
   if number == 0 { return 0 }
   if @constants.get(number) is some(slot) { return slot }
@@ -38,7 +47,7 @@ fn Compiled.constant(edit self, number: Int) -> Slot {
 }
 
 // Returns the slot where the trace's tallies begin.
-pub fn Compiled.add(edit self, program: Program, take built: Trace) -> Size {
+pub fn Compiled.add(edit self, program: Program, take built: Trace, is_logging: Bool) -> Size {
   first_tally = @free_slot
   @free_slot += built.tally_count
   @slots[first_tally..@free_slot].fill(0)
@@ -50,12 +59,17 @@ pub fn Compiled.add(edit self, program: Program, take built: Trace) -> Size {
     }
   }
 
-  tasks = schedule.of(built, program.memory_words)
+  tasks = schedule.of(built, program.memory_words, is_logging)
   homes = @place(built, tasks)
   var steps = List<(Kind, Step)>()
   for task in tasks {
     [a, b, c, stored] = arrays.map(task.operands, value => homes[value])
-    to = if task.kind is :store | :store_if { stored } else { homes[task.result] }
+    to: Slot = match task.kind {
+      :store | :store_if => stored
+      :log => log_size
+      else => homes[task.result]
+    }
+
     d = if task.kind is :equal | :less {
       Slot(first_tally + task.number)
     } else {
@@ -97,12 +111,12 @@ fn Compiled.place(edit self, built: Trace, tasks: [Task]) -> List<Slot> {
   }
 
   for at, task in tasks {
-    if task.kind == :prefetch { continue }
+    if task.kind is :prefetch | :log { continue }
     homes[task.result] = if built.registers.find(task.result) is some(register)
         and last_read[register] <= at {
       Slot(register)
     } else {
-      Slot(register_count + at)
+      Slot(first_passing + at)
     }
   }
 

@@ -1,9 +1,18 @@
 // Counts how often each block runs in a stretch.
+import ./code { Program }
 
 // How often the block that begins at `pc` ran, and how many instructions it has.
 pub data BlockCount { pc: u32, size: u32, runs: Size }
 
 pub fn BlockCount.instructions(self) -> Int { Int(@size) * @runs }
+
+// How many of the blocks' runs end with a branch or a `jr`, which a core has to guess.
+pub fn branches_in(program: Program, blocks: [BlockCount]) -> Int {
+  blocks.sum(block => {
+    op = program.code[block.pc + block.size - 1].op
+    if op.form == :branch or op == :jr { block.runs } else { 0 }
+  })
+}
 
 pub type Counts {
   runs: List<Int>,

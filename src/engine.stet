@@ -8,7 +8,9 @@ import ./machine { Fault }
 
 pub const slot_count = 1 << 16
 pub type Slot = u16
-pub type Slots = [Int; slot_count]
+
+// After the slots that a step can name comes the log of addresses.
+pub type Slots = [Int; 2 * slot_count]
 
 pub type Kind =
   | nothing
@@ -31,6 +33,7 @@ pub type Kind =
   | store     // Writes `to` at a + b.
   | store_if  // The same, if the mask c holds.
   | prefetch  // Starts to fetch the word at a + b.
+  | log       // Adds a + b to the log if the mask c holds. `to` has the log's size.
   // These end a trace, and are second in their pair.
   | beq       // Goes to the pair's `taken` or `next`, as `blt` does.
   | blt
@@ -125,6 +128,10 @@ inline fn any_work(
       s[i.to] = m[checked((s[i.a] +% s[i.b]) & s[i.c], m.size, i, s)]
     })
     or f(:prefetch, (i, edit s, edit m) => m.prefetch(s[i.a] +% s[i.b]))
+    or f(:log, (i, edit s, edit _m) => {
+      s[slot_count + Int(u16.wrap(s[i.to]))] = s[i.a] +% s[i.b]
+      s[i.to] = s[i.to] -% s[i.c]
+    })
     or f(:store, (i, edit s, edit m) => { m[checked(s[i.a] +% s[i.b], m.size, i, s)] = s[i.to] })
     or f(:store_if, (i, edit s, edit m) => {
       edit word = m[checked((s[i.a] +% s[i.b]) & s[i.c], m.size, i, s)]

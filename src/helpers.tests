@@ -3,6 +3,8 @@ import random { Rng }
 import ./assembler
 import ./code { Op, Program }
 import ./machine { Machine }
+import ./timing
+import ./warmth { Warmth }
 
 type SmallRegister = Int where 1 <= it <= 4
 
@@ -111,4 +113,18 @@ pub fn plain_interval(program: Program, edit running: Machine, size: Int) -> Pla
   }
 
   interval
+}
+
+// What runs until the end of the block that reaches `goal`, worked out one instruction at a time.
+pub fn plain_warmth(program: Program, edit running: Machine, goal: Int) -> Warmth {
+  var last_used = Map<timing.Line, Int>(), branches = List<timing.Branch>(), is_new_block = true
+  while running.executed < goal or not is_new_block {
+    step = running.step(program)
+    is_new_block = step.instruction.op.ends_block()
+    if step.address is some(address) { last_used[timing.line_of(address)] = running.executed }
+    if timing.branch_of(step) is some(branch) { branches.push(branch) }
+  }
+
+  lines = last_used.keys().sorted_by(line => last_used[line])
+  Warmth { lines, branches: branches.last_items(warmth.branches_kept) }
 }

@@ -9,6 +9,7 @@ import ./trail
 
 pub data Interval {
   start: Int,  // How many instructions ran before it.
+  branches_before: Int,
   instructions: Int,
   fingerprint: u64,
   busiest_block: u32,
@@ -35,7 +36,7 @@ pub fn record(program: Program, interval_size: Size, limit: Size?) -> Profile fa
   }
 
   var running = Machine.new(program), fast = Runner.new(program), intervals = List<Interval>()
-  var kept = Checkpoints.new(program.memory_words)
+  var kept = Checkpoints.new(program.memory_words), branches = 0
   end = limit else Int.max_value()
   while not running.is_halted and running.executed < end {
     invariant intervals.sum(interval => interval.instructions) == running.executed
@@ -44,7 +45,8 @@ pub fn record(program: Program, interval_size: Size, limit: Size?) -> Profile fa
     kept.offer(running)
     start = running.executed
     blocks = fast.run_until(edit running, min(start + interval_size, end))
-    intervals.push(summarize(blocks, start, running))
+    intervals.push(summarize(blocks, start, branches, running))
+    branches += counts.branches_in(program, blocks)
   }
 
   Profile {
@@ -63,13 +65,14 @@ spec fn follow_on(intervals: [Interval], end: Int) -> Bool {
   }
 }
 
-fn summarize(blocks: [BlockCount], start: Int, end: Machine) -> Interval {
+fn summarize(blocks: [BlockCount], start: Int, branches_before: Int, end: Machine) -> Interval {
   // The signature depends on the block counts, and on nothing else.
   claim identical(result.signature, signature.of(blocks))
 
   busiest = blocks.max_by(block => block.instructions()) else panic("no block ran")
   Interval {
     start,
+    branches_before,
     instructions: end.executed - start,
     fingerprint: trail.fingerprint(blocks, end),
     busiest_block: busiest.pc,

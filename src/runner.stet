@@ -54,6 +54,8 @@ type Loop {
 pub type Runner {
   survey: Survey,
   patience: Size,
+  is_logging: Bool,
+  log: List<u32> = [],  // Each address that was loaded or stored, if it's logging.
   counts: Counts,
   blocks: List<Block>,
   compiled: Compiled = Compiled {},
@@ -63,11 +65,16 @@ pub type Runner {
   entered: List<u32> = [],  // The traces whose runs haven't been added to their blocks'.
 }
 
-pub fn Runner.new(program: Program, patience: Size = default_patience) -> Runner {
+pub fn Runner.new(
+  program: Program,
+  patience: Size = default_patience,
+  is_logging: Bool = false,
+) -> Runner {
   count = program.code.size
   Runner {
     survey: Survey.of(program),
     patience,
+    is_logging,
     counts: Counts.new(count),
     blocks: List.filled(count, Block {}),
     entries: List.filled(count, Entry {}),
@@ -80,13 +87,19 @@ pub fn Runner.run_until(edit self, edit running: Machine, goal: Int) -> List<Blo
     fails Fault {
   @compiled.slots[..register_count].copy_from(running.registers)
   while running.executed < goal and not running.is_halted {
-    budget = min(goal - running.executed, settling_period)
+    budget =
+      min(goal - running.executed, if @is_logging { engine.slot_count } else { settling_period })
     @spend(edit running, budget)
     @settle(edit running, budget)
   }
 
   running.registers.copy_from(@compiled.slots[..register_count])
   @counts.take_all(@survey.sizes)
+}
+
+pub inline fn Runner.drain_log(edit self, visit: fn(Size)) {
+  for address in @log { visit(address) }
+  @log.clear()
 }
 
 // Runs some blocks, within a budget. A trace is charged as if it skipped nothing, so there may turn
@@ -105,6 +118,7 @@ fn Runner.spend(edit self, edit running: Machine, budget: Int) fails Fault {
         pc,
         left,
       )
+      @compiled.drain_log(edit @log)
       if @entries[running.pc].size < in_batches { return }
       has_left_trace = true
       continue
@@ -128,6 +142,7 @@ fn Runner.spend(edit self, edit running: Machine, budget: Int) fails Fault {
       pc,
       edit @compiled.slots[..register_count],
       edit running.memory,
+      address => if @is_logging { @log.push(u32(address)) },
     ) else {
       (running.pc, running.is_halted) = (pc + @survey.sizes[pc] - 1, true)
       return
@@ -157,7 +172,7 @@ fn Runner.compile(edit self, pc: Size) {
   for share in built.shares { @blocks[share.block].is_in_trace = true }
   @entries[pc] = Entry { first_pair: u32(@compiled.pairs.size), size: u32(built.size) }
   (shares, tally_count) = (copy built.shares, built.tally_count)
-  first_tally = @compiled.add(@survey.program, built)
+  first_tally = @compiled.add(@survey.program, built, @is_logging)
   @ledgers[pc] = Ledger { shares, first_tally, tally_count }
 }
 
@@ -170,7 +185,7 @@ fn Runner.settle(edit self, edit running: Machine, budget: Int) {
     tallies[0] = runs
     running.executed += share_out(ledger.shares, edit tallies, edit @counts, edit @survey)
 
-    is_busy = runs > 4 * @patience and 16 * runs * @entries[head].size >= budget
+    is_busy = not @is_logging and runs > 4 * @patience and 16 * runs * @entries[head].size >= budget
     if is_busy and @survey.total_runs[head] >= ledger.next_trial { @try_batches(head) }
   }
 }
@@ -232,6 +247,7 @@ inline fn run_block(
   start: Size,
   edit registers: [Int],
   edit memory: [Int],
+  note_address: fn(Size),
 ) -> Size? fails Fault {
   var pc = start
   loop {
@@ -260,11 +276,13 @@ inline fn run_block(
         at = a +% x
         if not (0 <= at < memory.size) { fail Fault { pc: pc - 1, kind: :bad_address(at) } }
         registers[instruction.data] = memory[at]
+        note_address(at)
       }
       :store => {
         at = a +% x
         if not (0 <= at < memory.size) { fail Fault { pc: pc - 1, kind: :bad_address(at) } }
         memory[at] = registers[instruction.data]
+        note_address(at)
       }
       :beq => return if a == x { instruction.target } else { pc }
       :bne => return if a != x { instruction.target } else { pc }

@@ -14,21 +14,26 @@ const cached_words = 1 << 16
 // A step whose operands are still values.
 pub data Task { kind: Kind, result: Value, operands: [Value; 4], number: Int = 0 }
 
-pub fn of(built: Trace, memory_words: Size) -> List<Task> {
-  tasks = tasks_of(built, memory_words)
+pub fn of(built: Trace, memory_words: Size, is_logging: Bool) -> List<Task> {
+  tasks = tasks_of(built, memory_words, is_logging)
   if memory_words <= cached_words { tasks } else { with_prefetches(built.graph, tasks) }
 }
 
 // Lists the work that's needed, in order.
-fn tasks_of(built: Trace, memory_words: Size) -> List<Task> {
+fn tasks_of(built: Trace, memory_words: Size, is_logging: Bool) -> List<Task> {
   nodes = built.graph.nodes
   var roots = built.registers.list()
   for value, node in nodes {
     if built.graph.has_effect(node, memory_words) { roots.push(Value(value)) }
+    if is_logging and node.operation == :load { roots.extend([node.a, node.b, node.c]) }
   }
 
   var use_counts = built.graph.count_uses(roots), tasks = List<Task>()
   for value, node in reverse nodes {
+    if is_logging and node.operation is :load | :store {
+      tasks.push(Task { kind: :log, result: graph.zero, operands: [node.a, node.b, node.c, 0] })
+    }
+
     if use_counts[value] == 0 or node.operation is :input | :constant { continue }
     inner = nodes[node.a]
     if use_counts[node.a] == 1 and fused(inner.operation, node.operation) is some(kind) {
@@ -67,6 +72,7 @@ fn with_prefetches(nodes: Graph, tasks: [Task]) -> List<Task> {
   var accesses = List<Int>()
   var fetches = List<(Int, Task)>()
   for at, task in tasks {
+    if task.kind == :log { continue }
     ready[task.result] = if task.kind is :load | :div | :rem {
       at + 1
     } else {
@@ -83,7 +89,10 @@ fn with_prefetches(nodes: Graph, tasks: [Task]) -> List<Task> {
   }
 
   var waiting = List<Task?>.filled(nodes.nodes.size, none), ordered = List<Task>(), next = 0
-  for task in tasks { waiting[task.result] = task }
+  for task in tasks {
+    if task.kind != :log { waiting[task.result] = task }
+  }
+
   fetches.sort_by_int(fetch => fetch.0)
   for at, task in tasks {
     while fetches.get(next) is some((when, fetch)) and when == at {
@@ -91,7 +100,7 @@ fn with_prefetches(nodes: Graph, tasks: [Task]) -> List<Task> {
       next += 1
     }
 
-    if waiting[task.result].take() is not none { ordered.push(task) }
+    if task.kind == :log or waiting[task.result].take() is not none { ordered.push(task) }
   }
 
   ordered

@@ -3,37 +3,84 @@
 // A slice that began with empty caches would look slower than its phase is. The record doesn't
 // depend on the core's design, so one snapshot serves for caches of any size.
 import ./code { Program }
+import ./counts
 import ./machine { Fault, Machine }
+import ./runner { Runner }
 import ./timing { Branch, Core, Design, Line }
 
 // This is several for each of the predictor's counters.
-const branches_kept = 1 << 14
+pub const branches_kept = 1 << 14
+
+// How many instructions the runner is given at a time.
+const shortest_stretch = 1 << 10
+const longest_stretch = 1 << 18
 
 pub data Warmth {
   lines: List<Line> = [],       // Each once, from the least recently used to the most.
   branches: List<Branch> = [],  // The oldest first.
 }
 
-// Runs the machine until it has executed `goal` instructions in all, and records what it used.
-pub fn record(program: Program, edit running: Machine, goal: Int) -> Warmth fails Fault {
-  var last_used = List.filled(Int(timing.line_of(running.memory.size)) + 1, 0)
-  var lines = List<Line>(), branches = Deque<Branch>()
-  while running.executed < goal {
-    step = running.step(program)
-    if step.address is some(address) {
-      line = timing.line_of(address)
-      if last_used[line] == 0 { lines.push(line) }
-      last_used[line] = running.executed
+// Runs the machine until it has executed `goal` instructions in all, to the end of a block, and
+// records what it used. `logging` has to log its addresses.
+//
+// Only the plain machine can list branches. So `branches_left` counts down as they run, and those
+// before the last `branches_kept` of that count may be left out.
+pub fn record(
+  program: Program,
+  edit logging: Runner,
+  edit running: Machine,
+  goal: Int,
+  edit branches_left: Int,
+) -> Warmth fails Fault {
+  var warmth = Warmth {}, distinct_lines = 0, is_between_blocks = true
+  while running.executed < goal or not is_between_blocks {
+    // Each branch is an instruction, so no more than `spare` of them can run in the stretch.
+    spare = min(branches_left - branches_kept, longest_stretch)
+    if spare >= shortest_stretch {
+      blocks = logging.run_until(edit running, min(goal, running.executed + spare))
+      branches_left -= counts.branches_in(program, blocks)
+      logging.drain_log(address => warmth.lines.push(timing.line_of(address)))
+    } else {
+      step = running.step(program)
+      is_between_blocks = step.instruction.op.ends_block()
+      if step.address is some(address) { warmth.lines.push(timing.line_of(address)) }
+      if timing.branch_of(step) is some(branch) {
+        warmth.branches.push(branch)
+        branches_left -= 1
+      }
     }
 
-    if timing.branch_of(step) is some(branch) {
-      if branches.size == branches_kept { branches.pop_front() }
-      branches.push_back(branch)
+    if warmth.lines.size > 2 * distinct_lines + (1 << 18) {
+      warmth.tidy(program.memory_words)
+      distinct_lines = warmth.lines.size
     }
   }
 
-  lines.sort_by_int(line => last_used[line])
-  Warmth { lines, branches: branches.map(branch => branch) }
+  warmth.tidy(program.memory_words)
+  warmth
+}
+
+// Adds the record of what ran next.
+pub fn Warmth.extend(edit self, later: Warmth, memory_words: Size) {
+  is_first = @lines.is_empty() and @branches.is_empty()
+  @lines.extend(later.lines)
+  @branches.extend(later.branches)
+  if not is_first { @tidy(memory_words) }
+}
+
+// Keeps only the last use of each line, and the latest branches.
+fn Warmth.tidy(edit self, memory_words: Size) {
+  var is_seen = List.filled(timing.line_of(memory_words) / 64 + 1, u64(0)), first = @lines.size
+  for at in reverse 0..@lines.size {
+    line = @lines[at]
+    edit bits = is_seen[line / 64]
+    @lines[first - 1] = line
+    first -= Int((~bits >> (line % 64)) & 1)
+    bits |= u64(1) << (line % 64)
+  }
+
+  @lines.remove_range(0, first)
+  @branches.remove_range(0, max(@branches.size - branches_kept, 0))
 }
 
 pub fn Warmth.core(self, design: Design) -> Core {

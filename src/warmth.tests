@@ -1,4 +1,29 @@
 import ./assembler
+import ./helpers { application_of, plain_warmth }
+
+fn record_all(program: Program, edit running: Machine, goal: Int) -> Warmth {
+  var logging = Runner.new(program, is_logging: true), branches_left = 0
+  record(program, edit logging, edit running, goal, edit branches_left)
+}
+
+test "the runner logs the lines that the plain machine uses" (
+  seed: u64,
+  goal: u16,
+  is_large: Bool,
+) {
+  program = application_of(seed, if is_large { 70_000 } else { 1100 })
+  var plain = Machine.new(program), fast = Machine.new(program)
+  expected = plain_warmth(program, edit plain, goal % 8000) catch _ { return }
+
+  // It's told that most of the branches come too early to be kept.
+  var logging = Runner.new(program, patience: 1, is_logging: true)
+  var left = branches_kept + shortest_stretch + expected.branches.size / 2
+  recorded = record(program, edit logging, edit fast, goal % 8000, edit left)
+  expect fast == plain and recorded.lines == expected.lines
+  expect expected.branches.ends_with(recorded.branches)
+  expect left
+    == branches_kept + shortest_stretch + expected.branches.size / 2 - expected.branches.size
+}
 
 test "lines are listed once, by their last use" {
   program = assembler.assemble("""
@@ -13,7 +38,7 @@ test "lines are listed once, by their last use" {
     ret
     """).program
   var running = Machine.new(program)
-  expect record(program, edit running, 7)
+  expect record_all(program, edit running, 7)
     == Warmth { lines: [3, 1, 0], branches: [:conditional(4, false), :indirect(7, 6)] }
   expect running.executed == 7
 }
@@ -21,7 +46,7 @@ test "lines are listed once, by their last use" {
 test "only the latest branches are kept" {
   program = assembler.assemble("add r1, r1, 1\nblt r1, 20000, 0\nhalt r0").program
   var running = Machine.new(program)
-  branches = record(program, edit running, 40_000).branches
+  branches = record_all(program, edit running, 40_000).branches
   expect branches.size == branches_kept and branches.last() == :conditional(1, false)
 }
 
@@ -37,7 +62,7 @@ test "a warmed core times a loop as if it had been running all along" {
     """).program
   design = Design { l1_kib: each(1, 32) }
   var running = Machine.new(program)
-  var core = record(program, edit running, 1000).core(design)
+  var core = record_all(program, edit running, 1000).core(design)
   for _ in 0..500 { core.issue(running.step(program)) }
 
   (before, after) = (timing.measure(program, design, 1000), timing.measure(program, design, 1500))
