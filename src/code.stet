@@ -48,6 +48,32 @@ pub table Op | word: Str | form: Form | writes_data: Bool {
 // A block begins wherever control arrives, and ends with the next instruction of this kind.
 pub fn Op.ends_block(self) -> Bool { @form != :compute }
 
+// Calls `f` with the op, from a separate place for each.
+pub inline fn Op.as_literal<E>(self, f: fn(Op) fails E) fails E {
+  match self {
+    :add => f(:add)
+    :sub => f(:sub)
+    :mul => f(:mul)
+    :div => f(:div)
+    :rem => f(:rem)
+    :bit_and => f(:bit_and)
+    :bit_or => f(:bit_or)
+    :bit_xor => f(:bit_xor)
+    :shl => f(:shl)
+    :shr => f(:shr)
+    :load => f(:load)
+    :store => f(:store)
+    :beq => f(:beq)
+    :bne => f(:bne)
+    :blt => f(:blt)
+    :bge => f(:bge)
+    :jump => f(:jump)
+    :call => f(:call)
+    :jr => f(:jr)
+    :halt => f(:halt)
+  }
+}
+
 // Whether the run can need an instruction after this one.
 pub fn Op.needs_next(self) -> Bool { self is not :jump | :jr | :halt }
 

@@ -4,7 +4,7 @@ import ./timing { Design, Timing }
 
 pub data TimedSlice { label: Label, start: Size, cycles: Int }
 
-pub fn time_slice(saved: Snapshot, design: Design) -> TimedSlice fails Flaw {
+pub simd fn time_slice(saved: Snapshot, design: Design) -> TimedSlice fails Flaw {
   var core = saved.warmth.core(design)
   saved.replay(step => core.issue(step))
   TimedSlice { label: saved.label, start: saved.start.executed, cycles: core.cycle }

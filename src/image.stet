@@ -48,22 +48,30 @@ pub data Visit { start: Image, path: u64, fingerprint: u64 }
 
 // Copies what the next `instructions` need. It finds that out by running them, and then puts the
 // machine back as it was.
-pub fn visit(program: Program, edit running: Machine, instructions: Int) -> Visit fails Fault {
+pub simd fn visit(program: Program, edit running: Machine, instructions: Int) -> Visit fails Fault {
   require not running.is_halted
 
   (pc, registers, executed) = (running.pc, running.registers, running.executed)
   var is_kept = List.filled(running.memory.size.ceil_div(64), u64(0))
-  var first_uses = List<(Size, Int)>(), followed = Trail.new()
+  var first_uses = List<(Size, Int)>(), used = 0, followed = Trail.new()
   for _ in 0..instructions {
-    step = running.step(program)
-    followed.follow(step)
-    address = step.address else continue
-    if is_kept[address / 64] & bit_of(address) == 0 {
-      is_kept[address / 64] |= bit_of(address)
-      first_uses.push((address, step.old_word))
-    }
+    running.step_then(
+      program,
+      address => Size.of(address),
+      step => {
+        followed.follow(step)
+        if step.address is some(address) {
+          // The use is written down in any case, since it's hard to guess whether it's the first.
+          if used == first_uses.size { first_uses.grow_by(used + 1, (0, 0)) }
+          first_uses[used] = (address, step.old_word)
+          used += Int(is_kept[address / 64] & bit_of(address) == 0)
+          is_kept[address / 64] |= bit_of(address)
+        }
+      },
+    )
   }
 
+  first_uses.truncate(used)
   fingerprint = followed.fingerprint(running)
   (running.pc, running.registers, running.executed) = (pc, registers, executed)
   running.is_halted = false

@@ -16,7 +16,12 @@ test "an image runs just as its machine does" (lines: List<Line>, before: u8, si
   var restored = image.machine()
   places = image.places()
   for _ in 0..count {
-    expect restored.step_with(program, address => places.find(address)) == running.step(program)
+    expected = running.step(program)
+    restored.step_then(
+      program,
+      address => places.find(address),
+      step => { expect step == expected },
+    )
     expect Machine { ..restored, memory: [] } == Machine { ..running, memory: [] }
   }
 }

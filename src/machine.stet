@@ -1,5 +1,5 @@
 // The machine's state, and what each instruction does to it, one instruction at a time.
-import ./code { Instruction, Program, register_count }
+import ./code { Instruction, Op, Program, register_count }
 
 pub data Machine {
   pc: Size = 0,
@@ -27,6 +27,7 @@ pub FaultKind is Shown {
 // What a timing model needs to know about an instruction that has run.
 pub data Step {
   pc: Size,
+  op: Op,  // The instruction's.
   instruction: Instruction,
   address: Size?,  // The word that was loaded or stored.
   old_word: Int,   // What that word held before.
@@ -39,11 +40,22 @@ pub fn Machine.new(program: Program) -> Machine {
 
 // Runs one instruction. Arithmetic wraps, and a shift uses the low six bits of its count.
 pub inline fn Machine.step(edit self, program: Program) -> Step fails Fault {
-  @step_with(program, address => Size.of(address))
+  @execute(program, program.code[@pc].op, address => Size.of(address))
 }
 
-// The same, for a machine that has only some of its memory. `place_of` says where a word is in it.
-pub inline fn Machine.step_with(edit self, program: Program, place_of: fn(Int) -> Size?) -> Step
+// The same, for a machine that may have only some of its memory. `place_of` says where a word is in
+// it. Each op gets its own copy of `visit`, in which any test of the op is already decided.
+pub inline fn Machine.step_then<E>(
+  edit self,
+  program: Program,
+  place_of: fn(Int) -> Size?,
+  visit: fn(Step) fails E,
+) fails Fault | E {
+  op = program.code[@pc].op
+  op.as_literal(literal => visit(@execute(program, literal, place_of)))
+}
+
+inline fn Machine.execute(edit self, program: Program, op: Op, place_of: fn(Int) -> Size?) -> Step
     fails Fault {
   require not @is_halted
 
@@ -53,7 +65,7 @@ pub inline fn Machine.step_with(edit self, program: Program, place_of: fn(Int) -
   a = @registers[instruction.first]
   x = @registers[instruction.second] +% instruction.constant
   var next_pc: Size = pc + 1, address: Size? = none, old_word = 0
-  match instruction.op {
+  match op {
     :add => @registers[data] = a +% x
     :sub => @registers[data] = a -% x
     :mul => @registers[data] = a *% x
@@ -69,11 +81,7 @@ pub inline fn Machine.step_with(edit self, program: Program, place_of: fn(Int) -
       at = a +% x
       place = place_of(at) else fail Fault { pc, kind: :bad_address(at) }
       old_word = @memory.get(place) else fail Fault { pc, kind: :bad_address(at) }
-      if instruction.op == :load {
-        @registers[data] = old_word
-      } else {
-        @memory[place] = @registers[data]
-      }
+      if op == :load { @registers[data] = old_word } else { @memory[place] = @registers[data] }
 
       address = at
     }
@@ -98,7 +106,7 @@ pub inline fn Machine.step_with(edit self, program: Program, place_of: fn(Int) -
 
   @pc = next_pc
   @executed += 1
-  Step { pc, instruction, address, old_word, next_pc }
+  Step { pc, op, instruction, address, old_word, next_pc }
 }
 
 // The value that a program which has halted gave to `halt`.

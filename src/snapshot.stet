@@ -61,12 +61,16 @@ pub inline fn Snapshot.replay<E>(self, visit: fn(Step) fails E) fails Flaw | E {
   places = @start.places()
   for _ in 0..@label.instructions {
     if running.is_halted { fail Flaw.diverged }
-    step = running.step_with(@program, address => places.find(address)) catch _ {
+    running.step_then(
+      @program,
+      address => places.find(address),
+      step => {
+        trail.follow(step)
+        visit(step)
+      },
+    ) catch machine.Fault(_) {
       fail Flaw.diverged
     }
-
-    trail.follow(step)
-    visit(step)
   }
 
   if trail.path != @path or not trail.is_between_blocks { fail Flaw.diverged }

@@ -26,8 +26,8 @@ pub fn line_of(address: Size) -> Line { u32(address / line_words) }
 // A transfer of control that the core has to guess.
 pub type Branch = conditional(pc: u32, is_taken: Bool) | indirect(pc: u32, target: u32)
 
-pub fn branch_of(step: Step) -> Branch? {
-  op = step.instruction.op
+pub inline fn branch_of(step: Step) -> Branch? {
+  op = step.op
   if op.form == :branch {
     return :conditional(u32(step.pc), step.next_pc != step.pc + 1)
   }
@@ -45,15 +45,23 @@ fn Cache.new(kib: CacheKib) -> Cache {
 }
 
 // Returns whether the line was there. Afterward it is.
-fn Cache.touch(edit self, line: Line) -> Bool {
+inline fn Cache.touch(edit self, line: Line) -> Bool {
   edit set = @sets[line & (@sets.size - 1)]
-  var moving = line
+  before = copy set
+  var matches: u32 = 0
   for way in 0..ways {
-    moving = replace(edit set[way], moving)
-    if moving == line { return true }
+    matches |= if before[way] == line { u32(1) << way } else { 0 }
   }
 
-  false
+  // The lines ahead of it move down, or all of them if it wasn't there. This takes no branch.
+  found = u32(matches.trailing_zeros())
+  var moved = [line; ways]
+  for way in 1..ways { moved[way] = before[way - 1] }
+  for way in 0..ways {
+    set[way] = if u32(way) <= found { moved[way] } else { before[way] }
+  }
+
+  matches != 0
 }
 
 // Two-bit counters that are chosen by the branch and the recent outcomes (gshare), and the last
@@ -65,13 +73,12 @@ type Predictor {
 }
 
 // Returns whether the guess was right.
-fn Predictor.learn(edit self, branch: Branch) -> Bool {
+inline fn Predictor.learn(edit self, branch: Branch) -> Bool {
   match branch {
     :conditional(pc, is_taken) => {
       slot = (pc ^ @history) % predictor_size
       counter = @counters[slot]
-      if is_taken and counter < 3 { @counters[slot] = counter + 1 }
-      if not is_taken and counter > 0 { @counters[slot] = counter - 1 }
+      @counters[slot] = u8((Int(counter) + 2 * Int(is_taken) - 1).clamp(0, 3))
       @history = (@history <<% 1) | u32(Int(is_taken))
       (counter >= 2) == is_taken
     }
@@ -97,12 +104,12 @@ pub fn Core.new(design: Design) -> Core {
 }
 
 // Returns how many cycles the line takes to arrive.
-fn Core.fetch(edit self, line: Line) -> Int {
+inline fn Core.fetch(edit self, line: Line) -> Int {
   if @l1.touch(line) { l1_cycles } else if @l2.touch(line) { l2_cycles } else { @memory_cycles }
 }
 
 // Uses the lines and learns the branches, in order, and takes no cycles to do so.
-pub fn Core.warm(edit self, lines: [Line], branches: [Branch]) {
+pub simd fn Core.warm(edit self, lines: [Line], branches: [Branch]) {
   for line in lines { _ = @fetch(line) }
   for branch in branches { _ = @predictor.learn(branch) }
 }
@@ -117,30 +124,35 @@ table compute_cycles(op: Op) -> Int {
 pub inline fn Core.issue(edit self, step: Step) {
   instruction = step.instruction
   @cycle = max(@cycle + 1, max(@ready_at[instruction.first], @ready_at[instruction.second]))
-  if instruction.op == :store { @cycle = max(@cycle, @ready_at[instruction.data]) }
+  if step.op == :store { @cycle = max(@cycle, @ready_at[instruction.data]) }
 
   latency = if step.address is some(address) {
     @fetch(line_of(address))
   } else {
-    compute_cycles(instruction.op)
+    compute_cycles(step.op)
   }
 
-  if instruction.op.writes_data { @ready_at[instruction.data] = @cycle + latency }
-  if branch_of(step) is some(branch) and not @predictor.learn(branch) {
-    @cycle += misprediction_cycles
+  if step.op.writes_data { @ready_at[instruction.data] = @cycle + latency }
+  if branch_of(step) is some(branch) {
+    @cycle += misprediction_cycles * Int(not @predictor.learn(branch))
   }
 }
 
 // Times a whole run in detail, which is what the slices stand in for. With a limit, the run ends
 // with the block that reaches it.
-pub fn measure(program: Program, design: Design, limit: Int?) -> Timing fails machine.Fault {
+pub simd fn measure(program: Program, design: Design, limit: Int?) -> Timing fails machine.Fault {
   var running = Machine.new(program), core = Core.new(design)
-  while not running.is_halted {
-    step = running.step(program)
-    core.issue(step)
-    if limit is some(most) and running.executed >= most and step.instruction.op.ends_block() {
-      break
-    }
+  end = limit else Int.max_value()
+  var is_between_blocks = false
+  while not running.is_halted and not (is_between_blocks and running.executed >= end) {
+    running.step_then(
+      program,
+      address => Size.of(address),
+      step => {
+        core.issue(step)
+        is_between_blocks = step.op.ends_block()
+      },
+    )
   }
 
   Timing { instructions: running.executed, cycles: core.cycle }

@@ -26,7 +26,7 @@ pub inline fn Trail.follow(edit self, step: Step) {
     @sum = @sum +% block_hash(step.pc)
   }
 
-  @is_between_blocks = step.instruction.op.ends_block()
+  @is_between_blocks = step.op.ends_block()
 }
 
 // What the first pass should have found for the same instructions.
