@@ -7,11 +7,11 @@ import ./schedule { Task }
 import ./trace { Trace }
 
 // The slots begin with the registers, the log's size and the passing values, which all traces
-// share. No trace needs more than this many of those, or of constants and tallies.
-const slots_per_trace = 24 * trace.full_size
+// share. A trace has little more than two full blocks, and an instruction makes at most four
+// values.
 const log_size = register_count
 const first_passing = log_size + 1
-const first_constant = first_passing + slots_per_trace
+const first_constant = first_passing + 9 * trace.full_size
 
 pub data Compiled {
   pairs: List<Pair> = [],
@@ -20,7 +20,10 @@ pub data Compiled {
   free_slot: Size = first_constant,
 }
 
-pub fn Compiled.has_room(self) -> Bool { @free_slot + slots_per_trace <= slot_count }
+// Each node may need a constant, or a pc or a tally, and the ending may need three more slots.
+pub fn Compiled.has_room(self, built: Trace) -> Bool {
+  @free_slot + built.graph.nodes.size + 3 <= slot_count
+}
 
 // Forgets every trace, and keeps the registers.
 pub fn Compiled.clear(edit self) {
@@ -110,16 +113,18 @@ fn Compiled.place(edit self, built: Trace, tasks: [Task]) -> List<Slot> {
     }
   }
 
+  var passing = first_passing
   for at, task in tasks {
     if task.kind is :prefetch | :log { continue }
     homes[task.result] = if built.registers.find(task.result) is some(register)
         and last_read[register] <= at {
       Slot(register)
     } else {
-      Slot(first_passing + at)
+      Slot(replace(edit passing, passing + 1))
     }
   }
 
+  if passing > first_constant { panic("a trace has too many values") }
   homes
 }
 

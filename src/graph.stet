@@ -1,6 +1,6 @@
 // What a stretch of code computes, as a list of nodes that each have one value.
 //
-// Nodes are simplified as they're added, so constants are folded and nothing is computed twice.
+// Nodes are simplified as they're added, so constants are folded and little is computed twice.
 import ./code { register_count }
 
 // The position of a node, which comes after its operands.
@@ -44,17 +44,20 @@ pub fn Node.operands(self) -> [Value; 4] { [@a, @b, @c, @d] }
 pub const zero: Value = 0
 pub const always: Value = register_count
 
+const recent_bits = 10
+
 pub type Graph {
   pub readonly nodes: List<Node> = [],
   highest: List<u64> = [],  // The most that each value can be, when it's read without a sign.
-  known: Map<Node, Value> = Map(),
+  // By a hash, with no room for a clash.
+  recent: List<Value> = List.filled(1 << recent_bits, zero),
 }
 
 pub fn Graph.new() -> Graph {
   var graph = Graph {}
-  _ = graph.constant(0)
+  _ = graph.push(Node { operation: :constant })
   for number in 1..register_count { _ = graph.push(Node { operation: :input, number }) }
-  _ = graph.constant(-1)
+  _ = graph.push(Node { operation: :constant, number: -1 })
   graph
 }
 
@@ -66,13 +69,16 @@ pub fn Graph.push(edit self, node: Node) -> Value {
 }
 
 fn Graph.find_or_push(edit self, node: Node) -> Value {
-  if @known.get(node) is some(value) { return value }
-  value = @push(node)
-  @known[node] = value
-  value
+  fields =
+    u64.wrap(node.number) ^ (u64(node.a) << 8) ^ (u64(node.b) << 32) ^ u64(Int(node.operation))
+  place = (fields *% 0x9e37_79b9_7f4a_7c15) >> (64 - recent_bits)
+  if @nodes[@recent[place]] != node { @recent[place] = @push(node) }
+  @recent[place]
 }
 
 pub fn Graph.constant(edit self, number: Int) -> Value {
+  if number == 0 { return zero }
+  if number == -1 { return always }
   @find_or_push(Node { operation: :constant, number })
 }
 

@@ -160,7 +160,8 @@ fn Runner.warms_up(edit self, pc: Size, has_left_trace: Bool) -> Bool {
 }
 
 fn Runner.compile(edit self, pc: Size) {
-  if not @compiled.has_room() {
+  built = trace.build(@survey, pc)
+  if not @compiled.has_room(built) {
     for head, _ in @ledgers { @entries[head] = Entry {} }
     @ledgers.clear()
     @loops.clear()
@@ -168,8 +169,7 @@ fn Runner.compile(edit self, pc: Size) {
     for edit block in @blocks { block.is_in_trace = false }
   }
 
-  built = trace.build(@survey, pc)
-  for share in built.shares { @blocks[share.block].is_in_trace = true }
+  for share in built.shares { @blocks[share.block] = Block { is_in_trace: true } }
   @entries[pc] = Entry { first_pair: u32(@compiled.pairs.size), size: u32(built.size) }
   (shares, tally_count) = (copy built.shares, built.tally_count)
   first_tally = @compiled.add(@survey.program, built, @is_logging)
