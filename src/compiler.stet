@@ -7,29 +7,28 @@ import ./schedule { Task }
 import ./trace { Trace }
 
 // The slots begin with the registers, the log's size and the passing values, which all traces
-// share. A trace has little more than two full blocks, and an instruction makes at most four
-// values.
+// share. Constants and tallies fill them from the other end.
 const log_size = register_count
 const first_passing = log_size + 1
-const first_constant = first_passing + 9 * trace.full_size
 
 pub data Compiled {
   pairs: List<Pair> = [],
   slots: Box<engine.Slots> = Box.of([0; 2 * slot_count]),
   constants: Map<Int, Slot> = Map(),
-  free_slot: Size = first_constant,
+  passing_end: Size = first_passing,
+  kept_start: Size = slot_count,
 }
 
-// Each node may need a constant, or a pc or a tally, and the ending may need three more slots.
+// Each node may need a slot at each end, and a few more are needed to end the trace.
 pub fn Compiled.has_room(self, built: Trace) -> Bool {
-  @free_slot + built.graph.nodes.size + 3 <= slot_count
+  @kept_start - @passing_end >= 2 * (built.graph.nodes.size + register_count)
 }
 
 // Forgets every trace, and keeps the registers.
 pub fn Compiled.clear(edit self) {
   @pairs.clear()
   @constants.clear()
-  @free_slot = first_constant
+  (@passing_end, @kept_start) = (first_passing, slot_count)
 }
 
 // Moves the addresses that the steps have logged onto `log`.
@@ -42,8 +41,8 @@ pub fn Compiled.drain_log(edit self, edit log: List<u32>) {
 fn Compiled.constant(edit self, number: Int) -> Slot {
   if number == 0 { return 0 }
   if @constants.get(number) is some(slot) { return slot }
-  slot = Slot(@free_slot)
-  @free_slot += 1
+  @kept_start -= 1
+  slot = Slot(@kept_start)
   @slots[slot] = number
   @constants[number] = slot
   slot
@@ -51,9 +50,9 @@ fn Compiled.constant(edit self, number: Int) -> Slot {
 
 // Returns the slot where the trace's tallies begin.
 pub fn Compiled.add(edit self, program: Program, take built: Trace, is_logging: Bool) -> Size {
-  first_tally = @free_slot
-  @free_slot += built.tally_count
-  @slots[first_tally..@free_slot].fill(0)
+  @kept_start -= built.tally_count
+  first_tally = @kept_start
+  @slots[first_tally..][..built.tally_count].fill(0)
 
   // An input that ends up in another register is copied, as its own may be overwritten first.
   for register, edit value in built.registers {
@@ -100,31 +99,42 @@ pub fn Compiled.add(edit self, program: Program, take built: Trace, is_logging: 
 }
 
 // Returns each value's slot. A register's last value goes straight into it, unless its input is
-// needed later.
+// needed later. Other values use a slot again once they can, so that few are in the cache.
 fn Compiled.place(edit self, built: Trace, tasks: [Task]) -> List<Slot> {
-  nodes = built.graph.nodes
-  var homes = List.filled(nodes.size, Slot(0)), last_read = [0; register_count]
+  count = built.graph.nodes.size
+  var homes = List.filled(count, Slot(0)), last_read = List.filled(count, 0)
   for register in 0..register_count { homes[register] = Slot(register) }
-  for value in built.registers { @place_if_constant(built.graph, value, edit homes) }
   for at, task in tasks {
     for value in task.operands {
-      if value < register_count { last_read[value] = at }
+      last_read[value] = at
       @place_if_constant(built.graph, value, edit homes)
     }
   }
 
-  var passing = first_passing
+  for value in built.registers {
+    last_read[value] = tasks.size
+    @place_if_constant(built.graph, value, edit homes)
+  }
+
+  var free = List<Slot>(), end: Size = first_passing
   for at, task in tasks {
-    if task.kind is :prefetch | :log { continue }
-    homes[task.result] = if built.registers.find(task.result) is some(register)
+    for value in task.operands {
+      if last_read[value] != at or not (first_passing <= homes[value] < end) { continue }
+      free.push(homes[value])
+      last_read[value] = -1
+    }
+
+    if task.kind is :prefetch | :log | :store | :store_if { continue }
+    homes[task.result] = if last_read[task.result] == tasks.size
+        and built.registers.find(task.result) is some(register)
         and last_read[register] <= at {
       Slot(register)
     } else {
-      Slot(replace(edit passing, passing + 1))
+      free.pop() else Slot(replace(edit end, end + 1))
     }
   }
 
-  if passing > first_constant { panic("a trace has too many values") }
+  @passing_end = max(@passing_end, end)
   homes
 }
 

@@ -35,7 +35,9 @@ pub fn record(program: Program, interval_size: Size, limit: Size?) -> Profile fa
       and follow_on(result.intervals, result.instructions)
   }
 
-  var running = Machine.new(program), fast = Runner.new(program), intervals = List<Interval>()
+  var running = Machine.new(program)
+  var fast = Runner.new(program, interval_size)
+  var intervals = List<Interval>()
   var kept = Checkpoints.new(program.memory_words), branches = 0
   end = limit else Int.max_value()
   while not running.is_halted and running.executed < end {

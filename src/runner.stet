@@ -54,6 +54,7 @@ type Loop {
 pub type Runner {
   survey: Survey,
   patience: Size,
+  full_size: Size,
   is_logging: Bool,
   log: List<u32> = [],  // Each address that was loaded or stored, if it's logging.
   counts: Counts,
@@ -65,8 +66,11 @@ pub type Runner {
   entered: List<u32> = [],  // The traces whose runs haven't been added to their blocks'.
 }
 
+// `stretch` is about how many instructions it'll be asked for at a time. A trace has to be much
+// shorter, since it only runs if all of it fits.
 pub fn Runner.new(
   program: Program,
+  stretch: Size = settling_period,
   patience: Size = default_patience,
   is_logging: Bool = false,
 ) -> Runner {
@@ -74,6 +78,7 @@ pub fn Runner.new(
   Runner {
     survey: Survey.of(program),
     patience,
+    full_size: min(stretch / 16, trace.max_full_size),
     is_logging,
     counts: Counts.new(count),
     blocks: List.filled(count, Block {}),
@@ -160,7 +165,7 @@ fn Runner.warms_up(edit self, pc: Size, has_left_trace: Bool) -> Bool {
 }
 
 fn Runner.compile(edit self, pc: Size) {
-  built = trace.build(@survey, pc)
+  built = trace.build(@survey, pc, @full_size)
   if not @compiled.has_room(built) {
     for head, _ in @ledgers { @entries[head] = Entry {} }
     @ledgers.clear()

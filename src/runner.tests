@@ -6,7 +6,7 @@ import ./helpers { Line, application_of, plain_interval, program_of }
 fn expect_agreement(program: Program, size: Int, patience: Size = 0) {
   var plain = Machine.new(program)
   var fast = Machine.new(program)
-  var runner = Runner.new(program, patience)
+  var runner = Runner.new(program, 8 * size, patience)
   for _ in 0..8 {
     goal = fast.executed + size
     expected = plain_interval(program, edit plain, size) catch fault {

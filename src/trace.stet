@@ -6,8 +6,9 @@
 import ./code { Instruction, Op, Program, register_count }
 import ./graph { Graph, Node, Operation, Value, always }
 
-// A trace takes no more blocks once it has this many instructions, and no block that has more.
-pub const full_size = 1024
+// A trace takes no more blocks once it has some number of instructions, up to this.
+pub const max_full_size = 4096
+const max_block_size = 1024
 
 // The most instructions that one branch can skip, and that branches which overlap can span.
 const max_skip = 24
@@ -45,7 +46,7 @@ pub fn Survey.of(program: Program) -> Survey {
 }
 
 pub fn Survey.can_enter(self, pc: Size) -> Bool {
-  @sizes[pc] <= full_size and @program.code[pc + @sizes[pc] - 1].op != :halt
+  @sizes[pc] <= max_block_size and @program.code[pc + @sizes[pc] - 1].op != :halt
 }
 
 // Returns where the sides of the branch at `pc` meet again, if it's worth running them all. That
@@ -76,10 +77,10 @@ data Flow { mask: Value, terms: List<Term> }
 
 fn every_run() -> Flow { Flow { mask: always, terms: [Term { tally: 0, sign: 1 }] } }
 
-pub fn build(survey: Survey, head: Size) -> Trace {
+pub fn build(survey: Survey, head: Size, full_size: Size) -> Trace {
   var trace = Trace.new(), pc = head
   loop {
-    (last, known) = trace.add_blocks(survey, pc, head)
+    (last, known) = trace.add_blocks(survey, pc, head, full_size)
     pc = known else return Trace { ..trace, exit: :decide(last) }
 
     // It's best to end between routines, since a loop's count is only known from its start.
@@ -96,7 +97,7 @@ pub fn build(survey: Survey, head: Size) -> Trace {
 pub fn build_loop(survey: Survey, head: Size) -> Trace? {
   var trace = Trace.new(), pc = head
   loop {
-    (last, known) = trace.add_blocks(survey, pc, head)
+    (last, known) = trace.add_blocks(survey, pc, head, max_loop_size)
     pc = known else try trace.guard(survey, last, head)
     if trace.size > max_loop_size or not survey.can_enter(pc) { return none }
     if pc == head { return Trace { ..trace, exit: :goto(pc) } }
@@ -111,7 +112,13 @@ fn Trace.new() -> Trace {
 
 // Adds the block at `start`, and any that follow it by short branches. Returns the pc of the last
 // instruction, and where that goes if it's known.
-fn Trace.add_blocks(edit self, survey: Survey, start: Size, head: Size) -> (Size, Size?) {
+fn Trace.add_blocks(
+  edit self,
+  survey: Survey,
+  start: Size,
+  head: Size,
+  full_size: Size,
+) -> (Size, Size?) {
   code = survey.program.code
   @begin_block(start, every_run())
   var pc = start
