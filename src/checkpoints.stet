@@ -40,7 +40,9 @@ pub type Checkpoints {
   max_total_words: Size,
 }
 
-pub fn Checkpoints.new(memory_words: Size, max_total_words: Size = 1 << 25) -> Checkpoints {
+// There's room for four whole copies, which is enough to keep four cores busy.
+pub fn Checkpoints.new(memory_words: Size) -> Checkpoints {
+  max_total_words = (4 * memory_words).clamp(1 << 22, 1 << 25)
   Checkpoints { max_total_words, gap: instructions_per_word * max(memory_words, 1) }
 }
 

@@ -41,7 +41,7 @@ test "a memory that hardly changes is only copied once" {
 }
 
 test "none are kept of a memory that's too large to copy" {
-  var checkpoints = Checkpoints.new(1, max_total_words: 999)
+  var checkpoints = Checkpoints { gap: 1, max_total_words: 999 }
   checkpoints.offer(Machine { memory: List.filled(1000, 1), executed: 1 << 40 })
   expect checkpoints.total_words() == 0 and checkpoints.kept.size == 1
 }
