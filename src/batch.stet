@@ -4,7 +4,7 @@
 // the pass where that happens: a branch that leaves the loop, a fault, or a word that one pass
 // stores and a later one needs. The runner then does that pass in the ordinary way.
 import ./graph { Operation, apply, blend }
-import ./plan { Access, Column, Link, Plan, Stage, max_passes }
+import ./plan { Access, Link, Plan, Stage, max_passes, row_size }
 
 pub type Batch { plan: Plan, cells: List<Int> }
 
@@ -61,8 +61,16 @@ inline fn fill(
   memory: [Int],
 ) -> Size {
   match stage.work {
-    :linear(register, factor, step) =>
-      linear(registers[register], cells[factor], cells[step], edit column[..count + 1])
+    :linear(register, factor, step) => linear(
+      registers[register],
+      cells[factor],
+      cells[step],
+      edit column[..(count + 1).round_up(row_size)],
+    )
+    :follow(register, offset) => {
+      column[0] = registers[register]
+      return follow(column[0], cells[offset], edit column[1..count + 1], memory)
+    }
     :carry(register, first, second) => {
       column[0] = registers[register]
       return carry(column[0], first, second, cells, edit column[1..count + 1], memory)
@@ -76,17 +84,25 @@ inline fn fill(
       return compute(operation, xs, ys, zs, edit column[..count])
     }
     :access(access) => return load_or_check(access, cells, edit column[..count], memory)
-    :guard(mask, wanted) => return leading(cells[mask..][..count], wanted)
+    :guard(operation, a, b, c, holds) => {
+      (xs, ys, zs) = (cells[a..][..count], cells[b..][..count], cells[c..][..count])
+      return guard(operation, xs, ys, zs, holds)
+    }
   }
 
   count
 }
 
 // Each item is the last one times `factor`, plus `step`.
-inline fn linear(first: Int, factor: Int, step: Int, edit to: [Int]) {
+simd fn linear(first: Int, factor: Int, step: Int, edit to: [Int]) {
   if factor == 1 {
-    var value = first
-    for edit item in to { (item, value) = (value, value +% step) }
+    var row = [first; row_size]
+    for k in 0..row_size { row[k] = first +% k *% step }
+    for at in 0..to.size by row_size {
+      to[at..][..row_size].copy_from(row)
+      for k in 0..row_size { row[k] = row[k] +% row_size *% step }
+    }
+
     return
   }
 
@@ -132,8 +148,20 @@ fn carry(
 ) -> Size {
   xs = cells[first.operand..][..to.size]
   var value = start
+  if first.operation == :load or second?.operation == :load {
+    for k in 0..to.size {
+      value = link(first.operation, value, xs[k], memory) else return k
+      if second is some(last) {
+        value = link(last.operation, value, cells[last.operand + k], memory) else return k
+      }
+
+      to[k] = value
+    }
+
+    return to.size
+  }
+
   last = second else {
-    if first.operation == :load { return follow(start, xs, edit to, memory) }
     with_arithmetic(first.operation, f => {
       for k in 0..to.size {
         value = f(value, xs[k])
@@ -145,16 +173,6 @@ fn carry(
   }
 
   ys = cells[last.operand..][..to.size]
-  if first.operation == :load or last.operation == :load {
-    for k in 0..to.size {
-      value = link(first.operation, value, xs[k], memory) else return k
-      value = link(last.operation, value, ys[k], memory) else return k
-      to[k] = value
-    }
-
-    return to.size
-  }
-
   with_arithmetic(first.operation, f => with_arithmetic(last.operation, g => {
     for k in 0..to.size {
       value = g(f(value, xs[k]), ys[k])
@@ -169,18 +187,20 @@ inline fn link(operation: Operation, a: Int, b: Int, memory: [Int]) -> Int? {
   if operation == :load { try memory.get(a +% b) } else { apply(operation, a, b) }
 }
 
-// Each word that's loaded gives the next address.
-inline fn follow(start: Int, offsets: [Int], edit to: [Int], memory: [Int]) -> Size {
+// Each word that's loaded gives the next address. The loads wait for each other, so the offset is
+// added only once. That leaves out any negative word, which is rare.
+fn follow(start: Int, offset: Int, edit to: [Int], memory: [Int]) -> Size {
+  words = memory.slice(offset, memory.size) else return 0
   var value = start
   for k, edit item in to {
-    value = memory.get(value +% offsets[k]) else return k
+    value = words.get(value) else return k
     item = value
   }
 
   to.size
 }
 
-inline fn compute(operation: Operation, a: [Int], b: [Int], c: [Int], edit to: [Int]) -> Size {
+simd fn compute(operation: Operation, a: [Int], b: [Int], c: [Int], edit to: [Int]) -> Size {
   require a.size == to.size, b.size == to.size, c.size == to.size
 
   match operation {
@@ -231,11 +251,26 @@ inline fn small_float(n: Int) -> F64 { F64.from_bits(two_to_52.bits() | u64.wrap
 
 inline fn small_int(x: F64) -> Int { Int.wrap((x + two_to_52).bits() ^ two_to_52.bits()) }
 
-// How many masks at the start are as wanted. They nearly always all are.
-inline fn leading(masks: [Int], wanted: Int) -> Size {
-  var differences = 0
-  for mask in masks { differences |= mask ^ wanted }
-  if differences == 0 { masks.size } else { masks.find(~wanted) else masks.size }
+// Returns for how many passes a test comes out as it has to.
+simd fn guard(operation: Operation, a: [Int], b: [Int], c: [Int], holds: Bool) -> Size {
+  require b.size == a.size, c.size == a.size
+
+  if operation == :less {
+    leading(a.size, holds, k => a[k] < b[k])
+  } else {
+    leading(a.size, holds, k => (a[k] & c[k]) == b[k])
+  }
+}
+
+// It's nearly always all of them, which a loop with no exit finds out faster.
+inline fn leading(count: Size, wanted: Bool, holds: fn(Size) -> Bool) -> Size {
+  var held = 0
+  for k in 0..count { held = held +% Int(holds(k)) }
+  if held == count * Int(wanted) { return count }
+
+  var k: Size = 0
+  while holds(k) == wanted { k += 1 }
+  k
 }
 
 inline fn count_held(masks: [Int]) -> Int {
@@ -250,7 +285,7 @@ inline fn address(access: Access, cells: [Int], pass: Size) -> Int {
 }
 
 // Returns how many passes use words that are in the memory, and loads those unless it's a store.
-inline fn load_or_check(access: Access, cells: [Int], edit to: [Int], memory: [Int]) -> Size {
+simd fn load_or_check(access: Access, cells: [Int], edit to: [Int], memory: [Int]) -> Size {
   first = address(access, cells, 0)
   if not (0 <= first < memory.size) { return 0 }
 
@@ -274,7 +309,7 @@ inline fn load_or_check(access: Access, cells: [Int], edit to: [Int], memory: [I
   to.size
 }
 
-inline fn store(access: Access, cells: [Int], count: Size, edit memory: [Int]) {
+simd fn store(access: Access, cells: [Int], count: Size, edit memory: [Int]) {
   (words, first) = (cells[access.word..][..count], address(access, cells, 0))
   if access.stride == 1 {
     memory[first..first + count].copy_from(words)

@@ -6,9 +6,11 @@ import ./code { Register, register_count }
 import ./graph { Graph, Node, Operation, Value, always }
 import ./trace { Trace }
 
-// The most passes in a batch. A register's column has one more item, for after the last pass.
-pub const max_passes = 128
-const column_size = max_passes + 8
+// The most passes in a batch. A register's column has one more item, for after the last pass, and
+// may be filled in whole rows.
+pub const max_passes = 256
+pub const row_size = 8
+const column_size = max_passes + row_size
 
 // Where a column begins. A stage only reads columns that come before its own.
 pub type Column = u32
@@ -29,11 +31,13 @@ pub data Access {
 
 pub type Work =
   | linear(Register, factor: Column, step: Column)  // Both are the same in every pass.
+  | follow(Register, offset: Column)                // It loads its next value, at a fixed offset.
   | carry(Register, Link, Link?)
   | delay(Register, Column)  // The register holds what the last pass computed.
   | compute(Operation, a: Column, b: Column, c: Column)
   | access(Access)  // A store is only checked, until it's known how many passes can run.
-  | guard(mask: Column, wanted: Int)
+  // A test that has to come out so.
+  | guard(Operation, a: Column, b: Column, c: Column, holds: Bool)
 
 pub data Stage { to: Column, work: Work }
 
@@ -67,8 +71,9 @@ pub fn of(pass: Trace, memory_words: Size) -> Plan? {
   for node in nodes {
     if node.operation != :guard { continue }
     opposite = pass.graph.negated(node.a)
-    mask = try planner.column(opposite else node.a)
-    _ = planner.add(:guard(mask, if opposite is none { -1 } else { 0 }))
+    check = nodes[opposite else node.a]
+    (a, b, c) = try planner.operands(check)
+    _ = planner.add(:guard(check.operation, a, b, c, holds: opposite is none))
   }
 
   for value, node in nodes {
@@ -124,12 +129,18 @@ fn Planner.column(edit self, value: Value) -> Column? {
     }
     :input => try @input(Register(u8(node.number)))
     :load | :store => try @access(value)
-    else =>
-      @add(:compute(node.operation, try @column(node.a), try @column(node.b), try @column(node.c)))
+    else => {
+      (a, b, c) = try @operands(node)
+      @add(:compute(node.operation, a, b, c))
+    }
   }
 
   @columns[value] = column
   column
+}
+
+fn Planner.operands(edit self, node: Node) -> (Column, Column, Column)? {
+  (try @column(node.a), try @column(node.b), try @column(node.c))
 }
 
 fn Planner.access(edit self, value: Value) -> Column? {
@@ -156,16 +167,17 @@ fn Planner.input(edit self, register: Register) -> Column? {
   if not @depends_on(next, register) { return @add(:delay(register, try @column(next))) }
 
   links = try @links(next, register)
-  is_linear = links.all(((_, operand)) => @stride(@graph.nodes[operand]) == 0)
+  is_fixed = links.all(((_, operand)) => @stride(@graph.nodes[operand]) == 0)
   var planned = List<Link>()
   for (operation, operand) in links {
     planned.push(Link { operation, operand: try @column(operand) })
   }
 
   work: Work = match planned {
-    [Link { operation: :add, operand }] if is_linear => :linear(register, try @constant(1), operand)
-    [Link { operation: :mul, operand }, Link { operation: :add, operand: step }] if is_linear =>
+    [Link { operation: :add, operand }] if is_fixed => :linear(register, try @constant(1), operand)
+    [Link { operation: :mul, operand }, Link { operation: :add, operand: step }] if is_fixed =>
       :linear(register, operand, step)
+    [Link { operation: :load, operand }] if is_fixed => :follow(register, operand)
     [only] => :carry(register, only, none)
     [first, second] => :carry(register, first, second)
     else => return none
