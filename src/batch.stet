@@ -3,15 +3,17 @@
 // A batch changes nothing until all its columns are filled. So anything unusual just ends it before
 // the pass where that happens: a branch that leaves the loop, a fault, or a word that one pass
 // stores and a later one needs. The runner then does that pass in the ordinary way.
+import ./code { register_count }
 import ./graph { Operation, apply, blend }
 import ./plan { Access, Link, Plan, Stage, max_passes, row_size }
+import ./walk { Walk }
 
-pub type Batch { plan: Plan, cells: List<Int> }
+pub type Batch { plan: Plan, cells: List<Int>, walks: List<Walk> }
 
 pub fn Batch.new(take planned: Plan) -> Batch {
   var cells = List.filled(planned.cell_count, 0)
   for (to, number) in planned.constants { cells[to..][..max_passes].fill(number) }
-  Batch { plan: planned, cells }
+  Batch { plan: planned, cells, walks: List.filled(register_count, Walk.new()) }
 }
 
 // Runs up to `most` passes, and returns how many. Tally 0 counts them too.
@@ -30,7 +32,15 @@ pub simd fn Batch.run(
     wanted = min(max_passes, most - done)
     var count = wanted
     for stage in @plan.stages {
-      count = fill(stage, cells[..stage.to], edit cells[stage.to..], count, registers, memory)
+      count = fill(
+        stage,
+        cells[..stage.to],
+        edit cells[stage.to..],
+        count,
+        registers,
+        memory,
+        edit @walks,
+      )
       if count == 0 { return done }
     }
 
@@ -59,6 +69,7 @@ inline fn fill(
   count: Size,
   registers: [Int],
   memory: [Int],
+  edit walks: [Walk],
 ) -> Size {
   match stage.work {
     :linear(register, factor, step) => linear(
@@ -69,7 +80,8 @@ inline fn fill(
     )
     :follow(register, offset) => {
       column[0] = registers[register]
-      return follow(column[0], cells[offset], edit column[1..count + 1], memory)
+      links = memory.slice(cells[offset], memory.size) else return 0
+      return walks[register].follow(links, column[0], edit column[1..count + 1])
     }
     :carry(register, first, second) => {
       column[0] = registers[register]
@@ -185,19 +197,6 @@ fn carry(
 
 inline fn link(operation: Operation, a: Int, b: Int, memory: [Int]) -> Int? {
   if operation == :load { try memory.get(a +% b) } else { apply(operation, a, b) }
-}
-
-// Each word that's loaded gives the next address. The loads wait for each other, so the offset is
-// added only once. That leaves out any negative word, which is rare.
-fn follow(start: Int, offset: Int, edit to: [Int], memory: [Int]) -> Size {
-  words = memory.slice(offset, memory.size) else return 0
-  var value = start
-  for k, edit item in to {
-    value = words.get(value) else return k
-    item = value
-  }
-
-  to.size
 }
 
 simd fn compute(operation: Operation, a: [Int], b: [Int], c: [Int], edit to: [Int]) -> Size {
