@@ -52,35 +52,37 @@ pub simd fn visit(program: Program, edit running: Machine, instructions: Int) ->
   require not running.is_halted
 
   (pc, registers, executed) = (running.pc, running.registers, running.executed)
-  var is_kept = List.filled(running.memory.size.ceil_div(64), u64(0))
-  var first_uses = List<(Size, Int)>(), used = 0, followed = Trail.new()
+  var is_kept = List.filled(running.memory.size.ceil_div(64), u64(0)), followed = Trail.new()
+  var is_changed = List.filled(is_kept.size, u64(0)), undo = List<(Size, Int)>()
   for _ in 0..instructions {
     running.step_then(
       program,
       address => Size.of(address),
       step => {
         followed.follow(step)
-        if step.address is some(address) {
-          // The use is written down in any case, since it's hard to guess whether it's the first.
-          if used == first_uses.size { first_uses.grow_by(used + 1, (0, 0)) }
-          first_uses[used] = (address, step.old_word)
-          used += Int(is_kept[address / 64] & bit_of(address) == 0)
-          is_kept[address / 64] |= bit_of(address)
+        address = step.address else return
+        is_kept[address / 64] |= bit_of(address)
+        if step.op == :store and is_changed[address / 64] & bit_of(address) == 0 {
+          is_changed[address / 64] |= bit_of(address)
+          undo.push((address, step.old_word))
         }
       },
     )
   }
 
-  first_uses.truncate(used)
   fingerprint = followed.fingerprint(running)
   (running.pc, running.registers, running.executed) = (pc, registers, executed)
   running.is_halted = false
+  for (address, word) in take undo { running.memory[address] = word }
 
-  places = Places.of(is_kept)
-  var words = List.filled(first_uses.size, 0)
-  for (address, word) in first_uses {
-    running.memory[address] = word
-    words[places.find(address) else panic("a word that was used isn't kept")] = word
+  var words = List<Int>()
+  words.reserve_exact(is_kept.sum(bits => bits.count_ones()))
+  for group, bits in is_kept {
+    var left = bits
+    while left != 0 {
+      words.push(running.memory[64 * group + left.trailing_zeros()])
+      left &= left - 1
+    }
   }
 
   start = Image { pc, registers, executed, memory_words: running.memory.size, is_kept, words }

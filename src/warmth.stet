@@ -50,13 +50,14 @@ pub fn record(
       }
     }
 
-    if warmth.lines.size > 2 * distinct_lines + (1 << 18) {
+    if warmth.lines.size > 2 * distinct_lines + (1 << 17) {
       warmth.tidy(program.memory_words)
       distinct_lines = warmth.lines.size
     }
   }
 
   warmth.tidy(program.memory_words)
+  warmth.lines.shrink_to_fit()
   warmth
 }
 
