@@ -65,17 +65,17 @@ pub fn Compiled.add(edit self, program: Program, take built: Trace, is_logging: 
   homes = @place(built, tasks)
   var steps = List<(Kind, Step)>()
   for task in tasks {
-    [a, b, c, stored] = arrays.map(task.operands, value => homes[value])
+    [a, b, c, fourth] = arrays.map(task.operands, value => homes[value])
     to: Slot = match task.kind {
-      :store | :store_if => stored
+      :store | :store_if => fourth
       :log => log_size
       else => homes[task.result]
     }
 
-    d = if task.kind is :equal | :less {
-      Slot(first_tally + task.number)
-    } else {
-      @constant(task.number)
+    d = match task.kind {
+      :equal | :less => Slot(first_tally + task.number)
+      :locate => fourth
+      else => @constant(task.number)
     }
 
     steps.push((task.kind, Step { to, a, b, c, d }))

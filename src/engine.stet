@@ -26,6 +26,7 @@ pub type Kind =
   | rem
   | mul_add  // a * b + c
   | field    // (a >> b) & c
+  | locate   // The same, and it starts to fetch the word at that plus d.
   | equal    // The mask of a & c == b. It's counted in d, as that of `less` is.
   | less
   | select
@@ -83,33 +84,56 @@ pub simd fn run(
       pair = pairs[at]
       at += 1
 
-      // Once it's all inlined, this is one table of jumps.
-      is_known = any_work((first, run_first) => {
-        any_work((second, run_second) => {
+      // Once it's all inlined, these tests become tables of jumps. A table takes about 250 of them,
+      // so the common pairs come first.
+      is_known = any_common((first, run_first) => any_common((second, run_second) => {
+        run_if_match(pair, first, run_first, second, run_second, edit slots, edit memory)
+      }))
+        or any_work((first, run_first) => any_ending((second, next_pc) => {
           if pair.kinds != kinds(first, second) { return false }
           run_first(pair.first, edit slots, edit memory)
-          run_second(pair.second, edit slots, edit memory)
+          (pc, is_done) = (next_pc(pair, slots, entries.size), true)
           true
-        })
-          or any_ending((second, next_pc) => {
-            if pair.kinds != kinds(first, second) { return false }
-            run_first(pair.first, edit slots, edit memory)
-            (pc, is_done) = (next_pc(pair, slots, entries.size), true)
-            true
-          })
-      })
+        }))
+        or any_common((first, run_first) => any_rare((second, run_second) => {
+          run_if_match(pair, first, run_first, second, run_second, edit slots, edit memory)
+        }))
+        or any_rare((first, run_first) => any_work((second, run_second) => {
+          run_if_match(pair, first, run_first, second, run_second, edit slots, edit memory)
+        }))
 
       if not is_known { panic("a pair has no code") }
     }
   }
 }
 
-// Offers each kind of step, with its code, until one is accepted.
+inline fn run_if_match(
+  pair: Pair,
+  first: Kind,
+  run_first: fn(Step, edit Slots, edit [Int]) fails Fault,
+  second: Kind,
+  run_second: fn(Step, edit Slots, edit [Int]) fails Fault,
+  edit slots: Slots,
+  edit memory: [Int],
+) -> Bool fails Fault {
+  if pair.kinds != kinds(first, second) { return false }
+  run_first(pair.first, edit slots, edit memory)
+  run_second(pair.second, edit slots, edit memory)
+  true
+}
+
+// These offer each kind of step, with its code, until one is accepted. In that code i is the step,
+// s the slots and m the memory.
 inline fn any_work(
   f: fn(Kind, fn(Step, edit Slots, edit [Int]) fails Fault) -> Bool fails Fault,
 ) -> Bool fails Fault {
-  f(:nothing, (_, edit _s, edit _m) => {})
-    or f(:add, (i, edit s, edit _m) => { s[i.to] = s[i.a] +% s[i.b] })
+  any_common(f) or any_rare(f)
+}
+
+inline fn any_common(
+  f: fn(Kind, fn(Step, edit Slots, edit [Int]) fails Fault) -> Bool fails Fault,
+) -> Bool fails Fault {
+  f(:add, (i, edit s, edit _m) => { s[i.to] = s[i.a] +% s[i.b] })
     or f(:sub, (i, edit s, edit _m) => { s[i.to] = s[i.a] -% s[i.b] })
     or f(:mul, (i, edit s, edit _m) => { s[i.to] = s[i.a] *% s[i.b] })
     or f(:bit_and, (i, edit s, edit _m) => { s[i.to] = s[i.a] & s[i.b] })
@@ -117,22 +141,33 @@ inline fn any_work(
     or f(:bit_xor, (i, edit s, edit _m) => { s[i.to] = s[i.a] ^ s[i.b] })
     or f(:shl, (i, edit s, edit _m) => { s[i.to] = shl(s[i.a], s[i.b]) })
     or f(:shr, (i, edit s, edit _m) => { s[i.to] = shr(s[i.a], s[i.b]) })
-    or f(:div, (i, edit s, edit _m) => { s[i.to] = div(s[i.a], divisor(i, s)) })
-    or f(:rem, (i, edit s, edit _m) => { s[i.to] = rem(s[i.a], divisor(i, s)) })
     or f(:mul_add, (i, edit s, edit _m) => { s[i.to] = s[i.a] *% s[i.b] +% s[i.c] })
-    or f(:field, (i, edit s, edit _m) => { s[i.to] = shr(s[i.a], s[i.b]) & s[i.c] })
+    or f(:locate, (i, edit s, edit m) => {
+      offset = shr(s[i.a], s[i.b]) & s[i.c]
+      m.prefetch(offset +% s[i.d])
+      s[i.to] = offset
+    })
     or f(:equal, (i, edit s, edit _m) => tally(i, edit s, (s[i.a] & s[i.c]) == s[i.b]))
-    or f(:less, (i, edit s, edit _m) => tally(i, edit s, s[i.a] < s[i.b]))
     or f(:select, (i, edit s, edit _m) => { s[i.to] = blend(s[i.a], s[i.b], s[i.c]) })
     or f(:load, (i, edit s, edit m) => {
       s[i.to] = m[checked((s[i.a] +% s[i.b]) & s[i.c], m.size, i, s)]
     })
+    or f(:store, (i, edit s, edit m) => { m[checked(s[i.a] +% s[i.b], m.size, i, s)] = s[i.to] })
+    or f(:field, (i, edit s, edit _m) => { s[i.to] = shr(s[i.a], s[i.b]) & s[i.c] })
+}
+
+inline fn any_rare(
+  f: fn(Kind, fn(Step, edit Slots, edit [Int]) fails Fault) -> Bool fails Fault,
+) -> Bool fails Fault {
+  f(:nothing, (_, edit _s, edit _m) => {})
+    or f(:div, (i, edit s, edit _m) => { s[i.to] = div(s[i.a], divisor(i, s)) })
+    or f(:rem, (i, edit s, edit _m) => { s[i.to] = rem(s[i.a], divisor(i, s)) })
+    or f(:less, (i, edit s, edit _m) => tally(i, edit s, s[i.a] < s[i.b]))
     or f(:prefetch, (i, edit s, edit m) => m.prefetch(s[i.a] +% s[i.b]))
     or f(:log, (i, edit s, edit _m) => {
       s[slot_count + Int(u16.wrap(s[i.to]))] = s[i.a] +% s[i.b]
       s[i.to] = s[i.to] -% s[i.c]
     })
-    or f(:store, (i, edit s, edit m) => { m[checked(s[i.a] +% s[i.b], m.size, i, s)] = s[i.to] })
     or f(:store_if, (i, edit s, edit m) => {
       edit word = m[checked((s[i.a] +% s[i.b]) & s[i.c], m.size, i, s)]
       word = blend(s[i.c], s[i.to], word)

@@ -53,7 +53,7 @@ pub fn application_of(seed: u64, memory_words: Int = 1100) -> Program {
     count = 1 + rng.below(one_of([2, 5, 12], edit rng))
     for at in 0..count {
       target = "{name}_{min(at + 1 + rng.below(4), count)}"
-      text.add("{name}_{at}: {any_statement(target, edit rng)}\n")
+      text.add("{name}_{at}: {any_statement(target, memory_words, edit rng)}\n")
     }
 
     text.add("{name}_{count}: add r8, r8, {stride}\n")
@@ -72,7 +72,7 @@ pub fn application_of(seed: u64, memory_words: Int = 1100) -> Program {
 fn one_of<T: Copy>(choices: [T], edit rng: Rng) -> T { choices[rng.below(choices.size)] }
 
 // `target` is a label further on.
-fn any_statement(target: Str, edit rng: Rng) -> Text {
+fn any_statement(target: Str, memory_words: Int, edit rng: Rng) -> Text {
   data = "r{1 + rng.below(4)}"
   a = one_of([data[..], data, data, "r0", "r1", "r2", "r3", "r4", "r7", "r8"], edit rng)
   x = one_of(
@@ -83,11 +83,12 @@ fn any_statement(target: Str, edit rng: Rng) -> Text {
   access = one_of(["load", "store"], edit rng)
   division = one_of(["div", "rem"], edit rng)
   branch = one_of(["beq", "bne", "blt", "bge"], edit rng)
+  mask = one_of([1023, memory_words - 71], edit rng)
   match rng.below(100) {
     0..=34 => "{arithmetic} {data}, {a}, {x}"
     35..=39 => "set {data}, {x}"
     40..=49 => "mul r7, r7, 6364136223846793005\nadd r7, r7, 1442695040888963407"
-    50..=57 => "shr r5, {a}, {rng.below(60)}\nand r5, r5, 1023\n{access} {data}, r5, 70"
+    50..=57 => "shr r5, {a}, {rng.below(60)}\nand r5, r5, {mask}\n{access} {data}, r5, 70"
     58..=69 => "{access} {data}, r8, {rng.below(4)}"
     70..=72 => "and {data}, {data}, 511\nload {data}, {data}, 1"
     73..=77 => "or r5, {a}, 1\n{division} {data}, {data}, r5"

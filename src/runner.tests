@@ -31,7 +31,8 @@ test "the runner agrees with the plain machine" (lines: List<Line>, size: u8, pa
 }
 
 test "it agrees on programs with loops and routines" (seed: u64, size: u16, patience: u8) {
-  expect_agreement(application_of(seed), size % 2000, patience % 4)
+  // Words are only fetched ahead in a large memory.
+  expect_agreement(application_of(seed, each(1100, 1 << 17)), size % 2000, patience % 4)
 }
 
 test "it goes on when its traces have used up the slots" {

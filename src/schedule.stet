@@ -96,7 +96,11 @@ fn with_prefetches(nodes: Graph, tasks: [Task]) -> List<Task> {
   fetches.sort_by_int(fetch => fetch.0)
   for at, task in tasks {
     while fetches.get(next) is some((when, fetch)) and when == at {
-      push_after_operands(fetch, edit waiting, edit ordered)
+      push_after_operands(
+        as_locate(fetch, nodes, edit waiting) else fetch,
+        edit waiting,
+        edit ordered,
+      )
       next += 1
     }
 
@@ -104,6 +108,23 @@ fn with_prefetches(nodes: Graph, tasks: [Task]) -> List<Task> {
   }
 
   ordered
+}
+
+// Joins a fetch with the task that makes its address, if that picks out some bits and is still to
+// come.
+fn as_locate(fetch: Task, nodes: Graph, edit waiting: [Task?]) -> Task? {
+  [offset, base, _, _] = fetch.operands
+  if nodes.number_in(base) is none { return none }
+  [a, b, c, _] = try waiting[offset]?.operands
+  operands = match waiting[offset]?.kind {
+    some(:field) => [a, b, c, base]
+    some(:shr) => [a, b, always, base]
+    some(:bit_and) => [a, graph.zero, b, base]
+    else => return none
+  }
+
+  waiting[offset] = none
+  Task { kind: :locate, result: offset, operands }
 }
 
 fn push_after_operands(task: Task, edit waiting: [Task?], edit ordered: List<Task>) {
