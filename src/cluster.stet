@@ -1,6 +1,7 @@
 // Finds the centers of the clusters that signatures form, by weighted k-means.
 //
 // It begins with one center, and adds one at a time until the points are close enough to theirs.
+import parallel
 import random
 import ./signature { Signature, dimensions, origin, squared_distance }
 
@@ -59,14 +60,20 @@ fn error_of(point: Point, center: Signature) -> F64 {
 // Moves each center to the mean of its points until they stop changing sides (Lloyd's algorithm).
 // Returns each point's error.
 fn settle(points: [Point], edit centers: [Signature]) -> List<F64> {
-  var owners = points.map(point => nearest(centers, point.at))
+  var owners = owners_of(points, centers)
   for _ in 0..max_rounds {
     move_to_means(points, owners, edit centers)
-    before = replace(edit owners, points.map(point => nearest(centers, point.at)))
+    before = replace(edit owners, owners_of(points, centers))
     if owners == before { break }
   }
 
   List.filled_by(points.size, i => error_of(points[i], centers[owners[i]]))
+}
+
+// It's only worth waking other cores for a long job.
+fn owners_of(points: [Point], centers: [Signature]) -> List<Size> {
+  if points.size * centers.size < 1 << 15 { return points.map(point => nearest(centers, point.at)) }
+  parallel.map(points, point => nearest(centers, point.at))
 }
 
 // A center that has no points stays where it is.
