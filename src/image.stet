@@ -64,7 +64,7 @@ pub simd fn visit(program: Program, edit running: Machine, instructions: Int) ->
         is_kept[address / 64] |= bit_of(address)
         if step.op == :store and is_changed[address / 64] & bit_of(address) == 0 {
           is_changed[address / 64] |= bit_of(address)
-          undo.push((address, step.old_word))
+          if step.old_word != 0 { undo.push((address, step.old_word)) }
         }
       },
     )
@@ -73,20 +73,25 @@ pub simd fn visit(program: Program, edit running: Machine, instructions: Int) ->
   fingerprint = followed.fingerprint(running)
   (running.pc, running.registers, running.executed) = (pc, registers, executed)
   running.is_halted = false
+  each_address(is_changed, address => { running.memory[address] = 0 })
   for (address, word) in take undo { running.memory[address] = word }
 
   var words = List<Int>()
   words.reserve_exact(is_kept.sum(bits => bits.count_ones()))
-  for group, bits in is_kept {
-    var left = bits
-    while left != 0 {
-      words.push(running.memory[64 * group + left.trailing_zeros()])
-      left &= left - 1
-    }
-  }
+  each_address(is_kept, address => words.push(running.memory[address]))
 
   start = Image { pc, registers, executed, memory_words: running.memory.size, is_kept, words }
   Visit { start, path: followed.path, fingerprint }
+}
+
+inline fn each_address(marks: [u64], f: fn(Size)) {
+  for group, bits in marks {
+    var left = bits
+    while left != 0 {
+      f(64 * group + left.trailing_zeros())
+      left &= left - 1
+    }
+  }
 }
 
 fn bit_of(address: Size) -> u64 { u64(1) << (address % 64) }

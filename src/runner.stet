@@ -14,6 +14,9 @@ import ./trace { Share, Survey }
 // Compiling a block takes about as long as running it this many times.
 const default_patience = 48
 
+// If the busy code is too large to keep compiled, this is enough to make compiling it again cheap.
+const max_wariness = 64
+
 // A stretch can end inside a trace, and the next then runs the rest of it block by block. Such a
 // run counts for this much less, or in time every block would have a trace of its own.
 const resumed_discount = 64
@@ -54,6 +57,7 @@ type Loop {
 pub type Runner {
   survey: Survey,
   patience: Size,
+  wariness: Size = 1,  // Patience is multiplied by this, which grows when the slots run out.
   full_size: Size,
   is_logging: Bool,
   log: List<u32> = [],  // Each address that was loaded or stored, if it's logging.
@@ -111,7 +115,7 @@ pub inline fn Runner.drain_log(edit self, visit: fn(Size)) {
 // out to be more left once the traces have been settled.
 fn Runner.spend(edit self, edit running: Machine, budget: Int) fails Fault {
   var left = budget, has_left_trace = false
-  while left > 0 {
+  while left > 0 and not running.is_halted {
     pc = running.pc
     if @entries[pc].size <= left {
       (running.pc, left) = engine.run(
@@ -129,39 +133,54 @@ fn Runner.spend(edit self, edit running: Machine, budget: Int) fails Fault {
       continue
     }
 
-    if @entries[pc].size == in_batches {
-      left -= @run_loop(edit running, left)
-    } else if @entries[pc].size == engine.no_trace and @warms_up(pc, has_left_trace) {
-      @settle(edit running, budget)
-      @compile(pc)
-      return
-    }
+    if @entries[pc].size == in_batches { left -= @run_loop(edit running, left) }
 
-    has_left_trace = false
-    @counts.add(pc, 1)
-    @survey.total_runs[pc] += 1
-    running.executed += @survey.sizes[pc]
-    left -= @survey.sizes[pc]
-    running.pc = run_block(
-      @survey.program.code,
-      pc,
-      edit @compiled.slots[..register_count],
-      edit running.memory,
-      address => if @is_logging { @log.push(u32(address)) },
-    ) else {
-      (running.pc, running.is_halted) = (pc + @survey.sizes[pc] - 1, true)
+    before = running.executed
+    is_hot = @run_blocks(edit running, left, replace(edit has_left_trace, false))
+    left -= running.executed - before
+    if is_hot {
+      @settle(edit running, budget)
+      @compile(running.pc)
       return
     }
   }
 }
 
-// Notes that a block has no trace, and returns whether it's time to compile one.
-fn Runner.warms_up(edit self, pc: Size, has_left_trace: Bool) -> Bool {
-  edit block = @blocks[pc]
-  block.heat += if block.is_in_trace and not has_left_trace { 1 } else { resumed_discount }
-  if block.heat <= @patience * resumed_discount { return false }
-  block.heat = 0
-  @survey.can_enter(pc)
+// Runs a block at a time, until there's a faster way or the budget is spent. Returns true if it has
+// stopped because it's time to compile the next block.
+fn Runner.run_blocks(edit self, edit running: Machine, budget: Int, has_left_trace: Bool) -> Bool
+    fails Fault {
+  (code, sizes, entries) = (@survey.program.code[..], @survey.sizes[..], @entries[..])
+  edit memory = running.memory[..]
+  edit registers = @compiled.slots[..register_count]
+  hot = @patience * @wariness * resumed_discount
+  var pc = running.pc, left = budget, is_resumed = not has_left_trace, is_hot = false
+  loop {
+    if entries[pc].size == engine.no_trace {
+      edit block = @blocks[pc]
+      block.heat += if block.is_in_trace and is_resumed { 1 } else { resumed_discount }
+      if block.heat > hot {
+        (block.heat, is_hot) = (0, @survey.can_enter(pc))
+        if is_hot { break }
+      }
+    }
+
+    @counts.add(pc, 1)
+    @survey.total_runs[pc] += 1
+    left -= sizes[pc]
+    pc = run_block(code, pc, edit registers, edit memory, address => if @is_logging {
+      @log.push(u32(address))
+    }) else {
+      (pc, running.is_halted) = (pc + sizes[pc] - 1, true)
+      break
+    }
+
+    if left <= 0 or entries[pc].size <= left or entries[pc].size == in_batches { break }
+    is_resumed = true
+  }
+
+  (running.pc, running.executed) = (pc, running.executed + budget - left)
+  is_hot
 }
 
 fn Runner.compile(edit self, pc: Size) {
@@ -171,7 +190,8 @@ fn Runner.compile(edit self, pc: Size) {
     @ledgers.clear()
     @loops.clear()
     @compiled.clear()
-    for edit block in @blocks { block.is_in_trace = false }
+    @wariness = min(8 * @wariness, max_wariness)
+    @blocks.fill(Block {})
   }
 
   for share in built.shares { @blocks[share.block] = Block { is_in_trace: true } }
