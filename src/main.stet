@@ -145,10 +145,17 @@ fn print_replay(saved: Snapshot) {
   saved.replay(_ => {})
   lines = List.filled_by(saved.program.code.size, pc => "{pc}: {saved.program.code[pc]}")
   io.with_stdout(add => {
+    var text = ""
     saved.replay(step => {
-      add(lines[step.pc])
-      add(if step.address is some(address) { " @{address}\n" } else { "\n" })
+      text.add(lines[step.pc])
+      if step.address is some(address) { text.add(" @{address}\n") } else { text.push('\n') }
+      if text.size > 1 << 16 {
+        add(text)
+        text.clear()
+      }
     })
+
+    add(text)
   })
 }
 

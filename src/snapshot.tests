@@ -71,8 +71,16 @@ test "a file that's cut short or changed anywhere is refused" {
 }
 
 test "a forged file with a good checksum can't crash a replay" (at: u16, byte: u8) {
+  expect_no_crash(at, _ => byte)
+}
+
+test "nor can one with any one byte off by one" {
+  for at in 0..bytes.encode(countdown()).size { expect_no_crash(at, byte => byte +% 1) }
+}
+
+fn expect_no_crash(at: Int, change: fn(u8) -> u8) {
   var body = bytes.encode(countdown())
-  body[Int(at) % body.size] = byte
+  body[at % body.size] = change(body[at % body.size])
   snapshot = decode(concat([magic, crc.crc64(0, body).le_bytes(), body])) catch flaw {
     expect flaw == :unreadable
     return
