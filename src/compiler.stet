@@ -1,5 +1,4 @@
 // Turns traces into the engine's steps.
-import arrays
 import ./code { Instruction, Program, register_count }
 import ./engine { Kind, Pair, Slot, Step, slot_count }
 import ./graph { Graph, Node, Value }
@@ -19,9 +18,9 @@ pub data Compiled {
   kept_start: Size = slot_count,
 }
 
-// Each node may need a slot at each end, and a few more are needed to end the trace.
+// Each node may need a slot at each end. The rest are for looking ahead, and for ending the trace.
 pub fn Compiled.has_room(self, built: Trace) -> Bool {
-  @kept_start - @passing_end >= 2 * (built.graph.nodes.size + register_count)
+  @kept_start - @passing_end >= 2 * built.graph.nodes.size + 2048
 }
 
 // Forgets every trace, and keeps the registers.
@@ -61,11 +60,12 @@ pub fn Compiled.add(edit self, program: Program, take built: Trace, is_logging: 
     }
   }
 
-  tasks = schedule.of(built, program.memory_words, is_logging)
+  tasks = schedule.of(edit built, program.memory_words, is_logging)
   homes = @place(built, tasks)
   var steps = List<(Kind, Step)>()
   for task in tasks {
-    [a, b, c, fourth] = arrays.map(task.operands, value => homes[value])
+    values = task.operands
+    (a, b, c, fourth) = (homes[values[0]], homes[values[1]], homes[values[2]], homes[values[3]])
     to: Slot = match task.kind {
       :store | :store_if => fourth
       :log => log_size
@@ -95,6 +95,7 @@ pub fn Compiled.add(edit self, program: Program, take built: Trace, is_logging: 
     @pairs.push(Pair { kinds, first: two[0].1, second: two[1].1, next, taken: i32(taken) })
   }
 
+  if @passing_end > @kept_start { panic("the slots ran out") }
   first_tally
 }
 

@@ -1,7 +1,7 @@
 // Chooses the steps that a trace needs, and their order.
-import arrays
 import ./engine { Kind }
 import ./graph { Graph, Node, Operation, Value, always }
+import ./lookahead
 import ./trace { Trace }
 
 // Words are fetched this many accesses before they're needed, if their addresses are known by then.
@@ -14,15 +14,28 @@ const cached_words = 1 << 16
 // A step whose operands are still values.
 pub data Task { kind: Kind, result: Value, operands: [Value; 4], number: Int = 0 }
 
-pub fn of(built: Trace, memory_words: Size, is_logging: Bool) -> List<Task> {
-  tasks = tasks_of(built, memory_words, is_logging)
-  if memory_words <= cached_words { tasks } else { with_prefetches(built.graph, tasks) }
+pub fn of(edit built: Trace, memory_words: Size, is_logging: Bool) -> List<Task> {
+  if memory_words <= cached_words { return tasks_of(built, [], memory_words, is_logging) }
+  ahead = lookahead.addresses(edit built, is_scattered)
+  with_prefetches(built.graph, tasks_of(built, ahead, memory_words, is_logging), ahead)
 }
 
-// Lists the work that's needed, in order.
-fn tasks_of(built: Trace, memory_words: Size, is_logging: Bool) -> List<Task> {
+fn is_scattered(nodes: Graph, a: Value, b: Value) -> Bool { nodes.spread(a, b) > cached_words }
+
+fn prefetch(a: Value, b: Value) -> Task {
+  Task { kind: :prefetch, result: graph.zero, operands: [a, b, 0, 0] }
+}
+
+// Lists the work that's needed, in order, including that for the addresses in `ahead`.
+fn tasks_of(
+  built: Trace,
+  ahead: [(Value, Value)],
+  memory_words: Size,
+  is_logging: Bool,
+) -> List<Task> {
   nodes = built.graph.nodes
   var roots = built.registers.list()
+  for (a, b) in ahead { roots.extend([a, b]) }
   for value, node in nodes {
     if built.graph.has_effect(node, memory_words) { roots.push(Value(value)) }
     if is_logging and node.operation == :load { roots.extend([node.a, node.b, node.c]) }
@@ -66,27 +79,29 @@ fn kind_of(node: Node) -> Kind {
 
 // A processor looks only a few dozen steps ahead, so it would wait for scattered words nearly one
 // at a time. This moves the work for each address earlier, and fetches its word from there.
-fn with_prefetches(nodes: Graph, tasks: [Task]) -> List<Task> {
+fn with_prefetches(nodes: Graph, tasks: [Task], ahead: [(Value, Value)]) -> List<Task> {
   // A value can be computed once this many tasks have run, since only arithmetic can be moved.
   var ready = List.filled(nodes.nodes.size, 0)
   var accesses = List<Int>()
   var fetches = List<(Int, Task)>()
   for at, task in tasks {
     if task.kind == :log { continue }
+    [a, b, c, _] = task.operands
     ready[task.result] = if task.kind is :load | :div | :rem {
       at + 1
     } else {
-      arrays.map(task.operands, value => ready[value]).max() else 0
+      max(max(ready[a], ready[b]), ready[c])
     }
 
     if task.kind is not :load | :store | :store_if { continue }
-    [a, b, _, _] = task.operands
     when = max(max(ready[a], ready[b]), accesses.get(accesses.size - fetch_distance) else 0)
     accesses.push(at)
-    if at - when >= least_lead and nodes.spread(a, b) > cached_words {
-      fetches.push((when, Task { kind: :prefetch, result: graph.zero, operands: [a, b, 0, 0] }))
+    if at - when >= least_lead and is_scattered(nodes, a, b) {
+      fetches.push((when, prefetch(a, b)))
     }
   }
+
+  for (a, b) in ahead { fetches.push((0, prefetch(a, b))) }
 
   var waiting = List<Task?>.filled(nodes.nodes.size, none), ordered = List<Task>(), next = 0
   for task in tasks {

@@ -16,6 +16,9 @@ const max_span = 64
 
 const max_loop_size = 64
 
+// A loop whose count is known is unrolled, unless it usually makes more passes than this.
+const max_unrolled = 32
+
 pub data Trace {
   graph: Graph,
   registers: [Value; register_count],  // What they hold at the end.
@@ -23,10 +26,14 @@ pub data Trace {
   tally_count: Size = 1,
   size: Size = 0,  // The most instructions that it can run.
   exit: Exit = :goto(0),
+  role: Role = :other,
 }
 
 // A trace goes on to a known block, or ends with the branch or `jr` at some pc.
 pub type Exit = goto(Size) | decide(Size)
+
+// A short trace that ends by branching back is probably one pass of a loop.
+pub type Role = first_pass | later_pass | other
 
 // Tally 0 counts a trace's runs, and each other one counts how often a test held. How often a block
 // ran is a sum of tallies, each added or taken away.
@@ -47,6 +54,11 @@ pub fn Survey.of(program: Program) -> Survey {
 
 pub fn Survey.can_enter(self, pc: Size) -> Bool {
   @sizes[pc] <= max_block_size and @program.code[pc + @sizes[pc] - 1].op != :halt
+}
+
+fn Survey.is_long_loop(self, branch: Size) -> Bool {
+  target = @program.code[branch].target
+  target <= branch and @total_runs[target] / max_unrolled > @total_runs[branch + 1]
 }
 
 // Returns where the sides of the branch at `pc` meet again, if it's worth running them all. That
@@ -81,7 +93,7 @@ pub fn build(survey: Survey, head: Size, full_size: Size) -> Trace {
   var trace = Trace.new(), pc = head
   loop {
     (last, known) = trace.add_blocks(survey, pc, head, full_size)
-    pc = known else return Trace { ..trace, exit: :decide(last) }
+    pc = known else return trace.ending_at(survey.program.code[last], last, head)
 
     // It's best to end between routines, since a loop's count is only known from its start.
     is_return = survey.program.code[last].op == :jr
@@ -102,6 +114,19 @@ pub fn build_loop(survey: Survey, head: Size) -> Trace? {
     if trace.size > max_loop_size or not survey.can_enter(pc) { return none }
     if pc == head { return Trace { ..trace, exit: :goto(pc) } }
   }
+}
+
+fn Trace.ending_at(take self, last: Instruction, pc: Size, head: Size) -> Trace {
+  is_pass = last.op.form == :branch and last.target <= pc and @size <= 2 * max_loop_size
+  role: Role = if not is_pass {
+    :other
+  } else if last.target == head {
+    :later_pass
+  } else {
+    :first_pass
+  }
+
+  Trace { ..self, exit: :decide(pc), role }
 }
 
 fn Trace.new() -> Trace {
@@ -127,7 +152,7 @@ fn Trace.add_blocks(
     for at in pc..last { @compute(code[at], at, always) }
     @size += survey.sizes[pc]
 
-    known = @follow(survey.program, last)
+    known = @follow(survey, last)
     if known is not none or code[last].op.form != :branch or @size >= full_size {
       return (last, known)
     }
@@ -273,8 +298,8 @@ table operation_of(op: Op) -> Operation {
 }
 
 // Returns where the instruction that ends a block goes, if that's known.
-fn Trace.follow(edit self, program: Program, pc: Size) -> Size? {
-  instruction = program.code[pc]
+fn Trace.follow(edit self, survey: Survey, pc: Size) -> Size? {
+  instruction = survey.program.code[pc]
   match instruction.op {
     :jump => instruction.target
     :call => {
@@ -283,9 +308,10 @@ fn Trace.follow(edit self, program: Program, pc: Size) -> Size? {
     }
     :jr => {
       target = try @graph.number_in(@registers[instruction.first])
-      if 0 <= target < program.code.size { target } else { none }
+      if 0 <= target < survey.sizes.size { target } else { none }
     }
     else => {
+      if survey.is_long_loop(pc) { return none }
       (first, second) = @operands(instruction, always)
       (a, x) = (try @graph.number_in(first), try @graph.number_in(second))
       is_taken = match instruction.op {
