@@ -3,25 +3,26 @@
 // A batch changes nothing until all its columns are filled. So anything unusual just ends it before
 // the pass where that happens: a branch that leaves the loop, a fault, or a word that one pass
 // stores and a later one needs. The runner then does that pass in the ordinary way.
-import ./code { register_count }
 import ./graph { Operation, apply, blend }
 import ./plan { Access, Link, Plan, Stage, max_passes, row_size }
 import ./walk { Walk }
 
-pub type Batch { plan: Plan, cells: List<Int>, walks: List<Walk> }
+pub type Batch { plan: Plan, cells: List<Int> }
 
 pub fn Batch.new(take planned: Plan) -> Batch {
   var cells = List.filled(planned.cell_count, 0)
   for (to, number) in planned.constants { cells[to..][..max_passes].fill(number) }
-  Batch { plan: planned, cells, walks: List.filled(register_count, Walk.new()) }
+  Batch { plan: planned, cells }
 }
 
-// Runs up to `most` passes, and returns how many. Tally 0 counts them too.
+// Runs up to `most` passes, and returns how many. Tally 0 counts them too. There's a walk for each
+// register.
 pub simd fn Batch.run(
   edit self,
   edit registers: [Int],
   edit memory: [Int],
   edit tallies: [Int],
+  edit walks: [Walk],
   most: Int,
 ) -> Int {
   edit cells = @cells[..]
@@ -32,15 +33,8 @@ pub simd fn Batch.run(
     wanted = min(max_passes, most - done)
     var count = wanted
     for stage in @plan.stages {
-      count = fill(
-        stage,
-        cells[..stage.to],
-        edit cells[stage.to..],
-        count,
-        registers,
-        memory,
-        edit @walks,
-      )
+      count =
+        fill(stage, cells[..stage.to], edit cells[stage.to..], count, registers, memory, edit walks)
       if count == 0 { return done }
     }
 

@@ -13,7 +13,8 @@ fn passes_run(body: Str, r1: Int = 0, r2: Int = 0) -> Int {
   var plain = Machine { memory: List.filled_by(400, at => (7 * at + 1) % 400) }
   (plain.registers[1], plain.registers[2]) = (r1, r2)
   var fast = copy plain, tallies = List.filled(pass.tally_count, 0)
-  passes = batch.run(edit fast.registers, edit fast.memory, edit tallies, 1000)
+  var walks = List.filled(16, Walk.new())
+  passes = batch.run(edit fast.registers, edit fast.memory, edit tallies, edit walks, 1000)
   while plain.registers[9] < passes { _ = plain.step(program) }
   expect fast.registers == plain.registers and fast.memory == plain.memory
   passes

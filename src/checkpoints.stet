@@ -4,7 +4,6 @@ import ./code { register_count }
 import ./machine { Machine }
 
 const max_count = 32
-
 const page_words = 512
 
 // A copy is only worth making after this many instructions for each word of memory.

@@ -10,6 +10,9 @@ import ./trace { Trace }
 const log_size = register_count
 const first_passing = log_size + 1
 
+// This is 32 MB.
+const max_pairs = 1 << 20
+
 pub data Compiled {
   pairs: List<Pair> = [],
   slots: Box<engine.Slots> = Box.of([0; 2 * slot_count]),
@@ -20,7 +23,7 @@ pub data Compiled {
 
 // Each node may need a slot at each end. The rest are for looking ahead, and for ending the trace.
 pub fn Compiled.has_room(self, built: Trace) -> Bool {
-  @kept_start - @passing_end >= 2 * built.graph.nodes.size + 2048
+  @pairs.size < max_pairs and @kept_start - @passing_end >= 2 * built.graph.nodes.size + 2048
 }
 
 // Forgets every trace, and keeps the registers.

@@ -56,7 +56,6 @@ pub inline fn kinds(first: Kind, second: Kind) -> u32 {
 pub data Entry { first_pair: u32 = 0, size: u32 = no_trace, runs: Int = 0 }
 
 pub const no_trace = u32.max_value()
-pub const max_budget = 1 << 31
 
 // Runs traces from `start` for as long as the next fits in the budget, and lists in `entered` those
 // that had no runs yet. Returns where it stopped, and what's left of the budget.
@@ -69,7 +68,7 @@ pub simd fn run(
   start: Size,
   budget: Int,
 ) -> (Size, Int) fails Fault {
-  require budget <= max_budget
+  require budget < no_trace
 
   var pc = start, left = budget
   loop {
@@ -84,8 +83,8 @@ pub simd fn run(
       pair = pairs[at]
       at += 1
 
-      // Once it's all inlined, these tests become tables of jumps. A table takes about 250 of them,
-      // so the common pairs come first.
+      // Once it's all inlined, these tests become tables of jumps, and slow/suite.sh fails if they
+      // don't. There are too many for one table, so the common pairs come first.
       is_known = any_common((first, run_first) => any_common((second, run_second) => {
         run_if_match(pair, first, run_first, second, run_second, edit slots, edit memory)
       }))

@@ -1,6 +1,6 @@
 // A copy of the machine's state that has only the words of memory which one slice uses.
 import bytes { Bytes }
-import ./code { Program, register_count }
+import ./code { Program, max_memory_words, register_count }
 import ./machine { Fault, Machine }
 import ./trail { Trail }
 
@@ -16,18 +16,7 @@ pub data Image {
 pub Image is Bytes {
   version = 2
 
-  fn upgrade(take old: ImageV1) -> Image {
-    Image {
-      pc: old.pc,
-      registers: old.registers,
-      executed: old.executed,
-      memory_words: old.memory_words,
-      is_kept: List.filled(old.memory_words.ceil_div(64), u64.max_value()),
-      words: List.filled_by(old.memory_words, at => {
-        old.pages[at / page_words].get(at % page_words) else 0
-      }),
-    }
-  }
+  fn upgrade(take old: ImageV1) -> Image { old.with_all_kept() }
 }
 
 const page_words = 512
@@ -42,6 +31,19 @@ data ImageV1 {
 } where pages.size == memory_words.ceil_div(page_words)
 
 pub ImageV1 is Bytes
+
+fn ImageV1.with_all_kept(self) -> Image {
+  // No program has a larger memory, so a snapshot that says so is about to be refused.
+  size = if @memory_words <= max_memory_words { @memory_words } else { 0 }
+  Image {
+    pc: @pc,
+    registers: @registers,
+    executed: @executed,
+    memory_words: @memory_words,
+    is_kept: List.filled(size.ceil_div(64), u64.max_value()),
+    words: List.filled_by(size, at => @pages[at / page_words].get(at % page_words) else 0),
+  }
+}
 
 // What a plain run of a slice found.
 pub data Visit { start: Image, path: u64, fingerprint: u64 }

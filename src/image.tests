@@ -40,3 +40,10 @@ test "only the words that are used are kept, as they were at the start" {
   expect image.words == [1003, 1130]
   expect [-1, 3, 4, 130, 256].map(at => image.places().find(at)) == [none, 0, none, 1, none]
 }
+
+test "no memory is set aside for an old image that's larger than any machine" {
+  memory_words = 2 * max_memory_words
+  pages = List.filled(memory_words / page_words, List<Int>())
+  forged = ImageV1 { pc: 0, registers: [0; register_count], executed: 0, memory_words, pages }
+  expect forged.with_all_kept().words.is_empty()
+}

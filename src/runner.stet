@@ -10,6 +10,7 @@ import ./engine { Entry }
 import ./machine { Fault, Machine }
 import ./plan
 import ./trace { Share, Survey }
+import ./walk { Walk }
 
 // Compiling a block takes about as long as running it this many times.
 const default_patience = 48
@@ -67,6 +68,7 @@ pub type Runner {
   entries: List<Entry>,
   ledgers: Map<Size, Ledger> = Map(),
   loops: Map<Size, Loop> = Map(),
+  walks: List<Walk> = List.filled(register_count, Walk.new()),  // All the loops share these.
   entered: List<u32> = [],  // The traces whose runs haven't been added to their blocks'.
 }
 
@@ -253,7 +255,13 @@ fn Runner.try_batches(edit self, head: Size) {
 fn Runner.run_loop(edit self, edit running: Machine, budget: Int) -> Int {
   edit looped = @loops[running.pc]
   most = (budget - 1) / looped.size
-  passes = looped.batch.run(edit @compiled.slots, edit running.memory, edit looped.tallies, most)
+  passes = looped.batch.run(
+    edit @compiled.slots,
+    edit running.memory,
+    edit looped.tallies,
+    edit @walks,
+    most,
+  )
   instructions = share_out(looped.shares, edit looped.tallies, edit @counts, edit @survey)
   running.executed += instructions
 
