@@ -30,7 +30,19 @@ test "a loop runs until the pass that leaves it" {
     == 300
 }
 
+test "an operation on either side of a branch is carried" {
+  branch = each("beq", "bne", "blt", "bge")
+  expect passes_run("and r3, r9, 4\n{branch} r3, 4, skip\nsub r1, r1, r9\nskip:", 1) == 300
+  expect passes_run(
+    "and r3, r9, 4\n{branch} r3, 4, other\nmul r1, r1, 3\njump end\nother: xor r1, r1, r9\nend:",
+    1,
+  ) == 300
+}
+
 test "it stops before a fault" {
+  expect passes_run("load r2, r9, -1") == 0
+  expect passes_run("load r1, r1, 401") == 0
+  expect passes_run("add r3, r9, 100\nload r2, r3, r1", 100) == 200
   expect passes_run("load r2, r9, 200") == 200
   expect passes_run("store r9, r1, 0\nsub r1, r1, 1", 150) == 151
   expect passes_run("store r9, r1, 0\nadd r1, r1, 3") == 134

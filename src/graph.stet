@@ -177,7 +177,6 @@ pub inline fn apply(operation: Operation, a: Int, b: Int) -> Int {
     :shr => shr(a, b)
     :div => div(a, b)
     :rem => rem(a, b)
-    :less => -Int(a < b)
     else => panic("{operation} isn't arithmetic")
   }
 }

@@ -23,6 +23,7 @@ test "a loop has no plan if a pass needs more than that from the last" {
     "shl r2, r1, 13\nxor r1, r1, r2",
     "add r1, r1, r2\nadd r2, r2, r1",
     "add r1, r1, 3\nxor r1, r1, r9\nmul r1, r1, 5",
+    "blt r9, 7, skip\nload r1, r1, 0\nskip:",
     "load r1, r1, 0\nstore r9, r9, 0",
     "blt r1, 7, skip\nadd r1, r1, r9\nskip:",
   )

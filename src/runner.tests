@@ -37,13 +37,50 @@ test "it agrees on programs with loops and routines" (seed: u64, size: u16, pati
 
 test "it goes on when its traces have used up the slots" {
   var source = "top:\n"
-  for i in 0..60_000 {
+  for i in 0..80_000 {
     source.add(
       "xor r1, r1, {i}\nadd r1, r1, r2\n{if i % 99 == 0 { "bne r2, 0, top\n" } else { "" }}"
     )
   }
 
   expect_agreement(assembler.assemble("{source}jump top").program, 40_000)
+}
+
+test "a load that's skipped doesn't fault, even with no memory at all" {
+  source =
+    ".memory {each(0, 1)}\ntop: beq r1, 0, skip\nload r2, r0, 9\nskip: add r3, r3, 1\njump top"
+  expect_agreement(assembler.assemble(source).program, 100)
+}
+
+test "a fault that comes once the code is compiled is reported in the same way" {
+  fault = each(
+    "load r2, r1, 0\nset r2, 0",
+    "store r1, r1, 0",
+    "sub r2, r1, 300\nrem r3, r1, r2",
+    "shr r2, r1, 8\nmul r2, r2, 999\nadd r2, r2, next\njr r2\nnext:",
+    "and r2, r1, 8\nbeq r2, 0, next\n{each("load", "store")} r2, r1, 0\nnext:",
+  )
+
+  // Mixing r4 keeps the loop from being run in batches.
+  mix = each("", "shl r5, r4, 3\nxor r4, r4, r5")
+  program = assembler.assemble(".memory 300\ntop: add r1, r1, 1\n{mix}\n{fault}\njump top").program
+  var running = Machine.new(program), runner = Runner.new(program, 100, 0)
+  expect runner.run_until(edit running, 10_000) fails Fault { .. }
+  expect_agreement(program, 1000)
+}
+
+test "fetching words ahead changes nothing" {
+  address = each(
+    "shr r2, r7, 47",
+    "and r2, r7, 0x1ffff",
+    "xor r2, r7, r3\nshr r2, r2, 9\nand r2, r2, 0x1ffff",
+  )
+  work =
+    "mul r7, r7, 6364136223846793005\nadd r7, r7, 1\n{address}\nload r3, r2, {each("5", "r6")}\n"
+      + "add r4, r4, r3\nstore r7, r2, 0\nand r6, r4, 3\n"
+
+  source = ".memory 140000\ntop:\n{work.repeat(each(1, 30))}bne r7, 0, top\nhalt r0"
+  expect_agreement(assembler.assemble(source).program, 2000)
 }
 
 test "every op agrees at the edges of its operands" {

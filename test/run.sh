@@ -17,10 +17,6 @@ for job in scan_word search_link sheet_sort key_divide photo_pixel; do
   grep -q "  $job, line " picked || fail "no phase was found for $job"
 done
 
-# Several cores took those snapshots at once, from different checkpoints.
-STET_CORES=1 "$PROGRAM" pick "$sample" --out alone | cmp - picked || fail "one core prints otherwise"
-diff -r slices alone || fail "one core saves other files"
-
 for core in "" "--l2 4096"; do
   "$PROGRAM" estimate slices $core > estimated
   "$PROGRAM" measure "$sample" $core > measured

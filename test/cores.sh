@@ -1,0 +1,9 @@
+#!/bin/sh
+# Has the built program, $PROGRAM, take snapshots on several cores at once, from different
+# checkpoints. That has to give just what one core does.
+set -eu
+sample="$(dirname "$0")/../samples/laptop.asm"
+
+STET_CORES=4 "$PROGRAM" pick "$sample" --limit 120M --out many > picked
+STET_CORES=1 "$PROGRAM" pick "$sample" --limit 120M --out one | cmp - picked
+diff -r many one
