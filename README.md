@@ -3,7 +3,7 @@
 Timing a long run cycle by cycle is too slow, so `slicepick` finds the few slices that can stand in for it. It runs a program quickly on an invented machine, counts how often each block of code ran in each interval, and projects those counts into 16 numbers. It clusters the intervals into phases, and saves a snapshot from the start of each phase's most typical interval. Then it times only those slices in detail, and weights each by the instructions that its phase ran.
 
 ## Running it
-Build it with `stet build -o tmp/slicepick`.
+Build it with `stet build -o tmp/slicepick`. A development build is up to a hundred times slower, and so is one that's counting for `--profile`.
 
     $ tmp/slicepick pick samples/laptop.asm --out tmp/slices
     Ran 407,556,849 instructions in 408 intervals, and halted with -6938818271601684762.
@@ -29,7 +29,7 @@ Build it with `stet build -o tmp/slicepick`.
     The slices are 1.72% of the run.
     Estimated: 2,288,309,892 cycles for 407,556,849 instructions (5.615 per instruction)
 
-The new folder has a snapshot for each phase, and timeline.csv, which gives every interval's phase. The snapshots are all that the first two of these commands need.
+The new folder has a snapshot for each phase, and timeline.csv, which gives every interval's phase. A snapshot has the program, the registers and just the words of memory that its slice uses. The snapshots are all that the first two of these commands need.
 
     tmp/slicepick estimate tmp/slices --l2 4096       # What would a larger cache gain?
     tmp/slicepick replay tmp/slices/phase-4.snapshot  # List a slice's instructions and addresses.
@@ -45,7 +45,23 @@ The new folder has a snapshot for each phase, and timeline.csv, which gives ever
 
 `estimate` and `measure` take the core's `--l1` and `--l2` sizes in KiB, and its `--memory-cycles`. The exit code is 1 for a bad program or snapshot, and 2 for a bad option or a file that can't be read or written.
 
-On the sample, the estimate is 0.2% above the measured 2,283,964,512 cycles. `pick` runs 300 to 400 million instructions a second, and keeps about 100 bytes for each interval. With the sample stretched to 8 billion instructions, `pick` took 21 s and `measure` 56 s, and they differed by 1.1%. After that, each `estimate` takes 0.1 s. Block counts can't tell apart two stretches that run the same code on different data, so a program that's fast on one input and slow on another can be estimated badly.
+On the sample, the estimate is 0.2% above the measured 2,283,964,512 cycles. With the sample stretched to 8 billion instructions, it's 1.1% off. Block counts can't tell apart two stretches that run the same code on different data, so a program that's fast on one input and slow on another can be estimated badly.
+
+## Speed
+`bench/load.sh` times three picks, each with three estimates. On four cores that takes about 4.3 s, where the first version took 41 s.
+
+| Run | Instructions | `pick` | Its memory | Each `estimate` |
+|-|-|-|-|-|
+| The sample, with 30 rounds | 4 billion | 1.3 s | 45 MB | 0.02 s |
+| 30 applications over 32 MiB, in 40 phases | 1 billion | 1.2 s | 250 MB | 0.12 s |
+| The same, at intervals of 100k | 1 billion | 1.2 s | 230 MB | 0.03 s |
+
+The first pass uses one core, and has three ways to run code.
+- It begins a block at a time (src/runner.stet).
+- Busy code is compiled into long traces with no branches, which fetch scattered words ahead (src/trace.stet, schedule.stet, compiler.stet and engine.stet).
+- A busy loop whose passes hardly depend on each other is run 256 passes at a time, mostly with vector instructions (src/plan.stet and batch.stet).
+
+The second pass and `estimate` use all cores, or as many as `STET_CORES` says. `pick` keeps about 100 bytes for each interval, and up to four copies of the machine's memory as checkpoints, within 256 MB. A run whose addresses come from the words that it loads is about three times slower, since those can't be fetched ahead. Two odd cases take about 40% longer than they did in the first version: hundreds of thousands of tiny blocks that are all busy, and an interval so long that its slice is the whole run.
 
 ## The machine
 It has the 64-bit registers r0 to r15, of which r0 is always 0, and up to 2^26 words of memory. All begin as 0. Addresses count words, arithmetic wraps, and division by zero or an address out of range ends the run with an error. A block begins wherever control arrives, and ends with the next branch, jump, call, return or halt.
@@ -69,13 +85,14 @@ The detailed model is a core that issues one instruction a cycle, in order, and 
 ## What's proved
 - The slices' weights add up to the instruction count of the first pass, whose intervals have no gaps or overlaps. Each slice is an interval of its own phase, and weighs exactly what that phase ran.
 - An interval's 16 numbers depend only on its block counts, and intervals with the same numbers are in the same phase.
-- The machine's state is restored exactly from a snapshot's copy of it, and a snapshot's file reads back as it was written.
+- A snapshot's file reads back as it was written.
 - An estimate is only given for one slice of each phase, all labeled with the same run, and with weights that add up to that run. It's the sum of the slices' scaled cycles. Scaling each one to its weight is only tested.
 
 ## What's checked on every run
-A snapshot has its interval's length, and a 64-bit hash of the order in which the first pass ran its blocks. A second, plain interpreter replays it before it's saved and whenever it's used, and refuses it if either differs. Its file has a checksum.
+Each slice is run by a second, plain interpreter, and has to match a 64-bit hash of the block counts and final registers that the first pass found. Its snapshot has its length, and a hash of the order in which that plain run took its blocks. The snapshot is replayed before it's saved and whenever it's used, and is refused if either differs or if it lacks a word that it needs. Its file has a checksum.
 
 ## What's only tested
-- The fast interpreter counts instructions and blocks correctly, and each snapshot is taken at the right place, has its slice's weight and replays precisely its interval. These are compared with a plain run of generated programs.
+- The first pass, with its traces and batches, computes and counts what the plain interpreter does. Each snapshot is taken at the right place, restores the registers and the words that its slice uses, has its slice's weight and warm-up, and replays precisely its interval. These are compared with a plain run of generated programs.
+- The results are the same on one core as on several, and snapshots from the first version still open. `slow/suite.sh`, which is run by hand, checks an optimized build's speed and its answers on a long run.
 - The folder appears whole or not at all, despite a kill, a power cut, a failing disk or another run, and replaces nothing.
 - The assembler, the timing model, the quality of the phases and the estimate, and all that's printed.
