@@ -14,6 +14,17 @@ test "each slice's pace is applied to its weight" {
   expect whole_run(two_slices()) == Timing { instructions: 1100, cycles: 2500 + 167 }
 }
 
+fn scaled(cycles: Int, instructions: Size, weight: Size) -> Int {
+  run = Run { id: 1, instructions: weight, phase_count: 1 }
+  label = Label { run, phase: 0, interval: 0, instructions, weight }
+  whole_run([TimedSlice { label, start: 0, cycles }]).cycles
+}
+
+test "a tie is rounded to the even number, and a large product is exact" {
+  expect scaled(3, 2, 3) == 4 and scaled(3, 2, 5) == 8
+  expect scaled(100 << 40, 1 << 40, (1 << 55) + 1) == (100 << 55) + 100
+}
+
 test "an incomplete or mixed set gives no estimate" {
   slices = two_slices()
   expect whole_run([]) fails :not_one_run
