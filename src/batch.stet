@@ -3,6 +3,8 @@
 // A batch changes nothing until all its columns are filled. So anything unusual just ends it before
 // the pass where that happens: a branch that leaves the loop, a fault, or a word that one pass
 // stores and a later one needs. The runner then does that pass in the ordinary way.
+import ./digest
+import ./engine
 import ./graph { Operation, apply, blend }
 import ./plan { Access, Link, Plan, Stage, max_passes, row_size }
 import ./walk { Walk }
@@ -16,7 +18,7 @@ pub fn Batch.new(take planned: Plan) -> Batch {
 }
 
 // Runs up to `most` passes, and returns how many. Tally 0 counts them too. There's a walk for each
-// register.
+// register, and the digest comes after the registers.
 pub simd fn Batch.run(
   edit self,
   edit registers: [Int],
@@ -42,7 +44,9 @@ pub simd fn Batch.run(
     if count == 0 { return done }
 
     for access in @plan.accesses {
-      if access.is_store { store(access, cells, count, edit memory) }
+      if access.is_store {
+        engine.add_to_digest(store(access, cells, count, edit memory), edit registers)
+      }
     }
 
     for (column, register) in @plan.results { registers[register] = cells[column + count - 1] }
@@ -302,18 +306,40 @@ simd fn load_or_check(access: Access, cells: [Int], edit to: [Int], memory: [Int
   to.size
 }
 
-simd fn store(access: Access, cells: [Int], count: Size, edit memory: [Int]) {
+// Returns what the stores add to the memory's digest.
+simd fn store(access: Access, cells: [Int], count: Size, edit memory: [Int]) -> u64 {
   (words, first) = (cells[access.word..][..count], address(access, cells, 0))
   if access.stride == 1 {
-    memory[first..first + count].copy_from(words)
-  } else if access.stride == -1 {
-    copy_reversed(words, edit memory[first + 1 - count..first + 1])
-  } else {
-    for k, word in words {
-      edit saved = memory[address(access, cells, k)]
-      saved = if access.mask is some(mask) { blend(cells[mask + k], word, saved) } else { word }
-    }
+    return store_row(first, edit memory[first..first + count], k => words[k])
   }
+
+  if access.stride == -1 {
+    lowest = first + 1 - count
+    return store_row(lowest, edit memory[lowest..][..count], k => words[count - 1 - k])
+  }
+
+  var change: u64 = 0
+  for k, word in words {
+    at = address(access, cells, k)
+    before = memory[at]
+    after = if access.mask is some(mask) { blend(cells[mask + k], word, before) } else { word }
+    memory[at] = after
+    change = change +% digest.change(at, before, after)
+  }
+
+  change
+}
+
+// `row` is the memory from the address `start`.
+inline fn store_row(start: Size, edit row: [Int], word_for: fn(Size) -> Int) -> u64 {
+  var change: u64 = 0
+  for k in 0..row.size {
+    word = word_for(k)
+    change = change +% digest.change(start + k, row[k], word)
+    row[k] = word
+  }
+
+  change
 }
 
 inline fn copy_reversed(from: [Int], edit to: [Int]) {

@@ -12,11 +12,12 @@ fn passes_run(body: Str, r1: Int = 0, r2: Int = 0) -> Int {
 
   var plain = Machine { memory: List.filled_by(400, at => (7 * at + 1) % 400) }
   (plain.registers[1], plain.registers[2]) = (r1, r2)
-  var fast = copy plain, tallies = List.filled(pass.tally_count, 0)
+  var slots = plain.registers.list() + [0], memory = copy plain.memory
+  var tallies = List.filled(pass.tally_count, 0)
   var walks = List.filled(16, Walk.new())
-  passes = batch.run(edit fast.registers, edit fast.memory, edit tallies, edit walks, 1000)
+  passes = batch.run(edit slots, edit memory, edit tallies, edit walks, 1000)
   while plain.registers[9] < passes { _ = plain.step(program) }
-  expect fast.registers == plain.registers and fast.memory == plain.memory
+  expect slots == plain.registers.list() + [Int.wrap(plain.digest)] and memory == plain.memory
   passes
 }
 

@@ -28,7 +28,8 @@ test "each snapshot replays its interval of a plain run" (lines: List<Line>, siz
       saved.replay(step => pcs.push(step.pc))
       (start, expected_pcs) = expected[saved.label.interval]
       (restored, places) = (saved.start.machine(), saved.start.places())
-      expect pcs == expected_pcs and Machine { ..restored, memory: start.memory } == start
+      expect pcs == expected_pcs
+        and Machine { ..restored, memory: start.memory, digest: start.digest } == start
       for address, word in start.memory {
         if places.find(address) is some(place) { expect restored.memory[place] == word }
       }

@@ -16,12 +16,13 @@ pub type Checkpoint {
   pub readonly executed: Int = 0,
   pc: Size = 0,
   registers: [Int; register_count] = [0; register_count],
+  digest: u64 = 0,
   base: Base = Base {},
   changes: List<(Size, List<Int>)> = [],  // The pages that differ from the base's, by address.
 }
 
 pub fn Checkpoint.machine(take self, memory_words: Size) -> Machine {
-  Checkpoint { executed, pc, registers, base, changes } = take self
+  Checkpoint { executed, pc, registers, digest, base, changes } = take self
   var memory = if base.words.is_empty() {
     List.filled(memory_words, 0)
   } else {
@@ -29,7 +30,7 @@ pub fn Checkpoint.machine(take self, memory_words: Size) -> Machine {
   }
 
   for (address, page) in changes { memory[address..][..page.size].copy_from(page) }
-  Machine { pc, registers, memory, executed }
+  Machine { pc, registers, memory, digest, executed }
 }
 
 pub type Checkpoints {
@@ -74,6 +75,7 @@ pub fn Checkpoints.offer(edit self, running: Machine) {
     executed: running.executed,
     pc: running.pc,
     registers: running.registers,
+    digest: running.digest,
     base,
     changes,
   })

@@ -23,6 +23,7 @@ test "each gives its machine back" (rounds: List<List<(u16, Int)>>) {
   for stores in rounds.first_items(10) {
     for (at, word) in stores { running.memory[at % 20_000] = word }
     (running.executed, running.registers[2]) = (running.executed + checkpoints.gap, stores.size)
+    running.digest += 1
     checkpoints.offer(running)
     offered.push(running)
   }

@@ -5,9 +5,9 @@ import ./graph { Graph, Node, Value }
 import ./schedule { Task }
 import ./trace { Trace }
 
-// The slots begin with the registers, the log's size and the passing values, which all traces
-// share. Constants and tallies fill them from the other end.
-const log_size = register_count
+// The slots begin with the registers, the digest, the log's size and the passing values, which all
+// traces share. Constants and tallies fill them from the other end.
+const log_size = engine.digest_slot + 1
 const first_passing = log_size + 1
 
 // This is 32 MB.
@@ -26,7 +26,7 @@ pub fn Compiled.has_room(self, built: Trace) -> Bool {
   @pairs.size < max_pairs and @kept_start - @passing_end >= 2 * built.graph.nodes.size + 2048
 }
 
-// Forgets every trace, and keeps the registers.
+// Forgets every trace, and keeps the registers and the digest.
 pub fn Compiled.clear(edit self) {
   @pairs.clear()
   @constants.clear()

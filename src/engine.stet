@@ -3,11 +3,16 @@
 // Every operand is a slot, whether it's a register, a constant or a passing value. Choosing the
 // code for a step costs more than most steps do, so they come in pairs, and each pair of kinds has
 // its own.
+import ./code { register_count }
+import ./digest
 import ./graph { blend, div, rem, shl, shr }
 import ./machine { Fault }
 
 pub const slot_count = 1 << 16
 pub type Slot = u16
+
+// The slots begin with the registers, and then the memory's digest.
+pub const digest_slot = register_count
 
 // After the slots that a step can name comes the log of addresses.
 pub type Slots = [Int; 2 * slot_count]
@@ -151,7 +156,9 @@ inline fn any_common(
     or f(:load, (i, edit s, edit m) => {
       s[i.to] = m[checked((s[i.a] +% s[i.b]) & s[i.c], m.size, i, s)]
     })
-    or f(:store, (i, edit s, edit m) => { m[checked(s[i.a] +% s[i.b], m.size, i, s)] = s[i.to] })
+    or f(:store, (i, edit s, edit m) => {
+      store(checked(s[i.a] +% s[i.b], m.size, i, s), s[i.to], edit s, edit m)
+    })
     or f(:field, (i, edit s, edit _m) => { s[i.to] = shr(s[i.a], s[i.b]) & s[i.c] })
 }
 
@@ -168,8 +175,8 @@ inline fn any_rare(
       s[i.to] = s[i.to] -% s[i.c]
     })
     or f(:store_if, (i, edit s, edit m) => {
-      edit word = m[checked((s[i.a] +% s[i.b]) & s[i.c], m.size, i, s)]
-      word = blend(s[i.c], s[i.to], word)
+      address = checked((s[i.a] +% s[i.b]) & s[i.c], m.size, i, s)
+      store(address, blend(s[i.c], s[i.to], m[address]), edit s, edit m)
     })
 }
 
@@ -184,6 +191,15 @@ inline fn any_ending(
       if 0 <= target < code_size { return target }
       fail Fault { pc: s[p.second.d], kind: :bad_jump(target) }
     })
+}
+
+pub inline fn store(address: Size, word: Int, edit slots: [Int], edit memory: [Int]) {
+  before = replace(edit memory[address], word)
+  add_to_digest(digest.change(address, before, word), edit slots)
+}
+
+pub inline fn add_to_digest(change: u64, edit slots: [Int]) {
+  slots[digest_slot] = slots[digest_slot] +% Int.wrap(change)
 }
 
 inline fn divisor(step: Step, slots: Slots) -> Int fails Fault {

@@ -53,7 +53,7 @@ pub data Visit { start: Image, path: u64, fingerprint: u64 }
 pub simd fn visit(program: Program, edit running: Machine, instructions: Int) -> Visit fails Fault {
   require not running.is_halted
 
-  (pc, registers, executed) = (running.pc, running.registers, running.executed)
+  Machine { pc, registers, digest, executed, .. } = running
   var is_kept = List.filled(running.memory.size.ceil_div(64), u64(0)), followed = Trail.new()
   var is_changed = List.filled(is_kept.size, u64(0)), undo = List<(Size, Int)>()
   for _ in 0..instructions {
@@ -74,7 +74,7 @@ pub simd fn visit(program: Program, edit running: Machine, instructions: Int) ->
 
   fingerprint = followed.fingerprint(running)
   (running.pc, running.registers, running.executed) = (pc, registers, executed)
-  running.is_halted = false
+  (running.digest, running.is_halted) = (digest, false)
   each_address(is_changed, address => { running.memory[address] = 0 })
   for (address, word) in take undo { running.memory[address] = word }
 

@@ -14,6 +14,7 @@ test "an image runs just as its machine does" (lines: List<Line>, before: u8, si
   expect running == start
 
   var restored = image.machine()
+  restored.digest = start.digest  // An image has only part of the memory, and so no digest of it.
   places = image.places()
   for _ in 0..count {
     expected = running.step(program)

@@ -1,10 +1,12 @@
 // The machine's state, and what each instruction does to it, one instruction at a time.
 import ./code { Instruction, Op, Program, register_count }
+import ./digest
 
 pub data Machine {
   pc: Size = 0,
   registers: [Int; register_count] = [0; register_count],
   memory: List<Int>,
+  digest: u64 = 0,    // Of the memory, if that began as zeros. Every store keeps it up to date.
   executed: Int = 0,  // How many instructions have run so far.
   is_halted: Bool = false,
 }
@@ -81,7 +83,12 @@ inline fn Machine.execute(edit self, program: Program, op: Op, place_of: fn(Int)
       at = a +% x
       place = place_of(at) else fail Fault { pc, kind: :bad_address(at) }
       old_word = @memory.get(place) else fail Fault { pc, kind: :bad_address(at) }
-      if op == :load { @registers[data] = old_word } else { @memory[place] = @registers[data] }
+      if op == :load {
+        @registers[data] = old_word
+      } else {
+        @memory[place] = @registers[data]
+        @digest = @digest +% digest.change(at, old_word, @registers[data])
+      }
 
       address = at
     }

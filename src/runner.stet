@@ -1,12 +1,12 @@
 // Runs a program quickly, and counts its blocks.
 //
 // It begins a block at a time, and compiles a trace from each block that has run often. It has to
-// agree with Machine.step, and shares no code with it so that each checks the other.
+// agree with Machine.step, and shares only the digest with it, so that each checks the other.
 import ./batch { Batch }
 import ./code { Instruction, Program, register_count }
 import ./compiler { Compiled }
 import ./counts { BlockCount, Counts }
-import ./engine { Entry }
+import ./engine { Entry, digest_slot }
 import ./machine { Fault, Machine }
 import ./plan
 import ./trace { Share, Survey }
@@ -97,6 +97,7 @@ pub fn Runner.new(
 pub fn Runner.run_until(edit self, edit running: Machine, goal: Int) -> List<BlockCount>
     fails Fault {
   @compiled.slots[..register_count].copy_from(running.registers)
+  @compiled.slots[digest_slot] = Int.wrap(running.digest)
   while running.executed < goal and not running.is_halted {
     budget =
       min(goal - running.executed, if @is_logging { engine.slot_count } else { settling_period })
@@ -105,6 +106,7 @@ pub fn Runner.run_until(edit self, edit running: Machine, goal: Int) -> List<Blo
   }
 
   running.registers.copy_from(@compiled.slots[..register_count])
+  running.digest = u64.wrap(@compiled.slots[digest_slot])
   @counts.take_all(@survey.sizes)
 }
 
@@ -154,7 +156,7 @@ fn Runner.run_blocks(edit self, edit running: Machine, budget: Int, has_left_tra
     fails Fault {
   (code, sizes, entries) = (@survey.program.code[..], @survey.sizes[..], @entries[..])
   edit memory = running.memory[..]
-  edit registers = @compiled.slots[..register_count]
+  edit registers = @compiled.slots[..=digest_slot]
   hot = @patience * @wariness * resumed_discount
   var pc = running.pc, left = budget, is_resumed = not has_left_trace, is_hot = false
   loop {
@@ -274,7 +276,8 @@ fn Runner.run_loop(edit self, edit running: Machine, budget: Int) -> Int {
   instructions
 }
 
-// Runs one block, and returns where the next begins, or none if it halts.
+// Runs one block, and returns where the next begins, or none if it halts. The digest comes after
+// the registers.
 inline fn run_block(
   code: [Instruction],
   start: Size,
@@ -314,7 +317,7 @@ inline fn run_block(
       :store => {
         at = a +% x
         if not (0 <= at < memory.size) { fail Fault { pc: pc - 1, kind: :bad_address(at) } }
-        memory[at] = registers[instruction.data]
+        engine.store(at, registers[instruction.data], edit registers, edit memory)
         note_address(at)
       }
       :beq => return if a == x { instruction.target } else { pc }

@@ -1,5 +1,6 @@
 import ./assembler
 import ./code { Op }
+import ./digest
 import ./helpers { Line, application_of, plain_interval, program_of }
 
 // Runs both ways in several stretches, and compares everything after each.
@@ -19,7 +20,7 @@ fn expect_agreement(program: Program, size: Int, patience: Size = 0) {
     }
 
     blocks = runner.run_until(edit fast, goal)
-    expect fast == plain
+    expect fast == plain and fast.digest == digest.of(fast.memory)
     expect Map.of(blocks, block => (Int(block.pc), Int(block.runs))) == expected.block_runs
     expect blocks.map(block => block.pc).is_sorted() and blocks.size == expected.block_runs.size
     expect blocks.sum(block => Int(block.size) * block.runs) == expected.pcs.size

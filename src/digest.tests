@@ -1,0 +1,25 @@
+test "the stores' changes add up to the memory's digest" (stores: List<(u8, Int)>) {
+  var memory = List.filled(20, 0), sum: u64 = 0
+  for (at, word) in stores {
+    sum = sum +% change(at % 20, replace(edit memory[at % 20], word), word)
+  }
+
+  expect sum == of(memory)
+}
+
+test "a wrong bit, or the same one in two words, gives another digest" {
+  memory = List.filled(20, each(0, 1, -1))
+  for bit in 0..64 {
+    for first in 0..memory.size {
+      for second in 0..=first {
+        var changed = copy memory
+        for at in [first, second] { changed[at] = memory[at] ^ (1 <<% bit) }
+        expect of(changed) != of(memory)
+      }
+    }
+  }
+}
+
+test "so does a word in the wrong place" {
+  expect of([5, 0]) != of([0, 5]) and of([1, 2, 3]) != of([3, 2, 1])
+}
