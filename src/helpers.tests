@@ -1,5 +1,8 @@
 // Generated programs, and a plain account of their runs, for several modules' tests.
 import random { Rng }
+import runtime
+import sim
+import tasks
 import ./assembler
 import ./code { Op, Program }
 import ./machine { Machine }
@@ -128,4 +131,15 @@ pub fn plain_warmth(program: Program, edit running: Machine, goal: Int) -> Warmt
 
   lines = last_used.keys().sorted_by(line => last_used[line])
   Warmth { lines, branches: branches.last_items(warmth.branches_kept) }
+}
+
+// The program panics when it catches a mistake of its own.
+pub fn expect_panic<E: Copy>(message: Str, f: concurrent fn() fails E) {
+  sim.allow_panics(1)
+  tasks.isolated(f) catch tasks.StopReport(_) {
+    expect runtime.last_stop() is some(stop) and stop.message.contains(message)
+    return
+  }
+
+  panic("the mistake wasn't noticed")
 }

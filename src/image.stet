@@ -54,6 +54,7 @@ pub simd fn visit(program: Program, edit running: Machine, instructions: Int) ->
   require not running.is_halted
 
   Machine { pc, registers, digest, executed, .. } = running
+  start_hash = trail.state_hash(running)
   var is_kept = List.filled(running.memory.size.ceil_div(64), u64(0)), followed = Trail.new()
   var is_changed = List.filled(is_kept.size, u64(0)), undo = List<(Size, Int)>()
   for _ in 0..instructions {
@@ -72,7 +73,7 @@ pub simd fn visit(program: Program, edit running: Machine, instructions: Int) ->
     )
   }
 
-  fingerprint = followed.fingerprint(running)
+  fingerprint = followed.fingerprint(start_hash, running)
   (running.pc, running.registers, running.executed) = (pc, registers, executed)
   (running.digest, running.is_halted) = (digest, false)
   each_address(is_changed, address => { running.memory[address] = 0 })

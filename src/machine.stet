@@ -116,6 +116,12 @@ inline fn Machine.execute(edit self, program: Program, op: Op, place_of: fn(Int)
   Step { pc, op, instruction, address, old_word, next_pc }
 }
 
+// A word that was changed without its digest stays out of step with it through any later store. So
+// one such check, when a machine's work is done, covers every digest that it had on the way.
+pub fn Machine.check_digest(self) {
+  if @digest != digest.of(@memory) { panic("the memory doesn't match its digest") }
+}
+
 // The value that a program which has halted gave to `halt`.
 pub fn Machine.answer(self, program: Program) -> Int? {
   if @is_halted { @registers[program.code[@pc].first] } else { none }

@@ -45,12 +45,13 @@ pub fn record(program: Program, interval_size: Size, limit: Size?) -> Profile fa
     invariant follow_on(intervals, running.executed)
 
     kept.offer(running)
-    start = running.executed
+    (start, start_hash) = (running.executed, trail.state_hash(running))
     blocks = fast.run_until(edit running, min(start + interval_size, end))
-    intervals.push(summarize(blocks, start, branches, running))
+    intervals.push(summarize(blocks, start, start_hash, branches, running))
     branches += counts.branches_in(program, blocks)
   }
 
+  running.check_digest()
   Profile {
     intervals,
     instructions: running.executed,
@@ -67,7 +68,13 @@ spec fn follow_on(intervals: [Interval], end: Int) -> Bool {
   }
 }
 
-fn summarize(blocks: [BlockCount], start: Int, branches_before: Int, end: Machine) -> Interval {
+fn summarize(
+  blocks: [BlockCount],
+  start: Int,
+  start_hash: u64,
+  branches_before: Int,
+  end: Machine,
+) -> Interval {
   // The signature depends on the block counts, and on nothing else.
   claim identical(result.signature, signature.of(blocks))
 
@@ -76,7 +83,7 @@ fn summarize(blocks: [BlockCount], start: Int, branches_before: Int, end: Machin
     start,
     branches_before,
     instructions: end.executed - start,
-    fingerprint: trail.fingerprint(blocks, end),
+    fingerprint: trail.fingerprint(start_hash, blocks, end),
     busiest_block: busiest.pc,
     signature: signature.of(blocks),
   }

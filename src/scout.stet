@@ -60,6 +60,7 @@ pub fn Scout.take_next(edit self, program: Program, edit fast: Runner) -> Snapsh
 
   plain = image.visit(program, edit @running, slice.interval.instructions)
   if plain.fingerprint != slice.interval.fingerprint { panic("the two passes ran differently") }
+  if @is_done() { @running.check_digest() }
   Snapshot { label: slice.label, path: plain.path, program, start: plain.start, warmth: warm }
 }
 

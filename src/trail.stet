@@ -3,11 +3,20 @@ import splitmix
 import ./counts { BlockCount }
 import ./machine { Machine, Step }
 
-// Sums up an interval of the first pass, by its block counts and the registers that it ends with.
-pub fn fingerprint(blocks: [BlockCount], end: Machine) -> u64 {
+// A hash of the whole machine, with the digest standing for its memory.
+pub fn state_hash(running: Machine) -> u64 {
+  var hash = splitmix.mix(running.digest)
+  for value in [running.pc, running.executed, Int(running.is_halted)] { hash = mixed(hash, value) }
+  for value in running.registers { hash = mixed(hash, value) }
+  hash
+}
+
+// Sums up a stretch of the first pass, by its block counts and the states that it starts and ends
+// with. Traces and batches don't know the order of their blocks, but the starting state fixes that.
+pub fn fingerprint(start_hash: u64, blocks: [BlockCount], end: Machine) -> u64 {
   var sum: u64 = 0
   for block in blocks { sum = sum +% block_hash(block.pc) *% u64(block.runs) }
-  with_state(sum, end)
+  joined(start_hash, sum, end)
 }
 
 // Follows a plain run, an instruction at a time.
@@ -30,7 +39,9 @@ pub inline fn Trail.follow(edit self, step: Step) {
 }
 
 // What the first pass should have found for the same instructions.
-pub fn Trail.fingerprint(self, end: Machine) -> u64 { with_state(@sum, end) }
+pub fn Trail.fingerprint(self, start_hash: u64, end: Machine) -> u64 {
+  joined(start_hash, @sum, end)
+}
 
 fn block_hash(pc: Size) -> u64 { splitmix.mix(u64(pc) + 1) }
 
@@ -38,8 +49,8 @@ fn extended(hash: u64, number: u64) -> u64 {
   (hash.rotate_left(23) ^ number) *% 0x9e37_79b9_7f4a_7c15
 }
 
-fn with_state(sum: u64, end: Machine) -> u64 {
-  var hash = extended(sum, u64(end.pc))
-  for value in end.registers { hash = extended(hash, u64.wrap(value)) }
-  hash
+fn mixed(hash: u64, value: Int) -> u64 { splitmix.mix(hash ^ u64.wrap(value)) }
+
+fn joined(start_hash: u64, sum: u64, end: Machine) -> u64 {
+  extended(extended(start_hash, sum), state_hash(end))
 }
