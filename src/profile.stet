@@ -1,4 +1,5 @@
 // The first pass, which runs the whole program quickly and cuts the run into intervals.
+import ./audit { SpotChecks }
 import ./checkpoints { Checkpoints }
 import ./code { Program }
 import ./counts { BlockCount }
@@ -36,7 +37,7 @@ pub fn record(program: Program, interval_size: Size, limit: Size?) -> Profile fa
   }
 
   var running = Machine.new(program)
-  var fast = Runner.new(program, interval_size)
+  var fast = Runner.new(program, interval_size), checks = SpotChecks.new()
   var intervals = List<Interval>()
   var kept = Checkpoints.new(program.memory_words), branches = 0
   end = limit else Int.max_value()
@@ -46,7 +47,7 @@ pub fn record(program: Program, interval_size: Size, limit: Size?) -> Profile fa
 
     kept.offer(running)
     (start, start_hash) = (running.executed, trail.state_hash(running))
-    blocks = fast.run_until(edit running, min(start + interval_size, end))
+    blocks = checks.run_until(program, edit fast, edit running, min(start + interval_size, end))
     intervals.push(summarize(blocks, start, start_hash, branches, running))
     branches += counts.branches_in(program, blocks)
   }

@@ -110,6 +110,11 @@ pub fn Runner.run_until(edit self, edit running: Machine, goal: Int) -> List<Blo
   @counts.take_all(@survey.sizes)
 }
 
+// Has the next stretch's counts include these.
+pub fn Runner.carry_over(edit self, blocks: [BlockCount]) {
+  for block in blocks { @counts.add(block.pc, block.runs) }
+}
+
 pub inline fn Runner.drain_log(edit self, visit: fn(Size)) {
   for address in @log { visit(address) }
   @log.clear()

@@ -1,0 +1,61 @@
+// Checks the first pass against the plain machine, outside the slices.
+import ./code { Program }
+import ./counts { BlockCount }
+import ./machine { Fault, Machine }
+import ./runner { Runner }
+import ./trail { Trail }
+
+// This is long enough for a few of the longest traces, or for a whole batch.
+const spot_size = 1 << 14
+
+// The plain machine can be ten times slower, so it only runs one instruction in this many.
+const instructions_per_check = 512
+
+// Checks the start of an interval every so often, all through a run.
+pub type SpotChecks { checked: Int = 0 }
+
+pub fn SpotChecks.new() -> SpotChecks { SpotChecks {} }
+
+// Does what `fast.run_until` does, and panics if it finds that to be wrong.
+pub fn SpotChecks.run_until(
+  edit self,
+  program: Program,
+  edit fast: Runner,
+  edit running: Machine,
+  goal: Int,
+) -> List<BlockCount> fails Fault {
+  start = running.executed
+  if @checked <= start / instructions_per_check {
+    (spot_goal, start_hash) = (min(goal, start + spot_size), trail.state_hash(running))
+    expected = look_ahead(program, edit running, spot_goal)
+    blocks = fast.run_until(edit running, spot_goal)
+    if trail.fingerprint(start_hash, blocks, running) != expected { disagree() }
+
+    fast.carry_over(blocks)
+    @checked += running.executed - start
+  }
+
+  fast.run_until(edit running, goal)
+}
+
+fn disagree() -> never {
+  panic("the first pass and the plain machine ran differently")
+}
+
+// Returns the fingerprint of a plain run to the end of the block that reaches `goal`, and puts the
+// machine back. Unlike image.visit, it takes no longer if the memory is large.
+fn look_ahead(program: Program, edit running: Machine, goal: Int) -> u64 fails Fault {
+  Machine { pc, registers, digest, executed, is_halted, .. } = running
+  start_hash = trail.state_hash(running)
+  var followed = Trail.new(), undo = List<(Size, Int)>()
+  while not running.is_halted and (running.executed < goal or not followed.is_between_blocks) {
+    step = running.step(program)
+    followed.follow(step)
+    if step.op == :store and step.address is some(address) { undo.push((address, step.old_word)) }
+  }
+
+  fingerprint = followed.fingerprint(start_hash, running)
+  while undo.pop() is some((address, word)) { running.memory[address] = word }
+  running = Machine { pc, registers, memory: running.memory.take(), digest, executed, is_halted }
+  fingerprint
+}

@@ -1,0 +1,44 @@
+import ./assembler
+import ./helpers { application_of, expect_panic, plain_interval }
+
+test "a spot check changes neither the run nor its counts" (seed: u64, size: u16) {
+  program = application_of(seed)
+  var plain = Machine.new(program), running = Machine.new(program)
+  expected = plain_interval(program, edit plain, size % 20_000 + 1) catch _ { return }
+
+  var checks = SpotChecks.new(), fast = Runner.new(program)
+  blocks = checks.run_until(program, edit fast, edit running, size % 20_000 + 1)
+  expect running == plain and checks.checked > 0
+  expect Map.of(blocks, block => (Int(block.pc), Int(block.runs))) == expected.block_runs
+}
+
+// The second loop begins after 40,000 instructions, and nothing uses what it stores.
+const two_loops = """
+  .memory 2
+  first:  add r1, r1, 1
+          blt r1, 20000, first
+  second: store r1, r0, 0
+          beq r1, 0, next
+          jump second
+  next:   jump second
+  """
+
+// A runner that's given another program stands in for one with a bug.
+fn run_checked(runner_source: Str) -> SpotChecks {
+  program = assembler.assemble(two_loops).program
+  var fast = Runner.new(assembler.assemble(runner_source).program)
+  var running = Machine.new(program), checks = SpotChecks.new()
+  while running.executed < 200_000 {
+    _ = checks.run_until(program, edit fast, edit running, running.executed + 60)
+  }
+
+  checks
+}
+
+test "spot checks keep to their share of the run" { expect run_checked(two_loops).checked == 420 }
+
+test "they notice a wrong store or a miscount that begins late in the run" {
+  (right, wrong) = each(("r1, r0, 0", "r1, r0, 1"), ("store r1", "store r2"), ("beq", "bne"))
+  source = two_loops.replace(right, wrong)
+  expect_panic("ran differently", () => { _ = run_checked(source) })
+}
