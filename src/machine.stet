@@ -1,6 +1,7 @@
 // The machine's state, and what each instruction does to it, one instruction at a time.
 import ./code { Instruction, Op, Program, register_count }
 import ./digest
+import ./model { state_of }
 
 pub data Machine {
   pc: Size = 0,
@@ -37,11 +38,20 @@ pub data Step {
 }
 
 pub fn Machine.new(program: Program) -> Machine {
+  claim state_of(result) == model.initial(program) and result.executed == 0
+
   Machine { memory: List.filled(program.memory_words, 0) }
 }
 
 // Runs one instruction. Arithmetic wraps, and a shift uses the low six bits of its count.
 pub inline fn Machine.step(edit self, program: Program) -> Step fails Fault {
+  claim fails == (model.next_step(program, state_of(old self)) is none)
+  claim if succeeds {
+    model.next_step(program, state_of(old self)) == result
+      and state_of(self) == model.applied(state_of(old self), result)
+      and @executed == old @executed + 1
+  }
+
   @execute(program, program.code[@pc].op, address => Size.of(address))
 }
 
