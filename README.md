@@ -42,6 +42,7 @@ The new folder has a snapshot for each phase, and timeline.csv, which gives ever
 | `--tolerance N` | 10 | Phases are added until the intervals are within N of their phase's center, as a root mean square. Intervals with no code in common are about 140 apart. |
 | `--warmup N` | 5M | A snapshot records the memory use and branches of the N instructions before it, so that its slice isn't timed with cold caches. |
 | `--limit N` | none | The run ends with the first block that brings it to N instructions. A program that never halts needs this. |
+| `--check` | off | Every interval is checked against a plain run of the whole program. That changes no result, and takes several times as long. |
 
 `estimate` and `measure` take the core's `--l1` and `--l2` sizes in KiB, and its `--memory-cycles`. The exit code is 1 for a bad program or snapshot, and 2 for a bad option or a file that can't be read or written.
 

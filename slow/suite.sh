@@ -12,7 +12,8 @@ python3 "$bench/suite.py" 400000000 > suite.asm
 # This takes under a second, or nearly a minute if the engine's tests haven't become tables of jumps.
 timeout 10 "$PROGRAM" pick suite.asm --interval 100k --max-phases 40 --out many > picked
 
-STET_CORES=1 "$PROGRAM" pick suite.asm --interval 100k --max-phases 40 --out one | cmp - picked
+STET_CORES=1 "$PROGRAM" pick suite.asm --interval 100k --max-phases 40 --check --out one \
+  | cmp - picked
 diff -r many one
 
 # The first version, which had only simple interpreters and one core, gave these answers.

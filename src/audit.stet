@@ -2,6 +2,8 @@
 import ./code { Program }
 import ./counts { BlockCount }
 import ./machine { Fault, Machine }
+import ./model { state_of }
+import ./profile { Profile }
 import ./runner { Runner }
 import ./trail { Trail }
 
@@ -10,6 +12,37 @@ const spot_size = 1 << 14
 
 // The plain machine can be ten times slower, so it only runs one instruction in this many.
 const instructions_per_check = 512
+
+// Runs the whole program again, and panics unless every interval is as the first pass found it.
+pub simd fn check_all(program: Program, recorded: Profile) {
+  // The program really runs that many instructions, and has then halted if there's an answer.
+  claim model.after(program, model.initial(program), recorded.instructions) is some(end)
+    and end.is_halted == (recorded.answer is not none)
+
+  var running = Machine.new(program)
+  for interval in recorded.intervals {
+    invariant is_on_course(program, running)
+
+    start_hash = trail.state_hash(running)
+    var followed = Trail.new()
+    for _ in 0..interval.instructions {
+      invariant is_on_course(program, running)
+
+      if running.is_halted { disagree() }
+      followed.follow(running.step(program) catch _ { disagree() })
+    }
+
+    if followed.fingerprint(start_hash, running) != interval.fingerprint { disagree() }
+  }
+
+  if running.executed != recorded.instructions { disagree() }
+  if running.answer(program) != recorded.answer { disagree() }
+}
+
+spec fn is_on_course(program: Program, running: Machine) -> Bool {
+  running.executed >= 0
+    and model.after(program, model.initial(program), running.executed) == state_of(running)
+}
 
 // Checks the start of an interval every so often, all through a run.
 pub type SpotChecks { checked: Int = 0 }

@@ -42,3 +42,34 @@ test "they notice a wrong store or a miscount that begins late in the run" {
   source = two_loops.replace(right, wrong)
   expect_panic("ran differently", () => { _ = run_checked(source) })
 }
+
+test "the full check accepts a run that's right" (seed: u64, size: u16) {
+  program = application_of(seed)
+  recorded = profile.record(program, size % 3000 + 1, 20_000) catch _ { return }
+  check_all(program, recorded)
+  expect recorded.instructions >= 20_000
+}
+
+test "it notices one wrong store, though a later interval overwrites that" {
+  right = assembler.assemble("set r2, 1\nstore r0, r0, 0\n{two_loops}").program
+  wrong = assembler.assemble("set r2, 1\nstore r2, r0, 0\n{two_loops}").program
+  recorded = profile.record(wrong, 1000, 50_000)
+  expect_panic("ran differently", () => check_all(right, recorded))
+}
+
+type Slip = fingerprint | longer | total | answer | no_answer | lost_interval
+
+test "it notices a slip in any part of the record" {
+  program = assembler.assemble("add r1, r1, 1\nblt r1, 50, 0\nhalt r1").program
+  var recorded = profile.record(program, 10, none)
+  match each(Slip.all) {
+    :fingerprint => recorded.intervals[each(0, 4, 10)].fingerprint ^= 1
+    :longer => recorded.intervals[each(4, 10)].instructions += 2
+    :total => recorded.instructions += 1
+    :answer => recorded.answer = 51
+    :no_answer => recorded.answer = none
+    :lost_interval => recorded.intervals.truncate(10)
+  }
+
+  expect_panic("ran differently", () => check_all(program, recorded))
+}

@@ -6,6 +6,7 @@ import file_trees
 import io
 import system
 import ./assembler { Assembly }
+import ./audit
 import ./capture
 import ./code
 import ./estimate { TimedSlice }
@@ -40,6 +41,13 @@ fn time_and_encode(taken: Snapshot) -> (TimedSlice, List<u8>) {
 }
 
 fn pick(file: cli.File, given: Pick) {
+  // With --check, phases are only found for a run that has passed it.
+  claim before phases.find(intervals) {
+    if given.check {
+      any audit.check_all(_, recorded) returned _ { identical(recorded.intervals[..], intervals) }
+    }
+  }
+
   assembly = read_program(file)
 
   // The folder appears whole or not at all. It's begun before the run, which may take hours, so
@@ -55,6 +63,7 @@ fn pick(file: cli.File, given: Pick) {
       fail faulted(file, assembly, fault)
     }
 
+    if given.check { audit.check_all(assembly.program, recorded) }
     found = phases.find(recorded.intervals, given.max_phases, F64(given.tolerance) / 100.0)
     folder.add_file("timeline.csv", fill: add => timeline.write_csv(recorded, found, add))
 

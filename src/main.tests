@@ -77,6 +77,12 @@ test "the same options give the same files" with scenarios {
   })
 }
 
+test "--check changes no result" with scenarios {
+  with_tool(() => {
+    expect run_command(pick_two) == run_command("{pick_two}2 --check")
+  })
+}
+
 test "a program that never halts is cut off at the limit" with scenarios {
   with_tool(() => {
     write_file("spin.asm", "jump 0")

@@ -18,6 +18,7 @@ pub data Pick {
   tolerance: Percent = 10,  // how much a phase's intervals may differ
   warmup: Count = Count { value: 5_000_000 },  // instructions before a slice that warm the core
   limit: Count?,  // end the run after about N instructions
+  check: Bool,  // check every interval against a plain run, which is several times slower
 } where interval.value > 0, "--interval can't be 0", limit?.value != 0, "--limit can't be 0"
 
 pub Pick is cli.Cli {

@@ -12,7 +12,7 @@ fail() {
 # Prints a word of the last line of a file, without its commas.
 last_line_word() { tail -n 1 "$1" | tr -d , | cut -d ' ' -f "$2"; }
 
-"$PROGRAM" pick "$sample" --out slices > picked
+"$PROGRAM" pick "$sample" --check --out slices > picked
 for job in scan_word search_link sheet_sort key_divide photo_pixel; do
   grep -q "  $job, line " picked || fail "no phase was found for $job"
 done
