@@ -2,6 +2,7 @@
 import bytes { Bytes }
 import ./code { Program, max_memory_words, register_count }
 import ./machine { Fault, Machine }
+import ./marks { Places }
 import ./trail { Trail }
 
 pub data Image {
@@ -55,8 +56,8 @@ pub simd fn visit(program: Program, edit running: Machine, instructions: Int) ->
 
   Machine { pc, registers, digest, executed, .. } = running
   start_hash = trail.state_hash(running)
-  var is_kept = List.filled(running.memory.size.ceil_div(64), u64(0)), followed = Trail.new()
-  var is_changed = List.filled(is_kept.size, u64(0)), undo = List<(Size, Int)>()
+  var is_kept = marks.empty(running.memory.size), followed = Trail.new()
+  var is_changed = marks.empty(running.memory.size), undo = List<(Size, Int)>()
   for _ in 0..instructions {
     running.step_then(
       program,
@@ -64,10 +65,9 @@ pub simd fn visit(program: Program, edit running: Machine, instructions: Int) ->
       step => {
         followed.follow(step)
         address = step.address else return
-        is_kept[address / 64] |= bit_of(address)
-        if step.op == :store and is_changed[address / 64] & bit_of(address) == 0 {
-          is_changed[address / 64] |= bit_of(address)
-          if step.old_word != 0 { undo.push((address, step.old_word)) }
+        _ = marks.add(edit is_kept, address)
+        if step.op == :store and marks.add(edit is_changed, address) and step.old_word != 0 {
+          undo.push((address, step.old_word))
         }
       },
     )
@@ -76,28 +76,13 @@ pub simd fn visit(program: Program, edit running: Machine, instructions: Int) ->
   fingerprint = followed.fingerprint(start_hash, running)
   (running.pc, running.registers, running.executed) = (pc, registers, executed)
   (running.digest, running.is_halted) = (digest, false)
-  each_address(is_changed, address => { running.memory[address] = 0 })
+  marks.zero(is_changed, edit running.memory)
   for (address, word) in take undo { running.memory[address] = word }
 
-  var words = List<Int>()
-  words.reserve_exact(is_kept.sum(bits => bits.count_ones()))
-  each_address(is_kept, address => words.push(running.memory[address]))
-
+  words = marks.gather(is_kept, running.memory)
   start = Image { pc, registers, executed, memory_words: running.memory.size, is_kept, words }
   Visit { start, path: followed.path, fingerprint }
 }
-
-inline fn each_address(marks: [u64], f: fn(Size)) {
-  for group, bits in marks {
-    var left = bits
-    while left != 0 {
-      f(64 * group + left.trailing_zeros())
-      left &= left - 1
-    }
-  }
-}
-
-fn bit_of(address: Size) -> u64 { u64(1) << (address % 64) }
 
 // The machine's memory is just the words that were kept, so it has to run with `places`.
 pub fn Image.machine(self) -> Machine {
@@ -105,25 +90,3 @@ pub fn Image.machine(self) -> Machine {
 }
 
 pub fn Image.places(self) -> Places { Places.of(@is_kept) }
-
-// Says where each word is among those that were kept.
-pub type Places { groups: List<Group> }
-
-// 64 addresses in a row, and how many words are kept below them.
-type Group { is_kept: u64, kept_before: Size }
-
-fn Places.of(is_kept: [u64]) -> Places {
-  var kept: Size = 0
-  groups = is_kept.map(bits => {
-    Group { is_kept: bits, kept_before: replace(edit kept, kept + bits.count_ones()) }
-  })
-
-  Places { groups }
-}
-
-pub inline fn Places.find(self, address: Int) -> Size? {
-  group = try @groups.get(address >> 6)
-  bit = u64(1) << (address & 63)
-  if group.is_kept & bit == 0 { return none }
-  group.kept_before + (group.is_kept & (bit - 1)).count_ones()
-}
