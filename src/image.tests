@@ -48,3 +48,47 @@ test "no memory is set aside for an old image that's larger than any machine" {
   forged = ImageV1 { pc: 0, registers: [0; register_count], executed: 0, memory_words, pages }
   expect forged.with_all_kept().words.is_empty()
 }
+
+test "an old image keeps every word, and none beyond the memory" {
+  memory_words: Size = each(0, 1, 63, 64, 65, 600)
+  pages = List.filled(memory_words.ceil_div(page_words), [7].list())
+  image = ImageV1 {
+    pc: 0,
+    registers: [0; register_count],
+    executed: 0,
+    memory_words,
+    pages,
+  }.with_all_kept()
+
+  places = image.places()
+  for at in 0..memory_words {
+    expect places.find(at) == at and image.words[at] == 7 * Int(at % page_words == 0)
+  }
+
+  expect places.find(memory_words) is none
+}
+
+test "an image whose marks don't match its words or its memory isn't read" {
+  image = Image {
+    pc: 0,
+    registers: [0; register_count],
+    executed: 0,
+    memory_words: 6,
+    is_kept: [0b10_1010],
+    words: [1, 2, 3],
+  }
+
+  file = bytes.encode(image)
+  other = bytes.encode(Image { ..image, is_kept: [0b10_1001] })
+  at = file.common_prefix(other).size
+  for (bits, is_read) in [
+    (0b11_1000, true),
+    (0b10_1011, false),
+    (0b10_1000, false),
+    (0b100_1010, false),
+  ] {
+    var forged = copy file
+    forged[at] = u8(bits)
+    expect (bytes.try_decode<Image>(forged) is not none) == is_read
+  }
+}

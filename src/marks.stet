@@ -22,6 +22,45 @@ pub fn empty(memory_words: Size) -> List<u64> {
   List.filled(memory_words.ceil_div(64), u64(0))
 }
 
+pub fn full(memory_words: Size) -> List<u64> {
+  claim all_below(result, memory_words), rank(result, 64 * result.size) == memory_words
+
+  var marks = List.filled(memory_words / 64, u64.max_value())
+  if memory_words % 64 != 0 { marks.push((u64(1) << (memory_words % 64)) - 1) }
+  prove every at in 0..64 * marks.size { has(marks, at) == (at < memory_words) }
+  prove every at in 0..=64 * marks.size { rank(marks, at) == min(at, memory_words) }
+  marks
+}
+
+// Whether there's a bit for each word of the memory, and no mark beyond it.
+pub spec fn all_below(marks: [u64], memory_words: Int) -> Bool {
+  marks.size == (memory_words + 63) / 64
+    and every address in memory_words..64 * marks.size { not has(marks, address) }
+}
+
+pub fn are_within(marks: [u64], memory_words: Size) -> Bool {
+  claim result == all_below(marks, memory_words)
+
+  spec spare = (marks.get(memory_words / 64) else 0) >> (memory_words % 64)
+  prove spare == 0 or has(marks, memory_words + spare.trailing_zeros())
+  marks.size == memory_words.ceil_div(64)
+    and (marks.get(memory_words / 64) else 0) >> (memory_words % 64) == 0
+}
+
+pub simd fn count(marks: [u64]) -> Int {
+  claim result == rank(marks, 64 * marks.size)
+
+  var total = 0
+  for done, bits in marks {
+    invariant total == rank(marks, 64 * done)
+
+    total += bits.count_ones()
+    proof rank_in_group(marks, done, 64)
+  }
+
+  total
+}
+
 // Returns whether the mark is new.
 pub inline fn add(edit marks: [u64], address: Size) -> Bool {
   claim result == not has(old marks, address), has(marks, address)
@@ -70,7 +109,7 @@ pub inline fn gather(marks: [u64], memory: [Int]) -> List<Int> {
   claim is_gathered(marks, memory, result, 64 * marks.size)
 
   var words = List<Int>()
-  words.reserve_exact(marks.sum(bits => bits.count_ones()))
+  words.reserve_exact(count(marks))
   for group, bits in marks {
     invariant is_gathered(marks, memory, words, 64 * group)
 
@@ -121,16 +160,16 @@ type Group { bits: u64, rank: Size }
 pub fn Places.of(marks: [u64]) -> Places {
   claim result.marks == marks
 
-  var groups = List<Group>(), count: Size = 0
+  var groups = List<Group>(), below: Size = 0
   groups.reserve_exact(marks.size)
   for done, bits in marks {
-    invariant groups.size == done, count == rank(marks, 64 * done)
+    invariant groups.size == done, below == rank(marks, 64 * done)
     invariant every at, group in groups {
       group.bits == marks[at] and group.rank == rank(marks, 64 * at)
     }
 
-    groups.push(Group { bits, rank: count })
-    count += bits.count_ones()
+    groups.push(Group { bits, rank: below })
+    below += bits.count_ones()
     proof rank_in_group(marks, done, 64)
   }
 

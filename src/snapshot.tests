@@ -24,6 +24,14 @@ fn countdown() -> Snapshot {
   Snapshot { label, path, program, start, warmth: Warmth { lines: [0] } }
 }
 
+// Returns the snapshot's image, with another word in place of the one that it loads first.
+fn with_one_word(snapshot: Snapshot, address: Int, word: Int) -> Image {
+  var program = copy snapshot.program
+  var running = Machine { ..snapshot.start.machine(), memory: [word, word] }
+  program.code[running.pc].constant = address
+  image.visit(program, edit running, 1).start
+}
+
 fn replayed(snapshot: Snapshot) -> List<Int> {
   var pcs = List<Int>()
   snapshot.replay(step => pcs.push(step.pc))
@@ -41,11 +49,11 @@ test "a replay that takes another path, or stops at another place, is refused" {
   expect replayed(snapshot) fails Flaw.diverged
 
   snapshot = countdown()
-  snapshot.start.words = [1]
+  snapshot.start = with_one_word(snapshot, 1, 1)
   expect replayed(snapshot) fails Flaw.diverged
 
   snapshot = countdown()
-  snapshot.start.is_kept = [1]
+  snapshot.start = with_one_word(snapshot, 0, 5)
   expect replayed(snapshot) fails Flaw.diverged
 
   snapshot = countdown()
