@@ -54,7 +54,7 @@ fn ImageV1.with_all_kept(self) -> Image {
 }
 
 // What a plain run of a slice found.
-pub data Visit { start: Image, path: u64, fingerprint: u64 }
+pub data Visit { start: Image, followed: Trail, fingerprint: u64 }
 
 // Copies what the next `instructions` need. It finds that out by running them, and then puts the
 // machine back as it was.
@@ -69,6 +69,9 @@ pub simd fn visit(program: Program, edit running: Machine, instructions: Size) -
   }
 
   claim if succeeds { covers(result.start.is_kept, program, origin, instructions) }
+  claim if succeeds {
+    result.followed == trail.after(program, origin, instructions)
+  }
 
   Machine { pc, registers, digest, executed, .. } = running
   start_hash = trail.state_hash(running)
@@ -89,7 +92,7 @@ pub simd fn visit(program: Program, edit running: Machine, instructions: Size) -
 
   words = marks.gather(is_kept, running.memory)
   start = Image { pc, registers, executed, memory_words: running.memory.size, is_kept, words }
-  Visit { start, path: followed.path, fingerprint }
+  Visit { start, followed, fingerprint }
 }
 
 // Whether a run goes on for `count` instructions, and uses no word that isn't kept.
@@ -102,11 +105,69 @@ pub spec fn covers(is_kept: [u64], program: Program, origin: State, count: Int) 
 
 // Whether it has the state's place and registers, and each word that it keeps is the state's.
 pub spec fn Image.is_of(self, state: State) -> Bool {
-  @pc == state.pc
-    and @registers == state.registers
-    and not state.is_halted
-    and @memory_words == state.memory.size
-    and marks.is_gathered(@is_kept, state.memory, @words, 64 * @is_kept.size)
+  @memory_words == state.memory.size and mirrors(state_of(@machine()), @is_kept, state)
+}
+
+// Whether `part` is the same as `whole`, except that its memory has only the kept words.
+spec fn mirrors(part: State, is_kept: [u64], whole: State) -> Bool {
+  part.pc == whole.pc
+    and part.registers == whole.registers
+    and part.is_halted == whole.is_halted
+    and marks.is_gathered(is_kept, whole.memory, part.memory, 64 * is_kept.size)
+}
+
+// Whether `part` mirrors a run from `origin` after `done` instructions.
+pub spec fn Image.is_in_step(
+  self,
+  program: Program,
+  origin: State,
+  done: Int,
+  part: State,
+) -> Bool {
+  opaque
+
+  claim if done == 0 and @is_of(origin) and part == state_of(@machine()) { result }
+
+  model.after(program, origin, done) is some(whole) and mirrors(part, @is_kept, whole)
+}
+
+// These two are the model's, for a state that has only the kept words.
+pub spec fn Image.next_step(self, program: Program, part: State) -> Step? {
+  if part.is_halted { return none }
+  address = model.next_address(program, part.pc, part.registers)
+  word: Int? = if marks.has(@is_kept, address) {
+    part.memory.get(marks.rank(@is_kept, address))
+  } else {
+    none
+  }
+
+  model.step_given(program, part.pc, part.registers, word)
+}
+
+pub spec fn Image.applied(self, part: State, step: Step) -> State {
+  model.applied(part, Step { ..step, address: Size.of(marks.rank(@is_kept, step.address else 0)) })
+}
+
+// While the image covers the run, its machine takes the same step as the whole one.
+pub proof fn stays_in_step(image: Image, program: Program, origin: State, done: Int, part: State) {
+  require done >= 0,
+    image.is_in_step(program, origin, done, part),
+    covers(image.is_kept, program, origin, done + 1)
+  claim image.next_step(program, part) is some(step)
+    and model.step_after(program, origin, done) == step
+    and image.is_in_step(program, origin, done + 1, image.applied(part, step))
+
+  if model.after(program, origin, done) is some(whole)
+      and model.next_step(program, whole) is some(next)
+      and next.address is some(address) {
+    marks.stays_gathered(
+      image.is_kept,
+      whole.memory,
+      part.memory,
+      address,
+      whole.registers[next.instruction.data],
+    )
+  }
 }
 
 // What a visit notes as it goes.
@@ -120,6 +181,7 @@ spec fn Notes.are_of(self, program: Program, origin: State, done: Int, state: St
     and model.after(program, origin, done) == state
     and covers(@is_kept, program, origin, done)
     and marks.all_below(@is_kept, origin.memory.size)
+    and @followed == trail.after(program, origin, done)
     and @undo.leads_back(state.memory, origin.memory)
 }
 

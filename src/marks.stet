@@ -233,6 +233,28 @@ proof fn no_high_bits(bits: u64, from: Int) {
   } by bits
 }
 
+// A store to a gathered word is a store to the word that it came from, and to no other.
+pub proof fn stays_gathered(marks: [u64], memory: [Int], words: [Int], address: Int, word: Int) {
+  require is_gathered(marks, memory, words, 64 * marks.size), has(marks, address)
+  claim is_gathered(
+    marks,
+    memory.with_item_at(address, word),
+    words.with_item_at(rank(marks, address), word),
+    64 * marks.size,
+  )
+
+  prove every at in 0..64 * marks.size {
+    if has(marks, at) and at != address { rank(marks, at) != rank(marks, address) }
+  } by {
+    rank_grows(marks, min(at, address), max(at, address))
+  }
+}
+
+proof fn rank_grows(marks: [u64], marked: Int, above: Int) {
+  require has(marks, marked), marked < above
+  claim rank(marks, marked) < rank(marks, above)
+}
+
 proof fn same_rank(marks: [u64], from: Int, to: Int) {
   require from <= to, every at in from..to { not has(marks, at) }
   claim rank(marks, to) == rank(marks, from)

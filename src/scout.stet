@@ -4,6 +4,7 @@ import ./code { Program }
 import ./counts
 import ./image
 import ./machine { Fault, Machine }
+import ./model { state_of }
 import ./profile { Interval }
 import ./runner { Runner }
 import ./snapshot { Label, Snapshot }
@@ -41,6 +42,19 @@ pub fn Scout.new(
 pub fn Scout.is_done(self) -> Bool { @taken == @wanted.size }
 
 pub fn Scout.take_next(edit self, program: Program, edit fast: Runner) -> Snapshot fails Fault {
+  // The snapshot is of what the program runs from where the scout stands. That the first pass stood
+  // in the same state, and then ran the same, is checked by the fingerprint.
+  claim if succeeds {
+    result.program == program and result.is_of(state_of(@running))
+  }
+
+  // It has the label that was wanted, and starts where that slice's interval does.
+  claim if succeeds {
+    (old @wanted).get(old @taken) is some(next)
+      and result.label == next.label
+      and result.start.executed == next.interval.start
+  }
+
   slice = @wanted[@taken]
   @taken += 1
   @pieces.retain(piece => piece.from >= slice.warm_from)
@@ -58,10 +72,20 @@ pub fn Scout.take_next(edit self, program: Program, edit fast: Runner) -> Snapsh
   var warm = Warmth {}
   for piece in @pieces { warm.extend(piece.warmth, program.memory_words) }
 
-  plain = image.visit(program, edit @running, slice.interval.instructions)
-  if plain.fingerprint != slice.interval.fingerprint { panic("the two passes ran differently") }
+  plain = image.visit(program, edit @running, slice.label.instructions)
+  is_same = plain.fingerprint == slice.interval.fingerprint
+    and plain.start.executed == slice.interval.start
+    and plain.followed.is_between_blocks
+
+  if not is_same { panic("the two passes ran differently") }
   if @is_done() { @running.check_digest() }
-  Snapshot { label: slice.label, path: plain.path, program, start: plain.start, warmth: warm }
+  Snapshot {
+    label: slice.label,
+    path: plain.followed.path,
+    program,
+    start: plain.start,
+    warmth: warm,
+  }
 }
 
 fn Scout.record_until(edit self, program: Program, goal: Int, next: Interval) fails Fault {

@@ -6,6 +6,7 @@ import crc
 import ./code { Program }
 import ./image { Image }
 import ./machine { Step }
+import ./model { State, state_of }
 import ./trail { Trail }
 import ./warmth { Warmth }
 
@@ -54,24 +55,75 @@ pub fn decode(file: [u8]) -> Snapshot fails Flaw {
 
 pub proof fn reads_back(saved: Snapshot) { claim decode(saved.encode()) == saved }
 
+// Whether it was taken of the instructions that its program runs from `origin`.
+pub spec fn Snapshot.is_of(self, origin: State) -> Bool {
+  followed = trail.after(@program, origin, @label.instructions)
+  @start.is_of(origin)
+    and image.covers(@start.is_kept, @program, origin, @label.instructions)
+    and followed.path == @path
+    and followed.is_between_blocks
+}
+
 // Passes on each of the slice's instructions as it runs, and then fails if they weren't the ones
 // that were recorded.
 pub inline fn Snapshot.replay<E>(self, visit: fn(Step) fails E) fails Flaw | E {
-  var running = @start.machine(), trail = Trail.new()
+  // It passes on just the steps that the whole machine would take, in order, with their addresses
+  // and the words that they find there.
+  claim before pass_on(step) {
+    every origin: State {
+      if @is_of(origin) {
+        model.step_after(@program, origin, pass_on.calls.size) == step
+      }
+    }
+  }
+
+  claim if succeeds { pass_on.calls.size == @label.instructions }
+
+  // A snapshot that's right is never refused.
+  claim every origin: State {
+    if @is_of(origin) { never fails Flaw }
+  }
+
+  var running = @start.machine(), followed = Trail.new()
   places = @start.places()
-  for _ in 0..@label.instructions {
+  for done in 0..@label.instructions {
+    invariant pass_on.calls.size == done
+    invariant every origin: State {
+      if @is_of(origin) {
+        @start.is_in_step(@program, origin, done, state_of(running))
+          and followed == trail.after(@program, origin, done)
+      }
+    }
+
+    spec part = state_of(running)
+    spec expected = @start.next_step(@program, part)
+    prove every origin: State {
+      if @is_of(origin) {
+        expected is some(step)
+          and model.step_after(@program, origin, done) == step
+          and @start.is_in_step(@program, origin, done + 1, @start.applied(part, step))
+      }
+    } by {
+      image.stays_in_step(@start, @program, origin, done, part)
+    }
+
     if running.is_halted { fail Flaw.diverged }
     running.step_then(
       @program,
       address => places.find(address),
       step => {
-        trail.follow(step)
-        visit(step)
+        followed.follow(step)
+        pass_on(step, visit)
       },
     ) catch machine.Fault(_) {
       fail Flaw.diverged
     }
+
+    prove expected is some(step) and state_of(running) == @start.applied(part, step)
   }
 
-  if trail.path != @path or not trail.is_between_blocks { fail Flaw.diverged }
+  if followed.path != @path or not followed.is_between_blocks { fail Flaw.diverged }
 }
+
+// A claim can't name a closure's calls, but it can name this.
+inline fn pass_on<E>(step: Step, visit: fn(Step) fails E) fails E { visit(step) }

@@ -18,10 +18,10 @@ fn countdown() -> Snapshot {
     """).program
   var running = Machine.new(program), fast = Runner.new(program)
   _ = fast.run_until(edit running, 1)
-  image.Visit { start, path, .. } = image.visit(program, edit running, 8)
+  image.Visit { start, followed, .. } = image.visit(program, edit running, 8)
   run = Run { id: 9, instructions: 27, phase_count: 1 }
   label = Label { run, phase: 0, interval: 1, instructions: 8, weight: 27 }
-  Snapshot { label, path, program, start, warmth: Warmth { lines: [0] } }
+  Snapshot { label, path: followed.path, program, start, warmth: Warmth { lines: [0] } }
 }
 
 // Returns the snapshot's image, with another word in place of the one that it loads first.

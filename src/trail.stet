@@ -1,7 +1,9 @@
 // Hashes of what ran, by which one run of an interval is checked against another.
 import splitmix
+import ./code { Program }
 import ./counts { BlockCount }
 import ./machine { Machine, Step }
+import ./model { State }
 
 // A hash of the whole machine, with the digest standing for its memory.
 pub fn state_hash(running: Machine) -> u64 {
@@ -36,6 +38,14 @@ pub inline fn Trail.follow(edit self, step: Step) {
   }
 
   @is_between_blocks = step.op.ends_block()
+}
+
+// The trail that a run leaves in `count` instructions.
+pub spec fn after(program: Program, origin: State, count: Int) -> Trail {
+  if count <= 0 { return Trail.new() }
+  var followed = after(program, origin, count - 1)
+  if model.step_after(program, origin, count - 1) is some(step) { followed.follow(step) }
+  followed
 }
 
 // What the first pass should have found for the same instructions.
