@@ -4,6 +4,7 @@ import parallel
 import xxh
 import ./checkpoints { Checkpoint }
 import ./code { Program }
+import ./estimate { TimedSlice }
 import ./phases { Phases }
 import ./profile { Profile }
 import ./runner { Runner }
@@ -80,8 +81,38 @@ fn Agenda.add(edit self, take done: Done<R>) {
   }
 }
 
+// Whether there's just one slice for each phase, in order, and each has a true label. A proof can't
+// follow jobs through parallel.work_through, so what comes back from the cores is checked by this.
+pub fn is_full_set(slices: [TimedSlice], recorded: Profile, found: Phases) -> Bool {
+  claim if result {
+    slices.sum(slice => slice.label.weight) == found.slices.sum(slice => slice.weight)
+  }
+
+  slices.size == found.slices.size and every phase, slice in slices {
+    slice.label.phase == phase and is_true_label(slice.label, slice.start, recorded, found)
+  }
+}
+
+// Whether a label and a start are those of their phase's slice in this run.
+fn is_true_label(label: Label, start: Int, recorded: Profile, found: Phases) -> Bool {
+  found.slices.get(label.phase) is some(slice)
+    and recorded.intervals.get(slice.interval) is some(interval)
+    and (label.interval, label.weight) == (slice.interval, slice.weight)
+    and (start, label.instructions) == (interval.start, interval.instructions)
+    and (label.run.instructions, label.run.phase_count)
+      == (recorded.instructions, found.slices.size)
+}
+
 // Returns them in the order that they ran.
 fn wanted_slices(program: Program, recorded: Profile, found: Phases, warmup: Size) -> List<Wanted> {
+  // Each phase's slice is wanted just once, with its own label and its own interval.
+  claim result.size == found.slices.size
+  claim every phase in 0..found.slices.size { result.any(each => each.label.phase == phase) }
+  claim every each in result {
+    is_true_label(each.label, each.interval.start, recorded, found)
+      and identical(each.interval, recorded.intervals[each.label.interval])
+  }
+
   run = Run {
     id: run_id(program, recorded, found, warmup),
     instructions: recorded.instructions,

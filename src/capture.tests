@@ -42,6 +42,32 @@ test "each snapshot replays its interval of a plain run" (lines: List<Line>, siz
   expect weights == found.slices.map(slice => slice.weight) and weights.sum() == plain.executed
 }
 
+type Slip = lost | repeated | swapped | weight | interval | start | length | total | phase_count
+
+test "a full set is accepted, and none with a slip in it" {
+  program = application_of(1)
+  var recorded = profile.record(program, 20, 2000)
+  found = phases.find(recorded.intervals, 3, 0.0)
+  var slices = snapshots_of(program, edit recorded, found, 0).map(taken => {
+    TimedSlice { label: taken.label, start: taken.start.executed, cycles: 0 }
+  })
+
+  expect slices.size == 3 and is_full_set(slices, recorded, found)
+  match each(Slip.all) {
+    :lost => slices.truncate(2)
+    :repeated => slices.push(slices[2])
+    :swapped => slices.swap(0, 1)
+    :weight => slices[1].label.weight += 1
+    :interval => slices[1].label.interval += 1
+    :start => slices[1].start += 1
+    :length => slices[1].label.instructions += 1
+    :total => slices[1].label.run.instructions += 1
+    :phase_count => slices[1].label.run.phase_count += 1
+  }
+
+  expect not is_full_set(slices, recorded, found)
+}
+
 test "checkpoints change no snapshot" {
   program = assembler.assemble("""
     .memory 2

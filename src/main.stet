@@ -37,7 +37,43 @@ fn faulted(file: cli.File, assembly: Assembly, fault: machine.Fault) -> Refusal 
 fn snapshot_name(phase: Int) -> Text { "phase-{phase + 1}.snapshot" }
 
 fn time_and_encode(taken: Snapshot) -> (TimedSlice, List<u8>) {
+  // The file is the snapshot, and the timed slice has that snapshot's label and start.
+  claim snapshot.decode(result.1) == taken
+  claim result.0.label == taken.label and result.0.start == taken.start.executed
+
+  proof snapshot.reads_back(taken)
   (estimate.time_slice(taken, Design {}) catch flaw { panic("{flaw.message}") }, taken.encode())
+}
+
+// Returns the saved slices, in the order of their phases.
+fn save_slices(
+  edit folder: file_trees.TreeWriter,
+  program: code.Program,
+  edit recorded: Profile,
+  found: Phases,
+  warmup: Size,
+) -> List<TimedSlice> {
+  claim if succeeds { capture.is_full_set(result, recorded, found) }
+
+  var slices = List<TimedSlice>()
+  capture.each_snapshot(
+    program,
+    edit recorded,
+    found,
+    warmup,
+    time_and_encode,
+    ((slice, encoded)) => {
+      slices.push(slice)
+      folder.add_file(snapshot_name(slice.label.phase), fill: add => add(encoded))
+    },
+  )
+
+  slices.sort_by(slice => slice.label.phase)
+  if not capture.is_full_set(slices, recorded, found) {
+    panic("the snapshots aren't the run's slices")
+  }
+
+  slices
 }
 
 fn pick(file: cli.File, given: Pick) {
@@ -67,20 +103,7 @@ fn pick(file: cli.File, given: Pick) {
     found = phases.find(recorded.intervals, given.max_phases, F64(given.tolerance) / 100.0)
     folder.add_file("timeline.csv", fill: add => timeline.write_csv(recorded, found, add))
 
-    var slices = List<TimedSlice>()
-    capture.each_snapshot(
-      assembly.program,
-      edit recorded,
-      found,
-      given.warmup.value,
-      time_and_encode,
-      ((slice, encoded)) => {
-        slices.push(slice)
-        folder.add_file(snapshot_name(slice.label.phase), fill: add => add(encoded))
-      },
-    )
-
-    slices.sort_by(slice => slice.label.phase)
+    slices = save_slices(edit folder, assembly.program, edit recorded, found, given.warmup.value)
     text = "{report.run(assembly, recorded, found)}\n{estimate_text(slices)}"
   }) catch error.Error(e) {
     fail Unsaved { message: "can't save {given.out.text()}: {e}" }
