@@ -57,6 +57,10 @@ pub fn SpotChecks.run_until(
   edit running: Machine,
   goal: Int,
 ) -> List<BlockCount> fails Fault {
+  claim if succeeds {
+    counts.is_tidy(result, fast.block_sizes()) and fast.block_sizes() == (old fast).block_sizes()
+  }
+
   start = running.executed
   if @checked <= start / instructions_per_check {
     (spot_goal, start_hash) = (min(goal, start + spot_size), trail.state_hash(running))

@@ -9,6 +9,7 @@ import ./assembler { Assembly }
 import ./audit
 import ./capture
 import ./code
+import ./counts
 import ./estimate { TimedSlice }
 import ./machine
 import ./options { Command, Estimate, Measure, Pick }
@@ -77,6 +78,22 @@ fn save_slices(
 }
 
 fn pick(file: cli.File, given: Pick) {
+  // The saved slices' weights add up to the run's instruction count.
+  claim every save_slices(recorded: recorded) returned slices {
+    slices.sum(slice => slice.label.weight) == recorded.instructions
+  }
+
+  // Intervals with identical block counts belong to the same phase.
+  claim before timeline.write_csv(recorded, found) {
+    every i, one in recorded.intervals {
+      every j, other in recorded.intervals {
+        if counts.are_same(one.blocks, other.blocks) {
+          found.of_interval[i] == found.of_interval[j]
+        }
+      }
+    }
+  }
+
   // With --check, phases are only found for a run that has passed it.
   claim before phases.find(intervals) {
     if given.check {

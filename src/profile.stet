@@ -15,6 +15,7 @@ pub data Interval {
   fingerprint: u64,
   busiest_block: u32,
   signature: Signature,
+  blocks: ProofOnly<List<BlockCount>> = proof_only([]),
 }
 
 pub data Profile {
@@ -36,20 +37,42 @@ pub fn record(program: Program, interval_size: Size, limit: Size?) -> Profile fa
       and follow_on(result.intervals, result.instructions)
   }
 
+  // Intervals with identical block counts have the same signature.
+  claim if succeeds {
+    every one in result.intervals {
+      every other in result.intervals {
+        if counts.are_same(one.blocks, other.blocks) { identical(one.signature, other.signature) }
+      }
+    }
+  }
+
   var running = Machine.new(program)
   var fast = Runner.new(program, interval_size), checks = SpotChecks.new()
   var intervals = List<Interval>()
   var kept = Checkpoints.new(program.memory_words), branches = 0
   end = limit else Int.max_value()
+  spec sizes = fast.block_sizes()
   while not running.is_halted and running.executed < end {
     invariant intervals.sum(interval => interval.instructions) == running.executed
     invariant follow_on(intervals, running.executed)
+    invariant fast.block_sizes() == sizes
+    invariant every each in intervals {
+      counts.is_tidy(each.blocks, sizes) and identical(each.signature, signature.of(each.blocks))
+    }
 
     kept.offer(running)
     (start, start_hash) = (running.executed, trail.state_hash(running))
     blocks = checks.run_until(program, edit fast, edit running, min(start + interval_size, end))
     intervals.push(summarize(blocks, start, start_hash, branches, running))
     branches += counts.branches_in(program, blocks)
+  }
+
+  prove every one in intervals {
+    every other in intervals {
+      if counts.are_same(one.blocks, other.blocks) { one.blocks == other.blocks }
+    }
+  } by {
+    counts.one_tidy_list(one.blocks, other.blocks, sizes)
   }
 
   running.check_digest()
@@ -77,7 +100,7 @@ fn summarize(
   end: Machine,
 ) -> Interval {
   // The signature depends on the block counts, and on nothing else.
-  claim identical(result.signature, signature.of(blocks))
+  claim identical(result.signature, signature.of(blocks)) and result.blocks == blocks
 
   busiest = blocks.max_by(block => block.instructions()) else panic("no block ran")
   Interval {
@@ -87,5 +110,6 @@ fn summarize(
     fingerprint: trail.fingerprint(start_hash, blocks, end),
     busiest_block: busiest.pc,
     signature: signature.of(blocks),
+    blocks: proof_only(blocks),
   }
 }

@@ -96,6 +96,10 @@ pub fn Runner.new(
 // Returns the blocks in order of `pc`, so that the same counts give the same list.
 pub fn Runner.run_until(edit self, edit running: Machine, goal: Int) -> List<BlockCount>
     fails Fault {
+  claim if succeeds {
+    counts.is_tidy(result, @block_sizes()) and @block_sizes() == (old self).block_sizes()
+  }
+
   @compiled.slots[..register_count].copy_from(running.registers)
   @compiled.slots[digest_slot] = Int.wrap(running.digest)
   while running.executed < goal and not running.is_halted {
@@ -109,6 +113,8 @@ pub fn Runner.run_until(edit self, edit running: Machine, goal: Int) -> List<Blo
   running.digest = u64.wrap(@compiled.slots[digest_slot])
   @counts.take_all(@survey.sizes)
 }
+
+pub spec fn Runner.block_sizes(self) -> [u32] { @survey.sizes }
 
 // Has the next stretch's counts include these.
 pub fn Runner.carry_over(edit self, blocks: [BlockCount]) {
