@@ -25,6 +25,16 @@ pub spec fn after(program: Program, start: State, count: Int) -> State? {
   applied(before, try next_step(program, before))
 }
 
+// How many instructions the block that begins at `pc` has.
+pub spec fn block_size(program: Program, pc: Int) -> Int {
+  decreases program.code.size - pc
+  claim result >= 1
+
+  instruction = program.code.get(pc) else return 1
+  if instruction.op is :beq | :bne | :blt | :bge | :jump | :call | :jr | :halt { return 1 }
+  1 + block_size(program, pc + 1)
+}
+
 // What a run does once it has run `count` instructions.
 pub spec fn step_after(program: Program, start: State, count: Int) -> Step? {
   next_step(program, try after(program, start, count))

@@ -2,12 +2,14 @@
 //
 // It begins a block at a time, and compiles a trace from each block that has run often. It has to
 // agree with Machine.step, and shares only the digest with it, so that each checks the other.
+import arrays
 import ./batch { Batch }
-import ./code { Instruction, Program, register_count }
+import ./code { Program, register_count }
 import ./compiler { Compiled }
 import ./counts { BlockCount, Counts }
 import ./engine { Entry, digest_slot }
 import ./machine { Fault, Machine }
+import ./model { State }
 import ./plan
 import ./trace { Share, Survey }
 import ./walk { Walk }
@@ -165,7 +167,7 @@ fn Runner.spend(edit self, edit running: Machine, budget: Int) fails Fault {
 // stopped because it's time to compile the next block.
 fn Runner.run_blocks(edit self, edit running: Machine, budget: Int, has_left_trace: Bool) -> Bool
     fails Fault {
-  (code, sizes, entries) = (@survey.program.code[..], @survey.sizes[..], @entries[..])
+  (sizes, entries) = (@survey.sizes[..], @entries[..])
   edit memory = running.memory[..]
   edit registers = @compiled.slots[..=digest_slot]
   hot = @patience * @wariness * resumed_discount
@@ -183,7 +185,7 @@ fn Runner.run_blocks(edit self, edit running: Machine, budget: Int, has_left_tra
     @counts.add(pc, 1)
     @survey.total_runs[pc] += 1
     left -= sizes[pc]
-    pc = run_block(code, pc, edit registers, edit memory, address => if @is_logging {
+    pc = run_block(@survey.program, pc, edit registers, edit memory, address => if @is_logging {
       @log.push(u32(address))
     }) else {
       (pc, running.is_halted) = (pc + sizes[pc] - 1, true)
@@ -287,17 +289,39 @@ fn Runner.run_loop(edit self, edit running: Machine, budget: Int) -> Int {
   instructions
 }
 
+spec fn state_in(pc: Size, slots: [Int], memory: [Int]) -> State {
+  State { pc, registers: arrays.filled_by(at => slots.get(at) else 0), memory, is_halted: false }
+}
+
 // Runs one block, and returns where the next begins, or none if it halts. The digest comes after
 // the registers.
 inline fn run_block(
-  code: [Instruction],
+  program: Program,
   start: Size,
   edit registers: [Int],
   edit memory: [Int],
   note_address: fn(Size),
 ) -> Size? fails Fault {
+  require registers.size > digest_slot
+  spec origin = state_in(start, old registers, old memory)
+  spec size = model.block_size(program, start)
+
+  // It does just what the block's instructions do one at a time, and only faults if they do.
+  claim if succeeds {
+    end = state_in(result else start + size - 1, registers, memory)
+    model.after(program, origin, size) == State { ..end, is_halted: result is none }
+  }
+
+  claim if fails {
+    any done in 0..size { model.step_after(program, origin, done) is none }
+  }
+
+  code = program.code[..]
   var pc = start
   loop {
+    invariant start <= pc and model.block_size(program, pc) == size - (pc - start)
+    invariant model.after(program, origin, pc - start) == state_in(pc, registers, memory)
+
     instruction = code[pc]
     a = registers[instruction.first]
     x = registers[instruction.second] +% instruction.constant

@@ -5,6 +5,7 @@
 // run.
 import ./code { Instruction, Op, Program, register_count }
 import ./graph { Graph, Node, Operation, Value, always }
+import ./model
 
 // A trace takes no more blocks once it has some number of instructions, up to this.
 pub const max_full_size = 4096
@@ -44,8 +45,17 @@ pub data Share { block: u32, term: Term }
 pub data Survey { program: Frozen<Program>, sizes: List<u32>, total_runs: List<Int> }
 
 pub fn Survey.of(program: Program) -> Survey {
+  claim every pc in 0..program.code.size {
+    result.sizes.get(pc) is some(size) and size == model.block_size(program, pc)
+  }
+
   var sizes = List.filled(program.code.size, u32(1))
   for pc, instruction in reverse program.code {
+    invariant sizes.size == program.code.size
+    invariant every at, size in sizes {
+      size == if at < pc { 1 } else { model.block_size(program, at) }
+    }
+
     if not instruction.op.ends_block() { sizes[pc] = sizes[pc + 1] + 1 }
   }
 
