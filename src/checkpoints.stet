@@ -21,7 +21,33 @@ pub type Checkpoint {
   changes: List<(Size, List<Int>)> = [],  // The pages that differ from the base's, by address.
 }
 
+spec fn Checkpoint.is_of(self, running: Machine) -> Bool {
+  (@executed, @pc, @digest) == (running.executed, running.pc, running.digest)
+    and @registers == running.registers
+    and (@base.words.is_empty() or @base.words.size == running.memory.size)
+    and are_pages_of(@changes, running.memory)
+    and every at, word in running.memory {
+      word == (@base.words.get(at) else 0) or is_in(@changes, at)
+    }
+}
+
+spec fn are_pages_of(pages: [(Size, List<Int>)], memory: [Int]) -> Bool {
+  every page in pages {
+    every k, word in page.1 { memory.get(page.0 + k) == word }
+  }
+}
+
+spec fn is_in(pages: [(Size, List<Int>)], address: Int) -> Bool {
+  pages.any(page => page.0 <= address < page.0 + page.1.size)
+}
+
 pub fn Checkpoint.machine(take self, memory_words: Size) -> Machine {
+  claim every running: Machine {
+    if (old self).is_of(running) and running.memory.size == memory_words and not running.is_halted {
+      result == running
+    }
+  }
+
   Checkpoint { executed, pc, registers, digest, base, changes } = take self
   var memory = if base.words.is_empty() {
     List.filled(memory_words, 0)
@@ -29,8 +55,26 @@ pub fn Checkpoint.machine(take self, memory_words: Size) -> Machine {
     (take base.words).into_owned()
   }
 
-  for (address, page) in changes { memory[address..][..page.size].copy_from(page) }
+  patch(edit memory, changes)
   Machine { pc, registers, memory, digest, executed }
+}
+
+fn patch(edit memory: [Int], pages: [(Size, List<Int>)]) {
+  claim every at, word in memory { is_patched(pages, at, (old memory)[at], word) }
+
+  for done, (address, page) in pages {
+    invariant every at, word in memory { is_patched(pages[..done], at, (old memory)[at], word) }
+
+    memory[address..][..page.size].copy_from(page)
+  }
+}
+
+spec fn is_patched(pages: [(Size, List<Int>)], address: Int, before: Int, after: Int) -> Bool {
+  if is_in(pages, address) {
+    pages.any(page => page.1.get(address - page.0) == after)
+  } else {
+    after == before
+  }
 }
 
 pub type Checkpoints {
@@ -48,6 +92,13 @@ pub fn Checkpoints.new(memory_words: Size) -> Checkpoints {
 
 // Nobody knows how long the run will be, so when there's no room, every other one is dropped.
 pub fn Checkpoints.offer(edit self, running: Machine) {
+  // If the memory's size is the same as before, any new checkpoint is of this machine.
+  claim if (old @kept).all(
+    kept => kept.base.words.is_empty() or kept.base.words.size == running.memory.size
+  ) and @kept.size > old @kept.size {
+    @kept[@kept.size - 1].is_of(running)
+  }
+
   if running.executed - @last_try < @gap { return }
   @last_try = running.executed
 
@@ -88,8 +139,12 @@ fn Checkpoints.total_words(self) -> Int {
 
 // Returns the addresses of the pages that differ, or none if a new base would serve better.
 fn changed_pages(memory: [Int], base: [Int]) -> List<Size>? {
+  claim if result is some(changed) { are_all_changes(changed, memory, base, memory.size) }
+
   var changed = List<Size>()
   for address in 0..memory.size by page_words {
+    invariant are_all_changes(changed, memory, base, address)
+
     page = memory[address..].first_items(page_words)
     if is_same(page, if base.is_empty() { zeros } else { base[address..] }) { continue }
     changed.push(address)
@@ -99,18 +154,36 @@ fn changed_pages(memory: [Int], base: [Int]) -> List<Size>? {
   changed
 }
 
+spec fn are_all_changes(changed: [Size], memory: [Int], base: [Int], end: Int) -> Bool {
+  every at in 0..min(end, memory.size) {
+    memory[at] == (base.get(at) else 0) or changed.any(start => start <= at < start + page_words)
+  }
+}
+
 const zeros = [0; page_words]
 
 simd fn is_same(page: [Int], other: [Int]) -> Bool {
   require page.size <= other.size
+  claim if result {
+    every at, word in page { word == other[at] }
+  }
 
   var differences = 0
-  for at, word in page { differences |= word ^ other[at] }
+  for at, word in page {
+    invariant if differences == 0 {
+      every earlier in 0..at { page[earlier] == other[earlier] }
+    }
+
+    differences |= word ^ other[at]
+  }
+
   differences == 0
 }
 
 // The first pass has to wait for this, while the other cores are idle.
 fn copied(memory: [Int]) -> List<Int> {
+  claim result == memory
+
   var words = List.filled(memory.size, 0)
   words.parallel_chunks(
     1 << 18,

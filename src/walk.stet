@@ -20,6 +20,12 @@ pub fn Walk.new() -> Walk { Walk {} }
 // Fills `to` with the places that come after `start`. It stops before a link that leads outside
 // `links`, and returns how many it found.
 pub fn Walk.follow(edit self, links: [Int], start: Int, edit to: [Int]) -> Size {
+  // Whatever it guessed, each place is what the one before it links to.
+  claim result <= to.size
+  claim every k in 0..result {
+    links.get(if k == 0 { start } else { to[k - 1] }) == to[k]
+  }
+
   if not (0 <= start < links.size) { return 0 }
   first = @find(u32(start), to.size) else @restart(u32(start))
 
@@ -28,7 +34,10 @@ pub fn Walk.follow(edit self, links: [Int], start: Int, edit to: [Int]) -> Size 
   if known < wanted {
     @places.truncate(known + 1)
     var place: Int = @places[known]
-    for _ in known..wanted {
+    for last in known..wanted {
+      invariant @places.size == last + 1 and place == @places[last] and @places[first] == start
+      invariant every at in first..last { links.get(@places[at]) == Int(@places[at + 1]) }
+
       place = links[place]
       if not (0 <= place < links.size) { break }
       @places.push(u32(place))
@@ -36,13 +45,21 @@ pub fn Walk.follow(edit self, links: [Int], start: Int, edit to: [Int]) -> Size 
   }
 
   found = @places[first + 1..].first_items(to.size)
-  for k, place in found { to[k] = place }
+  prove every at in first..first + found.size { links.get(@places[at]) == Int(@places[at + 1]) }
+  for k, place in found {
+    invariant every earlier in 0..k { to[earlier] == @places[first + 1 + earlier] }
+
+    to[k] = place
+  }
+
   (@last_start, @next_start) = (first, first + found.size)
   found.size
 }
 
 // Looks for a place where the last call ended, where the record begins, and near the last call.
 fn Walk.find(self, place: u32, count: Size) -> Size? {
+  claim if result is some(at) { @places.get(at) == place }
+
   if @next_start + count < @places.size and @places[@next_start] == place { return @next_start }
 
   near = @next_start - @last_start + count + slack
@@ -59,6 +76,9 @@ fn Walk.restart(edit self, place: u32) -> Size {
 
 // Returns how many of the guessed links are right, from the first.
 fn checked(links: [Int], guess: [u32]) -> Size {
+  claim result < guess.size
+  claim every k in 0..result { links.get(guess[k]) == Int(guess[k + 1]) }
+
   for k in 1..guess.size {
     if links.get(guess[k - 1]) != Int(guess[k]) { return k - 1 }
   }
