@@ -276,7 +276,16 @@ inline fn count_held(masks: [Int]) -> Int {
   count
 }
 
+spec fn address_in(access: Access, cells: [Int], pass: Int) -> Int {
+  opaque
+
+  sum = (cells.get(access.a + pass) else 0) +% (cells.get(access.b + pass) else 0)
+  if access.mask is some(mask) { sum & (cells.get(mask + pass) else 0) } else { sum }
+}
+
 inline fn address(access: Access, cells: [Int], pass: Size) -> Int {
+  claim result == address_in(access, cells, pass)
+
   sum = cells[access.a + pass] +% cells[access.b + pass]
   if access.mask is some(mask) { sum & cells[mask + pass] } else { sum }
 }
@@ -351,10 +360,31 @@ inline fn copy_reversed(from: [Int], edit to: [Int]) {
 // A batch does all its loads, and then each store for all its passes. Returns for how many passes
 // that has the same effect as doing them in order.
 fn independent_passes(accesses: [Access], cells: [Int], most: Size) -> Size {
+  spec are_strides_true = accesses.all(access => keeps_stride(access, cells, most))
+  claim result <= most
+  claim if are_strides_true {
+    every late in accesses {
+      every early in accesses { is_in_order(early, late, cells, result) }
+    }
+  }
+
   var count = most
-  for late in accesses {
+  for done, late in accesses {
+    invariant count <= most
+    invariant if are_strides_true {
+      every at in 0..done {
+        every early in accesses { is_in_order(early, accesses[at], cells, count) }
+      }
+    }
+
     if not late.is_store { continue }
-    for early in accesses {
+    spec so_far = count
+    for compared, early in accesses {
+      invariant count <= so_far
+      invariant if are_strides_true {
+        every at in 0..compared { is_in_order(accesses[at], late, cells, count) }
+      }
+
       if count == 0 or (early.is_store and early.order >= late.order) { continue }
       count = passes_before_clash(early, late, cells, count)
     }
@@ -363,8 +393,31 @@ fn independent_passes(accesses: [Access], cells: [Int], most: Size) -> Size {
   count
 }
 
+spec fn keeps_stride(access: Access, cells: [Int], count: Int) -> Bool {
+  stride = access.stride else return true
+  every pass in 0..count {
+    address_in(access, cells, pass) == address_in(access, cells, 0) + pass * stride
+  }
+}
+
+// Whether the batch never does `early` before a store `late` to the same word, if the program does
+// that store first.
+spec fn is_in_order(early: Access, late: Access, cells: [Int], count: Int) -> Bool {
+  if not late.is_store or (early.is_store and early.order >= late.order) { return true }
+  every pass in 0..count {
+    every stored in 0..pass + Int(late.order < early.order) {
+      address_in(early, cells, pass) != address_in(late, cells, stored)
+    }
+  }
+}
+
 // The batch does `early` before the store `late`, which is wrong if the program stores first.
 fn passes_before_clash(early: Access, late: Access, cells: [Int], count: Size) -> Size {
+  claim result <= count
+  claim if keeps_stride(early, cells, count) and keeps_stride(late, cells, count) {
+    is_in_order(early, late, cells, result)
+  }
+
   if early.stride is some(stride) and stride != 0 and late.stride == stride {
     // `early` reaches each word this many passes after `late` does.
     gap = address(late, cells, 0) - address(early, cells, 0)
@@ -379,6 +432,10 @@ fn passes_before_clash(early: Access, late: Access, cells: [Int], count: Size) -
 
 // The lowest address that it uses, and the highest.
 fn bounds(access: Access, cells: [Int], count: Size) -> (Int, Int) {
+  claim if keeps_stride(access, cells, count) {
+    every pass in 0..count { result.0 <= address_in(access, cells, pass) <= result.1 }
+  }
+
   (first, last) = (address(access, cells, 0), address(access, cells, count - 1))
   var low = min(first, last), high = max(first, last)
   if access.stride is none {

@@ -104,6 +104,64 @@ fn any_statement(target: Str, memory_words: Int, edit rng: Rng) -> Text {
   }
 }
 
+// Makes one short loop over 64 words, which is begun again and again. Most can run in batches, and
+// their loads and stores often meet. r1 to r3 hold data, and r7 and r8 step through the memory.
+pub fn tight_loop_of(seed: u64) -> Program {
+  var rng = random.new(seed)
+  var text = """
+    .memory 64
+    fill: mul r1, r9, {2 * rng.below(16) + 1}
+          add r1, r1, 5
+          and r1, r1, 31
+          store r1, r9, 0
+          add r9, r9, 1
+          blt r9, 64, fill
+    top:  set r9, {2 + rng.below(9)}
+          set r7, {22 + rng.below(18)}
+          set r8, {22 + rng.below(18)}
+          and r1, r1, 31
+          add r6, r6, 1
+          and r6, r6, 7
+          add r9, r9, r10  ; A trace can't tell that this is 0, and so doesn't unroll the loop.
+    again:
+
+    """
+
+  count = 1 + rng.below(5)
+  for at in 0..count {
+    text.add("at{at}: {tight_statement("at{min(at + 2 + rng.below(2), count)}", edit rng)}\n")
+  }
+
+  text.add("at{count}:\n")
+  for name in ["r7", "r8"] {
+    text.add("add {name}, {name}, {one_of([1, 1, -1, -1, 2, -2], edit rng)}\n")
+  }
+
+  ending = one_of(["bne r9, 0", "bge r9, 1", "and r5, r9, 3\nbne r5, 0"], edit rng)
+  assembler.assemble("{text}sub r9, r9, 1\n{ending}, again\njump top").program
+}
+
+fn tight_statement(target: Str, edit rng: Rng) -> Text {
+  data = "r{1 + rng.below(3)}"
+  (a, b) = ("r{one_of([1, 2, 3, 6, 9], edit rng)}", "r{1 + rng.below(3)}")
+  x = one_of([a[..], b, "r9", "1", "3"], edit rng)
+  arithmetic = one_of(["add", "sub", "mul", "and", "or", "xor", "shl", "shr"], edit rng)
+  access = one_of(["load {data}", "store {a}"], edit rng)
+  match rng.below(20) {
+    0..=2 => "{arithmetic} {data}, {data}, {x}"
+    3 => "{arithmetic} {data}, {a}, {data}"
+    4 => "mul {data}, {data}, {x}\nadd {data}, {data}, {a}"
+    5 => "set {data}, {a}"
+    6 => "set r5, {data}\nset {data}, {b}\nset {b}, r5"
+    7..=11 => "{access}, r{7 + rng.below(2)}, {rng.below(4)}"
+    12 | 13 => "mul r5, {a}, 11\nand r5, r5, 31\n{access}, r5, {rng.below(32)}"
+    14 => "{access}, r6, {20 + rng.below(20)}"
+    15 => "load r1, r1, {one_of(["0", "3", "r6", "r9"], edit rng)}"
+    16 => "{access}, r4, 0\nadd r4, r{7 + rng.below(2)}, 1"
+    else => "and r5, {a}, 1\n{one_of(["beq", "bne"], edit rng)} r5, 0, {target}"
+  }
+}
+
 // An interval as README.md describes it, worked out one instruction at a time.
 pub data PlainInterval { pcs: List<Int> = [], block_runs: Map<Int, Int> = Map() }
 

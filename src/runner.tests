@@ -1,7 +1,7 @@
 import ./assembler
 import ./code { Op }
 import ./digest
-import ./helpers { Line, application_of, plain_interval, program_of }
+import ./helpers { Line, application_of, plain_interval, program_of, tight_loop_of }
 
 // Runs both ways in several stretches, and compares everything after each.
 fn expect_agreement(program: Program, size: Int, patience: Size = 0) {
@@ -34,6 +34,12 @@ test "the runner agrees with the plain machine" (lines: List<Line>, size: u8, pa
 test "it agrees on programs with loops and routines" (seed: u64, size: u16, patience: u8) {
   // Words are only fetched ahead in a large memory.
   expect_agreement(application_of(seed, each(1100, 1 << 17)), size % 2000, patience % 4)
+}
+
+test "it agrees on short loops whose loads and stores meet" (seed: u64) {
+  for more in 0..20 {
+    expect_agreement(tight_loop_of(seed *% 20 +% u64(more)), 250, more % 3)
+  }
 }
 
 test "it goes on when its traces have used up the slots" {
