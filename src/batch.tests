@@ -40,6 +40,13 @@ test "an operation on either side of a branch is carried" {
   ) == 300
 }
 
+test "a load that only some passes make reads the right words" {
+  branch = each("beq", "bne")
+  expect passes_run(
+    "and r3, r9, 4\n{branch} r3, 0, skip\nload r2, r9, 50\nadd r1, r1, r2\nskip: set r2, 0"
+  ) == 300
+}
+
 test "it stops before a fault" {
   expect passes_run("load r2, r9, -1") == 0
   expect passes_run("load r1, r1, 401") == 0

@@ -24,6 +24,7 @@ test "a loop has no plan if a pass needs more than that from the last" {
     "add r1, r1, r2\nadd r2, r2, r1",
     "add r1, r1, 3\nxor r1, r1, r9\nmul r1, r1, 5",
     "blt r9, 7, skip\nload r1, r1, 0\nskip:",
+    "load r2, r1, 0\nblt r9, 7, skip\nset r1, r2\nskip:",
     "load r1, r1, 0\nstore r9, r9, 0",
     "blt r1, 7, skip\nadd r1, r1, r9\nskip:",
   )

@@ -76,6 +76,41 @@ test "a fault that comes once the code is compiled is reported in the same way" 
   expect_agreement(program, 1000)
 }
 
+test "a jump to just past the code faults, whether or not a trace knows its target" {
+  source = "add r1, r{each(0, 2)}, {each(-1, 2)}\njr r1"
+  expect_agreement(assembler.assemble(source).program, 100)
+}
+
+test "a short branch may end at a halt" {
+  source = "{each("beq", "bne")} r1, 0, skip\nadd r2, r2, 1\nskip: halt r2"
+  expect_agreement(assembler.assemble(source).program, 100)
+}
+
+test "a tally starts at 0, though its slot held a constant before the slots ran out" {
+  var source = "top:\n"
+  for i in 0..40_000 {
+    source.add("beq r2, {i}, skip{i}\nadd r1, r1, {-i}\nskip{i}:\n")
+  }
+
+  expect_agreement(assembler.assemble("{source}jump top").program, 10_000)
+}
+
+// A large memory, and enough work before an access that its word is fetched ahead.
+fn fetching(first: Str, last: Str) -> Program {
+  work = "add r7, r7, 12345\nxor r8, r8, r7\nmul r8, r8, r7\n".repeat(6)
+  assembler.assemble(".memory 270000\ntop: {first}\n{work}{last}\njump top").program
+}
+
+test "fetching ahead doesn't move a fault before an earlier one" {
+  program = fetching("load r3, r1, -1", "div r2, r9, r1\nand r2, r2, 0x1ffff\nstore r7, r2, 0")
+  expect_agreement(program, 2000)
+}
+
+test "or use part of an address before it's known" {
+  program = fetching("add r9, r9, 777", "and r2, r9, 0x1ffff\nxor r6, r2, 5\nstore r9, r2, r6")
+  expect_agreement(program, 2000)
+}
+
 test "fetching words ahead changes nothing" {
   address = each(
     "shr r2, r7, 47",
