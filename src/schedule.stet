@@ -5,7 +5,7 @@ import ./lookahead
 import ./trace { Trace }
 
 // Words are fetched this many accesses before they're needed, if their addresses are known by then.
-const fetch_distance = 16
+const fetch_distance = 48
 
 // It isn't worth fetching a word fewer steps ahead than this, or from a range that fits in a cache.
 const least_lead = 8
