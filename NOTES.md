@@ -4,6 +4,7 @@
 - **Where does an interval end?** The spec counts whole blocks, and a fixed number of instructions would cut one in two. So an interval ends with the first block that brings it to the size asked for, and lengths differ a little.
 - **May a snapshot begin early, to warm the caches?** The spec says that it replays precisely its interval, so it doesn't. It carries a record of recent memory use and branches instead.
 - **Must a snapshot hold the whole memory?** The spec asks only that it replay its interval, so it has just the words that the slice uses. It can't be used to run on past the slice.
+- **How sure must the "exact instruction count" be?** The fast first pass isn't proved as a whole, and checking all of it is six to ten times slower. So by default only the slices and spot checks are compared with a plain run, and `--check` compares everything.
 
 ## Rules that must always hold
 1. The slices' weights add up to the run's exact instruction count.

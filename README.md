@@ -84,16 +84,35 @@ A program has an instruction on each line, and runs from the first. Below, x is 
 The detailed model is a core that issues one instruction a cycle, in order, and waits for operands. A multiplication takes 3 cycles and a division 20. A load takes 3, 14 or 120, from a 32 KiB cache, a 512 KiB cache or memory. A wrongly predicted branch costs 12. Fetching instructions is free.
 
 ## What's proved
-- The slices' weights add up to the instruction count of the first pass, whose intervals have no gaps or overlaps. Each slice is an interval of its own phase, and weighs exactly what that phase ran.
-- An interval's 16 numbers depend only on its block counts, and intervals with the same numbers are in the same phase.
-- A snapshot's file reads back as it was written.
-- An estimate is only given for one slice of each phase, all labeled with the same run, and with weights that add up to that run. It's the sum of the slices' scaled cycles. Scaling each one to its weight is only tested.
+src/model.stet defines a run for the claims to use. The plain interpreter is proved to follow it, faults included.
+
+| Rule | Where its proof stops |
+|-|-|
+| The slices' weights add up to the first pass's instruction count, and its intervals have no gaps or overlaps. Each slice is an interval of its own phase, and weighs exactly what that phase ran. | That the program really runs that many instructions is only certain with `--check`. |
+| Intervals with identical block counts are in the same phase. | The counts are those that the first pass found. |
+| A snapshot replays just the instructions that its program runs from where it was taken, in order, with the same addresses and words, and as many as its label says. That replay is never refused, and the file reads back as it was written. | That the machine was then in its interval's starting state is checked by a hash. |
+| A snapshot restores the place, the registers, the count and every word that it keeps. It has one word for each address that it marks, and marks none outside the memory. Taking it leaves the machine as it was. | Its warm-up is only tested. |
+| Each phase's slice is listed once for the second pass, with its own weight, interval and start, and a snapshot has the label that it was asked for. | That each comes back from the cores just once, and from the right start, is checked on every run. |
+| An estimate is only given for one slice of each phase, all labeled with the same run, and with weights that add up to that run. It's the sum of each slice's cycles × weight ÷ instructions, each rounded to the nearest cycle. | The cycles come from the timing model, which is only tested. |
+
+The first pass isn't proved as a whole. These parts of it are, each by itself.
+- Running a single block does what the model says.
+- Each simplification of a trace's arithmetic, tests and choices keeps its value, and a load or a division is only found to be needless if it can't fault.
+- A batch never moves a load or a store ahead of an earlier store to the same word, if its plan has the right strides and order. Following a chain of links gives the right places, whatever was guessed.
+- A checkpoint gives back the machine that it was made from.
 
 ## What's checked on every run
-Each slice is run by a second, plain interpreter, and has to match a 64-bit hash of the block counts and final registers that the first pass found. Its snapshot has its length, and a hash of the order in which that plain run took its blocks. The snapshot is replayed before it's saved and whenever it's used, and is refused if either differs or if it lacks a word that it needs. Its file has a checksum.
+Every store updates a 64-bit digest of the whole memory. A stretch's *fingerprint* is a 64-bit hash of its block counts, and of the machine at both its ends: the place, the registers, the count and that digest. If one of the first four checks fails, that's a bug in `slicepick`, which panics and saves nothing.
+- Each slice is run by the plain interpreter, and has to have the fingerprint that the first pass found. The first pass doesn't record the order of its blocks, so that isn't compared, but the same starting state can only give one order.
+- So do short stretches all through the first pass, which come to one instruction in 512. **A rare mistake outside those and the slices can still go unnoticed.** With `--check`, every interval has to match, and the count and the answer have to be exact. That makes the picks above six to ten times slower.
+- The memory has to match its digest at the end of the first pass, and of each part of the second. With the largest memory, that takes 0.1 s.
+- Before the folder appears, there has to be just one snapshot for each phase, with its slice's weight, interval, start and length.
+- A snapshot has a hash of the order of its blocks. It's replayed before it's saved and whenever it's used, and is refused if that differs or if it lacks a word that it needs. Its file has a checksum, and is refused if its marks and words don't agree.
 
 ## What's only tested
-- The first pass, with its traces and batches, computes and counts what the plain interpreter does. Each snapshot is taken at the right place, restores the registers and the words that its slice uses, has its slice's weight and warm-up, and replays precisely its interval. These are compared with a plain run of generated programs.
-- The results are the same on one core as on several, and snapshots from the first version still open. `slow/suite.sh`, which is run by hand, checks an optimized build's speed and its answers on a long run.
+- The rest of the first pass: building, ordering and running traces, planning and filling batches, and counting their blocks. These are compared with a plain run of generated programs, and of the whole sample.
+- Each snapshot has a plain run's warm-up, and is saved under its phase's name.
+- The results are the same on one core as on several, and snapshots from the first version still open. `slow/suite.sh`, which is run by hand, checks an optimized build's speed and its answers on a long run, with `--check`.
 - The folder appears whole or not at all, despite a kill, a power cut, a failing disk or another run, and replaces nothing.
+- The checks above notice a wrong store, a miscount or a wrong starting state, and pass a run that's right.
 - The assembler, the timing model, the quality of the phases and the estimate, and all that's printed.
