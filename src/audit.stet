@@ -26,8 +26,6 @@ pub simd fn check_all(program: Program, recorded: Profile) {
     start_hash = trail.state_hash(running)
     var followed = Trail.new()
     for _ in 0..interval.instructions {
-      invariant is_on_course(program, running)
-
       if running.is_halted { disagree() }
       followed.follow(running.step(program) catch _ { disagree() })
     }

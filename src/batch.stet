@@ -369,13 +369,8 @@ fn independent_passes(accesses: [Access], cells: [Int], most: Size) -> Size {
   }
 
   var count = most
-  for done, late in accesses {
+  for late in accesses {
     invariant count <= most
-    invariant if are_strides_true {
-      every at in 0..done {
-        every early in accesses { is_in_order(early, accesses[at], cells, count) }
-      }
-    }
 
     if not late.is_store { continue }
     spec so_far = count

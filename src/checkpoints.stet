@@ -62,11 +62,7 @@ pub fn Checkpoint.machine(take self, memory_words: Size) -> Machine {
 fn patch(edit memory: [Int], pages: [(Size, List<Int>)]) {
   claim every at, word in memory { is_patched(pages, at, (old memory)[at], word) }
 
-  for done, (address, page) in pages {
-    invariant every at, word in memory { is_patched(pages[..done], at, (old memory)[at], word) }
-
-    memory[address..][..page.size].copy_from(page)
-  }
+  for (address, page) in pages { memory[address..][..page.size].copy_from(page) }
 }
 
 spec fn is_patched(pages: [(Size, List<Int>)], address: Int, before: Int, after: Int) -> Bool {
@@ -143,8 +139,6 @@ fn changed_pages(memory: [Int], base: [Int]) -> List<Size>? {
 
   var changed = List<Size>()
   for address in 0..memory.size by page_words {
-    invariant are_all_changes(changed, memory, base, address)
-
     page = memory[address..].first_items(page_words)
     if is_same(page, if base.is_empty() { zeros } else { base[address..] }) { continue }
     changed.push(address)
@@ -169,14 +163,7 @@ simd fn is_same(page: [Int], other: [Int]) -> Bool {
   }
 
   var differences = 0
-  for at, word in page {
-    invariant if differences == 0 {
-      every earlier in 0..at { page[earlier] == other[earlier] }
-    }
-
-    differences |= word ^ other[at]
-  }
-
+  for at, word in page { differences |= word ^ other[at] }
   differences == 0
 }
 

@@ -35,8 +35,6 @@ spec fn all_ran_in(one: [BlockCount], other: [BlockCount]) -> Bool {
 pub proof fn one_tidy_list(one: [BlockCount], other: [BlockCount], sizes: [u32]) {
   require is_tidy(one, sizes), is_tidy(other, sizes), are_same(one, other)
   claim one == other
-
-  same_members_sorted(one, other, (a, b) => a.pc < b.pc)
 }
 
 pub type Counts {
@@ -67,8 +65,6 @@ pub fn Counts.take_all(edit self, sizes: [u32]) -> List<BlockCount> {
   @seen.sort()
   var blocks = List<BlockCount>()
   for done, pc in @seen {
-    invariant is_tidy(blocks, sizes), @runs.size == old @runs.size
-    invariant every earlier in 0..done { @runs.get(@seen[earlier]) == 0 }
     invariant every block in blocks {
       (old @runs).get(block.pc) == block.runs
         and @runs.get(block.pc) == 0

@@ -204,7 +204,6 @@ pub fn Graph.equality(edit self, a: Value, b: Value) -> Node {
       }
     } by {
       prove at(values, masked.a) == shr(at(values, shifted.a), count)
-      prove at(values, a) == (at(values, masked.a) & bits) and at(values, b) == wanted
       shift_moves_across(at(values, shifted.a), bits, wanted, count)
     }
 
@@ -370,7 +369,6 @@ proof fn associates(operation: Operation, a: Int, b: Int, c: Int) {
 
   prove (a *% b) *% c == a *% (b *% c)
   prove (a & b) & c == a & (b & c) by bits
-  prove (a | b) | c == a | (b | c) by bits
   prove (a ^ b) ^ c == a ^ (b ^ c) by bits
 }
 

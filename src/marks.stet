@@ -41,8 +41,6 @@ pub spec fn all_below(marks: [u64], memory_words: Int) -> Bool {
 pub fn are_within(marks: [u64], memory_words: Size) -> Bool {
   claim result == all_below(marks, memory_words)
 
-  spec spare = (marks.get(memory_words / 64) else 0) >> (memory_words % 64)
-  prove spare == 0 or has(marks, memory_words + spare.trailing_zeros())
   marks.size == memory_words.ceil_div(64)
     and (marks.get(memory_words / 64) else 0) >> (memory_words % 64) == 0
 }
@@ -52,8 +50,6 @@ pub simd fn count(marks: [u64]) -> Int {
 
   var total = 0
   for done, bits in marks {
-    invariant total == rank(marks, 64 * done)
-
     total += bits.count_ones()
     proof rank_in_group(marks, done, 64)
   }
@@ -70,7 +66,6 @@ pub inline fn add(edit marks: [u64], address: Size) -> Bool {
 
   (bits, bit) = (marks[address / 64], u64(1) << (address % 64))
   marks[address / 64] = bits | bit
-  proof set_bit_if(bits, address % 64, true)
   bits & bit == 0
 }
 
@@ -81,14 +76,9 @@ pub inline fn zero(marks: [u64], edit memory: [Int]) {
   }
 
   for group, bits in marks {
-    invariant every at in 0..memory.size {
-      memory[at] == if at < 64 * group and has(marks, at) { 0 } else { (old memory)[at] }
-    }
-
     var left = bits
     spec var next = 64 * group
     while left != 0 {
-      invariant is_rest(marks, group, left, next)
       invariant every at in 0..memory.size {
         memory[at] == if at < next and has(marks, at) { 0 } else { (old memory)[at] }
       }
@@ -111,6 +101,7 @@ pub inline fn gather(marks: [u64], memory: [Int]) -> List<Int> {
   var words = List<Int>()
   words.reserve_exact(count(marks))
   for group, bits in marks {
+    // The earlier groups are done, and within this one so is every address below `next`.
     invariant is_gathered(marks, memory, words, 64 * group)
 
     var left = bits
@@ -129,10 +120,7 @@ pub inline fn gather(marks: [u64], memory: [Int]) -> List<Int> {
       spec next = address + 1
     }
 
-    proof {
-      none_are_left(marks, group, next)
-      same_rank(marks, next, 64 * group + 64)
-    }
+    proof { none_are_left(marks, group, next) }
   }
 
   words
@@ -164,9 +152,6 @@ pub fn Places.of(marks: [u64]) -> Places {
   groups.reserve_exact(marks.size)
   for done, bits in marks {
     invariant groups.size == done, below == rank(marks, 64 * done)
-    invariant every at, group in groups {
-      group.bits == marks[at] and group.rank == rank(marks, 64 * at)
-    }
 
     groups.push(Group { bits, rank: below })
     below += bits.count_ones()
@@ -222,15 +207,6 @@ proof fn lowest_bit(bits: u64, left: u64, from: Int) {
 proof fn none_are_left(marks: [u64], group: Int, next: Int) {
   require is_rest(marks, group, 0, next)
   claim every at in next..64 * group + 64 { not has(marks, at) }
-
-  no_high_bits(marks[group], next - 64 * group)
-}
-
-proof fn no_high_bits(bits: u64, from: Int) {
-  require 0 <= from <= 64, bits ^ low_bits(bits, from) == 0
-  claim every k in 0..64 {
-    if from <= k { not has_bit(bits, k) }
-  } by bits
 }
 
 // A store to a gathered word is a store to the word that it came from, and to no other.
@@ -242,17 +218,6 @@ pub proof fn stays_gathered(marks: [u64], memory: [Int], words: [Int], address: 
     words.with_item_at(rank(marks, address), word),
     64 * marks.size,
   )
-
-  prove every at in 0..64 * marks.size {
-    if has(marks, at) and at != address { rank(marks, at) != rank(marks, address) }
-  } by {
-    rank_grows(marks, min(at, address), max(at, address))
-  }
-}
-
-proof fn rank_grows(marks: [u64], marked: Int, above: Int) {
-  require has(marks, marked), marked < above
-  claim rank(marks, marked) < rank(marks, above)
 }
 
 proof fn same_rank(marks: [u64], from: Int, to: Int) {

@@ -51,7 +51,6 @@ pub fn Survey.of(program: Program) -> Survey {
 
   var sizes = List.filled(program.code.size, u32(1))
   for pc, instruction in reverse program.code {
-    invariant sizes.size == program.code.size
     invariant every at, size in sizes {
       size == if at < pc { 1 } else { model.block_size(program, at) }
     }

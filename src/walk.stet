@@ -45,12 +45,7 @@ pub fn Walk.follow(edit self, links: [Int], start: Int, edit to: [Int]) -> Size 
   }
 
   found = @places[first + 1..].first_items(to.size)
-  prove every at in first..first + found.size { links.get(@places[at]) == Int(@places[at + 1]) }
-  for k, place in found {
-    invariant every earlier in 0..k { to[earlier] == @places[first + 1 + earlier] }
-
-    to[k] = place
-  }
+  for k, place in found { to[k] = place }
 
   (@last_start, @next_start) = (first, first + found.size)
   found.size
