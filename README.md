@@ -98,7 +98,7 @@ src/model.stet defines a run for the claims to use. The plain interpreter is pro
 The first pass isn't proved as a whole. These parts of it are, each by itself.
 - Running a single block does what the model says.
 - Each simplification of a trace's arithmetic, tests and choices keeps its value, and a load or a division is only found to be needless if it can't fault.
-- A batch never moves a load or a store ahead of an earlier store to the same word, if its plan has the right strides and order. Following a chain of links gives the right places, whatever was guessed.
+- The passes that a batch finds to be independent can run side by side with no load or store overtaking a store to the same word, if its plan has the right strides and order. Following a chain of links gives the right places, whatever was guessed.
 - A checkpoint gives back the machine that it was made from.
 
 ## What's checked on every run
