@@ -2,7 +2,6 @@
 //
 // It begins a block at a time, and compiles a trace from each block that has run often. It has to
 // agree with Machine.step, and shares only the digest with it, so that each checks the other.
-import arrays
 import ./batch { Batch }
 import ./code { Program, register_count }
 import ./compiler { Compiled }
@@ -290,7 +289,17 @@ fn Runner.run_loop(edit self, edit running: Machine, budget: Int) -> Int {
 }
 
 spec fn state_in(pc: Size, slots: [Int], memory: [Int]) -> State {
-  State { pc, registers: arrays.filled_by(at => slots.get(at) else 0), memory, is_halted: false }
+  State { pc, registers: registers_in(slots), memory, is_halted: false }
+}
+
+spec fn registers_in(slots: [Int]) -> [Int; register_count] {
+  opaque
+
+  claim every at, value in result { value == (slots.get(at) else 0) }
+
+  var registers = [0; register_count]
+  for at in 0..register_count { registers[at] = slots.get(at) else 0 }
+  registers
 }
 
 // Runs one block, and returns where the next begins, or none if it halts. The digest comes after
