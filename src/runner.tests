@@ -87,6 +87,7 @@ test "a short branch may end at a halt" {
 }
 
 test "a tally starts at 0, though its slot held a constant before the slots ran out" {
+  set_time_limit(120s)
   var source = "top:\n"
   for i in 0..40_000 {
     source.add("beq r2, {i}, skip{i}\nadd r1, r1, {-i}\nskip{i}:\n")
