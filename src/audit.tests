@@ -57,6 +57,13 @@ test "it notices one wrong store, though a later interval overwrites that" {
   expect_panic("ran differently", () => check_all(right, recorded))
 }
 
+test "it notices two stores that went to the wrong words" {
+  right = assembler.assemble(".memory 4\nset r1, 1\nstore r1, r0, 0\nstore r1, r0, 1\nhalt r0")
+  wrong = assembler.assemble(".memory 4\nset r1, 1\nstore r1, r0, 2\nstore r1, r0, 3\nhalt r0")
+  recorded = profile.record(wrong.program, 1000, none)
+  expect_panic("ran differently", () => check_all(right.program, recorded))
+}
+
 type Slip = fingerprint | longer | total | answer | no_answer | lost_interval
 
 test "it notices a slip in any part of the record" {
