@@ -20,6 +20,17 @@ test "a wrong bit, or the same one in two words, gives another digest" {
   }
 }
 
+// Mistakes in a loop are alike from word to word, and mustn't cancel each other.
+test "so does each way of making one mistake in some of ten words" (first: Int, bit: u8) {
+  // The last of these steps is a common one in programs that hash.
+  step = each(0, 1, Int.wrap(u64(0x9e37_79b9_7f4a_7c15)))
+  digests = List.filled_by(1 << 10, wrong => {
+    of(List.filled_by(10, at => first +% (at + 1) *% step +% (((wrong >> at) & 1) <<% (bit % 64))))
+  })
+
+  expect Set.of(digests).size == digests.size
+}
+
 test "so does a word in the wrong place" {
   expect of([5, 0]) != of([0, 5]) and of([1, 2, 3]) != of([3, 2, 1])
 }
