@@ -37,6 +37,13 @@ fn run_checked(runner_source: Str) -> SpotChecks {
 
 test "spot checks keep to their share of the run" { expect run_checked(two_loops).checked == 420 }
 
+test "they keep to it in a long interval too" {
+  program = assembler.assemble("{"add r1, r1, 1\n".repeat(63)}jump 0").program
+  var fast = Runner.new(program), running = Machine.new(program), checks = SpotChecks.new()
+  _ = checks.run_until(program, edit fast, edit running, 100_000_000)
+  expect checks.checked == 12 * 16_384
+}
+
 test "they notice a wrong store or a miscount that begins late in the run" {
   (right, wrong) = each(("r1, r0, 0", "r1, r0, 1"), ("store r1", "store r2"), ("beq", "bne"))
   source = two_loops.replace(right, wrong)
