@@ -8,7 +8,7 @@ import ./runner { Runner }
 import ./trail { Trail }
 
 // This is long enough for a few of the longest traces, or for a whole batch.
-const spot_size = 1 << 14
+const default_spot_size = 1 << 14
 
 // The plain machine can be ten times slower, so it only runs one instruction in this many.
 const instructions_per_check = 512
@@ -43,9 +43,11 @@ spec fn is_on_course(program: Program, running: Machine) -> Bool {
 }
 
 // Checks the start of an interval every so often, all through a run.
-pub type SpotChecks { checked: Int = 0 }
+pub type SpotChecks { spot_size: Size, checked: Int = 0 }
 
-pub fn SpotChecks.new() -> SpotChecks { SpotChecks {} }
+pub fn SpotChecks.new(spot_size: Size = default_spot_size) -> SpotChecks {
+  SpotChecks { spot_size }
+}
 
 // Does what `fast.run_until` does, and panics if it finds that to be wrong.
 pub fn SpotChecks.run_until(
@@ -61,7 +63,7 @@ pub fn SpotChecks.run_until(
 
   start = running.executed
   if @checked <= start / instructions_per_check {
-    (spot_goal, start_hash) = (min(goal, start + spot_size), trail.state_hash(running))
+    (spot_goal, start_hash) = (min(goal, start + @spot_size), trail.state_hash(running))
     expected = look_ahead(program, edit running, spot_goal)
     blocks = fast.run_until(edit running, spot_goal)
     if trail.fingerprint(start_hash, blocks, running) != expected { disagree() }

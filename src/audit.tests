@@ -50,6 +50,28 @@ test "they notice a wrong store or a miscount that begins late in the run" {
   expect_panic("ran differently", () => { _ = run_checked(source) })
 }
 
+// Checks of 8 to 10 instructions have to come at least once in 5,120.
+test "no mistake of 6,000 instructions falls between them" (start: u16, interval: u16) {
+  source = """
+    .memory 1
+    before: add r1, r1, 1
+            blt r1, {start % 5000}, before
+    during: add r2, r2, 1
+            store r2, r0, 0
+            blt r2, 2000, during
+            halt r0
+    """
+
+  expect_panic("ran differently", () => {
+    program = assembler.assemble(source).program
+    var fast = Runner.new(assembler.assemble(source.replace("store r2", "store r0")).program)
+    var running = Machine.new(program), checks = SpotChecks.new(spot_size: 8)
+    while not running.is_halted {
+      _ = checks.run_until(program, edit fast, edit running, running.executed + interval + 1)
+    }
+  })
+}
+
 test "the full check accepts a run that's right" (seed: u64, size: u16) {
   program = application_of(seed)
   recorded = profile.record(program, size % 3000 + 1, 20_000) catch _ { return }
