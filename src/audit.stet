@@ -42,8 +42,8 @@ spec fn is_on_course(program: Program, running: Machine) -> Bool {
     and model.after(program, model.initial(program), running.executed) == state_of(running)
 }
 
-// Checks the start of an interval every so often, all through a run.
-pub type SpotChecks { spot_size: Size, checked: Int = 0 }
+// Checks a short stretch every so often, all through a run, however long its intervals are.
+pub type SpotChecks { spot_size: Size, checked: Int = 0 } where spot_size > 0
 
 pub fn SpotChecks.new(spot_size: Size = default_spot_size) -> SpotChecks {
   SpotChecks { spot_size }
@@ -61,19 +61,23 @@ pub fn SpotChecks.run_until(
     counts.is_tidy(result, fast.block_sizes()) and fast.block_sizes() == (old fast).block_sizes()
   }
 
-  start = running.executed
-  if @checked <= start / instructions_per_check {
+  while not running.is_halted and max(running.executed, @next_due()) < goal {
+    earlier = fast.run_until(edit running, @next_due())
+
+    start = running.executed
     (spot_goal, start_hash) = (min(goal, start + @spot_size), trail.state_hash(running))
     expected = look_ahead(program, edit running, spot_goal)
     blocks = fast.run_until(edit running, spot_goal)
     if trail.fingerprint(start_hash, blocks, running) != expected { disagree() }
 
-    fast.carry_over(blocks)
+    fast.carry_over(earlier + blocks)
     @checked += running.executed - start
   }
 
   fast.run_until(edit running, goal)
 }
+
+fn SpotChecks.next_due(self) -> Int { @checked * instructions_per_check }
 
 fn disagree() -> never {
   panic("the first pass and the plain machine ran differently")

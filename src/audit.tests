@@ -1,12 +1,12 @@
 import ./assembler
 import ./helpers { application_of, expect_panic, plain_interval }
 
-test "a spot check changes neither the run nor its counts" (seed: u64, size: u16) {
+test "spot checks change neither the run nor its counts" (seed: u64, size: u16) {
   program = application_of(seed)
   var plain = Machine.new(program), running = Machine.new(program)
   expected = plain_interval(program, edit plain, size % 20_000 + 1) catch _ { return }
 
-  var checks = SpotChecks.new(), fast = Runner.new(program)
+  var checks = SpotChecks.new(each(1, default_spot_size)), fast = Runner.new(program)
   blocks = checks.run_until(program, edit fast, edit running, size % 20_000 + 1)
   expect running == plain and checks.checked > 0
   expect Map.of(blocks, block => (Int(block.pc), Int(block.runs))) == expected.block_runs
