@@ -34,3 +34,9 @@ test "going round a ring again adds nothing to the record" {
 
   expect 1000 < walk.places.size < 1100
 }
+
+test "a walk of a few links at a time doesn't grow without end" {
+  var walk = Walk.new(), found = [0; 8]
+  for _ in 0..200_000 { expect walk.follow([0], 0, edit found) == 8 }
+  expect walk.places.size < 1_200_000
+}
