@@ -14,12 +14,15 @@ pub type Walk {
   last_start: Size = 0,
   next_start: Size = 0,  // Where in `places` the next call will probably begin.
 }
+  claim @places.size <= 2 * max_kept
 
 pub fn Walk.new() -> Walk { Walk {} }
 
 // Fills `to` with the places that come after `start`. It stops before a link that leads outside
 // `links`, and returns how many it found.
 pub fn Walk.follow(edit self, links: [Int], start: Int, edit to: [Int]) -> Size {
+  require to.size + slack < max_kept
+
   // Whatever it guessed, each place is what the one before it links to.
   claim result <= to.size
   claim every k in 0..result {
