@@ -30,7 +30,11 @@ pub fn Walk.follow(edit self, links: [Int], start: Int, edit to: [Int]) -> Size 
   }
 
   if not (0 <= start < links.size) { return 0 }
-  first = @find(u32(start), to.size) else @restart(u32(start))
+  first = if @find(u32(start), to.size) is some(at) and at < max_kept {
+    at
+  } else {
+    @restart(u32(start))
+  }
 
   wanted = first + to.size + slack
   known = first + checked(links, @places[first..].first_items(to.size + slack + 1))
@@ -62,7 +66,6 @@ fn Walk.find(self, place: u32, count: Size) -> Size? {
 
   near = @next_start - @last_start + count + slack
   if @places.first_items(near).find(place) is some(at) { return at }
-  if @last_start >= max_kept { return none }
   @last_start + try @places[@last_start..].first_items(near).find(place)
 }
 
