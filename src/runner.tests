@@ -1,3 +1,4 @@
+import bytes
 import ./assembler
 import ./code { Op }
 import ./digest
@@ -51,6 +52,20 @@ test "it goes on when its traces have used up the slots" {
   }
 
   expect_agreement(assembler.assemble("{source}jump top").program, 40_000)
+}
+
+fn Runner.bytes_held(self) -> Int { bytes.memory_size(self) else panic("it can't be measured") }
+
+test "a block that never runs takes no more memory as a stretch goes on" {
+  program = assembler.assemble("top: beq r1, 1, skip\nadd r2, r2, 1\nskip: jump top").program
+  var running = Machine.new(program), runner = Runner.new(program), held = List<Int>()
+  for _ in 0..20 {
+    runner.spend(edit running, 100)
+    runner.settle(edit running, 100)
+    held.push(runner.bytes_held())
+  }
+
+  expect held[19] == held[9]
 }
 
 test "a load that's skipped doesn't fault, even with no memory at all" {
