@@ -42,6 +42,7 @@ pub type Counts {
   seen: List<u32> = [],  // The blocks that have run, so that a large program's aren't all searched.
 }
   claim every pc, runs in @runs { runs == 0 or @seen.any(each => each == pc) }
+  claim @seen.size <= @runs.size
 
 pub fn Counts.new(code_size: Size) -> Counts { Counts { runs: List.filled(code_size, 0) } }
 
