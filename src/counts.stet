@@ -40,17 +40,23 @@ pub proof fn one_tidy_list(one: [BlockCount], other: [BlockCount], sizes: [u32])
 pub type Counts {
   runs: List<Int>,
   seen: List<u32> = [],  // The blocks that have run, so that a large program's aren't all searched.
+  is_seen: List<Bool>,
 }
-  claim every pc, runs in @runs { runs == 0 or @seen.any(each => each == pc) }
-  claim @seen.size <= @runs.size
+  claim @is_seen.size == @runs.size and every pc, runs in @runs {
+    if @is_seen[pc] { @seen.any(each => each == pc) } else { runs == 0 }
+  }
+  // The list is never longer than the code, however long the stretch.
+  claim @seen.size <= @runs.size and @seen.size <= @is_seen.count(is_seen => is_seen)
 
-pub fn Counts.new(code_size: Size) -> Counts { Counts { runs: List.filled(code_size, 0) } }
+pub fn Counts.new(code_size: Size) -> Counts {
+  Counts { runs: List.filled(code_size, 0), is_seen: List.filled(code_size, false) }
+}
 
-// `runs` may be negative, to correct an earlier number.
+// `runs` may be 0, or negative to correct an earlier number.
 pub inline fn Counts.add(edit self, pc: Size, runs: Int) {
   claim @runs == (old @runs).with_item_at(pc, (old @runs)[pc] + runs)
 
-  if @runs[pc] == 0 { @seen.push(u32(pc)) }
+  if not replace(edit @is_seen[pc], true) { @seen.push(u32(pc)) }
   @runs[pc] += runs
 }
 
@@ -77,6 +83,7 @@ pub fn Counts.take_all(edit self, sizes: [u32]) -> List<BlockCount> {
       runs == (old @runs)[at] or blocks.any(block => block.pc == at)
     }
 
+    @is_seen[pc] = false
     runs = replace(edit @runs[pc], 0)
     if runs != 0 { blocks.push(BlockCount { pc, size: sizes[pc], runs }) }
   }
