@@ -68,6 +68,28 @@ test "a block that never runs takes no more memory as a stretch goes on" {
   expect held[19] == held[9]
 }
 
+// Runs each body in a busy loop of its own, one after another.
+fn after_loops(bodies: [Text]) -> Runner {
+  var source = ".memory 400\n"
+  for i, body in bodies {
+    source.add("add r9, r10, 300\nloop{i}:\n{body}sub r9, r9, 1\nbne r9, 0, loop{i}\n")
+  }
+
+  program = assembler.assemble("{source}halt r0").program
+  var plain = Machine.new(program), fast = Machine.new(program)
+  var runner = Runner.new(program, patience: 1)
+  while not fast.is_halted { _ = runner.run_until(edit fast, fast.executed + 500) }
+  while not plain.is_halted { _ = plain.step(program) }
+  expect fast == plain
+  runner
+}
+
+test "a hundred loops in batches take little memory" {
+  body = "set r1, r9\n" + "xor r1, r1, 5\nmul r1, r1, 3\n".repeat(13)
+  runner = after_loops(List.filled(100, body))
+  expect runner.loops.size == 100 and runner.bytes_held() < 2_000_000
+}
+
 test "a load that's skipped doesn't fault, even with no memory at all" {
   source =
     ".memory {each(0, 1)}\ntop: beq r1, 0, skip\nload r2, r0, 9\nskip: add r3, r3, 1\njump top"
