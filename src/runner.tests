@@ -1,4 +1,5 @@
 import bytes
+import random
 import ./assembler
 import ./code { Op }
 import ./digest
@@ -88,6 +89,23 @@ test "a hundred loops in batches take little memory" {
   body = "set r1, r9\n" + "xor r1, r1, 5\nmul r1, r1, 3\n".repeat(13)
   runner = after_loops(List.filled(100, body))
   expect runner.loops.size == 100 and runner.bytes_held() < 2_000_000
+}
+
+test "whatever its loops do, a runner keeps under 500 bytes for each instruction" (seed: u64) {
+  var rng = random.new(seed)
+  bodies = List.filled_by(
+    40,
+    _ => "set r1, r9\n"
+      + List
+        .filled_by(1 + rng.below(12), _ => {
+          op = Op.all[rng.below(Int(Op.beq))]
+          "{op.word} r1, {if op is :load | :store { "r9" } else { "r1" }}, {1 + rng.below(99)}\n"
+        })
+        .join(""),
+  )
+
+  (few, many) = (after_loops(bodies[..10]), after_loops(bodies))
+  expect many.bytes_held() - few.bytes_held() < 500 * (many.entries.size - few.entries.size)
 }
 
 test "a load that's skipped doesn't fault, even with no memory at all" {
