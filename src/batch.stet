@@ -3,54 +3,61 @@
 // A batch changes nothing until all its columns are filled. So anything unusual just ends it before
 // the pass where that happens: a branch that leaves the loop, a fault, or a word that one pass
 // stores and a later one needs. The runner then does that pass in the ordinary way.
+import ./code { register_count }
 import ./digest
 import ./engine
 import ./graph { Operation, apply, blend }
 import ./plan { Access, Link, Plan, Stage, max_passes, row_size }
 import ./walk { Walk }
 
-pub type Batch { plan: Plan, cells: List<Int> }
-
-pub fn Batch.new(take planned: Plan) -> Batch {
-  var cells = List.filled(planned.cell_count, 0)
-  for (to, number) in planned.constants { cells[to..][..max_passes].fill(number) }
-  Batch { plan: planned, cells }
+// Columns are large, so one Batch serves all of a program's loops.
+pub type Batch {
+  cells: List<Int> = [],
+  walks: List<Walk> = List.filled(register_count, Walk.new()),
 }
 
-// Runs up to `most` passes, and returns how many. Tally 0 counts them too. There's a walk for each
-// register, and the digest comes after the registers.
+pub fn Batch.new() -> Batch { Batch {} }
+
+// Runs up to `most` passes, and returns how many. Tally 0 counts them too. The digest comes after
+// the registers.
 pub simd fn Batch.run(
   edit self,
+  planned: Plan,
   edit registers: [Int],
   edit memory: [Int],
   edit tallies: [Int],
-  edit walks: [Walk],
   most: Int,
 ) -> Int {
+  @cells.grow_to(planned.cell_count, 0)
   edit cells = @cells[..]
-  for (to, register) in @plan.fixed { cells[to..][..max_passes].fill(registers[register]) }
+  edit walks = @walks[..]
+  for (to, number) in planned.constants { cells[to..][..max_passes].fill(number) }
+  for (to, register) in planned.fixed { cells[to..][..max_passes].fill(registers[register]) }
 
   var done = 0
   while done < most {
     wanted = min(max_passes, most - done)
     var count = wanted
-    for stage in @plan.stages {
+    for stage in planned.stages {
       count =
         fill(stage, cells[..stage.to], edit cells[stage.to..], count, registers, memory, edit walks)
       if count == 0 { return done }
     }
 
-    count = independent_passes(@plan.accesses, cells, count)
+    count = independent_passes(planned.accesses, cells, count)
     if count == 0 { return done }
 
-    for access in @plan.accesses {
+    for access in planned.accesses {
       if access.is_store {
         engine.add_to_digest(store(access, cells, count, edit memory), edit registers)
       }
     }
 
-    for (column, register) in @plan.results { registers[register] = cells[column + count - 1] }
-    for (column, tally) in @plan.tallies { tallies[tally] += count_held(cells[column..][..count]) }
+    for (column, register) in planned.results { registers[register] = cells[column + count - 1] }
+    for (column, tally) in planned.tallies {
+      tallies[tally] += count_held(cells[column..][..count])
+    }
+
     tallies[0] += count
     done += count
     if count < wanted { break }

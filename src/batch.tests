@@ -8,14 +8,14 @@ fn passes_run(body: Str, r1: Int = 0, r2: Int = 0) -> Int {
   source = ".memory 400\ntop:\n{body}\nadd r9, r9, 1\nblt r9, 301, top\nhalt r0"
   program = assembler.assemble(source).program
   pass = trace.build_loop(Survey.of(program), 0) else panic("it isn't a loop")
-  var batch = Batch.new(plan.of(pass, program.memory_words) else panic("it has no plan"))
+  planned = plan.of(pass, program.memory_words) else panic("it has no plan")
+  var batch = Batch { cells: List.filled(planned.cell_count, 77) }  // As another loop left them.
 
   var plain = Machine { memory: List.filled_by(400, at => (7 * at + 1) % 400) }
   (plain.registers[1], plain.registers[2]) = (r1, r2)
   var slots = plain.registers.list() + [0], memory = copy plain.memory
   var tallies = List.filled(pass.tally_count, 0)
-  var walks = List.filled(16, Walk.new())
-  passes = batch.run(edit slots, edit memory, edit tallies, edit walks, 1000)
+  passes = batch.run(planned, edit slots, edit memory, edit tallies, 1000)
   while plain.registers[9] < passes { _ = plain.step(program) }
   expect slots == plain.registers.list() + [Int.wrap(plain.digest)] and memory == plain.memory
   passes

@@ -9,9 +9,8 @@ import ./counts { BlockCount, Counts }
 import ./engine { Entry, digest_slot }
 import ./machine { Fault, Machine }
 import ./model { State }
-import ./plan
+import ./plan { Plan }
 import ./trace { Share, Survey }
-import ./walk { Walk }
 
 // Compiling a block takes about as long as running it this many times.
 const default_patience = 48
@@ -46,7 +45,7 @@ type Ledger {
 }
 
 type Loop {
-  batch: Batch,
+  planned: Plan,
   shares: List<Share>,
   tallies: List<Int>,
   size: Size,
@@ -69,7 +68,7 @@ pub type Runner {
   entries: List<Entry>,
   ledgers: Map<Size, Ledger> = Map(),
   loops: Map<Size, Loop> = Map(),
-  walks: List<Walk> = List.filled(register_count, Walk.new()),  // All the loops share these.
+  batch: Batch = Batch.new(),
   entered: List<u32> = [],  // The traces whose runs haven't been added to their blocks'.
 }
 
@@ -256,7 +255,7 @@ fn Runner.try_batches(edit self, head: Size) {
   pass = trace.build_loop(@survey, head) else return
   planned = plan.of(pass, @survey.program.memory_words) else return
   @loops[head] = Loop {
-    batch: Batch.new(planned),
+    planned,
     shares: pass.shares,
     tallies: List.filled(pass.tally_count, 0),
     size: pass.size,
@@ -269,13 +268,8 @@ fn Runner.try_batches(edit self, head: Size) {
 fn Runner.run_loop(edit self, edit running: Machine, budget: Int) -> Int {
   edit looped = @loops[running.pc]
   most = (budget - 1) / looped.size
-  passes = looped.batch.run(
-    edit @compiled.slots,
-    edit running.memory,
-    edit looped.tallies,
-    edit @walks,
-    most,
-  )
+  passes =
+    @batch.run(looped.planned, edit @compiled.slots, edit running.memory, edit looped.tallies, most)
   instructions = share_out(looped.shares, edit looped.tallies, edit @counts, edit @survey)
   running.executed += instructions
 
