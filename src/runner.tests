@@ -108,6 +108,17 @@ test "whatever its loops do, a runner keeps under 500 bytes for each instruction
   expect many.bytes_held() - few.bytes_held() < 500 * (many.entries.size - few.entries.size)
 }
 
+// Every share is added up each time that its trace is settled.
+fn expect_few_shares(program: Program) {
+  built = trace.build(Survey.of(program), 0, trace.max_full_size)
+  expect built.shares.size <= 6 * built.size
+}
+
+test "a chain of short branches is quick to count" {
+  chain = List.filled_by(62, pc => "beq r1, {pc + 1}, {min(pc + 2, 62)}\n").join("")
+  expect_few_shares(assembler.assemble("{chain}jump 0").program)
+}
+
 test "a load that's skipped doesn't fault, even with no memory at all" {
   source =
     ".memory {each(0, 1)}\ntop: beq r1, 0, skip\nload r2, r0, 9\nskip: add r3, r3, 1\njump top"
