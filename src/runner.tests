@@ -119,6 +119,23 @@ test "a chain of short branches is quick to count" {
   expect_few_shares(assembler.assemble("{chain}jump 0").program)
 }
 
+test "so is any tangle of them, and its counts are right" (seed: u64) {
+  var rng = random.new(seed), source = ""
+  (end, reach) = (1 + rng.below(60), 1 + rng.below(20))
+  for pc in 0..end {
+    target = min(pc + 1 + rng.below(reach), end)
+    source.add(match rng.below(12) {
+      0 => "add r2, r2, {pc}\n"
+      1 => "{["bne", "blt", "bge"][rng.below(3)]} r1, {rng.below(32)}, {target}\n"
+      else => "beq r1, {rng.below(32)}, {target}\n"
+    })
+  }
+
+  program = assembler.assemble("{source}add r1, r1, 1\nand r1, r1, 31\njump 0").program
+  expect_few_shares(program)
+  expect_agreement(program, 500, each(0, 3))
+}
+
 test "a load that's skipped doesn't fault, even with no memory at all" {
   source =
     ".memory {each(0, 1)}\ntop: beq r1, 0, skip\nload r2, r0, 9\nskip: add r3, r3, 1\njump top"
