@@ -15,6 +15,10 @@ const max_block_size = 1024
 const max_skip = 24
 const max_span = 64
 
+// Runs whose count has more terms than this get a tally of their own. Or else each branch in a
+// chain would take longer to count than the one before it.
+const max_terms = 4
+
 const max_loop_size = 64
 
 // A loop whose count is known is unrolled, unless it usually makes more passes than this.
@@ -229,7 +233,15 @@ fn Trace.join(edit self, flows: [Flow]) -> Flow? {
     joined.terms.extend(flow.terms)
   }
 
-  joined
+  if joined.terms.size <= max_terms { return joined }
+  @counted(Node { operation: :equal, a: joined.mask, b: always, c: always })
+}
+
+// Adds a test with a tally of its own, and returns the runs in which it holds.
+fn Trace.counted(edit self, check: Node) -> Flow {
+  tally = u16(@tally_count)
+  @tally_count += 1
+  Flow { mask: @graph.push(Node { ..check, number: tally }), terms: [Term { tally, sign: 1 }] }
 }
 
 // Returns the test that holds if a `beq` or a `blt` is taken, or if the other branches aren't.
@@ -245,16 +257,10 @@ fn Trace.fork(edit self, branch: Instruction, flow: Flow) -> (Flow, Flow) {
     check = Node { operation: :equal, a: flow.mask, b: always, c: @graph.push(check) }
   }
 
-  tally = u16(@tally_count)
-  @tally_count += 1
-  holds = Flow {
-    mask: @graph.push(Node { ..check, number: tally }),
-    terms: [Term { tally, sign: 1 }],
-  }
-
+  holds = @counted(check)
   rest = Flow {
     mask: @graph.compute(:bit_xor, holds.mask, flow.mask),
-    terms: flow.terms + [Term { tally, sign: -1 }],
+    terms: flow.terms + [Term { ..holds.terms[0], sign: -1 }],
   }
 
   if branch.op is :beq | :blt { (holds, rest) } else { (rest, holds) }
