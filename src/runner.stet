@@ -199,7 +199,7 @@ fn Runner.run_blocks(edit self, edit running: Machine, budget: Int, has_left_tra
 }
 
 fn Runner.compile(edit self, pc: Size) {
-  built = trace.build(@survey, pc, @full_size)
+  var built = trace.build(@survey, pc, @full_size)
   if not @compiled.has_room(built) {
     for head, _ in @ledgers { @entries[head] = Entry {} }
     @ledgers.clear()
@@ -211,7 +211,7 @@ fn Runner.compile(edit self, pc: Size) {
 
   for share in built.shares { @blocks[share.block] = Block { is_in_trace: true } }
   @entries[pc] = Entry { first_pair: u32(@compiled.pairs.size), size: u32(built.size) }
-  (shares, tally_count) = (copy built.shares, built.tally_count)
+  (shares, tally_count) = (built.shares.take(), built.tally_count)
   first_tally = @compiled.add(@survey.program, built, @is_logging)
   @ledgers[pc] = Ledger { shares, first_tally, tally_count }
 }
