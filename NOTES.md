@@ -5,6 +5,7 @@
 - **May a snapshot begin early, to warm the caches?** The spec says that it replays precisely its interval, so it doesn't. It carries a record of recent memory use and branches instead.
 - **Must a snapshot hold the whole memory?** The spec asks only that it replay its interval, so it has just the words that the slice uses. It can't be used to run on past the slice.
 - **How sure must the "exact instruction count" be?** The fast first pass isn't proved as a whole, and checking all of it is six to ten times slower. So by default only the slices and spot checks are compared with a plain run, and `--check` compares everything.
+- **Should `pick` warn when a phase's intervals differ in speed?** The spec puts identical block counts in one phase, with one slice. So a loop that runs on a small table and then on a large one is timed on just one of them, which made one trial's estimate 83% too high, with no warning. Timing a second interval of each phase could show that, for about twice the detailed work.
 
 ## Rules that must always hold
 1. The slices' weights add up to the run's exact instruction count.

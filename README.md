@@ -49,20 +49,20 @@ The new folder has a snapshot for each phase, and timeline.csv, which gives ever
 On the sample, the estimate is 0.2% above the measured 2,283,964,512 cycles. With the sample stretched to 8 billion instructions, it's 1.1% off. Block counts can't tell apart two stretches that run the same code on different data, so a program that's fast on one input and slow on another can be estimated badly.
 
 ## Speed
-`bench/load.sh` times three picks, each with three estimates. On four cores that takes about 4.3 s, where the first version took 41 s.
+`bench/load.sh` times three picks, each with three estimates. On four cores that takes about 4.6 s, where the first version took 41 s.
 
 | Run | Instructions | `pick` | Its memory | Each `estimate` |
 |-|-|-|-|-|
-| The sample, with 30 rounds | 4 billion | 1.3 s | 45 MB | 0.02 s |
-| 30 applications over 32 MiB, in 40 phases | 1 billion | 1.2 s | 250 MB | 0.12 s |
-| The same, at intervals of 100k | 1 billion | 1.2 s | 230 MB | 0.03 s |
+| The sample, with 30 rounds | 4 billion | 1.4 s | 45 MB | 0.02 s |
+| 30 applications over 32 MiB, in 40 phases | 1 billion | 1.3 s | 250 MB | 0.12 s |
+| The same, at intervals of 100k | 1 billion | 1.3 s | 230 MB | 0.03 s |
 
 The first pass uses one core, and has three ways to run code.
 - It begins a block at a time (src/runner.stet).
 - Busy code is compiled into long traces with no branches, which fetch scattered words ahead (src/trace.stet, schedule.stet, compiler.stet and engine.stet).
 - A busy loop whose passes hardly depend on each other is run 256 passes at a time, mostly with vector instructions (src/plan.stet and batch.stet).
 
-The second pass and `estimate` use all cores, or as many as `STET_CORES` says. `pick` keeps about 100 bytes for each interval, and up to four copies of the machine's memory as checkpoints, within 256 MB. A run whose addresses come from the words that it loads is about three times slower, since those can't be fetched ahead. Two odd cases take about 40% longer than they did in the first version: hundreds of thousands of tiny blocks that are all busy, and an interval so long that its slice is the whole run.
+The second pass and `estimate` use all cores, or as many as `STET_CORES` says. `pick` keeps about 100 bytes for each interval, a few hundred for each instruction of busy code on each core, and up to four copies of the machine's memory as checkpoints, within 256 MB. A run whose addresses come from the words that it loads is about three times slower, since those can't be fetched ahead. Two odd cases can be slower than in the first version. Tens of thousands of tiny blocks that are all busy take about twice as long, and an interval so long that its slice is the whole run up to 40% longer.
 
 ## The machine
 It has the 64-bit registers r0 to r15, of which r0 is always 0, and up to 2^26 words of memory. All begin as 0. Addresses count words, arithmetic wraps, and division by zero or an address out of range ends the run with an error. A block begins wherever control arrives, and ends with the next branch, jump, call, return or halt.
@@ -84,12 +84,12 @@ A program has an instruction on each line, and runs from the first. Below, x is 
 The detailed model is a core that issues one instruction a cycle, in order, and waits for operands. A multiplication takes 3 cycles and a division 20. A load takes 3, 14 or 120, from a 32 KiB cache, a 512 KiB cache or memory. A wrongly predicted branch costs 12. Fetching instructions is free.
 
 ## What's proved
-src/model.stet defines a run for the claims to use. The plain interpreter is proved to follow it, faults included.
+src/model.stet defines a run for the claims to use. The plain interpreter is proved to follow it, and to fault just when it does.
 
 | Rule | Where its proof stops |
 |-|-|
 | The slices' weights add up to the first pass's instruction count, and its intervals have no gaps or overlaps. Each slice is an interval of its own phase, and weighs exactly what that phase ran. | That the program really runs that many instructions is only certain with `--check`. |
-| Intervals with identical block counts are in the same phase. | The counts are those that the first pass found. |
+| Intervals with identical block counts are in the same phase. | The counts are those that the first pass found. That unlike intervals get different phases is only tested. |
 | A snapshot replays just the instructions that its program runs from where it was taken, in order, with the same addresses and words, and as many as its label says. That replay is never refused, and the file reads back as it was written. | That the machine was then in its interval's starting state is checked by a hash. |
 | A snapshot restores the place, the registers, the count and every word that it keeps. It has one word for each address that it marks, and marks none outside the memory. Taking it leaves the machine as it was. | Its warm-up is only tested. |
 | Each phase's slice is listed once for the second pass, with its own weight, interval and start, and a snapshot has the label that it was asked for. | That each comes back from the cores just once, and from the right start, is checked on every run. |
@@ -100,19 +100,22 @@ The first pass isn't proved as a whole. These parts of it are, each by itself.
 - Each simplification of a trace's arithmetic, tests and choices keeps its value, and a load or a division is only found to be needless if it can't fault.
 - The passes that a batch finds to be independent can run side by side with no load or store overtaking a store to the same word, if its plan has the right strides and order. Following a chain of links gives the right places, whatever was guessed.
 - A checkpoint gives back the machine that it was made from.
+- The list of blocks that have run, and the record of a chain of links, stay within a fixed size however long the run.
 
 ## What's checked on every run
 Every store updates a 64-bit digest of the whole memory. A stretch's *fingerprint* is a 64-bit hash of its block counts, and of the machine at both its ends: the place, the registers, the count and that digest. If one of the first four checks fails, that's a bug in `slicepick`, which panics and saves nothing.
 - Each slice is run by the plain interpreter, and has to have the fingerprint that the first pass found. The first pass doesn't record the order of its blocks, so that isn't compared, but the same starting state can only give one order.
-- So do short stretches all through the first pass, which come to one instruction in 512. **A rare mistake outside those and the slices can still go unnoticed.** With `--check`, every interval has to match, and the count and the answer have to be exact. That makes the picks above six to ten times slower.
-- The memory has to match its digest at the end of the first pass, and of each part of the second. With the largest memory, that takes 0.1 s.
+- So do short stretches all through the first pass, which come to one instruction in 512, whatever the interval. **A rare mistake outside those and the slices can still go unnoticed.** With `--check`, every interval has to match, and the count and the answer have to be exact. That makes the picks above six to ten times slower.
+- The memory has to match its digest at the end of the first pass, and of each part of the second. With the largest memory, that takes 0.2 s.
 - Before the folder appears, there has to be just one snapshot for each phase, with its slice's weight, interval, start and length.
 - A snapshot has a hash of the order of its blocks. It's replayed before it's saved and whenever it's used, and is refused if that differs or if it lacks a word that it needs. Its file has a checksum, and is refused if its marks and words don't agree.
 
 ## What's only tested
 - The rest of the first pass: building, ordering and running traces, planning and filling batches, and counting their blocks. These are compared with a plain run of generated programs, and of the whole sample.
+- That each interval ends with the right block, and that a fault which `pick` reports is real. Even `--check` takes both on trust, but `measure` will confirm a fault.
+- The memory that compiled code takes, and the work of counting its blocks, keep in step with the size of that code.
 - Each snapshot has a plain run's warm-up, and is saved under its phase's name.
 - The results are the same on one core as on several, and snapshots from the first version still open. `slow/suite.sh`, which is run by hand, checks an optimized build's speed and its answers on a long run, with `--check`.
 - The folder appears whole or not at all, despite a kill, a power cut, a failing disk or another run, and replaces nothing.
 - The checks above notice a wrong store, a miscount or a wrong starting state, and pass a run that's right.
-- The assembler, the timing model, the quality of the phases and the estimate, and all that's printed.
+- The assembler, the timing model, the number and quality of the phases, the quality of the estimate, timeline.csv and all that's printed.
