@@ -5,10 +5,10 @@ import xxh
 import ./checkpoints { Checkpoint }
 import ./code { Program }
 import ./estimate { TimedSlice }
-import ./phases { Phases }
 import ./profile { Profile }
 import ./runner { Runner }
 import ./scout { Scout, Wanted }
+import ./slicing { Slicing }
 import ./snapshot { Label, Run, Snapshot }
 
 // Work pauses for snapshots to be passed on once they have about this many bytes.
@@ -33,12 +33,12 @@ type Agenda<R> {
 pub fn each_snapshot<R: Owned, E>(
   program: Program,
   edit recorded: Profile,
-  found: Phases,
+  chosen: Slicing,
   warmup: Size,
   prepare: pure fn(Snapshot) -> R,
   visit: fn(R) fails E,
 ) fails E {
-  wanted = wanted_slices(program, recorded, found, warmup)
+  wanted = wanted_slices(program, recorded, chosen, warmup)
   var agenda = Agenda<R> { trips: trips_for(wanted, recorded.checkpoints.take_all()) }
   at_once = cores.count()
   while not (agenda.trips.is_empty() and agenda.taken.is_empty()) {
@@ -83,44 +83,49 @@ fn Agenda.add(edit self, take done: Done<R>) {
 
 // Whether there's just one slice for each phase, in order, and each has a true label. A proof can't
 // follow jobs through parallel.work_through, so what comes back from the cores is checked by this.
-pub fn is_full_set(slices: [TimedSlice], recorded: Profile, found: Phases) -> Bool {
+pub fn is_full_set(slices: [TimedSlice], recorded: Profile, chosen: Slicing) -> Bool {
   claim if result {
-    slices.sum(slice => slice.label.weight) == found.slices.sum(slice => slice.weight)
+    slices.sum(slice => slice.label.weight) == chosen.slices.sum(slice => slice.weight)
   }
 
-  slices.size == found.slices.size and every phase, slice in slices {
-    slice.label.phase == phase and is_true_label(slice.label, slice.start, recorded, found)
+  slices.size == chosen.slices.size and every phase, slice in slices {
+    slice.label.phase == phase and is_true_label(slice.label, slice.start, recorded, chosen)
   }
 }
 
 // Whether a label and a start are those of their phase's slice in this run.
-fn is_true_label(label: Label, start: Int, recorded: Profile, found: Phases) -> Bool {
-  found.slices.get(label.phase) is some(slice)
+fn is_true_label(label: Label, start: Int, recorded: Profile, chosen: Slicing) -> Bool {
+  chosen.slices.get(label.phase) is some(slice)
     and recorded.intervals.get(slice.interval) is some(interval)
     and (label.interval, label.weight) == (slice.interval, slice.weight)
     and (start, label.instructions) == (interval.start, interval.instructions)
     and (label.run.instructions, label.run.phase_count)
-      == (recorded.instructions, found.slices.size)
+      == (recorded.instructions, chosen.slices.size)
 }
 
 // Returns them in the order that they ran.
-fn wanted_slices(program: Program, recorded: Profile, found: Phases, warmup: Size) -> List<Wanted> {
+fn wanted_slices(
+  program: Program,
+  recorded: Profile,
+  chosen: Slicing,
+  warmup: Size,
+) -> List<Wanted> {
   // Each phase's slice is wanted just once, with its own label and its own interval.
-  claim result.size == found.slices.size
-  claim every phase in 0..found.slices.size { result.any(each => each.label.phase == phase) }
+  claim result.size == chosen.slices.size
+  claim every phase in 0..chosen.slices.size { result.any(each => each.label.phase == phase) }
   claim every each in result {
-    is_true_label(each.label, each.interval.start, recorded, found)
+    is_true_label(each.label, each.interval.start, recorded, chosen)
       and identical(each.interval, recorded.intervals[each.label.interval])
   }
 
   run = Run {
-    id: run_id(program, recorded, found, warmup),
+    id: run_id(program, recorded, chosen, warmup),
     instructions: recorded.instructions,
-    phase_count: found.slices.size,
+    phase_count: chosen.slices.size,
   }
 
-  wanted = List.filled_by(found.slices.size, phase => {
-    slice = found.slices[phase]
+  wanted = List.filled_by(chosen.slices.size, phase => {
+    slice = chosen.slices[phase]
     interval = recorded.intervals[slice.interval]
     label = Label {
       run,
@@ -169,11 +174,11 @@ fn take_next<R>(take trip: Trip, program: Program, recorded: Profile) -> Done<R>
   :taken(taken, if going.is_done() { none } else { :begun(going, fast) })
 }
 
-fn run_id(program: Program, recorded: Profile, found: Phases, warmup: Size) -> u64 {
+fn run_id(program: Program, recorded: Profile, chosen: Slicing, warmup: Size) -> u64 {
   var facts = "{program.code}".into_bytes()
   facts.put_le_i64(program.memory_words)
   facts.put_le_i64(warmup)
-  for slice in found.slices {
+  for slice in chosen.slices {
     interval = recorded.intervals[slice.interval]
     for number in [interval.start, interval.instructions, slice.weight] { facts.put_le_i64(number) }
   }

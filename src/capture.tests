@@ -1,12 +1,17 @@
 import ./assembler
+import ./phases
 import ./machine { Machine }
 import ./helpers { Line, application_of, plain_interval, plain_warmth, program_of }
+
+fn slices_of(recorded: Profile, max_phases: Int, tolerance: F64) -> Slicing {
+  slicing.choose(recorded.intervals, phases.find(recorded.intervals, max_phases, tolerance), 1)
+}
 
 test "each snapshot replays its interval of a plain run" (lines: List<Line>, size: u8, warmup: u8) {
   program = program_of(lines)
   interval_size = Int(size % 32) + 1
   var recorded = profile.record(program, interval_size, 500) catch _ { return }
-  found = phases.find(recorded.intervals, 4, 0.0)
+  chosen = slices_of(recorded, 4, 0.0)
 
   var plain = Machine.new(program), expected = List<(Machine, List<Int>)>()
   while not plain.is_halted and plain.executed < 500 {
@@ -15,11 +20,11 @@ test "each snapshot replays its interval of a plain run" (lines: List<Line>, siz
     expected.push((start, pcs))
   }
 
-  var weights = List.filled(found.slices.size, 0)
+  var weights = List.filled(chosen.slices.size, 0)
   each_snapshot(
     program,
     edit recorded,
-    found,
+    chosen,
     warmup,
     taken => taken.encode(),
     file => {
@@ -34,12 +39,12 @@ test "each snapshot replays its interval of a plain run" (lines: List<Line>, siz
         if places.find(address) is some(place) { expect restored.memory[place] == word }
       }
 
-      expect saved.label.interval == found.slices[saved.label.phase].interval
+      expect saved.label.interval == chosen.slices[saved.label.phase].interval
       weights[saved.label.phase] += saved.label.weight
     },
   )
 
-  expect weights == found.slices.map(slice => slice.weight) and weights.sum() == plain.executed
+  expect weights == chosen.slices.map(slice => slice.weight) and weights.sum() == plain.executed
 }
 
 type Slip = lost | repeated | swapped | weight | interval | start | length | total | phase_count
@@ -47,12 +52,12 @@ type Slip = lost | repeated | swapped | weight | interval | start | length | tot
 test "a full set is accepted, and none with a slip in it" {
   program = application_of(1)
   var recorded = profile.record(program, 20, 2000)
-  found = phases.find(recorded.intervals, 3, 0.0)
-  var slices = snapshots_of(program, edit recorded, found, 0).map(taken => {
+  chosen = slices_of(recorded, 3, 0.0)
+  var slices = snapshots_of(program, edit recorded, chosen, 0).map(taken => {
     TimedSlice { label: taken.label, start: taken.start.executed, cycles: 0 }
   })
 
-  expect slices.size == 3 and is_full_set(slices, recorded, found)
+  expect slices.size == 3 and is_full_set(slices, recorded, chosen)
   match each(Slip.all) {
     :lost => slices.truncate(2)
     :repeated => slices.push(slices[2])
@@ -65,7 +70,7 @@ test "a full set is accepted, and none with a slip in it" {
     :phase_count => slices[1].label.run.phase_count += 1
   }
 
-  expect not is_full_set(slices, recorded, found)
+  expect not is_full_set(slices, recorded, chosen)
 }
 
 test "checkpoints change no snapshot" {
@@ -83,15 +88,15 @@ test "checkpoints change no snapshot" {
   expect kept.take_all().size > 2
 
   // The first time uses up the checkpoints.
-  (found, warmup) = (phases.find(recorded.intervals, 4, 0.1), each(0, 100, 4000))
-  quick = snapshots_of(program, edit recorded, found, warmup)
-  expect quick.size >= 2 and quick == snapshots_of(program, edit recorded, found, warmup)
+  (chosen, warmup) = (slices_of(recorded, 4, 0.1), each(0, 100, 4000))
+  quick = snapshots_of(program, edit recorded, chosen, warmup)
+  expect quick.size >= 2 and quick == snapshots_of(program, edit recorded, chosen, warmup)
 }
 
 fn expect_plain_warmth(program: Program, interval_size: Size, limit: Size, warmup: Size) {
   var recorded = profile.record(program, interval_size, limit) catch _ { return }
-  found = phases.find(recorded.intervals, 5, 0.0)
-  for taken in snapshots_of(program, edit recorded, found, warmup) {
+  chosen = slices_of(recorded, 5, 0.0)
+  for taken in snapshots_of(program, edit recorded, chosen, warmup) {
     var plain = Machine.new(program)
     _ = plain_interval(program, edit plain, taken.start.executed - warmup)
     expect taken.warmth == plain_warmth(program, edit plain, taken.start.executed)
@@ -109,10 +114,10 @@ test "and if there are more branches than are kept" {
 fn snapshots_of(
   program: Program,
   edit recorded: Profile,
-  found: Phases,
+  chosen: Slicing,
   warmup: Size,
 ) -> List<Snapshot> {
   var all = List<Snapshot>()
-  each_snapshot(program, edit recorded, found, warmup, taken => taken, taken => all.push(taken))
+  each_snapshot(program, edit recorded, chosen, warmup, taken => taken, taken => all.push(taken))
   all.sorted_by(taken => taken.label.phase)
 }

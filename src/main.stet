@@ -13,9 +13,10 @@ import ./counts
 import ./estimate { TimedSlice }
 import ./machine
 import ./options { Command, Estimate, Measure, Pick }
-import ./phases { Phases }
+import ./phases
 import ./profile { Profile }
 import ./report
+import ./slicing { Slicing }
 import ./snapshot { Flaw, Snapshot }
 import ./timeline
 import ./timing { Design }
@@ -51,16 +52,16 @@ fn save_slices(
   edit folder: file_trees.TreeWriter,
   program: code.Program,
   edit recorded: Profile,
-  found: Phases,
+  chosen: Slicing,
   warmup: Size,
 ) -> List<TimedSlice> {
-  claim if succeeds { capture.is_full_set(result, recorded, found) }
+  claim if succeeds { capture.is_full_set(result, recorded, chosen) }
 
   var slices = List<TimedSlice>()
   capture.each_snapshot(
     program,
     edit recorded,
-    found,
+    chosen,
     warmup,
     time_and_encode,
     ((slice, encoded)) => {
@@ -70,7 +71,7 @@ fn save_slices(
   )
 
   slices.sort_by(slice => slice.label.phase)
-  if not capture.is_full_set(slices, recorded, found) {
+  if not capture.is_full_set(slices, recorded, chosen) {
     panic("the snapshots aren't the run's slices")
   }
 
@@ -120,7 +121,8 @@ fn pick(file: cli.File, given: Pick) {
     found = phases.find(recorded.intervals, given.max_phases, F64(given.tolerance) / 100.0)
     folder.add_file("timeline.csv", fill: add => timeline.write_csv(recorded, found, add))
 
-    slices = save_slices(edit folder, assembly.program, edit recorded, found, given.warmup.value)
+    chosen = slicing.choose(recorded.intervals, found, 1)
+    slices = save_slices(edit folder, assembly.program, edit recorded, chosen, given.warmup.value)
     text = "{report.run(assembly, recorded, found)}\n{estimate_text(slices)}"
   }) catch error.Error(e) {
     fail Unsaved { message: "can't save {given.out.text()}: {e}" }

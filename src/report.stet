@@ -7,7 +7,7 @@ import ./profile { Profile }
 import ./timeline
 import ./timing { Timing }
 
-// Describes the run, and draws its timeline with the place where each phase's slice is busiest.
+// Describes the run, and draws its timeline with the busiest block of each typical interval.
 pub fn run(assembly: Assembly, recorded: Profile, found: Phases) -> Text {
   ending = if recorded.answer is some(answer) {
     "halted with {answer}"
@@ -20,7 +20,7 @@ pub fn run(assembly: Assembly, recorded: Profile, found: Phases) -> Text {
 
   var rows: List<List<Text>> = [["Phase", "Timeline", "Busiest block"]]
   for phase, strip in timeline.strips(recorded, found) {
-    busiest = recorded.intervals[found.slices[phase].interval].busiest_block
+    busiest = recorded.intervals[found.typical[phase]].busiest_block
     rows.push(["{phase + 1}", strip, assembly.place(busiest)])
   }
 

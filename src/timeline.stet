@@ -8,7 +8,7 @@ const max_columns = 60
 pub fn strips(recorded: Profile, found: Phases) -> List<Text> {
   columns = min(max_columns, recorded.instructions)
   edges = List.filled_by(columns + 1, column => column * recorded.instructions / columns)
-  var ran = List.filled(found.slices.size, List.filled(columns, 0)), column = 0
+  var ran = List.filled(found.typical.size, List.filled(columns, 0)), column = 0
   for i, interval in recorded.intervals {
     var from = interval.start
     end = interval.start + interval.instructions

@@ -1,7 +1,6 @@
 import ./assembler
 import ./runner { Runner }
 import ./checkpoints { Checkpoints }
-import ./phases { Slice }
 import ./profile { Interval }
 import ./signature
 
@@ -22,7 +21,6 @@ fn run_of(parts: [(Int, Size)]) -> (Profile, Phases) {
     start += instructions
   }
 
-  slices = List.filled(2, Slice { interval: 0, weight: 1 })
   (
     Profile {
       intervals,
@@ -31,7 +29,7 @@ fn run_of(parts: [(Int, Size)]) -> (Profile, Phases) {
       checkpoints: Checkpoints.new(0),
       runner: unused,
     },
-    Phases { of_interval: parts.map(part => part.1), slices },
+    Phases { of_interval: parts.map(part => part.1), typical: [0, 0] },
   )
 }
 
