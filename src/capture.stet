@@ -8,8 +8,8 @@ import ./estimate { TimedSlice }
 import ./profile { Profile }
 import ./runner { Runner }
 import ./scout { Scout, Wanted }
-import ./slicing { Slicing }
-import ./snapshot { Label, Run, Snapshot }
+import ./slicing { Slice, Slicing }
+import ./snapshot { Label, Run, Sampling, Snapshot }
 
 // Work pauses for snapshots to be passed on once they have about this many bytes.
 const max_held_bytes = 1 << 25
@@ -81,26 +81,34 @@ fn Agenda.add(edit self, take done: Done<R>) {
   }
 }
 
-// Whether there's just one slice for each phase, in order, and each has a true label. A proof can't
+// Whether there's just one slice for each group, in order, and each has a true label. A proof can't
 // follow jobs through parallel.work_through, so what comes back from the cores is checked by this.
 pub fn is_full_set(slices: [TimedSlice], recorded: Profile, chosen: Slicing) -> Bool {
   claim if result {
     slices.sum(slice => slice.label.weight) == chosen.slices.sum(slice => slice.weight)
   }
 
-  slices.size == chosen.slices.size and every phase, slice in slices {
-    slice.label.phase == phase and is_true_label(slice.label, slice.start, recorded, chosen)
+  slices.size == chosen.slices.size and every at, slice in slices {
+    is_true_label(slice.label, slice.start, chosen.slices[at], recorded, chosen)
   }
 }
 
-// Whether a label and a start are those of their phase's slice in this run.
-fn is_true_label(label: Label, start: Int, recorded: Profile, chosen: Slicing) -> Bool {
-  chosen.slices.get(label.phase) is some(slice)
-    and recorded.intervals.get(slice.interval) is some(interval)
+// Whether a label and a start are those of a slice of this run.
+fn is_true_label(
+  label: Label,
+  start: Int,
+  slice: Slice,
+  recorded: Profile,
+  chosen: Slicing,
+) -> Bool {
+  recorded.intervals.get(slice.interval) is some(interval)
+    and (label.phase, label.group) == (slice.phase, slice.group)
     and (label.interval, label.weight) == (slice.interval, slice.weight)
     and (start, label.instructions) == (interval.start, interval.instructions)
     and (label.run.instructions, label.run.phase_count)
-      == (recorded.instructions, chosen.slices.size)
+      == (recorded.instructions, chosen.interval_counts.size)
+    and label.run.sampling is some(sampling)
+    and (sampling.per_phase, sampling.interval_counts) == (chosen.per_phase, chosen.interval_counts)
 }
 
 // Returns them in the order that they ran.
@@ -110,26 +118,35 @@ fn wanted_slices(
   chosen: Slicing,
   warmup: Size,
 ) -> List<Wanted> {
-  // Each phase's slice is wanted just once, with its own label and its own interval.
+  // Each slice is wanted just once, with its own label and its own interval.
   claim result.size == chosen.slices.size
-  claim every phase in 0..chosen.slices.size { result.any(each => each.label.phase == phase) }
+  claim every slice in chosen.slices {
+    result.any(each => is_true_label(each.label, each.interval.start, slice, recorded, chosen))
+  }
+
   claim every each in result {
-    is_true_label(each.label, each.interval.start, recorded, chosen)
-      and identical(each.interval, recorded.intervals[each.label.interval])
+    chosen.slices.any(
+      slice => is_true_label(each.label, each.interval.start, slice, recorded, chosen)
+    ) and identical(each.interval, recorded.intervals[each.label.interval])
   }
 
   run = Run {
     id: run_id(program, recorded, chosen, warmup),
     instructions: recorded.instructions,
-    phase_count: chosen.slices.size,
+    phase_count: chosen.interval_counts.size,
+    sampling: Sampling {
+      per_phase: chosen.per_phase,
+      interval_counts: chosen.interval_counts,
+      warmup,
+    },
   }
 
-  wanted = List.filled_by(chosen.slices.size, phase => {
-    slice = chosen.slices[phase]
+  wanted = chosen.slices.map(slice => {
     interval = recorded.intervals[slice.interval]
     label = Label {
       run,
-      phase,
+      phase: slice.phase,
+      group: slice.group,
       interval: slice.interval,
       instructions: interval.instructions,
       weight: slice.weight,

@@ -3,15 +3,24 @@ import ./phases
 import ./machine { Machine }
 import ./helpers { Line, application_of, plain_interval, plain_warmth, program_of }
 
-fn slices_of(recorded: Profile, max_phases: Int, tolerance: F64) -> Slicing {
-  slicing.choose(recorded.intervals, phases.find(recorded.intervals, max_phases, tolerance), 1)
+fn slices_of(recorded: Profile, max_phases: Int, tolerance: F64, per_phase: Int) -> Slicing {
+  slicing.choose(
+    recorded.intervals,
+    phases.find(recorded.intervals, max_phases, tolerance),
+    per_phase,
+  )
 }
 
-test "each snapshot replays its interval of a plain run" (lines: List<Line>, size: u8, warmup: u8) {
+test "each snapshot replays its interval of a plain run" (
+  lines: List<Line>,
+  size: u8,
+  warmup: u8,
+  extra: u8,
+) {
   program = program_of(lines)
   interval_size = Int(size % 32) + 1
   var recorded = profile.record(program, interval_size, 500) catch _ { return }
-  chosen = slices_of(recorded, 4, 0.0)
+  chosen = slices_of(recorded, 4, 0.0, 1 + extra % 4)
 
   var plain = Machine.new(program), expected = List<(Machine, List<Int>)>()
   while not plain.is_halted and plain.executed < 500 {
@@ -39,20 +48,34 @@ test "each snapshot replays its interval of a plain run" (lines: List<Line>, siz
         if places.find(address) is some(place) { expect restored.memory[place] == word }
       }
 
-      expect saved.label.interval == chosen.slices[saved.label.phase].interval
-      weights[saved.label.phase] += saved.label.weight
+      at = chosen.of_interval[saved.label.interval]
+      slice = chosen.slices[at]
+      expect (saved.label.phase, saved.label.group, saved.label.interval)
+        == (slice.phase, slice.group, slice.interval)
+      weights[at] += saved.label.weight
     },
   )
 
   expect weights == chosen.slices.map(slice => slice.weight) and weights.sum() == plain.executed
 }
 
-type Slip = lost | repeated | swapped | weight | interval | start | length | total | phase_count
+type Slip =
+  | lost
+  | repeated
+  | swapped
+  | weight
+  | interval
+  | start
+  | length
+  | total
+  | phase_count
+  | group
+  | sampling
 
 test "a full set is accepted, and none with a slip in it" {
   program = application_of(1)
   var recorded = profile.record(program, 20, 2000)
-  chosen = slices_of(recorded, 3, 0.0)
+  chosen = slices_of(recorded, 3, 0.0, 1)
   var slices = snapshots_of(program, edit recorded, chosen, 0).map(taken => {
     TimedSlice { label: taken.label, start: taken.start.executed, cycles: 0 }
   })
@@ -67,7 +90,13 @@ test "a full set is accepted, and none with a slip in it" {
     :start => slices[1].start += 1
     :length => slices[1].label.instructions += 1
     :total => slices[1].label.run.instructions += 1
-    :phase_count => slices[1].label.run.phase_count += 1
+    :phase_count => slices[1].label.run = Run {
+      ..slices[1].label.run,
+      phase_count: 4,
+      sampling: Sampling { per_phase: 1, interval_counts: chosen.interval_counts + [1], warmup: 0 },
+    }
+    :group => slices[1].label.group += 1
+    :sampling => slices[1].label.run.sampling = none
   }
 
   expect not is_full_set(slices, recorded, chosen)
@@ -88,14 +117,20 @@ test "checkpoints change no snapshot" {
   expect kept.take_all().size > 2
 
   // The first time uses up the checkpoints.
-  (chosen, warmup) = (slices_of(recorded, 4, 0.1), each(0, 100, 4000))
+  (chosen, warmup) = (slices_of(recorded, 4, 0.1, each(1, 5)), each(0, 100, 4000))
   quick = snapshots_of(program, edit recorded, chosen, warmup)
   expect quick.size >= 2 and quick == snapshots_of(program, edit recorded, chosen, warmup)
 }
 
-fn expect_plain_warmth(program: Program, interval_size: Size, limit: Size, warmup: Size) {
+fn expect_plain_warmth(
+  program: Program,
+  interval_size: Size,
+  limit: Size,
+  warmup: Size,
+  per_phase: Int,
+) {
   var recorded = profile.record(program, interval_size, limit) catch _ { return }
-  chosen = slices_of(recorded, 5, 0.0)
+  chosen = slices_of(recorded, 5, 0.0, per_phase)
   for taken in snapshots_of(program, edit recorded, chosen, warmup) {
     var plain = Machine.new(program)
     _ = plain_interval(program, edit plain, taken.start.executed - warmup)
@@ -103,12 +138,17 @@ fn expect_plain_warmth(program: Program, interval_size: Size, limit: Size, warmu
   }
 }
 
-test "each has the warmth of a plain run, even if they overlap" (seed: u64, size: u8, warmup: u16) {
-  expect_plain_warmth(application_of(seed), Int(size) + 1, 2000, warmup % 1500)
+test "each has the warmth of a plain run, even if they overlap" (
+  seed: u64,
+  size: u8,
+  warmup: u16,
+  extra: u8,
+) {
+  expect_plain_warmth(application_of(seed), Int(size) + 1, 2000, warmup % 1500, 1 + extra % 4)
 }
 
 test "and if there are more branches than are kept" {
-  expect_plain_warmth(application_of(each(1, 2, 3)), 9000, 300_000, 200_000)
+  expect_plain_warmth(application_of(each(1, 2, 3)), 9000, 300_000, 200_000, each(1, 3))
 }
 
 fn snapshots_of(
@@ -119,5 +159,5 @@ fn snapshots_of(
 ) -> List<Snapshot> {
   var all = List<Snapshot>()
   each_snapshot(program, edit recorded, chosen, warmup, taken => taken, taken => all.push(taken))
-  all.sorted_by(taken => taken.label.phase)
+  all.sorted_by(taken => (taken.label.phase, taken.label.group))
 }

@@ -1,5 +1,5 @@
 // Times slices in detail, and scales them up to the whole run by their weights.
-import ./snapshot { Flaw, Label, Snapshot }
+import ./snapshot { Flaw, Label, Place, Run, Snapshot }
 import ./timing { Design, Timing }
 
 pub data TimedSlice { label: Label, start: Size, cycles: Int }
@@ -14,7 +14,7 @@ pub simd fn time_slice(saved: Snapshot, design: Design) -> TimedSlice fails Flaw
   TimedSlice { label: saved.label, start: saved.start.executed, cycles: core.cycle }
 }
 
-// What the whole phase would take at the slice's pace.
+// What the whole group would take at the slice's pace.
 fn TimedSlice.scaled_cycles(self) -> Int? {
   claim if result is some(scaled) { scaled == @at_full_weight() }
   claim (result is none) == not fits(@at_full_weight())
@@ -27,7 +27,7 @@ spec fn TimedSlice.at_full_weight(self) -> Int {
   // It's never more than half a cycle from the slice's own pace.
   claim 2 * (result * @label.instructions - @cycles * @label.weight).abs() <= @label.instructions
 
-  // A slice that's the whole of its phase counts for just what it took.
+  // A slice that's the whole of its group counts for just what it took.
   claim if @label.weight == @label.instructions { result == @cycles }
 
   below = (@cycles * @label.weight).floor_div(@label.instructions)
@@ -42,7 +42,7 @@ pub table Unusable | message: Str {
   too_many_cycles  | "the estimate doesn't fit in 64 bits"
 }
 
-// The slices have to be in the order of their phases.
+// The slices have to be in the order of their phases, and then of their groups.
 pub fn whole_run(slices: [TimedSlice]) -> Timing fails Unusable {
   // There's an estimate only for a complete set, and such a set is never called incomplete.
   claim if succeeds {
@@ -58,26 +58,44 @@ pub fn whole_run(slices: [TimedSlice]) -> Timing fails Unusable {
   }
 
   run = (slices.first() else fail :not_one_run).label.run
-  if slices.size != run.phase_count { fail :not_one_run }
-
-  var instructions = 0, cycles = 0
-  for phase, slice in slices {
+  var instructions = 0, cycles = 0, next: Place? = snapshot.first_place
+  for slice in slices {
     label = slice.label
-    if label.run != run or label.phase != phase { fail :not_one_run }
+    if label.run != run or next != label.place() { fail :not_one_run }
+    next = run.place_after(label.place())
     instructions = instructions.checked_add(label.weight) else fail :not_one_run
     scaled = slice.scaled_cycles() else fail :too_many_cycles
     cycles = cycles.checked_add(scaled) else fail :too_many_cycles
   }
 
-  if instructions != run.instructions { fail :not_one_run }
+  if next is not none or instructions != run.instructions { fail :not_one_run }
   Timing { instructions, cycles }
 }
 
-// Whether there's one slice for each phase of one run, and their weights add up to that run.
+// Whether there's one slice for each group of one run, in order, and their weights add up to that
+// run.
 spec fn is_complete(slices: [TimedSlice]) -> Bool {
   first = slices.first() else return false
   run = first.label.run
-  slices.size == run.phase_count
+  (first.label.phase, first.label.group) == (0, 0)
     and slices.sum(slice => slice.label.weight) == run.instructions
-    and every phase, slice in slices { slice.label.run == run and slice.label.phase == phase }
+    and every at, slice in slices {
+      slice.label.run == run and may_follow(slice.label, slices.get(at + 1)?.label)
+    }
+}
+
+// Whether `next` is the row after `label`, or there's none after the last group of the last phase.
+spec fn may_follow(label: Label, next: Label?) -> Bool {
+  is_phase_done = label.group + 1 == groups_in(label.run, label.phase)
+  after = next else return is_phase_done and label.phase + 1 == label.run.phase_count
+  if is_phase_done {
+    after.phase == label.phase + 1 and after.group == 0
+  } else {
+    after.phase == label.phase and after.group == label.group + 1
+  }
+}
+
+spec fn groups_in(run: Run, phase: Int) -> Int {
+  sampling = run.sampling else return 1
+  min(sampling.per_phase, sampling.interval_counts.get(phase) else 0)
 }

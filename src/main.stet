@@ -17,7 +17,7 @@ import ./phases
 import ./profile { Profile }
 import ./report
 import ./slicing { Slicing }
-import ./snapshot { Flaw, Snapshot }
+import ./snapshot { Flaw, Place, Run, Snapshot, first_place }
 import ./timeline
 import ./timing { Design }
 
@@ -36,7 +36,10 @@ fn faulted(file: cli.File, assembly: Assembly, fault: machine.Fault) -> Refusal 
   Refusal { message: "{file.text()}: {assembly.place(fault.pc)}: {fault.kind}" }
 }
 
-fn snapshot_name(phase: Int) -> Text { "phase-{phase + 1}.snapshot" }
+fn snapshot_name(place: Place) -> Text {
+  group = if place.group == 0 { "" } else { "-{place.group + 1}" }
+  "phase-{place.phase + 1}{group}.snapshot"
+}
 
 fn time_and_encode(taken: Snapshot) -> (TimedSlice, List<u8>) {
   // The file is the snapshot, and the timed slice has that snapshot's label and start.
@@ -47,7 +50,7 @@ fn time_and_encode(taken: Snapshot) -> (TimedSlice, List<u8>) {
   (estimate.time_slice(taken, Design {}) catch flaw { panic("{flaw.message}") }, taken.encode())
 }
 
-// Returns the saved slices, in the order of their phases.
+// Returns the saved slices, by phase and then by group.
 fn save_slices(
   edit folder: file_trees.TreeWriter,
   program: code.Program,
@@ -66,11 +69,11 @@ fn save_slices(
     time_and_encode,
     ((slice, encoded)) => {
       slices.push(slice)
-      folder.add_file(snapshot_name(slice.label.phase), fill: add => add(encoded))
+      folder.add_file(snapshot_name(slice.label.place()), fill: add => add(encoded))
     },
   )
 
-  slices.sort_by(slice => slice.label.phase)
+  slices.sort_by(slice => (slice.label.phase, slice.label.group))
   if not capture.is_full_set(slices, recorded, chosen) {
     panic("the snapshots aren't the run's slices")
   }
@@ -107,7 +110,12 @@ fn pick(file: cli.File, given: Pick) {
   // The folder appears whole or not at all. It's begun before the run, which may take hours, so
   // that a name that can't be used is refused at once.
   var text = ""
-  saving = system.TreeOptions { max_total_bytes: Size.largest(), mode: 0o666 }
+  saving = system.TreeOptions {
+    max_total_bytes: Size.largest(),
+    max_entries: Size.largest(),
+    mode: 0o666,
+  }
+
   file_trees.save_tree_with(given.out.path(), saving, (edit folder) => {
     var recorded = profile.record(
       assembly.program,
@@ -121,7 +129,7 @@ fn pick(file: cli.File, given: Pick) {
     found = phases.find(recorded.intervals, given.max_phases, F64(given.tolerance) / 100.0)
     folder.add_file("timeline.csv", fill: add => timeline.write_csv(recorded, found, add))
 
-    chosen = slicing.choose(recorded.intervals, found, 1)
+    chosen = slicing.choose(recorded.intervals, found, given.slices)
     slices = save_slices(edit folder, assembly.program, edit recorded, chosen, given.warmup.value)
     text = "{report.run(assembly, recorded, found)}\n{estimate_text(slices)}"
   }) catch error.Error(e) {
@@ -142,12 +150,12 @@ fn flawed(name: Str, flaw: Flaw) -> Refusal { Refusal { message: "{name}: {flaw.
 // is always the first.
 type Outcome = timed(TimedSlice) | flawed(Flaw) | unread(io.Error)
 
-fn read_snapshot(folder: Path, phase: Int) -> Snapshot {
-  snapshot.decode(io.read("{folder}/{snapshot_name(phase)}"))
+fn read_snapshot(folder: Path, place: Place) -> Snapshot {
+  snapshot.decode(io.read("{folder}/{snapshot_name(place)}"))
 }
 
-fn time_saved(folder: Path, phase: Int, design: Design) -> Outcome {
-  :timed(estimate.time_slice(read_snapshot(folder, phase), design) catch e {
+fn time_saved(folder: Path, place: Place, design: Design) -> Outcome {
+  :timed(estimate.time_slice(read_snapshot(folder, place), design) catch e {
     return match e {
       Flaw(flaw) => :flawed(flaw)
       io.Error(reason) => :unread(reason)
@@ -155,28 +163,32 @@ fn time_saved(folder: Path, phase: Int, design: Design) -> Outcome {
   })
 }
 
-// Returns how many snapshots the first says there are, and how many of its size to time at once.
-fn plan_estimate(folder: Path) -> (Size, Size) {
-  first = read_snapshot(folder, 0)
-  (
-    first.label.run.phase_count,
-    (code.max_memory_words / (first.start.words.size + 1)).clamp(1, 256),
-  )
+// Returns the run that the first snapshot is from, and how many of its size to time at once.
+fn plan_estimate(folder: Path) -> (Run, Size) {
+  first = read_snapshot(folder, first_place)
+  (first.label.run, (code.max_memory_words / (first.start.words.size + 1)).clamp(1, 256))
 }
 
 fn estimate_saved(folder: cli.File, given: Estimate) {
   (path, design) = (folder.path(), given.design())
-  (count, batch_size) = plan_estimate(path) catch Flaw(flaw) {
-    fail flawed("{folder.text()}/{snapshot_name(0)}", flaw)
+  (saved_run, batch_size) = plan_estimate(path) catch Flaw(flaw) {
+    fail flawed("{folder.text()}/{snapshot_name(first_place)}", flaw)
   }
 
-  var slices = List<TimedSlice>()
-  while slices.size < count {
-    batch = List.filled_by(min(batch_size, count - slices.size), i => slices.size + i)
-    for outcome in cores.map(batch, phase => time_saved(path, phase, design)) {
+  var slices = List<TimedSlice>(), next: Place? = first_place
+  while next is not none {
+    var batch = List<Place>()
+    while batch.size < batch_size and next is some(place) {
+      batch.push(place)
+      next = saved_run.place_after(place)
+    }
+
+    for at, outcome in cores.map(batch, place => time_saved(path, place, design)) {
       match outcome {
-        :timed(slice) => slices.push(slice)
-        :flawed(flaw) => fail flawed("{folder.text()}/{snapshot_name(slices.size)}", flaw)
+        :timed(slice) if slice.label.run == saved_run and slice.label.place() == batch[at] =>
+          slices.push(slice)
+        :timed(_) => fail Refusal { message: estimate.Unusable.not_one_run.message }
+        :flawed(flaw) => fail flawed("{folder.text()}/{snapshot_name(batch[at])}", flaw)
         :unread(reason) => fail reason
       }
     }

@@ -1,4 +1,5 @@
 // These tests run the real main on a simulated machine.
+import codec
 import server/scenarios {
   CommandResult, check_all_or_nothing, check_concurrent, read_file, read_file_bytes, remove_file,
   run_command, write_file,
@@ -18,8 +19,36 @@ const two_jobs = """
             halt r2
   """
 
+// Divides for a while, and then runs one loop on a small table and on a large one.
+const two_tables = """
+  .memory 4096
+  key: rem r2, r1, 7
+  add r3, r3, r2
+  add r1, r1, 1
+  blt r1, 35, key
+  set r5, 40
+  set r6, 7
+  call look
+  set r5, 32
+  set r6, 4095
+  call look
+  halt r3
+  look: add r2, r2, 72
+  and r4, r2, r6
+  load r7, r4, 0
+  add r3, r3, r7
+  sub r5, r5, 1
+  bne r5, 0, look
+  ret
+  """
+
 fn with_tool(scene: fn()) {
-  scenarios.run(main, autostart: false, files: [("two.asm", two_jobs)], scene)
+  scenarios.run(
+    main,
+    autostart: false,
+    files: [("two.asm", two_jobs), ("tables.asm", two_tables)],
+    scene,
+  )
 }
 
 fn refused(message: Str) -> CommandResult {
@@ -208,6 +237,170 @@ test "a missing file or a wrong option exits with 2" with scenarios {
     expect run_command("measure two.asm --limit many").exit_code == 2
     for option in ["--interval 0", "--limit 0", "-k 0", "--tolerance 101"] {
       expect run_command("pick two.asm -o slices {option}").exit_code == 2
+    }
+  })
+}
+
+const pick_tables = "pick tables.asm --out o --interval 36 --tolerance 30"
+
+const tables_timeline = """
+  Ran 581 instructions in 16 intervals, and halted with 105.
+
+  Phase  Timeline                                                      Busiest block
+      1  ███████████████▒············································  key, line 2
+      2  ···············▓████████████████████████████████████████████  look, line 13
+  """
+
+fn copy_file(from: Str, to: Str) {
+  write_file(to, read_file_bytes(from) else panic("it wasn't saved"))
+}
+
+test "several slices of each phase are saved, estimated and replayed" with scenarios {
+  with_tool(() => {
+    expect run_command("{pick_tables} --slices 3") == CommandResult {
+      stdout: """
+        {tables_timeline}
+
+        Phase  Interval  Start  Instructions  Cycles     CPI  Weight   Share
+            1         1      0            36     315   8.750      36   6.20%
+            1         2     36            36     255   7.083      36   6.20%
+            1         4    108            41     336   8.195      77  13.25%
+            2         7    221            36      48   1.333     144  24.78%
+            2         9    293            36      48   1.333     148  25.47%
+            2        15    513            36     750  20.833     140  24.10%
+
+        The slices are 38.04% of the run.
+        Estimated: 4,507 cycles for 581 instructions (7.757 per instruction)
+
+        """,
+    }
+
+    expect run_command("estimate o --memory-cycles 300") == CommandResult {
+      stdout: """
+        Phase  Interval  Start  Instructions  Cycles     CPI  Weight   Share
+            1         1      0            36     315   8.750      36   6.20%
+            1         2     36            36     255   7.083      36   6.20%
+            1         4    108            41     516  12.585      77  13.25%
+            2         7    221            36      48   1.333     144  24.78%
+            2         9    293            36      48   1.333     148  25.47%
+            2        15    513            36   1,830  50.833     140  24.10%
+
+        The slices are 38.04% of the run.
+        Estimated: 9,045 cycles for 581 instructions (15.568 per instruction)
+
+        """,
+    }
+
+    passes = [374, 446, 518, 590, 662, 734].map(address => {
+      "11: add r2, r2, 72\n12: and r4, r2, r6\n13: load r7, r4, 0 @{address}\n"
+        + "14: add r3, r3, r7\n15: sub r5, r5, 1\n16: bne r5, 0, 11\n"
+    })
+
+    expect run_command("replay o/phase-2-3.snapshot") == CommandResult { stdout: passes.join("") }
+  })
+}
+
+test "a phase has no more slices than intervals" with scenarios {
+  with_tool(() => {
+    picked = run_command("pick tables.asm --out o --interval 140 --tolerance 30 --slices 50")
+    expect picked == CommandResult {
+      stdout: """
+        Ran 581 instructions in 5 intervals, and halted with 105.
+
+        Phase  Timeline                                                      Busiest block
+            1  ██████████████▒·············································  key, line 2
+            2  ··············▒█████████████████████████████████████████████  look, line 13
+
+        Phase  Interval  Start  Instructions  Cycles     CPI  Weight   Share
+            1         1      0           140     973   6.950     140  24.10%
+            2         2    140           141     460   3.262     141  24.27%
+            2         3    281           142     914   6.437     142  24.44%
+            2         4    423           144   3,000  20.833     144  24.78%
+            2         5    567            14     276  19.714      14   2.41%
+
+        The slices are 100.00% of the run.
+        Estimated: 5,623 cycles for 581 instructions (9.678 per instruction)
+
+        """,
+    }
+  })
+}
+
+test "--slices changes neither the timeline nor the busiest block" with scenarios {
+  with_tool(() => {
+    // The only phase begins with one loop, and is mostly the other.
+    options = "--interval 36 --tolerance 100"
+    one = run_command("pick tables.asm {options} -o one").stdout.lines().first_items(4).join("\n")
+    expect one.ends_with("look, line 13")
+    expect run_command("pick tables.asm {options} -o many --slices 9").stdout.starts_with(one)
+    expect read_file("many/timeline.csv") == read_file("one/timeline.csv")
+  })
+}
+
+test "--slices has to be a whole number of at least 1" with scenarios {
+  with_tool(() => {
+    for number in ["0", "-1", "1.5", "2k", "many"] {
+      ended = run_command("{pick_tables} --slices {number}")
+      expect ended.exit_code == 2 and ended.stdout == "" and ended.stderr.contains("--slices")
+    }
+  })
+}
+
+test "a group from another run or another place gives no estimate" with scenarios {
+  with_tool(() => {
+    expect run_command("{pick_tables} --slices 3").exit_code == 0
+    expect run_command("pick tables.asm -o other --interval 36 --tolerance 30 --slices 4").exit_code
+      == 0
+    (from, to) = each(
+      ("other/phase-1", "o/phase-1"),
+      ("other/phase-2-3", "o/phase-2-3"),
+      ("o/phase-2-2", "o/phase-2-3"),
+      ("o/phase-1-2", "o/phase-1"),
+    )
+
+    copy_file("{from}.snapshot", "{to}.snapshot")
+    expect run_command("estimate o")
+      == refused("the snapshots aren't the complete set from one run")
+  })
+}
+
+test "of several bad groups, estimate reports the first in the table" with scenarios {
+  with_tool(() => {
+    expect run_command("{pick_tables} --slices 11").exit_code == 0
+    for name in ["2-11", "2-10", "2-2", "2", "1-4", "1-2", "1"] {
+      path = "o/phase-{name}.snapshot"
+      remove_file(path)
+      expect run_command("estimate o")
+        == CommandResult { exit_code: 2, stderr: "slicepick: \"{path}\": no such file or folder\n" }
+
+      write_file(path, "")
+      expect run_command("estimate o") == refused("{path}: it isn't a snapshot")
+    }
+  })
+}
+
+// The last version before --slices saved this, for a loop over 32 lines with `--warmup 30`.
+const earlier_snapshot = """
+  c2xpY2VwaWNrIHNuYXBzaG90CkPeStf1TfbmhU9b9GEojbHJauGCjE7FlRkAAacG1zqecyV/wJAourTsAsBNKQACAAgCwOv6
+  AAIAGP8DwO6/AAIAAATATSkDBAAAAcBNKQABAAEAwMk/AAEAGMgAwEQMAAEAAIcAAMcaKhuMTi+Yo9I99gLrBAAAAAAAAQEB
+  AQEBAQEBAQEBAQEBAQEBAQEAAAAAAAAAABkAARlYAlAAZCAAAAAAAAAAAAAAAAAAVAAAAAAAAAAAAAAAAAAAAAAAAAAAggYH
+  2MdlwqY2BQHCpjYFAcKmNgUBwqY2BQHCpjYFAUUAAQIDBB9OhUxuipSHvIWlSwdkGskZznjoBYNtRNhdGskBH1rGJaNOxjqM
+  GbEEGHgZsQQA
+  """
+
+test "a folder from before --slices gives the same output" with scenarios {
+  with_tool(() => {
+    saved = codec.from_base64(earlier_snapshot.replace("\n", "")) else panic("it's mistyped")
+    write_file("earlier/phase-1.snapshot", saved)
+    expect run_command("estimate earlier") == CommandResult {
+      stdout: """
+        Phase  Interval  Start  Instructions  Cycles     CPI  Weight    Share
+            1         6    600           120   2,596  21.633   1,201  100.00%
+
+        The slices are 9.99% of the run.
+        Estimated: 25,982 cycles for 1,201 instructions (21.634 per instruction)
+
+        """,
     }
   })
 }

@@ -1,5 +1,6 @@
 // The command line.
 import cli
+import ./slicing { SliceCount }
 import ./timing { CacheKib, Design, Latency }
 
 // Finds the phases of a long simulated run, and picks a few slices that can stand in for it.
@@ -16,6 +17,7 @@ pub data Pick {
   interval: Count = Count { value: 1_000_000 },  // instructions in an interval
   max_phases: PhaseCount = 10,  // the most phases to find
   tolerance: Percent = 10,  // how much a phase's intervals may differ
+  slices: SliceCount = 1,  // the most slices for each phase; more than 1 gives a margin of error
   warmup: Count = Count { value: 5_000_000 },  // instructions before a slice that warm the core
   limit: Count?,  // end the run after about N instructions
   check: Bool,  // check every interval against a plain run, which is several times slower
@@ -25,6 +27,7 @@ pub Pick is cli.Cli {
   out as "-o --out FOLDER"
   interval as "--interval N"
   max_phases as "-k --max-phases N"
+  slices as "--slices N"
   warmup as "--warmup N"
   limit as "--limit N"
 }

@@ -1,6 +1,7 @@
 // Cuts each phase's intervals into groups, and picks a weighted slice to stand for each group.
 import ./phases { Phases }
 import ./profile { Interval }
+import ./snapshot { Positive }
 
 pub type SliceCount = Int where it > 0
 
@@ -9,10 +10,10 @@ pub type SliceCount = Int where it > 0
 pub data Slice { phase: Size, group: Size, interval: Size, weight: Int }
 
 pub data Slicing {
-  per_phase: SliceCount,        // How many slices were asked for.
-  interval_counts: List<Size>,  // How many intervals each phase has.
-  slices: List<Slice>,          // By phase, and then by group.
-  of_interval: List<Size>,      // Which of the slices stands for each interval.
+  per_phase: SliceCount,            // How many slices were asked for.
+  interval_counts: List<Positive>,  // How many intervals each phase has.
+  slices: List<Slice>,              // By phase, and then by group.
+  of_interval: List<Size>,          // Which of the slices stands for each interval.
 }
 
 pub fn choose(intervals: [Interval], found: Phases, per_phase: SliceCount) -> Slicing {
@@ -32,7 +33,7 @@ pub fn choose(intervals: [Interval], found: Phases, per_phase: SliceCount) -> Sl
 
   claim result.slices.sum(slice => slice.weight) == intervals.sum(each => each.instructions)
 
-  var slices = List<Slice>(), interval_counts = List<Size>()
+  var slices = List<Slice>(), interval_counts = List<Positive>()
   var of_interval = List.filled(intervals.size, Size(0))
   for phase, typical in found.typical {
     members = phases.members_of(phase, found.of_interval)

@@ -19,10 +19,45 @@ pub data Run {
   id: u64,  // A hash of the program and of how the run was sliced.
   instructions: Positive,
   phase_count: Positive,
+  sampling: Sampling? = none,  // Earlier versions saved none, and had one slice for each phase.
+} where sampling is not some(given) or given.interval_counts.size == phase_count
+
+pub data Sampling {
+  per_phase: Int where it > 0,      // How many slices were asked for.
+  interval_counts: List<Positive>,  // How many intervals each phase has.
+  warmup: Size,                     // How many instructions before each slice warm the core.
+}
+
+// A row of the table of slices.
+pub data Place { phase: Size, group: Size }
+
+pub const first_place = Place { phase: 0, group: 0 }
+
+// Returns the next row of the run's table, or none after the last.
+pub fn Run.place_after(self, place: Place) -> Place? {
+  require place.phase < @phase_count
+
+  groups = if @sampling is some(given) {
+    min(given.per_phase, given.interval_counts[place.phase])
+  } else {
+    1
+  }
+
+  if place.group + 1 < groups { return Place { phase: place.phase, group: place.group + 1 } }
+  if place.phase + 1 < @phase_count { Place { phase: place.phase + 1, group: 0 } } else { none }
 }
 
 // Which part of its run a snapshot replays, and what it stands for.
-pub data Label { run: Run, phase: Size, interval: Size, instructions: Positive, weight: Positive }
+pub data Label {
+  run: Run,
+  phase: Size,
+  group: Size = 0,
+  interval: Size,
+  instructions: Positive,
+  weight: Positive,
+}
+
+pub fn Label.place(self) -> Place { Place { phase: @phase, group: @group } }
 
 pub data Snapshot {
   label: Label,
