@@ -1,4 +1,4 @@
-import ./snapshot { Sampling }
+import ./helpers { set_of }
 
 fn two_slices() -> List<TimedSlice> {
   run = Run { id: 1, instructions: 1100, phase_count: 2 }
@@ -44,31 +44,6 @@ test "an estimate that overflows is refused" {
   var slices = two_slices()
   slices[0].cycles = Int.max_value() / 2
   expect whole_run(slices) fails :too_many_cycles
-}
-
-// Each phase has its number of intervals, and each of its slices' cycles for 10 instructions.
-// Every slice weighs 1,000.
-fn set_of(per_phase: Int, phases: [(Int, List<Int>)]) -> List<TimedSlice> {
-  run = Run {
-    id: 1,
-    instructions: 1000 * phases.sum(phase => phase.1.size),
-    phase_count: phases.size,
-    sampling: Sampling {
-      per_phase,
-      interval_counts: phases.map(phase => snapshot.Positive(phase.0)),
-      warmup: 0,
-    },
-  }
-
-  var slices = List<TimedSlice>()
-  for phase, (_, all_cycles) in phases {
-    for group, cycles in all_cycles {
-      label = Label { run, phase, group, interval: slices.size, instructions: 10, weight: 1000 }
-      slices.push(TimedSlice { label, start: 10 * slices.size, cycles })
-    }
-  }
-
-  slices
 }
 
 test "every group of every phase has to be there, even if the weights add up without it" {

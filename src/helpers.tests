@@ -5,7 +5,9 @@ import sim
 import tasks
 import ./assembler
 import ./code { Op, Program }
+import ./estimate { TimedSlice }
 import ./machine { Machine }
+import ./snapshot { Label, Run, Sampling }
 import ./timing
 import ./warmth { Warmth }
 
@@ -200,4 +202,29 @@ pub fn expect_panic<E: Copy>(message: Str, f: concurrent fn() fails E) {
   }
 
   panic("the mistake wasn't noticed")
+}
+
+// Each phase has its number of intervals, and each of its slices' cycles for 10 instructions.
+// Every slice weighs 1,000.
+pub fn set_of(per_phase: Int, phases: [(Int, List<Int>)]) -> List<TimedSlice> {
+  run = Run {
+    id: 1,
+    instructions: 1000 * phases.sum(phase => phase.1.size),
+    phase_count: phases.size,
+    sampling: Sampling {
+      per_phase,
+      interval_counts: phases.map(phase => snapshot.Positive(phase.0)),
+      warmup: 0,
+    },
+  }
+
+  var slices = List<TimedSlice>()
+  for phase, (_, all_cycles) in phases {
+    for group, cycles in all_cycles {
+      label = Label { run, phase, group, interval: slices.size, instructions: 10, weight: 1000 }
+      slices.push(TimedSlice { label, start: 10 * slices.size, cycles })
+    }
+  }
+
+  slices
 }

@@ -12,6 +12,7 @@ import ./code
 import ./counts
 import ./estimate { TimedSlice }
 import ./machine
+import ./margin
 import ./options { Command, Estimate, Measure, Pick }
 import ./phases
 import ./profile { Profile }
@@ -140,8 +141,11 @@ fn pick(file: cli.File, given: Pick) {
 }
 
 fn estimate_text(slices: [TimedSlice]) -> Text {
+  // Like the estimate, a margin only comes from a complete set of slices.
+  claim before margin.of(given, whole) { estimate.whole_run(given) returned whole }
+
   whole = estimate.whole_run(slices) catch e { fail Refusal { message: e.message } }
-  report.estimated(slices, whole)
+  report.estimated(slices, whole) + (margin.of(slices, whole).map(report.margin_line) else "")
 }
 
 fn flawed(name: Str, flaw: Flaw) -> Refusal { Refusal { message: "{name}: {flaw.message}" } }

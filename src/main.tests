@@ -271,6 +271,7 @@ test "several slices of each phase are saved, estimated and replayed" with scena
 
         The slices are 38.04% of the run.
         Estimated: 4,507 cycles for 581 instructions (7.757 per instruction)
+        Margin: 107.92%, most from phase 2
 
         """,
     }
@@ -287,6 +288,7 @@ test "several slices of each phase are saved, estimated and replayed" with scena
 
         The slices are 38.04% of the run.
         Estimated: 9,045 cycles for 581 instructions (15.568 per instruction)
+        Margin: 136.52%, most from phase 2
 
         """,
     }
@@ -320,6 +322,7 @@ test "a phase has no more slices than intervals" with scenarios {
 
         The slices are 100.00% of the run.
         Estimated: 5,623 cycles for 581 instructions (9.678 per instruction)
+        Margin: 0.00%
 
         """,
     }
@@ -402,5 +405,14 @@ test "a folder from before --slices gives the same output" with scenarios {
 
         """,
     }
+  })
+}
+
+test "there's a margin if several slices were asked for, though each phase has one" with scenarios {
+  with_tool(() => {
+    one = run_command("pick two.asm -o one --slices 1").stdout
+    expect run_command("pick two.asm -o two --slices 2").stdout == "{one}Margin: 0.00%\n"
+    expect run_command("estimate two").stdout
+      == "{run_command("estimate one").stdout}Margin: 0.00%\n"
   })
 }

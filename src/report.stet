@@ -2,6 +2,7 @@
 import unicode
 import ./assembler { Assembly }
 import ./estimate { TimedSlice }
+import ./margin { Margin }
 import ./phases { Phases }
 import ./profile { Profile }
 import ./timeline
@@ -51,6 +52,17 @@ pub fn estimated(slices: [TimedSlice], whole: Timing) -> Text {
     + "\nThe slices are {percent(timed, whole.instructions)} of the run.\n"
     + "Estimated: {totals(whole)}\n"
 }
+
+pub fn margin_line(found: Margin) -> Text {
+  size = found.percent.to_fixed(2)
+  source = if size == "0.00" { "" } else { ", most from phase {found.widest_phase + 1}" }
+  "Margin: {size}%{source}\n"
+}
+
+expect margin_line(Margin { percent: 0.0049, widest_phase: 1 }) == "Margin: 0.00%\n"
+
+expect margin_line(Margin { percent: 0.0051, widest_phase: 1 })
+  == "Margin: 0.01%, most from phase 2\n"
 
 pub fn measured(whole: Timing) -> Text { "Measured: {totals(whole)}\n" }
 
