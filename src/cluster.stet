@@ -12,14 +12,12 @@ const max_rounds = 30
 
 pub data Point { at: Signature, weight: F64 }
 
+// `is_capped` says that the points needed more centers than were allowed.
+pub data Fit { centers: List<Signature>, is_capped: Bool }
+
 // Returns at least one center and at most `max_centers`. It stops early once the root mean square
 // of the distance from a point to its center is within `tolerance`.
-pub fn find_centers(
-  count: Size,
-  point: fn(Int) -> Point,
-  max_centers: Int,
-  tolerance: F64,
-) -> List<Signature> {
+pub fn find_centers(count: Size, point: fn(Int) -> Point, max_centers: Int, tolerance: F64) -> Fit {
   require count > 0, max_centers > 0
 
   // The seed is fixed, so that the same run always has the same phases. A sample at even steps
@@ -35,7 +33,8 @@ pub fn find_centers(
   var centers: List<Signature> = [points[0].at]
   loop {
     errors = settle(points, edit centers)
-    if centers.size >= max_centers or errors.sum() <= allowed { return centers }
+    if errors.sum() <= allowed { return Fit { centers, is_capped: false } }
+    if centers.size >= max_centers { return Fit { centers, is_capped: true } }
     centers.push(best_new_center(points, errors, edit rng))
   }
 }

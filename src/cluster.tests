@@ -12,7 +12,7 @@ fn blobs(axes: [Int], noise: F32 = 0.05) -> List<Point> {
 }
 
 fn centers_of(points: [Point], max_centers: Int, tolerance: F64) -> List<Signature> {
-  find_centers(points.size, i => points[i], max_centers, tolerance)
+  find_centers(points.size, i => points[i], max_centers, tolerance).centers
 }
 
 test "it finds the groups that are there, and no more" (groups: List<u8>) {
@@ -31,6 +31,11 @@ test "it never has more centers than it's allowed" {
   expect centers_of(blobs([0, 1, 2, 3, 4]), 3, 0.0).size == 3
 }
 
+test "it's capped only if it needs more centers than it's allowed" {
+  (points, most) = (blobs([0, 1, 2, 0]), each(1..=4))
+  expect find_centers(points.size, i => points[i], most, 0.1).is_capped == (most < 3)
+}
+
 test "with no tolerance, it stops at one center for each different point" {
   expect centers_of(blobs([0, 1, 0, 1, 2, 0], noise: 0.0), 1000, 0.0).size == 3
 }
@@ -42,5 +47,5 @@ test "a center is the weighted mean of its points" {
 
 test "a sample of a long run sees a phase that comes at even steps" {
   points = blobs([0, 1])
-  expect find_centers(4 * sample_size, i => points[Int(i % 4 == 3)], 10, 0.1).size == 2
+  expect find_centers(4 * sample_size, i => points[Int(i % 4 == 3)], 10, 0.1).centers.size == 2
 }

@@ -37,6 +37,8 @@ fn faulted(file: cli.File, assembly: Assembly, fault: machine.Fault) -> Refusal 
   Refusal { message: "{file.text()}: {assembly.place(fault.pc)}: {fault.kind}" }
 }
 
+fn warn(message: Str) { io.print_error("slicepick: warning: {message}") }
+
 fn snapshot_name(place: Place) -> Text {
   group = if place.group == 0 { "" } else { "-{place.group + 1}" }
   "phase-{place.phase + 1}{group}.snapshot"
@@ -110,7 +112,7 @@ fn pick(file: cli.File, given: Pick) {
 
   // The folder appears whole or not at all. It's begun before the run, which may take hours, so
   // that a name that can't be used is refused at once.
-  var text = ""
+  var text = "", is_capped = false
   saving = system.TreeOptions {
     max_total_bytes: Size.largest(),
     max_entries: Size.largest(),
@@ -128,6 +130,7 @@ fn pick(file: cli.File, given: Pick) {
 
     if given.check { audit.check_all(assembly.program, recorded) }
     found = phases.find(recorded.intervals, given.max_phases, F64(given.tolerance) / 100.0)
+    is_capped = found.is_capped
     folder.add_file("timeline.csv", fill: add => timeline.write_csv(recorded, found, add))
 
     chosen = slicing.choose(recorded.intervals, found, given.slices)
@@ -138,6 +141,7 @@ fn pick(file: cli.File, given: Pick) {
   }
 
   io.write_stdout(text)
+  if is_capped { warn(report.too_few_phases) }
 }
 
 fn estimate_text(slices: [TimedSlice]) -> Text {

@@ -416,3 +416,33 @@ test "there's a margin if several slices were asked for, though each phase has o
       == "{run_command("estimate one").stdout}Margin: 0.00%\n"
   })
 }
+
+const phases_warning = "slicepick: warning: the phases are still outside the tolerance, "
+  + "so the estimate may be far off; try a larger --max-phases\n"
+
+test "pick warns if --max-phases stopped it outside the tolerance" with scenarios {
+  with_tool(() => {
+    expect run_command("pick tables.asm --out o --interval 36 --max-phases 1") == CommandResult {
+      stdout: """
+        Ran 581 instructions in 16 intervals, and halted with 105.
+
+        Phase  Timeline                                                      Busiest block
+            1  ████████████████████████████████████████████████████████████  look, line 13
+
+        Phase  Interval  Start  Instructions  Cycles    CPI  Weight    Share
+            1        10    329            36      48  1.333     581  100.00%
+
+        The slices are 6.20% of the run.
+        Estimated: 775 cycles for 581 instructions (1.334 per instruction)
+
+        """,
+      stderr: phases_warning,
+    }
+
+    expect run_command("estimate o").stderr == ""
+
+    // Two phases are just enough.
+    expect run_command("{pick_two} --max-phases 2")
+      is CommandResult { exit_code: 0, stderr: "", .. }
+  })
+}

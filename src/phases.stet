@@ -1,10 +1,11 @@
 // Sorts a run's intervals into phases, and finds the most typical interval of each.
-import ./cluster { Point }
+import ./cluster { Fit, Point }
 import ./profile { Interval }
 import ./signature { Signature, squared_distance }
 
 // Phases are numbered from 0 in the order that they first appear, and each has a typical interval.
-pub data Phases { of_interval: List<Size>, typical: List<Size> }
+// `is_capped` says that there would be more, but for the limit on their number.
+pub data Phases { of_interval: List<Size>, typical: List<Size>, is_capped: Bool }
 
 pub fn find(intervals: [Interval], max_phases: Int, tolerance: F64) -> Phases {
   require intervals.size > 0, max_phases > 0
@@ -23,7 +24,7 @@ pub fn find(intervals: [Interval], max_phases: Int, tolerance: F64) -> Phases {
     }
   }
 
-  centers = cluster.find_centers(intervals.size, i => {
+  Fit { centers, is_capped } = cluster.find_centers(intervals.size, i => {
     Point { at: intervals[i].signature, weight: F64(intervals[i].instructions) }
   }, max_phases, tolerance)
 
@@ -34,7 +35,7 @@ pub fn find(intervals: [Interval], max_phases: Int, tolerance: F64) -> Phases {
     most_typical(intervals, of_interval, phase, centers[used[phase]])
   })
 
-  Phases { of_interval, typical }
+  Phases { of_interval, typical, is_capped }
 }
 
 fn in_order_of_appearance(numbers: [Size]) -> List<Size> {

@@ -21,7 +21,7 @@ fn along_a_line(points: [(Int, F32)]) -> List<Interval> {
 test "phases are numbered as they appear, and their slices are nearest their centers" {
   intervals = along_a_line([(10, 5.0), (11, 0.0), (12, 5.1), (13, 5.2), (14, 0.1), (15, 5.1)])
   found = find(intervals, 2, 0.0)
-  expect found == Phases { of_interval: [0, 1, 0, 0, 1, 0], typical: [2, 4] }
+  expect found == Phases { of_interval: [0, 1, 0, 0, 1, 0], typical: [2, 4], is_capped: true }
   expect slicing.choose(intervals, found, 1).slices == [
     Slice { phase: 0, group: 0, interval: 2, weight: 50 },
     Slice { phase: 1, group: 0, interval: 4, weight: 25 },

@@ -8,6 +8,8 @@ import ./profile { Profile }
 import ./timeline
 import ./timing { Timing }
 
+pub const too_few_phases = "the phases are still outside the tolerance, so the estimate may be far off; try a larger --max-phases"
+
 // Describes the run, and draws its timeline with the busiest block of each typical interval.
 pub fn run(assembly: Assembly, recorded: Profile, found: Phases) -> Text {
   ending = if recorded.answer is some(answer) {

@@ -15,7 +15,7 @@ fn chosen_from(of_interval: [Size], per_phase: SliceCount) -> Slicing {
     Size(of_interval.find(phase) else panic("a phase was skipped"))
   })
 
-  choose(intervals, Phases { of_interval, typical }, per_phase)
+  choose(intervals, Phases { of_interval, typical, is_capped: false }, per_phase)
 }
 
 fn intervals_picked(count: Size, per_phase: SliceCount) -> List<Size> {

@@ -29,7 +29,7 @@ fn run_of(parts: [(Int, Size)]) -> (Profile, Phases) {
       checkpoints: Checkpoints.new(0),
       runner: unused,
     },
-    Phases { of_interval: parts.map(part => part.1), typical: [0, 0] },
+    Phases { of_interval: parts.map(part => part.1), typical: [0, 0], is_capped: false },
   )
 }
 
