@@ -2,7 +2,8 @@
 import ./snapshot { Flaw, Label, Place, Run, Snapshot }
 import ./timing { Design, Timing }
 
-pub data TimedSlice { label: Label, start: Size, cycles: Int }
+// `cold_cycles` is the price of the loads that may have missed only because the warm-up was short.
+pub data TimedSlice { label: Label, start: Size, cycles: Int, cold_cycles: Size = 0 }
 
 pub simd fn time_slice(saved: Snapshot, design: Design) -> TimedSlice fails Flaw {
   claim if succeeds {
@@ -11,27 +12,33 @@ pub simd fn time_slice(saved: Snapshot, design: Design) -> TimedSlice fails Flaw
 
   var core = saved.warmth.core(design)
   saved.replay(step => core.issue(step))
-  TimedSlice { label: saved.label, start: saved.start.executed, cycles: core.cycle }
+
+  // If the warm-up reaches back to the run's start, an empty place was empty in the real run too.
+  // Earlier snapshots don't say how far it reaches.
+  start = saved.start.executed
+  is_partial = saved.label.run.sampling is some(sampling) and start > sampling.warmup
+  cold_cycles = if is_partial { core.cold_loads * design.memory_cycles } else { 0 }
+  TimedSlice { label: saved.label, start, cycles: core.cycle, cold_cycles }
 }
 
-// What the whole group would take at the slice's pace.
-fn TimedSlice.scaled_cycles(self) -> Int? {
-  claim if result is some(scaled) { scaled == @at_full_weight() }
-  claim (result is none) == not fits(@at_full_weight())
+// What the whole group would take, if the slice takes `cycles`.
+fn TimedSlice.scaled(self, cycles: Int) -> Int? {
+  claim if result is some(scaled) { scaled == @at_full_weight(cycles) }
+  claim (result is none) == not fits(@at_full_weight(cycles))
 
-  @cycles.mul_div(@label.weight, @label.instructions, :half_even)
+  cycles.mul_div(@label.weight, @label.instructions, :half_even)
 }
 
 // The whole number that's nearest to cycles * weight / instructions, or the even one of two.
-spec fn TimedSlice.at_full_weight(self) -> Int {
+spec fn TimedSlice.at_full_weight(self, cycles: Int) -> Int {
   // It's never more than half a cycle from the slice's own pace.
-  claim 2 * (result * @label.instructions - @cycles * @label.weight).abs() <= @label.instructions
+  claim 2 * (result * @label.instructions - cycles * @label.weight).abs() <= @label.instructions
 
   // A slice that's the whole of its group counts for just what it took.
-  claim if @label.weight == @label.instructions { result == @cycles }
+  claim if @label.weight == @label.instructions { result == cycles }
 
-  below = (@cycles * @label.weight).floor_div(@label.instructions)
-  excess = 2 * (@cycles * @label.weight - below * @label.instructions) - @label.instructions
+  below = (cycles * @label.weight).floor_div(@label.instructions)
+  excess = 2 * (cycles * @label.weight - below * @label.instructions) - @label.instructions
   if excess > 0 or (excess == 0 and below % 2 != 0) { below + 1 } else { below }
 }
 
@@ -50,11 +57,13 @@ pub fn whole_run(slices: [TimedSlice]) -> Timing fails Unusable {
   }
 
   claim if fails :not_one_run { not is_complete(slices) }
-  claim if succeeds { result.cycles == slices.sum(slice => slice.at_full_weight()) }
+  claim if succeeds {
+    result.cycles == slices.sum(slice => slice.at_full_weight(slice.cycles))
+  }
 
   // It's only called too large if it is.
   claim if fails :too_many_cycles and slices.all(slice => slice.cycles >= 0) {
-    slices.sum(slice => slice.at_full_weight()) > Int.max_value()
+    slices.sum(slice => slice.at_full_weight(slice.cycles)) > Int.max_value()
   }
 
   run = (slices.first() else fail :not_one_run).label.run
@@ -64,12 +73,30 @@ pub fn whole_run(slices: [TimedSlice]) -> Timing fails Unusable {
     if label.run != run or next != label.place() { fail :not_one_run }
     next = run.place_after(label.place())
     instructions = instructions.checked_add(label.weight) else fail :not_one_run
-    scaled = slice.scaled_cycles() else fail :too_many_cycles
+    scaled = slice.scaled(slice.cycles) else fail :too_many_cycles
     cycles = cycles.checked_add(scaled) else fail :too_many_cycles
   }
 
   if next is not none or instructions != run.instructions { fail :not_one_run }
   Timing { instructions, cycles }
+}
+
+// Whether the cold loads, scaled as the cycles are, come to more than 5% of the estimate.
+pub fn is_too_cold(slices: [TimedSlice], whole: Timing) -> Bool {
+  require whole.cycles >= 0
+
+  claim result
+    == (100 * slices.sum(slice => slice.at_full_weight(slice.cold_cycles)) > 5 * whole.cycles)
+
+  // Nothing need wait for a load, so their price can overflow though the estimate doesn't.
+  var allowed = whole.cycles / 20
+  for slice in slices {
+    cold = slice.scaled(slice.cold_cycles) else return true
+    if cold > allowed { return true }
+    allowed -= cold
+  }
+
+  false
 }
 
 // Whether there's one slice for each group of one run, in order, and their weights add up to that

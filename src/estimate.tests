@@ -56,3 +56,14 @@ test "every group of every phase has to be there, even if the weights add up wit
   swapped.swap(1, 2)
   expect whole_run(swapped) fails :not_one_run
 }
+
+test "cold loads are too many if they're scaled to more than 5% of the estimate" {
+  var slices = set_of(2, [(9, [100, 300])])
+  whole = whole_run(slices)
+  (slices[0].cold_cycles, slices[1].cold_cycles) = (15, 5)
+  expect not is_too_cold(slices, whole)
+  expect is_too_cold(slices, Timing { ..whole, cycles: whole.cycles - 1 })
+
+  (slices[1].cold_cycles, slices[1].label.weight) = (1 << 40, 1 << 40)
+  expect is_too_cold(slices, whole)
+}

@@ -37,7 +37,13 @@ fn faulted(file: cli.File, assembly: Assembly, fault: machine.Fault) -> Refusal 
   Refusal { message: "{file.text()}: {assembly.place(fault.pc)}: {fault.kind}" }
 }
 
-fn warn(message: Str) { io.print_error("slicepick: warning: {message}") }
+// What a command has to say once it has succeeded.
+type Results { text: Text = "", warnings: List<Text> = [] }
+
+fn print_results(results: Results) {
+  io.write_stdout(results.text)
+  for warning in results.warnings { io.print_error("slicepick: warning: {warning}") }
+}
 
 fn snapshot_name(place: Place) -> Text {
   group = if place.group == 0 { "" } else { "-{place.group + 1}" }
@@ -112,7 +118,7 @@ fn pick(file: cli.File, given: Pick) {
 
   // The folder appears whole or not at all. It's begun before the run, which may take hours, so
   // that a name that can't be used is refused at once.
-  var text = "", is_capped = false
+  var results = Results {}
   saving = system.TreeOptions {
     max_total_bytes: Size.largest(),
     max_entries: Size.largest(),
@@ -130,26 +136,28 @@ fn pick(file: cli.File, given: Pick) {
 
     if given.check { audit.check_all(assembly.program, recorded) }
     found = phases.find(recorded.intervals, given.max_phases, F64(given.tolerance) / 100.0)
-    is_capped = found.is_capped
     folder.add_file("timeline.csv", fill: add => timeline.write_csv(recorded, found, add))
 
     chosen = slicing.choose(recorded.intervals, found, given.slices)
     slices = save_slices(edit folder, assembly.program, edit recorded, chosen, given.warmup.value)
-    text = "{report.run(assembly, recorded, found)}\n{estimate_text(slices)}"
+    results.text = "{report.run(assembly, recorded, found)}\n"
+    if found.is_capped { results.warnings.push(report.too_few_phases) }
+    results.add_estimate(slices)
   }) catch error.Error(e) {
     fail Unsaved { message: "can't save {given.out.text()}: {e}" }
   }
 
-  io.write_stdout(text)
-  if is_capped { warn(report.too_few_phases) }
+  print_results(results)
 }
 
-fn estimate_text(slices: [TimedSlice]) -> Text {
+fn Results.add_estimate(edit self, slices: [TimedSlice]) {
   // Like the estimate, a margin only comes from a complete set of slices.
   claim before margin.of(given, whole) { estimate.whole_run(given) returned whole }
 
   whole = estimate.whole_run(slices) catch e { fail Refusal { message: e.message } }
-  report.estimated(slices, whole) + (margin.of(slices, whole).map(report.margin_line) else "")
+  @text.add(report.estimated(slices, whole))
+  if margin.of(slices, whole) is some(found) { @text.add(report.margin_line(found)) }
+  if estimate.is_too_cold(slices, whole) { @warnings.push(report.too_cold) }
 }
 
 fn flawed(name: Str, flaw: Flaw) -> Refusal { Refusal { message: "{name}: {flaw.message}" } }
@@ -202,7 +210,9 @@ fn estimate_saved(folder: cli.File, given: Estimate) {
     }
   }
 
-  io.write_stdout(estimate_text(slices))
+  var results = Results {}
+  results.add_estimate(slices)
+  print_results(results)
 }
 
 fn replay(file: cli.File) {

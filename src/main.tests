@@ -42,11 +42,23 @@ const two_tables = """
   ret
   """
 
+// Goes round and round 32 lines of memory.
+const one_table = """
+  .memory 256
+  look: add r2, r2, 8
+  and r2, r2, 255
+  load r3, r2, 0
+  add r4, r4, r3
+  add r1, r1, 1
+  blt r1, 200, look
+  halt r1
+  """
+
 fn with_tool(scene: fn()) {
   scenarios.run(
     main,
     autostart: false,
-    files: [("two.asm", two_jobs), ("tables.asm", two_tables)],
+    files: [("two.asm", two_jobs), ("tables.asm", two_tables), ("look.asm", one_table)],
     scene,
   )
 }
@@ -382,7 +394,7 @@ test "of several bad groups, estimate reports the first in the table" with scena
   })
 }
 
-// The last version before --slices saved this, for a loop over 32 lines with `--warmup 30`.
+// The last version before --slices saved this, for one_table with `--warmup 30`, which now warns.
 const earlier_snapshot = """
   c2xpY2VwaWNrIHNuYXBzaG90CkPeStf1TfbmhU9b9GEojbHJauGCjE7FlRkAAacG1zqecyV/wJAourTsAsBNKQACAAgCwOv6
   AAIAGP8DwO6/AAIAAATATSkDBAAAAcBNKQABAAEAwMk/AAEAGMgAwEQMAAEAAIcAAMcaKhuMTi+Yo9I99gLrBAAAAAAAAQEB
@@ -391,7 +403,7 @@ const earlier_snapshot = """
   GbEEGHgZsQQA
   """
 
-test "a folder from before --slices gives the same output" with scenarios {
+test "a folder from before --slices gives the same output, and no warning" with scenarios {
   with_tool(() => {
     saved = codec.from_base64(earlier_snapshot.replace("\n", "")) else panic("it's mistyped")
     write_file("earlier/phase-1.snapshot", saved)
@@ -444,5 +456,74 @@ test "pick warns if --max-phases stopped it outside the tolerance" with scenario
     // Two phases are just enough.
     expect run_command("{pick_two} --max-phases 2")
       is CommandResult { exit_code: 0, stderr: "", .. }
+  })
+}
+
+const pick_look = "pick look.asm --out o --interval 120 --tolerance 30"
+
+const warmup_warning =
+  "slicepick: warning: loads into cold caches come to over 5% of the estimate, "
+    + "so it may be too high; pick with a larger --warmup\n"
+
+test "pick and estimate warn of a short warm-up, for any number of slices" with scenarios {
+  one = """
+    Phase  Interval  Start  Instructions  Cycles     CPI  Weight    Share
+        1         6    600           120   2,596  21.633   1,201  100.00%
+
+    The slices are 9.99% of the run.
+    Estimated: 25,982 cycles for 1,201 instructions (21.634 per instruction)
+
+    """
+
+  two = """
+    Phase  Interval  Start  Instructions  Cycles     CPI  Weight   Share
+        1         4    360           120   2,596  21.633     600  49.96%
+        1         7    720           120   2,596  21.633     601  50.04%
+
+    The slices are 19.98% of the run.
+    Estimated: 25,982 cycles for 1,201 instructions (21.634 per instruction)
+    Margin: 0.00%
+
+    """
+
+  (count, estimated) = each((1, one), (2, two))
+  with_tool(() => {
+    expect run_command("{pick_look} --warmup 30 --slices {count}") == CommandResult {
+      stdout: """
+        Ran 1,201 instructions in 11 intervals, and halted with 200.
+
+        Phase  Timeline                                                      Busiest block
+            1  ████████████████████████████████████████████████████████████  look, line 2
+
+        {estimated}
+        """,
+      stderr: warmup_warning,
+    }
+
+    expect run_command("estimate o") == CommandResult { stdout: estimated, stderr: warmup_warning }
+  })
+}
+
+test "no load is cold if the warm-up reaches back to the run's start" with scenarios {
+  with_tool(() => {
+    // The last slice starts at 513, and loads only lines that the run hasn't used before.
+    (warmup, stderr) = each((512, warmup_warning), (513, ""))
+    expect run_command("{pick_tables} --slices 3 --warmup {warmup}").stderr == stderr
+    expect run_command("estimate o").stderr == stderr
+  })
+}
+
+test "the warning is about the core that's being timed" with scenarios {
+  with_tool(() => {
+    // The warm-up has 20 of the 32 lines, which fill a cache of 1 KiB.
+    expect run_command("{pick_look} --warmup 120").stderr == warmup_warning
+    expect run_command("estimate o --l1 1 --l2 1") is CommandResult { exit_code: 0, stderr: "", .. }
+  })
+}
+
+test "both warnings can be given, on a line each" with scenarios {
+  with_tool(() => {
+    expect run_command("{pick_tables} --slices 3 --warmup 0 --max-phases 1").stderr
+      == phases_warning + warmup_warning
   })
 }

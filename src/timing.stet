@@ -44,6 +44,11 @@ fn Cache.new(kib: CacheKib) -> Cache {
   Cache { sets: List.filled(kib * 1024 / (8 * line_words * ways), [no_line; ways]) }
 }
 
+// Whether the line's set has an empty place, which would be its last.
+inline fn Cache.has_room(self, line: Line) -> Bool {
+  @sets[line & (@sets.size - 1)][ways - 1] == no_line
+}
+
 // Returns whether the line was there. Afterward it is.
 inline fn Cache.touch(edit self, line: Line) -> Bool {
   edit set = @sets[line & (@sets.size - 1)]
@@ -93,6 +98,8 @@ pub type Core {
   predictor: Predictor = Predictor {},
   ready_at: [Int; register_count] = [0; register_count],  // The cycle when each value arrives.
   pub readonly cycle: Int = 0,
+  // Those that missed both caches, and took an empty place in l2.
+  pub readonly cold_loads: Int = 0,
 }
 
 pub fn Core.new(design: Design) -> Core {
@@ -104,13 +111,17 @@ pub fn Core.new(design: Design) -> Core {
 }
 
 // Returns how many cycles the line takes to arrive.
-inline fn Core.fetch(edit self, line: Line) -> Int {
-  if @l1.touch(line) { l1_cycles } else if @l2.touch(line) { l2_cycles } else { @memory_cycles }
+inline fn Core.fetch(edit self, line: Line, is_load: Bool) -> Int {
+  if @l1.touch(line) { return l1_cycles }
+  has_room = @l2.has_room(line)
+  if @l2.touch(line) { return l2_cycles }
+  @cold_loads += Int(is_load and has_room)
+  @memory_cycles
 }
 
 // Uses the lines and learns the branches, in order, and takes no cycles to do so.
 pub simd fn Core.warm(edit self, lines: [Line], branches: [Branch]) {
-  for line in lines { _ = @fetch(line) }
+  for line in lines { _ = @fetch(line, is_load: false) }
   for branch in branches { _ = @predictor.learn(branch) }
 }
 
@@ -127,7 +138,7 @@ pub inline fn Core.issue(edit self, step: Step) {
   if step.op == :store { @cycle = max(@cycle, @ready_at[instruction.data]) }
 
   latency = if step.address is some(address) {
-    @fetch(line_of(address))
+    @fetch(line_of(address), is_load: step.op == :load)
   } else {
     compute_cycles(step.op)
   }

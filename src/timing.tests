@@ -45,3 +45,25 @@ test "a limit ends the run with the block that reaches it" {
   program = assembler.assemble("set r1, 1\nset r1, 2\njump 0").program
   expect [1, 3, 4].map(limit => measure(program, Design {}, limit).instructions) == [3, 3, 6]
 }
+
+// Each step is "load" or "store", and a line. In a cache of 1 KiB, the even lines share a set.
+fn cold_loads(warm: [Line], steps: [(Str, Int)], l2_kib: CacheKib = 1) -> Int {
+  source = steps.map(((word, line)) => "{word} r1, r0, {line_words * line}\n").join("")
+  program = assembler.assemble(".memory 4096\n{source}halt r0").program
+  var running = Machine.new(program), core = Core.new(Design { l1_kib: 1, l2_kib })
+  core.warm(warm, [])
+  while not running.is_halted { core.issue(running.step(program)) }
+  core.cold_loads
+}
+
+test "a load is cold if it misses both caches, and takes an empty place in the second" {
+  expect cold_loads([], [("load", 0), ("load", 0), ("load", 1)]) == 2
+  expect cold_loads([0], [("load", 0), ("store", 1), ("load", 1)]) == 0
+
+  // The first takes the set's last place, the second finds it full, and the third is in another.
+  expect cold_loads([0, 2, 4, 6, 8, 10, 12], [("load", 14), ("load", 16), ("load", 1)]) == 2
+
+  // Line 0 has left only the first cache. Line 18 finds that one full, but room in the second.
+  nine: List<Line> = [0, 2, 4, 6, 8, 10, 12, 14, 16]
+  expect cold_loads(nine, [("load", 0)], 2) == 0 and cold_loads(nine, [("load", 18)], 2) == 1
+}
