@@ -48,10 +48,7 @@ pub fn each_snapshot<R: Owned, E>(
       next: (edit left) => left.next_job(at_once),
       run: (take job) => match take job {
         :scout(trip) => take_next<R>(trip, program, recorded)
-        :prepare(taken) => Done.prepared(
-          prepare(taken),
-          8 * taken.start.words.size + 4 * taken.warmth.lines.size + 16 * program.code.size,
-        )
+        :prepare(taken) => Done.prepared(prepare(taken), rough_bytes(taken))
       },
       finish: (edit left, take done) => left.add(done),
     )
@@ -59,6 +56,12 @@ pub fn each_snapshot<R: Owned, E>(
     for prepared in agenda.prepared.take() { visit(prepared) }
     agenda.held_bytes = 0
   }
+}
+
+fn rough_bytes(taken: Snapshot) -> Size {
+  8 * (taken.start.words.size + taken.start.is_kept.size + taken.warmth.branches.size)
+    + 4 * taken.warmth.lines.size
+    + 16 * taken.program.code.size
 }
 
 // Scouts come first, since their work can't be shared out, unless snapshots are piling up.

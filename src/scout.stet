@@ -8,15 +8,13 @@ import ./model { state_of }
 import ./profile { Interval }
 import ./runner { Runner }
 import ./snapshot { Label, Snapshot }
-import ./warmth { Warmth }
+import ./warmth { Piece }
 
 // A slice to take, and where its warm-up begins.
 pub data Wanted { label: Label, interval: Interval, warm_from: Int }
 
 // A slice's warm-up may begin before the slice ahead of it. So the run is recorded in pieces, which
 // end wherever a warm-up or a slice begins.
-type Piece { from: Int, warmth: Warmth }
-
 pub type Scout {
   wanted: List<Wanted>,  // In the order that they ran.
   taken: Size = 0,
@@ -69,8 +67,7 @@ pub fn Scout.take_next(edit self, program: Program, edit fast: Runner) -> Snapsh
   }
 
   @record_until(program, slice.interval.start, slice.interval)
-  var warm = Warmth {}
-  for piece in @pieces { warm.extend(piece.warmth, program.memory_words) }
+  warm = warmth.joined(@pieces, program.memory_words)
 
   plain = image.visit(program, edit @running, slice.label.instructions)
   is_same = plain.fingerprint == slice.interval.fingerprint

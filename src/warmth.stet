@@ -61,12 +61,22 @@ pub fn record(
   warmth
 }
 
-// Adds the record of what ran next.
-pub fn Warmth.extend(edit self, later: Warmth, memory_words: Size) {
-  is_first = @lines.is_empty() and @branches.is_empty()
-  @lines.extend(later.lines)
-  @branches.extend(later.branches)
-  if not is_first { @tidy(memory_words) }
+// The record of a stretch of the run, and how many instructions ran before it.
+pub data Piece { from: Int, warmth: Warmth }
+
+// Joins pieces that ran one after another. There may be thousands, so it tidies just once, and
+// copies branches from only the last few.
+pub fn joined(pieces: [Piece], memory_words: Size) -> Warmth {
+  var warmth = Warmth {}, later_branches = pieces.sum(piece => piece.warmth.branches.size)
+  for piece in pieces {
+    warmth.lines.extend(piece.warmth.lines)
+    later_branches -= piece.warmth.branches.size
+    if later_branches < branches_kept { warmth.branches.extend(piece.warmth.branches) }
+  }
+
+  if pieces.size > 1 { warmth.tidy(memory_words) }
+  warmth.lines.shrink_to_fit()
+  warmth
 }
 
 // Keeps only the last use of each line, and the latest branches.

@@ -50,6 +50,25 @@ test "only the latest branches are kept" {
   expect branches.size == branches_kept and branches.last() == :conditional(1, false)
 }
 
+test "joined pieces are the record of the whole stretch" {
+  program = assembler.assemble("""
+    .memory 64
+    top: mul r2, r1, r1
+         and r2, r2, 63
+         load r3, r2, 0
+         add r1, r1, 1
+         bne r2, 4, top
+         jump top
+    """).program
+  var running = Machine.new(program), plain = Machine.new(program)
+  pieces = [9000, 9010, 60_000, 100_000, 100_500].map(goal => {
+    from = running.executed
+    Piece { from, warmth: record_all(program, edit running, goal) }
+  })
+
+  expect joined(pieces, 64) == plain_warmth(program, edit plain, 100_500)
+}
+
 test "a warmed core times a loop as if it had been running all along" {
   program = assembler.assemble("""
     .memory 512

@@ -7,3 +7,8 @@ sample="$(dirname "$0")/../samples/laptop.asm"
 STET_CORES=4 "$PROGRAM" pick "$sample" --limit 120M --out many > picked
 STET_CORES=1 "$PROGRAM" pick "$sample" --limit 120M --out one | cmp - picked
 diff -r many one
+
+few="--limit 20M --interval 100k --warmup 300k --slices 4"
+STET_CORES=4 "$PROGRAM" pick "$sample" $few --out groups > picked
+STET_CORES=1 "$PROGRAM" pick "$sample" $few --out groups-one | cmp - picked
+diff -r groups groups-one

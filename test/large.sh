@@ -31,3 +31,12 @@ awk 'BEGIN {
 }' > long.asm
 "$PROGRAM" pick long.asm --interval 1k --out long > picked
 grep -q '^Ran 4,000,011 instructions in .*, and halted with 2000000\.$' picked
+
+# Every interval is a slice, with thousands of others in its warm-up. Together they have to give just
+# what timing the whole run does.
+printf 'top: add r1, r1, 1\nbne r1, 0, top\nhalt r0\n' > count.asm
+"$PROGRAM" pick count.asm --interval 10 --limit 20k --slices 1000000 --out count > picked
+[ "$(ls count | wc -l)" -eq 2001 ]
+"$PROGRAM" estimate count > estimated
+[ "$(tail -n 2 estimated)" = "$(tail -n 2 picked)" ]
+grep -qxF "$("$PROGRAM" measure count.asm --limit 20k | sed s/Measured/Estimated/)" estimated
