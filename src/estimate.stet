@@ -10,14 +10,16 @@ pub simd fn time_slice(saved: Snapshot, design: Design) -> TimedSlice fails Flaw
     result.label == saved.label and result.start == saved.start.executed
   }
 
-  var core = saved.warmth.core(design)
-  saved.replay(step => core.issue(step))
+  var core = saved.warmth.core(design), cold_loads = 0
+  saved.replay(step => {
+    if core.issue(step) { cold_loads += 1 }
+  })
 
   // If the warm-up reaches back to the run's start, an empty place was empty in the real run too.
   // Earlier snapshots don't say how far it reaches.
   start = saved.start.executed
   is_partial = saved.label.run.sampling is some(sampling) and start > sampling.warmup
-  cold_cycles = if is_partial { core.cold_loads * design.memory_cycles } else { 0 }
+  cold_cycles = if is_partial { cold_loads * design.memory_cycles } else { 0 }
   TimedSlice { label: saved.label, start, cycles: core.cycle, cold_cycles }
 }
 

@@ -98,8 +98,6 @@ pub type Core {
   predictor: Predictor = Predictor {},
   ready_at: [Int; register_count] = [0; register_count],  // The cycle when each value arrives.
   pub readonly cycle: Int = 0,
-  // Those that missed both caches, and took an empty place in l2.
-  pub readonly cold_loads: Int = 0,
 }
 
 pub fn Core.new(design: Design) -> Core {
@@ -110,18 +108,16 @@ pub fn Core.new(design: Design) -> Core {
   }
 }
 
-// Returns how many cycles the line takes to arrive.
-inline fn Core.fetch(edit self, line: Line, is_load: Bool) -> Int {
-  if @l1.touch(line) { return l1_cycles }
+// Returns how many cycles the line takes to arrive, and whether it took an empty place in l2.
+inline fn Core.fetch(edit self, line: Line) -> (Int, Bool) {
+  if @l1.touch(line) { return (l1_cycles, false) }
   has_room = @l2.has_room(line)
-  if @l2.touch(line) { return l2_cycles }
-  @cold_loads += Int(is_load and has_room)
-  @memory_cycles
+  if @l2.touch(line) { (l2_cycles, false) } else { (@memory_cycles, has_room) }
 }
 
 // Uses the lines and learns the branches, in order, and takes no cycles to do so.
 pub simd fn Core.warm(edit self, lines: [Line], branches: [Branch]) {
-  for line in lines { _ = @fetch(line, is_load: false) }
+  for line in lines { _ = @fetch(line) }
   for branch in branches { _ = @predictor.learn(branch) }
 }
 
@@ -132,21 +128,24 @@ table compute_cycles(op: Op) -> Int {
 }
 
 // An instruction waits for its operands, so a slow load only costs time once its value is needed.
-pub inline fn Core.issue(edit self, step: Step) {
+// Returns whether it's a load that missed both caches, and took an empty place in the second.
+pub inline fn Core.issue(edit self, step: Step) -> Bool {
   instruction = step.instruction
   @cycle = max(@cycle + 1, max(@ready_at[instruction.first], @ready_at[instruction.second]))
   if step.op == :store { @cycle = max(@cycle, @ready_at[instruction.data]) }
 
-  latency = if step.address is some(address) {
-    @fetch(line_of(address), is_load: step.op == :load)
+  (latency, took_empty_place) = if step.address is some(address) {
+    @fetch(line_of(address))
   } else {
-    compute_cycles(step.op)
+    (compute_cycles(step.op), false)
   }
 
   if step.op.writes_data { @ready_at[instruction.data] = @cycle + latency }
   if branch_of(step) is some(branch) {
     @cycle += misprediction_cycles * Int(not @predictor.learn(branch))
   }
+
+  took_empty_place and step.op == :load
 }
 
 // Times a whole run in detail, which is what the slices stand in for. With a limit, the run ends
@@ -160,7 +159,7 @@ pub simd fn measure(program: Program, design: Design, limit: Int?) -> Timing fai
       program,
       address => Size.of(address),
       step => {
-        core.issue(step)
+        _ = core.issue(step)
         is_between_blocks = step.op.ends_block()
       },
     )

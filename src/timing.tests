@@ -52,8 +52,9 @@ fn cold_loads(warm: [Line], steps: [(Str, Int)], l2_kib: CacheKib = 1) -> Int {
   program = assembler.assemble(".memory 4096\n{source}halt r0").program
   var running = Machine.new(program), core = Core.new(Design { l1_kib: 1, l2_kib })
   core.warm(warm, [])
-  while not running.is_halted { core.issue(running.step(program)) }
-  core.cold_loads
+  var count = 0
+  while not running.is_halted { count += Int(core.issue(running.step(program))) }
+  count
 }
 
 test "a load is cold if it misses both caches, and takes an empty place in the second" {

@@ -82,7 +82,7 @@ test "a warmed core times a loop as if it had been running all along" {
   design = Design { l1_kib: each(1, 32) }
   var running = Machine.new(program)
   var core = record_all(program, edit running, 1000).core(design)
-  for _ in 0..500 { core.issue(running.step(program)) }
+  for _ in 0..500 { _ = core.issue(running.step(program)) }
 
   (before, after) = (timing.measure(program, design, 1000), timing.measure(program, design, 1500))
   expect core.cycle == after.cycles - before.cycles
