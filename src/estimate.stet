@@ -70,8 +70,21 @@ pub fn whole_run(slices: [TimedSlice]) -> Timing fails Unusable {
 
   run = (slices.first() else fail :not_one_run).label.run
   var instructions = 0, cycles = 0, next: Place? = snapshot.first_place
-  for slice in slices {
+  for done, slice in slices {
+    invariant every each in slices[..done] { each.label.run == run }
+    invariant every at in 0..done - 1 { may_follow(slices[at].label, slices[at + 1].label.place()) }
+    invariant if done == 0 {
+      next == snapshot.first_place
+    } else {
+      slices[0].label.place() == snapshot.first_place and may_follow(slices[done - 1].label, next)
+    }
+
+    invariant if next is some(place) {
+      place.phase < run.phase_count and place.group < groups_in(run, place.phase)
+    }
+
     label = slice.label
+    proof is_next_row(slices, done, next)
     if label.run != run or next != label.place() { fail :not_one_run }
     next = run.place_after(label.place())
     instructions = instructions.checked_add(label.weight) else fail :not_one_run
@@ -92,7 +105,11 @@ pub fn is_too_cold(slices: [TimedSlice], whole: Timing) -> Bool {
 
   // Nothing need wait for a load, so their price can overflow though the estimate doesn't.
   var allowed = whole.cycles / 20
-  for slice in slices {
+  for done, slice in slices {
+    invariant 0
+      <= allowed
+      == whole.cycles / 20 - slices[..done].sum(each => each.at_full_weight(each.cold_cycles))
+
     cold = slice.scaled(slice.cold_cycles) else return true
     if cold > allowed { return true }
     allowed -= cold
@@ -109,19 +126,31 @@ spec fn is_complete(slices: [TimedSlice]) -> Bool {
   (first.label.phase, first.label.group) == (0, 0)
     and slices.sum(slice => slice.label.weight) == run.instructions
     and every at, slice in slices {
-      slice.label.run == run and may_follow(slice.label, slices.get(at + 1)?.label)
+      slice.label.run == run and may_follow(slice.label, slices.get(at + 1)?.label.place())
     }
 }
 
 // Whether `next` is the row after `label`, or there's none after the last group of the last phase.
-spec fn may_follow(label: Label, next: Label?) -> Bool {
+spec fn may_follow(label: Label, next: Place?) -> Bool {
   is_phase_done = label.group + 1 == groups_in(label.run, label.phase)
   after = next else return is_phase_done and label.phase + 1 == label.run.phase_count
   if is_phase_done {
-    after.phase == label.phase + 1 and after.group == 0
+    after.phase == label.phase + 1 and after.phase < label.run.phase_count and after.group == 0
   } else {
     after.phase == label.phase and after.group == label.group + 1
   }
+}
+
+// Only one row can follow another, so a complete set has the one that's expected.
+proof fn is_next_row(slices: [TimedSlice], at: Size, next: Place?) {
+  require at < slices.size
+  require if at == 0 {
+    next == snapshot.first_place
+  } else {
+    may_follow(slices[at - 1].label, next)
+  }
+
+  claim if is_complete(slices) { next == slices[at].label.place() }
 }
 
 spec fn groups_in(run: Run, phase: Int) -> Int {

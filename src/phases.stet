@@ -46,6 +46,15 @@ fn in_order_of_appearance(numbers: [Size]) -> List<Size> {
 
 // Returns the phase's intervals, in the order that they ran.
 pub fn members_of(phase: Size, of_interval: [Size]) -> List<Size> {
+  claim every i in result { of_interval.get(i) == phase }
+  claim every i, its_phase in of_interval {
+    if its_phase == phase { result.has(i) }
+  }
+
+  claim every a in 0..result.size {
+    every b in a + 1..result.size { result[a] < result[b] }
+  }
+
   var members = List<Size>()
   for i, its_phase in of_interval {
     if its_phase == phase { members.push(i) }

@@ -36,12 +36,36 @@ pub fn choose(intervals: [Interval], found: Phases, per_phase: SliceCount) -> Sl
   var slices = List<Slice>(), interval_counts = List<Positive>()
   var of_interval = List.filled(intervals.size, Size(0))
   for phase, typical in found.typical {
+    invariant of_interval.size == intervals.size
+    invariant every i, at in of_interval {
+      if found.of_interval[i] < phase { slices.get(at)?.phase == found.of_interval[i] }
+    }
+
+    invariant every at, slice in slices {
+      of_interval.get(slice.interval) == at and found.of_interval[slice.interval] < phase
+    }
+
     members = phases.members_of(phase, found.of_interval)
     interval_counts.push(members.size)
     count = min(per_phase, members.size)
+    var done = 0
     for group in 0..count {
-      own = members[group * members.size / count..(group + 1) * members.size / count]
-      for i in own { of_interval[i] = slices.size }
+      invariant of_interval.size == intervals.size
+      invariant 0 <= done <= members.size and done == group * members.size / count
+      invariant every i, at in of_interval {
+        if found.of_interval[i] < phase or members[..done].has(i) {
+          slices.get(at)?.phase == found.of_interval[i]
+        }
+      }
+
+      invariant every at, slice in slices {
+        of_interval.get(slice.interval) == at
+          and (found.of_interval[slice.interval] < phase or members[..done].has(slice.interval))
+      }
+
+      own = members[done..(group + 1) * members.size / count]
+      done += own.size
+      assign(edit of_interval, own, slices.size)
       interval = if per_phase == 1 { typical } else { off_beat(own, group, intervals.size - 1) }
       slices.push(Slice { phase, group, interval, weight: 0 })
     }
@@ -51,9 +75,19 @@ pub fn choose(intervals: [Interval], found: Phases, per_phase: SliceCount) -> Sl
   Slicing { per_phase, interval_counts, slices, of_interval }
 }
 
+fn assign(edit of_interval: [Size], own: [Size], slice: Size) {
+  claim every i, at in of_interval {
+    at == if own.has(i) { slice } else { (old of_interval)[i] }
+  }
+
+  for i in own { of_interval[i] = slice }
+}
+
 // Slices at even steps could fall in with a program's rhythm. So each is further into its group
 // than the one before, by the golden ratio, and wraps around.
 fn off_beat(own: [Size], group: Size, last_of_run: Int) -> Size {
+  claim own.has(result)
+
   candidates = own.size - Int(own.size > 1 and own.last() == last_of_run)
   own[candidates * (618 * (group + 1) % 1000) / 1000]
 }
