@@ -36,22 +36,14 @@ pub fn choose(intervals: [Interval], found: Phases, per_phase: SliceCount) -> Sl
   var slices = List<Slice>(), interval_counts = List<Positive>()
   var of_interval = List.filled(intervals.size, Size(0))
   for phase, typical in found.typical {
-    invariant of_interval.size == intervals.size
-    invariant every i, at in of_interval {
-      if found.of_interval[i] < phase { slices.get(at)?.phase == found.of_interval[i] }
-    }
-
-    invariant every at, slice in slices {
-      of_interval.get(slice.interval) == at and found.of_interval[slice.interval] < phase
-    }
-
     members = phases.members_of(phase, found.of_interval)
     interval_counts.push(members.size)
     count = min(per_phase, members.size)
     var done = 0
     for group in 0..count {
-      invariant of_interval.size == intervals.size
       invariant 0 <= done <= members.size and done == group * members.size / count
+
+      // The earlier phases' intervals have their slices, and so do the first `done` of this one's.
       invariant every i, at in of_interval {
         if found.of_interval[i] < phase or members[..done].has(i) {
           slices.get(at)?.phase == found.of_interval[i]
