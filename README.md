@@ -1,6 +1,6 @@
 # slicepick
 
-Timing a long run cycle by cycle is too slow, so `slicepick` finds the few slices that can stand in for it. It runs a program quickly on an invented machine, counts how often each block of code ran in each interval, and projects those counts into 16 numbers. It clusters the intervals into phases, and saves a snapshot from the start of each phase's most typical interval. Then it times only those slices in detail, and weights each by the instructions that its phase ran.
+Timing a long run cycle by cycle is too slow, so `slicepick` finds the few slices that can stand in for it. It runs a program quickly on an invented machine, counts how often each block of code ran in each interval, and projects those counts into 16 numbers. It clusters the intervals into phases, and saves a snapshot from the start of each phase's most typical interval. Then it times only those slices in detail, and weights each by the instructions that its phase ran. With `--slices`, it takes several from each phase, and gives a margin of error.
 
 ## Running it
 Build it with `stet build -o tmp/slicepick`. A development build is up to a hundred times slower, and so is one that's counting for `--profile`.
@@ -29,7 +29,7 @@ Build it with `stet build -o tmp/slicepick`. A development build is up to a hund
     The slices are 1.72% of the run.
     Estimated: 2,288,309,892 cycles for 407,556,849 instructions (5.615 per instruction)
 
-The new folder has a snapshot for each phase, and timeline.csv, which gives every interval's phase. A snapshot has the program, the registers and just the words of memory that its slice uses. The snapshots are all that the first two of these commands need.
+The new folder has a snapshot for each slice, and timeline.csv, which gives every interval's phase. A snapshot has the program, the registers and just the words of memory that its slice uses. The snapshots are all that the first two of these commands need.
 
     tmp/slicepick estimate tmp/slices --l2 4096       # What would a larger cache gain?
     tmp/slicepick replay tmp/slices/phase-4.snapshot  # List a slice's instructions and addresses.
@@ -40,13 +40,32 @@ The new folder has a snapshot for each phase, and timeline.csv, which gives ever
 | `--interval N` | 1M | An interval ends with the first block that brings it to N instructions. |
 | `--max-phases N` | 10 | There are no more phases than this. |
 | `--tolerance N` | 10 | Phases are added until the intervals are within N of their phase's center, as a root mean square. Intervals with no code in common are about 140 apart. |
+| `--slices N` | 1 | Each phase has N slices, or one for each interval if it has fewer. Above 1, there's a margin of error. |
 | `--warmup N` | 5M | A snapshot records the memory use and branches of the N instructions before it, so that its slice isn't timed with cold caches. |
 | `--limit N` | none | The run ends with the first block that brings it to N instructions. A program that never halts needs this. |
 | `--check` | off | Every interval is checked against a plain run of the whole program. That changes no result, and takes several times as long. |
 
 `estimate` and `measure` take the core's `--l1` and `--l2` sizes in KiB, and its `--memory-cycles`. The exit code is 1 for a bad program or snapshot, and 2 for a bad option or a file that can't be read or written.
 
-On the sample, the estimate is 0.2% above the measured 2,283,964,512 cycles. With the sample stretched to 8 billion instructions, it's 1.1% off. Block counts can't tell apart two stretches that run the same code on different data, so a program that's fast on one input and slow on another can be estimated badly.
+On the sample, the estimate is 0.2% above the measured 2,283,964,512 cycles. With the sample stretched to 8 billion instructions, it's 1.1% off. Block counts can't tell apart two stretches that run the same code on different data, so a program that's fast on one input and slow on another can be estimated badly from one slice of each phase.
+
+## How far to trust the estimate
+With `--slices N` above 1, each phase's intervals are cut into groups in the order that they ran. Each group has a slice, which weighs what the group ran. Phase 4's are saved as phase-4.snapshot, phase-4-2.snapshot and so on. `estimate` uses them all, and both commands end with a margin for the core that's being timed.
+
+    $ tmp/slicepick pick samples/laptop.asm --out tmp/five --slices 5
+    ...
+    Estimated: 2,285,210,009 cycles for 407,556,849 instructions (5.607 per instruction)
+    Margin: 0.02%, most from phase 5
+
+A phase with k slices of its m intervals has V = W² × S × (1/k − 1/m), or 0 if k = m. W is the instructions that it ran, and S is the sample variance of its slices' cycles per instruction. The margin is twice the square root of the sum of the V's, as a percentage of the estimate, and names the phase with the largest.
+
+**The margin is no guarantee.** It is rough with few slices, since it can't see a slow stretch that none of them falls in. It also leaves out warm-up error. The estimate above is really 0.05% too high.
+
+There are two warnings, for any number of slices. Each is a line on standard error, and the exit code stays 0.
+- `pick` warns if `--max-phases` stopped it while the intervals were still outside the tolerance.
+- `pick` and `estimate` warn that `--warmup` may be too short if cold loads come to more than 5% of the estimate, at the memory's cycles each and scaled as their slices are. A load is cold if it misses both caches and takes an empty place in the second, in a slice whose warm-up doesn't reach back to the run's start. A line's first use in the whole run counts too, so this can be a false alarm.
+
+Folders that were saved before there was a `--slices` give no margin and no warning.
 
 ## Speed
 `bench/load.sh` times three picks, each with three estimates. On four cores that takes about 4.6 s, where the first version took 41 s.
@@ -62,7 +81,9 @@ The first pass uses one core, and has three ways to run code.
 - Busy code is compiled into long traces with no branches, which fetch scattered words ahead (src/trace.stet, schedule.stet, compiler.stet and engine.stet).
 - A busy loop whose passes hardly depend on each other is run 256 passes at a time, mostly with vector instructions (src/plan.stet and batch.stet).
 
-The second pass and `estimate` use all cores, or as many as `STET_CORES` says. `pick` keeps about 100 bytes for each interval, a few hundred for each instruction of busy code on each core, and up to four copies of the machine's memory as checkpoints, within 256 MB. A run whose addresses come from the words that it loads is about three times slower, since those can't be fetched ahead. Two odd cases can be slower than in the first version. Tens of thousands of tiny blocks that are all busy take about twice as long, and an interval so long that its slice is the whole run up to 40% longer.
+The second pass and `estimate` use all cores, or as many as `STET_CORES` says. `pick` keeps about 100 bytes for each interval, 600 for each slice, a few hundred for each instruction of busy code on each core, and up to four copies of the machine's memory as checkpoints, within 256 MB. A run whose addresses come from the words that it loads is about three times slower, since those can't be fetched ahead. Two odd cases can be slower than in the first version. Tens of thousands of tiny blocks that are all busy take about twice as long, and an interval so long that its slice is the whole run up to 40% longer.
+
+Each slice has a snapshot of its own, so many of them take room. With all 408 of the sample's intervals as slices, `pick` takes 1.4 s and saves 320 MB.
 
 ## The machine
 It has the 64-bit registers r0 to r15, of which r0 is always 0, and up to 2^26 words of memory. All begin as 0. Addresses count words, arithmetic wraps, and division by zero or an address out of range ends the run with an error. A block begins wherever control arrives, and ends with the next branch, jump, call, return or halt.
@@ -88,12 +109,13 @@ src/model.stet defines a run for the claims to use. The plain interpreter is pro
 
 | Rule | Where its proof stops |
 |-|-|
-| The slices' weights add up to the first pass's instruction count, and its intervals have no gaps or overlaps. Each slice is an interval of its own phase, and weighs exactly what that phase ran. | That the program really runs that many instructions is only certain with `--check`. |
+| The slices' weights add up to the first pass's instruction count, and its intervals have no gaps or overlaps. Every interval is stood for by exactly one slice of its own phase. Each slice is one of the intervals that it stands for, and weighs exactly what they ran. | That the program really runs that many instructions is only certain with `--check`. How many groups there are, where they end and which interval is picked are only tested. |
 | Intervals with identical block counts are in the same phase. | The counts are those that the first pass found. That unlike intervals get different phases is only tested. |
 | A snapshot replays just the instructions that its program runs from where it was taken, in order, with the same addresses and words, and as many as its label says. That replay is never refused, and the file reads back as it was written. | That the machine was then in its interval's starting state is checked by a hash. |
 | A snapshot restores the place, the registers, the count and every word that it keeps. It has one word for each address that it marks, and marks none outside the memory. Taking it leaves the machine as it was. | Its warm-up is only tested. |
-| Each phase's slice is listed once for the second pass, with its own weight, interval and start, and a snapshot has the label that it was asked for. | That each comes back from the cores just once, and from the right start, is checked on every run. |
-| An estimate is only given for one slice of each phase, all labeled with the same run, and with weights that add up to that run. It's the sum of each slice's cycles × weight ÷ instructions, each rounded to the nearest cycle. | The cycles come from the timing model, which is only tested. |
+| Each slice is listed once for the second pass, with its own weight, interval and start, and a snapshot has the label that it was asked for. | That each comes back from the cores just once, and from the right start, is checked on every run. |
+| An estimate or a margin is only given for one slice of each group of each phase, all labeled with the same run, and with weights that add up to that run. It's the sum of each slice's cycles × weight ÷ instructions, each rounded to the nearest cycle. | The cycles come from the timing model, which is only tested. So is the margin's size. |
+| The warm-up is found too short just when the cold loads' cycles, scaled in the same way, are more than 5% of the estimate. | Finding and pricing those loads, and printing the warning, are only tested. |
 
 The first pass isn't proved as a whole. These parts of it are, each by itself.
 - Running a single block does what the model says.
@@ -107,15 +129,15 @@ Every store updates a 64-bit digest of the whole memory. A stretch's *fingerprin
 - Each slice is run by the plain interpreter, and has to have the fingerprint that the first pass found. The first pass doesn't record the order of its blocks, so that isn't compared, but the same starting state can only give one order.
 - So do short stretches all through the first pass, which come to one instruction in 512, whatever the interval. **A rare mistake outside those and the slices can still go unnoticed.** With `--check`, every interval has to match, and the count and the answer have to be exact. That makes the picks above six to ten times slower.
 - The memory has to match its digest at the end of the first pass, and of each part of the second. With the largest memory, that takes 0.2 s.
-- Before the folder appears, there has to be just one snapshot for each phase, with its slice's weight, interval, start and length.
+- Before the folder appears, there has to be just one snapshot for each group, with its slice's weight, interval, start and length.
 - A snapshot has a hash of the order of its blocks. It's replayed before it's saved and whenever it's used, and is refused if that differs or if it lacks a word that it needs. Its file has a checksum, and is refused if its marks and words don't agree.
 
 ## What's only tested
 - The rest of the first pass: building, ordering and running traces, planning and filling batches, and counting their blocks. These are compared with a plain run of generated programs, and of the whole sample.
 - That each interval ends with the right block, and that a fault which `pick` reports is real. Even `--check` takes both on trust, but `measure` will confirm a fault.
 - The memory that compiled code takes, and the work of counting its blocks, keep in step with the size of that code.
-- Each snapshot has a plain run's warm-up, and is saved under its phase's name.
-- The results are the same on one core as on several, and snapshots from the first version still open. `slow/suite.sh`, which is run by hand, checks an optimized build's speed and its answers on a long run, with `--check`.
+- Each snapshot has a plain run's warm-up, and is saved under the name of its phase and group.
+- The results are the same on one core as on several, and snapshots from earlier versions still open. `slow/suite.sh`, which is run by hand, checks an optimized build's speed and its answers on a long run, with `--check`.
 - The folder appears whole or not at all, despite a kill, a power cut, a failing disk or another run, and replaces nothing.
 - The checks above notice a wrong store, a miscount or a wrong starting state, and pass a run that's right.
-- The assembler, the timing model, the number and quality of the phases, the quality of the estimate, timeline.csv and all that's printed.
+- The assembler, the timing model, the number and quality of the phases, the quality of the estimate, the margin, the warning about `--max-phases`, timeline.csv and all that's printed.
