@@ -8,9 +8,11 @@ import ./profile { Profile }
 import ./timeline
 import ./timing { Timing }
 
-pub const too_few_phases = "the phases are still outside the tolerance, so the estimate may be far off; try a larger --max-phases"
+pub const too_few_phases = "the phases are still outside the tolerance, "
+  + "so the estimate may be far off; try a larger --max-phases"
 
-pub const too_cold = "loads into cold caches come to over 5% of the estimate, so it may be too high; pick with a larger --warmup"
+pub const too_cold = "loads into cold caches come to over 5% of the estimate, "
+  + "so it may be too high; pick with a larger --warmup"
 
 // Describes the run, and draws its timeline with the busiest block of each typical interval.
 pub fn run(assembly: Assembly, recorded: Profile, found: Phases) -> Text {
