@@ -1,7 +1,7 @@
 # Notes
 
 ## Open questions about the spec
-None.
+- Should `pick --replace` work in a folder that also holds files of yours, such as notes or the program? For now it refuses, and names the file. Rule 7 outranks the ticket: swapping the whole folder would delete them, and replacing the slices one by one could leave half a set.
 
 ## Rules that must always hold
 1. Every interval is stood for by exactly one slice of its own phase, so the weights add up to the run's exact instruction count.
@@ -11,6 +11,7 @@ None.
 5. The estimate and its margin come from the slices alone, and never from a damaged, incomplete or mixed set of them.
 6. The same program and options always give the same results, on any number of cores.
 7. Saving never overwrites my files, and never leaves half a set of slices.
+8. After a successful `pick --replace`, the saved slices and timeline are just those that a fresh `pick` gives, with none left over from the old run.
 
 ## Other rules
 - Phases are numbered in the order that they first appear. Phases, groups and intervals count from 1, and instructions from 0.
@@ -28,3 +29,6 @@ None.
 - If several snapshots are bad, missing or from another run than phase-1.snapshot, `estimate` reports the first in the table's order. It ignores files that aren't part of that run's set.
 - A run that faults saves nothing, and gives no estimate.
 - A `pick` that's killed leaves a hidden .partial-tree-of-NAME beside its folder, which the next `pick` to that name removes.
+- `--replace` takes a file for one that `pick` saved if it's a regular file with a name that `pick` gives, and the first line that `pick` writes there. The set may be incomplete, mixed, damaged past those lines or even empty.
+- If there's anything else in the folder, even a hidden file, a link or a subfolder, `--replace` refuses and reports the first by name. It looks before the run, and again after it.
+- `--replace` refuses an `--out` that's a file or a link.
