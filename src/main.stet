@@ -11,6 +11,7 @@ import ./capture
 import ./code
 import ./counts
 import ./estimate { TimedSlice }
+import ./layout { snapshot_name, timeline_name }
 import ./machine
 import ./margin
 import ./options { Command, Estimate, Measure, Pick }
@@ -43,11 +44,6 @@ type Results { text: Text = "", warnings: List<Text> = [] }
 fn print_results(results: Results) {
   io.write_stdout(results.text)
   for warning in results.warnings { io.print_error("slicepick: warning: {warning}") }
-}
-
-fn snapshot_name(place: Place) -> Text {
-  group = if place.group == 0 { "" } else { "-{place.group + 1}" }
-  "phase-{place.phase + 1}{group}.snapshot"
 }
 
 fn time_and_encode(taken: Snapshot) -> (TimedSlice, List<u8>) {
@@ -136,7 +132,7 @@ fn pick(file: cli.File, given: Pick) {
 
     if given.check { audit.check_all(assembly.program, recorded) }
     found = phases.find(recorded.intervals, given.max_phases, F64(given.tolerance) / 100.0)
-    folder.add_file("timeline.csv", fill: add => timeline.write_csv(recorded, found, add))
+    folder.add_file(timeline_name, fill: add => timeline.write_csv(recorded, found, add))
 
     chosen = slicing.choose(recorded.intervals, found, given.slices)
     slices = save_slices(edit folder, assembly.program, edit recorded, chosen, given.warmup.value)

@@ -10,7 +10,7 @@ import ./model { State, state_of }
 import ./trail { Trail }
 import ./warmth { Warmth }
 
-const magic = "slicepick snapshot\n"
+pub const magic = "slicepick snapshot\n"
 
 pub type Positive = Size where it > 0
 

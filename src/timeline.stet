@@ -4,6 +4,8 @@ import ./profile { Profile }
 
 const max_columns = 60
 
+pub const csv_header = "interval,start,instructions,phase\n"
+
 // Returns a strip for each phase, in which a column is darker the more of it that phase ran.
 pub fn strips(recorded: Profile, found: Phases) -> List<Text> {
   columns = min(max_columns, recorded.instructions)
@@ -35,7 +37,7 @@ table shade(quarters: Int) -> Str {
 
 // A person counts intervals and phases from 1.
 pub fn write_csv<E>(recorded: Profile, found: Phases, add: fn([u8]) fails E) fails E {
-  var text = "interval,start,instructions,phase\n"
+  var text: Text = csv_header
   for i, interval in recorded.intervals {
     text.add("{i + 1},{interval.start},{interval.instructions},{found.of_interval[i] + 1}\n")
     if text.size > 1 << 16 {
