@@ -28,6 +28,10 @@ type Refusal { message: Text }
 
 type Unsaved { message: Text }
 
+fn cannot_save(out: cli.File, reason: Str) -> Unsaved {
+  Unsaved { message: "can't save {out.text()}: {reason}" }
+}
+
 fn read_program(file: cli.File) -> Assembly {
   assembler.assemble(io.read_text(file.path())) catch assembler.Mistake(mistake) {
     fail Refusal { message: "{file.text()}: line {mistake.line_number}: {mistake.problem}" }
@@ -86,6 +90,22 @@ fn save_slices(
   slices
 }
 
+fn is_saved_by_pick(folder: io.Folder, name: Str) -> Bool {
+  first_line = layout.first_line(name) else return false
+  if folder.stat(name)?.kind != :file { return false }
+  folder.open(name).read_exact(0, first_line.size) is some(found) and found == first_line.bytes
+}
+
+// Replacing a folder removes all that's in it, so this fails if any of that is the user's own.
+fn check_replaceable(out: cli.File) {
+  folder = io.Folder.open_to_read(out.path()) catch io.Error { reason: :missing, .. } { return }
+  for name in folder.list_names() {
+    if not is_saved_by_pick(folder, name) {
+      fail cannot_save(out, "it holds \"{name}\", which isn't one of pick's files")
+    }
+  }
+}
+
 fn pick(file: cli.File, given: Pick) {
   // The saved slices' weights add up to the run's instruction count.
   claim every save_slices(recorded: recorded) returned slices {
@@ -119,9 +139,11 @@ fn pick(file: cli.File, given: Pick) {
     max_total_bytes: Size.largest(),
     max_entries: Size.largest(),
     mode: 0o666,
+    replace_target: given.replace,
   }
 
   file_trees.save_tree_with(given.out.path(), saving, (edit folder) => {
+    if given.replace { check_replaceable(given.out) }
     var recorded = profile.record(
       assembly.program,
       given.interval.value,
@@ -139,8 +161,11 @@ fn pick(file: cli.File, given: Pick) {
     results.text = "{report.run(assembly, recorded, found)}\n"
     if found.is_capped { results.warnings.push(report.too_few_phases) }
     results.add_estimate(slices)
+
+    // The user may have put a file there during the run.
+    if given.replace { check_replaceable(given.out) }
   }) catch error.Error(e) {
-    fail Unsaved { message: "can't save {given.out.text()}: {e}" }
+    fail cannot_save(given.out, "{e}")
   }
 
   print_results(results)

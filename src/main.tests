@@ -403,10 +403,13 @@ const earlier_snapshot = """
   GbEEGHgZsQQA
   """
 
+fn earlier_snapshot_bytes() -> List<u8> {
+  codec.from_base64(earlier_snapshot.replace("\n", "")) else panic("it's mistyped")
+}
+
 test "a folder from before --slices gives the same output, and no warning" with scenarios {
   with_tool(() => {
-    saved = codec.from_base64(earlier_snapshot.replace("\n", "")) else panic("it's mistyped")
-    write_file("earlier/phase-1.snapshot", saved)
+    write_file("earlier/phase-1.snapshot", earlier_snapshot_bytes())
     expect run_command("estimate earlier") == CommandResult {
       stdout: """
         Phase  Interval  Start  Instructions  Cycles     CPI  Weight    Share
@@ -525,5 +528,220 @@ test "both warnings can be given, on a line each" with scenarios {
   with_tool(() => {
     expect run_command("{pick_tables} --slices 3 --warmup 0 --max-phases 1").stderr
       == phases_warning + warmup_warning
+  })
+}
+
+fn not_saved(message: Str) -> CommandResult {
+  CommandResult { exit_code: 2, stderr: "slicepick: can't save {message}\n" }
+}
+
+fn not_replaced(name: Str) -> CommandResult {
+  not_saved("o: it holds \"{name}\", which isn't one of pick's files")
+}
+
+fn all_files() -> Map<Text, List<u8>> { scenarios.main_host().edit_disk(disk => disk.files) }
+
+const fill_and_divide = """
+  .memory 512
+  fill: store r1, r1, 0
+  add r1, r1, 1
+  blt r1, 48, fill
+  key: rem r2, r4, 7
+  add r3, r3, r2
+  add r4, r4, 1
+  blt r4, 36, key
+  halt r3
+  """
+
+const short_sum = """
+  .memory 128
+  sum: load r2, r1, 0
+  add r3, r3, r2
+  add r1, r1, 4
+  blt r1, 64, sum
+  halt r1
+  """
+
+test "--replace picks again into one folder, with other options or another program" with scenarios {
+  with_tool(() => {
+    write_file("p.asm", fill_and_divide)
+    write_file("q.asm", short_sum)
+    expect run_command("pick p.asm --out o --interval 36 --tolerance 30 --slices 3 --replace")
+      == CommandResult {
+        stdout: """
+          Ran 289 instructions in 9 intervals, and halted with 105.
+
+          Phase  Timeline                                                      Busiest block
+              1  ██████████████████████████████······························  fill, line 2
+              2  ······························██████████████████████████████  key, line 5
+
+          Phase  Interval  Start  Instructions  Cycles    CPI  Weight   Share
+              1         1      0            36     180  5.000      36  12.46%
+              1         2     36            36      48  1.333      36  12.46%
+              1         4    108            36      48  1.333      72  24.91%
+              2         5    144            36     303  8.417      36  12.46%
+              2         6    180            36     255  7.083      72  24.91%
+              2         8    252            36     219  6.083      37  12.80%
+
+          The slices are 74.74% of the run.
+          Estimated: 1,362 cycles for 289 instructions (4.713 per instruction)
+          Margin: 15.81%, most from phase 1
+
+          """,
+      }
+
+    expect run_command("pick p.asm --out o --interval 36 --max-phases 1 --slices 2")
+      == not_saved("o: it already exists")
+
+    expect run_command("pick p.asm --out o --interval 36 --max-phases 1 --slices 2 --replace")
+      == CommandResult {
+        stdout: """
+          Ran 289 instructions in 9 intervals, and halted with 105.
+
+          Phase  Timeline                                                      Busiest block
+              1  ████████████████████████████████████████████████████████████  key, line 5
+
+          Phase  Interval  Start  Instructions  Cycles    CPI  Weight   Share
+              1         3     72            36      36  1.000     144  49.83%
+              1         5    144            36     303  8.417     145  50.17%
+
+          The slices are 24.91% of the run.
+          Estimated: 1,364 cycles for 289 instructions (4.720 per instruction)
+          Margin: 138.59%, most from phase 1
+
+          """,
+        stderr: phases_warning,
+      }
+
+    for path in ["o/phase-2.snapshot", "o/phase-1-3.snapshot"] {
+      expect run_command("replay {path}")
+        == CommandResult { exit_code: 2, stderr: "slicepick: \"{path}\": no such file or folder\n" }
+    }
+
+    expect run_command("pick q.asm --replace --out o --interval 8 --tolerance 30 --slices 3")
+      == CommandResult {
+        stdout: """
+          Ran 65 instructions in 9 intervals, and halted with 64.
+
+          Phase  Timeline                                                      Busiest block
+              1  ████████████████████████████████████████████████████████████  sum, line 2
+
+          Phase  Interval  Start  Instructions  Cycles     CPI  Weight   Share
+              1         2      8             8     153  19.125      24  36.92%
+              1         4     24             8     153  19.125      24  36.92%
+              1         8     56             8     141  17.625      17  26.15%
+
+          The slices are 36.92% of the run.
+          Estimated: 1,218 cycles for 65 instructions (18.738 per instruction)
+          Margin: 4.36%, most from phase 1
+
+          """,
+      }
+
+    expect run_command("estimate o --memory-cycles 300") == CommandResult {
+      stdout: """
+        Phase  Interval  Start  Instructions  Cycles     CPI  Weight   Share
+            1         2      8             8     333  41.625      24  36.92%
+            1         4     24             8     333  41.625      24  36.92%
+            1         8     56             8     321  40.125      17  26.15%
+
+        The slices are 36.92% of the run.
+        Estimated: 2,680 cycles for 65 instructions (41.231 per instruction)
+        Margin: 1.98%, most from phase 1
+
+        """,
+    }
+
+    expect run_command("replay o/phase-1-3.snapshot") == CommandResult {
+      stdout: """
+        0: load r2, r1, 0 @56
+        1: add r3, r3, r2
+        2: add r1, r1, 4
+        3: blt r1, 64, 0
+        0: load r2, r1, 0 @60
+        1: add r3, r3, r2
+        2: add r1, r1, 4
+        3: blt r1, 64, 0
+
+        """,
+    }
+  })
+}
+
+test "--replace prints and leaves just what a fresh pick does" with scenarios {
+  picks = [
+    "{pick_tables} --slices 11",
+    "{pick_tables} --slices 3 --warmup 0 --max-phases 1",
+    "{pick_look}",
+  ]
+
+  (first, second) = (picks[each(0..3)], picks[each(0..3)])
+  with_tool(() => {
+    (fresh, files) = (run_command(first), all_files())
+    expect run_command("{second} --replace").exit_code == 0
+    expect run_command("{first} --replace") == fresh and all_files() == files
+  })
+}
+
+test "--replace takes an old, damaged, incomplete or emptied set" with scenarios {
+  with_tool(() => {
+    (fresh, files) = (run_command(pick_look), all_files())
+    for name in ["o/phase-1.snapshot", "o/timeline.csv"] { remove_file(name) }
+    if each(true, false) {
+      write_file("o/phase-7.snapshot", earlier_snapshot_bytes())
+      write_file("o/phase-7-2.snapshot", earlier_snapshot_bytes()[..30])
+    }
+
+    expect run_command("{pick_look} --replace") == fresh and all_files() == files
+  })
+}
+
+test "a folder that holds a file of the user's is refused before the run" with scenarios {
+  (path, contents) = each(
+    ("notes.txt", "Try a longer warm-up."),
+    (".hidden", ""),
+    ("best.snapshot", snapshot.magic),
+    ("kept/phase-1.snapshot", snapshot.magic),
+    ("phase-9.snapshot/notes.txt", "Try a longer warm-up."),
+    ("phase-1.snapshot", "This has only the name of a snapshot."),
+    ("timeline.csv", "day,task\n"),
+    ("timeline.csv", "interval,start,instructions,phase,remark\n"),
+  )
+
+  with_tool(() => {
+    if each(true, false) { expect run_command(pick_tables).exit_code == 0 }
+    write_file("spin.asm", "jump 0")
+    write_file("o/{path}", contents)
+    files = all_files()
+    expect run_command("pick spin.asm -o o --replace") == not_replaced(path.cut('/').0)
+    expect all_files() == files
+  })
+}
+
+test "--replace never removes the program" with scenarios {
+  with_tool(() => {
+    expect run_command(pick_tables).exit_code == 0
+    write_file("o/two.asm", two_jobs)
+    files = all_files()
+    expect run_command("pick o/two.asm -o o --replace") == not_replaced("two.asm")
+    expect run_command("pick two.asm -o two.asm --replace")
+      == not_saved("two.asm: it's a file, and only a folder can be replaced")
+    expect all_files() == files
+  })
+}
+
+test "a run that faults leaves the old slices" with scenarios {
+  with_tool(() => {
+    expect run_command(pick_tables).exit_code == 0
+    write_file("fault.asm", "load r1, r0, 5\nhalt r0")
+    files = all_files()
+    expect run_command("pick fault.asm -o o --replace") == run_command("measure fault.asm")
+    expect all_files() == files
+  })
+}
+
+test "the help describes --replace" with scenarios {
+  with_tool(() => {
+    expect run_command("pick --help").stdout.contains("a folder that pick saved before")
   })
 }
