@@ -1,5 +1,6 @@
 // These tests run the real main on a simulated machine.
 import codec
+import sim
 import server/scenarios {
   CommandResult, check_all_or_nothing, check_concurrent, read_file, read_file_bytes, remove_file,
   run_command, write_file,
@@ -743,5 +744,71 @@ test "a run that faults leaves the old slices" with scenarios {
 test "the help describes --replace" with scenarios {
   with_tool(() => {
     expect run_command("pick --help").stdout.contains("a folder that pick saved before")
+  })
+}
+
+test "a kill, a power cut or a failing disk leaves the old slices or the new" with scenarios {
+  with_tool(() => {
+    expect run_command("{pick_tables} --slices 2").exit_code == 0
+    check_all_or_nothing("{pick_look} --replace", reads: ["estimate o"])
+  })
+}
+
+test "two runs that replace one folder don't mix their slices" with scenarios {
+  other = each("{pick_tables} --replace", "{pick_tables}", "estimate o")
+  with_tool(() => {
+    expect run_command("{pick_tables} --slices 2").exit_code == 0
+    check_concurrent("{pick_look} --replace", other, reads: ["estimate o"], busy: ["busy"])
+  })
+}
+
+test "a file that's put in the folder during the run is kept" with scenarios {
+  (has_old_set, operation) = (each(true, false), each(1..=100))
+  with_tool(() => {
+    if has_old_set { expect run_command(pick_tables).exit_code == 0 }
+    var files = all_files()
+    (ended, was_in_time) = sim.pause_at_file_operation(
+      operation,
+      1m,
+      () => run_command("{pick_look} --replace"),
+      _ => {
+        // The run is over once its only snapshot is on the disk.
+        is_running = all_files().all((path, contents) => {
+          not path.ends_with(".snapshot") or files.get(path) == contents
+        })
+
+        if is_running { write_file("o/notes.txt", "mine") }
+        is_running
+      },
+    )
+
+    // The pauses cover the whole run.
+    if operation is 1 | 100 { expect (was_in_time == true) == (operation == 1) }
+    if was_in_time == true {
+      files["o/notes.txt"] = "mine".bytes
+      expect ended == not_replaced("notes.txt") and all_files() == files
+    }
+  })
+}
+
+test "an estimate is never of a mix, though the folder is replaced as it reads" with scenarios {
+  operation = each(1..=20)
+  with_tool(() => {
+    expect run_command("{pick_tables} --slices 2").exit_code == 0
+    earlier = run_command("estimate o")
+    (ended, replaced) = sim.pause_at_file_operation(
+      operation,
+      1m,
+      () => run_command("estimate o"),
+      _ => run_command("{pick_tables} --slices 3 --replace").exit_code,
+    )
+
+    if replaced is none {
+      expect ended == earlier
+    } else {
+      expect operation < 20 and replaced == 0
+      expect ended == run_command("estimate o")
+        or ended == refused("the snapshots aren't the complete set from one run")
+    }
   })
 }
