@@ -98,6 +98,12 @@ fn is_saved_by_pick(folder: io.Folder, name: Str) -> Bool {
 
 // Replacing a folder removes all that's in it, so this fails if any of that is the user's own.
 fn check_replaceable(out: cli.File) {
+  claim if succeeds {
+    after io.Folder.list_names returned names {
+      every listed in names { is_saved_by_pick(name: listed) returned true }
+    }
+  }
+
   folder = io.Folder.open_to_read(out.path()) catch io.Error { reason: :missing, .. } { return }
   for name in folder.list_names() {
     if not is_saved_by_pick(folder, name) {
@@ -130,6 +136,14 @@ fn pick(file: cli.File, given: Pick) {
     }
   }
 
+  // Nothing is replaced without --replace, and no file is changed in any other way.
+  claim before file_trees.save_tree_with(_, saving) { saving.replace_target == given.replace }
+  claim never uses files except [
+    files.read,
+    file_trees.save_tree_with,
+    file_trees.TreeWriter.add_file,
+  ]
+
   assembly = read_program(file)
 
   // The folder appears whole or not at all. It's begun before the run, which may take hours, so
@@ -143,6 +157,11 @@ fn pick(file: cli.File, given: Pick) {
   }
 
   file_trees.save_tree_with(given.out.path(), saving, (edit folder) => {
+    // The old folder is only given up if it passed a check after the slices were written.
+    claim if succeeds and given.replace {
+      after save_slices returned _ { check_replaceable returned _ }
+    }
+
     if given.replace { check_replaceable(given.out) }
     var recorded = profile.record(
       assembly.program,
