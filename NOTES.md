@@ -2,6 +2,7 @@
 
 ## Open questions about the spec
 - Should `pick --replace` work in a folder that also holds files of yours, such as notes or the program? For now it refuses, and names the file. Rule 7 outranks the ticket: swapping the whole folder would delete them, and replacing the slices one by one could leave half a set.
+- Is it enough for rule 7 that `--replace` looks for your files just before it saves? One that's put in the folder after that look, while the new set is being flushed to the disk, is removed with the old set.
 
 ## Rules that must always hold
 1. Every interval is stood for by exactly one slice of its own phase, so the weights add up to the run's exact instruction count.

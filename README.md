@@ -44,6 +44,7 @@ The new folder has a snapshot for each slice, and timeline.csv, which gives ever
 | `--warmup N` | 5M | A snapshot records the memory use and branches of the N instructions before it, so that its slice isn't timed with cold caches. |
 | `--limit N` | none | The run ends with the first block that brings it to N instructions. A program that never halts needs this. |
 | `--check` | off | Every interval is checked against a plain run of the whole program. That changes no result, and takes several times as long. |
+| `--replace` | off | `--out` may be a folder that an earlier `pick` saved. Without it, a name that's taken is refused. |
 
 `estimate` and `measure` take the core's `--l1` and `--l2` sizes in KiB, and its `--memory-cycles`. The exit code is 1 for a bad program or snapshot, and 2 for a bad option or a file that can't be read or written.
 
@@ -66,6 +67,15 @@ There are two warnings, for any number of slices. Each is a line on standard err
 - `pick` and `estimate` warn that `--warmup` may be too short if cold loads come to more than 5% of the estimate, at the memory's cycles each and scaled as their slices are. A load is cold if it misses both caches and takes an empty place in the second, in a slice whose warm-up doesn't reach back to the run's start. A line's first use in the whole run counts too, so this can be a false alarm.
 
 Folders that were saved before there was a `--slices` give no margin and no warning.
+
+## Picking again
+After a warning, try other options in the same folder:
+
+    tmp/slicepick pick samples/laptop.asm --out tmp/slices --warmup 20M --replace
+
+That prints and saves just what it would with a new folder, and leaves none of the old snapshots, whatever program, options or version they came from. The new set is written beside the old one and then swapped with it, so the disk needs room for both, and a run that faults or is stopped before then leaves the old set as it was. On a disk that can't swap two folders, such as NFS, the name is missing for a moment, and after a kill in that moment the next `pick` to it puts the old set back.
+
+**If the folder holds anything but `pick`'s snapshots and timeline.csv, it's refused,** with exit code 2 and that file's name, so that your own files aren't lost. Move them out first. A snapshot that you've renamed, such as best.snapshot, counts as yours. `pick` looks before the run and again after it, but it can't see a file that arrives between that last look and the swap, while the new set is being flushed to the disk. Such a file is removed with the old set.
 
 ## Speed
 `bench/load.sh` times three picks, each with three estimates. On four cores that takes about 4.6 s, where the first version took 41 s.
@@ -116,6 +126,7 @@ src/model.stet defines a run for the claims to use. The plain interpreter is pro
 | Each slice is listed once for the second pass, with its own weight, interval and start, and a snapshot has the label that it was asked for. | That each comes back from the cores just once, and from the right start, is checked on every run. |
 | An estimate or a margin is only given for one slice of each group of each phase, all labeled with the same run, and with weights that add up to that run. It's the sum of each slice's cycles × weight ÷ instructions, each rounded to the nearest cycle. | The cycles come from the timing model, which is only tested. So is the margin's size. |
 | The warm-up is found too short just when the cold loads' cycles, scaled in the same way, are more than 5% of the estimate. | Finding and pricing those loads, and printing the warning, are only tested. |
+| `pick` only asks for a folder to be replaced with `--replace`. It then checks the folder after writing the slices, and goes on only if each file that it listed there was found to be its own. | Telling its files from yours, and the swap itself, are only tested. |
 
 The first pass isn't proved as a whole. These parts of it are, each by itself.
 - Running a single block does what the model says.
@@ -138,6 +149,7 @@ Every store updates a 64-bit digest of the whole memory. A stretch's *fingerprin
 - The memory that compiled code takes, and the work of counting its blocks, keep in step with the size of that code.
 - Each snapshot has a plain run's warm-up, and is saved under the name of its phase and group.
 - The results are the same on one core as on several, and snapshots from earlier versions still open. `slow/suite.sh`, which is run by hand, checks an optimized build's speed and its answers on a long run, with `--check`.
-- The folder appears whole or not at all, despite a kill, a power cut, a failing disk or another run, and replaces nothing.
+- The folder appears whole or not at all, despite a kill, a power cut, a failing disk or another run, and replaces nothing without `--replace`.
+- With `--replace`, those leave the whole old set or the whole new one. The output and the files are a fresh `pick`'s, with none left over, and a folder that's refused is left as it was.
 - The checks above notice a wrong store, a miscount or a wrong starting state, and pass a run that's right.
 - The assembler, the timing model, the number and quality of the phases, the quality of the estimate, the margin, the warning about `--max-phases`, timeline.csv and all that's printed.

@@ -13,7 +13,7 @@ pub type Command =
 pub Command is cli.Cli
 
 pub data Pick {
-  out: cli.File,  // the new folder to save the snapshots and the timeline in
+  out: cli.File,  // the folder to save the snapshots and the timeline in
   replace: Bool,  // let --out be a folder that pick saved before, if it holds no other files
   interval: Count = Count { value: 1_000_000 },  // instructions in an interval
   max_phases: PhaseCount = 10,  // the most phases to find
