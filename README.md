@@ -115,25 +115,29 @@ A program has an instruction on each line, and runs from the first. Below, x is 
 The detailed model is a core that issues one instruction a cycle, in order, and waits for operands. A multiplication takes 3 cycles and a division 20. A load takes 3, 14 or 120, from a 32 KiB cache, a 512 KiB cache or memory. A wrongly predicted branch costs 12. Fetching instructions is free.
 
 ## What's proved
-src/model.stet defines a run for the claims to use. The plain interpreter is proved to follow it, and to fault just when it does.
+`pick` makes two passes. The first runs the program quickly and counts each interval's blocks, and the second goes back to take the snapshots. A slower, plain interpreter checks them. It's proved to follow the machine's rules, as src/model.stet gives them, and to fault just when they say.
+
+**The first pass isn't proved as a whole, and the rules below take its counts as given.** Only `--check` compares them all with a plain run. Nothing is proved about how near the estimate is to the real time.
 
 | Rule | Where its proof stops |
 |-|-|
-| The slices' weights add up to the first pass's instruction count, and its intervals have no gaps or overlaps. Every interval is stood for by exactly one slice of its own phase. Each slice is one of the intervals that it stands for, and weighs exactly what they ran. | That the program really runs that many instructions is only certain with `--check`. How many groups there are, where they end and which interval is picked are only tested. |
-| Intervals with identical block counts are in the same phase. | The counts are those that the first pass found. That unlike intervals get different phases is only tested. |
-| A snapshot replays just the instructions that its program runs from where it was taken, in order, with the same addresses and words, and as many as its label says. That replay is never refused, and the file reads back as it was written. | That the machine was then in its interval's starting state is checked by a hash. |
-| A snapshot restores the place, the registers, the count and every word that it keeps. It has one word for each address that it marks, and marks none outside the memory. Taking it leaves the machine as it was. | Its warm-up is only tested. |
-| Each slice is listed once for the second pass, with its own weight, interval and start, and a snapshot has the label that it was asked for. | That each comes back from the cores just once, and from the right start, is checked on every run. |
-| An estimate or a margin is only given for one slice of each group of each phase, all labeled with the same run, and with weights that add up to that run. It's the sum of each slice's cycles × weight ÷ instructions, each rounded to the nearest cycle. | The cycles come from the timing model, which is only tested. So is the margin's size. |
-| The warm-up is found too short just when the cold loads' cycles, scaled in the same way, are more than 5% of the estimate. | Finding and pricing those loads, and printing the warning, are only tested. |
-| `pick` only asks for a folder to be replaced with `--replace`. It then checks the folder after writing the slices, and goes on only if each file that it listed there was found to be its own. | Telling its files from yours, and the swap itself, are only tested. |
+| The slices' weights add up to the run's instruction count, and the intervals have no gaps or overlaps. Every interval is stood for by exactly one slice of its own phase. Each slice is one of the intervals that it stands for, and weighs exactly what they ran. | How many groups there are, where they end and which interval is picked are only tested. |
+| Intervals with identical block counts are in the same phase. | That unlike intervals get different phases is only tested. |
+| The second pass is asked for one snapshot of each slice, and labels it with that slice's weight and interval. | That none goes missing or comes twice, and that each has the right start, is checked on every run. |
+| A snapshot replays just the instructions that its program runs from where it was taken, in order, with the same addresses and words, and as many as its label says. That replay is never refused, and the file reads back as it was written. | That it was taken in its interval's starting state is checked by a hash. The listing that `replay` prints, and snapshots from earlier versions, are only tested. |
+| A snapshot restores the place in the code, the registers, the instruction count and every word of memory that its slice uses. Taking it leaves the machine as it was. | Its warm-up is only tested. |
+| An estimate or a margin is only given for a complete set: one slice for each group of each phase, all labeled with the same run, and with weights that add up to that run. | That different runs get different labels, and that a damaged file is noticed, rest on hashes and are only tested. |
+| The estimate is the sum of each slice's cycles × weight ÷ instructions, each rounded to the nearest cycle. | The cycles come from the timing model, which is only tested. So is the margin's size. |
+| The warning about `--warmup` is due just when the cold loads' cycles, scaled in the same way, are more than 5% of the estimate. | Finding and pricing those loads, and printing the warning, are only tested. A warm-up can be too short with no warning. |
+| `pick` only asks for a folder to be replaced if you give `--replace`. After writing the new slices, it then checks for your files, and stops if it finds one. | That your files are safe isn't proved. Looking through the right folder, telling `pick`'s files from yours and the swap itself are only tested. |
 
-The first pass isn't proved as a whole. These parts of it are, each by itself.
-- Running a single block does what the model says.
-- Each simplification of a trace's arithmetic, tests and choices keeps its value, and a load or a division is only found to be needless if it can't fault.
-- The passes that a batch finds to be independent can run side by side with no load or store overtaking a store to the same word, if its plan has the right strides and order. Following a chain of links gives the right places, whatever was guessed.
+These parts of the first pass are proved, each by itself. A trace is a stretch of compiled code, and a batch runs many passes of a loop at once.
+- Running a single block follows the machine's rules.
+- Simplifying a trace's arithmetic, comparisons and choices between two values changes no value. A load or a division is only found to be needless if it can't fault.
+- When a batch finds that a loop's passes can run side by side, no load or store overtakes a store to the same word. That assumes that it was told the right order of the loads and stores, and how far their addresses move in each pass.
+- The shortcut for following a linked list gives the right addresses.
 - A checkpoint gives back the machine that it was made from.
-- The list of blocks that have run, and the record of a chain of links, stay within a fixed size however long the run.
+- The list of blocks that have run, and the record of a linked list, stay within a fixed size however long the run.
 
 ## What's checked on every run
 Every store updates a 64-bit digest of the whole memory. A stretch's *fingerprint* is a 64-bit hash of its block counts, and of the machine at both its ends: the place, the registers, the count and that digest. If one of the first four checks fails, that's a bug in `slicepick`, which panics and saves nothing.
