@@ -50,3 +50,48 @@ README.md or NOTES.md names each of these, and each was seen.
 - Programs that are empty or piped in, or have CR LF, a byte-order mark, odd labels or odd numbers.
 - Snapshots that are cut short, missing or piped in, and sets mixed from other warm-ups or from programs that differ in one number.
 - `--replace` with long and odd names, `.`, `..` and links in the path, one set inside another, kills at five moments, and three picks at once.
+
+## 2027-01-08, a second review, at b576df0
+This looked where the review above didn't, and found two more bugs. The code is the same, so that review's three still stand. Nothing broke the three rules in SPEC.md.
+
+### Bugs, worst first
+**1. The run's cold first interval is picked as its phase's most typical, and with the default options the estimate is 26% too high, with no warning.** This program scans a table, and then counts down.
+
+    printf '%s\n' '.memory 65536' 'set r5, 6760000' \
+      'a: add r1, r1, 8' 'and r1, r1, 65535' 'load r2, r1, 0' 'add r3, r3, r2' \
+      'sub r5, r5, 1' 'bne r5, 0, a' \
+      'set r5, 5000000' 'b: sub r5, r5, 1' 'bne r5, 0, b' 'halt r3' > two.asm
+    slicepick measure two.asm
+    slicepick pick two.asm --out t
+
+- Right: one of intervals 2 to 40 for phase 1, and about the measured 139,308,691 cycles. README.md promises "each phase's most typical interval". Those 39 of its 41 intervals have identical block counts, and each takes 3,166,673 cycles. Any of them would give an estimate within 0.1%.
+- Seen: interval 1, which takes 4,035,182 cycles, and an estimate of 175,002,218. `--warmup 1G` changes nothing. With a table of 524,288 words, `estimate --l2 4096` gives 424 million cycles where `measure --l2 4096` gives 145 million, again with no warning.
+- It comes and goes: with 6700000 for 6760000, the slice is interval 21 and the estimate is within 1%. Of 400 generated programs with two to four steady loops, five had this slice and were 12% to 24% too high with no warning.
+- NOTES.md's "the one nearest the center" can be read to allow it. But it isn't README.md's gap about the same code on different data, since the block counts do tell interval 1 from the 39.
+
+**2. Many slices with a long warm-up take minutes and gigabytes, where either alone takes seconds.**
+
+    printf '%s\n' '.memory 1048576' 'a: add r1, r1, 8' 'and r1, r1, 1048575' \
+      'load r2, r1, 0' 'jump a' > scan.asm
+    slicepick pick scan.asm --out s --limit 2G --slices 1000 --warmup 2G
+
+- Right: seconds. It takes 5 s without `--warmup`, and 4 s without `--slices`, and `measure` times the whole run in 5 s. What README.md says that `pick` keeps comes to about 35 MB here.
+- Seen: 105 s and 1,041 MB on four cores, for the same output and the same 750 MB of snapshots as without `--warmup`. With all three numbers doubled, it had taken 2 GB when it was stopped at 400 s, where `measure` takes 9 s.
+- The review above saw such growth only at intervals of 10 instructions. This is at the default interval. It's milder for bench/suite.py with `--max-phases 40 --slices 30 --warmup 1G`, which takes 34 s and 650 MB, where `measure` takes 7 s.
+
+### Known gaps that can hurt, for the owner to decide
+README.md or NOTES.md names each of these, and each was seen.
+- **A cold first cache gives no warning if it's larger than the second.** A loop that sums a table of 8 MiB over and over was picked with `--slices 5`. `estimate --l1 8192` was 177% too high, with "Margin: 0.00%" and no warning. Adding `--l2 8192` gave the same estimate, and did warn.
+- **Past 32,768 intervals, even `--tolerance 0` can miss a stretch of other code.** In a run of 4G at intervals of 10k, 30,000 instructions of another loop got no phase and no warning, so the timeline showed one phase throughout. At intervals of 1M they were found. The estimate was hardly affected.
+
+### Also noticed
+- A slice doesn't wait for a load that the interval before it began. A loop that uses each word in its next pass was estimated 0.5%, 5% and 48% too low at intervals of 1,000, 100 and 10, with no warning.
+- With the largest `.memory`, each snapshot takes 1 MB even if the program uses no word of it.
+- If standard output is a full disk, `pick` exits with 2 although it has saved its folder.
+
+### What was tried, and held
+- Warm-ups, against a separate model in C that keeps the last 16,384 branches, as the program does. There were 3,000 generated programs and about 16,000 slices, with memories of up to 2 million words, warm-ups from 0 to 5M that overlap or end at an interval's edge, and 1 to 7 cores. Every slice's cycles and the warning about `--warmup` agreed, for `pick` and for `estimate` with other caches. So did the timeline's shades, and a sample of `replay`'s listings.
+- Folders saved by builds of six earlier commits, from 04d53ab to 6c45cb5. `estimate` and `replay` printed what those builds did, and `--replace` took the folders. Old sets mixed from two warm-ups were refused.
+- 600 estimates while the folder was being replaced. Each gave one whole set's answer, or refused.
+- `--replace` with a write that fails, few file handles, a private folder, and a file of yours whose name isn't UTF-8.
+- Jump tables of up to 262,144 entries, jumps into the middle of long blocks, and long chains of arithmetic or of short branches.
