@@ -719,6 +719,28 @@ test "a folder that holds a file of the user's is refused before the run" with s
   })
 }
 
+test "--replace keeps a snapshot that was renamed or copied with a number" with scenarios {
+  with_tool(() => {
+    expect run_command(pick_tables).exit_code == 0
+    name = each("phase-2-20270108.snapshot", "phase-2-2.snapshot")
+    copy_file("o/phase-2.snapshot", "o/{name}")
+    if each(true, false) { remove_file("o/phase-2.snapshot") }
+    files = all_files()
+    expect run_command("{pick_tables} --replace") == not_replaced(name) and all_files() == files
+  })
+}
+
+test "--replace keeps a snapshot that's too damaged to tell" with scenarios {
+  with_tool(() => {
+    name = "phase-1-20270108.snapshot"
+    write_file("p.asm", "set r1, 5\nhalt r1\n")
+    write_file("o/timeline.csv", "interval,start,instructions,phase\n1,0,2,1\n")
+    write_file("o/{name}", "slicepick snapshot\nthe rest of this copy is lost\n")
+    expect run_command("pick p.asm --out o --replace") == not_replaced(name)
+    expect run_command("replay o/{name}") == refused("o/{name}: the snapshot is damaged")
+  })
+}
+
 test "--replace never removes the program" with scenarios {
   with_tool(() => {
     expect run_command(pick_tables).exit_code == 0
