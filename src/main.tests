@@ -741,6 +741,37 @@ test "--replace keeps a snapshot that's too damaged to tell" with scenarios {
   })
 }
 
+type Damage = intact | cut(u16) | flipped(u16) | added_to
+
+test "a snapshot is only ever removed if it's whole, and where pick put it" (
+  which: u8,
+  phase: u8,
+  group: u8,
+  damage: Damage,
+) with scenarios {
+  names = ["1", "1-2", "2", "2-2"].map(numbers => "phase-{numbers}.snapshot")
+  name = snapshot_name(Place { phase: phase % 3, group: group % 3 })
+  with_tool(() => {
+    expect run_command("{pick_tables} --slices 2").exit_code == 0
+    var contents = read_file_bytes("o/{names[which % 4]}") else panic("it wasn't saved")
+    match damage {
+      :intact => {}
+      :cut(at) => contents.truncate(at % contents.size)
+      :flipped(at) => contents[at % contents.size] ^= 1
+      :added_to => contents.extend("a remark")
+    }
+
+    write_file("o/{name}", contents)
+    files = all_files()
+    ended = run_command("{pick_look} --replace")
+    if name == names[which % 4] and damage == :intact {
+      expect ended.exit_code == 0
+    } else {
+      expect ended == not_replaced(name) and all_files() == files
+    }
+  })
+}
+
 test "--replace never removes the program" with scenarios {
   with_tool(() => {
     expect run_command(pick_tables).exit_code == 0
