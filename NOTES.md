@@ -1,7 +1,6 @@
 # Notes
 
 ## Open questions about the spec
-- Should `pick --replace` work in a folder that also holds files of yours, such as notes or the program? For now it refuses, and names the file. Rule 7 outranks the ticket: swapping the whole folder would delete them, and replacing the slices one by one could leave half a set.
 - Is it enough for rule 7 that `--replace` looks for your files just before it saves? One that's put in the folder after that look, while the new set is being flushed to the disk, is removed with the old set.
 
 ## Rules that must always hold
@@ -30,6 +29,6 @@
 - If several snapshots are bad, missing or from another run than phase-1.snapshot, `estimate` reports the first in the table's order. It ignores files that aren't part of that run's set.
 - A run that faults saves nothing, and gives no estimate.
 - A `pick` that's killed leaves a hidden .partial-tree-of-NAME beside its folder, which the next `pick` to that name removes.
-- `--replace` takes a file for one that `pick` saved if it's a regular file with a name that `pick` gives, and the first line that `pick` writes there. The set may be incomplete, mixed, damaged past those lines or even empty.
+- `--replace` takes a regular file for one that `pick` saved if it's timeline.csv with `pick`'s first line, or a snapshot under the name that its own label gives. A snapshot that fails its checksum, or that this version can't read, is too damaged to tell. The set may be incomplete, mixed or even empty.
 - If there's anything else in the folder, even a hidden file, a link or a subfolder, `--replace` refuses and reports the first by name. It looks before the run, and again after it.
 - `--replace` refuses an `--out` that's a file or a link.

@@ -75,7 +75,7 @@ After a warning, try other options in the same folder:
 
 That prints and saves just what it would with a new folder, and leaves none of the old snapshots, whatever program, options or version they came from. The new set is written beside the old one and then swapped with it, so the disk needs room for both, and a run that faults or is stopped before then leaves the old set as it was. On a disk that can't swap two folders, such as NFS, the name is missing for a moment, and after a kill in that moment the next `pick` to it puts the old set back.
 
-**If the folder holds anything but `pick`'s snapshots and timeline.csv, it's refused,** with exit code 2 and that file's name, so that your own files aren't lost. Move them out first. A snapshot that you've renamed, such as best.snapshot, counts as yours. `pick` looks before the run and again after it, but it can't see a file that arrives between that last look and the swap, while the new set is being flushed to the disk. Such a file is removed with the old set.
+**If the folder holds anything but `pick`'s snapshots and timeline.csv, it's refused,** with exit code 2 and that file's name, so that your own files aren't lost. Move them out first. A snapshot is `pick`'s only under the name that `pick` gave it. So one that you've renamed or copied, even to a name such as phase-4-2.snapshot, counts as yours, and so does one that's damaged. **An edited timeline.csv is still replaced,** unless its first line has changed, so keep your notes in another file. `pick` looks before the run and again after it, but it can't see a file that arrives between that last look and the swap, while the new set is being flushed to the disk. Such a file is removed with the old set.
 
 ## Speed
 `bench/load.sh` times three picks, each with three estimates. On four cores that takes about 4.6 s, where the first version took 41 s.

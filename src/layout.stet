@@ -9,19 +9,13 @@ pub fn snapshot_name(place: Place) -> Text {
   "phase-{place.phase + 1}{group}.snapshot"
 }
 
-// Returns the line that every version of `pick` has begun this file with, or none if it saves no
-// file of this name.
-pub fn first_line(name: Str) -> Str? {
-  if name == timeline_name { return timeline.csv_header }
-  if place_named(name) is none { none } else { snapshot.magic }
+// Returns the line that every version of `pick` has begun a file of this name with, if it's theirs.
+pub fn first_line(name: Str) -> Str {
+  if name == timeline_name { timeline.csv_header } else { snapshot.magic }
 }
 
-fn place_named(name: Str) -> Place? {
-  (phase, group) = (try name.strip_prefix("phase-")?.strip_suffix(".snapshot")).cut('-')
-  place = Place { phase: try parse_index(phase), group: try parse_index(group else "1") }
-
-  // Another spelling, such as phase-01 or phase-1-1, may be a copy that the user made.
-  if snapshot_name(place) == name { place } else { none }
+// Returns the name that `pick` gave a snapshot, or none if it's too damaged to tell.
+pub fn given_name(file: [u8]) -> Text? {
+  saved = snapshot.decode(file) catch _ { return none }
+  snapshot_name(saved.label.place())
 }
-
-fn parse_index(digits: Str) -> Size? { Size.of((try digits.parse_digits(10)) - 1) }

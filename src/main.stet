@@ -91,9 +91,11 @@ fn save_slices(
 }
 
 fn is_saved_by_pick(folder: io.Folder, name: Str) -> Bool {
-  first_line = layout.first_line(name) else return false
   if folder.stat(name)?.kind != :file { return false }
-  folder.open(name).read_exact(0, first_line.size) is some(found) and found == first_line.bytes
+  (file, first_line) = (folder.open(name), layout.first_line(name))
+  file.read_exact(0, first_line.size) is some(found)
+    and found == first_line.bytes
+    and (name == timeline_name or layout.given_name(file.read_all()) == name)
 }
 
 // Replacing a folder removes all that's in it, so this fails if any of that is the user's own.

@@ -684,13 +684,15 @@ test "--replace prints and leaves just what a fresh pick does" with scenarios {
   })
 }
 
-test "--replace takes an old, damaged, incomplete or emptied set" with scenarios {
+test "--replace takes an old, mixed, incomplete or emptied set" with scenarios {
   with_tool(() => {
     (fresh, files) = (run_command(pick_look), all_files())
     for name in ["o/phase-1.snapshot", "o/timeline.csv"] { remove_file(name) }
     if each(true, false) {
-      write_file("o/phase-7.snapshot", earlier_snapshot_bytes())
-      write_file("o/phase-7-2.snapshot", earlier_snapshot_bytes()[..30])
+      expect run_command("{pick_tables} --slices 2 --replace").exit_code == 0
+      write_file("o/phase-1.snapshot", earlier_snapshot_bytes())
+      write_file("o/timeline.csv", "{timeline.csv_header}An edited timeline goes too.")
+      remove_file("o/phase-2.snapshot")
     }
 
     expect run_command("{pick_look} --replace") == fresh and all_files() == files
