@@ -846,6 +846,27 @@ test "a file that's put in the folder during the run is kept" with scenarios {
   })
 }
 
+const pick_again = "{pick_look} --replace"
+
+// Picks again, and acts once on the way. The test is run for each moment at which that could be.
+fn pick_again_with(act: concurrent fn(Int)) -> CommandResult {
+  (disk, earlier) = (all_files(), sim.file_operations())
+  expect run_command(pick_again).exit_code == 0
+  operation = each(1..=sim.file_operations() - earlier)
+  expect run_command("{pick_tables} --replace").exit_code == 0 and all_files() == disk
+  (ended, acted) = sim.pause_at_file_operation(operation, 1m, () => run_command(pick_again), act)
+  expect acted is not none
+  ended
+}
+
+test "notes that arrive at any moment are kept" with scenarios {
+  with_tool(() => {
+    expect run_command(pick_tables).exit_code == 0
+    _ = pick_again_with(_ => write_file("o/notes.txt", "mine"))
+    expect read_file("o/notes.txt") == "mine"
+  })
+}
+
 test "an estimate is never of a mix, though the folder is replaced as it reads" with scenarios {
   operation = each(1..=20)
   with_tool(() => {
