@@ -540,7 +540,9 @@ fn not_replaced(name: Str) -> CommandResult {
   not_saved("o: it holds \"{name}\", which isn't one of pick's files")
 }
 
-fn all_files() -> Map<Text, List<u8>> { scenarios.main_host().edit_disk(disk => disk.files) }
+type Files = Map<Text, List<u8>>
+
+fn all_files() -> Files { scenarios.main_host().edit_disk(disk => disk.files) }
 
 const fill_and_divide = """
   .memory 512
@@ -846,24 +848,96 @@ test "a file that's put in the folder during the run is kept" with scenarios {
   })
 }
 
-const pick_again = "{pick_look} --replace"
+// This saves phase-1-2.snapshot in place of the phase-2.snapshot that pick_tables does.
+const pick_again = "{pick_look} --slices 2 --replace"
+
+data Replaced { ended: CommandResult, old_files: Files, new_files: Files }
 
 // Picks again, and acts once on the way. The test is run for each moment at which that could be.
-fn pick_again_with(act: concurrent fn(Int)) -> CommandResult {
-  (disk, earlier) = (all_files(), sim.file_operations())
+fn pick_again_with(act: concurrent fn(Int)) -> Replaced {
+  expect run_command(pick_tables).exit_code == 0
+  (old_files, earlier) = (all_files(), sim.file_operations())
   expect run_command(pick_again).exit_code == 0
-  operation = each(1..=sim.file_operations() - earlier)
-  expect run_command("{pick_tables} --replace").exit_code == 0 and all_files() == disk
+  (new_files, operation) = (all_files(), each(1..=sim.file_operations() - earlier))
+  expect run_command("{pick_tables} --replace").exit_code == 0
   (ended, acted) = sim.pause_at_file_operation(operation, 1m, () => run_command(pick_again), act)
   expect acted is not none
-  ended
+  Replaced { ended, old_files, new_files }
 }
 
 test "notes that arrive at any moment are kept" with scenarios {
   with_tool(() => {
-    expect run_command(pick_tables).exit_code == 0
     _ = pick_again_with(_ => write_file("o/notes.txt", "mine"))
     expect read_file("o/notes.txt") == "mine"
+  })
+}
+
+// Writes as a shell that's in the old folder does, wherever that has been moved to.
+fn write_in_old_folder(name: Str) {
+  folder = all_files()
+    .keys()
+    .filter_map(path => { Text(try path.strip_suffix("/phase-2.snapshot")) })
+    .first()
+
+  write_file("{folder else "o"}/{name}", "mine")
+}
+
+fn my_files() -> List<Text> { all_files().keys().filter(path => read_file(path) == "mine") }
+
+// The user's files are all in the folder, and the rest are one whole set, less any that the user
+// wrote over.
+fn expect_beside_one_set(replaced: Replaced, count: Int) {
+  mine = my_files()
+  expect mine.size == count and mine.all(path => path.starts_with("o/"))
+  expect replaced.ended.exit_code is 0 | 2
+  var set = if replaced.ended.exit_code == 0 { copy replaced.new_files } else { replaced.old_files }
+  for path in mine { set[path] = "mine".bytes }
+  expect all_files() == set
+}
+
+fn forbid_swaps() {
+  scenarios.main_host().edit_disk(disk => { disk.supports_swaps = false })
+}
+
+test "a late file ends up beside one whole set, whatever its name" with scenarios {
+  name = each("notes.txt", "kept/notes.txt", "phase-1.snapshot", "phase-1-2.snapshot")
+  with_tool(() => {
+    expect_beside_one_set(pick_again_with(_ => write_file("o/{name}", "mine")), 1)
+    expect my_files() == ["o/{name}"]
+  })
+}
+
+test "and so does one that follows the old folder, even if its name is taken" with scenarios {
+  name = each("notes.txt", "phase-1.snapshot", "phase-2.snapshot")
+  with_tool(() => expect_beside_one_set(pick_again_with(_ => write_in_old_folder(name)), 1))
+}
+
+test "and so do both, on a disk that can't swap folders" with scenarios {
+  with_tool(() => {
+    forbid_swaps()
+    expect_beside_one_set(
+      pick_again_with(_ => {
+        write_in_old_folder("earlier.txt")
+        write_file("o/later.txt", "mine")
+      }),
+      2,
+    )
+  })
+}
+
+test "after a kill, the next pick puts a late file back beside one whole set" with scenarios {
+  (can_swap, next) = each((true, pick_again), (true, pick_look), (false, pick_again))
+  with_tool(() => {
+    if not can_swap { forbid_swaps() }
+    replaced = pick_again_with(caller => {
+      write_in_old_folder("notes.txt")
+      sim.kill(caller)
+    })
+
+    expect run_command(next).exit_code == 2
+    var files = all_files()
+    expect files.swap_remove("o/notes.txt") == "mine".bytes
+    expect files == replaced.old_files or files == replaced.new_files
   })
 }
 
