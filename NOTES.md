@@ -1,7 +1,7 @@
 # Notes
 
 ## Open questions about the spec
-- Is it enough for rule 7 that `--replace` looks for your files just before it saves? One that's put in the folder after that look, while the new set is being flushed to the disk, is removed with the old set.
+None.
 
 ## Rules that must always hold
 1. Every interval is stood for by exactly one slice of its own phase, so the weights add up to the run's exact instruction count.
@@ -10,7 +10,7 @@
 4. Every slice is one of the intervals that it stands for, and weighs what they ran.
 5. The estimate and its margin come from the slices alone, and never from a damaged, incomplete or mixed set of them.
 6. The same program and options always give the same results, on any number of cores.
-7. Saving never overwrites my files, and never leaves half a set of slices.
+7. Saving never deletes or overwrites a file of mine, and never leaves half a set of slices.
 8. After a successful `pick --replace`, the saved slices and timeline are just those that a fresh `pick` gives, with none left over from the old run.
 
 ## Other rules
@@ -28,7 +28,9 @@
 - Snapshots are of different runs if `--slices` or `--warmup` differed, or if only one was saved before `--slices` existed.
 - If several snapshots are bad, missing or from another run than phase-1.snapshot, `estimate` reports the first in the table's order. It ignores files that aren't part of that run's set.
 - A run that faults saves nothing, and gives no estimate.
-- A `pick` that's killed leaves a hidden .partial-tree-of-NAME beside its folder, which the next `pick` to that name removes.
+- A `pick` that's killed leaves a hidden .partial-tree-of-NAME beside its folder. The next `pick` to that name first moves any files of yours from there into the folder, even if it then refuses. If there's no folder, they wait until a `pick` has made one. It then removes the hidden folder, unless that has something else in it, such as what an earlier version left.
+- A hidden folder that's another user's counts as busy, and `--replace` refuses another user's folder.
 - `--replace` takes a regular file for one that `pick` saved if it's timeline.csv with `pick`'s first line, or a snapshot under the name that its own label gives. A snapshot that fails its checksum, or that this version can't read, is too damaged to tell. The set may be incomplete, mixed or even empty.
-- If there's anything else in the folder, even a hidden file, a link or a subfolder, `--replace` refuses and reports the first by name. It looks before the run, and again after it.
+- If there's anything else in the folder, even a hidden file, a link or a subfolder, `--replace` refuses and reports the first by name. It looks before the run, after it, and once more just after the swap, which it then undoes.
 - `--replace` refuses an `--out` that's a file or a link.
+- An `--out` whose last name has more than 238 bytes has to be given without a slash after it.

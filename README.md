@@ -75,7 +75,9 @@ After a warning, try other options in the same folder:
 
 That prints and saves just what it would with a new folder, and leaves none of the old snapshots, whatever program, options or version they came from. The new set is written beside the old one and then swapped with it, so the disk needs room for both, and a run that faults or is stopped before then leaves the old set as it was. On a disk that can't swap two folders, such as NFS, the name is missing for a moment, and after a kill in that moment the next `pick` to it puts the old set back.
 
-**If the folder holds anything but `pick`'s snapshots and timeline.csv, it's refused,** with exit code 2 and that file's name, so that your own files aren't lost. Move them out first. A snapshot is `pick`'s only under the name that `pick` gave it. So one that you've renamed or copied, even to a name such as phase-4-2.snapshot, counts as yours, and so does one that's damaged. **An edited timeline.csv is still replaced,** unless its first line has changed, so keep your notes in another file. `pick` looks before the run and again after it, but it can't see a file that arrives between that last look and the swap, while the new set is being flushed to the disk. Such a file is removed with the old set.
+**If the folder holds anything but `pick`'s snapshots and timeline.csv, it's refused,** with exit code 2 and that file's name, so that your own files aren't lost. Move them out first. A snapshot is `pick`'s only under the name that `pick` gave it. So one that you've renamed or copied, even to a name such as phase-4-2.snapshot, counts as yours, and so does one that's damaged. **An edited timeline.csv is still replaced,** unless its first line has changed, so keep your notes in another file.
+
+**A file that arrives while `pick` is running is kept,** and ends up in the folder. If it comes before the swap, `pick` refuses, and leaves it beside the old set. If it comes later, it's beside the new one. That goes for one that's written from a shell in the old folder too, though if its name is taken it gets a number, as in notes.txt.2. A kill may leave your file in the hidden folder .partial-tree-of-NAME, beside yours, and the next `pick` to that name moves it back. Earlier versions of `slicepick` would delete it there.
 
 ## Speed
 `bench/load.sh` times three picks, each with three estimates. On four cores that takes about 4.6 s, where the first version took 41 s.
@@ -129,7 +131,7 @@ The detailed model is a core that issues one instruction a cycle, in order, and 
 | An estimate or a margin is only given for a complete set: one slice for each group of each phase, all labeled with the same run, and with weights that add up to that run. | That different runs get different labels, and that a damaged file is noticed, rest on hashes and are only tested. |
 | The estimate is the sum of each slice's cycles × weight ÷ instructions, each rounded to the nearest cycle. | The cycles come from the timing model, which is only tested. So is the margin's size. |
 | The warning about `--warmup` is due just when the cold loads' cycles, scaled in the same way, are more than 5% of the estimate. | Finding and pricing those loads, and printing the warning, are only tested. A warm-up can be too short with no warning. |
-| `pick` only asks for a folder to be replaced if you give `--replace`. After writing the new slices, it then checks for your files, and stops if it finds one. | That your files are safe isn't proved. Looking through the right folder, telling `pick`'s files from yours and the swap itself are only tested. |
+| `pick` only replaces a folder if you give `--replace`. It removes a file only just after finding it to be its own, apart from its lock, a probe and a set that it never finished. | That your files are safe isn't proved as a whole. Telling `pick`'s files from yours, looking in the right folder, the swap and moving your files back are only tested. |
 
 These parts of the first pass are proved, each by itself. A trace is a stretch of compiled code, and a batch runs many passes of a loop at once.
 - Running a single block follows the machine's rules.
@@ -154,6 +156,6 @@ Every store updates a 64-bit digest of the whole memory. A stretch's *fingerprin
 - Each snapshot has a plain run's warm-up, and is saved under the name of its phase and group.
 - The results are the same on one core as on several, and snapshots from earlier versions still open. `slow/suite.sh`, which is run by hand, checks an optimized build's speed and its answers on a long run, with `--check`.
 - The folder appears whole or not at all, despite a kill, a power cut, a failing disk or another run, and replaces nothing without `--replace`.
-- With `--replace`, those leave the whole old set or the whole new one. The output and the files are a fresh `pick`'s, with none left over, and a folder that's refused is left as it was.
+- With `--replace`, those leave the whole old set or the whole new one. The output and the files are a fresh `pick`'s, with none left over, and a folder that's refused is left as it was. A file of yours that arrives at any moment ends up beside one whole set, at once or, after a kill, with the next `pick`.
 - The checks above notice a wrong store, a miscount or a wrong starting state, and pass a run that's right.
 - The assembler, the timing model, the number and quality of the phases, the quality of the estimate, the margin, the warning about `--max-phases`, timeline.csv and all that's printed.

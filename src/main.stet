@@ -1,4 +1,4 @@
-// The slicepick command. Only this module reads or writes anything.
+// The slicepick command. Only this module and saving.stet read or write anything.
 import cli
 import cores
 import error
@@ -18,6 +18,7 @@ import ./options { Command, Estimate, Measure, Pick }
 import ./phases
 import ./profile { Profile }
 import ./report
+import ./saving
 import ./slicing { Slicing }
 import ./snapshot { Flaw, Place, Run, Snapshot, first_place }
 import ./timeline
@@ -90,30 +91,6 @@ fn save_slices(
   slices
 }
 
-fn is_saved_by_pick(folder: io.Folder, name: Str) -> Bool {
-  if folder.stat(name)?.kind != :file { return false }
-  (file, first_line) = (folder.open(name), layout.first_line(name))
-  file.read_exact(0, first_line.size) is some(found)
-    and found == first_line.bytes
-    and (name == timeline_name or layout.given_name(file.read_all()) == name)
-}
-
-// Replacing a folder removes all that's in it, so this fails if any of that is the user's own.
-fn check_replaceable(out: cli.File) {
-  claim if succeeds {
-    after io.Folder.list_names returned names {
-      every listed in names { is_saved_by_pick(name: listed) returned true }
-    }
-  }
-
-  folder = io.Folder.open_to_read(out.path()) catch io.Error { reason: :missing, .. } { return }
-  for name in folder.list_names() {
-    if not is_saved_by_pick(folder, name) {
-      fail cannot_save(out, "it holds \"{name}\", which isn't one of pick's files")
-    }
-  }
-}
-
 fn pick(file: cli.File, given: Pick) {
   // The saved slices' weights add up to the run's instruction count.
   claim every save_slices(recorded: recorded) returned slices {
@@ -139,32 +116,12 @@ fn pick(file: cli.File, given: Pick) {
   }
 
   // Nothing is replaced without --replace, and no file is changed in any other way.
-  claim before file_trees.save_tree_with(_, saving) { saving.replace_target == given.replace }
-  claim never uses files except [
-    files.read,
-    file_trees.save_tree_with,
-    file_trees.TreeWriter.add_file,
-  ]
+  claim before saving.save(_, may_replace) { may_replace == given.replace }
+  claim never uses files except [files.read, saving.save, file_trees.TreeWriter.add_file]
 
   assembly = read_program(file)
-
-  // The folder appears whole or not at all. It's begun before the run, which may take hours, so
-  // that a name that can't be used is refused at once.
   var results = Results {}
-  saving = system.TreeOptions {
-    max_total_bytes: Size.largest(),
-    max_entries: Size.largest(),
-    mode: 0o666,
-    replace_target: given.replace,
-  }
-
-  file_trees.save_tree_with(given.out.path(), saving, (edit folder) => {
-    // The old folder is only given up if it passed a check after the slices were written.
-    claim if succeeds and given.replace {
-      after save_slices returned _ { check_replaceable returned _ }
-    }
-
-    if given.replace { check_replaceable(given.out) }
+  saving.save(given.out.path(), given.replace, (edit folder) => {
     var recorded = profile.record(
       assembly.program,
       given.interval.value,
@@ -182,11 +139,15 @@ fn pick(file: cli.File, given: Pick) {
     results.text = "{report.run(assembly, recorded, found)}\n"
     if found.is_capped { results.warnings.push(report.too_few_phases) }
     results.add_estimate(slices)
-
-    // The user may have put a file there during the run.
-    if given.replace { check_replaceable(given.out) }
-  }) catch error.Error(e) {
-    fail cannot_save(given.out, "{e}")
+  }) catch e {
+    match e {
+      saving.Refusal(refusal) => fail cannot_save(given.out, refusal.reason)
+      error.Error(reason) => fail cannot_save(given.out, "{reason}")
+      io.Error(failed) if failed.path == given.out.text() =>
+        fail cannot_save(given.out, "{failed.reason}")
+      io.Error(reason) => fail cannot_save(given.out, "{reason}")
+      Refusal(refusal) => fail refusal
+    }
   }
 
   print_results(results)

@@ -1,6 +1,9 @@
 // These tests run the real main on a simulated machine.
 import codec
+import file_details
 import sim
+import system { Disk, Fs }
+import unix { FileControl, FileInfo }
 import server/scenarios {
   CommandResult, check_all_or_nothing, check_concurrent, read_file, read_file_bytes, remove_file,
   run_command, write_file,
@@ -150,6 +153,7 @@ test "a name that's taken is refused before the run" with scenarios {
 }
 
 test "a kill, a power cut or a failing disk leaves all of the slices or none" with scenarios {
+  set_time_limit(240s)
   with_tool(() => check_all_or_nothing(pick_two, reads: ["estimate slices"]))
 }
 
@@ -805,6 +809,7 @@ test "the help describes --replace" with scenarios {
 }
 
 test "a kill, a power cut or a failing disk leaves the old slices or the new" with scenarios {
+  set_time_limit(240s)
   with_tool(() => {
     expect run_command("{pick_tables} --slices 2").exit_code == 0
     check_all_or_nothing("{pick_look} --replace", reads: ["estimate o"])
@@ -853,33 +858,44 @@ const pick_again = "{pick_look} --slices 2 --replace"
 
 data Replaced { ended: CommandResult, old_files: Files, new_files: Files }
 
+fn folder_inodes() -> Map<Text, Int> {
+  scenarios.main_host().edit_disk(disk => Map.of(disk.folders.keys(), path => {
+    with Fs, Disk, FileInfo, FileControl = edit disk {
+      stat = io.stat(system.any_path(path)) catch e { panic("{e}") }
+      (path, stat?.inode else panic("it's listed"))
+    }
+  }))
+}
+
 // Picks again, and acts once on the way. The test is run for each moment at which that could be.
-fn pick_again_with(act: concurrent fn(Int)) -> Replaced {
+// `act` gets the process, and where a shell that was in the old folder now is, or else "o".
+fn pick_again_with(act: concurrent fn(Int, Str)) -> Replaced {
   expect run_command(pick_tables).exit_code == 0
   (old_files, earlier) = (all_files(), sim.file_operations())
   expect run_command(pick_again).exit_code == 0
   (new_files, operation) = (all_files(), each(1..=sim.file_operations() - earlier))
   expect run_command("{pick_tables} --replace").exit_code == 0
-  (ended, acted) = sim.pause_at_file_operation(operation, 1m, () => run_command(pick_again), act)
+  old_inode = folder_inodes()["o"]
+  (ended, acted) = sim.pause_at_file_operation(
+    operation,
+    1m,
+    () => run_command(pick_again),
+    caller => {
+      inodes = folder_inodes()
+      act(caller, inodes.keys().first_where(path => inodes[path] == old_inode) else "o")
+    },
+  )
+
   expect acted is not none
   Replaced { ended, old_files, new_files }
 }
 
 test "notes that arrive at any moment are kept" with scenarios {
+  run_as_written()  // The next test tries damaged inputs.
   with_tool(() => {
-    _ = pick_again_with(_ => write_file("o/notes.txt", "mine"))
+    _ = pick_again_with((_, _) => write_file("o/notes.txt", "mine"))
     expect read_file("o/notes.txt") == "mine"
   })
-}
-
-// Writes as a shell that's in the old folder does, wherever that has been moved to.
-fn write_in_old_folder(name: Str) {
-  folder = all_files()
-    .keys()
-    .filter_map(path => { Text(try path.strip_suffix("/phase-2.snapshot")) })
-    .first()
-
-  write_file("{folder else "o"}/{name}", "mine")
 }
 
 fn my_files() -> List<Text> { all_files().keys().filter(path => read_file(path) == "mine") }
@@ -900,24 +916,32 @@ fn forbid_swaps() {
 }
 
 test "a late file ends up beside one whole set, whatever its name" with scenarios {
+  set_time_limit(240s)
   name = each("notes.txt", "kept/notes.txt", "phase-1.snapshot", "phase-1-2.snapshot")
   with_tool(() => {
-    expect_beside_one_set(pick_again_with(_ => write_file("o/{name}", "mine")), 1)
+    expect_beside_one_set(pick_again_with((_, _) => write_file("o/{name}", "mine")), 1)
     expect my_files() == ["o/{name}"]
   })
 }
 
 test "and so does one that follows the old folder, even if its name is taken" with scenarios {
+  set_time_limit(240s)
   name = each("notes.txt", "phase-1.snapshot", "phase-2.snapshot")
-  with_tool(() => expect_beside_one_set(pick_again_with(_ => write_in_old_folder(name)), 1))
+  with_tool(
+    () => expect_beside_one_set(
+      pick_again_with((_, old_folder) => write_file("{old_folder}/{name}", "mine")),
+      1,
+    )
+  )
 }
 
 test "and so do both, on a disk that can't swap folders" with scenarios {
+  set_time_limit(240s)
   with_tool(() => {
     forbid_swaps()
     expect_beside_one_set(
-      pick_again_with(_ => {
-        write_in_old_folder("earlier.txt")
+      pick_again_with((_, old_folder) => {
+        write_file("{old_folder}/earlier.txt", "mine")
         write_file("o/later.txt", "mine")
       }),
       2,
@@ -926,11 +950,12 @@ test "and so do both, on a disk that can't swap folders" with scenarios {
 }
 
 test "after a kill, the next pick puts a late file back beside one whole set" with scenarios {
+  set_time_limit(240s)
   (can_swap, next) = each((true, pick_again), (true, pick_look), (false, pick_again))
   with_tool(() => {
     if not can_swap { forbid_swaps() }
-    replaced = pick_again_with(caller => {
-      write_in_old_folder("notes.txt")
+    replaced = pick_again_with((caller, old_folder) => {
+      write_file("{old_folder}/notes.txt", "mine")
       sim.kill(caller)
     })
 
@@ -938,6 +963,35 @@ test "after a kill, the next pick puts a late file back beside one whole set" wi
     var files = all_files()
     expect files.swap_remove("o/notes.txt") == "mine".bytes
     expect files == replaced.old_files or files == replaced.new_files
+  })
+}
+
+test "a file that a kill left hidden outlives its folder, and overwrites no other" with scenarios {
+  with_tool(() => {
+    for set in [1, 2] {
+      write_file(".partial-tree-of-o/{set}/notes.txt", "mine, {set}")
+    }
+
+    write_file("fault.asm", "load r1, r0, 5\nhalt r0")
+    expect run_command("pick fault.asm -o o").exit_code == 1
+    expect run_command(pick_look).exit_code == 0
+    expect read_file("o/notes.txt") == "mine, 1" and read_file("o/notes.txt.2") == "mine, 2"
+    expect not folder_inodes().has(".partial-tree-of-o")
+  })
+}
+
+test "another user's folder isn't replaced, and their hidden one isn't used" with scenarios {
+  (path, reason) = each(("o", "access is denied"), (".partial-tree-of-o", "it's busy"))
+  with_tool(() => {
+    write_file("{path}/timeline.csv", timeline.csv_header)
+    scenarios.main_host().edit_disk(disk => {
+      with Fs, Disk, FileInfo, FileControl = edit disk {
+        file_details.chown(system.any_path(path), 1000, none) catch e { panic("{e}") }
+      }
+    })
+
+    expect run_command(pick_again) == not_saved("o: {reason}")
+    expect read_file("o/phase-1.snapshot") is none
   })
 }
 

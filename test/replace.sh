@@ -35,3 +35,34 @@ expect_refusal slices phase-3.snapshot
 rm slices/phase-3.snapshot
 
 diff -r fresh slices
+
+# A shell that's in the old folder begins to write there once it has been swapped out.
+top=$PWD
+for _ in 1 2 3 4 5; do
+  rm -rf busy ready ended
+  pick --slices 200 --out busy > /dev/null
+  (
+    cd busy
+    true > "$top/ready"
+    while [ . -ef "$top/busy" ] && [ ! -e "$top/ended" ]; do :; done
+    for number in $(seq 200); do
+      { true > "mine-$number"; } 2> /dev/null || break
+      echo "mine-$number"
+    done
+  ) > written &
+  until [ -e ready ]; do :; done
+  code=0
+  pick --slices 2 --replace --out busy > /dev/null 2>&1 || code=$?
+  true > ended
+  wait
+  [ "$code" -eq 0 ] || [ "$code" -eq 2 ]
+  [ "$(ls busy | grep '^mine' | sort)" = "$(sort written)" ]
+  "$PROGRAM" estimate busy > /dev/null
+  [ ! -e .partial-tree-of-busy ]
+done
+
+# The longest name leaves no room for the hidden folder's prefix.
+long=$(printf '%0255d' 0)
+pick --slices 3 --out "$long" > /dev/null
+pick --slices 2 --replace --out "$long" | cmp - picked
+diff -r fresh "$long"
