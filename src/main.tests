@@ -1016,3 +1016,51 @@ test "an estimate is never of a mix, though the folder is replaced as it reads" 
     }
   })
 }
+
+fn pick_remainders(passes: Int) -> CommandResult {
+  write_file(
+    "p.asm",
+    "a: rem r2, r5, 7\nadd r3, r3, r2\nadd r5, r5, 1\nblt r5, {passes}, a\nhalt r5",
+  )
+  run_command("pick p.asm --out o --interval 80 --max-phases 1 --tolerance 50")
+}
+
+test "the run's first interval is passed over" with scenarios {
+  with_tool(() => {
+    expect pick_remainders(70) == CommandResult {
+      stdout: """
+        Ran 281 instructions in 4 intervals, and halted with 70.
+
+        Phase  Timeline                                                      Busiest block
+            1  ████████████████████████████████████████████████████████████  a, line 1
+
+        Phase  Interval  Start  Instructions  Cycles    CPI  Weight    Share
+            1         3    160            80     460  5.750     281  100.00%
+
+        The slices are 28.47% of the run.
+        Estimated: 1,616 cycles for 281 instructions (5.751 per instruction)
+
+        """,
+    }
+  })
+}
+
+test "unless its phase has only the run's last as well" with scenarios {
+  with_tool(() => {
+    expect pick_remainders(30) == CommandResult {
+      stdout: """
+        Ran 121 instructions in 2 intervals, and halted with 30.
+
+        Phase  Timeline                                                      Busiest block
+            1  ████████████████████████████████████████████████████████████  a, line 1
+
+        Phase  Interval  Start  Instructions  Cycles    CPI  Weight    Share
+            1         1      0            80     616  7.700     121  100.00%
+
+        The slices are 66.12% of the run.
+        Estimated: 932 cycles for 121 instructions (7.702 per instruction)
+
+        """,
+    }
+  })
+}
