@@ -15,6 +15,11 @@ pub fn find(intervals: [Interval], max_phases: Int, tolerance: F64) -> Phases {
   claim every phase in result.of_interval { phase < result.typical.size }
   claim every phase, interval in result.typical { result.of_interval.get(interval) == phase }
 
+  // Neither end of the run stands for a phase that has an interval between them.
+  claim every i in 1..intervals.size - 1 {
+    0 < result.typical[result.of_interval[i]] < intervals.size - 1
+  }
+
   // Intervals that look the same are never split between phases.
   claim every i in 0..intervals.size {
     every j in 0..intervals.size {
