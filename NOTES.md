@@ -12,10 +12,11 @@ None.
 6. The same program and options always give the same results, on any number of cores.
 7. Saving never deletes or overwrites a file of mine, and never leaves half a set of slices.
 8. After a successful `pick --replace`, the saved slices and timeline are just those that a fresh `pick` gives, with none left over from the old run.
+9. The run's first interval is never its phase's most typical if the phase has another, apart from the run's last.
 
 ## Other rules
 - Phases are numbered in the order that they first appear. Phases, groups and intervals count from 1, and instructions from 0.
-- With `--slices 1`, a slice is its phase's most typical interval: the one nearest the center, or the middle one of a tie. The run's last interval, which may be short, counts only if it's alone in its phase. The busiest block is always that interval's, whatever `--slices` is.
+- With `--slices 1`, a slice is its phase's most typical interval: the one nearest the center, or the middle one of a tie. The run's last interval, which may be short, counts only if it's alone in its phase, and its first only as rule 9 allows. The busiest block is always that interval's, whatever `--slices` is.
 - With `--slices N` above 1, a phase of m intervals is cut, in run order, into k = min(N, m) groups. Group j ends with the phase's interval number floor(j × m ÷ k).
 - A group's candidates are its intervals, but the run's last counts only if it's alone in its group. Of g candidates, the slice is the one after the first floor(g × (618 × j mod 1000) ÷ 1000).
 - The margin is printed whenever N is above 1, even if every phase has just one interval. It names the phase with the largest V, or the lowest of a tie, unless it prints as 0.00%.

@@ -50,6 +50,8 @@ The new folder has a snapshot for each slice, and timeline.csv, which gives ever
 
 On the sample, the estimate is 0.2% above the measured 2,283,964,512 cycles. With the sample stretched to 8 billion instructions, it's 1.1% off. Block counts can't tell apart two stretches that run the same code on different data, so a program that's fast on one input and slow on another can be estimated badly from one slice of each phase.
 
+A phase's most typical interval is the one nearest its center, or the middle one of a tie. The run's last interval may be short, so it's only chosen if it's alone in its phase. The run's first begins with cold caches, so it's only chosen if its phase has no other, apart from the run's last. **A later interval can be unusually cold too,** such as the first to use a table, and nothing keeps that from being chosen.
+
 ## How far to trust the estimate
 With `--slices N` above 1, each phase's intervals are cut into groups in the order that they ran. Each group has a slice, which weighs what the group ran. Phase 4's are saved as phase-4.snapshot, phase-4-2.snapshot and so on. `estimate` uses them all, and both commands end with a margin for the core that's being timed.
 
@@ -125,6 +127,7 @@ The detailed model is a core that issues one instruction a cycle, in order, and 
 |-|-|
 | The slices' weights add up to the run's instruction count, and the intervals have no gaps or overlaps. Every interval is stood for by exactly one slice of its own phase. Each slice is one of the intervals that it stands for, and weighs exactly what they ran. | How many groups there are, where they end and which interval is picked are only tested. |
 | Intervals with identical block counts are in the same phase. | That unlike intervals get different phases is only tested. |
+| Neither the run's first interval nor its last is a phase's most typical if the phase has any other. | Which of the others is chosen, that it becomes the slice, and the choice between just those two are only tested. |
 | The second pass is asked for one snapshot of each slice, and labels it with that slice's weight and interval. | That none goes missing or comes twice, and that each has the right start, is checked on every run. |
 | A snapshot replays just the instructions that its program runs from where it was taken, in order, with the same addresses and words, and as many as its label says. That replay is never refused, and the file reads back as it was written. | That it was taken in its interval's starting state is checked by a hash. The listing that `replay` prints, and snapshots from earlier versions, are only tested. |
 | A snapshot restores the place in the code, the registers, the instruction count and every word of memory that its slice uses. Taking it leaves the machine as it was. | Its warm-up is only tested. |

@@ -68,19 +68,27 @@ pub fn members_of(phase: Size, of_interval: [Size]) -> List<Size> {
   members
 }
 
-// Returns the phase's interval that's nearest its center.
+// Returns the phase's interval that's nearest its center, avoiding the ends of the run.
 fn most_typical(
   intervals: [Interval],
   of_interval: [Size],
   phase: Size,
   center: Signature,
 ) -> Size {
+  require of_interval.size == intervals.size
+
   claim of_interval.get(result) == phase
+  claim every i in 1..intervals.size - 1 {
+    if of_interval[i] == phase { 0 < result < intervals.size - 1 }
+  }
 
   var members = members_of(phase, of_interval)
 
   // The run's last interval can be very short, so it's only used if it's alone.
   if members.size > 1 and members.last() == intervals.size - 1 { members.pop() }
+
+  // Its first runs on a cold core, so that's only used if no other is left.
+  if members.size > 1 and members[0] == 0 { _ = members.remove(0) }
 
   // A steady loop gives many ties. The first of them would run with cold caches, unlike the rest.
   distance = members.map(i => squared_distance(intervals[i].signature, center)).min()

@@ -29,7 +29,7 @@ test "phases are numbered as they appear, and their slices are nearest their cen
 }
 
 test "a tie goes to the middle interval" {
-  expect find(along_a_line(List.filled(6, (10, F32(1)))), 5, 0.1).typical[0] == 2
+  expect find(along_a_line(List.filled(6, (10, F32(1)))), 5, 0.1).typical[0] == 3
 }
 
 test "the last interval is a slice only if it's alone in its phase" {
