@@ -134,7 +134,7 @@ fn expect_plain_warmth(
   for taken in snapshots_of(program, edit recorded, chosen, warmup) {
     var plain = Machine.new(program)
     _ = plain_interval(program, edit plain, taken.start.executed - warmup)
-    expect taken.warmth == plain_warmth(program, edit plain, taken.start.executed)
+    expect plain_warmth(program, edit plain, taken.start.executed).matches(taken.warmth)
   }
 }
 
@@ -147,7 +147,7 @@ test "each has the warmth of a plain run, even if they overlap" (
   expect_plain_warmth(application_of(seed), Int(size) + 1, 2000, warmup % 1500, 1 + extra % 4)
 }
 
-test "and if there are more branches than are kept" {
+test "however many branches they have" {
   expect_plain_warmth(application_of(each(1, 2, 3)), 9000, 300_000, 200_000, each(1, 3))
 }
 

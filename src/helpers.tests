@@ -8,7 +8,7 @@ import ./code { Op, Program }
 import ./estimate { TimedSlice }
 import ./machine { Machine }
 import ./snapshot { Label, Run, Sampling }
-import ./timing
+import ./timing { Core, Design }
 import ./warmth { Warmth }
 
 type SmallRegister = Int where 1 <= it <= 4
@@ -179,8 +179,11 @@ pub fn plain_interval(program: Program, edit running: Machine, size: Int) -> Pla
   interval
 }
 
-// What runs until the end of the block that reaches `goal`, worked out one instruction at a time.
-pub fn plain_warmth(program: Program, edit running: Machine, goal: Int) -> Warmth {
+// A fresh core that has seen what runs until the end of the block that reaches `goal`, worked out
+// one instruction at a time.
+pub data PlainWarmth { lines: List<timing.Line>, core: Core }
+
+pub fn plain_warmth(program: Program, edit running: Machine, goal: Int) -> PlainWarmth {
   var last_used = Map<timing.Line, Int>(), branches = List<timing.Branch>(), is_new_block = true
   while running.executed < goal or not is_new_block {
     step = running.step(program)
@@ -190,7 +193,15 @@ pub fn plain_warmth(program: Program, edit running: Machine, goal: Int) -> Warmt
   }
 
   lines = last_used.keys().sorted_by(line => last_used[line])
-  Warmth { lines, branches: branches.last_items(warmth.branches_kept) }
+  var core = Core.new(small_core)
+  core.warm(lines, branches)
+  PlainWarmth { lines, core }
+}
+
+const small_core = Design { l1_kib: 1, l2_kib: 1 }
+
+pub fn PlainWarmth.matches(self, recorded: Warmth) -> Bool {
+  recorded.lines == @lines and recorded.core(small_core) == @core
 }
 
 // The program panics when it catches a mistake of its own.

@@ -6,23 +6,12 @@ fn record_all(program: Program, edit running: Machine, goal: Int) -> Warmth {
   record(program, edit logging, edit running, goal, edit branches_left)
 }
 
-test "the runner logs the lines that the plain machine uses" (
-  seed: u64,
-  goal: u16,
-  is_large: Bool,
-) {
+test "the record is of what the plain machine runs" (seed: u64, goal: u16, is_large: Bool) {
   program = application_of(seed, if is_large { 70_000 } else { 1100 })
   var plain = Machine.new(program), fast = Machine.new(program)
   expected = plain_warmth(program, edit plain, goal % 8000) catch _ { return }
 
-  // It's told that most of the branches come too early to be kept.
-  var logging = Runner.new(program, patience: 1, is_logging: true)
-  var left = branches_kept + shortest_stretch + expected.branches.size / 2
-  recorded = record(program, edit logging, edit fast, goal % 8000, edit left)
-  expect fast == plain and recorded.lines == expected.lines
-  expect expected.branches.ends_with(recorded.branches)
-  expect left
-    == branches_kept + shortest_stretch + expected.branches.size / 2 - expected.branches.size
+  expect expected.matches(record_all(program, edit fast, goal % 8000)) and fast == plain
 }
 
 test "lines are listed once, by their last use" {
@@ -43,13 +32,6 @@ test "lines are listed once, by their last use" {
   expect running.executed == 7
 }
 
-test "only the latest branches are kept" {
-  program = assembler.assemble("add r1, r1, 1\nblt r1, 20000, 0\nhalt r0").program
-  var running = Machine.new(program)
-  branches = record_all(program, edit running, 40_000).branches
-  expect branches.size == branches_kept and branches.last() == :conditional(1, false)
-}
-
 test "joined pieces are the record of the whole stretch" {
   program = assembler.assemble("""
     .memory 64
@@ -66,7 +48,7 @@ test "joined pieces are the record of the whole stretch" {
     Piece { from, warmth: record_all(program, edit running, goal) }
   })
 
-  expect joined(pieces, 64) == plain_warmth(program, edit plain, 100_500)
+  expect plain_warmth(program, edit plain, 100_500).matches(joined(pieces, 64))
 }
 
 test "a warmed core times a loop as if it had been running all along" {
