@@ -8,7 +8,8 @@ const ways = 8
 const l1_cycles = 3
 const l2_cycles = 14
 const misprediction_cycles = 12
-const predictor_size = 4096
+pub const history_size = 12
+pub const predictor_size = 1 << history_size
 
 pub type CacheKib = Int where 1 <= it <= 1 << 19, it.is_power_of_two(), "must be a power of two"
 pub type Latency = Int where l2_cycles <= it <= 100_000
@@ -69,26 +70,65 @@ inline fn Cache.touch(edit self, line: Line) -> Bool {
   matches != 0
 }
 
+pub type Slot = u16 where it < predictor_size
+pub type Counter = u8 where it <= 3
+
+const fresh_counter: Counter = 1
+
 // Two-bit counters that are chosen by the branch and the recent outcomes (gshare), and the last
 // target of each indirect jump.
-type Predictor {
-  counters: [u8; predictor_size] = [1; predictor_size],
+pub data Predictor {
+  counters: [Counter; predictor_size] = [fresh_counter; predictor_size],
   targets: [u32; predictor_size] = [0; predictor_size],
-  history: u32 = 0,
+  history: Slot = 0,
+}
+
+pub inline fn slot_of(pc: u32, history: Slot) -> Slot { Slot((pc ^ history) % predictor_size) }
+
+pub inline fn extended(history: Slot, is_taken: Bool) -> Slot {
+  Slot((2 * Int(history) + Int(is_taken)) % predictor_size)
+}
+
+pub inline fn counted(counter: Counter, is_taken: Bool) -> Counter {
+  Counter((Int(counter) + 2 * Int(is_taken) - 1).clamp(0, 3))
 }
 
 // Returns whether the guess was right.
-inline fn Predictor.learn(edit self, branch: Branch) -> Bool {
+pub inline fn Predictor.learn(edit self, branch: Branch) -> Bool {
   match branch {
     :conditional(pc, is_taken) => {
-      slot = (pc ^ @history) % predictor_size
+      slot = slot_of(pc, @history)
       counter = @counters[slot]
-      @counters[slot] = u8((Int(counter) + 2 * Int(is_taken) - 1).clamp(0, 3))
-      @history = (@history <<% 1) | u32(Int(is_taken))
+      @counters[slot] = counted(counter, is_taken)
+      @history = extended(@history, is_taken)
       (counter >= 2) == is_taken
     }
-    :indirect(pc, target) => replace(edit @targets[pc % predictor_size], target) == target
+    :indirect(pc, target) => replace(edit @targets[slot_of(pc, 0)], target) == target
   }
+}
+
+// How a predictor differs from a fresh one.
+pub data Learned {
+  counters: List<(Slot, Counter)> = [],
+  targets: List<(Slot, u32)> = [],
+  history: Slot = 0,
+}
+
+pub fn Predictor.learned(self) -> Learned {
+  var learned = Learned { history: @history }
+  for slot in 0..predictor_size {
+    if @counters[slot] != fresh_counter { learned.counters.push((Slot(slot), @counters[slot])) }
+    if @targets[slot] != 0 { learned.targets.push((Slot(slot), @targets[slot])) }
+  }
+
+  learned
+}
+
+pub fn Learned.predictor(self) -> Predictor {
+  var predictor = Predictor { history: @history }
+  for (slot, counter) in @counters { predictor.counters[slot] = counter }
+  for (slot, target) in @targets { predictor.targets[slot] = target }
+  predictor
 }
 
 pub type Core {
