@@ -41,7 +41,7 @@ The new folder has a snapshot for each slice, and timeline.csv, which gives ever
 | `--max-phases N` | 10 | There are no more phases than this. |
 | `--tolerance N` | 10 | Phases are added until the intervals are within N of their phase's center, as a root mean square. Intervals with no code in common are about 140 apart. |
 | `--slices N` | 1 | Each phase has N slices, or one for each interval if it has fewer. Above 1, there's a margin of error. |
-| `--warmup N` | 5M | A snapshot records the memory use and branches of the N instructions before it, so that its slice isn't timed with cold caches. |
+| `--warmup N` | 5M | A snapshot records the memory use of the N instructions before it, and what a fresh core learns from all of their branches, so that its slice isn't timed on a cold core. |
 | `--limit N` | none | The run ends with the first block that brings it to N instructions. A program that never halts needs this. |
 | `--check` | off | Every interval is checked against a plain run of the whole program. That changes no result, and takes several times as long. |
 | `--replace` | off | `--out` may be a folder that an earlier `pick` saved. Without it, a name that's taken is refused. |

@@ -10,6 +10,7 @@ import ./runner { Runner }
 import ./scout { Scout, Wanted }
 import ./slicing { Slice, Slicing }
 import ./snapshot { Label, Run, Sampling, Snapshot }
+import ./warmth { Warmth }
 
 // Work pauses for snapshots to be passed on once they have about this many bytes.
 const max_held_bytes = 1 << 25
@@ -59,8 +60,9 @@ pub fn each_snapshot<R: Owned, E>(
 }
 
 fn rough_bytes(taken: Snapshot) -> Size {
-  8 * (taken.start.words.size + taken.start.is_kept.size + taken.warmth.branches.size)
-    + 4 * taken.warmth.lines.size
+  Warmth { lines, learned } = taken.warmth
+  8 * (taken.start.words.size + taken.start.is_kept.size + learned.targets.size)
+    + 4 * (lines.size + learned.counters.size)
     + 16 * taken.program.code.size
 }
 
@@ -179,12 +181,7 @@ fn trips_for(wanted: [Wanted], take kept: List<Checkpoint>) -> List<Trip> {
 fn take_next<R>(take trip: Trip, program: Program, recorded: Profile) -> Done<R> {
   var (going, fast) = match take trip {
     :begun(begun, runner) => (begun, runner)
-    :waiting(wanted, checkpoint) => {
-      // A checkpoint is at the start of an interval.
-      at = recorded.intervals.partition_point(interval => interval.start < checkpoint.executed)
-      branches = recorded.intervals[at].branches_before
-      (Scout.new(program, wanted, checkpoint, branches), copy recorded.runner)
-    }
+    :waiting(wanted, checkpoint) => (Scout.new(program, wanted, checkpoint), copy recorded.runner)
   }
 
   taken = going.take_next(program, edit fast) catch fault {
@@ -195,7 +192,8 @@ fn take_next<R>(take trip: Trip, program: Program, recorded: Profile) -> Done<R>
 }
 
 fn run_id(program: Program, recorded: Profile, chosen: Slicing, warmup: Size) -> u64 {
-  var facts = "{program.code}".into_bytes()
+  // Earlier versions counted fewer branches, so their snapshots mustn't pass for this run's.
+  var facts = "all branches {program.code}".into_bytes()
   facts.put_le_i64(program.memory_words)
   facts.put_le_i64(warmup)
   for slice in chosen.slices {

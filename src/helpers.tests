@@ -8,7 +8,7 @@ import ./code { Op, Program }
 import ./estimate { TimedSlice }
 import ./machine { Machine }
 import ./snapshot { Label, Run, Sampling }
-import ./timing { Core, Design }
+import ./timing { Predictor }
 import ./warmth { Warmth }
 
 type SmallRegister = Int where 1 <= it <= 4
@@ -179,29 +179,24 @@ pub fn plain_interval(program: Program, edit running: Machine, size: Int) -> Pla
   interval
 }
 
-// A fresh core that has seen what runs until the end of the block that reaches `goal`, worked out
-// one instruction at a time.
-pub data PlainWarmth { lines: List<timing.Line>, core: Core }
+// The lines that are used until the end of the block that reaches `goal`, and a fresh predictor
+// that has seen those branches, worked out one instruction at a time.
+pub data PlainWarmth { lines: List<timing.Line>, predictor: Predictor }
 
 pub fn plain_warmth(program: Program, edit running: Machine, goal: Int) -> PlainWarmth {
-  var last_used = Map<timing.Line, Int>(), branches = List<timing.Branch>(), is_new_block = true
+  var last_used = Map<timing.Line, Int>(), predictor = Predictor {}, is_new_block = true
   while running.executed < goal or not is_new_block {
     step = running.step(program)
     is_new_block = step.instruction.op.ends_block()
     if step.address is some(address) { last_used[timing.line_of(address)] = running.executed }
-    if timing.branch_of(step) is some(branch) { branches.push(branch) }
+    if timing.branch_of(step) is some(branch) { _ = predictor.learn(branch) }
   }
 
-  lines = last_used.keys().sorted_by(line => last_used[line])
-  var core = Core.new(small_core)
-  core.warm(lines, branches)
-  PlainWarmth { lines, core }
+  PlainWarmth { lines: last_used.keys().sorted_by(line => last_used[line]), predictor }
 }
 
-const small_core = Design { l1_kib: 1, l2_kib: 1 }
-
 pub fn PlainWarmth.matches(self, recorded: Warmth) -> Bool {
-  recorded.lines == @lines and recorded.core(small_core) == @core
+  recorded.lines == @lines and recorded.learned.predictor() == @predictor
 }
 
 // The program panics when it catches a mistake of its own.

@@ -428,6 +428,27 @@ test "a folder from before --slices gives the same output, and no warning" with 
   })
 }
 
+// The last version that listed branches saved this, as phase-1-2.snapshot of the pick below.
+const listed_branches = """
+  c2xpY2VwaWNrIHNuYXBzaG90Cnr+TLBQkzz1hU9b9GEojbHJauGCjE7FlRkAAacG1zqecyV/wJAourTsAsBNKQACAAgCwOv6
+  AAIAGP8DwO6/AAIAAATATSkDBAAAAcBNKQABAAEAwMk/AAEAGMgAwEQMAAEAAIcAAMcaKhuMTi+Yo9I99gLrBAEBAQEBAQEB
+  AQEBAQEAAAAAAAAAAAAAAAABAQEBAQEBABkAARnQAlAAeMAAAAAAAAAAAAAAAAAAVAAAAAAAAAAAAAAAAAAAAAAAAAAAggYH
+  2MdlwqY2BQHCpjYFAcKmNgUBwqY2BQHCpjYFAUUUFRYXGB9OhUxuipSHvIY1QaVLB2QayRnOeOgBBoRtRNhdS8IayQEfcKuv
+  flNGzbGDeAa1E8svAkELGB4ZsQQYeBlZAgA=
+  """
+
+test "a set isn't mixed with one that counted fewer branches, but can replace it" with scenarios {
+  with_tool(() => {
+    command = "{pick_look} --warmup 30 --slices 2"
+    (fresh, files) = (run_command(command), all_files())
+    earlier = codec.from_base64(listed_branches.replace("\n", "")) else panic("it's mistyped")
+    write_file("o/phase-1-2.snapshot", earlier)
+    expect run_command("estimate o")
+      == refused("the snapshots aren't the complete set from one run")
+    expect run_command("{command} --replace") == fresh and all_files() == files
+  })
+}
+
 test "there's a margin if several slices were asked for, though each phase has one" with scenarios {
   with_tool(() => {
     one = run_command("pick two.asm -o one --slices 1").stdout

@@ -1,14 +1,14 @@
 // Goes forward from a checkpoint, and takes the snapshots of the slices that come after it.
+import ./branch_log { BranchLog }
 import ./checkpoints { Checkpoint }
 import ./code { Program }
-import ./counts
 import ./image
 import ./machine { Fault, Machine }
 import ./model { state_of }
 import ./profile { Interval }
 import ./runner { Runner }
 import ./snapshot { Label, Snapshot }
-import ./warmth { Piece }
+import ./warmth { Piece, Warmth }
 
 // A slice to take, and where its warm-up begins.
 pub data Wanted { label: Label, interval: Interval, warm_from: Int }
@@ -18,23 +18,16 @@ pub data Wanted { label: Label, interval: Interval, warm_from: Int }
 pub type Scout {
   wanted: List<Wanted>,  // In the order that they ran.
   taken: Size = 0,
+  begun: Size = 0,  // How many of their warm-ups have begun.
   running: Machine,
-  branches: Int,  // How many have run so far.
-  reached: Int,   // The last goal, which the machine may be past by part of a block.
+  reached: Int,  // The last goal, which the machine may be past by part of a block.
   pieces: List<Piece> = [],
-  logging: Runner,
+  branches: BranchLog = BranchLog.new(),
 }
 
-// `branches` is how many ran before the checkpoint.
-pub fn Scout.new(
-  program: Program,
-  take wanted: List<Wanted>,
-  take from: Checkpoint,
-  branches: Int,
-) -> Scout {
+pub fn Scout.new(program: Program, take wanted: List<Wanted>, take from: Checkpoint) -> Scout {
   reached = from.executed
-  running = from.machine(program.memory_words)
-  Scout { wanted, running, branches, reached, logging: Runner.new(program, is_logging: true) }
+  Scout { wanted, running: from.machine(program.memory_words), reached }
 }
 
 pub fn Scout.is_done(self) -> Bool { @taken == @wanted.size }
@@ -57,17 +50,18 @@ pub fn Scout.take_next(edit self, program: Program, edit fast: Runner) -> Snapsh
   @taken += 1
   @pieces.retain(piece => piece.from >= slice.warm_from)
   if @reached < slice.warm_from {
-    @branches += counts.branches_in(program, fast.run_until(edit @running, slice.warm_from))
+    _ = fast.run_until(edit @running, slice.warm_from)
     @reached = slice.warm_from
   }
 
-  for later in @taken..@wanted.size {
-    if @wanted[later].warm_from >= slice.interval.start { break }
-    @record_until(program, @wanted[later].warm_from, slice.interval)
+  while @begun < @wanted.size and @wanted[@begun].warm_from <= slice.interval.start {
+    @record_until(program, @wanted[@begun].warm_from)
+    @branches.begin()
+    @begun += 1
   }
 
-  @record_until(program, slice.interval.start, slice.interval)
-  warm = warmth.joined(@pieces, program.memory_words)
+  @record_until(program, slice.interval.start)
+  warm = Warmth { lines: warmth.joined(@pieces, program.memory_words), learned: @branches.finish() }
 
   plain = image.visit(program, edit @running, slice.label.instructions)
   is_same = plain.fingerprint == slice.interval.fingerprint
@@ -85,10 +79,9 @@ pub fn Scout.take_next(edit self, program: Program, edit fast: Runner) -> Snapsh
   }
 }
 
-fn Scout.record_until(edit self, program: Program, goal: Int, next: Interval) fails Fault {
+fn Scout.record_until(edit self, program: Program, goal: Int) fails Fault {
   if goal <= @reached { return }
-  var left = next.branches_before - @branches
-  recorded = warmth.record(program, edit @logging, edit @running, goal, edit left)
-  @pieces.push(Piece { from: @reached, warmth: recorded })
-  (@reached, @branches) = (goal, next.branches_before - left)
+  lines = warmth.record(program, edit @running, goal, edit @branches)
+  @pieces.push(Piece { from: @reached, lines })
+  @reached = goal
 }

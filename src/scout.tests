@@ -34,7 +34,7 @@ fn take_after(change: fn(edit Machine), source: Str = turns) -> Snapshot {
   label = Label { run, phase: 0, interval: 10, instructions: 12, weight: 240 }
   wanted = Wanted { label, interval, warm_from: interval.start }
   second = assembler.assemble(source).program
-  var going = Scout.new(second, [wanted], kept.take_all()[1], interval.branches_before)
+  var going = Scout.new(second, [wanted], kept.take_all()[1])
   var fast = Runner.new(second)
   going.take_next(second, edit fast)
 }

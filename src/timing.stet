@@ -155,10 +155,10 @@ inline fn Core.fetch(edit self, line: Line) -> (Int, Bool) {
   if @l2.touch(line) { (l2_cycles, false) } else { (@memory_cycles, has_room) }
 }
 
-// Uses the lines and learns the branches, in order, and takes no cycles to do so.
-pub simd fn Core.warm(edit self, lines: [Line], branches: [Branch]) {
+// Uses the lines in order, and takes on what a predictor has learned, in no cycles.
+pub simd fn Core.warm(edit self, lines: [Line], learned: Learned) {
   for line in lines { _ = @fetch(line) }
-  for branch in branches { _ = @predictor.learn(branch) }
+  @predictor = learned.predictor()
 }
 
 table compute_cycles(op: Op) -> Int {

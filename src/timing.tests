@@ -51,7 +51,7 @@ fn cold_loads(warm: [Line], steps: [(Str, Int)], l2_kib: CacheKib = 1) -> Int {
   source = steps.map(((word, line)) => "{word} r1, r0, {line_words * line}\n").join("")
   program = assembler.assemble(".memory 4096\n{source}halt r0").program
   var running = Machine.new(program), core = Core.new(Design { l1_kib: 1, l2_kib })
-  core.warm(warm, [])
+  core.warm(warm, Learned {})
   var count = 0
   while not running.is_halted { count += Int(core.issue(running.step(program))) }
   count

@@ -2,8 +2,9 @@ import ./assembler
 import ./helpers { application_of, plain_warmth }
 
 fn record_all(program: Program, edit running: Machine, goal: Int) -> Warmth {
-  var logging = Runner.new(program, is_logging: true), branches_left = 0
-  record(program, edit logging, edit running, goal, edit branches_left)
+  var branches = BranchLog.new()
+  branches.begin()
+  Warmth { lines: record(program, edit running, goal, edit branches), learned: branches.finish() }
 }
 
 test "the record is of what the plain machine runs" (seed: u64, goal: u16, is_large: Bool) {
@@ -28,7 +29,7 @@ test "lines are listed once, by their last use" {
     """).program
   var running = Machine.new(program)
   expect record_all(program, edit running, 7)
-    == Warmth { lines: [3, 1, 0], branches: [:conditional(4, false), :indirect(7, 6)] }
+    == Warmth { lines: [3, 1, 0], learned: learned_from([:conditional(4, false), :indirect(7, 6)]) }
   expect running.executed == 7
 }
 
@@ -43,12 +44,15 @@ test "joined pieces are the record of the whole stretch" {
          jump top
     """).program
   var running = Machine.new(program), plain = Machine.new(program)
+  var branches = BranchLog.new()
+  branches.begin()
   pieces = [9000, 9010, 60_000, 100_000, 100_500].map(goal => {
     from = running.executed
-    Piece { from, warmth: record_all(program, edit running, goal) }
+    Piece { from, lines: record(program, edit running, goal, edit branches) }
   })
 
-  expect plain_warmth(program, edit plain, 100_500).matches(joined(pieces, 64))
+  whole = Warmth { lines: joined(pieces, 64), learned: branches.finish() }
+  expect plain_warmth(program, edit plain, 100_500).matches(whole)
 }
 
 test "a warmed core times a loop as if it had been running all along" {
