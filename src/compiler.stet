@@ -5,17 +5,16 @@ import ./graph { Graph, Node, Value }
 import ./schedule { Task }
 import ./trace { Trace }
 
-// The slots begin with the registers, the digest, the log's size and the passing values, which all
-// traces share. Constants and tallies fill them from the other end.
-const log_size = engine.digest_slot + 1
-const first_passing = log_size + 1
+// The slots begin with the registers, the digest and the passing values, which all traces share.
+// Constants and tallies fill them from the other end.
+const first_passing = engine.digest_slot + 1
 
 // This is 32 MB.
 const max_pairs = 1 << 20
 
 pub data Compiled {
   pairs: List<Pair> = [],
-  slots: Box<engine.Slots> = Box.of([0; 2 * slot_count]),
+  slots: Box<engine.Slots> = Box.of([0; slot_count]),
   constants: Map<Int, Slot> = Map(),
   passing_end: Size = first_passing,
   kept_start: Size = slot_count,
@@ -33,13 +32,6 @@ pub fn Compiled.clear(edit self) {
   (@passing_end, @kept_start) = (first_passing, slot_count)
 }
 
-// Moves the addresses that the steps have logged onto `log`.
-pub fn Compiled.drain_log(edit self, edit log: List<u32>) {
-  for address in @slots[slot_count..][..replace(edit @slots[log_size], 0)] {
-    log.push(u32(address))
-  }
-}
-
 fn Compiled.constant(edit self, number: Int) -> Slot {
   if number == 0 { return 0 }
   if @constants.get(number) is some(slot) { return slot }
@@ -51,7 +43,7 @@ fn Compiled.constant(edit self, number: Int) -> Slot {
 }
 
 // Returns the slot where the trace's tallies begin.
-pub fn Compiled.add(edit self, program: Program, take built: Trace, is_logging: Bool) -> Size {
+pub fn Compiled.add(edit self, program: Program, take built: Trace) -> Size {
   @kept_start -= built.tally_count
   first_tally = @kept_start
   @slots[first_tally..][..built.tally_count].fill(0)
@@ -63,7 +55,7 @@ pub fn Compiled.add(edit self, program: Program, take built: Trace, is_logging: 
     }
   }
 
-  tasks = schedule.of(edit built, program.memory_words, is_logging)
+  tasks = schedule.of(edit built, program.memory_words)
   homes = @place(built, tasks)
   var steps = List<(Kind, Step)>()
   for task in tasks {
@@ -71,7 +63,6 @@ pub fn Compiled.add(edit self, program: Program, take built: Trace, is_logging: 
     (a, b, c, fourth) = (homes[values[0]], homes[values[1]], homes[values[2]], homes[values[3]])
     to: Slot = match task.kind {
       :store | :store_if => fourth
-      :log => log_size
       else => homes[task.result]
     }
 
@@ -128,7 +119,7 @@ fn Compiled.place(edit self, built: Trace, tasks: [Task]) -> List<Slot> {
       last_read[value] = -1
     }
 
-    if task.kind is :prefetch | :log | :store | :store_if { continue }
+    if task.kind is :prefetch | :store | :store_if { continue }
     homes[task.result] = if last_read[task.result] == tasks.size
         and built.registers.find(task.result) is some(register)
         and last_read[register] <= at {

@@ -1,18 +1,9 @@
 // Counts how often each block runs in a stretch.
-import ./code { Program }
 
 // How often the block that begins at `pc` ran, and how many instructions it has.
 pub data BlockCount { pc: u32, size: u32, runs: Size }
 
 pub fn BlockCount.instructions(self) -> Int { Int(@size) * @runs }
-
-// How many of the blocks' runs end with a branch or a `jr`, which a core has to guess.
-pub fn branches_in(program: Program, blocks: [BlockCount]) -> Int {
-  blocks.sum(block => {
-    op = program.code[block.pc + block.size - 1].op
-    if op.form == :branch or op == :jr { block.runs } else { 0 }
-  })
-}
 
 // Whether each block that ran is listed once, in order and with its own size, and no other is.
 pub spec fn is_tidy(blocks: [BlockCount], sizes: [u32]) -> Bool {

@@ -14,8 +14,7 @@ pub type Slot = u16
 // The slots begin with the registers, and then the memory's digest.
 pub const digest_slot = register_count
 
-// After the slots that a step can name comes the log of addresses.
-pub type Slots = [Int; 2 * slot_count]
+pub type Slots = [Int; slot_count]
 
 pub type Kind =
   | nothing
@@ -39,7 +38,6 @@ pub type Kind =
   | store     // Writes `to` at a + b.
   | store_if  // The same, if the mask c holds.
   | prefetch  // Starts to fetch the word at a + b.
-  | log       // Adds a + b to the log if the mask c holds. `to` has the log's size.
   // These end a trace, and are second in their pair.
   | beq       // Goes to the pair's `taken` or `next`, as `blt` does.
   | blt
@@ -170,10 +168,6 @@ inline fn any_rare(
     or f(:rem, (i, edit s, edit _m) => { s[i.to] = rem(s[i.a], divisor(i, s)) })
     or f(:less, (i, edit s, edit _m) => tally(i, edit s, s[i.a] < s[i.b]))
     or f(:prefetch, (i, edit s, edit m) => m.prefetch(s[i.a] +% s[i.b]))
-    or f(:log, (i, edit s, edit _m) => {
-      s[slot_count + Int(u16.wrap(s[i.to]))] = s[i.a] +% s[i.b]
-      s[i.to] = s[i.to] -% s[i.c]
-    })
     or f(:store_if, (i, edit s, edit m) => {
       address = checked((s[i.a] +% s[i.b]) & s[i.c], m.size, i, s)
       store(address, blend(s[i.c], s[i.to], m[address]), edit s, edit m)

@@ -7,14 +7,7 @@ fn along_a_line(points: [(Int, F32)]) -> List<Interval> {
   points.map(((instructions, place)) => {
     var at = signature.origin
     at[0] = place
-    Interval {
-      start: 0,
-      branches_before: 0,
-      instructions,
-      fingerprint: 0,
-      busiest_block: 0,
-      signature: at,
-    }
+    Interval { start: 0, instructions, fingerprint: 0, busiest_block: 0, signature: at }
   })
 }
 

@@ -10,7 +10,6 @@ import ./trail
 
 pub data Interval {
   start: Int,  // How many instructions ran before it.
-  branches_before: Int,
   instructions: Int,
   fingerprint: u64,
   busiest_block: u32,
@@ -49,7 +48,7 @@ pub fn record(program: Program, interval_size: Size, limit: Size?) -> Profile fa
   var running = Machine.new(program)
   var fast = Runner.new(program, interval_size), checks = SpotChecks.new()
   var intervals = List<Interval>()
-  var kept = Checkpoints.new(program.memory_words), branches = 0
+  var kept = Checkpoints.new(program.memory_words)
   end = limit else Int.max_value()
   spec sizes = fast.block_sizes()
   while not running.is_halted and running.executed < end {
@@ -63,8 +62,7 @@ pub fn record(program: Program, interval_size: Size, limit: Size?) -> Profile fa
     kept.offer(running)
     (start, start_hash) = (running.executed, trail.state_hash(running))
     blocks = checks.run_until(program, edit fast, edit running, min(start + interval_size, end))
-    intervals.push(summarize(blocks, start, start_hash, branches, running))
-    branches += counts.branches_in(program, blocks)
+    intervals.push(summarize(blocks, start, start_hash, running))
   }
 
   prove every one in intervals {
@@ -92,20 +90,13 @@ spec fn follow_on(intervals: [Interval], end: Int) -> Bool {
   }
 }
 
-fn summarize(
-  blocks: [BlockCount],
-  start: Int,
-  start_hash: u64,
-  branches_before: Int,
-  end: Machine,
-) -> Interval {
+fn summarize(blocks: [BlockCount], start: Int, start_hash: u64, end: Machine) -> Interval {
   // The signature depends on the block counts, and on nothing else.
   claim identical(result.signature, signature.of(blocks)) and result.blocks == blocks
 
   busiest = blocks.max_by(block => block.instructions()) else panic("no block ran")
   Interval {
     start,
-    branches_before,
     instructions: end.executed - start,
     fingerprint: trail.fingerprint(start_hash, blocks, end),
     busiest_block: busiest.pc,

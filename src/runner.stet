@@ -60,8 +60,6 @@ pub type Runner {
   patience: Size,
   wariness: Size = 1,  // Patience is multiplied by this, which grows when the slots run out.
   full_size: Size,
-  is_logging: Bool,
-  log: List<u32> = [],  // Each address that was loaded or stored, if it's logging.
   counts: Counts,
   blocks: List<Block>,
   compiled: Compiled = Compiled {},
@@ -78,14 +76,12 @@ pub fn Runner.new(
   program: Program,
   stretch: Size = settling_period,
   patience: Size = default_patience,
-  is_logging: Bool = false,
 ) -> Runner {
   count = program.code.size
   Runner {
     survey: Survey.of(program),
     patience,
     full_size: min(stretch / 16, trace.max_full_size),
-    is_logging,
     counts: Counts.new(count),
     blocks: List.filled(count, Block {}),
     entries: List.filled(count, Entry {}),
@@ -103,8 +99,7 @@ pub fn Runner.run_until(edit self, edit running: Machine, goal: Int) -> List<Blo
   @compiled.slots[..register_count].copy_from(running.registers)
   @compiled.slots[digest_slot] = Int.wrap(running.digest)
   while running.executed < goal and not running.is_halted {
-    budget =
-      min(goal - running.executed, if @is_logging { engine.slot_count } else { settling_period })
+    budget = min(goal - running.executed, settling_period)
     @spend(edit running, budget)
     @settle(edit running, budget)
   }
@@ -119,11 +114,6 @@ pub spec fn Runner.block_sizes(self) -> [u32] { @survey.sizes }
 // Has the next stretch's counts include these.
 pub fn Runner.carry_over(edit self, blocks: [BlockCount]) {
   for block in blocks { @counts.add(block.pc, block.runs) }
-}
-
-pub inline fn Runner.drain_log(edit self, visit: fn(Size)) {
-  for address in @log { visit(address) }
-  @log.clear()
 }
 
 // Runs some blocks, within a budget. A trace is charged as if it skipped nothing, so there may turn
@@ -142,7 +132,6 @@ fn Runner.spend(edit self, edit running: Machine, budget: Int) fails Fault {
         pc,
         left,
       )
-      @compiled.drain_log(edit @log)
       if @entries[running.pc].size < in_batches { return }
       has_left_trace = true
       continue
@@ -183,9 +172,7 @@ fn Runner.run_blocks(edit self, edit running: Machine, budget: Int, has_left_tra
     @counts.add(pc, 1)
     @survey.total_runs[pc] += 1
     left -= sizes[pc]
-    pc = run_block(@survey.program, pc, edit registers, edit memory, address => if @is_logging {
-      @log.push(u32(address))
-    }) else {
+    pc = run_block(@survey.program, pc, edit registers, edit memory) else {
       (pc, running.is_halted) = (pc + sizes[pc] - 1, true)
       break
     }
@@ -212,7 +199,7 @@ fn Runner.compile(edit self, pc: Size) {
   for share in built.shares { @blocks[share.block] = Block { is_in_trace: true } }
   @entries[pc] = Entry { first_pair: u32(@compiled.pairs.size), size: u32(built.size) }
   (shares, tally_count) = (built.shares.take(), built.tally_count)
-  first_tally = @compiled.add(@survey.program, built, @is_logging)
+  first_tally = @compiled.add(@survey.program, built)
   @ledgers[pc] = Ledger { shares, first_tally, tally_count }
 }
 
@@ -225,7 +212,7 @@ fn Runner.settle(edit self, edit running: Machine, budget: Int) {
     tallies[0] = runs
     running.executed += share_out(ledger.shares, edit tallies, edit @counts, edit @survey)
 
-    is_busy = not @is_logging and runs > 4 * @patience and 16 * runs * @entries[head].size >= budget
+    is_busy = runs > 4 * @patience and 16 * runs * @entries[head].size >= budget
     if is_busy and @survey.total_runs[head] >= ledger.next_trial { @try_batches(head) }
   }
 }
@@ -303,7 +290,6 @@ inline fn run_block(
   start: Size,
   edit registers: [Int],
   edit memory: [Int],
-  note_address: fn(Size),
 ) -> Size? fails Fault {
   require registers.size > digest_slot
   spec origin = state_in(start, old registers, old memory)
@@ -350,13 +336,11 @@ inline fn run_block(
         at = a +% x
         if not (0 <= at < memory.size) { fail Fault { pc: pc - 1, kind: :bad_address(at) } }
         registers[instruction.data] = memory[at]
-        note_address(at)
       }
       :store => {
         at = a +% x
         if not (0 <= at < memory.size) { fail Fault { pc: pc - 1, kind: :bad_address(at) } }
         engine.store(at, registers[instruction.data], edit registers, edit memory)
-        note_address(at)
       }
       :beq => return if a == x { instruction.target } else { pc }
       :bne => return if a != x { instruction.target } else { pc }

@@ -14,10 +14,10 @@ const cached_words = 1 << 16
 // A step whose operands are still values.
 pub data Task { kind: Kind, result: Value, operands: [Value; 4], number: Int = 0 }
 
-pub fn of(edit built: Trace, memory_words: Size, is_logging: Bool) -> List<Task> {
-  if memory_words <= cached_words { return tasks_of(built, [], memory_words, is_logging) }
+pub fn of(edit built: Trace, memory_words: Size) -> List<Task> {
+  if memory_words <= cached_words { return tasks_of(built, [], memory_words) }
   ahead = lookahead.addresses(edit built, is_scattered)
-  with_prefetches(built.graph, tasks_of(built, ahead, memory_words, is_logging), ahead)
+  with_prefetches(built.graph, tasks_of(built, ahead, memory_words), ahead)
 }
 
 fn is_scattered(nodes: Graph, a: Value, b: Value) -> Bool { nodes.spread(a, b) > cached_words }
@@ -27,26 +27,16 @@ fn prefetch(a: Value, b: Value) -> Task {
 }
 
 // Lists the work that's needed, in order, including that for the addresses in `ahead`.
-fn tasks_of(
-  built: Trace,
-  ahead: [(Value, Value)],
-  memory_words: Size,
-  is_logging: Bool,
-) -> List<Task> {
+fn tasks_of(built: Trace, ahead: [(Value, Value)], memory_words: Size) -> List<Task> {
   nodes = built.graph.nodes
   var roots = built.registers.list()
   for (a, b) in ahead { roots.extend([a, b]) }
   for value, node in nodes {
     if built.graph.has_effect(node, memory_words) { roots.push(Value(value)) }
-    if is_logging and node.operation == :load { roots.extend([node.a, node.b, node.c]) }
   }
 
   var use_counts = built.graph.count_uses(roots), tasks = List<Task>()
   for value, node in reverse nodes {
-    if is_logging and node.operation is :load | :store {
-      tasks.push(Task { kind: :log, result: graph.zero, operands: [node.a, node.b, node.c, 0] })
-    }
-
     if use_counts[value] == 0 or node.operation is :input | :constant { continue }
     inner = nodes[node.a]
     if use_counts[node.a] == 1 and fused(inner.operation, node.operation) is some(kind) {
@@ -85,7 +75,6 @@ fn with_prefetches(nodes: Graph, tasks: [Task], ahead: [(Value, Value)]) -> List
   var accesses = List<Int>()
   var fetches = List<(Int, Task)>()
   for at, task in tasks {
-    if task.kind == :log { continue }
     [a, b, c, _] = task.operands
     ready[task.result] = if task.kind is :load | :div | :rem {
       at + 1
@@ -104,9 +93,7 @@ fn with_prefetches(nodes: Graph, tasks: [Task], ahead: [(Value, Value)]) -> List
   for (a, b) in ahead { fetches.push((0, prefetch(a, b))) }
 
   var waiting = List<Task?>.filled(nodes.nodes.size, none), ordered = List<Task>(), next = 0
-  for task in tasks {
-    if task.kind != :log { waiting[task.result] = task }
-  }
+  for task in tasks { waiting[task.result] = task }
 
   fetches.sort_by_int(fetch => fetch.0)
   for at, task in tasks {
@@ -119,7 +106,7 @@ fn with_prefetches(nodes: Graph, tasks: [Task], ahead: [(Value, Value)]) -> List
       next += 1
     }
 
-    if task.kind == :log or waiting[task.result].take() is not none { ordered.push(task) }
+    if waiting[task.result].take() is not none { ordered.push(task) }
   }
 
   ordered

@@ -4,7 +4,6 @@ import ./signature
 fn chosen_from(of_interval: [Size], per_phase: SliceCount) -> Slicing {
   intervals = List.filled_by(of_interval.size, i => Interval {
     start: 0,
-    branches_before: 0,
     instructions: 100 + i,
     fingerprint: 0,
     busiest_block: 0,

@@ -12,7 +12,6 @@ fn run_of(parts: [(Int, Size)]) -> (Profile, Phases) {
     intervals.push(Interval {
       start,
       instructions,
-      branches_before: 0,
       fingerprint: 0,
       busiest_block: 0,
       signature: signature.origin,
