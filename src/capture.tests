@@ -1,3 +1,4 @@
+import sim
 import ./assembler
 import ./phases
 import ./machine { Machine }
@@ -149,6 +150,40 @@ test "each has the warmth of a plain run, even if they overlap" (
 
 test "however many branches they have" {
   expect_plain_warmth(application_of(each(1, 2, 3)), 9000, 300_000, 200_000, each(1, 3))
+}
+
+// Goes round and round 64 lines, and has a checkpoint every 16,384 instructions.
+fn scan() -> Program {
+  assembler.assemble("""
+    .memory 512
+    a: add r1, r1, 8
+    and r1, r1, 511
+    load r2, r1, 0
+    jump a
+    """).program
+}
+
+test "however warm-ups overlap, the run is recorded no more than twice" (count: u8, reach: u8) {
+  var recorded = profile.record(scan(), 1000, 200_000)
+  chosen = slices_of(recorded, 1, 0.1, Int(count) + 1)
+  wanted = wanted_slices(scan(), recorded, chosen, 1000 * Int(reach))
+  spans = trips_for(wanted, recorded.checkpoints.take_all()).map(trip => {
+    :waiting(own, _) = trip else panic("it has begun")
+    own[own.size - 1].interval.start - own[0].warm_from
+  })
+
+  expect spans.sum() <= 2 * recorded.instructions
+}
+
+test "and the memory that they take is in step with the snapshots" {
+  (count, warmup) = (each(100, 200), each(5000, 30_000, 60_000))
+  allocated = [300, warmup].map(reach => {
+    var recorded = profile.record(scan(), 300, 60_000)
+    chosen = slices_of(recorded, 1, 0.1, count)
+    sim.bytes_allocated(() => { _ = snapshots_of(scan(), edit recorded, chosen, reach) })
+  })
+
+  expect allocated[1] <= 2 * allocated[0]
 }
 
 fn snapshots_of(
