@@ -1,5 +1,4 @@
 // Goes forward from a checkpoint, and takes the snapshots of the slices that come after it.
-import ./branch_log { BranchLog }
 import ./checkpoints { Checkpoint }
 import ./code { Program }
 import ./image
@@ -8,26 +7,21 @@ import ./model { state_of }
 import ./profile { Interval }
 import ./runner { Runner }
 import ./snapshot { Label, Snapshot }
-import ./warmth { Piece, Warmth }
+import ./warmth { Recorder }
 
 // A slice to take, and where its warm-up begins.
 pub data Wanted { label: Label, interval: Interval, warm_from: Int }
 
-// A slice's warm-up may begin before the slice ahead of it. So the run is recorded in pieces, which
-// end wherever a warm-up or a slice begins.
+// A slice's warm-up may begin before the slices ahead of it, so several can be under way.
 pub type Scout {
   wanted: List<Wanted>,  // In the order that they ran.
   taken: Size = 0,
-  begun: Size = 0,  // How many of their warm-ups have begun.
   running: Machine,
-  reached: Int,  // The last goal, which the machine may be past by part of a block.
-  pieces: List<Piece> = [],
-  branches: BranchLog = BranchLog.new(),
+  recorder: Recorder = Recorder.new(),
 }
 
 pub fn Scout.new(program: Program, take wanted: List<Wanted>, take from: Checkpoint) -> Scout {
-  reached = from.executed
-  Scout { wanted, running: from.machine(program.memory_words), reached }
+  Scout { wanted, running: from.machine(program.memory_words) }
 }
 
 pub fn Scout.is_done(self) -> Bool { @taken == @wanted.size }
@@ -48,20 +42,14 @@ pub fn Scout.take_next(edit self, program: Program, edit fast: Runner) -> Snapsh
 
   slice = @wanted[@taken]
   @taken += 1
-  @pieces.retain(piece => piece.from >= slice.warm_from)
-  if @reached < slice.warm_from {
-    _ = fast.run_until(edit @running, slice.warm_from)
-    @reached = slice.warm_from
+  if @running.executed < slice.warm_from { _ = fast.run_until(edit @running, slice.warm_from) }
+  while @wanted.get(@recorder.begun)?.warm_from is some(from) and from <= slice.interval.start {
+    @recorder.run_until(program, edit @running, from)
+    @recorder.begin()
   }
 
-  while @begun < @wanted.size and @wanted[@begun].warm_from <= slice.interval.start {
-    @record_until(program, @wanted[@begun].warm_from)
-    @branches.begin()
-    @begun += 1
-  }
-
-  @record_until(program, slice.interval.start)
-  warm = Warmth { lines: warmth.joined(@pieces, program.memory_words), learned: @branches.finish() }
+  @recorder.run_until(program, edit @running, slice.interval.start)
+  warm = @recorder.finish(program.memory_words)
 
   plain = image.visit(program, edit @running, slice.label.instructions)
   is_same = plain.fingerprint == slice.interval.fingerprint
@@ -77,11 +65,4 @@ pub fn Scout.take_next(edit self, program: Program, edit fast: Runner) -> Snapsh
     start: plain.start,
     warmth: warm,
   }
-}
-
-fn Scout.record_until(edit self, program: Program, goal: Int) fails Fault {
-  if goal <= @reached { return }
-  lines = warmth.record(program, edit @running, goal, edit @branches)
-  @pieces.push(Piece { from: @reached, lines })
-  @reached = goal
 }

@@ -32,61 +32,67 @@ fn learned_from(branches: [Branch]) -> Learned {
   predictor.learned()
 }
 
-// Runs the machine until it has executed `goal` instructions in all, to the end of a block. Returns
-// the lines that it used.
-pub simd fn record(
-  program: Program,
-  edit running: Machine,
-  goal: Int,
-  edit branches: BranchLog,
-) -> List<Line> fails Fault {
-  var lines = List<Line>(), distinct_lines = 0, is_between_blocks = true
+// A use of a line, and how many warm-ups had begun by then.
+type Use { line: Line, begun: u32 }
+
+// Records any number of warm-ups at once, which finish in the order that they began. They share one
+// list of lines, of which each has the part since it began.
+pub type Recorder {
+  pub readonly begun: u32 = 0,
+  finished: u32 = 0,
+  used: List<Use> = [],  // The oldest first.
+  tidy_size: Size = 0,   // How many were left when it was last tidied.
+  branches: BranchLog = BranchLog.new(),
+}
+
+pub fn Recorder.new() -> Recorder { Recorder {} }
+
+pub fn Recorder.begin(edit self) {
+  @begun += 1
+  @branches.begin()
+}
+
+// Runs the machine until it has executed `goal` instructions in all, to the end of a block. While
+// no warm-up is under way, it may be run by other means.
+pub simd fn Recorder.run_until(edit self, program: Program, edit running: Machine, goal: Int)
+    fails Fault {
+  var is_between_blocks = true
   while running.executed < goal or not is_between_blocks {
     running.step_then(
       program,
       address => Size.of(address),
       step => {
         is_between_blocks = step.op.ends_block()
-        if timing.branch_of(step) is some(branch) { branches.add(branch) }
-        if step.address is some(address) { lines.push(timing.line_of(address)) }
+        if timing.branch_of(step) is some(branch) { @branches.add(branch) }
+        if step.address is some(address) {
+          @used.push(Use { line: timing.line_of(address), begun: @begun })
+          if @used.size > 2 * @tidy_size + (1 << 17) { @tidy(program.memory_words) }
+        }
       },
     )
-
-    if lines.size > 2 * distinct_lines + (1 << 17) {
-      tidy(edit lines, program.memory_words)
-      distinct_lines = lines.size
-    }
   }
-
-  tidy(edit lines, program.memory_words)
-  lines.shrink_to_fit()
-  lines
 }
 
-// The lines that a stretch of the run used, and how many instructions ran before it.
-pub data Piece { from: Int, lines: List<Line> }
-
-// Joins pieces that ran one after another. There may be thousands, so it tidies just once.
-pub fn joined(pieces: [Piece], memory_words: Size) -> List<Line> {
-  var lines = List<Line>()
-  for piece in pieces { lines.extend(piece.lines) }
-  if pieces.size > 1 { tidy(edit lines, memory_words) }
-  lines.shrink_to_fit()
-  lines
+// Ends the oldest warm-up.
+pub fn Recorder.finish(edit self, memory_words: Size) -> Warmth {
+  @tidy(memory_words)
+  @finished += 1
+  Warmth { lines: @used.map(use => use.line), learned: @branches.finish() }
 }
 
-// Keeps only the last use of each line.
-fn tidy(edit lines: List<Line>, memory_words: Size) {
-  var is_seen = List.filled(timing.line_of(memory_words) / 64 + 1, u64(0)), first = lines.size
-  for at in reverse 0..lines.size {
-    line = lines[at]
-    edit bits = is_seen[line / 64]
-    lines[first - 1] = line
-    first -= Int((~bits >> (line % 64)) & 1)
-    bits |= u64(1) << (line % 64)
+// Keeps only the last use of each line, since the oldest warm-up began.
+fn Recorder.tidy(edit self, memory_words: Size) {
+  var is_seen = List.filled(timing.line_of(memory_words) / 64 + 1, u64(0)), first = @used.size
+  for at in reverse @used.partition_point(use => use.begun <= @finished)..@used.size {
+    use = @used[at]
+    edit bits = is_seen[use.line / 64]
+    @used[first - 1] = use
+    first -= Int((~bits >> (use.line % 64)) & 1)
+    bits |= u64(1) << (use.line % 64)
   }
 
-  lines.remove_range(0, first)
+  @used.remove_range(0, first)
+  @tidy_size = @used.size
 }
 
 pub fn Warmth.core(self, design: Design) -> Core {

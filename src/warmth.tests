@@ -2,9 +2,10 @@ import ./assembler
 import ./helpers { application_of, plain_warmth }
 
 fn record_all(program: Program, edit running: Machine, goal: Int) -> Warmth {
-  var branches = BranchLog.new()
-  branches.begin()
-  Warmth { lines: record(program, edit running, goal, edit branches), learned: branches.finish() }
+  var recorder = Recorder.new()
+  recorder.begin()
+  recorder.run_until(program, edit running, goal)
+  recorder.finish(program.memory_words)
 }
 
 test "the record is of what the plain machine runs" (seed: u64, goal: u16, is_large: Bool) {
@@ -33,7 +34,7 @@ test "lines are listed once, by their last use" {
   expect running.executed == 7
 }
 
-test "joined pieces are the record of the whole stretch" {
+test "each of several warm-ups is the record of its own stretch" {
   program = assembler.assemble("""
     .memory 64
     top: mul r2, r1, r1
@@ -43,16 +44,16 @@ test "joined pieces are the record of the whole stretch" {
          bne r2, 4, top
          jump top
     """).program
-  var running = Machine.new(program), plain = Machine.new(program)
-  var branches = BranchLog.new()
-  branches.begin()
-  pieces = [9000, 9010, 60_000, 100_000, 100_500].map(goal => {
-    from = running.executed
-    Piece { from, lines: record(program, edit running, goal, edit branches) }
-  })
+  var running = Machine.new(program), recorder = Recorder.new(), starts = List<Machine>()
+  for goal in [9000, 9010, 60_000, 100_000, 100_490, 100_500] {
+    starts.push(running)
+    recorder.begin()
+    recorder.run_until(program, edit running, goal)
+  }
 
-  whole = Warmth { lines: joined(pieces, 64), learned: branches.finish() }
-  expect plain_warmth(program, edit plain, 100_500).matches(whole)
+  for edit plain in starts {
+    expect plain_warmth(program, edit plain, 100_500).matches(recorder.finish(64))
+  }
 }
 
 test "a warmed core times a loop as if it had been running all along" {
@@ -72,4 +73,13 @@ test "a warmed core times a loop as if it had been running all along" {
 
   (before, after) = (timing.measure(program, design, 1000), timing.measure(program, design, 1500))
   expect core.cycle == after.cycles - before.cycles
+}
+
+test "a long warm-up keeps each line only a few times" {
+  program =
+    assembler.assemble(".memory 16\n{"load r1, r0, 0\nload r1, r0, 8\n".repeat(9)}jump 0").program
+  var running = Machine.new(program), recorder = Recorder.new()
+  recorder.begin()
+  recorder.run_until(program, edit running, 300_000)
+  expect recorder.used.size < 140_000 and recorder.finish(16).lines == [0, 1]
 }
