@@ -163,12 +163,14 @@ fn wanted_slices(
   wanted.sorted_by(each => each.interval.start)
 }
 
-// Gives each slice to the last checkpoint before its warm-up. The longest trip is last in the list.
+// Gives each slice to the last checkpoint before its warm-up that's worth a trip. The longest trip
+// is last in the list.
 fn trips_for(wanted: [Wanted], take kept: List<Checkpoint>) -> List<Trip> {
   var trips = List<Trip>(), end = wanted.size
   while kept.pop() is some(checkpoint) {
     first = wanted.partition_point(each => each.warm_from < checkpoint.executed)
-    if first < end { trips.push(:waiting(copy wanted[first..end], checkpoint)) }
+    if first == end or (first > 0 and is_mostly_repeated(wanted[first - 1..end])) { continue }
+    trips.push(:waiting(copy wanted[first..end], checkpoint))
     end = first
   }
 
@@ -176,6 +178,13 @@ fn trips_for(wanted: [Wanted], take kept: List<Checkpoint>) -> List<Trip> {
     :waiting(own, checkpoint) => own[own.size - 1].interval.start - checkpoint.executed
     :begun(_, _) => 0
   })
+}
+
+// Whether a trip for all but the first of these would record more before that one, which another
+// trip has to reach anyway, than after it.
+fn is_mostly_repeated(wanted: [Wanted]) -> Bool {
+  reached = wanted[0].interval.start
+  reached - wanted[1].warm_from > wanted[wanted.size - 1].interval.start - reached
 }
 
 fn take_next<R>(take trip: Trip, program: Program, recorded: Profile) -> Done<R> {
