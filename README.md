@@ -22,12 +22,12 @@ Build it with `stet build -o tmp/slicepick`. A development build is up to a hund
         2         3    2,000,011     1,000,010   9,239,189   9.239    3,000,022   0.74%
         3       215  214,000,274     1,000,000   4,125,000   4.125  126,000,276  30.92%
         4       168  167,000,246     1,000,000  24,783,743  24.784   48,000,006  11.78%
-        5        67   66,000,091     1,000,000   1,337,230   1.337  108,000,073  26.50%
-        6       372  371,000,487     1,000,001   5,203,192   5.203   50,000,049  12.27%
+        5        67   66,000,091     1,000,000   1,337,182   1.337  108,000,073  26.50%
+        6       372  371,000,487     1,000,001   5,202,748   5.203   50,000,049  12.27%
         7       266  265,000,355     1,000,002   2,003,280   2.003   71,556,422  17.56%
 
     The slices are 1.72% of the run.
-    Estimated: 2,288,309,892 cycles for 407,556,849 instructions (5.615 per instruction)
+    Estimated: 2,288,282,508 cycles for 407,556,849 instructions (5.615 per instruction)
 
 The new folder has a snapshot for each slice, and timeline.csv, which gives every interval's phase. A snapshot has the program, the registers and just the words of memory that its slice uses. The snapshots are all that the first two of these commands need.
 
@@ -57,7 +57,7 @@ With `--slices N` above 1, each phase's intervals are cut into groups in the ord
 
     $ tmp/slicepick pick samples/laptop.asm --out tmp/five --slices 5
     ...
-    Estimated: 2,285,210,009 cycles for 407,556,849 instructions (5.607 per instruction)
+    Estimated: 2,285,176,061 cycles for 407,556,849 instructions (5.607 per instruction)
     Margin: 0.02%, most from phase 5
 
 A phase with k slices of its m intervals has V = W² × S × (1/k − 1/m), or 0 if k = m. W is the instructions that it ran, and S is the sample variance of its slices' cycles per instruction. The margin is twice the square root of the sum of the V's, as a percentage of the estimate, and names the phase with the largest.
@@ -95,9 +95,11 @@ The first pass uses one core, and has three ways to run code.
 - Busy code is compiled into long traces with no branches, which fetch scattered words ahead (src/trace.stet, schedule.stet, compiler.stet and engine.stet).
 - A busy loop whose passes hardly depend on each other is run 256 passes at a time, mostly with vector instructions (src/plan.stet and batch.stet).
 
-The second pass and `estimate` use all cores, or as many as `STET_CORES` says. `pick` keeps about 100 bytes for each interval, 600 for each slice, a few hundred for each instruction of busy code on each core, and up to four copies of the machine's memory as checkpoints, within 256 MB. A run whose addresses come from the words that it loads is about three times slower, since those can't be fetched ahead. Two odd cases can be slower than in the first version. Tens of thousands of tiny blocks that are all busy take about twice as long, and an interval so long that its slice is the whole run up to 40% longer.
+The second pass and `estimate` use all cores, or as many as `STET_CORES` says. `pick` keeps about 100 bytes for each interval, 600 for each slice, a few hundred for each instruction of busy code on each core, and up to four copies of the machine's memory as checkpoints, within 256 MB. Each core also keeps up to 32 bytes for each cache line that its warm-ups use. Warm-ups that overlap share that record, and however long they are, the second pass records the run no more than twice. If they overlap by much, it uses fewer cores. A run whose addresses come from the words that it loads is about three times slower, since those can't be fetched ahead. Two odd cases can be slower than in the first version. Tens of thousands of tiny blocks that are all busy take about twice as long, and an interval so long that its slice is the whole run up to 40% longer.
 
-Each slice has a snapshot of its own, so many of them take room. With all 408 of the sample's intervals as slices, `pick` takes 1.4 s and saves 320 MB.
+The table is from before warm-ups counted every branch. They now run an instruction at a time, which adds up to about 15% to those picks, and can double the time of one that's mostly warm-up.
+
+Each slice has a snapshot of its own, so many of them take room. With all 408 of the sample's intervals as slices, `pick` takes 1.4 s and saves 280 MB.
 
 ## The machine
 It has the 64-bit registers r0 to r15, of which r0 is always 0, and up to 2^26 words of memory. All begin as 0. Addresses count words, arithmetic wraps, and division by zero or an address out of range ends the run with an error. A block begins wherever control arrives, and ends with the next branch, jump, call, return or halt.
@@ -156,7 +158,8 @@ Every store updates a 64-bit digest of the whole memory. A stretch's *fingerprin
 - The rest of the first pass: building, ordering and running traces, planning and filling batches, and counting their blocks. These are compared with a plain run of generated programs, and of the whole sample.
 - That each interval ends with the right block, and that a fault which `pick` reports is real. Even `--check` takes both on trust, but `measure` will confirm a fault.
 - The memory that compiled code takes, and the work of counting its blocks, keep in step with the size of that code.
-- Each snapshot has a plain run's warm-up, and is saved under the name of its phase and group.
+- Each snapshot has a plain run's warm-up, with all of its branches and no earlier one, and is saved under the name of its phase and group.
+- Warm-ups that overlap take little more time or memory than those that don't. `slow/overlap.sh`, which is run by hand, checks that on an optimized build.
 - The results are the same on one core as on several, and snapshots from earlier versions still open. `slow/suite.sh`, which is run by hand, checks an optimized build's speed and its answers on a long run, with `--check`.
 - The folder appears whole or not at all, despite a kill, a power cut, a failing disk or another run, and replaces nothing without `--replace`.
 - With `--replace`, those leave the whole old set or the whole new one. The output and the files are a fresh `pick`'s, with none left over, and a folder that's refused is left as it was. A file of yours that arrives at any moment ends up beside one whole set, at once or, after a kill, with the next `pick`.

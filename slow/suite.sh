@@ -16,8 +16,10 @@ STET_CORES=1 "$PROGRAM" pick suite.asm --interval 100k --max-phases 40 --check -
   | cmp - picked
 diff -r many one
 
-# The first version, which had only simple interpreters and one core, gave these answers.
+# The first version, which had only simple interpreters and one core, gave this count and answer.
 grep -qxF 'Ran 420,420,566 instructions in 4,204 intervals, and halted with -150585930.' picked
-grep -qxF 'Estimated: 1,302,881,931 cycles for 420,420,566 instructions (3.099 per instruction)' picked
+
+# Timing the whole run gives 1,307,068,910 cycles, and 966,403,505 with the larger cache.
+grep -qxF 'Estimated: 1,293,561,852 cycles for 420,420,566 instructions (3.077 per instruction)' picked
 "$PROGRAM" estimate many --l2 4096 \
-  | grep -qxF 'Estimated: 979,531,150 cycles for 420,420,566 instructions (2.330 per instruction)'
+  | grep -qxF 'Estimated: 969,831,769 cycles for 420,420,566 instructions (2.307 per instruction)'
