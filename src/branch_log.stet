@@ -4,7 +4,6 @@
 // A fresh predictor has no history, so it uses other counters for its first few conditional
 // branches, which are called the warm-up's head. From then on every warm-up uses the same counter
 // for a branch, and they differ only in that counter's value.
-import arrays
 import ./timing { Branch, Counter, Learned, Predictor, Slot, history_size, predictor_size }
 
 // What some branches do to a counter. It has two bits for each value that the counter may have had,
@@ -30,11 +29,13 @@ fn joined(first: Effect, second: Effect) -> Effect {
   followed(first, counter => applied(second, counter))
 }
 
+fn with_branch(effect: Effect, is_taken: Bool) -> Effect {
+  followed(effect, counter => timing.counted(counter, is_taken))
+}
+
 // For each effect, what it becomes with one more branch that isn't taken, and then that is.
 const stepped: List<[Effect; 2]> = List.filled_by(256, effect => {
-  arrays.map([false, true], is_taken => {
-    followed(Effect(effect), counter => timing.counted(counter, is_taken))
-  })
+  [with_branch(Effect(effect), false), with_branch(Effect(effect), true)]
 })
 
 // What a stretch of the run did to one counter. It's part of the warm-ups numbered below `heads`.
