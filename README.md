@@ -129,14 +129,14 @@ The detailed model is a core that issues one instruction a cycle, in order, and 
 |-|-|
 | The slices' weights add up to the run's instruction count, and the intervals have no gaps or overlaps. Every interval is stood for by exactly one slice of its own phase. Each slice is one of the intervals that it stands for, and weighs exactly what they ran. | How many groups there are, where they end and which interval is picked are only tested. |
 | Intervals with identical block counts are in the same phase. | That unlike intervals get different phases is only tested. |
-| Neither the run's first interval nor its last is a phase's most typical if the phase has any other. | Which of the others is chosen, that it becomes the slice, and the choice between just those two are only tested. |
+| Neither the run's first interval nor its last is a phase's most typical if the phase has an interval besides those two. | Which of the others is chosen, that it becomes the slice, and the choice between just those two are only tested. |
 | The second pass is asked for one snapshot of each slice, and labels it with that slice's weight and interval. | That none goes missing or comes twice, and that each has the right start, is checked on every run. |
 | A snapshot replays just the instructions that its program runs from where it was taken, in order, with the same addresses and words, and as many as its label says. That replay is never refused, and the file reads back as it was written. | That it was taken in its interval's starting state is checked by a hash. The listing that `replay` prints, and snapshots from earlier versions, are only tested. |
 | A snapshot restores the place in the code, the registers, the instruction count and every word of memory that its slice uses. Taking it leaves the machine as it was. | Its warm-up is only tested. |
 | An estimate or a margin is only given for a complete set: one slice for each group of each phase, all labeled with the same run, and with weights that add up to that run. | That different runs get different labels, and that a damaged file is noticed, rest on hashes and are only tested. |
 | The estimate is the sum of each slice's cycles × weight ÷ instructions, each rounded to the nearest cycle. | The cycles come from the timing model, which is only tested. So is the margin's size. |
 | The warning about `--warmup` is due just when the cold loads' cycles, scaled in the same way, are more than 5% of the estimate. | Finding and pricing those loads, and printing the warning, are only tested. A warm-up can be too short with no warning. |
-| `pick` only replaces a folder if you give `--replace`. It removes a file only just after finding it to be its own, apart from its lock, a probe and a set that it never finished. | That your files are safe isn't proved as a whole. Telling `pick`'s files from yours, looking in the right folder, the swap and moving your files back are only tested. |
+| `pick` only swaps a folder out if you give `--replace`, and then fails unless it has checked for your files after the swap. It removes a file only just after finding it to be its own, unless that's named lock or probe, as two in its hidden folder are, or is in a set that it never finished. | That your files are safe isn't proved as a whole. Telling `pick`'s files from yours, noticing that one has changed since it was read, looking in the right folder, the swap and moving your files back are only tested. |
 
 These parts of the first pass are proved, each by itself. A trace is a stretch of compiled code, and a batch runs many passes of a loop at once.
 - Running a single block follows the machine's rules.
