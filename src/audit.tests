@@ -37,21 +37,21 @@ fn run_checked(runner_source: Str) -> SpotChecks {
 
 test "spot checks keep to their share of the run" { expect run_checked(two_loops).checked == 420 }
 
-test "they keep to it in a long interval too" {
+test "spot checks keep to their share of a long interval" {
   program = assembler.assemble("{"add r1, r1, 1\n".repeat(63)}jump 0").program
   var fast = Runner.new(program), running = Machine.new(program), checks = SpotChecks.new()
   _ = checks.run_until(program, edit fast, edit running, 100_000_000)
   expect checks.checked == 12 * 16_384
 }
 
-test "they notice a wrong store or a miscount that begins late in the run" {
+test "spot checks notice a wrong store or a miscount that begins late in the run" {
   (right, wrong) = each(("r1, r0, 0", "r1, r0, 1"), ("store r1", "store r2"), ("beq", "bne"))
   source = two_loops.replace(right, wrong)
   expect_panic("ran differently", () => { _ = run_checked(source) })
 }
 
 // Checks of 8 to 10 instructions have to come at least once in 5,120.
-test "no mistake of 6,000 instructions falls between them" (start: u16, interval: u16) {
+test "no mistake of 6,000 instructions falls between spot checks" (start: u16, interval: u16) {
   source = """
     .memory 1
     before: add r1, r1, 1
@@ -79,14 +79,14 @@ test "the full check accepts a run that's right" (seed: u64, size: u16) {
   expect recorded.instructions >= 20_000
 }
 
-test "it notices one wrong store, though a later interval overwrites that" {
+test "the full check notices one wrong store, though a later interval overwrites that" {
   right = assembler.assemble("set r2, 1\nstore r0, r0, 0\n{two_loops}").program
   wrong = assembler.assemble("set r2, 1\nstore r2, r0, 0\n{two_loops}").program
   recorded = profile.record(wrong, 1000, 50_000)
   expect_panic("ran differently", () => check_all(right, recorded))
 }
 
-test "it notices two stores that went to the wrong words" {
+test "the full check notices two stores that went to the wrong words" {
   right = assembler.assemble(".memory 4\nset r1, 1\nstore r1, r0, 0\nstore r1, r0, 1\nhalt r0")
   wrong = assembler.assemble(".memory 4\nset r1, 1\nstore r1, r0, 2\nstore r1, r0, 3\nhalt r0")
   recorded = profile.record(wrong.program, 1000, none)
@@ -95,7 +95,7 @@ test "it notices two stores that went to the wrong words" {
 
 type Slip = fingerprint | longer | total | answer | no_answer | lost_interval
 
-test "it notices a slip in any part of the record" {
+test "the full check notices a slip in any part of the record" {
   program = assembler.assemble("add r1, r1, 1\nblt r1, 50, 0\nhalt r1").program
   var recorded = profile.record(program, 10, none)
   match each(Slip.all) {

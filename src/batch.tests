@@ -47,7 +47,7 @@ test "a load that only some passes make reads the right words" {
   ) == 300
 }
 
-test "it stops before a fault" {
+test "a batch stops before a fault" {
   expect passes_run("load r2, r9, -1") == 0
   expect passes_run("load r1, r1, 401") == 0
   expect passes_run("add r3, r9, 100\nload r2, r3, r1", 100) == 200
@@ -58,7 +58,7 @@ test "it stops before a fault" {
   expect passes_run("sub r3, r9, 140\nrem r2, r9, r3") == 140
 }
 
-test "it stops before a word that an earlier pass should have stored" {
+test "a batch stops before a word that an earlier pass should have stored" {
   expect passes_run("load r2, r9, 0\nstore r2, r9, 5") == 5
   expect passes_run("load r2, r9, 5\nstore r2, r9, 0") == 300
   expect passes_run("load r2, r1, -1\nstore r2, r1, 0\nsub r1, r1, 1", 399) == 300

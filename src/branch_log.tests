@@ -34,7 +34,9 @@ test "each warm-up gives what a fresh predictor learns from it" (events: List<Ev
   _ = expect_fresh_predictors([:begin] + events + events + List.filled(events.size, :finish))
 }
 
-test "even if many overlap, and use every counter" (seed: u64) {
+test "warm-ups learn as fresh predictors do, though many overlap and use every counter" (
+  seed: u64,
+) {
   var rng = random.new(seed), events = List<Event>()
   for round in 0..30 {
     events.push(:begin)
@@ -46,7 +48,7 @@ test "even if many overlap, and use every counter" (seed: u64) {
   _ = expect_fresh_predictors(events)
 }
 
-test "even if a counter never forgets where it began" {
+test "warm-ups learn as fresh predictors do, though a counter never forgets where it began" {
   // The last branch of each round always has the same history, and goes each way in turn.
   var events = List<Event>()
   for round in 0..60 {
@@ -57,7 +59,7 @@ test "even if a counter never forgets where it began" {
   _ = expect_fresh_predictors(events)
 }
 
-test "what's kept doesn't grow with the number of branches in the warm-ups" {
+test "the log doesn't grow with the number of branches in the warm-ups" {
   var rng = random.new(1), log = BranchLog.new()
   for _ in 0..200 {
     log.begin()

@@ -139,7 +139,7 @@ fn expect_plain_warmth(
   }
 }
 
-test "each has the warmth of a plain run, even if they overlap" (
+test "each snapshot has the warmth of a plain run, even if warm-ups overlap" (
   seed: u64,
   size: u8,
   warmup: u16,
@@ -148,7 +148,7 @@ test "each has the warmth of a plain run, even if they overlap" (
   expect_plain_warmth(application_of(seed), Int(size) + 1, 2000, warmup % 1500, 1 + extra % 4)
 }
 
-test "however many branches they have" {
+test "each snapshot has the warmth of a plain run, however many branches that has" {
   expect_plain_warmth(application_of(each(1, 2, 3)), 9000, 300_000, 200_000, each(1, 3))
 }
 
@@ -175,7 +175,7 @@ test "however warm-ups overlap, the run is recorded no more than twice" (count: 
   expect spans.sum() <= 2 * recorded.instructions
 }
 
-test "and the memory that they take is in step with the snapshots" {
+test "the memory that overlapping warm-ups take is in step with the snapshots" {
   (count, warmup) = (each(100, 200), each(5000, 30_000, 60_000))
   allocated = [300, warmup].map(reach => {
     var recorded = profile.record(scan(), 300, 60_000)

@@ -1,6 +1,6 @@
 fn machine_at(executed: Int) -> Machine { Machine { memory: [executed], executed } }
 
-test "they stay few and evenly spread, however long the run" {
+test "checkpoints stay few and evenly spread, however long the run" {
   (step, count) = (each(10, 100_000), each(1000, 5000))
   var checkpoints = Checkpoints.new(1)
   for i in 1..=count {
@@ -16,7 +16,7 @@ test "they stay few and evenly spread, however long the run" {
   }
 }
 
-test "each gives its machine back" (rounds: List<List<(u16, Int)>>) {
+test "each checkpoint gives its machine back" (rounds: List<List<(u16, Int)>>) {
   var running = Machine { pc: 3, memory: List.filled(20_000, 0) }, offered = [copy running].list()
   var checkpoints = Checkpoints.new(20_000)
   offered[0].pc = 0
@@ -41,7 +41,7 @@ test "a memory that hardly changes is only copied once" {
   expect checkpoints.kept.size == 6 and checkpoints.total_words() == 20_000 + 4 * page_words
 }
 
-test "none are kept of a memory that's too large to copy" {
+test "no checkpoint is kept of a memory that's too large to copy" {
   var checkpoints = Checkpoints { gap: 1, max_total_words: 999 }
   checkpoints.offer(Machine { memory: List.filled(1000, 1), executed: 1 << 40 })
   expect checkpoints.total_words() == 0 and checkpoints.kept.size == 1

@@ -15,7 +15,7 @@ fn centers_of(points: [Point], max_centers: Int, tolerance: F64) -> List<Signatu
   find_centers(points.size, i => points[i], max_centers, tolerance).centers
 }
 
-test "it finds the groups that are there, and no more" (groups: List<u8>) {
+test "clustering finds the groups that are there, and no more" (groups: List<u8>) {
   axes = [0] + groups.first_items(60).map(group => Int(group % 6))
   points = blobs(axes)
   centers = centers_of(points, 10, 0.1)
@@ -27,16 +27,16 @@ test "it finds the groups that are there, and no more" (groups: List<u8>) {
   }
 }
 
-test "it never has more centers than it's allowed" {
+test "clustering never has more centers than it's allowed" {
   expect centers_of(blobs([0, 1, 2, 3, 4]), 3, 0.0).size == 3
 }
 
-test "it's capped only if it needs more centers than it's allowed" {
+test "clustering is capped only if it needs more centers than it's allowed" {
   (points, most) = (blobs([0, 1, 2, 0]), each(1..=4))
   expect find_centers(points.size, i => points[i], most, 0.1).is_capped == (most < 3)
 }
 
-test "with no tolerance, it stops at one center for each different point" {
+test "with no tolerance, clustering stops at one center for each different point" {
   expect centers_of(blobs([0, 1, 0, 1, 2, 0], noise: 0.0), 1000, 0.0).size == 3
 }
 

@@ -21,7 +21,10 @@ test "a wrong bit, or the same one in two words, gives another digest" {
 }
 
 // Mistakes in a loop are alike from word to word, and mustn't cancel each other.
-test "so does each way of making one mistake in some of ten words" (first: Int, bit: u8) {
+test "each way of making one mistake in some of ten words gives another digest" (
+  first: Int,
+  bit: u8,
+) {
   // The last of these steps is a common one in programs that hash.
   step = each(0, 1, Int.wrap(u64(0x9e37_79b9_7f4a_7c15)))
   digests = List.filled_by(1 << 10, wrong => {
@@ -31,6 +34,6 @@ test "so does each way of making one mistake in some of ten words" (first: Int, 
   expect Set.of(digests).size == digests.size
 }
 
-test "so does a word in the wrong place" {
+test "a word in the wrong place gives another digest" {
   expect of([5, 0]) != of([0, 5]) and of([1, 2, 3]) != of([3, 2, 1])
 }

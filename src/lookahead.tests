@@ -29,6 +29,6 @@ fn guesses(head: Size) -> List<Int> {
   found.map(((a, b)) => evaluate(built.graph, a, 1) + evaluate(built.graph, b, 1))
 }
 
-test "it foresees an address from a generator, but not one that was loaded" {
+test "an address from a generator is foreseen, but not one that was loaded" {
   expect guesses(0) == [513, 540, 621] and guesses(1) == [621]
 }

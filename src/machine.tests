@@ -58,7 +58,7 @@ test "a call comes back to the instruction after it" {
   expect run([call, halt(1), set(1, 9), Instruction { op: :jr, first: 15 }]) == 9
 }
 
-test "faults" {
+test "a bad address, a bad jump or a division by zero is a fault" {
   expect compute(each(Op.div, Op.rem), 1, 0) fails Fault { pc: 2, kind: :division_by_zero }
   expect compute(each(Op.load, Op.store), 2, 2) fails Fault { pc: 2, kind: :bad_address(4) }
   expect compute(:load, 0, -1) fails Fault { pc: 2, kind: :bad_address(-1) }

@@ -136,7 +136,7 @@ test "a program that never halts is cut off at the limit" with scenarios {
   })
 }
 
-test "a name that's taken is refused before the run" with scenarios {
+test "an --out that's taken is refused before the run" with scenarios {
   with_tool(() => {
     write_file("spin.asm", "jump 0")
     expect run_command(pick_two).exit_code == 0
@@ -542,7 +542,7 @@ test "no load is cold if the warm-up reaches back to the run's start" with scena
   })
 }
 
-test "the warning is about the core that's being timed" with scenarios {
+test "the warning about --warmup is for the core that's being timed" with scenarios {
   with_tool(() => {
     // The warm-up has 20 of the 32 lines, which fill a cache of 1 KiB.
     expect run_command("{pick_look} --warmup 120").stderr == warmup_warning
@@ -911,14 +911,6 @@ fn pick_again_with(act: concurrent fn(Int, Str)) -> Replaced {
   Replaced { ended, old_files, new_files }
 }
 
-test "notes that arrive at any moment are kept" with scenarios {
-  run_as_written()  // The next test tries damaged inputs.
-  with_tool(() => {
-    _ = pick_again_with((_, _) => write_file("o/notes.txt", "mine"))
-    expect read_file("o/notes.txt") == "mine"
-  })
-}
-
 fn my_files() -> List<Text> { all_files().keys().filter(path => read_file(path) == "mine") }
 
 // The user's files are all in the folder, and the rest are one whole set, less any that the user
@@ -945,7 +937,8 @@ test "a late file ends up beside one whole set, whatever its name" with scenario
   })
 }
 
-test "and so does one that follows the old folder, even if its name is taken" with scenarios {
+test "a late file from a shell in the old folder is kept, even if its name is taken"
+    with scenarios {
   set_time_limit(240s)
   name = each("notes.txt", "phase-1.snapshot", "phase-2.snapshot")
   with_tool(
@@ -956,7 +949,7 @@ test "and so does one that follows the old folder, even if its name is taken" wi
   )
 }
 
-test "and so do both, on a disk that can't swap folders" with scenarios {
+test "late files in both folders are kept, on a disk that can't swap folders" with scenarios {
   set_time_limit(240s)
   with_tool(() => {
     forbid_swaps()
@@ -1046,7 +1039,7 @@ fn pick_remainders(passes: Int) -> CommandResult {
   run_command("pick p.asm --out o --interval 80 --max-phases 1 --tolerance 50")
 }
 
-test "the run's first interval is passed over" with scenarios {
+test "the run's first interval is passed over for another of its phase" with scenarios {
   with_tool(() => {
     expect pick_remainders(70) == CommandResult {
       stdout: """
@@ -1066,7 +1059,7 @@ test "the run's first interval is passed over" with scenarios {
   })
 }
 
-test "unless its phase has only the run's last as well" with scenarios {
+test "the run's first interval is the slice if its phase has only the last as well" with scenarios {
   with_tool(() => {
     expect pick_remainders(30) == CommandResult {
       stdout: """
@@ -1121,7 +1114,7 @@ test "a warm-up counts all of its branches" with scenarios {
   })
 }
 
-test "and no earlier ones" with scenarios {
+test "a warm-up counts no branch from before it began" with scenarios {
   with_tool(() => {
     expect pick_calls("--interval 40038 --slices 6 --warmup 39000") == CommandResult {
       stdout: """
@@ -1147,7 +1140,7 @@ test "and no earlier ones" with scenarios {
   })
 }
 
-test "even if it begins inside another" with scenarios {
+test "a warm-up that begins inside another counts just its own branches" with scenarios {
   with_tool(() => {
     expect pick_calls("--interval 20019 --slices 12 --warmup 70000") == CommandResult {
       stdout: """

@@ -10,7 +10,7 @@ test "the margin is twice the root of the phases' variances" {
   expect found.percent.to_fixed(6) == "33.671751" and found.widest_phase == 2
 }
 
-test "there's none with one slice of each phase" {
+test "there's no margin with one slice of each phase" {
   slices = set_of(1, [(4, [10])])
   expect of(slices, estimate.whole_run(slices)) is none
 }

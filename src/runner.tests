@@ -33,18 +33,18 @@ test "the runner agrees with the plain machine" (lines: List<Line>, size: u8, pa
   expect_agreement(program_of(lines), size, patience % 4)
 }
 
-test "it agrees on programs with loops and routines" (seed: u64, size: u16, patience: u8) {
+test "the runner agrees on programs with loops and routines" (seed: u64, size: u16, patience: u8) {
   // Words are only fetched ahead in a large memory.
   expect_agreement(application_of(seed, each(1100, 1 << 17)), size % 2000, patience % 4)
 }
 
-test "it agrees on short loops whose loads and stores meet" (seed: u64) {
+test "the runner agrees on short loops whose loads and stores meet" (seed: u64) {
   for more in 0..20 {
     expect_agreement(tight_loop_of(seed *% 20 +% u64(more)), 250, more % 3)
   }
 }
 
-test "it goes on when its traces have used up the slots" {
+test "the runner goes on when its traces have used up the slots" {
   var source = "top:\n"
   for i in 0..80_000 {
     source.add(
@@ -119,7 +119,7 @@ test "a chain of short branches is quick to count" {
   expect_few_shares(assembler.assemble("{chain}jump 0").program)
 }
 
-test "so is any tangle of them, and its counts are right" (seed: u64) {
+test "any tangle of short branches is quick to count, and its counts are right" (seed: u64) {
   var rng = random.new(seed), source = ""
   (end, reach) = (1 + rng.below(60), 1 + rng.below(20))
   for pc in 0..end {
@@ -190,7 +190,7 @@ test "fetching ahead doesn't move a fault before an earlier one" {
   expect_agreement(program, 2000)
 }
 
-test "or use part of an address before it's known" {
+test "fetching ahead doesn't use part of an address before it's known" {
   program = fetching("add r9, r9, 777", "and r2, r9, 0x1ffff\nxor r6, r2, 5\nstore r9, r2, r6")
   expect_agreement(program, 2000)
 }

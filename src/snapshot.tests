@@ -82,7 +82,7 @@ test "a forged file with a good checksum can't crash a replay" (at: u16, byte: u
   expect_no_crash(at, _ => byte)
 }
 
-test "nor can one with any one byte off by one" {
+test "a forged file with any one byte off by one can't crash a replay" {
   for at in 0..bytes.encode(countdown()).size { expect_no_crash(at, byte => byte +% 1) }
 }
 

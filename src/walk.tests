@@ -1,6 +1,9 @@
 type Call = go(count: u8) | skip(count: u8) | start_at(i8) | relink(at: u8, to: i8)
 
-test "it finds what following each link does, whatever it has kept" (calls: List<Call>, size: u8) {
+test "a walk finds what following each link does, whatever it has kept" (
+  calls: List<Call>,
+  size: u8,
+) {
   var links = List.filled_by(Int(size % 100) + 1, at => (7 * at + 3) % (Int(size % 100) + 1))
   var walk = Walk.new(), place = 0
   for call in calls + calls {
