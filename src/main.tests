@@ -58,6 +58,10 @@ const one_table = """
   halt r1
   """
 
+const endless = "jump 0"
+const one_load = ".memory 1\nload r1, r0, 0\nhalt r1"
+const bad_load = "load r1, r0, 5\nhalt r0"
+
 fn with_tool(scene: fn()) {
   scenarios.run(
     main,
@@ -67,9 +71,30 @@ fn with_tool(scene: fn()) {
   )
 }
 
-fn refused(message: Str) -> CommandResult {
+// A failure that's the fault of a program or a snapshot.
+fn bad_input(message: Str) -> CommandResult {
   CommandResult { exit_code: 1, stderr: "slicepick: {message}\n" }
 }
+
+fn not_one_run() -> CommandResult {
+  bad_input("the snapshots aren't the complete set from one run")
+}
+
+fn missing(path: Str) -> CommandResult {
+  CommandResult { exit_code: 2, stderr: "slicepick: \"{path}\": no such file or folder\n" }
+}
+
+fn not_saved(message: Str) -> CommandResult {
+  CommandResult { exit_code: 2, stderr: "slicepick: can't save {message}\n" }
+}
+
+fn saved_bytes(path: Str) -> List<u8> { read_file_bytes(path) else panic("{path} wasn't saved") }
+
+fn copy_file(from: Str, to: Str) { write_file(to, saved_bytes(from)) }
+
+type Files = Map<Text, List<u8>>
+
+fn all_files() -> Files { scenarios.main_host().edit_disk(disk => disk.files) }
 
 const pick_two = "pick two.asm --interval 300 --out slices"
 
@@ -116,8 +141,7 @@ test "the same options give the same files" with scenarios {
   with_tool(() => {
     expect run_command(pick_two) == run_command("{pick_two}2")
     for name in ["phase-1.snapshot", "phase-2.snapshot"] {
-      expect read_file_bytes("slices/{name}") is some(saved)
-        and read_file_bytes("slices2/{name}") == saved
+      expect saved_bytes("slices/{name}") == saved_bytes("slices2/{name}")
     }
   })
 }
@@ -130,7 +154,7 @@ test "--check changes no result" with scenarios {
 
 test "a program that never halts is cut off at the limit" with scenarios {
   with_tool(() => {
-    write_file("spin.asm", "jump 0")
+    write_file("spin.asm", endless)
     expect run_command("pick spin.asm --limit 2k -o slices").stdout
       .starts_with("Ran 2,000 instructions in 1 interval, and reached the limit.\n")
   })
@@ -138,17 +162,14 @@ test "a program that never halts is cut off at the limit" with scenarios {
 
 test "an --out that's taken is refused before the run" with scenarios {
   with_tool(() => {
-    write_file("spin.asm", "jump 0")
+    write_file("spin.asm", endless)
     expect run_command(pick_two).exit_code == 0
     before = read_file("slices/timeline.csv")
     for name in ["slices", "spin.asm"] {
-      expect run_command("pick spin.asm -o {name}") == CommandResult {
-        exit_code: 2,
-        stderr: "slicepick: can't save {name}: it already exists\n",
-      }
+      expect run_command("pick spin.asm -o {name}") == not_saved("{name}: it already exists")
     }
 
-    expect read_file("slices/timeline.csv") == before and read_file("spin.asm") == "jump 0"
+    expect read_file("slices/timeline.csv") == before and read_file("spin.asm") == endless
   })
 }
 
@@ -164,9 +185,9 @@ test "two runs that save to one folder don't mix their slices" with scenarios {
 
 test "estimate needs only the snapshots, and can try another core" with scenarios {
   with_tool(() => {
-    write_file("load.asm", ".memory 1\nload r1, r0, 0\nhalt r1")
+    write_file("load.asm", one_load)
     expect run_command(pick_two).exit_code == 0
-      and run_command("pick load.asm -o load").exit_code == 0
+    expect run_command("pick load.asm -o load").exit_code == 0
     for name in ["two.asm", "load.asm", "slices/timeline.csv"] { remove_file(name) }
     expect run_command("estimate slices") == CommandResult { stdout: "{two_jobs_estimate}\n" }
     expect run_command("estimate load --memory-cycles 99").stdout.contains("Estimated: 100 cycles")
@@ -177,21 +198,19 @@ test "estimate refuses a mixed, damaged or incomplete set" with scenarios {
   with_tool(() => {
     expect run_command(pick_two).exit_code == 0
     second = "slices/phase-2.snapshot"
-    saved = read_file_bytes(second) else panic("it wasn't saved")
+    saved = saved_bytes(second)
 
     // This run has the same length and the same weights.
     write_file("other.asm", two_jobs.replace("div r2, r2, 3", "div r2, r2, 5"))
     expect run_command("pick other.asm --interval 300 -o other").exit_code == 0
-    write_file(second, read_file_bytes("other/phase-2.snapshot") else panic("it wasn't saved"))
-    expect run_command("estimate slices")
-      == refused("the snapshots aren't the complete set from one run")
+    copy_file("other/phase-2.snapshot", second)
+    expect run_command("estimate slices") == not_one_run()
 
     write_file(second, saved[..saved.size - 1])
-    expect run_command("estimate slices") == refused("{second}: the snapshot is damaged")
+    expect run_command("estimate slices") == bad_input("{second}: the snapshot is damaged")
 
     remove_file(second)
-    expect run_command("estimate slices")
-      == CommandResult { exit_code: 2, stderr: "slicepick: \"{second}\": no such file or folder\n" }
+    expect run_command("estimate slices") == missing(second)
   })
 }
 
@@ -202,7 +221,7 @@ test "of several bad snapshots, estimate reports the first" with scenarios {
     for phase in reverse 1..=3 {
       name = "slices/phase-{phase}.snapshot"
       write_file(name, "")
-      expect run_command("estimate slices") == refused("{name}: it isn't a snapshot")
+      expect run_command("estimate slices") == bad_input("{name}: it isn't a snapshot")
     }
   })
 }
@@ -218,13 +237,13 @@ test "replay lists the slice's instructions" with scenarios {
     expect run_command("pick load.asm -o load").exit_code == 0
     expect run_command("replay load/phase-1.snapshot").stdout
       == "0: load r1, r0, 8 @8\n1: halt r1\n"
-    expect run_command("replay two.asm") == refused("two.asm: it isn't a snapshot")
+    expect run_command("replay two.asm") == bad_input("two.asm: it isn't a snapshot")
   })
 }
 
 test "measure times the whole run" with scenarios {
   with_tool(() => {
-    write_file("load.asm", ".memory 1\nload r1, r0, 0\nhalt r1")
+    write_file("load.asm", one_load)
     expect run_command("measure load.asm --memory-cycles 1999").stdout
       == "Measured: 2,000 cycles for 2 instructions (1000.000 per instruction)\n"
     expect run_command("measure two.asm").stdout.contains(" for 1,803 instructions ")
@@ -236,11 +255,11 @@ test "a mistake or a fault is reported with its line" with scenarios {
   with_tool(() => {
     write_file("typo.asm", "halt r0\nhlat r0")
     expect run_command("measure typo.asm")
-      == refused("typo.asm: line 2: 'hlat' isn't an instruction")
+      == bad_input("typo.asm: line 2: 'hlat' isn't an instruction")
 
     write_file("fault.asm", "start:\nload r1, r0, 5\nhalt r0")
     expect run_command("measure fault.asm")
-      == refused("fault.asm: start, line 2: address 5 is outside the memory")
+      == bad_input("fault.asm: start, line 2: address 5 is outside the memory")
     expect run_command("pick fault.asm -o slices") == run_command("measure fault.asm")
     expect read_file("slices/timeline.csv") is none
   })
@@ -248,8 +267,7 @@ test "a mistake or a fault is reported with its line" with scenarios {
 
 test "a missing file or a wrong option exits with 2" with scenarios {
   with_tool(() => {
-    expect run_command("measure x")
-      == CommandResult { exit_code: 2, stderr: "slicepick: \"x\": no such file or folder\n" }
+    expect run_command("measure x") == missing("x")
     expect run_command("measure two.asm --l1 3").exit_code == 2
     expect run_command("measure two.asm --limit many").exit_code == 2
     for option in ["--interval 0", "--limit 0", "-k 0", "--tolerance 101"] {
@@ -267,10 +285,6 @@ const tables_timeline = """
       1  ███████████████▒············································  key, line 2
       2  ···············▓████████████████████████████████████████████  look, line 13
   """
-
-fn copy_file(from: Str, to: Str) {
-  write_file(to, read_file_bytes(from) else panic("it wasn't saved"))
-}
 
 test "several slices of each phase are saved, estimated and replayed" with scenarios {
   with_tool(() => {
@@ -379,8 +393,7 @@ test "a group from another run or another place gives no estimate" with scenario
     )
 
     copy_file("{from}.snapshot", "{to}.snapshot")
-    expect run_command("estimate o")
-      == refused("the snapshots aren't the complete set from one run")
+    expect run_command("estimate o") == not_one_run()
   })
 }
 
@@ -390,11 +403,10 @@ test "of several bad groups, estimate reports the first in the table" with scena
     for name in ["2-11", "2-10", "2-2", "2", "1-4", "1-2", "1"] {
       path = "o/phase-{name}.snapshot"
       remove_file(path)
-      expect run_command("estimate o")
-        == CommandResult { exit_code: 2, stderr: "slicepick: \"{path}\": no such file or folder\n" }
+      expect run_command("estimate o") == missing(path)
 
       write_file(path, "")
-      expect run_command("estimate o") == refused("{path}: it isn't a snapshot")
+      expect run_command("estimate o") == bad_input("{path}: it isn't a snapshot")
     }
   })
 }
@@ -443,8 +455,7 @@ test "a set isn't mixed with one that counted fewer branches, but can replace it
     (fresh, files) = (run_command(command), all_files())
     earlier = codec.from_base64(listed_branches.replace("\n", "")) else panic("it's mistyped")
     write_file("o/phase-1-2.snapshot", earlier)
-    expect run_command("estimate o")
-      == refused("the snapshots aren't the complete set from one run")
+    expect run_command("estimate o") == not_one_run()
     expect run_command("{command} --replace") == fresh and all_files() == files
   })
 }
@@ -557,17 +568,9 @@ test "both warnings can be given, on a line each" with scenarios {
   })
 }
 
-fn not_saved(message: Str) -> CommandResult {
-  CommandResult { exit_code: 2, stderr: "slicepick: can't save {message}\n" }
-}
-
 fn not_replaced(name: Str) -> CommandResult {
   not_saved("o: it holds \"{name}\", which isn't one of pick's files")
 }
-
-type Files = Map<Text, List<u8>>
-
-fn all_files() -> Files { scenarios.main_host().edit_disk(disk => disk.files) }
 
 const fill_and_divide = """
   .memory 512
@@ -642,8 +645,7 @@ test "--replace picks again into one folder, with other options or another progr
       }
 
     for path in ["o/phase-2.snapshot", "o/phase-1-3.snapshot"] {
-      expect run_command("replay {path}")
-        == CommandResult { exit_code: 2, stderr: "slicepick: \"{path}\": no such file or folder\n" }
+      expect run_command("replay {path}") == missing(path)
     }
 
     expect run_command("pick q.asm --replace --out o --interval 8 --tolerance 30 --slices 3")
@@ -740,7 +742,7 @@ test "a folder that holds a file of the user's is refused before the run" with s
 
   with_tool(() => {
     if each(true, false) { expect run_command(pick_tables).exit_code == 0 }
-    write_file("spin.asm", "jump 0")
+    write_file("spin.asm", endless)
     write_file("o/{path}", contents)
     files = all_files()
     expect run_command("pick spin.asm -o o --replace") == not_replaced(path.cut('/').0)
@@ -766,7 +768,7 @@ test "--replace keeps a snapshot that's too damaged to tell" with scenarios {
     write_file("o/timeline.csv", "interval,start,instructions,phase\n1,0,2,1\n")
     write_file("o/{name}", "slicepick snapshot\nthe rest of this copy is lost\n")
     expect run_command("pick p.asm --out o --replace") == not_replaced(name)
-    expect run_command("replay o/{name}") == refused("o/{name}: the snapshot is damaged")
+    expect run_command("replay o/{name}") == bad_input("o/{name}: the snapshot is damaged")
   })
 }
 
@@ -782,7 +784,7 @@ test "a snapshot is only ever removed if it's whole, and where pick put it" (
   name = snapshot_name(Place { phase: phase % 3, group: group % 3 })
   with_tool(() => {
     expect run_command("{pick_tables} --slices 2").exit_code == 0
-    var contents = read_file_bytes("o/{names[which % 4]}") else panic("it wasn't saved")
+    var contents = saved_bytes("o/{names[which % 4]}")
     match damage {
       :intact => {}
       :cut(at) => contents.truncate(at % contents.size)
@@ -816,7 +818,7 @@ test "--replace never removes the program" with scenarios {
 test "a run that faults leaves the old slices" with scenarios {
   with_tool(() => {
     expect run_command(pick_tables).exit_code == 0
-    write_file("fault.asm", "load r1, r0, 5\nhalt r0")
+    write_file("fault.asm", bad_load)
     files = all_files()
     expect run_command("pick fault.asm -o o --replace") == run_command("measure fault.asm")
     expect all_files() == files
@@ -986,7 +988,7 @@ test "a file that a kill left hidden outlives its folder, and overwrites no othe
       write_file(".partial-tree-of-o/{set}/notes.txt", "mine, {set}")
     }
 
-    write_file("fault.asm", "load r1, r0, 5\nhalt r0")
+    write_file("fault.asm", bad_load)
     expect run_command("pick fault.asm -o o").exit_code == 1
     expect run_command(pick_look).exit_code == 0
     expect read_file("o/notes.txt") == "mine, 1" and read_file("o/notes.txt.2") == "mine, 2"
@@ -1025,8 +1027,7 @@ test "an estimate is never of a mix, though the folder is replaced as it reads" 
       expect ended == earlier
     } else {
       expect operation < 20 and replaced == 0
-      expect ended == run_command("estimate o")
-        or ended == refused("the snapshots aren't the complete set from one run")
+      expect ended == run_command("estimate o") or ended == not_one_run()
     }
   })
 }
