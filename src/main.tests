@@ -1,16 +1,10 @@
 // These tests run the real main on a simulated machine.
-import codec
-import file_details
-import sim
-import system { Disk, Fs }
-import unix { FileControl, FileInfo }
 import server/scenarios {
-  CommandResult, check_all_or_nothing, check_concurrent, read_file, read_file_bytes, remove_file,
-  run_command, write_file,
+  CommandResult, read_file, read_file_bytes, remove_file, run_command, write_file,
 }
 
 // Multiplies for 1,201 instructions, divides for 601, and halts.
-const two_jobs = """
+pub const two_jobs = """
   .memory 8
             set r1, 400
   multiply: mul r2, r2, 3
@@ -58,11 +52,25 @@ const one_table = """
   halt r1
   """
 
-const endless = "jump 0"
+pub const endless = "jump 0"
 const one_load = ".memory 1\nload r1, r0, 0\nhalt r1"
-const bad_load = "load r1, r0, 5\nhalt r0"
+pub const bad_load = "load r1, r0, 5\nhalt r0"
 
-fn with_tool(scene: fn()) {
+pub const pick_two = "pick two.asm --interval 300 --out slices"
+pub const pick_tables = "pick tables.asm --out o --interval 36 --tolerance 30"
+pub const pick_look = "pick look.asm --out o --interval 120 --tolerance 30"
+
+// This saves phase-1-2.snapshot in place of the phase-2.snapshot that pick_tables does.
+pub const pick_again = "{pick_look} --slices 2 --replace"
+
+pub const phases_warning = "slicepick: warning: the phases are still outside the tolerance, "
+  + "so the estimate may be far off; try a larger --max-phases\n"
+
+const warmup_warning =
+  "slicepick: warning: loads into cold caches come to over 5% of the estimate, "
+    + "so it may be too high; pick with a larger --warmup\n"
+
+pub fn with_tool(scene: fn()) {
   scenarios.run(
     main,
     autostart: false,
@@ -72,31 +80,35 @@ fn with_tool(scene: fn()) {
 }
 
 // A failure that's the fault of a program or a snapshot.
-fn bad_input(message: Str) -> CommandResult {
+pub fn bad_input(message: Str) -> CommandResult {
   CommandResult { exit_code: 1, stderr: "slicepick: {message}\n" }
 }
 
-fn not_one_run() -> CommandResult {
+pub fn not_one_run() -> CommandResult {
   bad_input("the snapshots aren't the complete set from one run")
 }
 
-fn missing(path: Str) -> CommandResult {
+pub fn missing(path: Str) -> CommandResult {
   CommandResult { exit_code: 2, stderr: "slicepick: \"{path}\": no such file or folder\n" }
 }
 
-fn not_saved(message: Str) -> CommandResult {
+pub fn not_saved(message: Str) -> CommandResult {
   CommandResult { exit_code: 2, stderr: "slicepick: can't save {message}\n" }
 }
 
-fn saved_bytes(path: Str) -> List<u8> { read_file_bytes(path) else panic("{path} wasn't saved") }
+pub fn not_replaced(name: Str) -> CommandResult {
+  not_saved("o: it holds \"{name}\", which isn't one of pick's files")
+}
 
-fn copy_file(from: Str, to: Str) { write_file(to, saved_bytes(from)) }
+pub fn saved_bytes(path: Str) -> List<u8> {
+  read_file_bytes(path) else panic("{path} wasn't saved")
+}
 
-type Files = Map<Text, List<u8>>
+pub fn copy_file(from: Str, to: Str) { write_file(to, saved_bytes(from)) }
 
-fn all_files() -> Files { scenarios.main_host().edit_disk(disk => disk.files) }
+pub type Files = Map<Text, List<u8>>
 
-const pick_two = "pick two.asm --interval 300 --out slices"
+pub fn all_files() -> Files { scenarios.main_host().edit_disk(disk => disk.files) }
 
 // The lone `halt` is too small to be a phase, and joins the first.
 const two_jobs_estimate = """
@@ -158,29 +170,6 @@ test "a program that never halts is cut off at the limit" with scenarios {
     expect run_command("pick spin.asm --limit 2k -o slices").stdout
       .starts_with("Ran 2,000 instructions in 1 interval, and reached the limit.\n")
   })
-}
-
-test "an --out that's taken is refused before the run" with scenarios {
-  with_tool(() => {
-    write_file("spin.asm", endless)
-    expect run_command(pick_two).exit_code == 0
-    before = read_file("slices/timeline.csv")
-    for name in ["slices", "spin.asm"] {
-      expect run_command("pick spin.asm -o {name}") == not_saved("{name}: it already exists")
-    }
-
-    expect read_file("slices/timeline.csv") == before and read_file("spin.asm") == endless
-  })
-}
-
-test "a kill, a power cut or a failing disk leaves all of the slices or none" with scenarios {
-  set_time_limit(240s)
-  with_tool(() => check_all_or_nothing(pick_two, reads: ["estimate slices"]))
-}
-
-test "two runs that save to one folder don't mix their slices" with scenarios {
-  other = each("pick two.asm --interval 200 --out slices", "estimate slices")
-  with_tool(() => check_concurrent(pick_two, other, reads: ["estimate slices"], busy: ["busy"]))
 }
 
 test "estimate needs only the snapshots, and can try another core" with scenarios {
@@ -275,8 +264,6 @@ test "a missing file or a wrong option exits with 2" with scenarios {
     }
   })
 }
-
-const pick_tables = "pick tables.asm --out o --interval 36 --tolerance 30"
 
 const tables_timeline = """
   Ran 581 instructions in 16 intervals, and halted with 105.
@@ -411,55 +398,6 @@ test "of several bad groups, estimate reports the first in the table" with scena
   })
 }
 
-// The last version before --slices saved this, for one_table with `--warmup 30`, which now warns.
-const earlier_snapshot = """
-  c2xpY2VwaWNrIHNuYXBzaG90CkPeStf1TfbmhU9b9GEojbHJauGCjE7FlRkAAacG1zqecyV/wJAourTsAsBNKQACAAgCwOv6
-  AAIAGP8DwO6/AAIAAATATSkDBAAAAcBNKQABAAEAwMk/AAEAGMgAwEQMAAEAAIcAAMcaKhuMTi+Yo9I99gLrBAAAAAAAAQEB
-  AQEBAQEBAQEBAQEBAQEBAQEAAAAAAAAAABkAARlYAlAAZCAAAAAAAAAAAAAAAAAAVAAAAAAAAAAAAAAAAAAAAAAAAAAAggYH
-  2MdlwqY2BQHCpjYFAcKmNgUBwqY2BQHCpjYFAUUAAQIDBB9OhUxuipSHvIWlSwdkGskZznjoBYNtRNhdGskBH1rGJaNOxjqM
-  GbEEGHgZsQQA
-  """
-
-fn earlier_snapshot_bytes() -> List<u8> {
-  codec.from_base64(earlier_snapshot.replace("\n", "")) else panic("it's mistyped")
-}
-
-test "a folder from before --slices gives the same output, and no warning" with scenarios {
-  with_tool(() => {
-    write_file("earlier/phase-1.snapshot", earlier_snapshot_bytes())
-    expect run_command("estimate earlier") == CommandResult {
-      stdout: """
-        Phase  Interval  Start  Instructions  Cycles     CPI  Weight    Share
-            1         6    600           120   2,596  21.633   1,201  100.00%
-
-        The slices are 9.99% of the run.
-        Estimated: 25,982 cycles for 1,201 instructions (21.634 per instruction)
-
-        """,
-    }
-  })
-}
-
-// The last version that listed branches saved this, as phase-1-2.snapshot of the pick below.
-const listed_branches = """
-  c2xpY2VwaWNrIHNuYXBzaG90Cnr+TLBQkzz1hU9b9GEojbHJauGCjE7FlRkAAacG1zqecyV/wJAourTsAsBNKQACAAgCwOv6
-  AAIAGP8DwO6/AAIAAATATSkDBAAAAcBNKQABAAEAwMk/AAEAGMgAwEQMAAEAAIcAAMcaKhuMTi+Yo9I99gLrBAEBAQEBAQEB
-  AQEBAQEAAAAAAAAAAAAAAAABAQEBAQEBABkAARnQAlAAeMAAAAAAAAAAAAAAAAAAVAAAAAAAAAAAAAAAAAAAAAAAAAAAggYH
-  2MdlwqY2BQHCpjYFAcKmNgUBwqY2BQHCpjYFAUUUFRYXGB9OhUxuipSHvIY1QaVLB2QayRnOeOgBBoRtRNhdS8IayQEfcKuv
-  flNGzbGDeAa1E8svAkELGB4ZsQQYeBlZAgA=
-  """
-
-test "a set isn't mixed with one that counted fewer branches, but can replace it" with scenarios {
-  with_tool(() => {
-    command = "{pick_look} --warmup 30 --slices 2"
-    (fresh, files) = (run_command(command), all_files())
-    earlier = codec.from_base64(listed_branches.replace("\n", "")) else panic("it's mistyped")
-    write_file("o/phase-1-2.snapshot", earlier)
-    expect run_command("estimate o") == not_one_run()
-    expect run_command("{command} --replace") == fresh and all_files() == files
-  })
-}
-
 test "there's a margin if several slices were asked for, though each phase has one" with scenarios {
   with_tool(() => {
     one = run_command("pick two.asm -o one --slices 1").stdout
@@ -468,9 +406,6 @@ test "there's a margin if several slices were asked for, though each phase has o
       == "{run_command("estimate one").stdout}Margin: 0.00%\n"
   })
 }
-
-const phases_warning = "slicepick: warning: the phases are still outside the tolerance, "
-  + "so the estimate may be far off; try a larger --max-phases\n"
 
 test "pick warns if --max-phases stopped it outside the tolerance" with scenarios {
   with_tool(() => {
@@ -498,12 +433,6 @@ test "pick warns if --max-phases stopped it outside the tolerance" with scenario
       is CommandResult { exit_code: 0, stderr: "", .. }
   })
 }
-
-const pick_look = "pick look.asm --out o --interval 120 --tolerance 30"
-
-const warmup_warning =
-  "slicepick: warning: loads into cold caches come to over 5% of the estimate, "
-    + "so it may be too high; pick with a larger --warmup\n"
 
 test "pick and estimate warn of a short warm-up, for any number of slices" with scenarios {
   one = """
@@ -565,470 +494,6 @@ test "both warnings can be given, on a line each" with scenarios {
   with_tool(() => {
     expect run_command("{pick_tables} --slices 3 --warmup 0 --max-phases 1").stderr
       == phases_warning + warmup_warning
-  })
-}
-
-fn not_replaced(name: Str) -> CommandResult {
-  not_saved("o: it holds \"{name}\", which isn't one of pick's files")
-}
-
-const fill_and_divide = """
-  .memory 512
-  fill: store r1, r1, 0
-  add r1, r1, 1
-  blt r1, 48, fill
-  key: rem r2, r4, 7
-  add r3, r3, r2
-  add r4, r4, 1
-  blt r4, 36, key
-  halt r3
-  """
-
-const short_sum = """
-  .memory 128
-  sum: load r2, r1, 0
-  add r3, r3, r2
-  add r1, r1, 4
-  blt r1, 64, sum
-  halt r1
-  """
-
-test "--replace picks again into one folder, with other options or another program" with scenarios {
-  with_tool(() => {
-    write_file("p.asm", fill_and_divide)
-    write_file("q.asm", short_sum)
-    expect run_command("pick p.asm --out o --interval 36 --tolerance 30 --slices 3 --replace")
-      == CommandResult {
-        stdout: """
-          Ran 289 instructions in 9 intervals, and halted with 105.
-
-          Phase  Timeline                                                      Busiest block
-              1  ██████████████████████████████······························  fill, line 2
-              2  ······························██████████████████████████████  key, line 5
-
-          Phase  Interval  Start  Instructions  Cycles    CPI  Weight   Share
-              1         1      0            36     180  5.000      36  12.46%
-              1         2     36            36      48  1.333      36  12.46%
-              1         4    108            36      48  1.333      72  24.91%
-              2         5    144            36     303  8.417      36  12.46%
-              2         6    180            36     255  7.083      72  24.91%
-              2         8    252            36     219  6.083      37  12.80%
-
-          The slices are 74.74% of the run.
-          Estimated: 1,362 cycles for 289 instructions (4.713 per instruction)
-          Margin: 15.81%, most from phase 1
-
-          """,
-      }
-
-    expect run_command("pick p.asm --out o --interval 36 --max-phases 1 --slices 2")
-      == not_saved("o: it already exists")
-
-    expect run_command("pick p.asm --out o --interval 36 --max-phases 1 --slices 2 --replace")
-      == CommandResult {
-        stdout: """
-          Ran 289 instructions in 9 intervals, and halted with 105.
-
-          Phase  Timeline                                                      Busiest block
-              1  ████████████████████████████████████████████████████████████  key, line 5
-
-          Phase  Interval  Start  Instructions  Cycles    CPI  Weight   Share
-              1         3     72            36      36  1.000     144  49.83%
-              1         5    144            36     303  8.417     145  50.17%
-
-          The slices are 24.91% of the run.
-          Estimated: 1,364 cycles for 289 instructions (4.720 per instruction)
-          Margin: 138.59%, most from phase 1
-
-          """,
-        stderr: phases_warning,
-      }
-
-    for path in ["o/phase-2.snapshot", "o/phase-1-3.snapshot"] {
-      expect run_command("replay {path}") == missing(path)
-    }
-
-    expect run_command("pick q.asm --replace --out o --interval 8 --tolerance 30 --slices 3")
-      == CommandResult {
-        stdout: """
-          Ran 65 instructions in 9 intervals, and halted with 64.
-
-          Phase  Timeline                                                      Busiest block
-              1  ████████████████████████████████████████████████████████████  sum, line 2
-
-          Phase  Interval  Start  Instructions  Cycles     CPI  Weight   Share
-              1         2      8             8     153  19.125      24  36.92%
-              1         4     24             8     153  19.125      24  36.92%
-              1         8     56             8     141  17.625      17  26.15%
-
-          The slices are 36.92% of the run.
-          Estimated: 1,218 cycles for 65 instructions (18.738 per instruction)
-          Margin: 4.36%, most from phase 1
-
-          """,
-      }
-
-    expect run_command("estimate o --memory-cycles 300") == CommandResult {
-      stdout: """
-        Phase  Interval  Start  Instructions  Cycles     CPI  Weight   Share
-            1         2      8             8     333  41.625      24  36.92%
-            1         4     24             8     333  41.625      24  36.92%
-            1         8     56             8     321  40.125      17  26.15%
-
-        The slices are 36.92% of the run.
-        Estimated: 2,680 cycles for 65 instructions (41.231 per instruction)
-        Margin: 1.98%, most from phase 1
-
-        """,
-    }
-
-    expect run_command("replay o/phase-1-3.snapshot") == CommandResult {
-      stdout: """
-        0: load r2, r1, 0 @56
-        1: add r3, r3, r2
-        2: add r1, r1, 4
-        3: blt r1, 64, 0
-        0: load r2, r1, 0 @60
-        1: add r3, r3, r2
-        2: add r1, r1, 4
-        3: blt r1, 64, 0
-
-        """,
-    }
-  })
-}
-
-test "--replace prints and leaves just what a fresh pick does" with scenarios {
-  picks = [
-    "{pick_tables} --slices 11",
-    "{pick_tables} --slices 3 --warmup 0 --max-phases 1",
-    "{pick_look}",
-  ]
-
-  (first, second) = (picks[each(0..3)], picks[each(0..3)])
-  with_tool(() => {
-    (fresh, files) = (run_command(first), all_files())
-    expect run_command("{second} --replace").exit_code == 0
-    expect run_command("{first} --replace") == fresh and all_files() == files
-  })
-}
-
-test "--replace takes an old, mixed, incomplete or emptied set" with scenarios {
-  with_tool(() => {
-    (fresh, files) = (run_command(pick_look), all_files())
-    for name in ["o/phase-1.snapshot", "o/timeline.csv"] { remove_file(name) }
-    if each(true, false) {
-      expect run_command("{pick_tables} --slices 2 --replace").exit_code == 0
-      write_file("o/phase-1.snapshot", earlier_snapshot_bytes())
-      write_file("o/timeline.csv", "{timeline.csv_header}An edited timeline goes too.")
-      remove_file("o/phase-2.snapshot")
-    }
-
-    expect run_command("{pick_look} --replace") == fresh and all_files() == files
-  })
-}
-
-test "a folder that holds a file of the user's is refused before the run" with scenarios {
-  (path, contents) = each(
-    ("notes.txt", "Try a longer warm-up."),
-    (".hidden", ""),
-    ("best.snapshot", snapshot.magic),
-    ("kept/phase-1.snapshot", snapshot.magic),
-    ("phase-9.snapshot/notes.txt", "Try a longer warm-up."),
-    ("phase-1.snapshot", "This has only the name of a snapshot."),
-    ("timeline.csv", "day,task\n"),
-    ("timeline.csv", "interval,start,instructions,phase,remark\n"),
-  )
-
-  with_tool(() => {
-    if each(true, false) { expect run_command(pick_tables).exit_code == 0 }
-    write_file("spin.asm", endless)
-    write_file("o/{path}", contents)
-    files = all_files()
-    expect run_command("pick spin.asm -o o --replace") == not_replaced(path.cut('/').0)
-    expect all_files() == files
-  })
-}
-
-test "--replace keeps a snapshot that was renamed or copied with a number" with scenarios {
-  with_tool(() => {
-    expect run_command(pick_tables).exit_code == 0
-    name = each("phase-2-20270108.snapshot", "phase-2-2.snapshot")
-    copy_file("o/phase-2.snapshot", "o/{name}")
-    if each(true, false) { remove_file("o/phase-2.snapshot") }
-    files = all_files()
-    expect run_command("{pick_tables} --replace") == not_replaced(name) and all_files() == files
-  })
-}
-
-test "--replace keeps a snapshot that's too damaged to tell" with scenarios {
-  with_tool(() => {
-    name = "phase-1-20270108.snapshot"
-    write_file("p.asm", "set r1, 5\nhalt r1\n")
-    write_file("o/timeline.csv", "interval,start,instructions,phase\n1,0,2,1\n")
-    write_file("o/{name}", "slicepick snapshot\nthe rest of this copy is lost\n")
-    expect run_command("pick p.asm --out o --replace") == not_replaced(name)
-    expect run_command("replay o/{name}") == bad_input("o/{name}: the snapshot is damaged")
-  })
-}
-
-type Damage = intact | cut(u16) | flipped(u16) | added_to
-
-test "a snapshot is only ever removed if it's whole, and where pick put it" (
-  which: u8,
-  phase: u8,
-  group: u8,
-  damage: Damage,
-) with scenarios {
-  names = ["1", "1-2", "2", "2-2"].map(numbers => "phase-{numbers}.snapshot")
-  name = snapshot_name(Place { phase: phase % 3, group: group % 3 })
-  with_tool(() => {
-    expect run_command("{pick_tables} --slices 2").exit_code == 0
-    var contents = saved_bytes("o/{names[which % 4]}")
-    match damage {
-      :intact => {}
-      :cut(at) => contents.truncate(at % contents.size)
-      :flipped(at) => contents[at % contents.size] ^= 1
-      :added_to => contents.extend("a remark")
-    }
-
-    write_file("o/{name}", contents)
-    files = all_files()
-    ended = run_command("{pick_look} --replace")
-    if name == names[which % 4] and damage == :intact {
-      expect ended.exit_code == 0
-    } else {
-      expect ended == not_replaced(name) and all_files() == files
-    }
-  })
-}
-
-test "--replace never removes the program" with scenarios {
-  with_tool(() => {
-    expect run_command(pick_tables).exit_code == 0
-    write_file("o/two.asm", two_jobs)
-    files = all_files()
-    expect run_command("pick o/two.asm -o o --replace") == not_replaced("two.asm")
-    expect run_command("pick two.asm -o two.asm --replace")
-      == not_saved("two.asm: it's a file, and only a folder can be replaced")
-    expect all_files() == files
-  })
-}
-
-test "a run that faults leaves the old slices" with scenarios {
-  with_tool(() => {
-    expect run_command(pick_tables).exit_code == 0
-    write_file("fault.asm", bad_load)
-    files = all_files()
-    expect run_command("pick fault.asm -o o --replace") == run_command("measure fault.asm")
-    expect all_files() == files
-  })
-}
-
-test "the help describes --replace" with scenarios {
-  with_tool(() => {
-    expect run_command("pick --help").stdout.contains("a folder that pick saved before")
-  })
-}
-
-test "a kill, a power cut or a failing disk leaves the old slices or the new" with scenarios {
-  set_time_limit(240s)
-  with_tool(() => {
-    expect run_command("{pick_tables} --slices 2").exit_code == 0
-    check_all_or_nothing("{pick_look} --replace", reads: ["estimate o"])
-  })
-}
-
-test "two runs that replace one folder don't mix their slices" with scenarios {
-  other = each("{pick_tables} --replace", "{pick_tables}", "estimate o")
-  with_tool(() => {
-    expect run_command("{pick_tables} --slices 2").exit_code == 0
-    check_concurrent("{pick_look} --replace", other, reads: ["estimate o"], busy: ["busy"])
-  })
-}
-
-test "a file that's put in the folder during the run is kept" with scenarios {
-  (has_old_set, operation) = (each(true, false), each(1..=100))
-  with_tool(() => {
-    if has_old_set { expect run_command(pick_tables).exit_code == 0 }
-    var files = all_files()
-    (ended, was_in_time) = sim.pause_at_file_operation(
-      operation,
-      1m,
-      () => run_command("{pick_look} --replace"),
-      _ => {
-        // The run is over once its only snapshot is on the disk.
-        is_running = all_files().all((path, contents) => {
-          not path.ends_with(".snapshot") or files.get(path) == contents
-        })
-
-        if is_running { write_file("o/notes.txt", "mine") }
-        is_running
-      },
-    )
-
-    // The pauses cover the whole run.
-    if operation is 1 | 100 { expect (was_in_time == true) == (operation == 1) }
-    if was_in_time == true {
-      files["o/notes.txt"] = "mine".bytes
-      expect ended == not_replaced("notes.txt") and all_files() == files
-    }
-  })
-}
-
-// This saves phase-1-2.snapshot in place of the phase-2.snapshot that pick_tables does.
-const pick_again = "{pick_look} --slices 2 --replace"
-
-data Replaced { ended: CommandResult, old_files: Files, new_files: Files }
-
-fn folder_inodes() -> Map<Text, Int> {
-  scenarios.main_host().edit_disk(disk => Map.of(disk.folders.keys(), path => {
-    with Fs, Disk, FileInfo, FileControl = edit disk {
-      stat = io.stat(system.any_path(path)) catch e { panic("{e}") }
-      (path, stat?.inode else panic("it's listed"))
-    }
-  }))
-}
-
-// Picks again, and acts once on the way. The test is run for each moment at which that could be.
-// `act` gets the process, and where a shell that was in the old folder now is, or else "o".
-fn pick_again_with(act: concurrent fn(Int, Str)) -> Replaced {
-  expect run_command(pick_tables).exit_code == 0
-  (old_files, earlier) = (all_files(), sim.file_operations())
-  expect run_command(pick_again).exit_code == 0
-  (new_files, operation) = (all_files(), each(1..=sim.file_operations() - earlier))
-  expect run_command("{pick_tables} --replace").exit_code == 0
-  old_inode = folder_inodes()["o"]
-  (ended, acted) = sim.pause_at_file_operation(
-    operation,
-    1m,
-    () => run_command(pick_again),
-    caller => {
-      inodes = folder_inodes()
-      act(caller, inodes.keys().first_where(path => inodes[path] == old_inode) else "o")
-    },
-  )
-
-  expect acted is not none
-  Replaced { ended, old_files, new_files }
-}
-
-fn my_files() -> List<Text> { all_files().keys().filter(path => read_file(path) == "mine") }
-
-// The user's files are all in the folder, and the rest are one whole set, less any that the user
-// wrote over.
-fn expect_beside_one_set(replaced: Replaced, count: Int) {
-  mine = my_files()
-  expect mine.size == count and mine.all(path => path.starts_with("o/"))
-  expect replaced.ended.exit_code is 0 | 2
-  var set = if replaced.ended.exit_code == 0 { copy replaced.new_files } else { replaced.old_files }
-  for path in mine { set[path] = "mine".bytes }
-  expect all_files() == set
-}
-
-fn forbid_swaps() {
-  scenarios.main_host().edit_disk(disk => { disk.supports_swaps = false })
-}
-
-test "a late file ends up beside one whole set, whatever its name" with scenarios {
-  set_time_limit(240s)
-  name = each("notes.txt", "kept/notes.txt", "phase-1.snapshot", "phase-1-2.snapshot")
-  with_tool(() => {
-    expect_beside_one_set(pick_again_with((_, _) => write_file("o/{name}", "mine")), 1)
-    expect my_files() == ["o/{name}"]
-  })
-}
-
-test "a late file from a shell in the old folder is kept, even if its name is taken"
-    with scenarios {
-  set_time_limit(240s)
-  name = each("notes.txt", "phase-1.snapshot", "phase-2.snapshot")
-  with_tool(
-    () => expect_beside_one_set(
-      pick_again_with((_, old_folder) => write_file("{old_folder}/{name}", "mine")),
-      1,
-    )
-  )
-}
-
-test "late files in both folders are kept, on a disk that can't swap folders" with scenarios {
-  set_time_limit(240s)
-  with_tool(() => {
-    forbid_swaps()
-    expect_beside_one_set(
-      pick_again_with((_, old_folder) => {
-        write_file("{old_folder}/earlier.txt", "mine")
-        write_file("o/later.txt", "mine")
-      }),
-      2,
-    )
-  })
-}
-
-test "after a kill, the next pick puts a late file back beside one whole set" with scenarios {
-  set_time_limit(240s)
-  (can_swap, next) = each((true, pick_again), (true, pick_look), (false, pick_again))
-  with_tool(() => {
-    if not can_swap { forbid_swaps() }
-    replaced = pick_again_with((caller, old_folder) => {
-      write_file("{old_folder}/notes.txt", "mine")
-      sim.kill(caller)
-    })
-
-    expect run_command(next).exit_code == 2
-    var files = all_files()
-    expect files.swap_remove("o/notes.txt") == "mine".bytes
-    expect files == replaced.old_files or files == replaced.new_files
-  })
-}
-
-test "a file that a kill left hidden outlives its folder, and overwrites no other" with scenarios {
-  with_tool(() => {
-    for set in [1, 2] {
-      write_file(".partial-tree-of-o/{set}/notes.txt", "mine, {set}")
-    }
-
-    write_file("fault.asm", bad_load)
-    expect run_command("pick fault.asm -o o").exit_code == 1
-    expect run_command(pick_look).exit_code == 0
-    expect read_file("o/notes.txt") == "mine, 1" and read_file("o/notes.txt.2") == "mine, 2"
-    expect not folder_inodes().has(".partial-tree-of-o")
-  })
-}
-
-test "another user's folder isn't replaced, and their hidden one isn't used" with scenarios {
-  (path, reason) = each(("o", "access is denied"), (".partial-tree-of-o", "it's busy"))
-  with_tool(() => {
-    write_file("{path}/timeline.csv", timeline.csv_header)
-    scenarios.main_host().edit_disk(disk => {
-      with Fs, Disk, FileInfo, FileControl = edit disk {
-        file_details.chown(system.any_path(path), 1000, none) catch e { panic("{e}") }
-      }
-    })
-
-    expect run_command(pick_again) == not_saved("o: {reason}")
-    expect read_file("o/phase-1.snapshot") is none
-  })
-}
-
-test "an estimate is never of a mix, though the folder is replaced as it reads" with scenarios {
-  operation = each(1..=20)
-  with_tool(() => {
-    expect run_command("{pick_tables} --slices 2").exit_code == 0
-    earlier = run_command("estimate o")
-    (ended, replaced) = sim.pause_at_file_operation(
-      operation,
-      1m,
-      () => run_command("estimate o"),
-      _ => run_command("{pick_tables} --slices 3 --replace").exit_code,
-    )
-
-    if replaced is none {
-      expect ended == earlier
-    } else {
-      expect operation < 20 and replaced == 0
-      expect ended == run_command("estimate o") or ended == not_one_run()
-    }
   })
 }
 
