@@ -52,6 +52,20 @@ const one_table = """
   halt r1
   """
 
+pub const table_sums = """
+  ; Sums a table of 3 KiB again and again.
+  .const words, 0x180
+  .memory words
+  top:  call sum
+        jump top
+  sum:  set r1, 0
+  next: load r2, r1, 0
+        add r3, r3, r2
+        add r1, r1, 8
+        blt r1, words, next
+        ret
+  """
+
 pub const endless = "jump 0"
 pub const one_load = ".memory 1\nload r1, r0, 0\nhalt r1"
 pub const bad_load = "load r1, r0, 5\nhalt r0"
@@ -131,6 +145,16 @@ test "measure times the whole run" with scenarios {
   })
 }
 
+test "measure takes a limit and every option of the core" with scenarios {
+  with_tool(() => {
+    write_file("p.asm", table_sums)
+    expect run_command("measure p.asm --limit 1k --l1 1 --l2 4 --memory-cycles 200")
+      == CommandResult {
+        stdout: "Measured: 13,475 cycles for 1,002 instructions (13.448 per instruction)\n",
+      }
+  })
+}
+
 test "a mistake or a fault is reported with its line" with scenarios {
   with_tool(() => {
     write_file("typo.asm", "halt r0\nhlat r0")
@@ -142,6 +166,23 @@ test "a mistake or a fault is reported with its line" with scenarios {
       == bad_input("fault.asm: start, line 2: address 5 is outside the memory")
     expect run_command("pick fault.asm -o slices") == run_command("measure fault.asm")
     expect read_file("slices/timeline.csv") is none
+  })
+}
+
+test "a write to r0 is a mistake" with scenarios {
+  with_tool(() => {
+    write_file("p.asm", "set r1, 1\nadd r0, r1, 1\nhalt r1\n")
+    ended = run_command("measure p.asm")
+    expect ended.exit_code == 1 and ended.stdout == ""
+    expect ended.stderr.contains("line 2: r0 is always 0")
+  })
+}
+
+test "pick reports a fault that comes after many passes of a loop" with scenarios {
+  with_tool(() => {
+    write_file("p.asm", ".memory 5000\nfill: add r1, r1, 1\nstore r1, r1, 0\njump fill\n")
+    expect run_command("pick p.asm --out o")
+      == bad_input("p.asm: fill, line 3: address 5000 is outside the memory")
   })
 }
 

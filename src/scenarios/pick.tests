@@ -64,6 +64,44 @@ test "--check changes no result" with scenarios {
   })
 }
 
+test "pick --check accepts arithmetic on the most extreme numbers" with scenarios {
+  with_tool(() => {
+    write_file(
+      "p.asm",
+      """
+        set r1, 0x8000000000000000
+        div r2, r1, -1
+        shr r2, r2, 124
+        set r3, -7
+        div r4, r3, 2
+        rem r5, r3, 2
+        mul r2, r2, r4
+        add r2, r2, r5
+        sub r1, r1, 1
+        bge r1, r3, end
+        set r2, 0
+        end: halt r2
+        """,
+    )
+
+    expect run_command("pick p.asm --out o --check") == CommandResult {
+      stdout: """
+        Ran 11 instructions in 1 interval, and halted with -25.
+
+        Phase  Timeline     Busiest block
+            1  ███████████  line 1
+
+        Phase  Interval  Start  Instructions  Cycles    CPI  Weight    Share
+            1         1      0            11      62  5.636      11  100.00%
+
+        The slices are 100.00% of the run.
+        Estimated: 62 cycles for 11 instructions (5.636 per instruction)
+
+        """,
+    }
+  })
+}
+
 test "a program that never halts is cut off at the limit" with scenarios {
   with_tool(() => {
     write_file("spin.asm", endless)

@@ -8,7 +8,7 @@ import system { Disk, Fs }
 import unix { FileControl, FileInfo }
 import ../main {
   Files, all_files, bad_load, not_one_run, not_replaced, pick_again, pick_look, pick_tables,
-  pick_two, with_tool,
+  pick_two, table_sums, with_tool,
 }
 
 fn forbid_swaps() {
@@ -201,5 +201,43 @@ test "a file that a kill left hidden outlives its folder, and overwrites no othe
     expect run_command(pick_look).exit_code == 0
     expect read_file("o/notes.txt") == "mine, 1" and read_file("o/notes.txt.2") == "mine, 2"
     expect not folder_inodes().has(".partial-tree-of-o")
+  })
+}
+
+test "a file that a kill left hidden joins a new set, and then counts as the user's"
+    with scenarios {
+  with_tool(() => {
+    write_file("p.asm", table_sums)
+    write_file(".partial-tree-of-o/1/mine.asm", "set r1, 6\nmul r1, r1, 7\nhalt r1\n")
+    command = "pick p.asm --out o --interval 196 --limit 1176"
+    expect run_command(command) == CommandResult {
+      stdout: """
+        Ran 1,176 instructions in 6 intervals, and reached the limit.
+
+        Phase  Timeline                                                      Busiest block
+            1  ████████████████████████████████████████████████████████████  next, line 7
+
+        Phase  Interval  Start  Instructions  Cycles    CPI  Weight    Share
+            1         4    588           196     304  1.551   1,176  100.00%
+
+        The slices are 16.67% of the run.
+        Estimated: 1,824 cycles for 1,176 instructions (1.551 per instruction)
+
+        """,
+    }
+
+    expect run_command("{command} --replace") == not_replaced("mine.asm")
+    expect run_command("measure o/mine.asm")
+      == CommandResult { stdout: "Measured: 5 cycles for 3 instructions (1.667 per instruction)\n" }
+    expect run_command("estimate o --l1 1 --l2 2") == CommandResult {
+      stdout: """
+        Phase  Interval  Start  Instructions  Cycles     CPI  Weight    Share
+            1         4    588           196   5,920  30.204   1,176  100.00%
+
+        The slices are 16.67% of the run.
+        Estimated: 35,520 cycles for 1,176 instructions (30.204 per instruction)
+
+        """,
+    }
   })
 }
