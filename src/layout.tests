@@ -20,25 +20,3 @@ test "every snapshot knows the name that it was given" (place: Place) {
 }
 
 expect first_line("timeline.csv") == "interval,start,instructions,phase\n"
-
-fn first_file() -> List<u8> { snapshot_at(snapshot.first_place).encode() }
-
-test "a name that only looks like one of pick's isn't recognized" {
-  name = each(
-    "",
-    "Timeline.csv",
-    "timeline.csv~",
-    "best.snapshot",
-    "phase-1",
-    "phase-1.snapshot.bak",
-    "my-phase-1.snapshot",
-    "phase-99999999999999999999.snapshot",
-  )
-
-  expect first_line(name) == snapshot.magic and given_name(first_file()) != name
-}
-
-test "a snapshot's numbers have only one spelling" {
-  numbers = each("", "0", "01", "+1", "-1", "1-", "1-0", "1-1", "1-02", "1-2-3", "1-old", "1 copy")
-  expect given_name(first_file()) != "phase-{numbers}.snapshot"
-}

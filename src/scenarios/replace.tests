@@ -242,6 +242,28 @@ test "--replace keeps a snapshot that was renamed or copied with a number" with 
   })
 }
 
+test "--replace keeps a copy of pick's file under a name that only looks like its own"
+    with scenarios {
+  numbers = ["", "0", "01", "+1", "-1", "1-", "1-0", "1-1", "1-02", "1-2-3", "1-old", "1 copy"]
+  names = numbers.map(number => "phase-{number}.snapshot") + [
+    "phase-99999999999999999999.snapshot",
+    "phase-1",
+    "phase-1.snapshot.bak",
+    "my-phase-1.snapshot",
+    "best.snapshot",
+    "Timeline.csv",
+    "timeline.csv~",
+  ]
+
+  (original, name) = (each("phase-1.snapshot", "timeline.csv"), names[each(0..names.size)])
+  with_tool(() => {
+    expect run_command(pick_tables).exit_code == 0
+    copy_file("o/{original}", "o/{name}")
+    files = all_files()
+    expect run_command("{pick_tables} --replace") == not_replaced(name) and all_files() == files
+  })
+}
+
 test "--replace keeps a snapshot that's too damaged to tell" with scenarios {
   with_tool(() => {
     name = "phase-1-20270108.snapshot"
