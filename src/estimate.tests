@@ -1,4 +1,4 @@
-import ./helpers { set_of }
+import ./helpers { only_label, set_of }
 
 fn two_slices() -> List<TimedSlice> {
   run = Run { id: 1, instructions: 1100, phase_count: 2 }
@@ -15,8 +15,7 @@ test "each slice's pace is applied to its weight" {
 }
 
 fn scaled(cycles: Int, instructions: Size, weight: Size) -> Int {
-  run = Run { id: 1, instructions: weight, phase_count: 1 }
-  label = Label { run, phase: 0, interval: 0, instructions, weight }
+  label = only_label(interval: 0, instructions, weight)
   whole_run([TimedSlice { label, start: 0, cycles }]).cycles
 }
 

@@ -1,4 +1,5 @@
-// Generated programs, and a plain account of their runs, for several modules' tests.
+// Generated programs, a plain account of their runs, and made-up records, for several modules'
+// tests.
 import random { Rng }
 import runtime
 import sim
@@ -7,7 +8,9 @@ import ./assembler
 import ./code { Op, Program }
 import ./estimate { TimedSlice }
 import ./machine { Machine }
-import ./snapshot { Label, Run, Sampling }
+import ./profile { Interval }
+import ./signature
+import ./snapshot { Label, Positive, Run, Sampling }
 import ./timing { Predictor }
 import ./warmth { Warmth }
 
@@ -210,6 +213,17 @@ pub fn expect_panic<E: Copy>(message: Str, f: concurrent fn() fails E) {
   panic("the mistake wasn't noticed")
 }
 
+// An interval of which nothing is known but its length.
+pub fn blank_interval(instructions: Int) -> Interval {
+  Interval { start: 0, instructions, fingerprint: 0, busiest_block: 0, signature: signature.origin }
+}
+
+// The label of the only slice of a run, which has one phase and `weight` instructions.
+pub fn only_label(interval: Size, instructions: Positive, weight: Positive) -> Label {
+  run = Run { id: 9, instructions: weight, phase_count: 1 }
+  Label { run, phase: 0, interval, instructions, weight }
+}
+
 // Each phase has its number of intervals, and each of its slices' cycles for 10 instructions.
 // Every slice weighs 1,000.
 pub fn set_of(per_phase: Int, phases: [(Int, List<Int>)]) -> List<TimedSlice> {
@@ -219,7 +233,7 @@ pub fn set_of(per_phase: Int, phases: [(Int, List<Int>)]) -> List<TimedSlice> {
     phase_count: phases.size,
     sampling: Sampling {
       per_phase,
-      interval_counts: phases.map(phase => snapshot.Positive(phase.0)),
+      interval_counts: phases.map(phase => Positive(phase.0)),
       warmup: 0,
     },
   }

@@ -1,16 +1,16 @@
 import ./assembler
+import ./helpers { only_label }
 import ./image
 import ./machine { Machine }
-import ./snapshot { Label, Run, Snapshot }
+import ./snapshot { Label, Snapshot }
 import ./warmth { Warmth }
 
 fn snapshot_at(place: Place) -> Snapshot {
   program = assembler.assemble("halt r0").program
   var running = Machine.new(program)
   image.Visit { start, followed, .. } = image.visit(program, edit running, 1)
-  run = Run { id: 0, instructions: 1, phase_count: 1 }
   Place { phase, group } = place
-  label = Label { run, phase, group, interval: 0, instructions: 1, weight: 1 }
+  label = Label { ..only_label(interval: 0, instructions: 1, weight: 1), phase, group }
   Snapshot { label, path: followed.path, program, start, warmth: Warmth {} }
 }
 

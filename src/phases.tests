@@ -1,13 +1,13 @@
-import ./helpers { Line, plain_interval, program_of }
+import ./helpers { Line, blank_interval, plain_interval, program_of }
 import ./machine { Machine }
 import ./slicing { Slice }
 
 // Makes intervals from their lengths, and their places along one axis.
 fn along_a_line(points: [(Int, F32)]) -> List<Interval> {
   points.map(((instructions, place)) => {
-    var at = signature.origin
-    at[0] = place
-    Interval { start: 0, instructions, fingerprint: 0, busiest_block: 0, signature: at }
+    var interval = blank_interval(instructions)
+    interval.signature[0] = place
+    interval
   })
 }
 

@@ -1,9 +1,8 @@
 import ./assembler
 import ./checkpoints { Checkpoints }
 import ./digest
-import ./helpers { expect_panic }
+import ./helpers { expect_panic, only_label }
 import ./profile
-import ./snapshot { Run }
 
 // Each pass has six instructions. It takes turns at two blocks, and the word at 0 says which is
 // first. It stores a word that it never loads.
@@ -30,8 +29,7 @@ fn take_after(change: fn(edit Machine), source: Str = turns) -> Snapshot {
   change(edit running)
   kept.offer(running)
 
-  run = Run { id: 0, instructions: 240, phase_count: 1 }
-  label = Label { run, phase: 0, interval: 10, instructions: 12, weight: 240 }
+  label = only_label(interval: 10, instructions: 12, weight: 240)
   wanted = Wanted { label, interval, warm_from: interval.start }
   second = assembler.assemble(source).program
   var going = Scout.new(second, [wanted], kept.take_all()[1])

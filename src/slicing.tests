@@ -1,15 +1,8 @@
-import ./signature
+import ./helpers { blank_interval }
 
 // Interval i runs 100 + i instructions. Each phase's first interval is called typical.
 fn chosen_from(of_interval: [Size], per_phase: SliceCount) -> Slicing {
-  intervals = List.filled_by(of_interval.size, i => Interval {
-    start: 0,
-    instructions: 100 + i,
-    fingerprint: 0,
-    busiest_block: 0,
-    signature: signature.origin,
-  })
-
+  intervals = List.filled_by(of_interval.size, i => blank_interval(100 + i))
   typical = List.filled_by(Set.of(of_interval).size, phase => {
     Size(of_interval.find(phase) else panic("a phase was skipped"))
   })

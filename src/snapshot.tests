@@ -1,5 +1,6 @@
 import codec
 import ./assembler
+import ./helpers { only_label }
 import ./image
 import ./machine { Machine }
 import ./runner { Runner }
@@ -19,8 +20,7 @@ fn countdown() -> Snapshot {
   var running = Machine.new(program), fast = Runner.new(program)
   _ = fast.run_until(edit running, 1)
   image.Visit { start, followed, .. } = image.visit(program, edit running, 8)
-  run = Run { id: 9, instructions: 27, phase_count: 1 }
-  label = Label { run, phase: 0, interval: 1, instructions: 8, weight: 27 }
+  label = only_label(interval: 1, instructions: 8, weight: 27)
   Snapshot { label, path: followed.path, program, start, warmth: Warmth { lines: [0] } }
 }
 

@@ -1,22 +1,15 @@
 import ./assembler
 import ./runner { Runner }
 import ./checkpoints { Checkpoints }
+import ./helpers { blank_interval }
 import ./profile { Interval }
-import ./signature
 
 // Makes a run from each interval's length and phase, of which there are two.
 fn run_of(parts: [(Int, Size)]) -> (Profile, Phases) {
   unused = Runner.new(assembler.assemble("halt r0").program)
   var intervals = List<Interval>(), start = 0
   for (instructions, _) in parts {
-    intervals.push(Interval {
-      start,
-      instructions,
-      fingerprint: 0,
-      busiest_block: 0,
-      signature: signature.origin,
-    })
-
+    intervals.push(Interval { ..blank_interval(instructions), start })
     start += instructions
   }
 
