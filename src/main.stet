@@ -1,7 +1,6 @@
 // The slicepick command. Only this module and saving.stet read or write anything.
 import cli
 import cores
-import error
 import file_trees
 import io
 import system
@@ -18,29 +17,23 @@ import ./options { Command, Estimate, Measure, Pick }
 import ./phases
 import ./profile { Profile }
 import ./report
-import ./saving
+import ./saving { Unsaved }
 import ./slicing { Slicing }
 import ./snapshot { Flaw, Place, Run, Snapshot, first_place }
 import ./timeline
 import ./timing { Design }
 
-// Something is wrong with what the user gave us.
-type Refusal { message: Text }
-
-type Unsaved { message: Text }
-
-fn cannot_save(out: cli.File, reason: Str) -> Unsaved {
-  Unsaved { message: "can't save {out.text()}: {reason}" }
-}
+// Something is wrong with a program or a snapshot that the user gave us.
+type BadInput { message: Text }
 
 fn read_program(file: cli.File) -> Assembly {
   assembler.assemble(io.read_text(file.path())) catch assembler.Mistake(mistake) {
-    fail Refusal { message: "{file.text()}: line {mistake.line_number}: {mistake.problem}" }
+    fail BadInput { message: "{file.text()}: line {mistake.line_number}: {mistake.problem}" }
   }
 }
 
-fn faulted(file: cli.File, assembly: Assembly, fault: machine.Fault) -> Refusal {
-  Refusal { message: "{file.text()}: {assembly.place(fault.pc)}: {fault.kind}" }
+fn faulted(file: cli.File, assembly: Assembly, fault: machine.Fault) -> BadInput {
+  BadInput { message: "{file.text()}: {assembly.place(fault.pc)}: {fault.kind}" }
 }
 
 // What a command has to say once it has succeeded.
@@ -116,54 +109,53 @@ fn pick(file: cli.File, given: Pick) {
   }
 
   // Nothing is replaced without --replace, and no file is changed in any other way.
-  claim before saving.save(_, may_replace) { may_replace == given.replace }
+  claim before saving.save(_, _, may_replace) { may_replace == given.replace }
   claim never uses files except [files.read, saving.save, file_trees.TreeWriter.add_file]
 
   assembly = read_program(file)
-  var results = Results {}
-  saving.save(given.out.path(), given.replace, (edit folder) => {
-    var recorded = profile.record(
-      assembly.program,
-      given.interval.value,
-      given.limit?.value,
-    ) catch fault {
-      fail faulted(file, assembly, fault)
-    }
-
-    if given.check { audit.check_all(assembly.program, recorded) }
-    found = phases.find(recorded.intervals, given.max_phases, F64(given.tolerance) / 100.0)
-    folder.add_file(timeline_name, fill: add => timeline.write_csv(recorded, found, add))
-
-    chosen = slicing.choose(recorded.intervals, found, given.slices)
-    slices = save_slices(edit folder, assembly.program, edit recorded, chosen, given.warmup.value)
-    results.text = "{report.run(assembly, recorded, found)}\n"
-    if found.is_capped { results.warnings.push(report.too_few_phases) }
-    results.add_estimate(slices)
-  }) catch e {
-    match e {
-      saving.Refusal(refusal) => fail cannot_save(given.out, refusal.reason)
-      error.Error(reason) => fail cannot_save(given.out, "{reason}")
-      io.Error(failed) if failed.path == given.out.text() =>
-        fail cannot_save(given.out, "{failed.reason}")
-      io.Error(reason) => fail cannot_save(given.out, "{reason}")
-      Refusal(refusal) => fail refusal
-    }
-  }
+  results = saving.save(given.out.path(), given.out.text(), given.replace, (edit folder) => {
+    pick_into(edit folder, file, assembly, given)
+  })
 
   print_results(results)
+}
+
+// Runs the program, finds its phases, and adds the timeline and the slices to the folder.
+fn pick_into(
+  edit folder: file_trees.TreeWriter,
+  file: cli.File,
+  assembly: Assembly,
+  given: Pick,
+) -> Results {
+  program = assembly.program
+  var recorded = profile.record(program, given.interval.value, given.limit?.value) catch fault {
+    fail faulted(file, assembly, fault)
+  }
+
+  if given.check { audit.check_all(program, recorded) }
+  found = phases.find(recorded.intervals, given.max_phases, F64(given.tolerance) / 100.0)
+  folder.add_file(timeline_name, fill: add => timeline.write_csv(recorded, found, add))
+
+  chosen = slicing.choose(recorded.intervals, found, given.slices)
+  slices = save_slices(edit folder, program, edit recorded, chosen, given.warmup.value)
+
+  var results = Results { text: "{report.run(assembly, recorded, found)}\n" }
+  if found.is_capped { results.warnings.push(report.too_few_phases) }
+  results.add_estimate(slices)
+  results
 }
 
 fn Results.add_estimate(edit self, slices: [TimedSlice]) {
   // Like the estimate, a margin only comes from a complete set of slices.
   claim before margin.of(given, whole) { estimate.whole_run(given) returned whole }
 
-  whole = estimate.whole_run(slices) catch e { fail Refusal { message: e.message } }
+  whole = estimate.whole_run(slices) catch e { fail BadInput { message: e.message } }
   @text.add(report.estimated(slices, whole))
   if margin.of(slices, whole) is some(found) { @text.add(report.margin_line(found)) }
   if estimate.is_too_cold(slices, whole) { @warnings.push(report.too_cold) }
 }
 
-fn flawed(name: Str, flaw: Flaw) -> Refusal { Refusal { message: "{name}: {flaw.message}" } }
+fn flawed(name: Str, flaw: Flaw) -> BadInput { BadInput { message: "{name}: {flaw.message}" } }
 
 // Snapshots are timed side by side. A failure is kept as a value, so that the one that's reported
 // is always the first.
@@ -206,7 +198,7 @@ fn estimate_saved(folder: cli.File, given: Estimate) {
       match outcome {
         :timed(slice) if slice.label.run == saved_run and slice.label.place() == batch[at] =>
           slices.push(slice)
-        :timed(_) => fail Refusal { message: estimate.Unusable.not_one_run.message }
+        :timed(_) => fail BadInput { message: estimate.Unusable.not_one_run.message }
         :flawed(flaw) => fail flawed("{folder.text()}/{snapshot_name(batch[at])}", flaw)
         :unread(reason) => fail reason
       }
@@ -265,7 +257,7 @@ fn main() -> u8 {
   command = cli.read<Command>("slicepick") catch e { return cli.report(e) }
   run(command) catch e {
     return match e {
-      Refusal(refusal) => io.report(1, "slicepick: {system.unquoted_line(refusal.message)}")
+      BadInput(bad) => io.report(1, "slicepick: {system.unquoted_line(bad.message)}")
       Unsaved(unsaved) => io.report(2, "slicepick: {system.unquoted_line(unsaved.message)}")
       io.Error(reason) => io.report(2, "slicepick: {reason}")
     }

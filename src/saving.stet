@@ -11,7 +11,11 @@ import system
 import unix { FileInfo }
 import ./layout
 
-pub type Refusal { pub reason: Text }
+// The folder couldn't be saved. The message names it, and says why.
+pub type Unsaved { pub message: Text }
+
+// A reason of our own not to save. `save` makes it an Unsaved, as it does the disk's errors.
+type Refusal { reason: Text }
 
 // A stage holds these, and sets with numbers for names.
 const lock_name = "lock"
@@ -30,13 +34,14 @@ type Stage {
   known: Map<Text, io.Stat> = Map(),  // Files that were found to be pick's, so each is read once.
 }
 
-// Saves the files that `fill` adds. That may take hours, so a name that can't be used is refused
-// before it's called.
-pub fn save<E>(
+// Saves the files that `fill` adds, and returns its result. That may take hours, so a name that
+// can't be used is refused before it's called. `typed` is `out` as the user wrote it, for messages.
+pub fn save<T: Owned, E>(
   out: Path,
+  typed: Str,
   may_replace: Bool,
-  fill: fn(edit file_trees.TreeWriter) fails E | error.Error,
-) {
+  fill: fn(edit file_trees.TreeWriter) -> T fails E | error.Error,
+) -> T fails E | Unsaved {
   // Nothing is replaced without leave.
   claim never uses io.Folder.swap except [Stage.swap]
   claim before Stage.swap(_) { may_replace }
@@ -73,19 +78,37 @@ pub fn save<E>(
     io.sync_parent,
   ]
 
+  save_through_stage(out, may_replace, fill) catch e {
+    reason = match e {
+      Refusal(refusal) => refusal.reason
+      io.Error(failed) => if failed.path == typed { "{failed.reason}" } else { "{failed}" }
+      error.Error(failed) => "{failed}"
+      else => fail e
+    }
+
+    fail Unsaved { message: "can't save {typed}: {reason}" }
+  }
+}
+
+fn save_through_stage<T: Owned, E>(
+  out: Path,
+  may_replace: Bool,
+  fill: fn(edit file_trees.TreeWriter) -> T fails E | error.Error,
+) -> T {
   target = system.decode_file_name((out.name() else refuse(:invalid)).bytes)
   with_parent(out, parent => {
     var stage = Stage.open(out, parent, target, may_replace)
-    stage.save(may_replace, fill) catch e {
+    result = stage.save(may_replace, fill) catch e {
       stage.close() catch _ {}  // The next pick tries again.
       fail e
     }
 
     stage.close()
+    result
   })
 }
 
-fn with_parent<E>(out: Path, f: fn(io.Folder) fails E) {
+fn with_parent<T: Owned, E>(out: Path, f: fn(io.Folder) -> T fails E) -> T {
   if not out.display().ends_with("/") {
     return file_details.with_parent(out, (parent, _) => f(parent))
   }
@@ -139,11 +162,11 @@ fn check_kind(kind: system.FileKind, may_replace: Bool) {
   fail Refusal { reason: "it's {what}, and only a folder can be replaced" }
 }
 
-fn Stage.save<E>(
+fn Stage.save<T: Owned, E>(
   edit self,
   may_replace: Bool,
-  fill: fn(edit file_trees.TreeWriter) fails E | error.Error,
-) {
+  fill: fn(edit file_trees.TreeWriter) -> T fails E | error.Error,
+) -> T {
   // The old set is only given up if it passed a check after the new one was written.
   claim before Stage.replace_with(_) {
     after file_trees.save_tree_in_with returned _ { Stage.check_target returned _ }
@@ -159,12 +182,14 @@ fn Stage.save<E>(
     mode: 0o666,
   }
 
-  file_trees.save_tree_in_with(@folder, set, options, fill)
+  result = file_trees.save_tree_in_with(@folder, set, options, fill)
   @folder.rename_new(set, @target, into: @parent) catch io.Error { reason: :exists, .. } {
     if not may_replace { refuse(:exists) }
     @check_target(may_replace)
     @replace_with(set)
   }
+
+  result
 }
 
 fn Stage.check_target(edit self, may_replace: Bool) {
