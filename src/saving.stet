@@ -1,8 +1,23 @@
 // Puts a folder of slices in place, whole or not at all, and never at the cost of the user's files.
 //
-// The new set is built in a hidden folder beside the target, called the stage, and is swapped with
-// the old set. A file can arrive in either at any moment. So no folder is removed with what's in
-// it: pick's files are removed one at a time, and any other is moved to the target.
+// A set is the snapshots and the timeline from one pick, and the target is the folder that --out
+// names. The new set is built in a hidden folder beside the target, called the stage, and is then
+// renamed to the target or swapped with it. A file of the user's can arrive at any moment, even in
+// the old set after the swap. So no folder that the user could reach is removed with what's in it:
+// pick's files are removed one at a time, and any other is given back to the target.
+//
+// A kill can leave any of these in the stage, for the next pick to that target to deal with:
+// - `lock`, which keeps other picks out, and `probe`, which shows whose stage it is. Both are empty
+//   files, and are removed.
+// - A hidden folder of std's, with a new set that was never finished. It's removed whole.
+// - `aside`, on a disk that can't swap folders. It's what the target was when a swap began. If the
+//   target is still missing, it's put back, and otherwise it's cleared as the numbered ones are.
+// - Subfolders named 1, 2 and so on. Each is one of the following. Its name doesn't say which, and
+//   needn't, since all are cleared in the same way, a file at a time.
+//   - The new set, before the swap or after the swap was undone.
+//   - The old set, after the swap.
+//   - A target that the user made again while the real one was aside.
+//   - Scratch space, with a file that was being judged while another subfolder was cleared.
 import error
 import file_details
 import file_trees
@@ -17,7 +32,6 @@ pub type Unsaved { pub message: Text }
 // A reason of our own not to save. `save` makes it an Unsaved, as it does the disk's errors.
 type Refusal { reason: Text }
 
-// A stage holds these, and sets with numbers for names.
 const lock_name = "lock"
 const probe_name = "probe"
 const aside_name = "aside"
@@ -26,10 +40,10 @@ const max_name_bytes = 255
 
 type Stage {
   out: Path,
-  parent: read io.Folder,
-  target: Text,  // This and `name` are in `parent`.
-  name: Text,
-  folder: io.Folder,
+  parent: read io.Folder,  // The folder that holds the target and the stage.
+  target: Text,            // The target's name there.
+  name: Text,              // The stage's name there.
+  folder: io.Folder,       // The stage itself.
   lock: io.File,
   known: Map<Text, io.Stat> = Map(),  // Files that were found to be pick's, so each is read once.
 }
@@ -108,20 +122,25 @@ fn save_through_stage<T: Owned, E>(
   })
 }
 
+// Calls `f` with the folder that holds `out`.
 fn with_parent<T: Owned, E>(out: Path, f: fn(io.Folder) -> T fails E) -> T {
   if not out.display().ends_with("/") {
     return file_details.with_parent(out, (parent, _) => f(parent))
   }
 
-  // After a slash, that would open the target itself.
+  // Given "slices/", that would open the target itself, so the parent is opened through the port.
+  // The handle then needs a name, such as "slices/..". That's only a label for error messages, and
+  // is never opened, so it doesn't matter that the target may be missing or a link.
+  label = "{out}.."
   match FileInfo.open_parent(out, :manage) {
-    :ok(handle) => f(file_details.folder_of(io.File.of(handle, "{out}..")))
+    :ok(handle) => f(file_details.folder_of(io.File.of(handle, label)))
     :failed(reason) => refuse(reason)
   }
 }
 
 fn refuse(reason: system.FsError) -> never { fail Refusal { reason: "{reason}" } }
 
+// Makes the stage, or takes over one that a kill left, and locks it.
 fn Stage.open(out: Path, parent: io.Folder, target: Str, may_replace: Bool) -> Stage {
   if parent.stat(target) is some(found) and found.kind != :folder {
     check_kind(found.kind, may_replace)
@@ -162,6 +181,7 @@ fn check_kind(kind: system.FileKind, may_replace: Bool) {
   fail Refusal { reason: "it's {what}, and only a folder can be replaced" }
 }
 
+// Builds the new set, and puts it in place. An old set stays in the stage until that's closed.
 fn Stage.save<T: Owned, E>(
   edit self,
   may_replace: Bool,
@@ -172,26 +192,27 @@ fn Stage.save<T: Owned, E>(
     after file_trees.save_tree_in_with returned _ { Stage.check_target returned _ }
   }
 
-  @clear_sets()
+  @clear_leftovers()
   @check_target(may_replace)
 
-  set = @free_name()
+  subfolder = @free_number()
   options = system.TreeOptions {
     max_total_bytes: Size.largest(),
     max_entries: Size.largest(),
     mode: 0o666,
   }
 
-  result = file_trees.save_tree_in_with(@folder, set, options, fill)
-  @folder.rename_new(set, @target, into: @parent) catch io.Error { reason: :exists, .. } {
+  result = file_trees.save_tree_in_with(@folder, subfolder, options, fill)
+  @folder.rename_new(subfolder, @target, into: @parent) catch io.Error { reason: :exists, .. } {
     if not may_replace { refuse(:exists) }
     @check_target(may_replace)
-    @replace_with(set)
+    @replace_with(subfolder)
   }
 
   result
 }
 
+// Refuses unless the target is missing, or may be replaced.
 fn Stage.check_target(edit self, may_replace: Bool) {
   found = file_details.metadata_in(@parent, @target) else return
   check_kind(found.kind, may_replace)
@@ -227,92 +248,110 @@ fn is_saved_by_pick(folder: io.Folder, name: Str, edit known: Map<Text, io.Stat>
   is_saved
 }
 
-fn Stage.replace_with(edit self, set: Str) {
+// Makes the new set in `subfolder` the target, and leaves the old set in `subfolder`.
+fn Stage.replace_with(edit self, subfolder: Str) {
   // It only stays replaced if the old folder passed a check after the swap.
   claim if succeeds {
     after Stage.swap returned _ { check_replaceable returned _ }
   }
 
-  new = @folder.subfolder(set)
-  if not file_details.copy_permissions(@parent.subfolder(@target), new) { refuse(:denied) }
-  new.sync()
-  @swap(set)
+  new_set = @folder.subfolder(subfolder)
+  if not file_details.copy_permissions(@parent.subfolder(@target), new_set) { refuse(:denied) }
+  new_set.sync()
+  @swap(subfolder)
 
   // A file that came since the last look gets the old set back, as the new one may use its name.
-  check_replaceable(@folder.subfolder(set), edit @known) catch e {
-    @swap(set)
+  check_replaceable(@folder.subfolder(subfolder), edit @known) catch e {
+    @swap(subfolder)
     fail e
   }
 }
 
-fn Stage.swap(self, set: Str) {
-  if @parent.swap("{@name}/{set}", @target) { return }
+// Has one of the stage's subfolders change places with the target.
+fn Stage.swap(self, subfolder: Str) {
+  if @parent.swap("{@name}/{subfolder}", @target) { return }
 
-  // This disk can't do it in one step, so the user might make the folder again while it's missing.
+  // This disk can't do it in one step, so the user might make the target again while it's missing.
+  // Such a folder is moved into the stage, and its files are given back later.
   @parent.rename_new(@target, aside_name, into: @folder)
-  while @folder.exists(set) {
-    @folder.rename_new(set, @target, into: @parent) catch io.Error { reason: :exists, .. } {
-      @parent.rename_new(@target, @free_name(), into: @folder)
+  while @folder.exists(subfolder) {
+    @folder.rename_new(subfolder, @target, into: @parent) catch io.Error { reason: :exists, .. } {
+      remade = @free_number()
+      @parent.rename_new(@target, remade, into: @folder)
     }
   }
 
-  @folder.rename_new(aside_name, set)
+  @folder.rename_new(aside_name, subfolder)
 }
 
-fn Stage.free_name(self) -> Text {
+// Returns a name for a new subfolder.
+fn Stage.free_number(self) -> Text {
   var number = 1
   while @folder.exists("{number}") { number += 1 }
   "{number}"
 }
 
-// Clears what this pick, or one that was killed, has left in the stage. That has to wait while
-// there's no target to take the user's files.
-fn Stage.clear_sets(edit self) {
+// Clears the subfolders that this pick, or one that was killed, has left in the stage. That has to
+// wait while there's no target to take the user's files.
+fn Stage.clear_leftovers(edit self) {
   if @folder.exists(aside_name) and not @parent.exists(@target) {
     @folder.rename_new(aside_name, @target, into: @parent)
   }
 
   if @parent.stat(@target)?.kind != :folder { return }
   for entry in @folder.list() {
-    is_set = entry.name == aside_name or entry.name.parse_digits(10) is not none
-    if is_set and entry.stat.kind == :folder { @clear(entry.name) }
+    is_ours = entry.name == aside_name or entry.name.parse_digits(10) is not none
+    if is_ours and entry.stat.kind == :folder {
+      @sync_renames()
+      @clear(entry.name)
+    }
   }
 }
 
-fn Stage.clear(edit self, set: Str) {
-  // A power cut mustn't bring back a set that has begun to go.
+// A power cut mustn't make a folder the target again once its files have begun to go.
+fn Stage.sync_renames(self) {
   io.sync_parent(@out)
   @folder.sync()
+}
 
-  // A shell may still be in the set's folder, so each file is judged in one that nobody else is in.
-  apart_name = @free_name()
-  @folder.make_folders(apart_name)
-  (from, apart) = (@folder.subfolder(set), @folder.subfolder(apart_name))
+// Empties a subfolder and removes it. A shell may still be writing there, so each file is first
+// moved to a scratch folder, where nobody can change it between being judged and being removed.
+fn Stage.clear(edit self, subfolder: Str) {
+  scratch_name = @free_number()
+  @folder.make_folders(scratch_name)
+  (leftover, scratch) = (@folder.subfolder(subfolder), @folder.subfolder(scratch_name))
+  make_writable(leftover)
 
-  // A set has the target's permissions, which may be read-only.
-  if file_details.metadata_of(from).mode & 0o200 == 0 {
-    file_details.set_metadata(from, mode: 0o700)
-  }
-
-  while not @folder.remove_folder_if_empty(set) {
-    for name in from.list_names() {
-      from.rename_new(name, name, durable: false, into: apart) catch e {
+  while not @folder.remove_folder_if_empty(subfolder) {
+    for name in leftover.list_names() {
+      leftover.rename_new(name, name, durable: false, into: scratch) catch e {
         if e.reason is :missing { continue }
         fail e
       }
 
-      if is_saved_by_pick(apart, name, edit @known) {
-        apart.remove(name, durable: false)
-      } else {
-        give_back(apart, name, @parent.subfolder(@target))
-      }
+      @remove_or_give_back(scratch, name)
     }
   }
 
-  _ = @folder.remove_folder_if_empty(apart_name)
+  _ = @folder.remove_folder_if_empty(scratch_name)
 }
 
-// If its name is taken, it gets a number after that.
+// A leftover may have the target's permissions, which may be read-only.
+fn make_writable(leftover: io.Folder) {
+  if file_details.metadata_of(leftover).mode & 0o200 == 0 {
+    file_details.set_metadata(leftover, mode: 0o700)
+  }
+}
+
+fn Stage.remove_or_give_back(edit self, scratch: io.Folder, name: Str) {
+  if is_saved_by_pick(scratch, name, edit @known) {
+    scratch.remove(name, durable: false)
+  } else {
+    give_back(scratch, name, @parent.subfolder(@target))
+  }
+}
+
+// Moves a file of the user's. If its name is taken, it gets a number after that.
 fn give_back(from: io.Folder, name: Str, to: io.Folder) {
   var new_name = Text(name), number = 1
   loop {
@@ -328,7 +367,7 @@ fn give_back(from: io.Folder, name: Str, to: io.Folder) {
 }
 
 fn Stage.close(take self) {
-  @clear_sets()
+  @clear_leftovers()
   _ = file_trees.remove_stale_trees_in(@folder)
   @folder.remove(lock_name, durable: false)
   (take @lock).close()
