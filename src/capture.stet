@@ -201,8 +201,7 @@ fn take_next<R>(take trip: Trip, program: Program, recorded: Profile) -> Done<R>
 }
 
 fn run_id(program: Program, recorded: Profile, chosen: Slicing, warmup: Size) -> u64 {
-  // Earlier versions counted fewer branches, so their snapshots mustn't pass for this run's.
-  var facts = "all branches {program.code}".into_bytes()
+  var facts = "{snapshot.format_4_salt}{program.code}".into_bytes()
   facts.put_le_i64(program.memory_words)
   facts.put_le_i64(warmup)
   for slice in chosen.slices {

@@ -16,7 +16,7 @@ pub simd fn time_slice(saved: Snapshot, design: Design) -> TimedSlice fails Flaw
   })
 
   // If the warm-up reaches back to the run's start, an empty place was empty in the real run too.
-  // Earlier snapshots don't say how far it reaches.
+  // Snapshot formats 1 and 2 don't say how far it reaches.
   start = saved.start.executed
   is_partial = saved.label.run.sampling is some(sampling) and start > sampling.warmup
   cold_cycles = if is_partial { cold_loads * design.memory_cycles } else { 0 }

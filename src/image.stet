@@ -22,13 +22,14 @@ pub type Image {
 pub Image is Bytes {
   version = 2
 
-  fn upgrade(take old: ImageV1) -> Image { old.with_all_kept() }
+  fn upgrade(take old: WholeImage) -> Image { old.with_all_kept() }
 }
 
 const page_words = 512
 
-// The first version had the whole memory. Each page leaves out the zeros at its end.
-data ImageV1 {
+// The image in snapshot format 1 (see snapshot.stet), which has the whole memory. Each page leaves
+// out the zeros at its end.
+data WholeImage {
   pc: Size,
   registers: [Int; register_count],
   executed: Size,
@@ -36,9 +37,9 @@ data ImageV1 {
   pages: List<List<Int>>,
 } where pages.size == memory_words.ceil_div(page_words)
 
-pub ImageV1 is Bytes
+pub WholeImage is Bytes
 
-fn ImageV1.with_all_kept(self) -> Image {
+fn WholeImage.with_all_kept(self) -> Image {
   claim never panics
 
   // No program has a larger memory, so none is set aside for an image that says so.

@@ -42,17 +42,17 @@ test "only the words that are used are kept, as they were at the start" {
   expect [-1, 3, 4, 130, 256].map(at => image.places().find(at)) == [none, 0, none, 1, none]
 }
 
-test "no memory is set aside for an old image that's larger than any machine" {
+test "no memory is set aside for an image in format 1 that's larger than any machine" {
   memory_words = 2 * max_memory_words
   pages = List.filled(memory_words / page_words, List<Int>())
-  forged = ImageV1 { pc: 0, registers: [0; register_count], executed: 0, memory_words, pages }
+  forged = WholeImage { pc: 0, registers: [0; register_count], executed: 0, memory_words, pages }
   expect forged.with_all_kept().words.is_empty()
 }
 
-test "an old image keeps every word, and none beyond the memory" {
+test "an image in format 1 keeps every word, and none beyond the memory" {
   memory_words: Size = each(0, 1, 63, 64, 65, 600)
   pages = List.filled(memory_words.ceil_div(page_words), [7].list())
-  image = ImageV1 {
+  image = WholeImage {
     pc: 0,
     registers: [0; register_count],
     executed: 0,

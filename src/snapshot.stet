@@ -1,6 +1,23 @@
 // A snapshot has all that's needed to replay and time one slice, without the rest of the run.
 //
 // Its file is a magic line, a CRC-64 of the rest, and then a Snapshot in Stet's binary format.
+//
+// There have been four formats. `pick` saves the last, and all four have to open.
+//
+// | Format | Memory             | Run.sampling | Branches of the warm-up       |
+// |--------|--------------------|--------------|-------------------------------|
+// | 1      | All of it          | None         | A list of the last 16,384     |
+// | 2      | Only what's used   | None         | A list of the last 16,384     |
+// | 3      | Only what's used   | Saved        | A list of the last 16,384     |
+// | 4      | Only what's used   | Saved        | What they all taught the core |
+//
+// No file has this number in it, since each part is upgraded by itself as it's read.
+// - The whole memory is a WholeImage (image.stet), which becomes an Image that keeps every word.
+// - A run with no sampling has one slice for each phase, in group 0. It gives no margin, and no
+//   warning about --warmup.
+// - A list of branches is in a ListedWarmth (warmth.stet), and is taught to a fresh predictor.
+//
+// scenarios/formats.tests has a file in each format.
 import bytes { Bytes }
 import crc
 import ./code { Program }
@@ -12,6 +29,10 @@ import ./warmth { Warmth }
 
 pub const magic = "slicepick snapshot\n"
 
+// Formats 3 and 4 label a run alike, but warm it up differently. So format 4 hashes this into each
+// run's id, which keeps their snapshots from forming one set. Changing it would change every file.
+pub const format_4_salt = "all branches "
+
 pub type Positive = Size where it > 0
 
 // What the snapshots of one run have in common.
@@ -19,7 +40,7 @@ pub data Run {
   id: u64,  // A hash of the program and of how the run was sliced.
   instructions: Positive,
   phase_count: Positive,
-  sampling: Sampling? = none,  // Earlier versions saved none, and had one slice for each phase.
+  sampling: Sampling? = none,  // It's none in formats 1 and 2.
 } where sampling is not some(given) or given.interval_counts.size == phase_count
 
 pub data Sampling {

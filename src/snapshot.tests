@@ -1,4 +1,3 @@
-import codec
 import ./assembler
 import ./helpers { only_label }
 import ./image
@@ -95,24 +94,4 @@ fn expect_no_crash(at: Int, change: fn(u8) -> u8) {
   }
 
   _ = replayed(snapshot) catch flaw { expect flaw == :diverged }
-}
-
-// The first version wrote this, for the third and fourth passes of a loop that stores r1 at
-// r1 + 600.
-const first_version = """
-  c2xpY2VwaWNrIHNuYXBzaG90Cj6WRDiajEoOhU9b9GEojbHJauGCjE7FlRkGBKcG1zqecyV/wJAourTsAcBNKQAAAAUBwMl7
-  AAEAGVgCAsDuvwABABlZAgPATSkCAwAAAcBb5QABAAEAwJTPAAEBAADARAwAAwAAhSobLz6MTi+Yo9IBY0BYXgAAAAAAAAAA
-  AAAAAAAAAAAAAAAAAAAAAAAAAAAAAAAAAAAAAAAAAAAAAAAAAAAAAAAAAAAAAAAAAAAAAAAAAAAAAAAAAAAAAAAAAAAAAAAA
-  AAAAAAAAAAAAAAAABAVAGQYEC1AAAwUFAAAAAAAAAAAAAAAAggYH2MdiwqY2BQHCpjYFAUFLH6bqb9L5XUoThaVLB2QayRnO
-  eOgBg21E2F0ayQEf80tRllhefvMYGwoYGwA=
-  """
-
-test "a snapshot with the whole memory, from the first version, still replays" {
-  saved = decode(codec.from_base64(first_version.replace("\n", "")) else panic("it's mistyped"))
-  var used = List<(Size, Int)>()
-  saved.replay(step => {
-    if step.address is some(address) { used.push((address, step.old_word)) }
-  })
-
-  expect used == [(603, 0), (604, 4), (602, 0), (603, 3)]
 }

@@ -16,15 +16,16 @@ pub data Warmth {
 pub Warmth is Bytes {
   version = 2
 
-  fn upgrade(take old: WarmthV1) -> Warmth {
+  fn upgrade(take old: ListedWarmth) -> Warmth {
     Warmth { lines: old.lines, learned: learned_from(old.branches) }
   }
 }
 
-// The first version listed the latest branches, the oldest first.
-data WarmthV1 { lines: List<Line> = [], branches: List<Branch> = [] }
+// The warmth in snapshot formats 1 to 3 (see snapshot.stet), which lists the latest branches, the
+// oldest first.
+data ListedWarmth { lines: List<Line> = [], branches: List<Branch> = [] }
 
-pub WarmthV1 is Bytes
+pub ListedWarmth is Bytes
 
 fn learned_from(branches: [Branch]) -> Learned {
   var predictor = Predictor {}

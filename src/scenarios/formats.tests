@@ -1,10 +1,20 @@
-// Snapshots that earlier versions saved.
+// A snapshot in each of the formats that snapshot.stet lists, as a build of that time saved it.
 import codec
 import server/scenarios { CommandResult, run_command, write_file }
-import ../main { all_files, not_one_run, pick_look, with_tool }
+import ../main { all_files, not_one_run, pick_look, saved_bytes, with_tool }
+import ../snapshot
 
-// The last version before --slices saved this, for one_table with `--warmup 30`, which now warns.
-const earlier_snapshot = """
+// The third and fourth passes of a loop that stores r1 at r1 + 600.
+const format_1 = """
+  c2xpY2VwaWNrIHNuYXBzaG90Cj6WRDiajEoOhU9b9GEojbHJauGCjE7FlRkGBKcG1zqecyV/wJAourTsAcBNKQAAAAUBwMl7
+  AAEAGVgCAsDuvwABABlZAgPATSkCAwAAAcBb5QABAAEAwJTPAAEBAADARAwAAwAAhSobLz6MTi+Yo9IBY0BYXgAAAAAAAAAA
+  AAAAAAAAAAAAAAAAAAAAAAAAAAAAAAAAAAAAAAAAAAAAAAAAAAAAAAAAAAAAAAAAAAAAAAAAAAAAAAAAAAAAAAAAAAAAAAAA
+  AAAAAAAAAAAAAAAABAVAGQYEC1AAAwUFAAAAAAAAAAAAAAAAggYH2MdiwqY2BQHCpjYFAUFLH6bqb9L5XUoThaVLB2QayRnO
+  eOgBg21E2F0ayQEf80tRllhefvMYGwoYGwA=
+  """
+
+// phase-1.snapshot, from pick_look with `--warmup 30`, which now warns.
+pub const format_2 = """
   c2xpY2VwaWNrIHNuYXBzaG90CkPeStf1TfbmhU9b9GEojbHJauGCjE7FlRkAAacG1zqecyV/wJAourTsAsBNKQACAAgCwOv6
   AAIAGP8DwO6/AAIAAATATSkDBAAAAcBNKQABAAEAwMk/AAEAGMgAwEQMAAEAAIcAAMcaKhuMTi+Yo9I99gLrBAAAAAAAAQEB
   AQEBAQEBAQEBAQEBAQEBAQEAAAAAAAAAABkAARlYAlAAZCAAAAAAAAAAAAAAAAAAVAAAAAAAAAAAAAAAAAAAAAAAAAAAggYH
@@ -12,12 +22,10 @@ const earlier_snapshot = """
   GbEEGHgZsQQA
   """
 
-pub fn earlier_snapshot_bytes() -> List<u8> {
-  codec.from_base64(earlier_snapshot.replace("\n", "")) else panic("it's mistyped")
-}
+const pick_short_warmups = "{pick_look} --warmup 30 --slices 2"
 
-// The last version that listed branches saved this, as phase-1-2.snapshot of the pick below.
-const listed_branches = """
+// phase-1-2.snapshot, from pick_short_warmups.
+const format_3 = """
   c2xpY2VwaWNrIHNuYXBzaG90Cnr+TLBQkzz1hU9b9GEojbHJauGCjE7FlRkAAacG1zqecyV/wJAourTsAsBNKQACAAgCwOv6
   AAIAGP8DwO6/AAIAAATATSkDBAAAAcBNKQABAAEAwMk/AAEAGMgAwEQMAAEAAIcAAMcaKhuMTi+Yo9I99gLrBAEBAQEBAQEB
   AQEBAQEAAAAAAAAAAAAAAAABAQEBAQEBABkAARnQAlAAeMAAAAAAAAAAAAAAAAAAVAAAAAAAAAAAAAAAAAAAAAAAAAAAggYH
@@ -25,9 +33,32 @@ const listed_branches = """
   flNGzbGDeAa1E8svAkELGB4ZsQQYeBlZAgA=
   """
 
-test "a folder from before --slices gives the same output, and no warning" with scenarios {
+// The same slice again.
+const format_4 = """
+  c2xpY2VwaWNrIHNuYXBzaG90Cli3Aw4e7FGkhU9b9GEojbHJauGCjE7FlRkAAacG1zqecyV/wJAourTsAsBNKQACAAgCwOv6
+  AAIAGP8DwO6/AAIAAATATSkDBAAAAcBNKQABAAEAwMk/AAEAGMgAwEQMAAEAAIcAAMcaKhuMTi+Yo9I99gLrBAEBAQEBAQEB
+  AQEBAQEAAAAAAAAAAAAAAAABAQEBAQEBABkAARnQAlAAeMAAAAAAAAAAAAAAAAAAVAAAAAAAAAAAAAAAAAAAAAAAAAAAgwAA
+  2MfRyAJFFBUWFxiD0QOuyxf8ZWICAmIEAmIFAmIGAmIKAhgfYB9OhUxuipSHvIY1QaVLB2QayRnOeOgBBoRtRNhdS8IayQEf
+  jHbgwK2/DliDeAa1E8svAkELGB4ZsQQYeBlZAgA=
+  """
+
+pub fn file_of(base64: Str) -> List<u8> {
+  codec.from_base64(base64.replace("\n", "")) else panic("it's mistyped")
+}
+
+test "a snapshot in format 1, with the whole memory, still replays" {
+  saved = snapshot.decode(file_of(format_1))
+  var used = List<(Size, Int)>()
+  saved.replay(step => {
+    if step.address is some(address) { used.push((address, step.old_word)) }
+  })
+
+  expect used == [(603, 0), (604, 4), (602, 0), (603, 3)]
+}
+
+test "a folder in format 2 gives the estimate that it did, and no warning" with scenarios {
   with_tool(() => {
-    write_file("earlier/phase-1.snapshot", earlier_snapshot_bytes())
+    write_file("earlier/phase-1.snapshot", file_of(format_2))
     expect run_command("estimate earlier") == CommandResult {
       stdout: """
         Phase  Interval  Start  Instructions  Cycles     CPI  Weight    Share
@@ -41,13 +72,19 @@ test "a folder from before --slices gives the same output, and no warning" with 
   })
 }
 
-test "a set isn't mixed with one that counted fewer branches, but can replace it" with scenarios {
+test "a snapshot in format 3 isn't mixed with a new set, but can be replaced by one"
+    with scenarios {
   with_tool(() => {
-    command = "{pick_look} --warmup 30 --slices 2"
-    (fresh, files) = (run_command(command), all_files())
-    earlier = codec.from_base64(listed_branches.replace("\n", "")) else panic("it's mistyped")
-    write_file("o/phase-1-2.snapshot", earlier)
+    (fresh, files) = (run_command(pick_short_warmups), all_files())
+    write_file("o/phase-1-2.snapshot", file_of(format_3))
     expect run_command("estimate o") == not_one_run()
-    expect run_command("{command} --replace") == fresh and all_files() == files
+    expect run_command("{pick_short_warmups} --replace") == fresh and all_files() == files
+  })
+}
+
+test "pick saves format 4, byte for byte" with scenarios {
+  with_tool(() => {
+    expect run_command(pick_short_warmups).exit_code == 0
+    expect saved_bytes("o/phase-1-2.snapshot") == file_of(format_4)
   })
 }

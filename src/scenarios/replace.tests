@@ -10,7 +10,7 @@ import ../main {
 }
 import ../snapshot { Place }
 import ../timeline
-import ./formats { earlier_snapshot_bytes }
+import ./formats { file_of, format_2 }
 
 const fill_and_divide = """
   .memory 512
@@ -178,7 +178,7 @@ test "--replace takes an old, mixed, incomplete or emptied set" with scenarios {
     for name in ["o/phase-1.snapshot", "o/timeline.csv"] { remove_file(name) }
     if each(true, false) {
       expect run_command("{pick_tables} --slices 2 --replace").exit_code == 0
-      write_file("o/phase-1.snapshot", earlier_snapshot_bytes())
+      write_file("o/phase-1.snapshot", file_of(format_2))
       write_file("o/timeline.csv", "{timeline.csv_header}An edited timeline goes too.")
       remove_file("o/phase-2.snapshot")
     }
