@@ -4,7 +4,9 @@
 // A fresh predictor has no history, so it uses other counters for its first few conditional
 // branches, which are called the warm-up's head. From then on every warm-up uses the same counter
 // for a branch, and they differ only in that counter's value.
-import ./timing { Branch, Counter, Learned, Predictor, Slot, history_size, predictor_size }
+import ./timing {
+  Branch, Counter, Learned, Predictor, PredictorIndex, history_size, predictor_size,
+}
 
 // What some branches do to a counter. It has two bits for each value that the counter may have had,
 // which are its value afterward.
@@ -40,7 +42,7 @@ const stepped: List<[Effect; 2]> = List.filled_by(256, effect => {
 
 // What a stretch of the run did to one counter. It's part of the warm-ups numbered below `heads`.
 // Once it's settled, `later` is what the stretches after it did, up to then.
-type Change { heads: Size, slot: Slot, effect: Effect, later: Effect = no_effect }
+type Change { heads: Size, index: PredictorIndex, effect: Effect, later: Effect = no_effect }
 
 // Where an indirect jump last went, and how many warm-ups had begun by then.
 type Jump { begun: Size = 0, target: u32 = 0 }
@@ -51,7 +53,7 @@ pub type BranchLog {
   finished: Size = 0,
   heads: Deque<List<Branch>> = Deque(),  // Of the warm-ups that are under way.
   full_heads: Size = 0,                  // The warm-ups from this one on have less than a head.
-  history: Slot = 0,
+  history: PredictorIndex = 0,
   jumps: [Jump; predictor_size] = [Jump {}; predictor_size],
   settled: List<Change> = [],  // The newest first. Together they are `earlier`.
   earlier: Effects = no_effects,
@@ -70,12 +72,12 @@ pub fn BranchLog.begin(edit self) { @heads.push_back([]) }
 pub inline fn BranchLog.add(edit self, branch: Branch) {
   match branch {
     :conditional(pc, is_taken) => {
-      edit effect = @open[timing.slot_of(pc, @history)]
+      edit effect = @open[timing.index_of(pc, @history)]
       effect = stepped[effect][Int(is_taken)]
       @history = timing.extended(@history, is_taken)
       if @full_heads < @begun() { @add_to_heads(branch) }
     }
-    :indirect(pc, target) => @jumps[timing.slot_of(pc, 0)] = Jump { begun: @begun(), target }
+    :indirect(pc, target) => @jumps[timing.index_of(pc, 0)] = Jump { begun: @begun(), target }
   }
 }
 
@@ -92,10 +94,10 @@ fn BranchLog.add_to_heads(edit self, branch: Branch) {
 // Ends the open stretch.
 fn BranchLog.close(edit self) {
   if @open == no_effects { return }
-  for slot, edit effect in @open {
+  for index, edit effect in @open {
     if effect == no_effect { continue }
-    @recent.push(Change { heads: @full_heads, slot: Slot(slot), effect })
-    @since[slot] = joined(@since[slot], replace(edit effect, no_effect))
+    @recent.push(Change { heads: @full_heads, index: PredictorIndex(index), effect })
+    @since[index] = joined(@since[index], replace(edit effect, no_effect))
   }
 
   if @recent.size > @settled.size + predictor_size { @settle() }
@@ -109,9 +111,9 @@ fn BranchLog.settle(edit self) {
   changes.append(@settled.take())
   (@earlier, @since) = (no_effects, no_effects)
   for change in changes {
-    later = @earlier[change.slot]
-    @earlier[change.slot] = joined(change.effect, later)
-    if @earlier[change.slot] != later { @settled.push(Change { ..change, later }) }
+    later = @earlier[change.index]
+    @earlier[change.index] = joined(change.effect, later)
+    if @earlier[change.index] != later { @settled.push(Change { ..change, later }) }
   }
 }
 
@@ -124,19 +126,19 @@ pub fn BranchLog.finish(edit self) -> Learned {
 
   if @recent.first() is some(oldest) and oldest.heads < @finished { @settle() }
   while @settled.last() is some(oldest) and oldest.heads < @finished {
-    @earlier[oldest.slot] = oldest.later
+    @earlier[oldest.index] = oldest.later
     @settled.pop()
   }
 
   var predictor = Predictor {}
   for branch in head { _ = predictor.learn(branch) }
   if head.size == history_size { predictor.history = @history }
-  for slot, edit counter in predictor.counters {
-    counter = applied(@since[slot], applied(@earlier[slot], counter))
+  for index, edit counter in predictor.counters {
+    counter = applied(@since[index], applied(@earlier[index], counter))
   }
 
-  for slot, jump in @jumps {
-    if jump.begun >= @finished { predictor.targets[slot] = jump.target }
+  for index, jump in @jumps {
+    if jump.begun >= @finished { predictor.targets[index] = jump.target }
   }
 
   predictor.learned()

@@ -2,7 +2,7 @@ import sim
 import ./assembler
 import ./phases
 import ./machine { Machine }
-import ./helpers { Line, application_of, plain_interval, plain_warmth, program_of }
+import ./helpers { SourceLine, application_of, plain_interval, plain_warmth, program_of }
 
 fn slices_of(recorded: Profile, max_phases: Int, tolerance: F64, per_phase: Int) -> Slicing {
   slicing.choose(
@@ -13,7 +13,7 @@ fn slices_of(recorded: Profile, max_phases: Int, tolerance: F64, per_phase: Int)
 }
 
 test "each snapshot replays its interval of a plain run" (
-  lines: List<Line>,
+  lines: List<SourceLine>,
   size: u8,
   warmup: u8,
   extra: u8,

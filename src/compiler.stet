@@ -1,6 +1,6 @@
-// Turns traces into the engine's steps.
+// Turns traces into the engine's micro-ops.
 import ./code { Instruction, Program, register_count }
-import ./engine { Kind, Pair, Slot, Step, slot_count }
+import ./engine { Kind, Pair, Slot, MicroOp, slot_count }
 import ./graph { Graph, Node, Value }
 import ./schedule { Task }
 import ./trace { Trace }
@@ -57,7 +57,7 @@ pub fn Compiled.add(edit self, program: Program, take built: Trace) -> Size {
 
   tasks = schedule.of(edit built, program.memory_words)
   homes = @place(built, tasks)
-  var steps = List<(Kind, Step)>()
+  var micro_ops = List<(Kind, MicroOp)>()
   for task in tasks {
     values = task.operands
     (a, b, c, fourth) = (homes[values[0]], homes[values[1]], homes[values[2]], homes[values[3]])
@@ -72,19 +72,19 @@ pub fn Compiled.add(edit self, program: Program, take built: Trace) -> Size {
       else => @constant(task.number)
     }
 
-    steps.push((task.kind, Step { to, a, b, c, d }))
+    micro_ops.push((task.kind, MicroOp { to, a, b, c, d }))
   }
 
   for register, value in built.registers {
     if homes[value] != register {
-      steps.push((:add, Step { to: Slot(register), a: homes[value] }))
+      micro_ops.push((:add, MicroOp { to: Slot(register), a: homes[value] }))
     }
   }
 
-  if steps.size % 2 == 0 { steps.push((:nothing, Step {})) }
+  if micro_ops.size % 2 == 0 { micro_ops.push((:nothing, MicroOp {})) }
   (kind, last, [next, taken]) = @ending(program, built.exit)
-  steps.push((kind, last))
-  for two in steps.chunks(2) {
+  micro_ops.push((kind, last))
+  for two in micro_ops.chunks(2) {
     kinds = engine.kinds(two[0].0, two[1].0)
     @pairs.push(Pair { kinds, first: two[0].1, second: two[1].1, next, taken: i32(taken) })
   }
@@ -137,21 +137,21 @@ fn Compiled.place_if_constant(edit self, nodes: Graph, value: Value, edit homes:
   if nodes.number_in(value) is some(number) { homes[value] = @constant(number) }
 }
 
-// Returns the step that ends a trace, and its targets.
-fn Compiled.ending(edit self, program: Program, exit: trace.Exit) -> (Kind, Step, [u32; 2]) {
+// Returns the micro-op that ends a trace, and its targets.
+fn Compiled.ending(edit self, program: Program, exit: trace.Exit) -> (Kind, MicroOp, [u32; 2]) {
   pc = match exit {
-    :goto(target) => return (:jump, Step {}, [u32(target), 0])
+    :goto(target) => return (:jump, MicroOp {}, [u32(target), 0])
     :decide(at) => at
   }
 
   Instruction { op, first, second, constant, target, .. } = program.code[pc]
   b: Slot = if second == 0 { @constant(constant) } else { second }
-  (step, next) = (Step { a: first, b }, u32(pc + 1))
+  (micro_op, next) = (MicroOp { a: first, b }, u32(pc + 1))
   match op {
-    :beq => (:beq, step, [next, target])
-    :bne => (:beq, step, [target, next])
-    :blt => (:blt, step, [next, target])
-    :bge => (:blt, step, [target, next])
-    else => (:jr, Step { a: first, d: @constant(pc) }, [0, 0])
+    :beq => (:beq, micro_op, [next, target])
+    :bne => (:beq, micro_op, [target, next])
+    :blt => (:blt, micro_op, [next, target])
+    :bge => (:blt, micro_op, [target, next])
+    else => (:jr, MicroOp { a: first, d: @constant(pc) }, [0, 0])
   }
 }

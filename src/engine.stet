@@ -1,8 +1,8 @@
 // Runs compiled traces, one after another.
 //
 // Every operand is a slot, whether it's a register, a constant or a passing value. Choosing the
-// code for a step costs more than most steps do, so they come in pairs, and each pair of kinds has
-// its own.
+// code for a micro-op costs more than most micro-ops do, so they come in pairs, and each pair of
+// kinds has its own.
 import ./code { register_count }
 import ./digest
 import ./graph { blend, div, rem, shl, shr }
@@ -44,12 +44,12 @@ pub type Kind =
   | jump
   | jr
 
-// A step that can fault has its instruction's pc in d.
-pub data Step { to: Slot = 0, a: Slot = 0, b: Slot = 0, c: Slot = 0, d: Slot = 0 }
+// The operands of one piece of a trace's work. One that can fault has its instruction's pc in d.
+pub data MicroOp { to: Slot = 0, a: Slot = 0, b: Slot = 0, c: Slot = 0, d: Slot = 0 }
 
 // `taken` has a sign so that using it needs a guard. Without that a branch becomes a conditional
 // move, and the next trace has to wait for the comparison, which can take twice as long.
-pub data Pair { kinds: u32, first: Step, second: Step, next: u32, taken: i32 }
+pub data Pair { kinds: u32, first: MicroOp, second: MicroOp, next: u32, taken: i32 }
 
 pub inline fn kinds(first: Kind, second: Kind) -> u32 {
   u32(Int(first) * (Int(Kind.jr) + 1) + Int(second))
@@ -112,9 +112,9 @@ pub simd fn run(
 inline fn run_if_match(
   pair: Pair,
   first: Kind,
-  run_first: fn(Step, edit Slots, edit [Int]) fails Fault,
+  run_first: fn(MicroOp, edit Slots, edit [Int]) fails Fault,
   second: Kind,
-  run_second: fn(Step, edit Slots, edit [Int]) fails Fault,
+  run_second: fn(MicroOp, edit Slots, edit [Int]) fails Fault,
   edit slots: Slots,
   edit memory: [Int],
 ) -> Bool fails Fault {
@@ -124,16 +124,16 @@ inline fn run_if_match(
   true
 }
 
-// These offer each kind of step, with its code, until one is accepted. In that code i is the step,
-// s the slots and m the memory.
+// These offer each kind of micro-op, with its code, until one is accepted. In that code i is the
+// micro-op, s the slots and m the memory.
 inline fn any_work(
-  f: fn(Kind, fn(Step, edit Slots, edit [Int]) fails Fault) -> Bool fails Fault,
+  f: fn(Kind, fn(MicroOp, edit Slots, edit [Int]) fails Fault) -> Bool fails Fault,
 ) -> Bool fails Fault {
   any_common(f) or any_rare(f)
 }
 
 inline fn any_common(
-  f: fn(Kind, fn(Step, edit Slots, edit [Int]) fails Fault) -> Bool fails Fault,
+  f: fn(Kind, fn(MicroOp, edit Slots, edit [Int]) fails Fault) -> Bool fails Fault,
 ) -> Bool fails Fault {
   f(:add, (i, edit s, edit _m) => { s[i.to] = s[i.a] +% s[i.b] })
     or f(:sub, (i, edit s, edit _m) => { s[i.to] = s[i.a] -% s[i.b] })
@@ -161,7 +161,7 @@ inline fn any_common(
 }
 
 inline fn any_rare(
-  f: fn(Kind, fn(Step, edit Slots, edit [Int]) fails Fault) -> Bool fails Fault,
+  f: fn(Kind, fn(MicroOp, edit Slots, edit [Int]) fails Fault) -> Bool fails Fault,
 ) -> Bool fails Fault {
   f(:nothing, (_, edit _s, edit _m) => {})
     or f(:div, (i, edit s, edit _m) => { s[i.to] = div(s[i.a], divisor(i, s)) })
@@ -196,17 +196,21 @@ pub inline fn add_to_digest(change: u64, edit slots: [Int]) {
   slots[digest_slot] = slots[digest_slot] +% Int.wrap(change)
 }
 
-inline fn divisor(step: Step, slots: Slots) -> Int fails Fault {
-  if slots[step.b] == 0 { fail Fault { pc: slots[step.d], kind: :division_by_zero } }
-  slots[step.b]
+inline fn divisor(micro_op: MicroOp, slots: Slots) -> Int fails Fault {
+  if slots[micro_op.b] == 0 {
+    fail Fault { pc: slots[micro_op.d], kind: :division_by_zero }
+  }
+
+  slots[micro_op.b]
 }
 
-inline fn tally(step: Step, edit slots: Slots, holds: Bool) {
-  slots[step.to] = -Int(holds)
-  slots[step.d] += Int(holds)
+inline fn tally(micro_op: MicroOp, edit slots: Slots, holds: Bool) {
+  slots[micro_op.to] = -Int(holds)
+  slots[micro_op.d] += Int(holds)
 }
 
-inline fn checked(address: Int, memory_words: Size, step: Step, slots: Slots) -> Size fails Fault {
+inline fn checked(address: Int, memory_words: Size, micro_op: MicroOp, slots: Slots) -> Size
+    fails Fault {
   if u64.wrap(address) < u64(memory_words) { return address }
-  fail Fault { pc: slots[step.d], kind: :bad_address(address) }
+  fail Fault { pc: slots[micro_op.d], kind: :bad_address(address) }
 }

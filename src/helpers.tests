@@ -16,11 +16,12 @@ import ./warmth { Warmth }
 
 type SmallRegister = Int where 1 <= it <= 4
 
-pub data Line { op: Op, data: SmallRegister, first: SmallRegister, x: Int, target: u8 }
+// A line of a generated program.
+pub data SourceLine { op: Op, data: SmallRegister, first: SmallRegister, x: Int, target: u8 }
 
 // Makes a loop of the lines, which can halt, fault or go on forever. Most addresses and jumps are
 // masked into range, or few runs would last.
-pub fn program_of(lines: [Line]) -> Program {
+pub fn program_of(lines: [SourceLine]) -> Program {
   var text = ".memory 1100\nset r1, 3\nset r2, -5\nset r3, 1\n"
   for index, line in lines {
     x = if line.x % 3 == 0 { "r{line.x.floor_mod(5)}" } else { "{line.x}" }
@@ -184,10 +185,10 @@ pub fn plain_interval(program: Program, edit running: Machine, size: Int) -> Pla
 
 // The lines that are used until the end of the block that reaches `goal`, and a fresh predictor
 // that has seen those branches, worked out one instruction at a time.
-pub data PlainWarmth { lines: List<timing.Line>, predictor: Predictor }
+pub data PlainWarmth { lines: List<timing.CacheLine>, predictor: Predictor }
 
 pub fn plain_warmth(program: Program, edit running: Machine, goal: Int) -> PlainWarmth {
-  var last_used = Map<timing.Line, Int>(), predictor = Predictor {}, is_new_block = true
+  var last_used = Map<timing.CacheLine, Int>(), predictor = Predictor {}, is_new_block = true
   while running.executed < goal or not is_new_block {
     step = running.step(program)
     is_new_block = step.instruction.op.ends_block()

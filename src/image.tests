@@ -1,7 +1,7 @@
 import ./assembler
-import ./helpers { Line, plain_interval, program_of }
+import ./helpers { SourceLine, plain_interval, program_of }
 
-test "an image runs just as its machine does" (lines: List<Line>, before: u8, size: u8) {
+test "an image runs just as its machine does" (lines: List<SourceLine>, before: u8, size: u8) {
   program = program_of(lines)
   var running = Machine.new(program)
   _ = plain_interval(program, edit running, before) catch _ { return }

@@ -1,4 +1,4 @@
-import ./helpers { Line, blank_interval, plain_interval, program_of }
+import ./helpers { SourceLine, blank_interval, plain_interval, program_of }
 import ./machine { Machine }
 import ./slicing { Slice }
 
@@ -30,7 +30,12 @@ test "the last interval is a slice only if it's alone in its phase" {
   expect find(along_a_line([(10, 0.0), (1, 1.0)]), 2, 0.0).typical[1] == 1
 }
 
-test "the rules hold of a plain run" (lines: List<Line>, size: u8, most: u8, is_strict: Bool) {
+test "the rules hold of a plain run" (
+  lines: List<SourceLine>,
+  size: u8,
+  most: u8,
+  is_strict: Bool,
+) {
   program = program_of(lines)
   (interval_size, max_phases) = (Int(size % 32) + 1, Int(most % 8) + 1)
   run = profile.record(program, interval_size, 500) catch _ { return }

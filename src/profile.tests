@@ -1,7 +1,7 @@
 import ./assembler
-import ./helpers { Line, plain_interval, program_of }
+import ./helpers { SourceLine, plain_interval, program_of }
 
-test "the intervals are those of a plain run" (lines: List<Line>, size: u8, limit: u8) {
+test "the intervals are those of a plain run" (lines: List<SourceLine>, size: u8, limit: u8) {
   program = program_of(lines)
   (interval_size, end) = (Int(size) + 1, 4 * Int(limit) + 1)
   profile = record(program, interval_size, end) catch _ { return }  // runner.tests covers faults.

@@ -3,7 +3,7 @@ import random
 import ./assembler
 import ./code { Op }
 import ./digest
-import ./helpers { Line, application_of, plain_interval, program_of, tight_loop_of }
+import ./helpers { SourceLine, application_of, plain_interval, program_of, tight_loop_of }
 
 // Runs both ways in several stretches, and compares everything after each.
 fn expect_agreement(program: Program, size: Int, patience: Size = 0) {
@@ -29,7 +29,7 @@ fn expect_agreement(program: Program, size: Int, patience: Size = 0) {
   }
 }
 
-test "the runner agrees with the plain machine" (lines: List<Line>, size: u8, patience: u8) {
+test "the runner agrees with the plain machine" (lines: List<SourceLine>, size: u8, patience: u8) {
   expect_agreement(program_of(lines), size, patience % 4)
 }
 

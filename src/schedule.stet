@@ -1,4 +1,4 @@
-// Chooses the steps that a trace needs, and their order.
+// Chooses the micro-ops that a trace needs, and their order.
 import ./engine { Kind }
 import ./graph { Graph, Node, Operation, Value, always }
 import ./lookahead
@@ -7,11 +7,12 @@ import ./trace { Trace }
 // Words are fetched this many accesses before they're needed, if their addresses are known by then.
 const fetch_distance = 48
 
-// It isn't worth fetching a word fewer steps ahead than this, or from a range that fits in a cache.
+// It isn't worth fetching a word fewer micro-ops ahead than this, or from a range that fits in a
+// cache.
 const least_lead = 8
 const cached_words = 1 << 16
 
-// A step whose operands are still values.
+// A micro-op whose operands are still values.
 pub data Task { kind: Kind, result: Value, operands: [Value; 4], number: Int = 0 }
 
 pub fn of(edit built: Trace, memory_words: Size) -> List<Task> {
@@ -64,11 +65,11 @@ table fused(inner: Operation, outer: Operation) -> Kind? {
 
 fn kind_of(node: Node) -> Kind {
   if node.operation == :store and node.c != always { return :store_if }
-  Kind.from_name(node.operation.name) else panic("{node.operation} takes no step")
+  Kind.from_name(node.operation.name) else panic("{node.operation} takes no micro-op")
 }
 
-// A processor looks only a few dozen steps ahead, so it would wait for scattered words nearly one
-// at a time. This moves the work for each address earlier, and fetches its word from there.
+// A processor looks only a few dozen micro-ops ahead, so it would wait for scattered words nearly
+// one at a time. This moves the work for each address earlier, and fetches its word from there.
 fn with_prefetches(nodes: Graph, tasks: [Task], ahead: [(Value, Value)]) -> List<Task> {
   // A value can be computed once this many tasks have run, since only arithmetic can be moved.
   var ready = List.filled(nodes.nodes.size, 0)

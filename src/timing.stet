@@ -20,9 +20,9 @@ pub data Design { l1_kib: CacheKib = 32, l2_kib: CacheKib = 512, memory_cycles: 
 pub data Timing { instructions: Int, cycles: Int }
 
 // The number of a cache line of 64 bytes.
-pub type Line = u32
+pub type CacheLine = u32
 
-pub fn line_of(address: Size) -> Line { u32(address / line_words) }
+pub fn line_of(address: Size) -> CacheLine { u32(address / line_words) }
 
 // A transfer of control that the core has to guess.
 pub type Branch = conditional(pc: u32, is_taken: Bool) | indirect(pc: u32, target: u32)
@@ -37,7 +37,7 @@ pub inline fn branch_of(step: Step) -> Branch? {
 }
 
 // Each set lists its lines from the most recently used to the least.
-type Cache { sets: List<[Line; ways]> }
+type Cache { sets: List<[CacheLine; ways]> }
 
 const no_line = u32.max_value()
 
@@ -46,12 +46,12 @@ fn Cache.new(kib: CacheKib) -> Cache {
 }
 
 // Whether the line's set has an empty place, which would be its last.
-inline fn Cache.has_room(self, line: Line) -> Bool {
+inline fn Cache.has_room(self, line: CacheLine) -> Bool {
   @sets[line & (@sets.size - 1)][ways - 1] == no_line
 }
 
 // Returns whether the line was there. Afterward it is.
-inline fn Cache.touch(edit self, line: Line) -> Bool {
+inline fn Cache.touch(edit self, line: CacheLine) -> Bool {
   edit set = @sets[line & (@sets.size - 1)]
   before = copy set
   var matches: u32 = 0
@@ -70,7 +70,8 @@ inline fn Cache.touch(edit self, line: Line) -> Bool {
   matches != 0
 }
 
-pub type Slot = u16 where it < predictor_size
+// Which of a predictor's counters or targets a branch uses. Its history has the same range.
+pub type PredictorIndex = u16 where it < predictor_size
 pub type Counter = u8 where it <= 3
 
 const fresh_counter: Counter = 1
@@ -80,13 +81,15 @@ const fresh_counter: Counter = 1
 pub data Predictor {
   counters: [Counter; predictor_size] = [fresh_counter; predictor_size],
   targets: [u32; predictor_size] = [0; predictor_size],
-  history: Slot = 0,
+  history: PredictorIndex = 0,
 }
 
-pub inline fn slot_of(pc: u32, history: Slot) -> Slot { Slot((pc ^ history) % predictor_size) }
+pub inline fn index_of(pc: u32, history: PredictorIndex) -> PredictorIndex {
+  PredictorIndex((pc ^ history) % predictor_size)
+}
 
-pub inline fn extended(history: Slot, is_taken: Bool) -> Slot {
-  Slot((2 * Int(history) + Int(is_taken)) % predictor_size)
+pub inline fn extended(history: PredictorIndex, is_taken: Bool) -> PredictorIndex {
+  PredictorIndex((2 * Int(history) + Int(is_taken)) % predictor_size)
 }
 
 pub inline fn counted(counter: Counter, is_taken: Bool) -> Counter {
@@ -97,28 +100,33 @@ pub inline fn counted(counter: Counter, is_taken: Bool) -> Counter {
 pub inline fn Predictor.learn(edit self, branch: Branch) -> Bool {
   match branch {
     :conditional(pc, is_taken) => {
-      slot = slot_of(pc, @history)
-      counter = @counters[slot]
-      @counters[slot] = counted(counter, is_taken)
+      index = index_of(pc, @history)
+      counter = @counters[index]
+      @counters[index] = counted(counter, is_taken)
       @history = extended(@history, is_taken)
       (counter >= 2) == is_taken
     }
-    :indirect(pc, target) => replace(edit @targets[slot_of(pc, 0)], target) == target
+    :indirect(pc, target) => replace(edit @targets[index_of(pc, 0)], target) == target
   }
 }
 
 // How a predictor differs from a fresh one.
 pub data Learned {
-  counters: List<(Slot, Counter)> = [],
-  targets: List<(Slot, u32)> = [],
-  history: Slot = 0,
+  counters: List<(PredictorIndex, Counter)> = [],
+  targets: List<(PredictorIndex, u32)> = [],
+  history: PredictorIndex = 0,
 }
 
 pub fn Predictor.learned(self) -> Learned {
   var learned = Learned { history: @history }
-  for slot in 0..predictor_size {
-    if @counters[slot] != fresh_counter { learned.counters.push((Slot(slot), @counters[slot])) }
-    if @targets[slot] != 0 { learned.targets.push((Slot(slot), @targets[slot])) }
+  for index in 0..predictor_size {
+    if @counters[index] != fresh_counter {
+      learned.counters.push((PredictorIndex(index), @counters[index]))
+    }
+
+    if @targets[index] != 0 {
+      learned.targets.push((PredictorIndex(index), @targets[index]))
+    }
   }
 
   learned
@@ -126,8 +134,8 @@ pub fn Predictor.learned(self) -> Learned {
 
 pub fn Learned.predictor(self) -> Predictor {
   var predictor = Predictor { history: @history }
-  for (slot, counter) in @counters { predictor.counters[slot] = counter }
-  for (slot, target) in @targets { predictor.targets[slot] = target }
+  for (index, counter) in @counters { predictor.counters[index] = counter }
+  for (index, target) in @targets { predictor.targets[index] = target }
   predictor
 }
 
@@ -149,14 +157,14 @@ pub fn Core.new(design: Design) -> Core {
 }
 
 // Returns how many cycles the line takes to arrive, and whether it took an empty place in l2.
-inline fn Core.fetch(edit self, line: Line) -> (Int, Bool) {
+inline fn Core.fetch(edit self, line: CacheLine) -> (Int, Bool) {
   if @l1.touch(line) { return (l1_cycles, false) }
   has_room = @l2.has_room(line)
   if @l2.touch(line) { (l2_cycles, false) } else { (@memory_cycles, has_room) }
 }
 
 // Uses the lines in order, and takes on what a predictor has learned, in no cycles.
-pub simd fn Core.warm(edit self, lines: [Line], learned: Learned) {
+pub simd fn Core.warm(edit self, lines: [CacheLine], learned: Learned) {
   for line in lines { _ = @fetch(line) }
   @predictor = learned.predictor()
 }

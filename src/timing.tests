@@ -47,7 +47,7 @@ test "a limit ends the run with the block that reaches it" {
 }
 
 // Each step is "load" or "store", and a line. In a cache of 1 KiB, the even lines share a set.
-fn cold_loads(warm: [Line], steps: [(Str, Int)], l2_kib: CacheKib = 1) -> Int {
+fn cold_loads(warm: [CacheLine], steps: [(Str, Int)], l2_kib: CacheKib = 1) -> Int {
   source = steps.map(((word, line)) => "{word} r1, r0, {line_words * line}\n").join("")
   program = assembler.assemble(".memory 4096\n{source}halt r0").program
   var running = Machine.new(program), core = Core.new(Design { l1_kib: 1, l2_kib })
@@ -65,6 +65,6 @@ test "a load is cold if it misses both caches, and takes an empty place in the s
   expect cold_loads([0, 2, 4, 6, 8, 10, 12], [("load", 14), ("load", 16), ("load", 1)]) == 2
 
   // Line 0 has left only the first cache. Line 18 finds that one full, but room in the second.
-  nine: List<Line> = [0, 2, 4, 6, 8, 10, 12, 14, 16]
+  nine: List<CacheLine> = [0, 2, 4, 6, 8, 10, 12, 14, 16]
   expect cold_loads(nine, [("load", 0)], 2) == 0 and cold_loads(nine, [("load", 18)], 2) == 1
 }

@@ -6,10 +6,10 @@ import bytes { Bytes }
 import ./branch_log { BranchLog }
 import ./code { Program }
 import ./machine { Fault, Machine }
-import ./timing { Branch, Core, Design, Learned, Line, Predictor }
+import ./timing { Branch, Core, Design, Learned, CacheLine, Predictor }
 
 pub data Warmth {
-  lines: List<Line> = [],         // Each once, from the least recently used to the most.
+  lines: List<CacheLine> = [],    // Each once, from the least recently used to the most.
   learned: Learned = Learned {},  // By a fresh predictor, from all of the branches.
 }
 
@@ -23,7 +23,7 @@ pub Warmth is Bytes {
 
 // The warmth in snapshot formats 1 to 3 (see snapshot.stet), which lists the latest branches, the
 // oldest first.
-data ListedWarmth { lines: List<Line> = [], branches: List<Branch> = [] }
+data ListedWarmth { lines: List<CacheLine> = [], branches: List<Branch> = [] }
 
 pub ListedWarmth is Bytes
 
@@ -34,7 +34,7 @@ fn learned_from(branches: [Branch]) -> Learned {
 }
 
 // A use of a line, and how many warm-ups had begun by then.
-type Use { line: Line, begun: u32 }
+type Use { line: CacheLine, begun: u32 }
 
 // Records any number of warm-ups at once, which finish in the order that they began. They share one
 // list of lines, of which each has the part since it began.
