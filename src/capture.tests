@@ -42,11 +42,11 @@ test "each snapshot replays its interval of a plain run" (
       var pcs = List<Int>()
       saved.replay(step => pcs.push(step.pc))
       (start, expected_pcs) = expected[saved.label.interval]
-      (restored, places) = (saved.start.machine(), saved.start.places())
+      (restored, finder) = (saved.start.machine(), saved.start.word_finder())
       expect pcs == expected_pcs
         and Machine { ..restored, memory: start.memory, digest: start.digest } == start
       for address, word in start.memory {
-        if places.find(address) is some(place) { expect restored.memory[place] == word }
+        if finder.find(address) is some(place) { expect restored.memory[place] == word }
       }
 
       at = chosen.of_interval[saved.label.interval]

@@ -1,5 +1,5 @@
 // Times slices in detail, and scales them up to the whole run by their weights.
-import ./snapshot { Flaw, Label, Place, Run, Snapshot }
+import ./snapshot { Flaw, Label, Row, Run, Snapshot }
 import ./timing { Design, Timing }
 
 // `cold_cycles` is the price of the loads that may have missed only because the warm-up was short.
@@ -69,24 +69,24 @@ pub fn whole_run(slices: [TimedSlice]) -> Timing fails Unusable {
   }
 
   run = (slices.first() else fail :not_one_run).label.run
-  var instructions = 0, cycles = 0, next: Place? = snapshot.first_place
+  var instructions = 0, cycles = 0, next: Row? = snapshot.first_row
   for done, slice in slices {
     invariant every each in slices[..done] { each.label.run == run }
-    invariant every at in 0..done - 1 { may_follow(slices[at].label, slices[at + 1].label.place()) }
+    invariant every at in 0..done - 1 { may_follow(slices[at].label, slices[at + 1].label.row()) }
     invariant if done == 0 {
-      next == snapshot.first_place
+      next == snapshot.first_row
     } else {
-      slices[0].label.place() == snapshot.first_place and may_follow(slices[done - 1].label, next)
+      slices[0].label.row() == snapshot.first_row and may_follow(slices[done - 1].label, next)
     }
 
-    invariant if next is some(place) {
-      place.phase < run.phase_count and place.group < groups_in(run, place.phase)
+    invariant if next is some(row) {
+      row.phase < run.phase_count and row.group < groups_in(run, row.phase)
     }
 
     label = slice.label
     proof is_next_row(slices, done, next)
-    if label.run != run or next != label.place() { fail :not_one_run }
-    next = run.place_after(label.place())
+    if label.run != run or next != label.row() { fail :not_one_run }
+    next = run.row_after(label.row())
     instructions = instructions.checked_add(label.weight) else fail :not_one_run
     scaled = slice.scaled(slice.cycles) else fail :too_many_cycles
     cycles = cycles.checked_add(scaled) else fail :too_many_cycles
@@ -126,12 +126,12 @@ spec fn is_complete(slices: [TimedSlice]) -> Bool {
   (first.label.phase, first.label.group) == (0, 0)
     and slices.sum(slice => slice.label.weight) == run.instructions
     and every at, slice in slices {
-      slice.label.run == run and may_follow(slice.label, slices.get(at + 1)?.label.place())
+      slice.label.run == run and may_follow(slice.label, slices.get(at + 1)?.label.row())
     }
 }
 
 // Whether `next` is the row after `label`, or there's none after the last group of the last phase.
-spec fn may_follow(label: Label, next: Place?) -> Bool {
+spec fn may_follow(label: Label, next: Row?) -> Bool {
   is_phase_done = label.group + 1 == groups_in(label.run, label.phase)
   after = next else return is_phase_done and label.phase + 1 == label.run.phase_count
   if is_phase_done {
@@ -142,15 +142,11 @@ spec fn may_follow(label: Label, next: Place?) -> Bool {
 }
 
 // Only one row can follow another, so a complete set has the one that's expected.
-proof fn is_next_row(slices: [TimedSlice], at: Size, next: Place?) {
+proof fn is_next_row(slices: [TimedSlice], at: Size, next: Row?) {
   require at < slices.size
-  require if at == 0 {
-    next == snapshot.first_place
-  } else {
-    may_follow(slices[at - 1].label, next)
-  }
+  require if at == 0 { next == snapshot.first_row } else { may_follow(slices[at - 1].label, next) }
 
-  claim if is_complete(slices) { next == slices[at].label.place() }
+  claim if is_complete(slices) { next == slices[at].label.row() }
 }
 
 spec fn groups_in(run: Run, phase: Int) -> Int {

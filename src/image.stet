@@ -2,7 +2,7 @@
 import bytes { Bytes }
 import ./code { Program, max_memory_words, register_count }
 import ./machine { Fault, Machine, Step }
-import ./marks { Places }
+import ./marks { WordFinder }
 import ./model { State, state_of }
 import ./trail { Trail }
 import ./undo { Undo }
@@ -204,12 +204,12 @@ inline fn Notes.add(edit self, step: Step, run: ProofOnly<Progress>) {
   }
 }
 
-// The machine's memory is just the words that were kept, so it has to run with `places`.
+// The machine's memory is just the words that were kept, so it has to run with `word_finder`.
 pub fn Image.machine(self) -> Machine {
   Machine { pc: @pc, registers: @registers, memory: @words, executed: @executed }
 }
 
-pub fn Image.places(self) -> Places { Places.of(@is_kept) }
+pub fn Image.word_finder(self) -> WordFinder { WordFinder.of(@is_kept) }
 
 // An image restores the place, the registers, the count and every word that it keeps.
 pub proof fn restores(image: Image, state: State) {
@@ -220,7 +220,7 @@ pub proof fn restores(image: Image, state: State) {
   claim restored.pc == state.pc and restored.registers == state.registers
   claim restored.executed == image.executed and not restored.is_halted
   claim every address: Int {
-    if image.places().find(address) is some(place) {
+    if image.word_finder().find(address) is some(place) {
       restored.memory.get(place) is some(word) and state.memory.get(address) == word
     } else {
       not marks.has(image.is_kept, address)

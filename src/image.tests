@@ -15,12 +15,12 @@ test "an image runs just as its machine does" (lines: List<SourceLine>, before: 
 
   var restored = image.machine()
   restored.digest = start.digest  // An image has only part of the memory, and so no digest of it.
-  places = image.places()
+  finder = image.word_finder()
   for _ in 0..count {
     expected = running.step(program)
     restored.step_then(
       program,
-      address => places.find(address),
+      address => finder.find(address),
       step => { expect step == expected },
     )
     expect Machine { ..restored, memory: [] } == Machine { ..running, memory: [] }
@@ -39,7 +39,7 @@ test "only the words that are used are kept, as they were at the start" {
   var running = Machine { memory: List.filled_by(200, at => 1000 + at) }
   image = visit(program, edit running, 3).start
   expect image.words == [1003, 1130]
-  expect [-1, 3, 4, 130, 256].map(at => image.places().find(at)) == [none, 0, none, 1, none]
+  expect [-1, 3, 4, 130, 256].map(at => image.word_finder().find(at)) == [none, 0, none, 1, none]
 }
 
 test "no memory is set aside for an image in format 1 that's larger than any machine" {
@@ -60,12 +60,12 @@ test "an image in format 1 keeps every word, and none beyond the memory" {
     pages,
   }.with_all_kept()
 
-  places = image.places()
+  finder = image.word_finder()
   for at in 0..memory_words {
-    expect places.find(at) == at and image.words[at] == 7 * Int(at % page_words == 0)
+    expect finder.find(at) == at and image.words[at] == 7 * Int(at % page_words == 0)
   }
 
-  expect places.find(memory_words) is none
+  expect finder.find(memory_words) is none
 }
 
 test "an image whose marks don't match its words or its memory isn't read" {

@@ -19,7 +19,7 @@ import ./profile { Profile }
 import ./report
 import ./saving { Unsaved }
 import ./slicing { Slicing }
-import ./snapshot { Flaw, Place, Run, Snapshot, first_place }
+import ./snapshot { Flaw, Row, Run, Snapshot, first_row }
 import ./timeline
 import ./timing { Design }
 
@@ -72,7 +72,7 @@ fn save_slices(
     time_and_encode,
     ((slice, encoded)) => {
       slices.push(slice)
-      folder.add_file(snapshot_name(slice.label.place()), fill: add => add(encoded))
+      folder.add_file(snapshot_name(slice.label.row()), fill: add => add(encoded))
     },
   )
 
@@ -161,12 +161,12 @@ fn flawed(name: Str, flaw: Flaw) -> BadInput { BadInput { message: "{name}: {fla
 // is always the first.
 type Outcome = timed(TimedSlice) | flawed(Flaw) | unread(io.Error)
 
-fn read_snapshot(folder: Path, place: Place) -> Snapshot {
-  snapshot.decode(io.read("{folder}/{snapshot_name(place)}"))
+fn read_snapshot(folder: Path, row: Row) -> Snapshot {
+  snapshot.decode(io.read("{folder}/{snapshot_name(row)}"))
 }
 
-fn time_saved(folder: Path, place: Place, design: Design) -> Outcome {
-  :timed(estimate.time_slice(read_snapshot(folder, place), design) catch e {
+fn time_saved(folder: Path, row: Row, design: Design) -> Outcome {
+  :timed(estimate.time_slice(read_snapshot(folder, row), design) catch e {
     return match e {
       Flaw(flaw) => :flawed(flaw)
       io.Error(reason) => :unread(reason)
@@ -176,27 +176,27 @@ fn time_saved(folder: Path, place: Place, design: Design) -> Outcome {
 
 // Returns the run that the first snapshot is from, and how many of its size to time at once.
 fn plan_estimate(folder: Path) -> (Run, Size) {
-  first = read_snapshot(folder, first_place)
+  first = read_snapshot(folder, first_row)
   (first.label.run, (code.max_memory_words / (first.start.words.size + 1)).clamp(1, 256))
 }
 
 fn estimate_saved(folder: cli.File, given: Estimate) {
   (path, design) = (folder.path(), given.design())
   (saved_run, batch_size) = plan_estimate(path) catch Flaw(flaw) {
-    fail flawed("{folder.text()}/{snapshot_name(first_place)}", flaw)
+    fail flawed("{folder.text()}/{snapshot_name(first_row)}", flaw)
   }
 
-  var slices = List<TimedSlice>(), next: Place? = first_place
+  var slices = List<TimedSlice>(), next: Row? = first_row
   while next is not none {
-    var batch = List<Place>()
-    while batch.size < batch_size and next is some(place) {
-      batch.push(place)
-      next = saved_run.place_after(place)
+    var batch = List<Row>()
+    while batch.size < batch_size and next is some(row) {
+      batch.push(row)
+      next = saved_run.row_after(row)
     }
 
-    for at, outcome in cores.map(batch, place => time_saved(path, place, design)) {
+    for at, outcome in cores.map(batch, row => time_saved(path, row, design)) {
       match outcome {
-        :timed(slice) if slice.label.run == saved_run and slice.label.place() == batch[at] =>
+        :timed(slice) if slice.label.run == saved_run and slice.label.row() == batch[at] =>
           slices.push(slice)
         :timed(_) => fail BadInput { message: estimate.Unusable.not_one_run.message }
         :flawed(flaw) => fail flawed("{folder.text()}/{snapshot_name(batch[at])}", flaw)

@@ -136,7 +136,7 @@ pub spec fn is_gathered(marks: [u64], memory: [Int], words: [Int], end: Int) -> 
 }
 
 // Says where each marked word is among those that were gathered.
-pub type Places { groups: List<Group>, pub readonly marks: ProofOnly<List<u64>> }
+pub type WordFinder { groups: List<Group>, pub readonly marks: ProofOnly<List<u64>> }
   claim @groups.size == @marks.size
   claim every at, group in @groups {
     group.bits == @marks[at] and group.rank == rank(@marks, 64 * at)
@@ -145,7 +145,7 @@ pub type Places { groups: List<Group>, pub readonly marks: ProofOnly<List<u64>> 
 // 64 addresses in a row, and how many are marked below them.
 type Group { bits: u64, rank: Size }
 
-pub fn Places.of(marks: [u64]) -> Places {
+pub fn WordFinder.of(marks: [u64]) -> WordFinder {
   claim result.marks == marks
 
   var groups = List<Group>(), below: Size = 0
@@ -158,10 +158,10 @@ pub fn Places.of(marks: [u64]) -> Places {
     proof rank_in_group(marks, done, 64)
   }
 
-  Places { groups, marks: proof_only(marks) }
+  WordFinder { groups, marks: proof_only(marks) }
 }
 
-pub inline fn Places.find(self, address: Int) -> Size? {
+pub inline fn WordFinder.find(self, address: Int) -> Size? {
   claim (result is not none) == has(@marks, address)
   claim if result is some(place) { place == rank(@marks, address) }
 

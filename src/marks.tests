@@ -4,11 +4,11 @@ test "marked words are gathered, found and zeroed" (addresses: List<u8>) {
     expect add(edit marks, address) == not addresses[..at].has(address)
   }
 
-  (words, places) = (gather(marks, memory), Places.of(marks))
+  (words, finder) = (gather(marks, memory), WordFinder.of(marks))
   zero(marks, edit memory)
   expect words.size == Set.of(addresses).size
   for at in 0..256 {
-    found = places.find(at).map(place => words[place])
+    found = finder.find(at).map(place => words[place])
     expect (found, memory[at])
       == if addresses.has(u8(at)) { (1000 + at, 0) } else { (none, 1000 + at) }
   }

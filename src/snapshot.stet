@@ -50,22 +50,22 @@ pub data Sampling {
 }
 
 // A row of the table of slices.
-pub data Place { phase: Size, group: Size }
+pub data Row { phase: Size, group: Size }
 
-pub const first_place = Place { phase: 0, group: 0 }
+pub const first_row = Row { phase: 0, group: 0 }
 
 // Returns the next row of the run's table, or none after the last.
-pub fn Run.place_after(self, place: Place) -> Place? {
-  require place.phase < @phase_count
+pub fn Run.row_after(self, row: Row) -> Row? {
+  require row.phase < @phase_count
 
   groups = if @sampling is some(given) {
-    min(given.per_phase, given.interval_counts[place.phase])
+    min(given.per_phase, given.interval_counts[row.phase])
   } else {
     1
   }
 
-  if place.group + 1 < groups { return Place { phase: place.phase, group: place.group + 1 } }
-  if place.phase + 1 < @phase_count { Place { phase: place.phase + 1, group: 0 } } else { none }
+  if row.group + 1 < groups { return Row { phase: row.phase, group: row.group + 1 } }
+  if row.phase + 1 < @phase_count { Row { phase: row.phase + 1, group: 0 } } else { none }
 }
 
 // Which part of its run a snapshot replays, and what it stands for.
@@ -78,7 +78,7 @@ pub data Label {
   weight: Positive,
 }
 
-pub fn Label.place(self) -> Place { Place { phase: @phase, group: @group } }
+pub fn Label.row(self) -> Row { Row { phase: @phase, group: @group } }
 
 pub data Snapshot {
   label: Label,
@@ -141,7 +141,7 @@ pub inline fn Snapshot.replay<E>(self, visit: fn(Step) fails E) fails Flaw | E {
   }
 
   var running = @start.machine(), followed = Trail.new()
-  places = @start.places()
+  finder = @start.word_finder()
   for done in 0..@label.instructions {
     invariant pass_on.calls.size == done
     invariant every origin: State {
@@ -166,7 +166,7 @@ pub inline fn Snapshot.replay<E>(self, visit: fn(Step) fails E) fails Flaw | E {
     if running.is_halted { fail Flaw.diverged }
     running.step_then(
       @program,
-      address => places.find(address),
+      address => finder.find(address),
       step => {
         followed.follow(step)
         pass_on(step, visit)

@@ -37,7 +37,7 @@ test "estimate refuses a mixed, damaged or incomplete set" with scenarios {
   })
 }
 
-test "a group from another run or another place gives no estimate" with scenarios {
+test "a group from another run or another row gives no estimate" with scenarios {
   with_tool(() => {
     expect run_command("{pick_tables} --slices 3").exit_code == 0
     expect run_command("pick tables.asm -o other --interval 36 --tolerance 30 --slices 4").exit_code

@@ -8,7 +8,7 @@ import ../main {
   all_files, bad_input, bad_load, copy_file, endless, missing, not_replaced, not_saved,
   phases_warning, pick_again, pick_look, pick_tables, pick_two, saved_bytes, two_jobs, with_tool,
 }
-import ../snapshot { Place }
+import ../snapshot { Row }
 import ../timeline
 import ./formats { file_of, format_2 }
 
@@ -284,7 +284,7 @@ test "a snapshot is only ever removed if it's whole, and where pick put it" (
   damage: Damage,
 ) with scenarios {
   names = ["1", "1-2", "2", "2-2"].map(numbers => "phase-{numbers}.snapshot")
-  name = snapshot_name(Place { phase: phase % 3, group: group % 3 })
+  name = snapshot_name(Row { phase: phase % 3, group: group % 3 })
   with_tool(() => {
     expect run_command("{pick_tables} --slices 2").exit_code == 0
     var contents = saved_bytes("o/{names[which % 4]}")
