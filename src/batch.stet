@@ -18,12 +18,12 @@ pub type Batch {
 
 pub fn Batch.new() -> Batch { Batch {} }
 
-// Runs up to `most` passes, and returns how many. Tally 0 counts them too. The digest comes after
-// the registers.
+// Runs up to `most` passes, and returns how many. Tally 0 counts them too. The slots are the
+// engine's, which begin with the registers and the digest.
 pub simd fn Batch.run(
   edit self,
   planned: Plan,
-  edit registers: [Int],
+  edit slots: [Int],
   edit memory: [Int],
   edit tallies: [Int],
   most: Int,
@@ -32,7 +32,7 @@ pub simd fn Batch.run(
   edit cells = @cells[..]
   edit walks = @walks[..]
   for (to, number) in planned.constants { cells[to..][..max_passes].fill(number) }
-  for (to, register) in planned.fixed { cells[to..][..max_passes].fill(registers[register]) }
+  for (to, register) in planned.fixed { cells[to..][..max_passes].fill(slots[register]) }
 
   var done = 0
   while done < most {
@@ -40,7 +40,7 @@ pub simd fn Batch.run(
     var count = wanted
     for stage in planned.stages {
       count =
-        fill(stage, cells[..stage.to], edit cells[stage.to..], count, registers, memory, edit walks)
+        fill(stage, cells[..stage.to], edit cells[stage.to..], count, slots, memory, edit walks)
       if count == 0 { return done }
     }
 
@@ -49,11 +49,11 @@ pub simd fn Batch.run(
 
     for access in planned.accesses {
       if access.is_store {
-        engine.add_to_digest(store(access, cells, count, edit memory), edit registers)
+        engine.add_to_digest(store(access, cells, count, edit memory), edit slots)
       }
     }
 
-    for (column, register) in planned.results { registers[register] = cells[column + count - 1] }
+    for (column, register) in planned.results { slots[register] = cells[column + count - 1] }
     for (column, tally) in planned.tallies {
       tallies[tally] += count_held(cells[column..][..count])
     }
@@ -72,28 +72,28 @@ inline fn fill(
   cells: [Int],
   edit column: [Int],
   count: Size,
-  registers: [Int],
+  slots: [Int],
   memory: [Int],
   edit walks: [Walk],
 ) -> Size {
   match stage.work {
     :linear(register, factor, step) => linear(
-      registers[register],
+      slots[register],
       cells[factor],
       cells[step],
       edit column[..(count + 1).round_up(row_size)],
     )
     :follow(register, offset) => {
-      column[0] = registers[register]
+      column[0] = slots[register]
       links = memory.slice(cells[offset], memory.size) else return 0
       return walks[register].follow(links, column[0], edit column[1..count + 1])
     }
     :carry(register, first, second) => {
-      column[0] = registers[register]
+      column[0] = slots[register]
       return carry(column[0], first, second, cells, edit column[1..count + 1], memory)
     }
     :delay(register, from) => {
-      column[0] = registers[register]
+      column[0] = slots[register]
       column[1..count].copy_from(cells[from..][..count - 1])
     }
     :compute(operation, a, b, c) => {

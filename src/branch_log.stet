@@ -40,9 +40,9 @@ const stepped: List<[Effect; 2]> = List.filled_by(256, effect => {
   [with_branch(Effect(effect), false), with_branch(Effect(effect), true)]
 })
 
-// What a stretch of the run did to one counter. It's part of the warm-ups numbered below `heads`.
-// Once it's settled, `later` is what the stretches after it did, up to then.
-type Change { heads: Size, index: PredictorIndex, effect: Effect, later: Effect = no_effect }
+// What a stretch of the run did to one counter. It's part of the warm-ups numbered below
+// `past_head`. Once it's settled, `later` is what the stretches after it did, up to then.
+type Change { past_head: Size, index: PredictorIndex, effect: Effect, later: Effect = no_effect }
 
 // Where an indirect jump last went, and how many warm-ups had begun by then.
 type Jump { begun: Size = 0, target: u32 = 0 }
@@ -52,7 +52,7 @@ type Jump { begun: Size = 0, target: u32 = 0 }
 pub type BranchLog {
   finished: Size = 0,
   heads: Deque<List<Branch>> = Deque(),  // Of the warm-ups that are under way.
-  full_heads: Size = 0,                  // The warm-ups from this one on have less than a head.
+  past_head: Size = 0,                   // The warm-ups numbered below this are past their heads.
   history: PredictorIndex = 0,
   jumps: [Jump; predictor_size] = [Jump {}; predictor_size],
   settled: List<Change> = [],  // The newest first. Together they are `earlier`.
@@ -75,18 +75,18 @@ pub inline fn BranchLog.add(edit self, branch: Branch) {
       edit effect = @open[timing.index_of(pc, @history)]
       effect = stepped[effect][Int(is_taken)]
       @history = timing.extended(@history, is_taken)
-      if @full_heads < @begun() { @add_to_heads(branch) }
+      if @past_head < @begun() { @add_to_heads(branch) }
     }
     :indirect(pc, target) => @jumps[timing.index_of(pc, 0)] = Jump { begun: @begun(), target }
   }
 }
 
 fn BranchLog.add_to_heads(edit self, branch: Branch) {
-  for at in @full_heads - @finished..@heads.size {
+  for at in @past_head - @finished..@heads.size {
     @heads[at].push(branch)
     if @heads[at].size == history_size {
       @close()
-      @full_heads += 1
+      @past_head += 1
     }
   }
 }
@@ -96,7 +96,7 @@ fn BranchLog.close(edit self) {
   if @open == no_effects { return }
   for index, edit effect in @open {
     if effect == no_effect { continue }
-    @recent.push(Change { heads: @full_heads, index: PredictorIndex(index), effect })
+    @recent.push(Change { past_head: @past_head, index: PredictorIndex(index), effect })
     @since[index] = joined(@since[index], replace(edit effect, no_effect))
   }
 
@@ -122,10 +122,10 @@ pub fn BranchLog.finish(edit self) -> Learned {
   @close()
   head = @heads.pop_front() else panic("no warm-up is under way")
   @finished += 1
-  @full_heads = max(@full_heads, @finished)
+  @past_head = max(@past_head, @finished)
 
-  if @recent.first() is some(oldest) and oldest.heads < @finished { @settle() }
-  while @settled.last() is some(oldest) and oldest.heads < @finished {
+  if @recent.first() is some(oldest) and oldest.past_head < @finished { @settle() }
+  while @settled.last() is some(oldest) and oldest.past_head < @finished {
     @earlier[oldest.index] = oldest.later
     @settled.pop()
   }

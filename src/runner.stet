@@ -156,7 +156,7 @@ fn Runner.run_blocks(edit self, edit running: Machine, budget: Int, has_left_tra
     fails Fault {
   (sizes, entries) = (@survey.sizes[..], @entries[..])
   edit memory = running.memory[..]
-  edit registers = @compiled.slots[..=digest_slot]
+  edit slots = @compiled.slots[..=digest_slot]
   hot = @patience * @wariness * resumed_discount
   var pc = running.pc, left = budget, is_resumed = not has_left_trace, is_hot = false
   loop {
@@ -172,7 +172,7 @@ fn Runner.run_blocks(edit self, edit running: Machine, budget: Int, has_left_tra
     @counts.add(pc, 1)
     @survey.total_runs[pc] += 1
     left -= sizes[pc]
-    pc = run_block(@survey.program, pc, edit registers, edit memory) else {
+    pc = run_block(@survey.program, pc, edit slots, edit memory) else {
       (pc, running.is_halted) = (pc + sizes[pc] - 1, true)
       break
     }
@@ -283,21 +283,17 @@ spec fn registers_in(slots: [Int]) -> [Int; register_count] {
   registers
 }
 
-// Runs one block, and returns where the next begins, or none if it halts. The digest comes after
-// the registers.
-inline fn run_block(
-  program: Program,
-  start: Size,
-  edit registers: [Int],
-  edit memory: [Int],
-) -> Size? fails Fault {
-  require registers.size > digest_slot
-  spec origin = state_in(start, old registers, old memory)
+// Runs one block, and returns where the next begins, or none if it halts. The slots are the
+// engine's, which begin with the registers and the digest.
+inline fn run_block(program: Program, start: Size, edit slots: [Int], edit memory: [Int]) -> Size?
+    fails Fault {
+  require slots.size > digest_slot
+  spec origin = state_in(start, old slots, old memory)
   spec size = model.block_size(program, start)
 
   // It does just what the block's instructions do one at a time, and only faults if they do.
   claim if succeeds {
-    end = state_in(result else start + size - 1, registers, memory)
+    end = state_in(result else start + size - 1, slots, memory)
     model.after(program, origin, size) == State { ..end, is_halted: result is none }
   }
 
@@ -309,38 +305,38 @@ inline fn run_block(
   var pc = start
   loop {
     invariant start <= pc and model.block_size(program, pc) == size - (pc - start)
-    invariant model.after(program, origin, pc - start) == state_in(pc, registers, memory)
+    invariant model.after(program, origin, pc - start) == state_in(pc, slots, memory)
 
     instruction = code[pc]
-    a = registers[instruction.first]
-    x = registers[instruction.second] +% instruction.constant
+    a = slots[instruction.first]
+    x = slots[instruction.second] +% instruction.constant
     pc += 1
     match instruction.op {
-      :add => registers[instruction.data] = a +% x
-      :sub => registers[instruction.data] = a -% x
-      :mul => registers[instruction.data] = a *% x
+      :add => slots[instruction.data] = a +% x
+      :sub => slots[instruction.data] = a -% x
+      :mul => slots[instruction.data] = a *% x
       :div => {
         if x == 0 { fail Fault { pc: pc - 1, kind: :division_by_zero } }
-        registers[instruction.data] = if x == -1 { 0 -% a } else { a / x }
+        slots[instruction.data] = if x == -1 { 0 -% a } else { a / x }
       }
       :rem => {
         if x == 0 { fail Fault { pc: pc - 1, kind: :division_by_zero } }
-        registers[instruction.data] = if x == -1 { 0 } else { a % x }
+        slots[instruction.data] = if x == -1 { 0 } else { a % x }
       }
-      :bit_and => registers[instruction.data] = a & x
-      :bit_or => registers[instruction.data] = a | x
-      :bit_xor => registers[instruction.data] = a ^ x
-      :shl => registers[instruction.data] = a <<% (x & 63)
-      :shr => registers[instruction.data] = Int.wrap(u64.wrap(a) >> (x & 63))
+      :bit_and => slots[instruction.data] = a & x
+      :bit_or => slots[instruction.data] = a | x
+      :bit_xor => slots[instruction.data] = a ^ x
+      :shl => slots[instruction.data] = a <<% (x & 63)
+      :shr => slots[instruction.data] = Int.wrap(u64.wrap(a) >> (x & 63))
       :load => {
         at = a +% x
         if not (0 <= at < memory.size) { fail Fault { pc: pc - 1, kind: :bad_address(at) } }
-        registers[instruction.data] = memory[at]
+        slots[instruction.data] = memory[at]
       }
       :store => {
         at = a +% x
         if not (0 <= at < memory.size) { fail Fault { pc: pc - 1, kind: :bad_address(at) } }
-        engine.store(at, registers[instruction.data], edit registers, edit memory)
+        engine.store(at, slots[instruction.data], edit slots, edit memory)
       }
       :beq => return if a == x { instruction.target } else { pc }
       :bne => return if a != x { instruction.target } else { pc }
@@ -348,7 +344,7 @@ inline fn run_block(
       :bge => return if a >= x { instruction.target } else { pc }
       :jump => return instruction.target
       :call => {
-        registers[instruction.data] = pc
+        slots[instruction.data] = pc
         return instruction.target
       }
       :jr => {
