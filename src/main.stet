@@ -13,7 +13,7 @@ import ./estimate { TimedSlice }
 import ./layout { snapshot_name, timeline_name }
 import ./machine
 import ./margin
-import ./options { Command, Estimate, Measure, Pick }
+import ./options { Command, CoreOptions, Measure, Pick }
 import ./phases
 import ./profile { Profile }
 import ./report
@@ -180,8 +180,8 @@ fn plan_estimate(folder: Path) -> (Run, Size) {
   (first.label.run, (code.max_memory_words / (first.start.words.size + 1)).clamp(1, 256))
 }
 
-fn estimate_saved(folder: cli.File, given: Estimate) {
-  (path, design) = (folder.path(), given.design())
+fn estimate_saved(folder: cli.File, core: CoreOptions) {
+  (path, design) = (folder.path(), core.design())
   (saved_run, batch_size) = plan_estimate(path) catch Flaw(flaw) {
     fail flawed("{folder.text()}/{snapshot_name(first_row)}", flaw)
   }
@@ -237,7 +237,7 @@ fn print_replay(saved: Snapshot) {
 
 fn measure(file: cli.File, given: Measure) {
   assembly = read_program(file)
-  measured = timing.measure(assembly.program, given.design(), given.limit?.value) catch fault {
+  measured = timing.measure(assembly.program, given.core.design(), given.limit?.value) catch fault {
     fail faulted(file, assembly, fault)
   }
 
@@ -247,7 +247,7 @@ fn measure(file: cli.File, given: Measure) {
 fn run(command: Command) {
   match command {
     :pick(file, given) => pick(file, given)
-    :estimate(folder, given) => estimate_saved(folder, given)
+    :estimate(folder, core) => estimate_saved(folder, core)
     :replay(file) => replay(file)
     :measure(file, given) => measure(file, given)
   }

@@ -205,3 +205,15 @@ test "--slices has to be a whole number of at least 1" with scenarios {
     }
   })
 }
+
+test "the help of estimate and of measure ends with the core's options" with scenarios {
+  with_tool(() => {
+    expect run_command("{each("estimate", "measure")} --help").stdout.ends_with("""
+        --l1 KIB           the size of the first-level cache (32 by default)
+        --l2 KIB           the size of the second-level cache (512 by default)
+        --memory-cycles N  how long a load from memory takes (14 to 100000) (120 by default)
+        -h, --help
+
+      """)
+  })
+}

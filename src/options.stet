@@ -5,10 +5,10 @@ import ./timing { CacheKib, Design, Latency }
 
 // Finds the phases of a long simulated run, and picks a few slices that can stand in for it.
 pub type Command =
-  | pick(program: cli.File, Pick)         // find the phases, save their slices and estimate the run
-  | estimate(folder: cli.File, Estimate)  // estimate the run again, from saved slices alone
-  | replay(snapshot: cli.File)            // list the instructions that a snapshot replays
-  | measure(program: cli.File, Measure)   // time the whole run in detail, to judge an estimate
+  | pick(program: cli.File, Pick)  // find the phases, save their slices and estimate the run
+  | estimate(folder: cli.File, CoreOptions)  // estimate the run again, from saved slices alone
+  | replay(snapshot: cli.File)  // list the instructions that a snapshot replays
+  | measure(program: cli.File, Measure)  // time the whole run in detail, to judge an estimate
 
 pub Command is cli.Cli
 
@@ -36,30 +36,25 @@ pub Pick is cli.Cli {
 type PhaseCount = Int where it > 0
 type Percent = Int where 0 <= it <= 100
 
-pub data Estimate {
+// Both `estimate` and `measure` take these, to choose the core that they time.
+pub data CoreOptions {
   l1: CacheKib = Design {}.l1_kib,                   // the size of the first-level cache
   l2: CacheKib = Design {}.l2_kib,                   // the size of the second-level cache
   memory_cycles: Latency = Design {}.memory_cycles,  // how long a load from memory takes
 }
 
-pub Estimate is cli.Cli { l1 as "--l1 KIB", l2 as "--l2 KIB" }
+pub CoreOptions is cli.Cli { l1 as "--l1 KIB", l2 as "--l2 KIB" }
 
-pub fn Estimate.design(self) -> Design {
+pub fn CoreOptions.design(self) -> Design {
   Design { l1_kib: @l1, l2_kib: @l2, memory_cycles: @memory_cycles }
 }
 
 pub data Measure {
-  limit: Count?,                                     // end the run after about N instructions
-  l1: CacheKib = Design {}.l1_kib,                   // the size of the first-level cache
-  l2: CacheKib = Design {}.l2_kib,                   // the size of the second-level cache
-  memory_cycles: Latency = Design {}.memory_cycles,  // how long a load from memory takes
+  limit: Count?,  // end the run after about N instructions
+  core: CoreOptions,
 } where limit?.value != 0, "--limit can't be 0"
 
-pub Measure is cli.Cli { l1 as "--l1 KIB", l2 as "--l2 KIB", limit as "--limit N" }
-
-pub fn Measure.design(self) -> Design {
-  Design { l1_kib: @l1, l2_kib: @l2, memory_cycles: @memory_cycles }
-}
+pub Measure is cli.Cli { limit as "--limit N" }
 
 // A number of instructions, such as 2500, 100k, 5M or 2G.
 pub data Count { value: Size }
