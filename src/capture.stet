@@ -9,7 +9,7 @@ import ./profile { Profile }
 import ./runner { Runner }
 import ./scout { Scout, Wanted }
 import ./slicing { Slice, Slicing }
-import ./snapshot { Label, Run, Sampling, Snapshot }
+import ./snapshot { Label, Run, Snapshot }
 import ./warmth { Warmth }
 
 // Work pauses for snapshots to be passed on once they have about this many bytes.
@@ -29,17 +29,16 @@ type Agenda<R> {
   held_bytes: Size = 0,
 }
 
-// Prepares each snapshot on some core, and passes on the results in no fixed order. A snapshot's
-// warmth covers about `warmup` instructions. This uses up the checkpoints.
+// Prepares each snapshot on some core, and passes on the results in no fixed order. This uses up
+// the checkpoints.
 pub fn each_snapshot<R: Owned, E>(
   program: Program,
   edit recorded: Profile,
   chosen: Slicing,
-  warmup: Size,
   prepare: pure fn(Snapshot) -> R,
   visit: fn(R) fails E,
 ) fails E {
-  wanted = wanted_slices(program, recorded, chosen, warmup)
+  wanted = wanted_slices(program, recorded, chosen)
   var agenda = Agenda<R> { trips: trips_for(wanted, recorded.checkpoints.take_all()) }
   at_once = cores.count()
   while not (agenda.trips.is_empty() and agenda.taken.is_empty()) {
@@ -111,18 +110,12 @@ fn is_true_label(
     and (label.interval, label.weight) == (slice.interval, slice.weight)
     and (start, label.instructions) == (interval.start, interval.instructions)
     and (label.run.instructions, label.run.phase_count)
-      == (recorded.instructions, chosen.interval_counts.size)
-    and label.run.sampling is some(sampling)
-    and (sampling.per_phase, sampling.interval_counts) == (chosen.per_phase, chosen.interval_counts)
+      == (recorded.instructions, chosen.sampling.interval_counts.size)
+    and label.run.sampling == chosen.sampling
 }
 
 // Returns them in the order that they ran.
-fn wanted_slices(
-  program: Program,
-  recorded: Profile,
-  chosen: Slicing,
-  warmup: Size,
-) -> List<Wanted> {
+fn wanted_slices(program: Program, recorded: Profile, chosen: Slicing) -> List<Wanted> {
   // Each slice is wanted just once, with its own label and its own interval.
   claim result.size == chosen.slices.size
   claim every slice in chosen.slices {
@@ -136,14 +129,10 @@ fn wanted_slices(
   }
 
   run = Run {
-    id: run_id(program, recorded, chosen, warmup),
+    id: run_id(program, recorded, chosen),
     instructions: recorded.instructions,
-    phase_count: chosen.interval_counts.size,
-    sampling: Sampling {
-      per_phase: chosen.per_phase,
-      interval_counts: chosen.interval_counts,
-      warmup,
-    },
+    phase_count: chosen.sampling.interval_counts.size,
+    sampling: chosen.sampling,
   }
 
   wanted = chosen.slices.map(slice => {
@@ -157,7 +146,7 @@ fn wanted_slices(
       weight: slice.weight,
     }
 
-    Wanted { label, interval, warm_from: max(interval.start - warmup, 0) }
+    Wanted { label, interval, warm_from: max(interval.start - chosen.sampling.warmup, 0) }
   })
 
   wanted.sorted_by(each => each.interval.start)
@@ -200,10 +189,10 @@ fn take_next<R>(take trip: Trip, program: Program, recorded: Profile) -> Done<R>
   :taken(taken, if going.is_done() { none } else { :begun(going, fast) })
 }
 
-fn run_id(program: Program, recorded: Profile, chosen: Slicing, warmup: Size) -> u64 {
+fn run_id(program: Program, recorded: Profile, chosen: Slicing) -> u64 {
   var facts = "{snapshot.format_4_salt}{program.code}".into_bytes()
   facts.put_le_i64(program.memory_words)
-  facts.put_le_i64(warmup)
+  facts.put_le_i64(chosen.sampling.warmup)
   for slice in chosen.slices {
     interval = recorded.intervals[slice.interval]
     for number in [interval.start, interval.instructions, slice.weight] { facts.put_le_i64(number) }

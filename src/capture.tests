@@ -1,15 +1,19 @@
 import sim
 import ./assembler
 import ./phases
+import ./snapshot { Sampling }
 import ./machine { Machine }
 import ./helpers { SourceLine, application_of, plain_interval, plain_warmth, program_of }
 
-fn slices_of(recorded: Profile, max_phases: Int, tolerance: F64, per_phase: Int) -> Slicing {
-  slicing.choose(
-    recorded.intervals,
-    phases.find(recorded.intervals, max_phases, tolerance),
-    per_phase,
-  )
+fn slices_of(
+  recorded: Profile,
+  max_phases: Int,
+  tolerance: F64,
+  per_phase: Int,
+  warmup: Size,
+) -> Slicing {
+  found = phases.find(recorded.intervals, max_phases, tolerance)
+  slicing.choose(recorded.intervals, found, per_phase, warmup)
 }
 
 test "each snapshot replays its interval of a plain run" (
@@ -21,7 +25,7 @@ test "each snapshot replays its interval of a plain run" (
   program = program_of(lines)
   interval_size = Int(size % 32) + 1
   var recorded = profile.record(program, interval_size, 500) catch _ { return }
-  chosen = slices_of(recorded, 4, 0.0, 1 + extra % 4)
+  chosen = slices_of(recorded, 4, 0.0, 1 + extra % 4, warmup)
 
   var plain = Machine.new(program), expected = List<(Machine, List<Int>)>()
   while not plain.is_halted and plain.executed < 500 {
@@ -35,7 +39,6 @@ test "each snapshot replays its interval of a plain run" (
     program,
     edit recorded,
     chosen,
-    warmup,
     taken => taken.encode(),
     file => {
       saved = snapshot.decode(file)
@@ -76,8 +79,8 @@ type Slip =
 test "a full set is accepted, and none with a slip in it" {
   program = application_of(1)
   var recorded = profile.record(program, 20, 2000)
-  chosen = slices_of(recorded, 3, 0.0, 1)
-  var slices = snapshots_of(program, edit recorded, chosen, 0).map(taken => {
+  chosen = slices_of(recorded, 3, 0.0, 1, warmup: 0)
+  var slices = snapshots_of(program, edit recorded, chosen).map(taken => {
     TimedSlice { label: taken.label, start: taken.start.executed, cycles: 0 }
   })
 
@@ -94,7 +97,10 @@ test "a full set is accepted, and none with a slip in it" {
     :phase_count => slices[1].label.run = Run {
       ..slices[1].label.run,
       phase_count: 4,
-      sampling: Sampling { per_phase: 1, interval_counts: chosen.interval_counts + [1], warmup: 0 },
+      sampling: Sampling {
+        ..chosen.sampling,
+        interval_counts: chosen.sampling.interval_counts + [1],
+      },
     }
     :group => slices[1].label.group += 1
     :sampling => slices[1].label.run.sampling = none
@@ -118,9 +124,9 @@ test "checkpoints change no snapshot" {
   expect kept.take_all().size > 2
 
   // The first time uses up the checkpoints.
-  (chosen, warmup) = (slices_of(recorded, 4, 0.1, each(1, 5)), each(0, 100, 4000))
-  quick = snapshots_of(program, edit recorded, chosen, warmup)
-  expect quick.size >= 2 and quick == snapshots_of(program, edit recorded, chosen, warmup)
+  chosen = slices_of(recorded, 4, 0.1, each(1, 5), warmup: each(0, 100, 4000))
+  quick = snapshots_of(program, edit recorded, chosen)
+  expect quick.size >= 2 and quick == snapshots_of(program, edit recorded, chosen)
 }
 
 fn expect_plain_warmth(
@@ -131,8 +137,8 @@ fn expect_plain_warmth(
   per_phase: Int,
 ) {
   var recorded = profile.record(program, interval_size, limit) catch _ { return }
-  chosen = slices_of(recorded, 5, 0.0, per_phase)
-  for taken in snapshots_of(program, edit recorded, chosen, warmup) {
+  chosen = slices_of(recorded, 5, 0.0, per_phase, warmup)
+  for taken in snapshots_of(program, edit recorded, chosen) {
     var plain = Machine.new(program)
     _ = plain_interval(program, edit plain, taken.start.executed - warmup)
     expect plain_warmth(program, edit plain, taken.start.executed).matches(taken.warmth)
@@ -165,8 +171,8 @@ fn scan() -> Program {
 
 test "however warm-ups overlap, the run is recorded no more than twice" (count: u8, reach: u8) {
   var recorded = profile.record(scan(), 1000, 200_000)
-  chosen = slices_of(recorded, 1, 0.1, Int(count) + 1)
-  wanted = wanted_slices(scan(), recorded, chosen, 1000 * Int(reach))
+  chosen = slices_of(recorded, 1, 0.1, Int(count) + 1, warmup: 1000 * Int(reach))
+  wanted = wanted_slices(scan(), recorded, chosen)
   spans = trips_for(wanted, recorded.checkpoints.take_all()).map(trip => {
     :waiting(own, _) = trip else panic("it has begun")
     own[own.size - 1].interval.start - own[0].warm_from
@@ -179,20 +185,15 @@ test "the memory that overlapping warm-ups take is in step with the snapshots" {
   (count, warmup) = (each(100, 200), each(5000, 30_000, 60_000))
   allocated = [300, warmup].map(reach => {
     var recorded = profile.record(scan(), 300, 60_000)
-    chosen = slices_of(recorded, 1, 0.1, count)
-    sim.bytes_allocated(() => { _ = snapshots_of(scan(), edit recorded, chosen, reach) })
+    chosen = slices_of(recorded, 1, 0.1, count, warmup: reach)
+    sim.bytes_allocated(() => { _ = snapshots_of(scan(), edit recorded, chosen) })
   })
 
   expect allocated[1] <= 2 * allocated[0]
 }
 
-fn snapshots_of(
-  program: Program,
-  edit recorded: Profile,
-  chosen: Slicing,
-  warmup: Size,
-) -> List<Snapshot> {
+fn snapshots_of(program: Program, edit recorded: Profile, chosen: Slicing) -> List<Snapshot> {
   var all = List<Snapshot>()
-  each_snapshot(program, edit recorded, chosen, warmup, taken => taken, taken => all.push(taken))
+  each_snapshot(program, edit recorded, chosen, taken => taken, taken => all.push(taken))
   all.sorted_by(taken => (taken.label.phase, taken.label.group))
 }

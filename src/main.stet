@@ -59,22 +59,14 @@ fn save_slices(
   program: code.Program,
   edit recorded: Profile,
   chosen: Slicing,
-  warmup: Size,
 ) -> List<TimedSlice> {
   claim if succeeds { capture.is_full_set(result, recorded, chosen) }
 
   var slices = List<TimedSlice>()
-  capture.each_snapshot(
-    program,
-    edit recorded,
-    chosen,
-    warmup,
-    time_and_encode,
-    ((slice, encoded)) => {
-      slices.push(slice)
-      folder.add_file(snapshot_name(slice.label.row()), fill: add => add(encoded))
-    },
-  )
+  capture.each_snapshot(program, edit recorded, chosen, time_and_encode, ((slice, encoded)) => {
+    slices.push(slice)
+    folder.add_file(snapshot_name(slice.label.row()), fill: add => add(encoded))
+  })
 
   slices.sort_by(slice => (slice.label.phase, slice.label.group))
   if not capture.is_full_set(slices, recorded, chosen) {
@@ -136,8 +128,8 @@ fn pick_into(
   found = phases.find(recorded.intervals, given.max_phases, F64(given.tolerance) / 100.0)
   folder.add_file(timeline_name, fill: add => timeline.write_csv(recorded, found, add))
 
-  chosen = slicing.choose(recorded.intervals, found, given.slices)
-  slices = save_slices(edit folder, program, edit recorded, chosen, given.warmup.value)
+  chosen = slicing.choose(recorded.intervals, found, given.slices, given.warmup.value)
+  slices = save_slices(edit folder, program, edit recorded, chosen)
 
   var results = Results { text: "{report.run(assembly, recorded, found)}\n" }
   if found.is_capped { results.warnings.push(report.too_few_phases) }

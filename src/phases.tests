@@ -15,7 +15,7 @@ test "phases are numbered as they appear, and their slices are nearest their cen
   intervals = along_a_line([(10, 5.0), (11, 0.0), (12, 5.1), (13, 5.2), (14, 0.1), (15, 5.1)])
   found = find(intervals, 2, 0.0)
   expect found == Phases { of_interval: [0, 1, 0, 0, 1, 0], typical: [2, 4], is_capped: true }
-  expect slicing.choose(intervals, found, 1).slices == [
+  expect slicing.choose(intervals, found, 1, warmup: 0).slices == [
     Slice { phase: 0, group: 0, interval: 2, weight: 50 },
     Slice { phase: 1, group: 0, interval: 4, weight: 25 },
   ]
@@ -40,7 +40,7 @@ test "the rules hold of a plain run" (
   (interval_size, max_phases) = (Int(size % 32) + 1, Int(most % 8) + 1)
   run = profile.record(program, interval_size, 500) catch _ { return }
   phases = find(run.intervals, max_phases, if is_strict { 0.0 } else { 0.1 })
-  slices = slicing.choose(run.intervals, phases, 1).slices
+  slices = slicing.choose(run.intervals, phases, 1, warmup: 0).slices
 
   var plain = Machine.new(program), weights = List.filled(slices.size, 0)
   var phase_by_counts = Map<List<(Int, Int)>, Int>()

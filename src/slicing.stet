@@ -1,7 +1,7 @@
 // Cuts each phase's intervals into groups, and picks a weighted slice to stand for each group.
 import ./phases { Phases }
 import ./profile { Interval }
-import ./snapshot { Positive }
+import ./snapshot { Positive, Sampling }
 
 pub type SliceCount = Int where it > 0
 
@@ -10,13 +10,18 @@ pub type SliceCount = Int where it > 0
 pub data Slice { phase: Size, group: Size, interval: Size, weight: Int }
 
 pub data Slicing {
-  per_phase: SliceCount,            // How many slices were asked for.
-  interval_counts: List<Positive>,  // How many intervals each phase has.
-  slices: List<Slice>,              // By phase, and then by group.
-  of_interval: List<Size>,          // Which of the slices stands for each interval.
+  sampling: Sampling,       // What every snapshot of the run records.
+  slices: List<Slice>,      // By phase, and then by group.
+  of_interval: List<Size>,  // Which of the slices stands for each interval.
 }
 
-pub fn choose(intervals: [Interval], found: Phases, per_phase: SliceCount) -> Slicing {
+// `warmup` has no part in the choice, and is only recorded.
+pub fn choose(
+  intervals: [Interval],
+  found: Phases,
+  per_phase: SliceCount,
+  warmup: Size,
+) -> Slicing {
   require found.of_interval.size == intervals.size
   require found.of_interval.all(phase => phase < found.typical.size)
   require every phase, interval in found.typical { found.of_interval.get(interval) == phase }
@@ -64,7 +69,7 @@ pub fn choose(intervals: [Interval], found: Phases, per_phase: SliceCount) -> Sl
   }
 
   for at, weight in weigh(intervals, of_interval, slices.size) { slices[at].weight = weight }
-  Slicing { per_phase, interval_counts, slices, of_interval }
+  Slicing { sampling: Sampling { per_phase, interval_counts, warmup }, slices, of_interval }
 }
 
 fn assign(edit of_interval: [Size], own: [Size], slice: Size) {

@@ -7,7 +7,7 @@ fn chosen_from(of_interval: [Size], per_phase: SliceCount) -> Slicing {
     Size(of_interval.find(phase) else panic("a phase was skipped"))
   })
 
-  choose(intervals, Phases { of_interval, typical, is_capped: false }, per_phase)
+  choose(intervals, Phases { of_interval, typical, is_capped: false }, per_phase, warmup: 0)
 }
 
 fn intervals_picked(count: Size, per_phase: SliceCount) -> List<Size> {
@@ -16,7 +16,8 @@ fn intervals_picked(count: Size, per_phase: SliceCount) -> List<Size> {
 
 test "a phase is cut into groups in run order, whatever comes between" {
   chosen = chosen_from([0, 1, 0, 0, 2, 0, 0, 1], 2)
-  expect chosen.interval_counts == [5, 2, 1] and chosen.of_interval == [0, 2, 0, 1, 4, 1, 1, 3]
+  expect chosen.sampling.interval_counts == [5, 2, 1]
+    and chosen.of_interval == [0, 2, 0, 1, 4, 1, 1, 3]
   expect chosen.slices == [
     Slice { phase: 0, group: 0, interval: 2, weight: 202 },
     Slice { phase: 0, group: 1, interval: 3, weight: 314 },
