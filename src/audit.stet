@@ -89,11 +89,10 @@ fn look_ahead(program: Program, edit running: Machine, goal: Int) -> u64 fails F
   Machine { pc, registers, digest, executed, is_halted, .. } = running
   start_hash = trail.state_hash(running)
   var followed = Trail.new(), undo = List<(Size, Int)>()
-  while not running.is_halted and (running.executed < goal or not followed.is_between_blocks) {
-    step = running.step(program)
+  running.run_until(program, goal, step => {
     followed.follow(step)
     if step.op == :store and step.address is some(address) { undo.push((address, step.old_word)) }
-  }
+  })
 
   fingerprint = followed.fingerprint(start_hash, running)
   while undo.pop() is some((address, word)) { running.memory[address] = word }

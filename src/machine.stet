@@ -67,6 +67,23 @@ pub inline fn Machine.step_then<E>(
   op.as_literal(literal => visit(@execute(program, literal, place_of)))
 }
 
+// Runs to the end of the block that brings the count to `goal`, or until it halts, and passes on
+// each step. The machine has to be between blocks, and runs nothing if it has reached the goal.
+pub inline fn Machine.run_until(edit self, program: Program, goal: Int, visit: fn(Step))
+    fails Fault {
+  var is_between_blocks = true
+  while not @is_halted and not (is_between_blocks and @executed >= goal) {
+    @step_then(
+      program,
+      address => Size.of(address),
+      step => {
+        visit(step)
+        is_between_blocks = step.op.ends_block()
+      },
+    )
+  }
+}
+
 inline fn Machine.execute(edit self, program: Program, op: Op, place_of: fn(Int) -> Size?) -> Step
     fails Fault {
   require not @is_halted

@@ -200,18 +200,6 @@ pub inline fn Core.issue(edit self, step: Step) -> Bool {
 // with the block that reaches it.
 pub simd fn measure(program: Program, design: Design, limit: Int?) -> Timing fails machine.Fault {
   var running = Machine.new(program), core = Core.new(design)
-  end = limit else Int.max_value()
-  var is_between_blocks = false
-  while not running.is_halted and not (is_between_blocks and running.executed >= end) {
-    running.step_then(
-      program,
-      address => Size.of(address),
-      step => {
-        _ = core.issue(step)
-        is_between_blocks = step.op.ends_block()
-      },
-    )
-  }
-
+  running.run_until(program, limit else Int.max_value(), step => { _ = core.issue(step) })
   Timing { instructions: running.executed, cycles: core.cycle }
 }

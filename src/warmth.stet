@@ -53,25 +53,17 @@ pub fn Recorder.begin(edit self) {
   @branches.begin()
 }
 
-// Runs the machine until it has executed `goal` instructions in all, to the end of a block. While
-// no warm-up is under way, it may be run by other means.
+// Does what `running.run_until` does, and records it. While no warm-up is under way, the machine
+// may be run by other means.
 pub simd fn Recorder.run_until(edit self, program: Program, edit running: Machine, goal: Int)
     fails Fault {
-  var is_between_blocks = true
-  while running.executed < goal or not is_between_blocks {
-    running.step_then(
-      program,
-      address => Size.of(address),
-      step => {
-        is_between_blocks = step.op.ends_block()
-        if timing.branch_of(step) is some(branch) { @branches.add(branch) }
-        if step.address is some(address) {
-          @used.push(Use { line: timing.line_of(address), begun: @begun })
-          if @used.size > 2 * @tidy_size + (1 << 17) { @tidy(program.memory_words) }
-        }
-      },
-    )
-  }
+  running.run_until(program, goal, step => {
+    if timing.branch_of(step) is some(branch) { @branches.add(branch) }
+    if step.address is some(address) {
+      @used.push(Use { line: timing.line_of(address), begun: @begun })
+      if @used.size > 2 * @tidy_size + (1 << 17) { @tidy(program.memory_words) }
+    }
+  })
 }
 
 // Ends the oldest warm-up.
