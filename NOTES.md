@@ -21,6 +21,7 @@ None.
 - With `--slices N` above 1, a phase of m intervals has k = min(N, m) groups. Group j ends with the phase's interval number floor(j × m ÷ k).
 - A group's candidates are its intervals, but the run's last counts only if it's alone in its group. Of g candidates, the slice is the one after the first floor(g × (618 × j mod 1000) ÷ 1000).
 - A warm-up is whole blocks: it begins with the first that starts no more than `--warmup` instructions before its slice. It reaches back to the run's start if its slice starts no more than `--warmup` instructions in.
+- However long warm-ups are and however they overlap, `pick` records the run no more than twice. If they overlap by much, it uses fewer cores.
 
 ### What's printed
 - In the timeline, a column's shade is the quarters of it that the phase ran, rounded up, so no phase is hidden. A phase's busiest block is that of its most typical interval.

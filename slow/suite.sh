@@ -16,7 +16,7 @@ STET_CORES=1 "$PROGRAM" pick suite.asm --interval 100k --max-phases 40 --check -
   | cmp - picked
 diff -r many one
 
-# The first version, which had only simple interpreters and one core, gave this count and answer.
+# A build with only simple interpreters and one core gave this count and answer.
 grep -qxF 'Ran 420,420,566 instructions in 4,204 intervals, and halted with -150585930.' picked
 
 # Timing the whole run gives 1,307,068,910 cycles, and 966,403,505 with the larger cache.
